@@ -1,0 +1,89 @@
+// Runs a parcel's timeline through the state machine. It starts from the first event each time,
+// because an event that arrives late can change which of the later ones make sense.
+import ./states { State, can_change }
+import ./timeline { Event }
+
+pub data Step {
+  event: Event,
+  flagged_in: State?,  // If the event wasn't applied, the state that forbade it.
+}
+
+pub data Journey { steps: List<Step>, state: State, last_progress: Moment }
+
+// The first event may have any state, since the mailbox can begin partway through a journey.
+spec fn state_after(events: [Event]) -> State? {
+  claim (result is none) == events.is_empty()
+
+  last = try events.last()
+  before = state_after(events[..events.size - 1]) else return last.state
+  if can_change(before, last.state) { last.state } else { before }
+}
+
+spec fn forbidden_by(earlier: [Event], event: Event) -> State? {
+  before = try state_after(earlier)
+  if can_change(before, event.state) { none } else { before }
+}
+
+// Carriers keep sending delay notices and reminders about a parcel that's going nowhere.
+fn is_progress(from: State, to: State) -> Bool {
+  to == :in_transit or (to != from and to != :delayed)
+}
+
+pub fn replay(events: [Event]) -> Journey {
+  require not events.is_empty()
+
+  // Every event is shown, and it's flagged exactly when the state at its time forbids it.
+  claim result.steps.size == events.size
+  claim every at, step in result.steps {
+    step.event == events[at] and step.flagged_in == forbidden_by(events[..at], events[at])
+  }
+
+  claim state_after(events) == result.state
+
+  // Neither the state nor the time of the last progress comes from a flagged event.
+  claim any step in result.steps { step.flagged_in is none and step.event.state == result.state }
+  claim any step in result.steps {
+    step.flagged_in is none and step.event.time == result.last_progress
+  }
+
+  // Once a parcel has been delivered or returned, nothing undoes that.
+  claim every step in result.steps {
+    if step.flagged_in is none and step.event.state is :delivered | :returned {
+      result.state == step.event.state
+    }
+  }
+
+  var steps: List<Step> = [Step { event: events[0], flagged_in: none }]
+  var state = events[0].state, last_progress = events[0].time
+  for at in 1..events.size {
+    invariant steps.size == at and state_after(events[..at]) == state
+    invariant every done, step in steps {
+      step.event == events[done] and step.flagged_in == forbidden_by(events[..done], events[done])
+    }
+
+    event = events[at]
+    if can_change(state, event.state) {
+      steps.push(Step { event, flagged_in: none })
+      if is_progress(state, event.state) { last_progress = event.time }
+      state = event.state
+    } else {
+      steps.push(Step { event, flagged_in: state })
+    }
+  }
+
+  Journey { steps, state, last_progress }
+}
+
+// The lists that a parcel can be on.
+pub type Standing = stuck | delivered | returned | on_the_way
+
+pub fn Journey.standing(self, now: Moment, stuck_after: Duration) -> Standing {
+  claim (result == :delivered) == (@state == :delivered)
+  claim (result == :returned) == (@state == :returned)
+  claim (result == :stuck)
+    == (@state is not :delivered | :returned and now - @last_progress >= stuck_after)
+
+  if @state == :delivered { return :delivered }
+  if @state == :returned { return :returned }
+  if now - @last_progress >= stuck_after { :stuck } else { :on_the_way }
+}

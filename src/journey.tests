@@ -1,0 +1,49 @@
+fn day(count: Int) -> Moment { Moment.epoch() + 24h * count }
+
+// Replays one event a day, from day 0.
+fn journey_of(states: [State]) -> Journey {
+  replay(List.filled_by(states.size, at => Event {
+    time: day(at),
+    state: states[at],
+    email: at + 1,
+  }))
+}
+
+fn Journey.flags(self) -> List<State?> { @steps.map(step => step.flagged_in) }
+
+test "leaving delivered for in transit is flagged, and changes nothing" {
+  journey = journey_of([:accepted, :delivered, :in_transit])
+  expect journey.flags() == [none, none, :delivered]
+  expect (journey.state, journey.last_progress) == (:delivered, day(1))
+}
+
+test "the events after a flagged one still apply" {
+  journey = journey_of([:in_transit, :label_created, :accepted, :out_for_delivery])
+  expect journey.flags() == [none, :in_transit, :in_transit, none]
+  expect journey.state == :out_for_delivery
+}
+
+test "each scan in transit is progress, but delays and reminders aren't" {
+  expect journey_of([:in_transit, :in_transit]).last_progress == day(1)
+  expect journey_of([:in_transit, :delayed, :delayed]).last_progress == day(0)
+  expect journey_of([:in_transit, :ready_for_pickup, :ready_for_pickup]).last_progress == day(1)
+  expect journey_of([:delivered, :delivered]).last_progress == day(0)
+}
+
+test "a parcel is stuck from the moment that its time is up" {
+  journey = journey_of([each(:label_created, :in_transit, :returning)])
+  expect journey.standing(day(5) - 1s, 120h) == :on_the_way
+  expect journey.standing(day(5), 120h) == :stuck
+}
+
+test "a parcel that has arrived is never stuck" {
+  expect journey_of([:delivered]).standing(day(9999), 120h) == :delivered
+  expect journey_of([:returned]).standing(day(9999), 120h) == :returned
+}
+
+test "a journey ends the same without its flagged events" (first: State, rest: List<State>) {
+  journey = journey_of([first] + rest)
+  clean = replay(journey.steps.filter(step => step.flagged_in is none).map(step => step.event))
+  expect (clean.state, clean.last_progress) == (journey.state, journey.last_progress)
+  expect clean.flags().all(flag => flag is none)
+}
