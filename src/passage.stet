@@ -5,6 +5,7 @@ pub data Word {
   start: Size,
   end: Size,
   sentence: Size,  // Sentences are numbered from 0. The end of a line ends one too.
+  is_in_link: Bool,
 }
 
 // The text is in lower case, with single spaces. A word is a run of letters and digits.
@@ -99,22 +100,30 @@ fn ends_sentence(word: Str, gap: Str) -> Bool {
   gap.has('!') or gap.has('?') or (gap.has('.') and not abbreviations.any(short => short == word))
 }
 
+fn starts_link(text: Str) -> Bool {
+  text.starts_with("http://") or text.starts_with("https://") or text.starts_with("www.")
+}
+
 fn words_of(text: Str) -> List<Word> {
-  var words = List<Word>()
-  for (offset, character) in unicode.char_indices(text) {
+  var words = List<Word>(), is_in_link = false
+  for (start, character) in unicode.char_indices(text) {
+    if character.is_space() { is_in_link = false }
     if not (unicode.is_letter(character) or character.is_digit()) { continue }
-    end = offset + character.utf8_size()
-    last = words.last() else {
-      words.push(Word { start: offset, end, sentence: 0 })
-      continue
+
+    end = start + character.utf8_size()
+    var sentence = 0
+    if words.last() is some(last) {
+      if last.end == start {
+        words[words.size - 1].end = end
+        continue
+      }
+
+      is_new = ends_sentence(text[last.start..last.end], text[last.end..start])
+      sentence = if is_new { last.sentence + 1 } else { last.sentence }
     }
 
-    if last.end == offset {
-      words[words.size - 1].end = end
-    } else {
-      is_new = ends_sentence(text[last.start..last.end], text[last.end..offset])
-      words.push(Word { start: offset, end, sentence: last.sentence + if is_new { 1 } else { 0 } })
-    }
+    if starts_link(text[start..]) { is_in_link = true }
+    words.push(Word { start, end, sentence, is_in_link })
   }
 
   words
