@@ -1,0 +1,90 @@
+// Tells a phrase that reports a fact from one that's denied, promised, supposed or asked about.
+// When in doubt it drops the phrase, since an email that's left with no status is listed for the
+// owner, while a false "delivered" would hide the parcel for good.
+import time
+import ./passage { Passage }
+import ./phrases { Mention }
+
+pub fn facts_among(passage: Passage, mentions: [Mention]) -> List<Mention> {
+  var facts = List<Mention>()
+  for sentence in mentions.chunks_by(mention => passage.words[mention.first].sentence) {
+    number = passage.words[sentence[0].first].sentence
+    start = passage.words.partition_point(word => word.sentence < number)
+    end = passage.words.partition_point(word => word.sentence <= number)
+    if passage.gap_before(end).has('?') { continue }
+    facts.append(facts_in_sentence(passage, sentence, start, end))
+  }
+
+  facts
+}
+
+fn facts_in_sentence(passage: Passage, mentions: [Mention], start: Int, end: Int) -> List<Mention> {
+  var facts = List<Mention>(), is_hedged = false, from = start
+  for index, mention in mentions {
+    // Only the words between phrases are read, since a phrase may have a "not" of its own.
+    for at in from..mention.first {
+      if starts_condition(passage.word(at)) { return facts }
+      if is_hedge(passage, at) { is_hedged = true }
+      if starts_clause(passage, at + 1) { is_hedged = false }
+    }
+
+    limit = mentions.get(index + 1)?.first else end
+    if not is_hedged and not is_taken_back(passage, mention.end, limit) { facts.push(mention) }
+    if starts_clause(passage, mention.end) { is_hedged = false }
+    from = mention.end
+  }
+
+  facts
+}
+
+const clause_breaks = ascii_set(",;|")
+
+fn starts_clause(passage: Passage, at: Int) -> Bool {
+  passage.gap_before(at).find_in(clause_breaks) is not none or passage.word(at) == "but"
+}
+
+// A condition covers the rest of its sentence.
+fn starts_condition(word: Str) -> Bool {
+  word is "if" | "unless" | "once" | "when" | "whenever" | "whether" | "until" | "should"
+}
+
+// A hedge covers the rest of its clause.
+fn is_hedge(passage: Passage, at: Int) -> Bool {
+  next = passage.word(at + 1)
+  match passage.word(at) {
+    "not" | "never" | "cannot" | "nothing" | "none" | "non" => true
+    "t" | "ll" => passage.gap_before(at) == "'"
+    "will" | "would" | "could" | "might" | "be" | "being" | "get" | "gets" | "getting" => true
+    "expected" | "estimated" | "scheduled" | "soon" | "almost" | "nearly" | "before" => true
+    "may" => next == "have"  // It's also a month.
+    "after" => next is "it" | "your" | "the"
+    "no" => not next.bytes.any(byte => byte.is_digit())  // It's also short for "number".
+    else => false
+  }
+}
+
+// Looks at what follows a phrase, as in "delivered by Friday" or "returned if it isn't collected".
+fn is_taken_back(passage: Passage, from: Int, limit: Int) -> Bool {
+  if from >= limit { return false }
+  (word, next) = (passage.word(from), passage.word(from + 1))
+  if word is "tomorrow" | "within" | "soon" | "shortly" | "between" { return true }
+  if word == "by" and is_deadline(next) { return true }
+  if word == "in" and passage.word(from + 2) is "days" | "hours" | "business" | "working" {
+    return true
+  }
+
+  if word == "no" and passage.gap_before(from).has(':') and from + 1 == limit { return true }
+  for at in from..limit {
+    if starts_clause(passage, at) { break }
+    if passage.word(at) is "if" | "unless" | "once" { return true }
+  }
+
+  false
+}
+
+fn is_deadline(word: Str) -> Bool {
+  word.get(0) is some('0'..='9')
+    or word.ends_with("day")
+    or word is "tomorrow" | "tonight" | "noon" | "end"
+    or time.month_names.any(month => month.lower_ascii() == word)
+}
