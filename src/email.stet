@@ -1,0 +1,49 @@
+// Decodes the parts of an email that the rest of the program reads.
+import zone { Zone }
+import extra/mbox
+import extra/mime
+import ./html_text
+
+pub data Email {
+  sender: Text,  // The domain of the From address, such as ups.com, or "" if there's none.
+  subject: Text,
+  sent: Moment?,
+  bodies: List<Text>,  // Versions of the same text. The plain one is first.
+  damage: mime.RecoverableError?,
+}
+
+pub fn decode(message: mbox.Message, local: Zone) -> Email {
+  (root, errors) = mime.parse(message.bytes, mime.Limits {})
+  var bodies = ["text/plain", "text/html"].map(kind => body_text(root, kind))
+  bodies.dedup()
+  Email {
+    sender: sender_domain(root.headers),
+    subject: root.headers.get_text("subject") else "",
+    sent: header_date(root.headers, local) else message.received_at,
+    bodies,
+    damage: errors.first(),
+  }
+}
+
+fn sender_domain(headers: mime.Headers) -> Text {
+  mailboxes = mime.parse_mailboxes_lossy(headers.get("from") else return "")
+  mailbox = mailboxes.first() else return ""
+  (_, some(domain)) = mailbox.address.cut_last('@') else return ""
+  domain.lower_ascii()
+}
+
+fn header_date(headers: mime.Headers, local: Zone) -> Moment? {
+  parsed = try zone.parse_email_date(try headers.get_text("date"))
+  match parsed.moment_in(local) {
+    :unique(moment) | :ambiguous(moment, _) | :skipped(_, moment) => moment
+  }
+}
+
+fn body_text(root: mime.Part, preferred: Str) -> Text {
+  root.body_parts(preferred)
+    .map(part => {
+      text = part.text_lossy()
+      if part.headers.content_type() == "text/html" { html_text.visible_text(text) } else { text }
+    })
+    .join("\n\n")
+}
