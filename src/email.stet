@@ -3,6 +3,7 @@ import zone { Zone }
 import extra/mbox
 import extra/mime
 import ./html_text
+import ./local_time
 
 pub data Email {
   sender: Text,  // The domain of the From address, such as ups.com, or "" if there's none.
@@ -34,9 +35,7 @@ fn sender_domain(headers: mime.Headers) -> Text {
 
 fn header_date(headers: mime.Headers, local: Zone) -> Moment? {
   parsed = try zone.parse_email_date(try headers.get_text("date"))
-  match parsed.moment_in(local) {
-    :unique(moment) | :ambiguous(moment, _) | :skipped(_, moment) => moment
-  }
+  local_time.settled(parsed.moment_in(local))
 }
 
 fn body_text(root: mime.Part, preferred: Str) -> Text {

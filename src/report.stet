@@ -1,0 +1,104 @@
+// Writes the morning's lists. All text from an email goes through `format_table`, which keeps its
+// control characters from reaching the terminal.
+import unicode
+import zone { Zone }
+import ./journey { Standing }
+import ./merger { Merger, Oddity, Parcel }
+import ./states { State }
+
+pub data Report { merger: read Merger, local: read Zone, stuck_after: Duration }
+
+const subject_columns = 50
+
+pub fn Report.lists(self) -> Text {
+  parcels = @merger.parcels()
+  emails = @merger.email_count().with_noun("email", "emails")
+  var text =
+    "{parcels.size.with_noun("parcel", "parcels")} in {emails}, as of {@time(@merger.now)}\n"
+  for standing in Standing.all {
+    var listed =
+      parcels.filter(parcel => parcel.journey.standing(@merger.now, @stuck_after) == standing)
+
+    // The parcels that have waited longest come first, and so do the latest arrivals.
+    listed.sort_by(parcel => {
+      since = parcel.journey.last_progress.micros()
+      if parcel.journey.state.is_final() { -since } else { since }
+    })
+
+    text.add(section(title(standing), listed.map(parcel => @parcel_row(parcel))))
+  }
+
+  text.add(section("Doesn't make sense", @odd_rows(parcels)))
+  text
+}
+
+table title(standing: Standing) -> Str {
+  :stuck      => "Stuck"
+  :delivered  => "Delivered"
+  :returned   => "Returned"
+  :on_the_way => "On the way"
+}
+
+fn section(heading: Str, rows: [List<Text>]) -> Text {
+  "\n{heading} ({rows.size})\n{indented_table(rows)}"
+}
+
+fn indented_table(rows: [List<Text>]) -> Text {
+  unicode.format_table(rows, []).lines().map(line => "  {line.trim_end()}\n").join("")
+}
+
+fn Report.time(self, moment: Moment) -> Text { @local.format("%Y-%m-%d %H:%M", moment) }
+
+fn Report.parcel_row(self, parcel: Parcel) -> List<Text> {
+  journey = parcel.journey
+  latest = journey.steps.last_where(step => step.flagged_in is none)
+    else panic("a parcel's state comes from one of its steps")
+  carrier = @merger.source(latest.event.email).sender
+  if journey.state.is_final() {
+    return [parcel.number, @time(journey.last_progress), carrier]
+  }
+
+  days = ((@merger.now - journey.last_progress).seconds() / 86_400).with_noun("day", "days")
+  [
+    parcel.number,
+    journey.state.label,
+    "last moved {@time(journey.last_progress)} ({days})",
+    carrier,
+  ]
+}
+
+// Lists the flagged updates and the emails that couldn't be used, in the order of the mailbox.
+fn Report.odd_rows(self, parcels: [Parcel]) -> List<List<Text>> {
+  var entries = @merger.notes.map(note => (note.email, @oddity_text(note.oddity)))
+  for parcel in parcels {
+    for step in parcel.journey.steps {
+      before = step.flagged_in else continue
+      update = @update_text(parcel.number, step.event.state, step.event.time)
+      entries.push((step.event.email, "{update} can't follow {before.label}"))
+    }
+  }
+
+  entries.sort_by(((email, _)) => email)
+  entries.map(((email, what)) => ["email {email}", what, @source_text(email)])
+}
+
+fn Report.update_text(self, parcel: Str, state: State, moment: Moment) -> Text {
+  "{parcel}: {state.label} at {@time(moment)}"
+}
+
+fn Report.oddity_text(self, oddity: Oddity) -> Text {
+  match oddity {
+    :in_the_future(update) =>
+      "{@update_text(update.parcel, update.state, update.time)} is in the future"
+    :unread(:damaged(damage)) => "may have been read only in part: {damage}"
+    :unread(:no_date) => "no date"
+    :unread(:no_number) => "no tracking number"
+    :unread(:no_status(parcel)) => "{parcel}: no known status"
+    :unread(:unclear(parcel)) => "{parcel}: can't tell which status is meant"
+  }
+}
+
+fn Report.source_text(self, email: Int) -> Text {
+  source = @merger.source(email)
+  "{source.sender} \"{unicode.truncate(source.subject, subject_columns)}\"".trim_start()
+}
