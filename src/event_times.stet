@@ -1,0 +1,98 @@
+// Finds the times that are written in an email, and turns each into a moment.
+import time { Date, TimeOfDay }
+import zone { LocalTime, Zone }
+import ./local_time
+import ./passage { Passage }
+import ./stamps { ClockTime, Stamp }
+
+// When and where an email was sent. `offset` is the Date header's, from UTC.
+pub data Postmark { sent: Moment, offset: Duration?, local: read Zone }
+
+// A time that's well after its email was sent is a forecast.
+pub type When = at(Moment) | forecast
+
+// The words `first..end` give this time.
+pub data Found { when: When, first: Int, end: Int }
+
+pub fn find_all(passage: Passage, postmark: Postmark) -> List<Found> {
+  today = postmark.today()
+  var found = List<Found>(), at = 0
+  while at < passage.words.size {
+    word = passage.words[at]
+    if can_start_time(passage, at)
+        and stamps.read(passage.text[word.start..], today) is some((stamp, rest)) {
+      end = passage.word_from(passage.text.size - rest.size)
+      first = if stamps.is_weekday(passage.word(at - 1)) { at - 1 } else { at }
+      if tells_time(passage, stamp, at, end) {
+        found.push(Found { when: postmark.when(stamp), first, end })
+      }
+
+      at = end
+    } else {
+      at += 1
+    }
+  }
+
+  found
+}
+
+// The end of a span such as 08:00-18:00 isn't a time of its own, and nor is the tail of a number.
+fn can_start_time(passage: Passage, at: Int) -> Bool {
+  follows_digit = passage.word(at - 1).bytes.last() is some('0'..='9')
+  is_attached = follows_digit and passage.gap_before(at) is "-" | ":" | "/" | "."
+  not is_attached and not passage.words[at].is_in_link
+}
+
+fn tells_time(passage: Passage, stamp: Stamp, first: Int, end: Int) -> Bool {
+  match stamp {
+    :both(_, _) => true
+    // Without "at", it's likely to be a shop's opening hours.
+    :clock(_) => passage.word(first - 1) is "at" | "time"
+    // "Today" adds nothing to the email's own date, and "5 May Street" is an address.
+    :day(_) => passage.word(first) != "today"
+      and passage.word(end) is not "street" | "road" | "avenue" | "lane"
+  }
+}
+
+// Returns the offset of a time that names no zone, or none if it's local. Servers often stamp their
+// mail in UTC wherever they are, so only another offset says where the sender is.
+fn Postmark.foreign_offset(self) -> Duration? {
+  offset = try @offset
+  if offset == 0s or offset == 1s * @local.offset_at(@sent).seconds { none } else { offset }
+}
+
+fn Postmark.today(self) -> Date {
+  if @foreign_offset() is some(offset) {
+    time.date(@sent + offset)
+  } else {
+    @local.to_local(@sent).date
+  }
+}
+
+fn Postmark.moment(self, date: Date, clock: ClockTime) -> Moment {
+  if (clock.offset else @foreign_offset()) is some(offset) { return date.at(clock.time) - offset }
+  local_time.settled(@local.to_moment(LocalTime { date, time: clock.time }))
+}
+
+// A time in a zone that was guessed wrongly can seem to be this far ahead.
+const zone_slack = 12h
+
+const end_of_day = ClockTime {
+  time: TimeOfDay { hour: 23, minute: 59, second: 59, ms: 0 },
+  offset: none,
+}
+
+fn Postmark.when(self, stamp: Stamp) -> When {
+  // Nothing happens after the email that reports it.
+  claim if result is :at(moment) { moment <= @sent }
+
+  written = match stamp {
+    :day(date) if date > @today() => return :forecast
+    // A day alone is the latest that it can be, so that a delivery follows that day's other events.
+    :day(date) => return :at(min(@moment(date, end_of_day), @sent))
+    :clock(clock) => @moment(@today(), clock)
+    :both(date, clock) => @moment(date, clock)
+  }
+
+  if written > @sent + zone_slack { :forecast } else { :at(min(written, @sent)) }
+}
