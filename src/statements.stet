@@ -1,0 +1,139 @@
+// Groups the numbers, statuses and times in a text by the sentence or row that they're in.
+import ./event_times { Postmark, When }
+import ./hedges
+import ./passage { Passage }
+import ./phrases { Phrasebook }
+import ./states { State }
+import ./tracking
+
+pub data Status { state: State, when: When? }
+
+pub data Statement {
+  numbers: List<Text> = [],
+  statuses: List<Status> = [],
+  loose_time: When? = none,  // A time with no status beside it, as in a line "Date: 5 January".
+}
+
+type Meaning = number(Text) | status(State) | time(When)
+
+// The words `first..end` have this meaning.
+data Mark { meaning: Meaning, first: Int, end: Int }
+
+pub fn read(text: Str, phrasebook: Phrasebook, postmark: Postmark) -> List<Statement> {
+  passage = Passage(text)
+  var statements = List<Statement>(), start = 0
+  marks = marks_in(passage, phrasebook, postmark)
+  for index in 1..=marks.size {
+    if index == marks.size or is_in_later_sentence(passage, marks[index - 1], marks[index]) {
+      statements.push(statement_of(passage, marks[start..index]))
+      start = index
+    }
+  }
+
+  statements
+}
+
+fn is_in_later_sentence(passage: Passage, previous: Mark, mark: Mark) -> Bool {
+  passage.words[mark.first].sentence > passage.words[previous.end - 1].sentence
+}
+
+fn marks_in(passage: Passage, phrasebook: Phrasebook, postmark: Postmark) -> List<Mark> {
+  var all = List<Mark>()
+  for found in tracking.find_all(passage) {
+    all.push(Mark { meaning: :number(found.number), first: found.first, end: found.end })
+  }
+
+  for fact in hedges.facts_among(passage, phrasebook.find_all(passage)) {
+    all.push(Mark { meaning: :status(fact.state), first: fact.first, end: fact.end })
+  }
+
+  for found in event_times.find_all(passage, postmark) {
+    all.push(Mark { meaning: :time(found.when), first: found.first, end: found.end })
+  }
+
+  all.sort_by(mark => mark.first)
+  var marks = List<Mark>(), previous_end = 0
+  for mark in all {
+    if mark.first < previous_end { continue }
+    if not (mark.meaning is :time(_) and is_another_time(passage, mark, previous_end)) {
+      marks.push(mark)
+    }
+
+    previous_end = mark.end
+  }
+
+  marks
+}
+
+const words_that_introduce_a_time = 4
+
+// Recognizes the time of something other than the event, such as the order or the expected arrival.
+fn is_another_time(passage: Passage, mark: Mark, previous_end: Int) -> Bool {
+  if passage.word(mark.first - 1) is "by" | "of" | "from" | "for" { return true }
+  if passage.word(mark.first - 1) == "date" and passage.word(mark.first - 2) == "order" {
+    return true
+  }
+
+  // A time that's alone on its line has its label on the line above.
+  sentence = passage.words[mark.first].sentence - if is_alone(passage, mark) { 1 } else { 0 }
+  for at in max(mark.first - words_that_introduce_a_time, previous_end)..mark.first {
+    if passage.words[at].sentence >= sentence and introduces_another_time(passage.word(at)) {
+      return true
+    }
+  }
+
+  false
+}
+
+fn introduces_another_time(word: Str) -> Bool {
+  word is "ordered" | "placed" | "purchased" | "ship" | "shipped" | "posted"
+    or word is "expected" | "estimated" | "estimate" | "scheduled" | "due" | "eta"
+    or word is "arrive" | "arrives" | "arriving" | "will" | "until" | "before" | "since"
+}
+
+fn is_alone(passage: Passage, mark: Mark) -> Bool {
+  passage.words.get(mark.first - 1)?.sentence != passage.words[mark.first].sentence
+    and passage.words.get(mark.end)?.sentence != passage.words[mark.end - 1].sentence
+}
+
+fn is_labeled_as_event_time(passage: Passage, mark: Mark) -> Bool {
+  sentence = passage.words[mark.first].sentence
+  var at = mark.first
+  while passage.words.get(at - 1)?.sentence == sentence {
+    if not is_label_word(passage.word(at - 1)) { return false }
+    at -= 1
+  }
+
+  at < mark.first
+}
+
+fn is_label_word(word: Str) -> Bool {
+  word is "date" | "time" | "timestamp" | "when" | "event" | "scan" | "status" | "delivery"
+    or word is "last" | "update" | "updated" | "local" | "and" | "on" | "at"
+}
+
+fn statement_of(passage: Passage, marks: [Mark]) -> Statement {
+  var statement = Statement {}
+  opening = marks.first_where(mark => mark.meaning is not :number(_))
+  times_lead = opening?.meaning is some(:time(_))
+  var leading: When? = none
+  for mark in marks {
+    match mark.meaning {
+      :number(number) => statement.numbers.push(number)
+      :status(state) => statement.statuses.push(Status { state, when: leading.take() })
+      :time(when) if times_lead => leading = when
+      :time(when) => {
+        edit status = statement.statuses[statement.statuses.size - 1]
+        if status.when is none { status.when = when }
+      }
+    }
+  }
+
+  if statement.statuses.is_empty() and opening is some(mark) and mark.meaning is :time(when) {
+    if is_alone(passage, mark) or is_labeled_as_event_time(passage, mark) {
+      statement.loose_time = when
+    }
+  }
+
+  statement
+}
