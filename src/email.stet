@@ -9,7 +9,8 @@ pub data Email {
   sender: Text,  // The domain of the From address, such as ups.com, or "" if there's none.
   subject: Text,
   sent: Moment?,
-  bodies: List<Text>,  // Versions of the same text. The plain one is first.
+  offset: Duration? = none,  // The Date header's, from UTC.
+  bodies: List<Text>,        // Versions of the same text. The plain one is first.
   damage: mime.RecoverableError?,
 }
 
@@ -17,10 +18,12 @@ pub fn decode(message: mbox.Message, local: Zone) -> Email {
   (root, errors) = mime.parse(message.bytes, mime.Limits {})
   var bodies = ["text/plain", "text/html"].map(kind => body_text(root, kind))
   bodies.dedup()
+  date = zone.parse_email_date(root.headers.get_text("date") else "")
   Email {
     sender: sender_domain(root.headers),
     subject: root.headers.get_text("subject") else "",
-    sent: header_date(root.headers, local) else message.received_at,
+    sent: date.map(parsed => local_time.settled(parsed.moment_in(local))) else message.received_at,
+    offset: date?.offset.map(seconds => 1s * seconds),
     bodies,
     damage: errors.first(),
   }
@@ -31,11 +34,6 @@ fn sender_domain(headers: mime.Headers) -> Text {
   mailbox = mailboxes.first() else return ""
   (_, some(domain)) = mailbox.address.cut_last('@') else return ""
   domain.lower_ascii()
-}
-
-fn header_date(headers: mime.Headers, local: Zone) -> Moment? {
-  parsed = try zone.parse_email_date(try headers.get_text("date"))
-  local_time.settled(parsed.moment_in(local))
 }
 
 fn body_text(root: mime.Part, preferred: Str) -> Text {

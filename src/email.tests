@@ -20,6 +20,7 @@ test "the header and body are decoded" {
     sender: "post.example",
     subject: "Grüße",
     sent: time.parse("2027-01-05T15:00:00Z"),
+    offset: -5h,
     bodies: ["Delivered in Köln"],
     damage: none,
   }

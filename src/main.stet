@@ -45,7 +45,7 @@ fn merge_mailbox(
   var input = io.reader_or_stdin(mailbox.path()), messages = mbox.Reader.new(), merger = Merger(now)
   messages.max_message_bytes = Size.largest()  // One huge email mustn't cost the whole report.
   while messages.next(() => input.next()) is some(message) {
-    if not message.is_folder_data() { merger.add(email.decode(message, local), phrasebook) }
+    if not message.is_folder_data() { merger.add(email.decode(message, local), phrasebook, local) }
   }
 
   merger

@@ -1,4 +1,5 @@
 // Merges a mailbox's emails, one at a time, into a journey for each parcel.
+import zone { Zone }
 import ./email { Email }
 import ./journey { Journey }
 import ./ledger { Ledger }
@@ -25,10 +26,10 @@ pub type Merger {
 pub fn Merger.new(now: Moment) -> Merger { Merger { now, ledger: Ledger() } }
 
 // Call this in the order of the mailbox.
-pub fn Merger.add(edit self, email: Email, phrasebook: Phrasebook) {
+pub fn Merger.add(edit self, email: Email, phrasebook: Phrasebook, local: Zone) {
   @sources.push(Source { sender: email.sender, subject: email.subject })
   position = @sources.size
-  reading = updates.read(email, phrasebook)
+  reading = updates.read(email, phrasebook, local)
   for problem in reading.problems {
     @notes.push(Note { email: position, oddity: :unread(problem) })
   }

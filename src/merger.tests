@@ -5,7 +5,11 @@ fn merged(emails: [(Int, Str)]) -> Merger {
   phrasebook = Phrasebook()
   var merger = Merger(day(10))
   for (sent, subject) in emails {
-    merger.add(Email { sender: "", subject, sent: day(sent), bodies: [], damage: none }, phrasebook)
+    merger.add(
+      Email { sender: "", subject, sent: day(sent), bodies: [], damage: none },
+      phrasebook,
+      Zone.new_utc(),
+    )
   }
 
   merger

@@ -1,5 +1,4 @@
 import time
-import zone
 
 fn email_with(subject: Str, bodies: List<Text>) -> Email {
   Email { sender: "", subject, sent: time.parse("2027-01-06T12:00:00Z"), bodies, damage: none }
@@ -7,7 +6,7 @@ fn email_with(subject: Str, bodies: List<Text>) -> Email {
 
 // Sums up a reading, with a line for each update and then for each problem.
 fn summary(email: Email) -> List<Text> {
-  reading = read(email, Phrasebook())
+  reading = read(email, Phrasebook(), Zone.new_utc())
   reading.updates.map(update => {
     "{update.parcel} {update.state.name} {zone.format("%d %H:%M", update.time)}"
   }) + reading.problems.map(problem => "{problem}")
@@ -41,4 +40,47 @@ test "an email that can't be used says why" {
   expect summary(Email { ..good, sent: none }) == ["no_date"]
   expect summary(Email { ..good, damage: :too_deep })
     == ["11111111 delivered 06 12:00", "damaged({mime.RecoverableError.too_deep})"]
+}
+
+test "the event's time is the one in the email" {
+  expected: List<Text> = ["11111111 delivered 05 14:15"]
+  expect says("Parcel 11111111 was delivered at 2:15 pm on January 5, 2027.") == expected
+  expect says("Parcel 11111111\nDate: Jan 5 14:15\nStatus: Delivered") == expected
+  expect says("Parcel 11111111 was delivered today.\nTime: 2027-01-05T14:15Z") == expected
+  expect says("Parcel 11111111", subject: "Delivered Jan 5 14:15") == expected
+}
+
+test "a history gives an update for each row, however it's laid out" {
+  history = each(
+    "Jan 5 14:15 Delivered\nJan 5 08:00 Out for delivery",
+    "Out for delivery | Leeds | Jan 5 08:00\nDelivered | Leeds | Jan 5 14:15",
+    "Jan 5 14:15\nDelivered\nJan 5 08:00\nOut for delivery",
+    "Delivered\nJan 5 14:15\nOut for delivery\nJan 5 08:00",
+  )
+  expect says("Parcel 11111111 was delivered.\n{history}", subject: each("Delivered", "On its way"))
+    == ["11111111 out_for_delivery 05 08:00", "11111111 delivered 05 14:15"]
+}
+
+test "ties in one email are in the order of a journey" {
+  expect says("Parcel 11111111\nJan 5 Delivered\nJan 5 In transit")
+    == ["11111111 in_transit 05 23:59", "11111111 delivered 05 23:59"]
+}
+
+test "an announcement adds to a history that lacks it" {
+  expect says("Parcel 11111111\nJan 4 10:00 Accepted", subject: "Out for delivery")
+    == ["11111111 accepted 04 10:00", "11111111 out_for_delivery 06 12:00"]
+}
+
+test "the steps that a progress bar has yet to reach aren't events" {
+  gap = each(" ", "\n")
+  last_step = each("Delivered", "Delivered{gap}Jan 9")
+  bar = "Parcel 11111111\nAccepted{gap}Jan 4 10:00\nIn transit{gap}Jan 5 10:00\n{last_step}"
+  expected: List<Text> = ["11111111 accepted 04 10:00", "11111111 in_transit 05 10:00"]
+  expect says(bar, subject: "On its way") == expected
+  expect says(bar) == expected + [`unclear("11111111")`]
+}
+
+test "a date in the future is a forecast" {
+  expect says("Parcel 11111111 in transit, Jan 9") == ["11111111 in_transit 06 12:00"]
+  expect says("Parcel 11111111 delivered{each(" ", "\n")}Jan 9") == [`no_status("11111111")`]
 }
