@@ -39,8 +39,6 @@ pub fn read(subject: Status?, body: [Statement], sent: Moment) -> Sightings {
     }
   }
 
-  // A history may be newest first, so its own order can't break ties.
-  found.sort_by(known => (known.time, Int(known.state)))
   Sightings { found, is_unclear }
 }
 
@@ -54,8 +52,7 @@ fn sighting(state: State, when: When, sent: Moment) -> Sighting? {
 
 // In a stacked history, each time is on the line above its status or on the line below.
 fn paired_with_loose_times(body: [Statement]) -> List<Status> {
-  entries =
-    body.filter(statement => statement.loose_time is not none or not statement.statuses.is_empty())
+  entries = body.filter(statement => statement.loose_time is not none or statement.has_status())
   step = if are_times_above(entries) { -1 } else { 1 }
   var statuses = List<Status>()
   for at, entry in entries {

@@ -11,8 +11,13 @@ pub data Status { state: State, when: When? }
 pub data Statement {
   numbers: List<Text> = [],
   statuses: List<Status> = [],
-  loose_time: When? = none,  // A time with no status beside it, as in a line "Date: 5 January".
+  loose_time: When? = none,    // A time with no status beside it, as in a line "Date: 5 January".
+  is_next_line: Bool = false,  // No other sentence stands between it and the previous statement.
+  ends_with_colon: Bool = false,
 }
+
+pub fn Statement.has_number(self) -> Bool { not @numbers.is_empty() }
+pub fn Statement.has_status(self) -> Bool { not @statuses.is_empty() }
 
 type Meaning = number(Text) | status(State) | time(When)
 
@@ -24,8 +29,15 @@ pub fn read(text: Str, phrasebook: Phrasebook, postmark: Postmark) -> List<State
   var statements = List<Statement>(), start = 0
   marks = marks_in(passage, phrasebook, postmark)
   for index in 1..=marks.size {
-    if index == marks.size or is_in_later_sentence(passage, marks[index - 1], marks[index]) {
-      statements.push(statement_of(passage, marks[start..index]))
+    if index == marks.size or sentences_apart(passage, marks[index - 1], marks[index]) > 0 {
+      for part in split_by_parcel(marks[start..index]) {
+        statements.push(Statement {
+          ..statement_of(passage, part),
+          is_next_line: start > 0 and sentences_apart(passage, marks[start - 1], marks[start]) == 1,
+          ends_with_colon: ends_with_colon(passage, marks[index - 1]),
+        })
+      }
+
       start = index
     }
   }
@@ -33,8 +45,35 @@ pub fn read(text: Str, phrasebook: Phrasebook, postmark: Postmark) -> List<State
   statements
 }
 
-fn is_in_later_sentence(passage: Passage, previous: Mark, mark: Mark) -> Bool {
-  passage.words[mark.first].sentence > passage.words[previous.end - 1].sentence
+fn sentences_apart(passage: Passage, previous: Mark, mark: Mark) -> Int {
+  passage.words[mark.first].sentence - passage.words[previous.end - 1].sentence
+}
+
+fn ends_with_colon(passage: Passage, mark: Mark) -> Bool {
+  sentence = passage.words[mark.end - 1].sentence
+  passage.gap_before(passage.words.partition_point(word => word.sentence <= sentence)).has(':')
+}
+
+// Splits "A was delivered and B is in transit" before B, and "delivered: A, delayed: B" before
+// "delayed".
+fn split_by_parcel(marks: [Mark]) -> List<[Mark]> {
+  if marks.count(mark => mark.meaning is :number(_)) < 2 { return [marks] }
+  numbers_lead =
+    marks.first_where(mark => mark.meaning is not :time(_))?.meaning is some(:number(_))
+  var parts = List<[Mark]>(), start = 0, is_complete = false
+  for index, mark in marks {
+    if mark.meaning is :time(_) { continue }
+    if (mark.meaning is :number(_)) != numbers_lead {
+      is_complete = true
+    } else if is_complete {
+      parts.push(marks[start..index])
+      start = index
+      is_complete = false
+    }
+  }
+
+  parts.push(marks[start..])
+  parts
 }
 
 fn marks_in(passage: Passage, phrasebook: Phrasebook, postmark: Postmark) -> List<Mark> {

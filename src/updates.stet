@@ -4,6 +4,7 @@ import extra/mime
 import ./email { Email }
 import ./event_times { Postmark }
 import ./phrases { Phrasebook }
+import ./sections
 import ./sightings { Sightings }
 import ./statements { Statement }
 import ./states { State }
@@ -34,19 +35,48 @@ fn read_text(email: Email, phrasebook: Phrasebook, postmark: Postmark) -> Readin
   subject = statements.read(email.subject, phrasebook, postmark)
   body = best_body(email, phrasebook, postmark)
   parcels = Set.of((subject + body).flat_map(statement => statement.numbers)).keys()
-  if parcels.is_empty() { return Reading { problems: [:no_number] } }
-  [parcel] = parcels else return Reading { problems: parcels.map(each => Problem.unclear(each)) }
-
-  // A subject that names several states can't settle anything, and is read as part of the body.
   var reading = Reading {}
-  announced = subject.flat_map(statement => statement.statuses)
-  if announced.all(status => status.state == announced[0].state) {
-    reading.add(parcel, sightings.read(announced.first(), body, postmark.sent))
-  } else {
-    reading.add(parcel, sightings.read(none, subject + body, postmark.sent))
+  match parcels {
+    [] => reading.problems.push(:no_number)
+    [parcel] => reading.add(parcel, read_one(subject, body, postmark.sent))
+    else => {
+      by_parcel = read_several(subject, body, postmark.sent)
+      for parcel in parcels {
+        reading.add(parcel, by_parcel.get(parcel) else Sightings { found: [], is_unclear: true })
+      }
+    }
   }
 
   reading
+}
+
+// A subject that names several states can't settle anything, and is read as part of the body.
+fn read_one(subject: [Statement], body: [Statement], sent: Moment) -> Sightings {
+  announced = subject.flat_map(statement => statement.statuses)
+  if announced.all(status => status.state == announced[0].state) {
+    sightings.read(announced.first(), body, sent)
+  } else {
+    sightings.read(none, subject + body, sent)
+  }
+}
+
+// Returns an empty map if the statuses can't be matched to the parcels.
+fn read_several(subject: [Statement], body: [Statement], sent: Moment) -> Map<Text, Sightings> {
+  // A subject such as "2 parcels delivered" needn't be about all of them.
+  is_subject_needed = subject.any(statement => statement.has_number())
+    or not body.any(statement => statement.has_status())
+  var by_parcel = Map<Text, Sightings>()
+  all = if is_subject_needed { subject + body } else { copy body }
+  for section in sections.split(all) else [] {
+    more = sightings.read(none, section.statements, sent)
+    for parcel in section.parcels {
+      edit known = by_parcel.get_or_insert(parcel, Sightings { found: [], is_unclear: false })
+      known.found.extend(more.found)
+      if more.is_unclear { known.is_unclear = true }
+    }
+  }
+
+  by_parcel
 }
 
 // The plain version may be just a note that says to read the other.
@@ -54,8 +84,8 @@ fn best_body(email: Email, phrasebook: Phrasebook, postmark: Postmark) -> List<S
   var body = List<Statement>()
   for version in email.bodies {
     body = statements.read(version, phrasebook, postmark)
-    has_number = body.any(statement => not statement.numbers.is_empty())
-    if has_number and body.any(statement => not statement.statuses.is_empty()) { break }
+    has_number = body.any(statement => statement.has_number())
+    if has_number and body.any(statement => statement.has_status()) { break }
   }
 
   body
@@ -67,11 +97,9 @@ fn Reading.add(edit self, parcel: Str, sightings: Sightings) {
     or @problems.has(:unclear(parcel))
     or @problems.has(:no_status(parcel))
 
-  @updates.append(sightings.found.map(found => Update {
-    parcel,
-    state: found.state,
-    time: found.time,
-  }))
+  // A history may be newest first, so its own order can't break ties.
+  in_order = sightings.found.sorted_by(found => (found.time, Int(found.state)))
+  @updates.append(in_order.map(found => Update { parcel, state: found.state, time: found.time }))
 
   if sightings.is_unclear {
     @problems.push(:unclear(parcel))

@@ -84,3 +84,48 @@ test "a date in the future is a forecast" {
   expect says("Parcel 11111111 in transit, Jan 9") == ["11111111 in_transit 06 12:00"]
   expect says("Parcel 11111111 delivered{each(" ", "\n")}Jan 9") == [`no_status("11111111")`]
 }
+
+test "each parcel in a digest gets its own status" {
+  digest = each(
+    "Parcel 11111111 was delivered and parcel 22222222 is in transit.",
+    "Delivered: parcel 11111111, in transit: parcel 22222222",
+    "Your parcels are on their way.\nParcel 11111111\nStatus: Delivered\nParcel 22222222\nIn transit",
+    "Delivered:\nParcel 11111111\n\nIn transit:\nParcel 22222222",
+    "Parcel 11111111\nDelivered to:\nAnn\nParcel 22222222\nIn transit",
+  )
+  expect says(digest, subject: "1 parcel delivered")
+    == ["11111111 delivered 06 12:00", "22222222 in_transit 06 12:00"]
+}
+
+test "and its own time" {
+  expect says(
+    "Parcel 11111111\nDelayed\nDate: Jan 4 10:00\nParcel 22222222 | Jan 5 11:00 | Departed"
+  ) == ["11111111 delayed 04 10:00", "22222222 in_transit 05 11:00"]
+}
+
+test "one status may cover a list of parcels" {
+  expected: List<Text> = ["11111111 delivered 06 12:00", "22222222 delivered 06 12:00"]
+  expect says("Parcels 11111111 and 22222222 were delivered") == expected
+  expect says("These were delivered.\nParcel 11111111\nParcel 22222222") == expected
+  expect says("Parcel 11111111\nParcel 22222222", subject: "Delivered") == expected
+}
+
+test "a parcel doesn't take its neighbor's status" {
+  digest = each(
+    "Parcel 11111111 delivered\nParcel 22222222 weighed",
+    "Parcel 22222222\nWeighed\nParcel 11111111\nDelivered",
+    "Delivered:\nParcel 11111111\nAwaiting payment:\nParcel 22222222",
+  )
+  expect says(digest, subject: "Delivered")
+    == ["11111111 delivered 06 12:00", `no_status("22222222")`]
+}
+
+test "statuses that might go with either neighbor are unclear" {
+  expect says("In transit\nParcel 11111111\nDelivered\nParcel 22222222")
+    == [`unclear("11111111")`, `unclear("22222222")`]
+}
+
+test "a heading ends at the next status" {
+  expect says("Delivered:\nParcel 11111111\nDelayed\nParcel 22222222")
+    == [`unclear("11111111")`, `no_status("22222222")`]
+}
