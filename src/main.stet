@@ -9,9 +9,10 @@ import zone { Zone }
 import extra/mbox
 import ./email
 import ./local_time
-import ./merger { Merger }
+import ./merger { Merger, Parcel }
 import ./phrases { Phrasebook }
 import ./report { Report }
+import ./tracking
 
 type Days = Int where it >= 1
 
@@ -20,10 +21,13 @@ data Options {
   mailbox: cli.FileOrDash,  // an mbox file, or - for standard input
   stuck_after: Days = 5,    // a parcel is stuck after this many days without progress
   now: Text?,               // take this as the current time, as in 2027-01-07T08:00
+  timelines: Bool,          // print every parcel's timeline in place of the lists
+  parcel: Text?,            // print this parcel's timeline in place of the lists
 }
 
 Options is cli.Cli {
   mailbox as "MAILBOX", stuck_after as "--stuck-after DAYS", now as "--now TIME"
+  parcel as "--parcel NUMBER"
 }
 
 // The message is for the user.
@@ -51,6 +55,12 @@ fn merge_mailbox(
   merger
 }
 
+fn find_parcel(merger: Merger, typed: Str) -> Parcel {
+  number = tracking.normalized(typed)
+  merger.parcels().first_where(parcel => parcel.number == number)
+    else fail BadInput { message: "the mailbox has no update for {number}" }
+}
+
 fn run(options: Options) -> Text {
   local = zone.local(system.time_zone()) catch e { fail BadInput { message: "{e}" } }
   now = current_time(options.now, local)
@@ -58,7 +68,9 @@ fn run(options: Options) -> Text {
     fail BadInput { message: "can't read the mailbox: {e}" }
   }
 
-  Report { merger, local, stuck_after: 24h * options.stuck_after }.lists()
+  report = Report { merger, local, stuck_after: 24h * options.stuck_after }
+  if options.parcel is some(typed) { return report.timelines([find_parcel(merger, typed)]) }
+  if options.timelines { report.timelines(merger.parcels()) } else { report.lists() }
 }
 
 fn report_error(exit_code: u8, message: Str) -> u8 {

@@ -85,3 +85,20 @@ test "a reader that goes away ends the tool with 141" with scenarios {
     expect process.wait_for_exit(1m) == 141
   })
 }
+
+test "a parcel's timeline" with scenarios {
+  timeline = """
+    9400100000000000000006: delivered
+      2027-01-04 09:30  accepted          email 2
+      2027-01-05 08:10  out for delivery  email 4
+      2027-01-05 14:15  delivered         email 3
+      2027-01-06 03:00  in transit        email 5  flagged: can't follow delivered
+
+    """
+  with_tool(() => {
+    expect run_command("morning --now 2027-01-07 --parcel '9400 1000 0000 0000 0000 06'")
+      == CommandResult { stdout: timeline }
+    expect run_command("morning --now 2027-01-07 --timelines").stdout.contains("\n\n{timeline}\n")
+    expect run_command("morning --parcel x1") == refusal("the mailbox has no update for X1")
+  })
+}

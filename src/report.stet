@@ -1,8 +1,8 @@
-// Writes the morning's lists. All text from an email goes through `format_table`, which keeps its
-// control characters from reaching the terminal.
+// Writes the morning's lists, and the timelines. All text from an email goes through
+// `format_table`, which keeps its control characters from reaching the terminal.
 import unicode
 import zone { Zone }
-import ./journey { Standing }
+import ./journey { Standing, Step }
 import ./merger { Merger, Oddity, Parcel }
 import ./states { State }
 
@@ -30,6 +30,20 @@ pub fn Report.lists(self) -> Text {
 
   text.add(section("Doesn't make sense", @odd_rows(parcels)))
   text
+}
+
+pub fn Report.timelines(self, parcels: [Parcel]) -> Text {
+  parcels
+    .map(parcel => {
+      rows = parcel.journey.steps.map(step => @step_row(step))
+      "{parcel.number}: {parcel.journey.state.label}\n{indented_table(rows)}"
+    })
+    .join("\n")
+}
+
+fn Report.step_row(self, step: Step) -> List<Text> {
+  flag = step.flagged_in.map(before => "flagged: can't follow {before.label}") else ""
+  [@time(step.event.time), step.event.state.label, "email {step.event.email}", flag]
 }
 
 table title(standing: Standing) -> Str {
