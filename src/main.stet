@@ -10,6 +10,7 @@ import extra/mbox
 import ./email
 import ./local_time
 import ./merger { Merger, Parcel }
+import ./phrase_file
 import ./phrases { Phrasebook }
 import ./report { Report }
 import ./tracking
@@ -20,13 +21,17 @@ type Days = Int where it >= 1
 data Options {
   mailbox: cli.FileOrDash,  // an mbox file, or - for standard input
   stuck_after: Days = 5,    // a parcel is stuck after this many days without progress
+  phrases: cli.File?,       // a CSV file of more phrases, each with its state
   now: Text?,               // take this as the current time, as in 2027-01-07T08:00
   timelines: Bool,          // print every parcel's timeline in place of the lists
   parcel: Text?,            // print this parcel's timeline in place of the lists
 }
 
 Options is cli.Cli {
-  mailbox as "MAILBOX", stuck_after as "--stuck-after DAYS", now as "--now TIME"
+  mailbox as "MAILBOX"
+  stuck_after as "--stuck-after DAYS"
+  phrases as "--phrases FILE"
+  now as "--now TIME"
   parcel as "--parcel NUMBER"
 }
 
@@ -38,6 +43,15 @@ fn current_time(given: Text?, local: Zone) -> Moment {
   parsed = zone.parse_iso8601(text)
     else fail BadInput { message: "--now needs a time such as 2027-01-07T08:00" }
   local_time.settled(parsed.moment_in(local))
+}
+
+fn load_phrasebook(own: cli.File?) -> Phrasebook {
+  file = own else return Phrasebook()
+  phrases = phrase_file.parse(io.read_text(file.path())) catch e {
+    fail BadInput { message: "can't read the phrases: {e}" }
+  }
+
+  Phrasebook.with_own(phrases) else fail BadInput { message: "there are too many phrases" }
 }
 
 fn merge_mailbox(
@@ -64,7 +78,8 @@ fn find_parcel(merger: Merger, typed: Str) -> Parcel {
 fn run(options: Options) -> Text {
   local = zone.local(system.time_zone()) catch e { fail BadInput { message: "{e}" } }
   now = current_time(options.now, local)
-  merger = merge_mailbox(options.mailbox, Phrasebook(), now, local) catch e {
+  phrasebook = load_phrasebook(options.phrases)
+  merger = merge_mailbox(options.mailbox, phrasebook, now, local) catch e {
     fail BadInput { message: "can't read the mailbox: {e}" }
   }
 

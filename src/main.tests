@@ -1,5 +1,5 @@
 // These tests run the real main on a simulated machine.
-import server/scenarios { CommandResult, run_command, start_command }
+import server/scenarios { CommandResult, run_command, start_command, write_file }
 
 const morning: [u8] = embed "../examples/morning.mbox"
 
@@ -100,5 +100,18 @@ test "a parcel's timeline" with scenarios {
       == CommandResult { stdout: timeline }
     expect run_command("morning --now 2027-01-07 --timelines").stdout.contains("\n\n{timeline}\n")
     expect run_command("morning --parcel x1") == refusal("the mailbox has no update for X1")
+  })
+}
+
+test "the owner's phrases add to the built-in ones, and override them" with scenarios {
+  mailbox =
+    "From a@b Mon Jan  4 09:30:05 2027\nSubject: Paket RR123456785DE ZUGESTELLT, delayed\n\n"
+  command = "- --phrases own --now 2027-01-07"
+  with_tool(() => {
+    write_file("own", "Zugestellt,delivered\ndelayed,ignore\n")
+    expect run_command(command, input: mailbox).stdout.contains("Delivered (1)")
+    write_file("own", "Zugestellt\n")
+    expect run_command(command, input: mailbox)
+      == refusal("can't read the phrases: line 1: expected a phrase, a comma and a state")
   })
 }

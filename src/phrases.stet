@@ -13,14 +13,19 @@ pub data Mention { state: State, first: Int, end: Int }
 pub type Phrasebook { phrases: List<Phrase>, searcher: multi_search.Searcher }
 
 pub fn Phrasebook.new() -> Phrasebook {
-  var phrases = wording.ignored.map(text => Phrase { text, state: none })
+  Phrasebook.with_own([]) else panic("the built-in phrases are few, and none is empty")
+}
+
+// The owner's phrases come first, so they override built-in ones with the same words. Returns none
+// if one is empty, or if there are too many to search for.
+pub fn Phrasebook.with_own(own: [Phrase]) -> Phrasebook? {
+  var phrases = own + wording.ignored.map(text => Phrase { text, state: none })
   for state in State.all {
     for text in wording.phrases_for(state) { phrases.push(Phrase { text, state }) }
   }
 
   needles = phrases.map(phrase => phrase.text.bytes)
-  searcher = multi_search.compile(needles, :overlapping, ignore_case: false)
-    else panic("the built-in phrases are few, and none is empty")
+  searcher = try multi_search.compile(needles, :overlapping, ignore_case: false)
   Phrasebook { phrases, searcher }
 }
 
