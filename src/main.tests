@@ -115,3 +115,12 @@ test "the owner's phrases add to the built-in ones, and override them" with scen
       == refusal("can't read the phrases: line 1: expected a phrase, a comma and a state")
   })
 }
+
+// The first line is left alone, since without it the file is refused as not a mailbox.
+test "a damaged mailbox still gives a report" (position: u16, new_byte: u8?) with scenarios {
+  var input = copy morning
+  start = morning.find_or_end('\n') + 1
+  index = start + Int(position) % (morning.size - start)
+  if new_byte is some(byte) { input[index] = byte } else { input.truncate(index) }
+  with_tool(() => { expect run_command("-", input: input).exit_code == 0 })
+}

@@ -54,7 +54,7 @@ table title(standing: Standing) -> Str {
 }
 
 fn section(heading: Str, rows: [List<Text>]) -> Text {
-  "\n{heading} ({rows.size})\n{indented_table(rows)}"
+  "\n{heading} ({rows.size.with_commas()})\n{indented_table(rows)}"
 }
 
 fn indented_table(rows: [List<Text>]) -> Text {

@@ -129,3 +129,47 @@ test "a heading ends at the next status" {
   expect says("Delivered:\nParcel 11111111\nDelayed\nParcel 22222222")
     == [`unclear("11111111")`, `no_status("22222222")`]
 }
+
+const scraps: List<Text> = [
+  "Parcel 11111111",
+  "22222222",
+  "1Z999AA10123456784",
+  "9400 1000",
+  "Delivered",
+  "in transit",
+  "will be",
+  "if",
+  "Jan 5",
+  "14:15",
+  "Date:",
+  "2027-01-04T10:00Z",
+  "0000-01-01 00:00 +1400",
+  "at",
+  "Friday",
+  "https://x.example/",
+  "é",
+  ":",
+  ".",
+  "?",
+  "|",
+  "-",
+  "\n",
+  "\n",
+  ":\n",
+]
+
+// Mostly scraps of emails, since random text would seldom hold a number or a status.
+fn jumble(picks: [u8], noise: Str) -> Text {
+  picks.map(pick => if pick == 255 { "{noise}" } else { scraps[Int(pick) % scraps.size] }).join(" ")
+}
+
+test "any email gives an update or a problem, and nothing after it was sent" (
+  subject: List<u8>,
+  body: List<u8>,
+  noise: Text,
+) {
+  email = email_with(jumble(subject, noise), [jumble(body, noise)])
+  reading = read(email, Phrasebook(), Zone.new_utc())
+  expect reading.updates.size + reading.problems.size > 0
+  expect reading.updates.all(update => email.sent is some(sent) and update.time <= sent)
+}

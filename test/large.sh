@@ -1,0 +1,43 @@
+#!/bin/sh
+# Runs years of mail through the built program, and then single emails of an unreasonable size.
+set -eu
+export TZ=UTC
+
+expect_line() {
+  grep -qxF -- "$1" out || { echo "expected '$1', but got: $(head -n 5 out)"; exit 1; }
+}
+
+# Each parcel's events come newest first, and one comes twice. Every tenth is never delivered.
+awk 'BEGIN {
+  split("Delivered,Out for delivery,In transit,In transit,Picked up", status, ",")
+  split("5,4,3,3,2", day, ",")
+  for (step = 1; step <= 5; step++) for (parcel = 0; parcel < 20000; parcel++) {
+    if (step == 1 && parcel % 10 == 0) continue
+    print "From a@post.example Wed Jan  6 09:00:00 2027\nContent-Type: text/html\n"
+    printf "<p>Parcel %d<p>%s on January %d at 9:00 am\n", 10000000 + parcel, status[step], day[step]
+    for (line = 0; line < 10; line++) print "<p>Thank you for shipping with us. Please do not reply.</p>"
+    print ""
+  }
+}' > mailbox
+"$PROGRAM" mailbox --now 2027-02-01 > out
+expect_line '20,000 parcels in 98,000 emails, as of 2027-02-01 00:00'
+expect_line 'Stuck (2,000)'
+expect_line 'Delivered (18,000)'
+expect_line "Doesn't make sense (0)"
+
+# Writes one email that has a first line, and then 50,000 numbered copies of a pattern.
+read_huge_email() {
+  awk -v first="$1" -v pattern="$2" 'BEGIN {
+    print "From a@post.example Wed Jan  6 09:00:00 2027\n\n" first
+    for (count = 0; count < 50000; count++) printf pattern, 10000000 + count
+  }' | "$PROGRAM" - --now 2027-02-01 > out
+}
+
+read_huge_email '' 'Parcel %d was delivered\n'
+expect_line 'Delivered (50,000)'
+read_huge_email '' 'parcel %d was delivered and '
+expect_line 'Delivered (50,000)'
+read_huge_email 'Delivered:' 'Parcel %d\n'
+expect_line 'Delivered (50,000)'
+read_huge_email 'Parcel 11111111' 'Jan 5 10:00\nIn transit\nRef %d\n'
+expect_line 'Stuck (1)'
