@@ -29,7 +29,12 @@ fn facts_in_sentence(passage: Passage, mentions: [Mention], start: Int, end: Int
     }
 
     limit = mentions.get(index + 1)?.first else end
-    if not is_hedged and not is_taken_back(passage, mention.end, limit) { facts.push(mention) }
+    if not (is_hedged
+        or is_taken_back(passage, mention.end, limit)
+        or stays_with_carrier(passage, mention)) {
+      facts.push(mention)
+    }
+
     if starts_clause(passage, mention.end) { is_hedged = false }
     from = mention.end
   }
@@ -56,6 +61,7 @@ fn is_hedge(passage: Passage, at: Int) -> Bool {
     "t" | "ll" => passage.gap_before(at) == "'"
     "will" | "would" | "could" | "might" | "be" | "being" | "get" | "gets" | "getting" => true
     "expected" | "estimated" | "scheduled" | "soon" | "almost" | "nearly" | "before" => true
+    "fail" | "failed" | "unable" | "want" | "need" | "hope" => true
     "may" => next == "have"  // It's also a month.
     "after" => next is "it" | "your" | "the"
     "no" => not next.bytes.any(byte => byte.is_digit())  // It's also short for "number".
@@ -77,6 +83,21 @@ fn is_taken_back(passage: Passage, from: Int, limit: Int) -> Bool {
   for at in from..limit {
     if starts_clause(passage, at) { break }
     if passage.word(at) is "if" | "unless" | "once" { return true }
+  }
+
+  false
+}
+
+// "Delivered to our depot" and "returned to the post office" don't end a journey.
+fn stays_with_carrier(passage: Passage, mention: Mention) -> Bool {
+  if mention.state is not :delivered | :returning | :returned { return false }
+  if passage.word(mention.end) != "to" { return false }
+
+  // The place is the word after "to", with up to two more before it, as in "our local depot".
+  for at in mention.end + 1..min(mention.end + 4, passage.words.size) {
+    if passage.gap_before(at) != " " or passage.word(at) is "by" | "from" { break }
+    if passage.word(at) is "depot" | "hub" | "facility" | "carrier" | "courier" { return true }
+    if passage.word(at) == "post" and passage.word(at + 1) == "office" { return true }
   }
 
   false

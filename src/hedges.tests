@@ -28,6 +28,8 @@ test "a delivery that hasn't happened isn't one" {
       "Delivered tomorrow",
       "Delivered: No",
       "It has not been picked up or delivered.",
+      "We failed to have it delivered.",
+      "We want it delivered quickly.",
     )
   ).is_empty()
 }
@@ -37,6 +39,7 @@ test "a delivery that has happened is one" {
     each(
       "Your parcel has been delivered.",
       "Delivered by FedEx",
+      "Delivered to Ann by courier",
       "On 5 May your parcel was delivered.",
       "Tracking no. 1234567890 was delivered.",
       "You weren't in, so it was delivered to a neighbor.",
@@ -52,4 +55,11 @@ test "a hedge leaves the rest of the sentence alone" {
   expect facts("It could not be delivered and is being returned") == [:delivery_failed, :returning]
   expect facts("It's ready for pickup, and is returned to sender if you don't come")
     == [:ready_for_pickup]
+}
+
+test "a journey doesn't end at the carrier's own door" {
+  place = each("the depot", "our local hub", "the post office")
+  expect facts("It {each("was delivered", "was returned", "is being returned")} to {place}.")
+    .is_empty()
+  expect facts("It was returned to the sender.") == [:returned]
 }

@@ -29,6 +29,9 @@ pub fn phrases_for(state: State) -> List<Text> {
       "has shipped",
       "has been shipped",
       "has been dispatched",
+      "order shipped",
+      "status: shipped",
+      "collected by our driver",
       "collected from sender",
       "collected from the sender",
       "we've received your parcel",
@@ -50,6 +53,9 @@ pub fn phrases_for(state: State) -> List<Text> {
       "arrived at the depot",
       "arrived at our depot",
       "arrived at hub",
+      "arrived at our usps",
+      "arrived at the sorting center",
+      "arrived at the sorting centre",
       "arrived at sort facility",
       "arrived at delivery facility",
       "arrived at post office",
@@ -79,6 +85,8 @@ pub fn phrases_for(state: State) -> List<Text> {
       "delivery failed",
       "failed delivery",
       "delivery attempt failed",
+      "delivery was unsuccessful",
+      "failed to deliver",
       "tried to deliver",
       "unable to deliver",
       "could not deliver",
@@ -131,6 +139,9 @@ pub fn phrases_for(state: State) -> List<Text> {
       "returned to the shipper",
       "has been returned",
       "was returned",
+      "status: returned",
+      "parcel returned",
+      "package returned",
       "delivered to sender",
       "delivered to the sender",
       "delivered back to",
@@ -145,8 +156,4 @@ pub const ignored: List<Text> = [
   "message was delivered",
   "cards accepted",
   "returns accepted",
-  "was returned to the depot",
-  "has been returned to the depot",
-  "being returned to the depot",
-  "on its way back to the depot",
 ]
