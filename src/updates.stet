@@ -81,14 +81,29 @@ fn read_several(subject: [Statement], body: [Statement], sent: Moment) -> Map<Te
 
 // The plain version may be just a note that says to read the other.
 fn best_body(email: Email, phrasebook: Phrasebook, postmark: Postmark) -> List<Statement> {
-  var body = List<Statement>()
+  var best = List<Statement>()
   for version in email.bodies {
+    if usefulness(best) == :complete { break }
     body = statements.read(version, phrasebook, postmark)
-    has_number = body.any(statement => statement.has_number())
-    if has_number and body.any(statement => statement.has_status()) { break }
+    if Int(usefulness(body)) > Int(usefulness(best)) { best = body }
   }
 
-  body
+  best
+}
+
+// From least to most. The subject may supply whatever a body lacks.
+type Usefulness = empty | times_only | number_only | status_only | complete
+
+fn usefulness(body: [Statement]) -> Usefulness {
+  match (
+    body.any(statement => statement.has_number()),
+    body.any(statement => statement.has_status()),
+  ) {
+    (true, true) => :complete
+    (false, true) => :status_only
+    (true, false) => :number_only
+    (false, false) => if body.is_empty() { :empty } else { :times_only }
+  }
 }
 
 fn Reading.add(edit self, parcel: Str, sightings: Sightings) {

@@ -33,6 +33,11 @@ test "the HTML is read if the plain version says too little" {
     == ["11111111 in_transit 06 12:00"]
 }
 
+test "and the plain version is kept if the HTML says less" {
+  expect summary(email_with("Parcel 11111111", ["It is in transit", "See the picture"]))
+    == ["11111111 in_transit 06 12:00"]
+}
+
 test "an email that can't be used says why" {
   expect says("It was delivered") == ["no_number"]
   expect says("Parcel 11111111 will be delivered") == [`no_status("11111111")`]
