@@ -12,3 +12,28 @@
 4. I'm never told that a parcel was delivered because an email says that it will be, or wasn't.
 5. A parcel that has stopped moving is listed as stuck, and one that has arrived never is.
 6. An email that can't be understood is listed, and not silently skipped.
+
+## Other rules
+Parcels and lists
+- A parcel is known by its tracking number alone, ignoring case, spaces and hyphens. Check digits aren't tested.
+- Any sender is believed. The carrier that's shown is the domain that sent the latest applied update.
+- A parcel's first event may have any state.
+- Progress is a scan in transit, or a change to any state but delayed. So reminders and delay notices don't keep a parcel off the stuck list.
+- Unfinished parcels are listed longest wait first, and finished ones newest first. They stay listed as long as their emails are in the mailbox.
+- An update dated after the current time is listed as not making sense, and is left out of the timeline.
+- A damaged email is read as far as possible, and is listed too.
+
+Numbers and phrases
+- UPS, USPS and international postal (S10) numbers are known by their shape. Any other needs 8 characters, 5 of them digits, and a label such as "tracking number" or "parcel". With 10 characters, it may begin a table's row instead.
+- The plain body is read, unless the HTML one has a number or a status that it lacks. Hidden HTML and attachments aren't read, and in a link only a number of a known shape counts.
+- A phrase that's denied, promised, conditional or part of a question is ignored. That only works in English, even for the owner's own phrases.
+- If an email names several states without times, its subject picks one, or else the furthest wins. If that would be delivered, the email is listed as unclear, since it may just show a progress bar.
+- In an email about several parcels, a status belongs to the number before it, unless it's a heading over a list.
+
+Times
+- An event's time is the one written beside its status, or on a line such as "Date: …". Failing that it's the Date header, and then the time on the mbox's separator line.
+- A time with no zone is in the Date header's zone, unless that's UTC. Then it's in the owner's.
+- A day with no time of day means the end of that day, or the time of the email if that's earlier.
+- A missing year, and whether 01/05 is in January or May, are settled by the date nearest to the email's.
+- No event is later than its email. A time that's over 12 hours later, or a later day, is a forecast: the status takes the email's time, or is ignored if it's delivered or returned.
+- Events with the same time in one email are taken in the order of a journey.
