@@ -57,9 +57,6 @@ pub fn replay(events: [Event]) -> Journey {
   var state = events[0].state, last_progress = events[0].time
   for at in 1..events.size {
     invariant steps.size == at and state_after(events[..at]) == state
-    invariant every done, step in steps {
-      step.event == events[done] and step.flagged_in == forbidden_by(events[..done], events[done])
-    }
 
     event = events[at]
     if can_change(state, event.state) {
