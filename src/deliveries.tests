@@ -1,0 +1,76 @@
+// Runs the whole program on emails that are easy to take for a delivery, or to miss one in.
+import server/scenarios { CommandResult, run_command }
+import ./main
+
+// `sent` is a day in January 2027 and an hour, in UTC.
+fn mail(carrier: Str, sent: (Int, Int), subject: Str, body: Str) -> Text {
+  sender = "a@{carrier}.example"
+  date = "{sent.0} Jan 2027 {sent.1.zero_pad(2)}:00:00 +0000"
+  "From {sender} Fri Jan 15 00:00:00 2027\nFrom: {sender}\nDate: {date}\nSubject: {subject}\n\n{body}\n\n"
+}
+
+fn expect_output(options: Str, mailbox: [Text], output: Str) {
+  scenarios.run(main.main, autostart: false, () => {
+    expect run_command("- --now 2027-01-15T08:00 {options}", input: mailbox.join(""))
+      == CommandResult { stdout: output }
+  })
+}
+
+test "an advertisement doesn't keep a parcel off the stuck list" with scenarios {
+  mailbox = [
+    mail(
+      "ups",
+      (4, 9),
+      "Your package 1Z999AA10123456784 is on its way",
+      "Scheduled delivery: Friday.\n\nHave your packages delivered to a locker near you.",
+    ),
+    mail(
+      "ups",
+      (6, 9),
+      "Your package 1Z999AA10123456784 is delayed",
+      "We are sorry.\n\nOver 20 million parcels delivered every day.",
+    ),
+  ]
+  lists = """
+    1 parcel in 2 emails, as of 2027-01-15 08:00
+
+    Stuck (1)
+      1Z999AA10123456784  delayed  last moved 2027-01-04 09:00 (10 days)  ups.example
+
+    Delivered (0)
+
+    Returned (0)
+
+    On the way (0)
+
+    Doesn't make sense (0)
+
+    """
+  expect_output("", mailbox, lists)
+}
+
+test "under a subject with another state, a delivery needs a time" with scenarios {
+  mailbox = [
+    mail(
+      "ups",
+      (6, 16),
+      "Your package 1Z999AA10123456784 is on its way",
+      "Your package was delivered at 2:15 pm on January 6, 2027.",
+    ),
+    mail(
+      "ups",
+      (6, 17),
+      "Your package 1Z999AA10123456795 has shipped",
+      "Your package is in transit.\n\nOver 20 million parcels delivered every day.",
+    ),
+  ]
+  timelines = """
+    1Z999AA10123456784: delivered
+      2027-01-06 14:15  delivered  email 1
+
+    1Z999AA10123456795: in transit
+      2027-01-06 17:00  in transit  email 2
+
+    """
+  expect_output("--timelines", mailbox, timelines)
+}
