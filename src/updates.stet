@@ -50,8 +50,32 @@ fn read_text(email: Email, phrasebook: Phrasebook, postmark: Postmark) -> Readin
   reading
 }
 
+spec fn names(text: [Statement], state: State) -> Bool {
+  any statement in text {
+    any status in statement.statuses { status.state == state }
+  }
+}
+
+// The time is written with a "delivered", or on a line of its own.
+spec fn could_date_a_delivery(text: [Statement], time: Moment) -> Bool {
+  any statement in text {
+    statement.loose_time == :at(time) or any status in statement.statuses {
+      status.state == :delivered and status.when == :at(time)
+    }
+  }
+}
+
 // A subject that names several states can't settle anything, and is read as part of the body.
 fn read_one(subject: [Statement], body: [Statement], sent: Moment) -> Sightings {
+  // If the subject gives the parcel another state, it's delivered only if the email says when.
+  claim if subject.any(statement => statement.has_status()) and not names(subject, :delivered) {
+    every found in result.found {
+      if found.state == :delivered {
+        could_date_a_delivery(subject, found.time) or could_date_a_delivery(body, found.time)
+      }
+    }
+  }
+
   announced = subject.flat_map(statement => statement.statuses)
   if announced.all(status => status.state == announced[0].state) {
     sightings.read(announced.first(), body, sent)

@@ -178,3 +178,91 @@ test "any email gives an update or a problem, and nothing after it was sent" (
   expect reading.updates.size + reading.problems.size > 0
   expect reading.updates.all(update => email.sent is some(sent) and update.time <= sent)
 }
+
+const other_subjects: List<Text> = [
+  "On its way",
+  "Delayed",
+  "Out for delivery",
+  "Returned to sender",
+  "Picked up and on its way",
+  "In transit, and will be delivered soon",
+]
+
+const slogans: List<Text> = [
+  "Over 20 million parcels delivered every day.",
+  "Parcels are delivered with care",
+  "Half of all parcels signed for by a neighbor!",
+]
+
+const journey_lines: List<Text> = [
+  "In transit",
+  "Accepted",
+  "Weighed",
+  "Jan 4 10:00",
+  "Jan 5 10:00",
+  "Date: Jan 5 11:00",
+  "Jan 5 12:00 Departed",
+  "Delivered",
+]
+
+fn pick(choices: [Text], number: u8) -> Text { choices[Int(number) % choices.size] }
+
+// The semicolon ends a line for certain, where a mail program might have wrapped it.
+fn one_to_a_line(lines: [Text]) -> Text { lines.join(";\n") }
+
+test "under a subject with another state, a slogan changes nothing, wherever it stands" (
+  picks: List<u8>,
+  place: u8,
+  slogan: u8,
+  subject: u8,
+) {
+  var lines = picks.map(number => pick(journey_lines, number))
+  heading = "Parcel 11111111: {pick(other_subjects, subject)}"
+  without = says(one_to_a_line(lines), heading)
+  lines.insert(Int(place) % (lines.size + 1), pick(slogans, slogan))
+  expect says(one_to_a_line(lines), heading) == without
+}
+
+test "nor does any other delivery that has no time of its own" {
+  subject = each(other_subjects)
+  delivery = each("Delivered", "It was delivered today.", "Left at front door")
+  rest = each("", "In transit", "Date: Jan 5 10:00", "Jan 5 10:00 Departed")
+  expect says("Parcel 11111111\n{delivery}\n{rest}", subject)
+    == says("Parcel 11111111\n{rest}", subject)
+}
+
+test "so it doesn't keep the HTML from being read" {
+  plain = "Parcel 11111111\n{each("Delivered", slogans[0])}"
+  expect summary(email_with("On its way", [plain, "Parcel 11111111 delayed on Jan 5 at 10:00"]))
+    == ["11111111 delayed 05 10:00"]
+}
+
+test "a delivery with a time of its own counts under any subject that leaves room for it" {
+  subject = each(other_subjects.filter(subject => subject != "Returned to sender"))
+  row = each(
+    "Delivered",
+    "Leeds | Delivered",
+    "Your item has now been delivered.",
+    "Item delivered",
+  )
+  history = each(
+    "Jan 5 14:15 {row}",
+    "Jan 5 08:00\nIn transit\nJan 5 14:15\n{row}",
+    "{row}\nLeeds\nJan 5 14:15\nIn transit\nLeeds\nJan 5 08:00",
+  )
+  expect says("Parcel 11111111\n{history}", subject).has("11111111 delivered 05 14:15")
+}
+
+test "in a digest, the subject outranks an untimed delivery for the parcels that it names" {
+  body = "Parcel 11111111 was delivered.\nParcel 22222222 was delivered."
+  expect says(body, subject: "Parcel 11111111 is on its way")
+    == ["11111111 in_transit 06 12:00", "22222222 delivered 06 12:00"]
+  expect says(body, subject: "Your parcels are on their way")
+    == ["11111111 delivered 06 12:00", "22222222 delivered 06 12:00"]
+}
+
+test "and a slogan delivers none of them" {
+  subject = each("Your parcels are on their way", "Parcels 11111111 and 22222222 are on their way")
+  expect says("Parcel 11111111\nParcel 22222222\n{each(slogans)}", subject)
+    == says("Parcel 11111111\nParcel 22222222", subject)
+}
