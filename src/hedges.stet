@@ -103,6 +103,26 @@ fn stays_with_carrier(passage: Passage, mention: Mention) -> Bool {
   false
 }
 
+// Returns the word that leads up to a phrase, past any adverbs, or "" if punctuation does.
+pub fn lead_word(passage: Passage, first: Int) -> Str {
+  var at = first
+  while at > 0 and passage.gap_before(at) is " " | "'" {
+    at -= 1
+    if not is_adverb(passage.word(at)) { return passage.word(at) }
+  }
+
+  ""
+}
+
+// Recognizes a word that makes a statement of the phrase that it leads up to.
+pub fn asserts(word: Str) -> Bool {
+  word is "was" | "were" | "is" | "s" | "been" | "has" | "have" | "ve" | "we" | "as"
+}
+
+fn is_adverb(word: Str) -> Bool {
+  word is "now" | "just" | "already" | "also" | "today" or word.ends_with("ly")
+}
+
 fn is_deadline(word: Str) -> Bool {
   word.get(0) is some('0'..='9')
     or word.ends_with("day")

@@ -12,15 +12,23 @@ pub data Sightings {
   is_unclear: Bool,  // It announces something more, which couldn't be settled.
 }
 
-pub fn read(subject: Status?, body: [Statement], sent: Moment) -> Sightings {
-  loose_times = body.filter_map(statement => statement.loose_time)
-  is_stacked_history = loose_times.size > 1
-  statuses = if is_stacked_history {
-    paired_with_loose_times(body)
-  } else {
-    body.flat_map(statement => statement.statuses)
+// The time is written with a "delivered", or on a line of its own.
+pub spec fn could_date_a_delivery(text: [Statement], time: Moment) -> Bool {
+  any statement in text {
+    statement.loose_time == :at(time) or any status in statement.statuses {
+      status.state == :delivered and status.when == :at(time)
+    }
+  }
+}
+
+pub fn read(subject: Status?, body: [Statement], sent: Moment, doubts_delivery: Bool) -> Sightings {
+  claim if doubts_delivery and subject?.state != :delivered {
+    every found in result.found {
+      if found.state == :delivered { could_date_a_delivery(body, found.time) }
+    }
   }
 
+  statuses = statuses_in(body, doubts_delivery)
   var found = statuses.filter_map(status => sighting(status.state, try status.when, sent))
   var is_unclear = false
 
@@ -29,7 +37,8 @@ pub fn read(subject: Status?, body: [Statement], sent: Moment) -> Sightings {
     match headline.choose(subject?.state, statuses.map(status => status.state)) {
       :state(state)
           if not statuses.any(status => status.state == state and status.when is not none) => {
-        loose_time = if is_stacked_history { none } else { loose_times.first() }
+        loose_times = body.filter_map(statement => statement.loose_time)
+        loose_time = if is_stacked_history(body) { none } else { loose_times.first() }
         if sighting(state, loose_time else subject?.when else :at(sent), sent) is some(announced) {
           found.push(announced)
         }
@@ -42,6 +51,29 @@ pub fn read(subject: Status?, body: [Statement], sent: Moment) -> Sightings {
   Sightings { found, is_unclear }
 }
 
+// A delivery that's in doubt needs a time of its own, in its sentence or its row of a history.
+pub fn statuses_in(body: [Statement], doubts_delivery: Bool) -> List<Status> {
+  claim every status in result {
+    if doubts_delivery and status.state == :delivered {
+      status.when is some(:at(time)) and could_date_a_delivery(body, time)
+    }
+  }
+
+  all = if is_stacked_history(body) {
+    paired_with_loose_times(body)
+  } else {
+    body.flat_map(statement => statement.statuses)
+  }
+
+  all.filter(status => {
+    not doubts_delivery or status.state != :delivered or status.when is some(:at(_))
+  })
+}
+
+fn is_stacked_history(body: [Statement]) -> Bool {
+  body.count(statement => statement.loose_time is not none) > 1
+}
+
 // "In transit, 9 January" is in transit now, but "Delivered 9 January" is only a promise.
 fn sighting(state: State, when: When, sent: Moment) -> Sighting? {
   match when {
@@ -52,6 +84,12 @@ fn sighting(state: State, when: When, sent: Moment) -> Sighting? {
 
 // In a stacked history, each time is on the line above its status or on the line below.
 fn paired_with_loose_times(body: [Statement]) -> List<Status> {
+  claim every status in result {
+    if status.state == :delivered and status.when is some(:at(time)) {
+      could_date_a_delivery(body, time)
+    }
+  }
+
   entries = body.filter(statement => statement.loose_time is not none or statement.has_status())
   step = if are_times_above(entries) { -1 } else { 1 }
   var statuses = List<Status>()

@@ -24,10 +24,16 @@ type Meaning = number(Text) | status(State) | time(When)
 // The words `first..end` have this meaning.
 data Mark { meaning: Meaning, first: Int, end: Int }
 
-pub fn read(text: Str, phrasebook: Phrasebook, postmark: Postmark) -> List<Statement> {
+pub fn read(
+  text: Str,
+  phrasebook: Phrasebook,
+  postmark: Postmark,
+  skips_slogans: Bool = false,
+) -> List<Statement> {
   passage = Passage(text)
   var statements = List<Statement>(), start = 0
-  marks = marks_in(passage, phrasebook, postmark)
+  var marks = marks_in(passage, phrasebook, postmark)
+  if skips_slogans { marks = without_slogans(passage, marks) }
   for index in 1..=marks.size {
     if index == marks.size or sentences_apart(passage, marks[index - 1], marks[index]) > 0 {
       for part in split_by_parcel(marks[start..index]) {
@@ -102,6 +108,23 @@ fn marks_in(passage: Passage, phrasebook: Phrasebook, postmark: Postmark) -> Lis
   }
 
   marks
+}
+
+// Left in, a slogan could pass for a row of a history, and take the time on a line beside it.
+fn without_slogans(passage: Passage, marks: [Mark]) -> List<Mark> {
+  var kept = List<Mark>()
+  for sentence in marks.chunks_by(mark => passage.words[mark.first].sentence) {
+    if not (sentence is [mark] and is_slogan(passage, mark)) { kept.extend(sentence) }
+  }
+
+  kept
+}
+
+// Recognizes a delivery that's only mentioned in passing, as in "20 million parcels delivered".
+fn is_slogan(passage: Passage, mark: Mark) -> Bool {
+  if mark.meaning is not :status(:delivered) { return false }
+  lead = hedges.lead_word(passage, mark.first)
+  not (hedges.asserts(lead) or lead is "" | "parcel" | "package" | "item" | "shipment" | "status")
 }
 
 const words_that_introduce_a_time = 4

@@ -5,7 +5,7 @@ import ./email { Email }
 import ./event_times { Postmark }
 import ./phrases { Phrasebook }
 import ./sections
-import ./sightings { Sightings }
+import ./sightings { Sightings, could_date_a_delivery }
 import ./statements { Statement }
 import ./states { State }
 
@@ -33,8 +33,8 @@ pub fn read(email: Email, phrasebook: Phrasebook, local: Zone) -> Reading {
 
 fn read_text(email: Email, phrasebook: Phrasebook, postmark: Postmark) -> Reading {
   subject = statements.read(email.subject, phrasebook, postmark)
-  body = best_body(email, phrasebook, postmark)
-  parcels = Set.of((subject + body).flat_map(statement => statement.numbers)).keys()
+  body = best_body(email, subject, phrasebook, postmark)
+  parcels = parcels_in(subject + body)
   var reading = Reading {}
   match parcels {
     [] => reading.problems.push(:no_number)
@@ -50,18 +50,19 @@ fn read_text(email: Email, phrasebook: Phrasebook, postmark: Postmark) -> Readin
   reading
 }
 
+fn parcels_in(text: [Statement]) -> List<Text> {
+  Set.of(text.flat_map(statement => statement.numbers)).keys()
+}
+
+// Under a subject that only names other states, a "delivered" is likely to be an advertisement.
+fn casts_doubt(subject: [Statement]) -> Bool {
+  announced = subject.flat_map(statement => statement.statuses)
+  not announced.is_empty() and announced.all(status => status.state != :delivered)
+}
+
 spec fn names(text: [Statement], state: State) -> Bool {
   any statement in text {
     any status in statement.statuses { status.state == state }
-  }
-}
-
-// The time is written with a "delivered", or on a line of its own.
-spec fn could_date_a_delivery(text: [Statement], time: Moment) -> Bool {
-  any statement in text {
-    statement.loose_time == :at(time) or any status in statement.statuses {
-      status.state == :delivered and status.when == :at(time)
-    }
   }
 }
 
@@ -78,9 +79,9 @@ fn read_one(subject: [Statement], body: [Statement], sent: Moment) -> Sightings 
 
   announced = subject.flat_map(statement => statement.statuses)
   if announced.all(status => status.state == announced[0].state) {
-    sightings.read(announced.first(), body, sent)
+    sightings.read(announced.first(), body, sent, casts_doubt(subject))
   } else {
-    sightings.read(none, subject + body, sent)
+    sightings.read(none, subject + body, sent, casts_doubt(subject))
   }
 }
 
@@ -89,11 +90,14 @@ fn read_several(subject: [Statement], body: [Statement], sent: Moment) -> Map<Te
   // A subject such as "2 parcels delivered" needn't be about all of them.
   is_subject_needed = subject.any(statement => statement.has_number())
     or not body.any(statement => statement.has_status())
+  doubted = parcels_in_doubt(subject)
   var by_parcel = Map<Text, Sightings>()
   all = if is_subject_needed { subject + body } else { copy body }
   for section in sections.split(all) else [] {
-    more = sightings.read(none, section.statements, sent)
+    trusting = sightings.read(none, section.statements, sent, doubts_delivery: false)
+    doubting = sightings.read(none, section.statements, sent, doubts_delivery: true)
     for parcel in section.parcels {
+      more = if doubted.has(parcel) { doubting } else { trusting }
       edit known = by_parcel.get_or_insert(parcel, Sightings { found: [], is_unclear: false })
       known.found.extend(more.found)
       if more.is_unclear { known.is_unclear = true }
@@ -103,13 +107,28 @@ fn read_several(subject: [Statement], body: [Statement], sent: Moment) -> Map<Te
   by_parcel
 }
 
+// Returns the parcels that a subject names, and gives a state other than delivered.
+fn parcels_in_doubt(subject: [Statement]) -> Set<Text> {
+  var doubted = Set<Text>()
+  for section in sections.split(subject) else [] {
+    if casts_doubt(section.statements) { doubted.extend(section.parcels) }
+  }
+
+  doubted
+}
+
 // The plain version may be just a note that says to read the other.
-fn best_body(email: Email, phrasebook: Phrasebook, postmark: Postmark) -> List<Statement> {
+fn best_body(
+  email: Email,
+  subject: [Statement],
+  phrasebook: Phrasebook,
+  postmark: Postmark,
+) -> List<Statement> {
   var best = List<Statement>()
   for version in email.bodies {
-    if usefulness(best) == :complete { break }
-    body = statements.read(version, phrasebook, postmark)
-    if Int(usefulness(body)) > Int(usefulness(best)) { best = body }
+    if usefulness(subject, best) == :complete { break }
+    body = statements.read(version, phrasebook, postmark, skips_slogans: casts_doubt(subject))
+    if Int(usefulness(subject, body)) > Int(usefulness(subject, best)) { best = body }
   }
 
   best
@@ -118,10 +137,11 @@ fn best_body(email: Email, phrasebook: Phrasebook, postmark: Postmark) -> List<S
 // From least to most. The subject may supply whatever a body lacks.
 type Usefulness = empty | times_only | number_only | status_only | complete
 
-fn usefulness(body: [Statement]) -> Usefulness {
+fn usefulness(subject: [Statement], body: [Statement]) -> Usefulness {
+  doubts_delivery = casts_doubt(subject) and parcels_in(subject + body).size <= 1
   match (
     body.any(statement => statement.has_number()),
-    body.any(statement => statement.has_status()),
+    not sightings.statuses_in(body, doubts_delivery).is_empty(),
   ) {
     (true, true) => :complete
     (false, true) => :status_only

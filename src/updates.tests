@@ -243,7 +243,7 @@ test "a delivery with a time of its own counts under any subject that leaves roo
     "Delivered",
     "Leeds | Delivered",
     "Your item has now been delivered.",
-    "Item delivered",
+    "Item successfully delivered",
   )
   history = each(
     "Jan 5 14:15 {row}",
