@@ -74,3 +74,44 @@ test "under a subject with another state, a delivery needs a time" with scenario
     """
   expect_output("--timelines", mailbox, timelines)
 }
+
+test "a promise to have a parcel delivered is no status" with scenarios {
+  subject = "Update on 1Z999AA10123456784"
+  mailbox = [
+    mail("ups", (13, 9), subject, "Your package is in transit."),
+    mail("ups", (14, 7), subject, "We aim to have your parcel delivered today."),
+  ]
+  lists = """
+    1 parcel in 2 emails, as of 2027-01-15 08:00
+
+    Stuck (0)
+
+    Delivered (0)
+
+    Returned (0)
+
+    On the way (1)
+      1Z999AA10123456784  in transit  last moved 2027-01-13 09:00 (1 day)  ups.example
+
+    Doesn't make sense (1)
+      email 2  1Z999AA10123456784: no known status  ups.example "Update on 1Z999AA10123456784"
+
+    """
+  expect_output("", mailbox, lists)
+}
+
+test "to have delivered it is a delivery" with scenarios {
+  mailbox = [
+    mail("ups", (6, 12), "Update on 1Z999AA10123456784", "We have delivered your parcel."),
+    mail("ups", (6, 13), "Update on 1Z999AA10123456795", "Your parcels have been delivered."),
+  ]
+  timelines = """
+    1Z999AA10123456784: delivered
+      2027-01-06 12:00  delivered  email 1
+
+    1Z999AA10123456795: delivered
+      2027-01-06 13:00  delivered  email 2
+
+    """
+  expect_output("--timelines", mailbox, timelines)
+}
