@@ -63,3 +63,82 @@ test "a journey doesn't end at the carrier's own door" {
     .is_empty()
   expect facts("It was returned to the sender.") == [:returned]
 }
+
+const wishes: List<Text> = [
+  "Have",
+  "We aim to have",
+  "We're working to have",
+  "You can have",
+  "We'll have",
+  "Thanks for having",
+  "Everyone has",
+]
+
+const things: List<Text> = [
+  "it",
+  "your packages",
+  "groceries",
+  "1Z999AA10123456784",
+  "the item that was ordered",
+  "the goods you have bought",
+  "your order packed and",
+  "them safely",
+]
+
+const endings: List<Text> = [
+  "delivered today.",
+  "delivered at 2:15 pm on January 6, 2027.",
+  "left at the front door.",
+  "delivered to the sender.",
+]
+
+test "to have something delivered says nothing of where it is" {
+  expect facts("{each(wishes)} {each(things)} {each(endings)}").is_empty()
+}
+
+test "however its object is punctuated or wrapped" {
+  thing = each(
+    "your parcel, 1Z999AA10123456784, ",
+    "your letters, parcels and pallets ",
+    "your parcel (tracking: 1Z999AA10123456784) ",
+    "your parcel\n",
+    "your parcel\n1Z999AA10123456784 ",
+  )
+  expect facts("{each("Have", "We aim to have")} {thing}delivered today.").is_empty()
+}
+
+test "to aim to have delivered it is a promise too" {
+  expect facts("We {each("aim", "plan", "expect")} to have delivered it by Friday.").is_empty()
+}
+
+test "a delivery that has happened is one, whatever else is had" {
+  before = each(
+    "",
+    "Have a nice day. ",
+    "We have good news: ",
+    "We have an update, ",
+    "We have confirmation that ",
+    "Have a look\n",
+  )
+  report = each(
+    "we have delivered your parcel",
+    "we have now successfully delivered it",
+    "we've just delivered it",
+    "we have sorted and delivered it",
+    "we are pleased to have delivered it",
+    "your parcels have been delivered",
+    "it has been safely delivered",
+    "it has been left at the front door",
+    "it's delivered",
+    "the driver has marked it delivered",
+  )
+  expect facts("{before}{report}.") == [:delivered]
+  expect facts("We have {each("good news:", "an update,", "an update -")} parcel delivered")
+    == [:delivered]
+}
+
+test "a wish leaves the parcel's real status alone" {
+  expect facts("It's in transit and we aim to have it delivered today") == [:in_transit]
+  expect facts("We have it out for delivery") == [:out_for_delivery]
+  expect facts("We have news that it has been returned") == [:returned]
+}
