@@ -14,6 +14,7 @@
 5. A parcel that has stopped moving is listed as stuck, and one that has arrived never is.
 6. An email that can't be understood is listed, and not silently skipped.
 7. If an email's subject gives my parcel another state, I'm told that it was delivered only when the email also says when.
+8. A promise of delivery never puts a parcel under Delivered.
 
 ## Other rules
 Parcels and lists
@@ -29,6 +30,7 @@ Numbers and phrases
 - UPS, USPS and international postal (S10) numbers are known by their shape. Any other needs 8 characters, 5 of them digits, and a label such as "tracking number" or "parcel". With 10 characters, it may begin a table's row instead.
 - The plain body is read, unless the HTML one has a number or a status that it lacks. Hidden HTML and attachments aren't read, and in a link only a number of a known shape counts.
 - A phrase that's denied, promised, conditional or part of a question is ignored. That only works in English, even for the owner's own phrases.
+- To have something delivered or returned is a wish, in any tense and even with a time, so "We had your parcel delivered" is ignored too.
 - If an email names several states without times, its subject picks one, or else the furthest wins. If that would be delivered, the email is listed as unclear, since it may just show a progress bar.
 - Under a subject that names other states and not delivered, any phrase for delivered needs a time of its own, in its sentence or its row of a history. Otherwise the email is read as if the phrase weren't there. "Today", a forecast, and the email's only "Date: …" line aren't such a time.
 - Under that subject, a slogan is never a row of a history. That's a delivery in mid-sentence, with no number, time or other status, that follows neither a word such as "was" nor one such as "parcel".

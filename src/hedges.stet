@@ -4,6 +4,7 @@
 import time
 import ./passage { Passage }
 import ./phrases { Mention }
+import ./wishes
 
 pub fn facts_among(passage: Passage, mentions: [Mention]) -> List<Mention> {
   var facts = List<Mention>()
@@ -15,7 +16,7 @@ pub fn facts_among(passage: Passage, mentions: [Mention]) -> List<Mention> {
     facts.append(facts_in_sentence(passage, sentence, start, end))
   }
 
-  facts
+  wishes.without_wishes(passage, facts)
 }
 
 fn facts_in_sentence(passage: Passage, mentions: [Mention], start: Int, end: Int) -> List<Mention> {
@@ -62,6 +63,8 @@ fn is_hedge(passage: Passage, at: Int) -> Bool {
     "will" | "would" | "could" | "might" | "be" | "being" | "get" | "gets" | "getting" => true
     "expected" | "estimated" | "scheduled" | "soon" | "almost" | "nearly" | "before" => true
     "fail" | "failed" | "unable" | "want" | "need" | "hope" => true
+    "aim" | "plan" | "intend" | "expect" | "promise" =>
+      next == "to" and passage.word(at + 2) == "have"
     "may" => next == "have"  // It's also a month.
     "after" => next is "it" | "your" | "the"
     "no" => not next.bytes.any(byte => byte.is_digit())  // It's also short for "number".
@@ -119,7 +122,7 @@ pub fn asserts(word: Str) -> Bool {
   word is "was" | "were" | "is" | "s" | "been" | "has" | "have" | "ve" | "we" | "as"
 }
 
-fn is_adverb(word: Str) -> Bool {
+pub fn is_adverb(word: Str) -> Bool {
   word is "now" | "just" | "already" | "also" | "today" or word.ends_with("ly")
 }
 

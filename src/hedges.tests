@@ -64,7 +64,7 @@ test "a journey doesn't end at the carrier's own door" {
   expect facts("It was returned to the sender.") == [:returned]
 }
 
-const wishes: List<Text> = [
+const openings: List<Text> = [
   "Have",
   "We aim to have",
   "We're working to have",
@@ -72,6 +72,7 @@ const wishes: List<Text> = [
   "We'll have",
   "Thanks for having",
   "Everyone has",
+  "We expect",
 ]
 
 const things: List<Text> = [
@@ -93,7 +94,7 @@ const endings: List<Text> = [
 ]
 
 test "to have something delivered says nothing of where it is" {
-  expect facts("{each(wishes)} {each(things)} {each(endings)}").is_empty()
+  expect facts("{each(openings)} {each(things)} {each(endings)}").is_empty()
 }
 
 test "however its object is punctuated or wrapped" {
@@ -108,7 +109,8 @@ test "however its object is punctuated or wrapped" {
 }
 
 test "to aim to have delivered it is a promise too" {
-  expect facts("We {each("aim", "plan", "expect")} to have delivered it by Friday.").is_empty()
+  expect facts("We {each("aim", "plan", "expect", "promise")} to have delivered it by Friday.")
+    .is_empty()
 }
 
 test "a delivery that has happened is one, whatever else is had" {
@@ -135,6 +137,14 @@ test "a delivery that has happened is one, whatever else is had" {
   expect facts("{before}{report}.") == [:delivered]
   expect facts("We have {each("good news:", "an update,", "an update -")} parcel delivered")
     == [:delivered]
+}
+
+test "a wish doesn't reach the next row or cell" {
+  expect facts("Have a nice day{each("\n", " | ", "; ")}Parcel delivered") == [:delivered]
+}
+
+test "nor is it taken for an acceptance" {
+  expect facts("We have your {each("parcel", "package")} delivered today.").is_empty()
 }
 
 test "a wish leaves the parcel's real status alone" {

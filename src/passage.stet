@@ -50,6 +50,14 @@ fn is_continued(line: Str, next: Str) -> Bool {
   line.ends_with(",")
     or linking_words.any(word => word == last_word)
     or (line.size >= shortest_wrapped_line and next.get(0) is some('a'..='z'))
+    or splits_a_wish(line, next)
+}
+
+// However short the line, "to have your parcel" goes with the "delivered" that follows it.
+fn splits_a_wish(line: Str, next: Str) -> Bool {
+  next.contains("delivered")
+    and (line.contains("to have ") or line.contains("Have your "))
+    and next.split(' ').list().first_items(2).any(word => word.starts_with("delivered"))
 }
 
 // Joins wrapped lines, or else "will be" could be parted from "delivered".

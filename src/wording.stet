@@ -154,6 +154,8 @@ pub const ignored: List<Text> = [
   "email was delivered",
   "e-mail was delivered",
   "message was delivered",
+  "we have your package delivered",
+  "we have your parcel delivered",
   "cards accepted",
   "returns accepted",
 ]
