@@ -115,3 +115,43 @@ test "to have delivered it is a delivery" with scenarios {
     """
   expect_output("--timelines", mailbox, timelines)
 }
+
+test "a parcel that's delivered to its sender is returned" with scenarios {
+  mailbox = [
+    mail(
+      "usps",
+      (4, 9),
+      "USPS 9400111899223197428490",
+      "Your item is being returned to the sender.",
+    ),
+    mail(
+      "usps",
+      (6, 12),
+      "USPS 9400111899223197428490",
+      "Your item has been delivered to the original sender at 11:20 am on January 6, 2027.",
+    ),
+    mail(
+      "usps",
+      (7, 12),
+      "USPS 9400111899223197428506",
+      "Delivered, To Original Sender\nJanuary 7, 2027 10:05 am",
+    ),
+  ]
+  lists = """
+    2 parcels in 3 emails, as of 2027-01-15 08:00
+
+    Stuck (0)
+
+    Delivered (0)
+
+    Returned (2)
+      9400111899223197428506  2027-01-07 10:05  usps.example
+      9400111899223197428490  2027-01-06 11:20  usps.example
+
+    On the way (0)
+
+    Doesn't make sense (0)
+
+    """
+  expect_output("", mailbox, lists)
+}
