@@ -266,3 +266,58 @@ test "and a slogan delivers none of them" {
   expect says("Parcel 11111111\nParcel 22222222\n{each(slogans)}", subject)
     == says("Parcel 11111111\nParcel 22222222", subject)
 }
+
+test "a delivery to whoever sent the parcel is a return, however it's worded" {
+  link = each(" to ", ", To ", " - to ", ": to ", " | To ", "\nTo ", " back to ")
+  sender =
+    "{each("", "the ", "its ")}{each("", "original ")}{each("sender", "shipper", "return address")}"
+  expect says("Parcel 11111111 was delivered{link}{sender}.") == ["11111111 returned 06 12:00"]
+}
+
+test "and wherever its time stands" {
+  body = each(
+    "It was delivered to the original sender at 11:20 am on January 5, 2027.",
+    "It was delivered at 11:20 am on January 5, 2027 to the original sender.",
+    "Jan 5 11:20 Delivered, To Original Sender",
+    "Delivered, To Original Sender\nJan 5 11:20",
+  )
+  subject = each("", "Delivered", "On its way", "Delivered, To Original Sender")
+  expect says(body, "Parcel 11111111 {subject}") == ["11111111 returned 05 11:20"]
+}
+
+test "an email that reports it may also call it just a delivery" {
+  back = "Delivered to the original sender{each("", " on Jan 5 at 11:20")}."
+  plain = each("Status: Delivered", "It was delivered on Jan 5 at 11:20.")
+  (subject, body) = each(
+    (back, plain),
+    ("Returned to sender", plain),
+    (plain, back),
+    ("Delivered", "{plain}\n{back}"),
+    ("", "{back}\n{plain}"),
+  )
+  lines = says(body, "Parcel 11111111 {subject}")
+  expect not lines.is_empty() and lines.all(line => line.starts_with("11111111 returned"))
+}
+
+test "even in the subject of a digest" {
+  body = "Parcel 11111111 was delivered to the original sender.\nParcel 22222222 was delivered."
+  lines = says(body, subject: "Parcel 11111111 delivered")
+  expect Set.of(lines).keys() == ["11111111 returned 06 12:00", "22222222 delivered 06 12:00"]
+}
+
+test "but a delivery to the customer stays one" {
+  body = each(
+    "It was delivered to Ann Sender.",
+    "It was delivered by the shipper.",
+    "It was delivered, and a note was sent to the sender.",
+    "It was delivered according to the shipper's instructions.",
+    "It was delivered. To the sender: thank you.",
+    "It was delivered. Parcels returned to sender cost extra.",
+  )
+  expect says(body, subject: "Parcel 11111111 delivered") == ["11111111 delivered 06 12:00"]
+}
+
+test "and so does one that a history puts before the return" {
+  expect says("Parcel 11111111\nJan 4 10:00 Delivered\nJan 5 10:00 Delivered to original sender")
+    == ["11111111 delivered 04 10:00", "11111111 returned 05 10:00"]
+}
