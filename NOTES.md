@@ -4,6 +4,7 @@
 - **When is a parcel stuck?** The spec gives no time. It's stuck after 5 days without progress, and the owner can change that.
 - **Can a delivered parcel be returned?** Here it can't: a customer's return travels under a new number, so the update is flagged.
 - **Can the subject of an email about several parcels outrank a delivery?** Here it does for the parcels whose numbers it gives. One such as "Your parcels are on their way" needn't be about all of them, so it only rules out a slogan.
+- **Does a timed "delivered" count under a subject that says returned?** Here it's taken for the delivery back to the shop, as rule 8 asks, though it would count under any other subject.
 - **Which carriers?** The spec names none, and gives no sample emails. The built-in wording is English, in the style of UPS, USPS, FedEx, DHL, Royal Mail and DPD, and hasn't been tried on real mail.
 
 ## Rules that must always hold
@@ -14,7 +15,7 @@
 5. A parcel that has stopped moving is listed as stuck, and one that has arrived never is.
 6. An email that can't be understood is listed, and not silently skipped.
 7. If an email's subject gives my parcel another state, I'm told that it was delivered only when the email also says when.
-8. A promise of delivery never puts a parcel under Delivered.
+8. A promise of delivery, or a delivery back to me, never puts a parcel under Delivered.
 
 ## Other rules
 Parcels and lists
@@ -31,6 +32,7 @@ Numbers and phrases
 - The plain body is read, unless the HTML one has a number or a status that it lacks. Hidden HTML and attachments aren't read, and in a link only a number of a known shape counts.
 - A phrase that's denied, promised, conditional or part of a question is ignored. That only works in English, even for the owner's own phrases.
 - To have something delivered or returned is a wish, in any tense and even with a time, so "We had your parcel delivered" is ignored too.
+- Delivered to the sender, the shipper or the return address means returned. So does every other "delivered" for that parcel in the same email, unless the email dates one before the return.
 - If an email names several states without times, its subject picks one, or else the furthest wins. If that would be delivered, the email is listed as unclear, since it may just show a progress bar.
 - Under a subject that names other states and not delivered, any phrase for delivered needs a time of its own, in its sentence or its row of a history. Otherwise the email is read as if the phrase weren't there. "Today", a forecast, and the email's only "Date: …" line aren't such a time.
 - Under that subject, a slogan is never a row of a history. That's a delivery in mid-sentence, with no number, time or other status, that follows neither a word such as "was" nor one such as "parcel".

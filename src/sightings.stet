@@ -9,7 +9,8 @@ pub data Sighting { state: State, time: Moment }
 
 pub data Sightings {
   found: List<Sighting>,
-  is_unclear: Bool,  // It announces something more, which couldn't be settled.
+  is_unclear: Bool,         // It announces something more, which couldn't be settled.
+  came_back: Bool = false,  // Its deliveries, if it has any, are to the sender.
 }
 
 // The time is written with a "delivered", or on a line of its own.
@@ -48,7 +49,23 @@ pub fn read(subject: Status?, body: [Statement], sent: Moment, doubts_delivery: 
     }
   }
 
-  Sightings { found, is_unclear }
+  tells_of_delivery_back = subject?.is_delivery_back == true
+    or statuses.any(status => status.is_delivery_back and status.when != :forecast)
+  Sightings {
+    found,
+    is_unclear,
+    came_back: tells_of_delivery_back and not is_delivered_first(found),
+  }
+}
+
+// A history may have a delivery to the customer, which is final, and then a return.
+fn is_delivered_first(found: [Sighting]) -> Bool {
+  delivery = earliest(found, :delivered) else return false
+  earliest(found, :returned) is some(back) and delivery < back
+}
+
+fn earliest(found: [Sighting], state: State) -> Moment? {
+  found.filter(known => known.state == state).min_by(known => known.time)?.time
 }
 
 // A delivery that's in doubt needs a time of its own, in its sentence or its row of a history.
@@ -94,8 +111,8 @@ fn paired_with_loose_times(body: [Statement]) -> List<Status> {
   step = if are_times_above(entries) { -1 } else { 1 }
   var statuses = List<Status>()
   for at, entry in entries {
-    if entry.statuses is [Status { state, when: none }] {
-      statuses.push(Status { state, when: entries.get(at + step)?.loose_time })
+    if entry.statuses is [status] and status.when is none {
+      statuses.push(Status { ..status, when: entries.get(at + step)?.loose_time })
     } else {
       statuses.extend(entry.statuses)
     }

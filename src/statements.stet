@@ -3,10 +3,15 @@ import ./event_times { Postmark, When }
 import ./hedges
 import ./passage { Passage }
 import ./phrases { Phrasebook }
+import ./recipients
 import ./states { State }
 import ./tracking
 
-pub data Status { state: State, when: When? }
+pub data Status {
+  state: State,
+  when: When?,
+  is_delivery_back: Bool = false,  // It's a return that the email may also call just "delivered".
+}
 
 pub data Statement {
   numbers: List<Text> = [],
@@ -88,11 +93,14 @@ fn marks_in(passage: Passage, phrasebook: Phrasebook, postmark: Postmark) -> Lis
     all.push(Mark { meaning: :number(found.number), first: found.first, end: found.end })
   }
 
-  for fact in hedges.facts_among(passage, phrasebook.find_all(passage)) {
+  times = event_times.find_all(passage, postmark)
+  mentions =
+    phrasebook.find_all(passage).map(found => recipients.with_recipient(passage, found, times))
+  for fact in hedges.facts_among(passage, mentions) {
     all.push(Mark { meaning: :status(fact.state), first: fact.first, end: fact.end })
   }
 
-  for found in event_times.find_all(passage, postmark) {
+  for found in times {
     all.push(Mark { meaning: :time(found.when), first: found.first, end: found.end })
   }
 
@@ -182,7 +190,10 @@ fn statement_of(passage: Passage, marks: [Mark]) -> Statement {
   for mark in marks {
     match mark.meaning {
       :number(number) => statement.numbers.push(number)
-      :status(state) => statement.statuses.push(Status { state, when: leading.take() })
+      :status(state) => {
+        is_delivery_back = state == :returned and passage.word(mark.first) == "delivered"
+        statement.statuses.push(Status { state, when: leading.take(), is_delivery_back })
+      }
       :time(when) if times_lead => leading = when
       :time(when) => {
         edit status = statement.statuses[statement.statuses.size - 1]

@@ -32,7 +32,7 @@ pub fn read(email: Email, phrasebook: Phrasebook, local: Zone) -> Reading {
 }
 
 fn read_text(email: Email, phrasebook: Phrasebook, postmark: Postmark) -> Reading {
-  subject = statements.read(email.subject, phrasebook, postmark)
+  subject = read_subject(email.subject, phrasebook, postmark)
   body = best_body(email, subject, phrasebook, postmark)
   parcels = parcels_in(subject + body)
   var reading = Reading {}
@@ -48,6 +48,16 @@ fn read_text(email: Email, phrasebook: Phrasebook, postmark: Postmark) -> Readin
   }
 
   reading
+}
+
+// If the subject announces a return, that's the delivery that the body tells of.
+fn read_subject(text: Str, phrasebook: Phrasebook, postmark: Postmark) -> List<Statement> {
+  var subject = statements.read(text, phrasebook, postmark)
+  for edit statement in subject {
+    for edit status in statement.statuses { status.is_delivery_back = status.state == :returned }
+  }
+
+  subject
 }
 
 fn parcels_in(text: [Statement]) -> List<Text> {
@@ -101,6 +111,7 @@ fn read_several(subject: [Statement], body: [Statement], sent: Moment) -> Map<Te
       edit known = by_parcel.get_or_insert(parcel, Sightings { found: [], is_unclear: false })
       known.found.extend(more.found)
       if more.is_unclear { known.is_unclear = true }
+      if more.came_back { known.came_back = true }
     }
   }
 
@@ -158,7 +169,15 @@ fn Reading.add(edit self, parcel: Str, sightings: Sightings) {
 
   // A history may be newest first, so its own order can't break ties.
   in_order = sightings.found.sorted_by(found => (found.time, Int(found.state)))
-  @updates.append(in_order.map(found => Update { parcel, state: found.state, time: found.time }))
+  @updates.append(in_order.map(found => {
+    state = if sightings.came_back and found.state == :delivered {
+      State.returned
+    } else {
+      found.state
+    }
+
+    Update { parcel, state, time: found.time }
+  }))
 
   if sightings.is_unclear {
     @problems.push(:unclear(parcel))
