@@ -155,3 +155,51 @@ test "a parcel that's delivered to its sender is returned" with scenarios {
     """
   expect_output("", mailbox, lists)
 }
+
+test "a parcel that's collected at the post office is delivered" with scenarios {
+  mailbox = [
+    mail("usps", (4, 9), "USPS 9400111899223197428490", "Your item is available for pickup."),
+    mail(
+      "usps",
+      (6, 12),
+      "Item Delivered, Individual Picked Up at Post Office 9400111899223197428490",
+      "Your item was picked up at the post office at 11:20 am on January 6, 2027 in AUSTIN, TX 78701.",
+    ),
+  ]
+  lists = """
+    1 parcel in 2 emails, as of 2027-01-15 08:00
+
+    Stuck (0)
+
+    Delivered (1)
+      9400111899223197428490  2027-01-06 11:20  usps.example
+
+    Returned (0)
+
+    On the way (0)
+
+    Doesn't make sense (0)
+
+    """
+  expect_output("", mailbox, lists)
+}
+
+test "one that's just picked up is accepted" with scenarios {
+  subject = "USPS 9400111899223197428490"
+  mailbox = [
+    mail("usps", (2, 17), subject, "Your item was picked up at 3:00 pm on January 2, 2027."),
+    mail(
+      "usps",
+      (6, 12),
+      subject,
+      "Your item was picked up at a postal facility at 11:20 am on January 6, 2027.",
+    ),
+  ]
+  timeline = """
+    9400111899223197428490: delivered
+      2027-01-02 15:00  accepted   email 1
+      2027-01-06 11:20  delivered  email 2
+
+    """
+  expect_output("--parcel 9400111899223197428490", mailbox, timeline)
+}
