@@ -321,3 +321,33 @@ test "and so does one that a history puts before the return" {
   expect says("Parcel 11111111\nJan 4 10:00 Delivered\nJan 5 10:00 Delivered to original sender")
     == ["11111111 delivered 04 10:00", "11111111 returned 05 10:00"]
 }
+
+const counters: List<Text> = ["post office", "postal facility"]
+
+test "a collection at the carrier's counter is a delivery, under any subject that reports it" {
+  place = "{each("", "the ", "a ")}{each(counters)}"
+  subject =
+    each("", "Delivered", "Ready for pickup", "Item Delivered, Individual Picked Up at {place}")
+  expect says("Parcel 11111111 was picked up at {place} at 11:20 am on January 5, 2027.", subject)
+    == ["11111111 delivered 05 11:20"]
+  expect says("Parcel 11111111\nDelivered, Individual Picked Up at {place}")
+    == ["11111111 delivered 06 12:00"]
+}
+
+test "and as a row of a history" {
+  row = "{each("", "Delivered, Individual ")}Picked Up at {each(counters)}"
+  history = "{row}\nJan 5 11:20\nAvailable for pickup\nJan 4 09:00"
+  expect says("Parcel 11111111\n{history}", subject: each("", "Delivered", "Ready for pickup"))
+    == ["11111111 ready_for_pickup 04 09:00", "11111111 delivered 05 11:20"]
+}
+
+test "but not before it has happened" {
+  before = each("It can be", "It has not been", "Have it", "It's ready to be", "Once it is")
+  lines = says("Parcel 11111111\n{before} picked up at the {each(counters)}.")
+  expect lines is [line] and not line.contains("delivered")
+}
+
+test "and any other pickup is the carrier's" {
+  expect says("Parcel 11111111 was picked up{each("", " at your shop", " by the post office")}.")
+    == ["11111111 accepted 06 12:00"]
+}
