@@ -123,6 +123,15 @@ pub fn phrases_for(state: State) -> List<Text> {
       "picked up by the customer",
       "picked up by customer",
       "collected by the recipient",
+      "picked up at post office",
+      "picked up at a post office",
+      "picked up at the post office",
+      "picked up at postal facility",
+      "picked up at a postal facility",
+      "picked up at the postal facility",
+      // These are one phrase each, since a row of a history has just one status.
+      "delivered, individual picked up at post office",
+      "delivered, individual picked up at postal facility",
     ]
     :returning => [
       "returning to sender",
