@@ -23,7 +23,7 @@ table Parcel | number: Str {
 }
 
 type Hour = Int where 10 <= it <= 13
-type Style = header_date | sentence | html
+type Style = header_date | sentence | html | advertising | postal
 
 data Report { parcel: Parcel, status: Status, hour: Hour, style: Style }
 
@@ -33,6 +33,21 @@ fn Report.email(self) -> Text {
   rest = match @style {
     :header_date => "Date: 5 Jan 2027 {@hour + 2}:00 +0200\nSubject: {phrase}\n\nWaybill {number}"
     :sentence => "{late}\n\nParcel {number}: {phrase} at {@hour - 5}:00 EST on January 5, 2027."
+    :advertising => {
+      footer =
+        "Have your packages delivered to a locker. Over 20 million parcels delivered every day."
+      "Date: 5 Jan 2027 {@hour}:00 +0000\nSubject: Parcel {number}: {phrase}\n\n{footer}"
+    }
+    :postal => {
+      wording = match @status {
+        :delivered => "Picked up at the post office"
+        :returned => "Delivered, To Original Sender"
+        else => phrase
+      }
+
+      promise = "We aim to have your parcel delivered today."
+      "{late}\n\nParcel {number}: {wording} on January 5, 2027 at {@hour}:00.\n{promise}"
+    }
     :html => {
       page =
         "<p>Tracking ID <b>{number}</b><table><tr><td>2027-01-05 {@hour}:00<td>{phrase}</table>"

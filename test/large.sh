@@ -41,3 +41,7 @@ read_huge_email 'Delivered:' 'Parcel %d\n'
 expect_line 'Delivered (50,000)'
 read_huge_email 'Parcel 11111111' 'Jan 5 10:00\nIn transit\nRef %d\n'
 expect_line 'Stuck (1)'
+read_huge_email 'We aim to have parcel 11111111' 'delivered with ref %d and '
+expect_line 'Delivered (0)'
+read_huge_email '' 'parcel %d was delivered at 8:00 am to the original sender and '
+expect_line 'Returned (50,000)'
