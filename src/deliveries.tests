@@ -1,5 +1,5 @@
 // Runs the whole program on emails that are easy to take for a delivery, or to miss one in.
-import server/scenarios { CommandResult, run_command }
+import server/scenarios { CommandResult, run_command, write_file }
 import ./main
 
 // `sent` is a day in January 2027 and an hour, in UTC.
@@ -202,4 +202,32 @@ test "one that's just picked up is accepted" with scenarios {
 
     """
   expect_output("--parcel 9400111899223197428490", mailbox, timeline)
+}
+
+// These are README.md's examples.
+test "the owner can switch off wording that's still mistaken for a delivery" with scenarios {
+  mailbox = [
+    mail("ups", (6, 9), "Parcel 11111111", "Over 20 million parcels delivered every day."),
+    mail("ups", (6, 9), "Parcel 22222222", "Delivered to your door by Friday."),
+    mail("ups", (6, 9), "Parcel 33333333", "Delivered to ACME Shop."),
+    mail("ups", (6, 9), "Parcel 44444444", "Delivered to your door."),
+  ]
+  own = """
+    million parcels delivered,ignore
+    delivered to your door by,ignore
+    delivered to ACME Shop,returned
+    """
+  timelines = """
+    33333333: returned
+      2027-01-06 09:00  returned  email 3
+
+    44444444: delivered
+      2027-01-06 09:00  delivered  email 4
+
+    """
+  scenarios.run(main.main, autostart: false, () => {
+    write_file("own", own)
+    expect run_command("- --now 2027-01-15 --timelines --phrases own", input: mailbox.join(""))
+      == CommandResult { stdout: timelines }
+  })
 }
