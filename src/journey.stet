@@ -1,7 +1,7 @@
 // Runs a parcel's timeline through the state machine. It starts from the first event each time,
 // because an event that arrives late can change which of the later ones make sense.
 import ./states { State, can_change }
-import ./timeline { Event }
+import ./timeline { Event, Timeline }
 
 pub data Step {
   event: Event,
@@ -24,6 +24,26 @@ spec fn forbidden_by(earlier: [Event], event: Event) -> State? {
   if can_change(before, event.state) { none } else { before }
 }
 
+// Progress is the first event, a scan in transit, or a change to any state but delayed. This
+// repeats `is_progress` on purpose, so that a slip there can't change the claims too.
+spec fn made_progress(events: [Event], at: Int) -> Bool {
+  event = events.get(at) else return false
+  before = state_after(events[..at]) else return true
+  can_change(before, event.state) and match event.state {
+    :in_transit => true
+    :delayed => false
+    else => event.state != before
+  }
+}
+
+spec fn is_last_progress(events: [Event], end: Int, time: Moment) -> Bool {
+  any at in 0..min(end, events.size) {
+    made_progress(events, at)
+      and events[at].time == time
+      and every later in at + 1..end { not made_progress(events, later) }
+  }
+}
+
 // Carriers keep sending delay notices and reminders about a parcel that's going nowhere.
 fn is_progress(from: State, to: State) -> Bool {
   to == :in_transit or (to != from and to != :delayed)
@@ -39,6 +59,7 @@ pub fn replay(events: [Event]) -> Journey {
   }
 
   claim state_after(events) == result.state
+  claim is_last_progress(events, events.size, result.last_progress)
 
   // Neither the state nor the time of the last progress comes from a flagged event.
   claim any step in result.steps { step.flagged_in is none and step.event.state == result.state }
@@ -57,6 +78,7 @@ pub fn replay(events: [Event]) -> Journey {
   var state = events[0].state, last_progress = events[0].time
   for at in 1..events.size {
     invariant steps.size == at and state_after(events[..at]) == state
+    invariant is_last_progress(events, at, last_progress)
 
     event = events[at]
     if can_change(state, event.state) {
@@ -83,4 +105,35 @@ pub fn Journey.standing(self, now: Moment, stuck_after: Duration) -> Standing {
   if @state == :delivered { return :delivered }
   if @state == :returned { return :returned }
   if now - @last_progress >= stuck_after { :stuck } else { :on_the_way }
+}
+
+// The whole rule, from a parcel's timeline to its list.
+pub proof fn stuck_means_no_recent_progress(timeline: Timeline, now: Moment, limit: Duration) {
+  require not timeline.events.is_empty()
+
+  spec events = timeline.events
+  claim (replay(events).standing(now, limit) == :stuck)
+    == (state_after(events) is not some(:delivered | :returned) and every at, event in events {
+      if made_progress(events, at) { now - event.time >= limit }
+    })
+}
+
+// A carrier can't keep a parcel off the stuck list by apologizing for it.
+pub proof fn delay_notices_hide_nothing(timeline: Timeline, now: Moment, limit: Duration) {
+  require timeline.events.any(event => now - event.time >= limit)
+  require timeline.events.all(event => now - event.time >= limit or event.state == :delayed)
+
+  claim replay(timeline.events).standing(now, limit) != :on_the_way
+}
+
+// The owner isn't sent to chase a parcel that has arrived, or that was just seen moving.
+pub proof fn no_false_alarm(timeline: Timeline, now: Moment, limit: Duration) {
+  require not timeline.events.is_empty()
+
+  claim every step in replay(timeline.events).steps {
+    is_moving = step.event.state == :in_transit and now - step.event.time < limit
+    if step.flagged_in is none and (step.event.state is :delivered | :returned or is_moving) {
+      replay(timeline.events).standing(now, limit) != :stuck
+    }
+  }
 }

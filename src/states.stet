@@ -32,6 +32,24 @@ pub table can_change(from: State, to: State) -> Bool {
   _              | _                       => true
 }
 
+// README.md's rule: a parcel never goes back a stage, and a delivery is the end.
+claim every from: State {
+  every to: State {
+    can_change(from, to) == (stage(from) <= stage(to) and (from != :delivered or to == :delivered))
+  }
+}
+
+spec fn stage(state: State) -> Int {
+  match state {
+    :label_created => 0
+    :accepted => 1
+    :in_transit | :delayed | :out_for_delivery | :delivery_failed | :ready_for_pickup => 2
+    :delivered => 3
+    :returning => 4
+    :returned => 5
+  }
+}
+
 // Hearing the same state again is never a contradiction.
 claim every state: State { can_change(state, state) }
 
