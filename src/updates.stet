@@ -21,6 +21,9 @@ pub type Problem =
 pub data Reading { updates: List<Update> = [], problems: List<Problem> = [] }
 
 pub fn read(email: Email, phrasebook: Phrasebook, local: Zone) -> Reading {
+  // No email is passed over in silence.
+  claim not result.updates.is_empty() or not result.problems.is_empty()
+
   var reading = if email.sent is some(sent) {
     read_text(email, phrasebook, Postmark { sent, offset: email.offset, local })
   } else {
