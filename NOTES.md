@@ -26,6 +26,7 @@ Parcels and lists
 - Unfinished parcels are listed longest wait first, and finished ones newest first. They stay listed as long as their emails are in the mailbox.
 - An update dated after the current time is listed as not making sense, and is left out of the timeline.
 - A damaged email is read as far as possible, and is listed too.
+- A first message that holds a mail program's own folder data isn't an email, and isn't counted or listed.
 
 Numbers and phrases
 - UPS, USPS and international postal (S10) numbers are known by their shape. Any other needs 8 characters, 5 of them digits, and a label such as "tracking number" or "parcel". With 10 characters, it may begin a table's row instead.

@@ -62,8 +62,14 @@ fn merge_mailbox(
 ) -> Merger {
   var input = io.reader_or_stdin(mailbox.path()), messages = mbox.Reader.new(), merger = Merger(now)
   messages.max_message_bytes = Size.largest()  // One huge email mustn't cost the whole report.
+  var is_first = true
   while messages.next(() => input.next()) is some(message) {
-    if not message.is_folder_data() { merger.add(email.decode(message, local), phrasebook, local) }
+    // Any email can have the header that marks a folder's own data, but that data only comes first.
+    if not (is_first and message.is_folder_data()) {
+      merger.add(email.decode(message, local), phrasebook, local)
+    }
+
+    is_first = false
   }
 
   merger

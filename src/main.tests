@@ -78,6 +78,16 @@ test "an empty mailbox is fine, and bad input is refused" with scenarios {
   })
 }
 
+test "only the first message can be the mail program's own data" with scenarios {
+  start = "From a@b Mon Jan  4 09:30:05 2027\nX-IMAP: 1 2\nSubject:"
+  mailbox = "{start} Folder data\n\n{start} Parcel 11111111 delivered\n\n{start} Hello\n\n"
+  with_tool(() => {
+    lists = run_command("- --now 2027-01-07", input: mailbox).stdout
+    expect lists.starts_with("1 parcel in 2 emails")
+    expect lists.ends_with("(1)\n  email 2  no tracking number  \"Hello\"\n")
+  })
+}
+
 test "a reader that goes away ends the tool with 141" with scenarios {
   with_tool(() => {
     process = start_command("morning")
