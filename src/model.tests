@@ -20,23 +20,44 @@ table Status       | label: Str         | phrase: Str               | stage: Int
 table Parcel | number: Str {
   ups        | "1Z999AA10123456784"
   fedex      | "774912345678"
+  postal     | "RR123456785GB"
 }
 
+// Everything happens in these hours of 5 January, so that ties and repeats are common.
 type Hour = Int where 10 <= it <= 13
 type Style = header_date | sentence | html | advertising | postal
 
-data Report { parcel: Parcel, status: Status, hour: Hour, style: Style }
+data Report { parcel: Parcel, status: Status, hour: Hour }
 
-fn Report.email(self) -> Text {
+type Mail = single(Report, Style) | newsletter | unknown_status(Parcel)
+
+fn Mail.reports(self) -> List<Report> {
+  match self {
+    :single(report, _) => [report]
+    :newsletter | :unknown_status(_) => []
+  }
+}
+
+fn Mail.subject(self) -> Text {
+  match self {
+    :single(report, :header_date) => report.status.phrase
+    :single(report, :advertising) => "Parcel {report.parcel.number}: {report.status.phrase}"
+    else => "News"
+  }
+}
+
+const late = "Date: 6 Jan 2027 09:00 +0000"
+
+// Returns the Date header and all that follows it.
+fn Report.written(self, style: Style) -> Text {
   (number, phrase) = (@parcel.number, @status.phrase)
-  late = "Date: 6 Jan 2027 09:00 +0000"
-  rest = match @style {
-    :header_date => "Date: 5 Jan 2027 {@hour + 2}:00 +0200\nSubject: {phrase}\n\nWaybill {number}"
+  match style {
+    :header_date => "Date: 5 Jan 2027 {@hour + 2}:00 +0200\n\nWaybill {number}"
     :sentence => "{late}\n\nParcel {number}: {phrase} at {@hour - 5}:00 EST on January 5, 2027."
     :advertising => {
       footer =
         "Have your packages delivered to a locker. Over 20 million parcels delivered every day."
-      "Date: 5 Jan 2027 {@hour}:00 +0000\nSubject: Parcel {number}: {phrase}\n\n{footer}"
+      "Date: 5 Jan 2027 {@hour}:00 +0000\n\n{footer}"
     }
     :postal => {
       wording = match @status {
@@ -54,40 +75,166 @@ fn Report.email(self) -> Text {
       "{late}\nContent-Type: text/html\nContent-Transfer-Encoding: base64\n\n{codec.base64(page)}"
     }
   }
-
-  "From a@carrier.example Wed Jan  6 09:00:00 2027\n{rest}\n\n"
 }
 
-// Returns the words of a parcel's timeline.
-fn expected_timeline(parcel: Parcel, reports: [Report]) -> Text {
-  var current: Status? = none, rows = ""
-  for hour in 10..=13 {
-    var seen = List<Status>()
-    for index, report in reports {
-      if report.parcel != parcel or report.hour != hour or seen.has(report.status) { continue }
-      seen.push(report.status)
-      rows.add(" 2027-01-05 {hour}:00 {report.status.label} email {index + 1}")
-      if current is some(before)
-          and (report.status.stage < before.stage
-            or (before == :delivered and report.status != :delivered)) {
-        rows.add(" flagged: can't follow {before.label}")
-      } else {
-        current = report.status
+// Each email has a sender of its own, so that the report can't show the wrong one unnoticed.
+fn sender(email: Int) -> Text { "carrier{email}.example" }
+
+fn Mail.written(self, email: Int) -> Text {
+  rest = match self {
+    :single(report, style) => report.written(style)
+    :newsletter => "{late}\n\nOur rates have changed."
+    :unknown_status(parcel) => "{late}\n\nParcel {parcel.number} was weighed."
+  }
+
+  "From a@b Wed Jan  6 09:00:00 2027\nFrom: a@{sender(email)}\nSubject: {@subject()}\n{rest}\n\n"
+}
+
+// Times are counted in hours from the start of 5 January.
+fn shown(hour: Int) -> Text { "2027-01-{(5 + hour / 24).zero_pad(2)} {hour % 24}:00" }
+
+fn counted(count: Int, noun: Str) -> Text { "{count} {noun}{if count == 1 { "" } else { "s" }}" }
+
+data Row { status: Status, hour: Int, email: Int, flagged_in: Status? }
+
+data Track { parcel: Parcel, rows: List<Row>, status: Status, moved: Int, carrier: Text }
+
+fn track_of(parcel: Parcel, mailbox: [Mail], now: Int) -> Track {
+  var rows = List<Row>(), current: Status? = none, moved = 0, carrier = ""
+  for hour in 10..=min(13, now) {
+    for index, mail in mailbox {
+      for status in Status.all {
+        if not mail.reports().has(Report { parcel, status, hour }) { continue }
+        if rows.any(row => row.hour == hour and row.status == status) { continue }
+        is_flagged = current is some(before)
+          and (status.stage < before.stage or (before == :delivered and status != :delivered))
+        rows.push(Row {
+          status,
+          hour,
+          email: index + 1,
+          flagged_in: if is_flagged { current } else { none },
+        })
+
+        if is_flagged { continue }
+        if current is none or status == :in_transit or (status != :delayed and current != status) {
+          moved = hour
+        }
+
+        current = status
+        carrier = sender(index + 1)
       }
     }
   }
 
-  state = current else panic("the parcel has a report")
-  "{parcel.number}: {state.label}{rows}"
+  Track { parcel, rows, status: current else panic("the parcel has a report"), moved, carrier }
 }
 
-test "the timelines match the model" (reports: List<Report>) with scenarios {
-  parcels = Set.of(reports.map(report => report.parcel)).keys()
-  expected = parcels.map(parcel => expected_timeline(parcel, reports)).join(" ")
-  mailbox = reports.map(report => report.email()).join("")
-  scenarios.run(main.main, autostart: false, () => {
-    outcome = run_command("- --timelines --now 2027-01-07", input: mailbox)
-    expect CommandResult { ..outcome, stdout: outcome.stdout.words().list().join(" ") }
-      == CommandResult { stdout: expected }
+fn tracks_of(mailbox: [Mail], now: Int) -> List<Track> {
+  past = mailbox.flat_map(mail => mail.reports()).filter(report => report.hour <= now)
+  Set.of(past.map(report => report.parcel)).keys().map(parcel => track_of(parcel, mailbox, now))
+}
+
+fn Track.timeline(self) -> List<Text> {
+  var lines: List<Text> = ["{@parcel.number}: {@status.label}"]
+  for row in @rows {
+    flag = row.flagged_in.map(before => " flagged: can't follow {before.label}") else ""
+    lines.push("{shown(row.hour)} {row.status.label} email {row.email}{flag}")
+  }
+
+  lines
+}
+
+fn Track.heading(self, now: Int, stuck_after: Int) -> Str {
+  match @status {
+    :delivered => "Delivered"
+    :returned => "Returned"
+    else => if now - @moved >= 24 * stuck_after { "Stuck" } else { "On the way" }
+  }
+}
+
+fn Track.has_arrived(self) -> Bool { @status is :delivered | :returned }
+
+fn Track.line(self, now: Int) -> Text {
+  if @has_arrived() { return "{@parcel.number} {shown(@moved)} {@carrier}" }
+  days = counted((now - @moved) / 24, "day")
+  "{@parcel.number} {@status.label} last moved {shown(@moved)} ({days}) {@carrier}"
+}
+
+// Returns what doesn't make sense about one email.
+fn Mail.oddities(self, email: Int, tracks: [Track], now: Int) -> List<Text> {
+  if self is :newsletter { return ["no tracking number"] }
+  if self is :unknown_status(parcel) { return ["{parcel.number}: no known status"] }
+  var oddities = @reports().filter(report => report.hour > now).map(report => {
+    "{report.parcel.number}: {report.status.label} at {shown(report.hour)} is in the future"
   })
+
+  for track in tracks {
+    for row in track.rows {
+      if row.email == email and row.flagged_in is some(before) {
+        update = "{track.parcel.number}: {row.status.label} at {shown(row.hour)}"
+        oddities.push("{update} can't follow {before.label}")
+      }
+    }
+  }
+
+  oddities
+}
+
+fn expected_lists(mailbox: [Mail], now: Int, stuck_after: Int) -> List<Text> {
+  tracks = tracks_of(mailbox, now)
+  totals = "{counted(tracks.size, "parcel")} in {counted(mailbox.size, "email")}"
+  var lines: List<Text> = ["{totals}, as of {shown(now)}"]
+  for heading in ["Stuck", "Delivered", "Returned", "On the way"] {
+    listed = tracks
+      .filter(track => track.heading(now, stuck_after) == heading)
+      .sorted_by(track => if track.has_arrived() { now - track.moved } else { track.moved })
+    lines.push("{heading} ({listed.size})")
+    lines.append(listed.map(track => track.line(now)))
+  }
+
+  var odd = List<Text>()
+  for index, mail in mailbox {
+    for oddity in mail.oddities(index + 1, tracks, now) {
+      odd.push("email {index + 1} {oddity} {sender(index + 1)} \"{mail.subject()}\"")
+    }
+  }
+
+  lines.push("Doesn't make sense ({odd.size})")
+  lines + odd
+}
+
+// Compares all the lines that aren't blank, without the spaces that line up their columns.
+fn expect_lines(mailbox: [Mail], now: Int, options: Str, expected: [Text]) {
+  input = List.filled_by(mailbox.size, at => mailbox[at].written(at + 1)).join("")
+  scenarios.run(main.main, autostart: false, () => {
+    outcome = run_command("- --now {shown(now).replace(" ", "T")} {options}", input: input)
+    lines = outcome.stdout.lines().filter(line => not line.is_empty())
+    stdout = lines.map(line => line.words().list().join(" ")).join("\n")
+    expect CommandResult { ..outcome, stdout } == CommandResult { stdout: expected.join("\n") }
+  })
+}
+
+test "the timelines match the model" (mailbox: List<Mail>) with scenarios {
+  now = 48 + 10
+  expect_lines(
+    mailbox,
+    now,
+    "--timelines",
+    tracks_of(mailbox, now).flat_map(track => track.timeline()),
+  )
+}
+
+// On the first morning some events are still in the future, and on the others some parcels have
+// waited just long enough to be stuck.
+table Morning  | day: Int | options: Str      | stuck_after: Int {
+  same_day     | 0        | ""                | 5
+  impatient    | 1        | "--stuck-after 1" | 1
+  at_the_limit | 5        | ""                | 5
+  long_after   | 9        | "--stuck-after 8" | 8
+}
+
+test "the morning's lists match the model" (mailbox: List<Mail>, morning: Morning, hour: Hour)
+    with scenarios {
+  now = 24 * morning.day + hour
+  expect_lines(mailbox, now, morning.options, expected_lists(mailbox, now, morning.stuck_after))
 }
