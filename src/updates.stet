@@ -123,6 +123,9 @@ fn read_several(subject: [Statement], body: [Statement], sent: Moment) -> Map<Te
 
 // Returns the parcels that a subject names, and gives a state other than delivered.
 fn parcels_in_doubt(subject: [Statement]) -> Set<Text> {
+  // If none of its states is delivered, it doesn't matter which of them goes with which number.
+  if casts_doubt(subject) { return Set.of(parcels_in(subject)) }
+
   var doubted = Set<Text>()
   for section in sections.split(subject) else [] {
     if casts_doubt(section.statements) { doubted.extend(section.parcels) }

@@ -261,6 +261,26 @@ test "in a digest, the subject outranks an untimed delivery for the parcels that
     == ["11111111 delivered 06 12:00", "22222222 delivered 06 12:00"]
 }
 
+test "however a subject with only other states arranges those numbers" {
+  subject = each(
+    "Delayed. Parcel 11111111. On its way. Parcel 22222222",
+    "Parcel 11111111 is delayed. So is parcel 22222222",
+    "Parcel 11111111. Parcel 22222222. Delayed",
+    "Delayed: parcels 11111111 and 22222222",
+  )
+  untimed = says("Parcel 11111111 was delivered.\nParcel 22222222 was delivered.", subject)
+  expect not untimed.any(line => line.contains("delivered"))
+  timed =
+    says("Parcel 11111111 was delivered.\nParcel 22222222 was delivered Jan 5 10:00.", subject)
+  expect timed.filter(line => line.contains("delivered")) == ["22222222 delivered 05 10:00"]
+}
+
+test "a subject may deliver one parcel and outrank another's delivery" {
+  subject = "Parcel 11111111 delivered, parcel 22222222 delayed"
+  expect says("Parcel 22222222 was delivered.", subject)
+    == ["11111111 delivered 06 12:00", "22222222 delayed 06 12:00"]
+}
+
 test "and a slogan delivers none of them" {
   subject = each("Your parcels are on their way", "Parcels 11111111 and 22222222 are on their way")
   expect says("Parcel 11111111\nParcel 22222222\n{each(slogans)}", subject)
