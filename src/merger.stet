@@ -53,6 +53,16 @@ pub fn Merger.add(edit self, email: Email, phrasebook: Phrasebook, local: Zone) 
   claim only_adds_notes(old @notes, @notes, said, number)
   claim only_adds_events(old @ledger, @ledger, said, number)
 
+  // Rule 7 holds of each delivery that's recorded from this email.
+  claim every parcel: Text {
+    every event: Event {
+      if @ledger.holds(parcel, event) and event.email == number and event.state == :delivered {
+        updates.contents_of(email, phrasebook, local) is some(contents)
+          and contents.allows_delivery(parcel, event.time)
+      }
+    }
+  }
+
   @sources.push(Source { sender: email.sender, subject: email.subject })
   position = @sources.size
   reading = updates.read(email, phrasebook, local)

@@ -6,11 +6,31 @@ pub data Section { parcels: List<Text>, statements: List<Statement> }
 
 // Returns none if each status might as well belong to the number after it.
 pub fn split(all: [Statement]) -> List<Section>? {
+  // No statement is made up.
+  claim if result is some(sections) {
+    every section in sections {
+      every statement in section.statements { all.has(statement) }
+    }
+  }
+
+  // A statement with both a number and a status has a section, which it shares with no other
+  // number.
+  claim every own in all {
+    if own.has_number() and own.has_status() {
+      result is some(sections) and any section in sections { belongs_to(section, own) }
+    }
+  }
+
   first = all.find_where(statement => statement.has_number()) else return []
   is_intro_a_heading = not all[first..].any(statement => statement.has_status())
   var heading = if is_intro_a_heading { copy all[..first] } else { [] }
   var sections = List<Section>()
   for at, statement in all {
+    invariant every line in heading { all.has(line) }
+    invariant every section in sections {
+      every line in section.statements { all.has(line) }
+    }
+
     if is_heading(all, at) {
       heading = [statement]
     } else if statement.has_number() {
@@ -30,6 +50,12 @@ pub fn split(all: [Statement]) -> List<Section>? {
     and not sections[sections.size - 1].statements.any(statement => statement.has_status())
     and not is_heading(all, first - 1)
   if might_statuses_lead { none } else { sections }
+}
+
+pub spec fn belongs_to(section: Section, own: Statement) -> Bool {
+  section.parcels == own.numbers
+    and section.statements.first() == own
+    and every other in section.statements[1..] { other.numbers.is_empty() }
 }
 
 fn is_heading(all: [Statement], at: Int) -> Bool {

@@ -1,6 +1,7 @@
 // Works out what one email says about its parcels.
 import zone { Zone }
 import extra/mime
+import ./contents { Contents, gives_another_state, gives_number, names_only_other_states }
 import ./email { Email }
 import ./event_times { Postmark }
 import ./phrases { Phrasebook }
@@ -23,27 +24,38 @@ pub data Reading { updates: List<Update> = [], problems: List<Problem> = [] }
 pub fn read(email: Email, phrasebook: Phrasebook, local: Zone) -> Reading {
   // No email is passed over in silence.
   claim not result.updates.is_empty() or not result.problems.is_empty()
-
-  var reading = if email.sent is some(sent) {
-    read_text(email, phrasebook, Postmark { sent, offset: email.offset, local })
-  } else {
-    Reading { problems: [:no_date] }
+  claim every update in result.updates {
+    contents_of(email, phrasebook, local) is some(found)
+      and (update.state != :delivered or found.allows_delivery(update.parcel, update.time))
   }
 
+  var reading = contents_of(email, phrasebook, local).map(found => read_contents(found))
+    else Reading { problems: [:no_date] }
   if email.damage is some(damage) { reading.problems.push(:damaged(damage)) }
   reading
 }
 
-fn read_text(email: Email, phrasebook: Phrasebook, postmark: Postmark) -> Reading {
+// Returns none if the email has no date, since its times can't be read without one.
+pub fn contents_of(email: Email, phrasebook: Phrasebook, local: Zone) -> Contents? {
+  sent = try email.sent
+  postmark = Postmark { sent, offset: email.offset, local }
   subject = read_subject(email.subject, phrasebook, postmark)
   body = best_body(email, subject, phrasebook, postmark)
-  parcels = parcels_in(subject + body)
+  Contents { subject, body, sent }
+}
+
+fn read_contents(email: Contents) -> Reading {
+  claim every update in result.updates {
+    if update.state == :delivered { email.allows_delivery(update.parcel, update.time) }
+  }
+
+  parcels = parcels_in(email.subject + email.body)
   var reading = Reading {}
   match parcels {
     [] => reading.problems.push(:no_number)
-    [parcel] => reading.add(parcel, read_one(subject, body, postmark.sent))
+    [parcel] => reading.add(parcel, read_one(email.subject, email.body, email.sent))
     else => {
-      by_parcel = read_several(subject, body, postmark.sent)
+      by_parcel = read_several(email.subject, email.body, email.sent)
       for parcel in parcels {
         reading.add(parcel, by_parcel.get(parcel) else Sightings { found: [], is_unclear: true })
       }
@@ -64,25 +76,33 @@ fn read_subject(text: Str, phrasebook: Phrasebook, postmark: Postmark) -> List<S
 }
 
 fn parcels_in(text: [Statement]) -> List<Text> {
+  claim every statement in text {
+    every number in statement.numbers { result.has(number) }
+  }
+
+  claim every parcel in result {
+    any statement in text { statement.numbers.has(parcel) }
+  }
+
+  claim every later in 0..result.size {
+    every earlier in 0..later { result[earlier] != result[later] }
+  }
+
   Set.of(text.flat_map(statement => statement.numbers)).keys()
 }
 
 // Under a subject that only names other states, a "delivered" is likely to be an advertisement.
 fn casts_doubt(subject: [Statement]) -> Bool {
+  claim result == names_only_other_states(subject)
+
   announced = subject.flat_map(statement => statement.statuses)
   not announced.is_empty() and announced.all(status => status.state != :delivered)
-}
-
-spec fn names(text: [Statement], state: State) -> Bool {
-  any statement in text {
-    any status in statement.statuses { status.state == state }
-  }
 }
 
 // A subject that names several states can't settle anything, and is read as part of the body.
 fn read_one(subject: [Statement], body: [Statement], sent: Moment) -> Sightings {
   // If the subject gives the parcel another state, it's delivered only if the email says when.
-  claim if subject.any(statement => statement.has_status()) and not names(subject, :delivered) {
+  claim if names_only_other_states(subject) {
     every found in result.found {
       if found.state == :delivered {
         could_date_a_delivery(subject, found.time) or could_date_a_delivery(body, found.time)
@@ -100,6 +120,14 @@ fn read_one(subject: [Statement], body: [Statement], sent: Moment) -> Sightings 
 
 // Returns an empty map if the statuses can't be matched to the parcels.
 fn read_several(subject: [Statement], body: [Statement], sent: Moment) -> Map<Text, Sightings> {
+  claim every parcel, known in result {
+    every found in known.found {
+      if found.state == :delivered and gives_another_state(subject, parcel) {
+        could_date_a_delivery(subject, found.time) or could_date_a_delivery(body, found.time)
+      }
+    }
+  }
+
   // A subject such as "2 parcels delivered" needn't be about all of them.
   is_subject_needed = subject.any(statement => statement.has_number())
     or not body.any(statement => statement.has_status())
@@ -123,12 +151,35 @@ fn read_several(subject: [Statement], body: [Statement], sent: Moment) -> Map<Te
 
 // Returns the parcels that a subject names, and gives a state other than delivered.
 fn parcels_in_doubt(subject: [Statement]) -> Set<Text> {
+  claim every parcel: Text {
+    if gives_another_state(subject, parcel) { result.has(parcel) }
+  }
+
   // If none of its states is delivered, it doesn't matter which of them goes with which number.
   if casts_doubt(subject) { return Set.of(parcels_in(subject)) }
 
   var doubted = Set<Text>()
-  for section in sections.split(subject) else [] {
+  named = sections.split(subject) else []
+  for at, section in named {
+    invariant every done in named[..at] {
+      if names_only_other_states(done.statements) {
+        every parcel in done.parcels { doubted.has(parcel) }
+      }
+    }
+
     if casts_doubt(section.statements) { doubted.extend(section.parcels) }
+  }
+
+  prove every parcel: Text {
+    if gives_another_state(subject, parcel) { doubted.has(parcel) }
+  } by {
+    prove every section in named {
+      every own in subject {
+        if sections.belongs_to(section, own) and own.has_status() and gives_number(own, parcel) {
+          names_only_other_states(section.statements) and doubted.has(parcel)
+        }
+      }
+    }
   }
 
   doubted
@@ -172,6 +223,14 @@ fn Reading.add(edit self, parcel: Str, sightings: Sightings) {
   claim @updates.any(update => update.parcel == parcel)
     or @problems.has(:unclear(parcel))
     or @problems.has(:no_status(parcel))
+
+  // It makes up no delivery.
+  claim every update in @updates {
+    (old @updates).has(update)
+      or (update.parcel == parcel
+        and (update.state != :delivered
+          or sightings.found.any(found => found.state == :delivered and found.time == update.time)))
+  }
 
   // A history may be newest first, so its own order can't break ties.
   in_order = sightings.found.sorted_by(found => (found.time, Int(found.state)))

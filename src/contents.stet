@@ -1,0 +1,47 @@
+// What was found in an email, and when that allows a parcel to be called delivered. The rules are
+// for claims alone, and share no code with the functions that follow them.
+import ./sightings { could_date_a_delivery }
+import ./statements { Statement }
+import ./states { State }
+
+pub data Contents { subject: List<Statement>, body: List<Statement>, sent: Moment }
+
+// Rule 7: if the subject gives a parcel another state, it's delivered only if the email says when.
+pub spec fn Contents.allows_delivery(self, parcel: Str, time: Moment) -> Bool {
+  if gives_another_state(@subject, parcel)
+      or (names_only_other_states(@subject) and @is_only_about(parcel)) {
+    could_date_a_delivery(@subject, time) or could_date_a_delivery(@body, time)
+  }
+}
+
+// The subject gives this number, and either doesn't say "delivered" or says it only of others.
+pub spec fn gives_another_state(subject: [Statement], parcel: Str) -> Bool {
+  any own in subject {
+    gives_number(own, parcel)
+      and (names_only_other_states(subject)
+        or (not own.statuses.is_empty() and every other in subject {
+          if names(other, :delivered) {
+            not other.numbers.is_empty() and not gives_number(other, parcel)
+          }
+        }))
+  }
+}
+
+pub spec fn names_only_other_states(subject: [Statement]) -> Bool {
+  (any statement in subject { not statement.statuses.is_empty() })
+    and every statement in subject { not names(statement, :delivered) }
+}
+
+spec fn Contents.is_only_about(self, parcel: Str) -> Bool {
+  every statement in @subject + @body {
+    every number in statement.numbers { number == parcel }
+  }
+}
+
+pub spec fn gives_number(statement: Statement, parcel: Str) -> Bool {
+  any number in statement.numbers { number == parcel }
+}
+
+spec fn names(statement: Statement, state: State) -> Bool {
+  any status in statement.statuses { status.state == state }
+}
