@@ -8,8 +8,9 @@ import ./stamps { ClockTime, Stamp }
 // When and where an email was sent. `offset` is the Date header's, from UTC.
 pub data Postmark { sent: Moment, offset: Duration?, local: read Zone }
 
-// A time that's well after its email was sent is a forecast.
-pub type When = at(Moment) | forecast
+// A time that's well after its email was sent is a forecast. If only a day is written, the event
+// may have been as early as `not_before`.
+pub type When = at(time: Moment, not_before: Moment) | forecast
 
 // The words `first..end` give this time.
 pub data Found { when: When, first: Int, end: Int }
@@ -77,6 +78,11 @@ fn Postmark.moment(self, date: Date, clock: ClockTime) -> Moment {
 // A time in a zone that was guessed wrongly can seem to be this far ahead.
 const zone_slack = 12h
 
+const start_of_day = ClockTime {
+  time: TimeOfDay { hour: 0, minute: 0, second: 0, ms: 0 },
+  offset: none,
+}
+
 const end_of_day = ClockTime {
   time: TimeOfDay { hour: 23, minute: 59, second: 59, ms: 0 },
   offset: none,
@@ -84,15 +90,20 @@ const end_of_day = ClockTime {
 
 fn Postmark.when(self, stamp: Stamp) -> When {
   // Nothing happens after the email that reports it.
-  claim if result is :at(moment) { moment <= @sent }
+  claim if result is :at(moment, not_before) { not_before <= moment <= @sent }
 
   written = match stamp {
     :day(date) if date > @today() => return :forecast
     // A day alone is the latest that it can be, so that a delivery follows that day's other events.
-    :day(date) => return :at(min(@moment(date, end_of_day), @sent))
+    :day(date) => {
+      latest = min(@moment(date, end_of_day), @sent)
+      return :at(latest, min(@moment(date, start_of_day), latest))
+    }
     :clock(clock) => @moment(@today(), clock)
     :both(date, clock) => @moment(date, clock)
   }
 
-  if written > @sent + zone_slack { :forecast } else { :at(min(written, @sent)) }
+  if written > @sent + zone_slack { return :forecast }
+  moment = min(written, @sent)
+  :at(moment, moment)
 }

@@ -3,7 +3,7 @@ fn times(text: Str, offset: Duration? = none) -> List<Text> {
   local = zone.parse_posix("CET-1CEST,M3.5.0,M10.5.0/3") else panic("that's a rule for a zone")
   sent = time.parse("2027-01-06T12:00:00Z") else panic("that's a time")
   find_all(Passage(text), Postmark { sent, offset, local }).map(found => match found.when {
-    :at(moment) => zone.format("%m-%d %H:%M", moment)
+    :at(moment, _) => zone.format("%m-%d %H:%M", moment)
     :forecast => "forecast"
   })
 }

@@ -5,7 +5,11 @@ import ./headline
 import ./statements { Statement, Status }
 import ./states { State }
 
-pub data Sighting { state: State, time: Moment }
+pub data Sighting {
+  state: State,
+  time: Moment,
+  not_before: Moment,  // It's earlier than `time` if the email only gives a day.
+}
 
 pub data Sightings {
   found: List<Sighting>,
@@ -16,10 +20,14 @@ pub data Sightings {
 // The time is written with a "delivered", or on a line of its own.
 pub spec fn could_date_a_delivery(text: [Statement], time: Moment) -> Bool {
   any statement in text {
-    statement.loose_time == :at(time) or any status in statement.statuses {
-      status.state == :delivered and status.when == :at(time)
+    is_at(statement.loose_time, time) or any status in statement.statuses {
+      status.state == :delivered and is_at(status.when, time)
     }
   }
+}
+
+spec fn is_at(when: When?, time: Moment) -> Bool {
+  when is some(:at(written, _)) and written == time
 }
 
 pub fn read(subject: Status?, body: [Statement], sent: Moment, doubts_delivery: Bool) -> Sightings {
@@ -40,7 +48,8 @@ pub fn read(subject: Status?, body: [Statement], sent: Moment, doubts_delivery: 
           if not statuses.any(status => status.state == state and status.when is not none) => {
         loose_times = body.filter_map(statement => statement.loose_time)
         loose_time = if is_stacked_history(body) { none } else { loose_times.first() }
-        if sighting(state, loose_time else subject?.when else :at(sent), sent) is some(announced) {
+        if sighting(state, loose_time else subject?.when else :at(sent, sent), sent)
+            is some(announced) {
           found.push(announced)
         }
       }
@@ -60,19 +69,16 @@ pub fn read(subject: Status?, body: [Statement], sent: Moment, doubts_delivery: 
 
 // A history may have a delivery to the customer, which is final, and then a return.
 fn is_delivered_first(found: [Sighting]) -> Bool {
-  delivery = earliest(found, :delivered) else return false
-  earliest(found, :returned) is some(back) and delivery < back
-}
-
-fn earliest(found: [Sighting], state: State) -> Moment? {
-  found.filter(known => known.state == state).min_by(known => known.time)?.time
+  returns = found.filter(known => known.state == :returned)
+  back = returns.map(known => known.not_before).min() else return false
+  found.any(known => known.state == :delivered and known.time < back)
 }
 
 // A delivery that's in doubt needs a time of its own, in its sentence or its row of a history.
 pub fn statuses_in(body: [Statement], doubts_delivery: Bool) -> List<Status> {
   claim every status in result {
     if doubts_delivery and status.state == :delivered {
-      status.when is some(:at(time)) and could_date_a_delivery(body, time)
+      status.when is some(:at(time, _)) and could_date_a_delivery(body, time)
     }
   }
 
@@ -83,7 +89,7 @@ pub fn statuses_in(body: [Statement], doubts_delivery: Bool) -> List<Status> {
   }
 
   all.filter(status => {
-    not doubts_delivery or status.state != :delivered or status.when is some(:at(_))
+    not doubts_delivery or status.state != :delivered or status.when is some(:at(_, _))
   })
 }
 
@@ -94,15 +100,19 @@ fn is_stacked_history(body: [Statement]) -> Bool {
 // "In transit, 9 January" is in transit now, but "Delivered 9 January" is only a promise.
 fn sighting(state: State, when: When, sent: Moment) -> Sighting? {
   match when {
-    :at(time) => Sighting { state, time }
-    :forecast => if state.is_final() { none } else { Sighting { state, time: sent } }
+    :at(time, not_before) => Sighting { state, time, not_before }
+    :forecast => if state.is_final() {
+      none
+    } else {
+      Sighting { state, time: sent, not_before: sent }
+    }
   }
 }
 
 // In a stacked history, each time is on the line above its status or on the line below.
 fn paired_with_loose_times(body: [Statement]) -> List<Status> {
   claim every status in result {
-    if status.state == :delivered and status.when is some(:at(time)) {
+    if status.state == :delivered and status.when is some(:at(time, _)) {
       could_date_a_delivery(body, time)
     }
   }

@@ -2,7 +2,7 @@ import time
 import zone { Zone }
 
 fn When.shown(self) -> Text {
-  if self is :at(moment) { zone.format("@%d %H:%M", moment) } else { "@forecast" }
+  if self is :at(moment, _) { zone.format("@%d %H:%M", moment) } else { "@forecast" }
 }
 
 // Shows each statement that says something, in an email sent on 6 January at 12:00.

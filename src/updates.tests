@@ -342,6 +342,16 @@ test "and so does one that a history puts before the return" {
     == ["11111111 delivered 04 10:00", "11111111 returned 05 10:00"]
 }
 
+test "a return that only has a day may have been at any time of that day" {
+  day = each(5, 6)
+  back = "Parcel 11111111\nDelivered, To Original Sender January {day}, 2027"
+  same_day = says("{back}\nIt was delivered at 11:20 am on January {day}.")
+  expect same_day.has("11111111 returned 0{day} 11:20")
+  expect not same_day.any(line => line.contains("delivered"))
+  expect says("{back}\nIt was delivered at 11:59 pm on January {day - 1}.")
+    .has("11111111 delivered 0{day - 1} 23:59")
+}
+
 const counters: List<Text> = ["post office", "postal facility"]
 
 test "a collection at the carrier's counter is a delivery, under any subject that reports it" {
