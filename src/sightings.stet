@@ -8,13 +8,13 @@ import ./states { State }
 pub data Sighting {
   state: State,
   time: Moment,
-  not_before: Moment,  // It's earlier than `time` if the email only gives a day.
+  not_before: Moment?,  // How early it may have been, if the email gives it a time or a day.
 }
 
 pub data Sightings {
   found: List<Sighting>,
-  is_unclear: Bool,         // It announces something more, which couldn't be settled.
-  came_back: Bool = false,  // Its deliveries, if it has any, are to the sender.
+  is_unclear: Bool,                      // It announces something more, which couldn't be settled.
+  tells_of_delivery_back: Bool = false,  // It says that the parcel was delivered to the sender.
 }
 
 // The time is written with a "delivered", or on a line of its own.
@@ -38,7 +38,8 @@ pub fn read(subject: Status?, body: [Statement], sent: Moment, doubts_delivery: 
   }
 
   statuses = statuses_in(body, doubts_delivery)
-  var found = statuses.filter_map(status => sighting(status.state, try status.when, sent))
+  timed = statuses.filter(status => status.when is not none)
+  var found = timed.filter_map(status => sighting(status.state, status.when, sent))
   var is_unclear = false
 
   // A history that reaches the end of the journey leaves nothing to announce.
@@ -48,8 +49,7 @@ pub fn read(subject: Status?, body: [Statement], sent: Moment, doubts_delivery: 
           if not statuses.any(status => status.state == state and status.when is not none) => {
         loose_times = body.filter_map(statement => statement.loose_time)
         loose_time = if is_stacked_history(body) { none } else { loose_times.first() }
-        if sighting(state, loose_time else subject?.when else :at(sent, sent), sent)
-            is some(announced) {
+        if sighting(state, loose_time else subject?.when, sent) is some(announced) {
           found.push(announced)
         }
       }
@@ -60,18 +60,26 @@ pub fn read(subject: Status?, body: [Statement], sent: Moment, doubts_delivery: 
 
   tells_of_delivery_back = subject?.is_delivery_back == true
     or statuses.any(status => status.is_delivery_back and status.when != :forecast)
-  Sightings {
-    found,
-    is_unclear,
-    came_back: tells_of_delivery_back and not is_delivered_first(found),
-  }
+  Sightings { found, is_unclear, tells_of_delivery_back }
 }
 
-// A history may have a delivery to the customer, which is final, and then a return.
-fn is_delivered_first(found: [Sighting]) -> Bool {
-  returns = found.filter(known => known.state == :returned)
-  back = returns.map(known => known.not_before).min() else return false
-  found.any(known => known.state == :delivered and known.time < back)
+// Adds what another part of the same email says about the parcel.
+pub fn Sightings.add(edit self, more: Sightings) {
+  claim @found == old @found + more.found
+  claim @tells_of_delivery_back == (old @tells_of_delivery_back or more.tells_of_delivery_back)
+
+  @found.extend(more.found)
+  if more.is_unclear { @is_unclear = true }
+  if more.tells_of_delivery_back { @tells_of_delivery_back = true }
+}
+
+// Says whether the email's deliveries were to the sender. They weren't if it dates one before the
+// return, since a history may have a delivery to the customer, which is final, and then a return.
+pub fn Sightings.came_back(self) -> Bool {
+  if not @tells_of_delivery_back { return false }
+  returns = @found.filter(known => known.state == :returned)
+  back = returns.filter_map(known => known.not_before).min() else return true
+  not @found.any(known => known.state == :delivered and known.time < back)
 }
 
 // A delivery that's in doubt needs a time of its own, in its sentence or its row of a history.
@@ -98,14 +106,11 @@ fn is_stacked_history(body: [Statement]) -> Bool {
 }
 
 // "In transit, 9 January" is in transit now, but "Delivered 9 January" is only a promise.
-fn sighting(state: State, when: When, sent: Moment) -> Sighting? {
+fn sighting(state: State, when: When?, sent: Moment) -> Sighting? {
   match when {
-    :at(time, not_before) => Sighting { state, time, not_before }
-    :forecast => if state.is_final() {
-      none
-    } else {
-      Sighting { state, time: sent, not_before: sent }
-    }
+    some(:at(time, not_before)) => Sighting { state, time, not_before }
+    some(:forecast) if state.is_final() => none
+    some(:forecast) | none => Sighting { state, time: sent, not_before: none }
   }
 }
 

@@ -137,12 +137,16 @@ fn read_several(subject: [Statement], body: [Statement], sent: Moment) -> Map<Te
   for section in sections.split(all) else [] {
     trusting = sightings.read(none, section.statements, sent, doubts_delivery: false)
     doubting = sightings.read(none, section.statements, sent, doubts_delivery: true)
+    prove every found in doubting.found {
+      if found.state == :delivered {
+        could_date_a_delivery(subject, found.time) or could_date_a_delivery(body, found.time)
+      }
+    }
+
     for parcel in section.parcels {
       more = if doubted.has(parcel) { doubting } else { trusting }
       edit known = by_parcel.get_or_insert(parcel, Sightings { found: [], is_unclear: false })
-      known.found.extend(more.found)
-      if more.is_unclear { known.is_unclear = true }
-      if more.came_back { known.came_back = true }
+      known.add(more)
     }
   }
 
@@ -232,17 +236,15 @@ fn Reading.add(edit self, parcel: Str, sightings: Sightings) {
           or sightings.found.any(found => found.state == :delivered and found.time == update.time)))
   }
 
-  // A history may be newest first, so its own order can't break ties.
-  in_order = sightings.found.sorted_by(found => (found.time, Int(found.state)))
-  @updates.append(in_order.map(found => {
-    state = if sightings.came_back and found.state == :delivered {
-      State.returned
-    } else {
-      found.state
-    }
-
+  came_back = sightings.came_back()
+  var added = sightings.found.map(found => {
+    state = if came_back and found.state == :delivered { State.returned } else { found.state }
     Update { parcel, state, time: found.time }
-  }))
+  })
+
+  // A history may be newest first, so its own order can't break ties.
+  added.sort_by(update => (update.time, Int(update.state)))
+  @updates.append(added)
 
   if sightings.is_unclear {
     @problems.push(:unclear(parcel))

@@ -342,6 +342,24 @@ test "and so does one that a history puts before the return" {
     == ["11111111 delivered 04 10:00", "11111111 returned 05 10:00"]
 }
 
+test "even in a digest, where each row has the parcel's number" {
+  rows = "Parcel 11111111 delivered Jan 4 10:00\nParcel 11111111 delivered to sender Jan 5 10:00"
+  expect says("{rows}\nParcel 22222222 in transit").first_items(2)
+    == ["11111111 delivered 04 10:00", "11111111 returned 05 10:00"]
+}
+
+test "but a digest's return with no date follows no delivery" {
+  rows = "Parcel 11111111 delivered Jan 4 10:00\nParcel 22222222 in transit"
+  expect says(rows, subject: "Parcel 11111111 returned to sender").first_items(2)
+    == ["11111111 returned 04 10:00", "11111111 returned 06 12:00"]
+}
+
+test "a delivery back is the last of the events that share its time" {
+  expect says(
+    "Parcel 11111111\nJan 5 Delivered\nJan 5 Returning to sender\nJan 5 Delivered to sender"
+  ) == ["11111111 returning 05 23:59", "11111111 returned 05 23:59", "11111111 returned 05 23:59"]
+}
+
 test "a return that only has a day may have been at any time of that day" {
   day = each(5, 6)
   back = "Parcel 11111111\nDelivered, To Original Sender January {day}, 2027"
