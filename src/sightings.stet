@@ -76,10 +76,22 @@ pub fn Sightings.add(edit self, more: Sightings) {
 // Says whether the email's deliveries were to the sender. They weren't if it dates one before the
 // return, since a history may have a delivery to the customer, which is final, and then a return.
 pub fn Sightings.came_back(self) -> Bool {
+  claim result == (@tells_of_delivery_back and not is_delivered_first(@found))
+
   if not @tells_of_delivery_back { return false }
   returns = @found.filter(known => known.state == :returned)
   back = returns.filter_map(known => known.not_before).min() else return true
   not @found.any(known => known.state == :delivered and known.time < back)
+}
+
+// Some return has a date, and some delivery is before every return that has one.
+pub spec fn is_delivered_first(found: [Sighting]) -> Bool {
+  (any back in found { back.state == :returned and back.not_before is not none })
+    and any delivery in found {
+      delivery.state == :delivered and every back in found {
+        if back.state == :returned and back.not_before is some(start) { delivery.time < start }
+      }
+    }
 }
 
 // A delivery that's in doubt needs a time of its own, in its sentence or its row of a history.

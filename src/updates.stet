@@ -6,7 +6,7 @@ import ./email { Email }
 import ./event_times { Postmark }
 import ./phrases { Phrasebook }
 import ./sections
-import ./sightings { Sightings, could_date_a_delivery }
+import ./sightings { Sighting, Sightings, could_date_a_delivery }
 import ./statements { Statement }
 import ./states { State }
 
@@ -228,12 +228,24 @@ fn Reading.add(edit self, parcel: Str, sightings: Sightings) {
     or @problems.has(:unclear(parcel))
     or @problems.has(:no_status(parcel))
 
-  // It makes up no delivery.
-  claim every update in @updates {
-    (old @updates).has(update)
-      or (update.parcel == parcel
-        and (update.state != :delivered
-          or sightings.found.any(found => found.state == :delivered and found.time == update.time)))
+  // Each sighting gives one update, with its time, and nothing else changes.
+  spec first = (old @updates).size
+  claim (old @updates).is_prefix_of(@updates) and (old @problems).is_prefix_of(@problems)
+  claim @updates.size == first + sightings.found.size
+  claim every found in sightings.found {
+    any update in @updates[first..] { is_update_for(update, parcel, found, sightings) }
+  }
+
+  claim every update in @updates[first..] {
+    any found in sightings.found { is_update_for(update, parcel, found, sightings) }
+  }
+
+  // They're in order of time, and ties are in the order of a journey.
+  claim every later in first..@updates.size {
+    every earlier in first..later {
+      (@updates[earlier].time, Int(@updates[earlier].state))
+        <= (@updates[later].time, Int(@updates[later].state))
+    }
   }
 
   came_back = sightings.came_back()
@@ -251,4 +263,14 @@ fn Reading.add(edit self, parcel: Str, sightings: Sightings) {
   } else if sightings.found.is_empty() {
     @problems.push(:no_status(parcel))
   }
+}
+
+// The only state that's changed is delivered, to returned, and only if the parcel came back.
+spec fn is_update_for(update: Update, parcel: Str, found: Sighting, all: Sightings) -> Bool {
+  is_return = found.state == :delivered
+    and all.tells_of_delivery_back
+    and not sightings.is_delivered_first(all.found)
+  update.parcel == parcel
+    and update.time == found.time
+    and update.state == if is_return { State.returned } else { found.state }
 }
