@@ -1,6 +1,6 @@
 // What was found in an email, and when that allows a parcel to be called delivered. The rules are
 // for claims alone, and share no code with the functions that follow them.
-import ./sightings { could_date_a_delivery }
+import ./sightings { could_date_a_delivery, has_no_loose_forecast, is_back }
 import ./statements { Statement }
 import ./states { State }
 
@@ -30,6 +30,21 @@ pub spec fn gives_another_state(subject: [Statement], parcel: Str) -> Bool {
 pub spec fn names_only_other_states(subject: [Statement]) -> Bool {
   (any statement in subject { not statement.statuses.is_empty() })
     and every statement in subject { not names(statement, :delivered) }
+}
+
+// Rule 8 is about such an email. In one about several parcels, the sentence must have the number.
+pub spec fn Contents.tells_of_delivery_back(self, parcel: Str) -> Bool {
+  has_no_loose_forecast(@subject + @body) and any statement in @subject + @body {
+    statement.statuses.any(status => is_back(status))
+      and (gives_number(statement, parcel) or @is_only_about(parcel))
+  }
+}
+
+// A subject that announces a return is taken to mean a delivery back.
+pub spec fn marks_its_returns(subject: [Statement]) -> Bool {
+  every statement in subject {
+    every status in statement.statuses { status.is_delivery_back == (status.state == :returned) }
+  }
 }
 
 spec fn Contents.is_only_about(self, parcel: Str) -> Bool {

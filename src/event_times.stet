@@ -10,7 +10,8 @@ pub data Postmark { sent: Moment, offset: Duration?, local: read Zone }
 
 // A time that's well after its email was sent is a forecast. If only a day is written, the event
 // may have been as early as `not_before`.
-pub type When = at(time: Moment, not_before: Moment) | forecast
+pub type Timing = at(time: Moment, not_before: Moment) | forecast
+pub type When = Timing where it is not :at(time, not_before) or not_before <= time
 
 // The words `first..end` give this time.
 pub data Found { when: When, first: Int, end: Int }

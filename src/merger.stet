@@ -53,12 +53,12 @@ pub fn Merger.add(edit self, email: Email, phrasebook: Phrasebook, local: Zone) 
   claim only_adds_notes(old @notes, @notes, said, number)
   claim only_adds_events(old @ledger, @ledger, said, number)
 
-  // Rule 7 holds of each delivery that's recorded from this email.
+  // Rules 7 and 8 hold of each delivery that's recorded from this email.
   claim every parcel: Text {
     every event: Event {
       if @ledger.holds(parcel, event) and event.email == number and event.state == :delivered {
         updates.contents_of(email, phrasebook, local) is some(contents)
-          and contents.allows_delivery(parcel, event.time)
+          and updates.may_deliver(contents, said.updates, parcel, event.time)
       }
     }
   }

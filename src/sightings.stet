@@ -9,7 +9,7 @@ pub data Sighting {
   state: State,
   time: Moment,
   not_before: Moment?,  // How early it may have been, if the email gives it a time or a day.
-}
+} where not_before is not some(start) or start <= time
 
 pub data Sightings {
   found: List<Sighting>,
@@ -26,6 +26,20 @@ pub spec fn could_date_a_delivery(text: [Statement], time: Moment) -> Bool {
   }
 }
 
+// A return is worded as a delivery, and no time that could be its own is a forecast.
+pub spec fn reports_delivery_back(text: [Statement]) -> Bool {
+  has_no_loose_forecast(text)
+    and any statement in text { statement.statuses.any(status => is_back(status)) }
+}
+
+pub spec fn has_no_loose_forecast(text: [Statement]) -> Bool {
+  every statement in text { statement.loose_time is not some(:forecast) }
+}
+
+pub spec fn is_back(status: Status) -> Bool {
+  status.state == :returned and status.is_delivery_back and status.when is not some(:forecast)
+}
+
 spec fn is_at(when: When?, time: Moment) -> Bool {
   when is some(:at(written, _)) and written == time
 }
@@ -35,6 +49,10 @@ pub fn read(subject: Status?, body: [Statement], sent: Moment, doubts_delivery: 
     every found in result.found {
       if found.state == :delivered { could_date_a_delivery(body, found.time) }
     }
+  }
+
+  claim if subject?.is_delivery_back == true or reports_delivery_back(body) {
+    result.tells_of_delivery_back
   }
 
   statuses = statuses_in(body, doubts_delivery)
@@ -102,6 +120,8 @@ pub fn statuses_in(body: [Statement], doubts_delivery: Bool) -> List<Status> {
     }
   }
 
+  claim if reports_delivery_back(body) { result.any(status => is_back(status)) }
+
   all = if is_stacked_history(body) {
     paired_with_loose_times(body)
   } else {
@@ -134,10 +154,17 @@ fn paired_with_loose_times(body: [Statement]) -> List<Status> {
     }
   }
 
+  claim if reports_delivery_back(body) { result.any(status => is_back(status)) }
+
   entries = body.filter(statement => statement.loose_time is not none or statement.has_status())
   step = if are_times_above(entries) { -1 } else { 1 }
   var statuses = List<Status>()
   for at, entry in entries {
+    invariant if has_no_loose_forecast(body)
+        and entries[..at].any(done => done.statuses.any(status => is_back(status))) {
+      statuses.any(status => is_back(status))
+    }
+
     if entry.statuses is [status] and status.when is none {
       statuses.push(Status { ..status, when: entries.get(at + step)?.loose_time })
     } else {

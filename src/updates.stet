@@ -1,12 +1,16 @@
 // Works out what one email says about its parcels.
 import zone { Zone }
 import extra/mime
-import ./contents { Contents, gives_another_state, gives_number, names_only_other_states }
+import ./contents {
+  Contents, gives_another_state, gives_number, marks_its_returns, names_only_other_states,
+}
 import ./email { Email }
 import ./event_times { Postmark }
 import ./phrases { Phrasebook }
 import ./sections
-import ./sightings { Sighting, Sightings, could_date_a_delivery }
+import ./sightings {
+  Sighting, Sightings, could_date_a_delivery, has_no_loose_forecast, is_back, reports_delivery_back,
+}
 import ./statements { Statement }
 import ./states { State }
 
@@ -21,12 +25,32 @@ pub type Problem =
 
 pub data Reading { updates: List<Update> = [], problems: List<Problem> = [] }
 
+// Rule 8: an email that tells of a delivery back only delivers the parcel if that came first.
+pub spec fn is_delivered_before_return(updates: [Update], parcel: Str) -> Bool {
+  any delivery in updates {
+    any back in updates {
+      delivery.parcel == parcel
+        and delivery.state == :delivered
+        and back.parcel == parcel
+        and back.state == :returned
+        and delivery.time < back.time
+    }
+  }
+}
+
+// Rules 7 and 8 allow this delivery, which is one of the email's `updates`.
+pub spec fn may_deliver(email: Contents, updates: [Update], parcel: Str, time: Moment) -> Bool {
+  email.allows_delivery(parcel, time)
+    and (not email.tells_of_delivery_back(parcel) or is_delivered_before_return(updates, parcel))
+}
+
 pub fn read(email: Email, phrasebook: Phrasebook, local: Zone) -> Reading {
   // No email is passed over in silence.
   claim not result.updates.is_empty() or not result.problems.is_empty()
   claim every update in result.updates {
     contents_of(email, phrasebook, local) is some(found)
-      and (update.state != :delivered or found.allows_delivery(update.parcel, update.time))
+      and (update.state != :delivered
+        or may_deliver(found, result.updates, update.parcel, update.time))
   }
 
   var reading = contents_of(email, phrasebook, local).map(found => read_contents(found))
@@ -37,6 +61,8 @@ pub fn read(email: Email, phrasebook: Phrasebook, local: Zone) -> Reading {
 
 // Returns none if the email has no date, since its times can't be read without one.
 pub fn contents_of(email: Email, phrasebook: Phrasebook, local: Zone) -> Contents? {
+  claim if result is some(found) { marks_its_returns(found.subject) }
+
   sent = try email.sent
   postmark = Postmark { sent, offset: email.offset, local }
   subject = read_subject(email.subject, phrasebook, postmark)
@@ -45,8 +71,16 @@ pub fn contents_of(email: Email, phrasebook: Phrasebook, local: Zone) -> Content
 }
 
 fn read_contents(email: Contents) -> Reading {
+  proved require marks_its_returns(email.subject)
+
   claim every update in result.updates {
     if update.state == :delivered { email.allows_delivery(update.parcel, update.time) }
+  }
+
+  claim every update in result.updates {
+    if update.state == :delivered and email.tells_of_delivery_back(update.parcel) {
+      is_delivered_before_return(result.updates, update.parcel)
+    }
   }
 
   parcels = parcels_in(email.subject + email.body)
@@ -57,6 +91,12 @@ fn read_contents(email: Contents) -> Reading {
     else => {
       by_parcel = read_several(email.subject, email.body, email.sent)
       for parcel in parcels {
+        invariant every update in reading.updates {
+          if update.state == :delivered and email.tells_of_delivery_back(update.parcel) {
+            is_delivered_before_return(reading.updates, update.parcel)
+          }
+        }
+
         reading.add(parcel, by_parcel.get(parcel) else Sightings { found: [], is_unclear: true })
       }
     }
@@ -67,6 +107,8 @@ fn read_contents(email: Contents) -> Reading {
 
 // If the subject announces a return, that's the delivery that the body tells of.
 fn read_subject(text: Str, phrasebook: Phrasebook, postmark: Postmark) -> List<Statement> {
+  claim marks_its_returns(result)
+
   var subject = statements.read(text, phrasebook, postmark)
   for edit statement in subject {
     for edit status in statement.statuses { status.is_delivery_back = status.state == :returned }
@@ -101,6 +143,10 @@ fn casts_doubt(subject: [Statement]) -> Bool {
 
 // A subject that names several states can't settle anything, and is read as part of the body.
 fn read_one(subject: [Statement], body: [Statement], sent: Moment) -> Sightings {
+  proved require marks_its_returns(subject)
+
+  claim if reports_delivery_back(subject + body) { result.tells_of_delivery_back }
+
   // If the subject gives the parcel another state, it's delivered only if the email says when.
   claim if names_only_other_states(subject) {
     every found in result.found {
@@ -128,13 +174,26 @@ fn read_several(subject: [Statement], body: [Statement], sent: Moment) -> Map<Te
     }
   }
 
+  claim every own in subject + body {
+    if has_no_loose_forecast(subject + body) and own.statuses.any(status => is_back(status)) {
+      every parcel in own.numbers { result.get(parcel)?.tells_of_delivery_back == true }
+    }
+  }
+
   // A subject such as "2 parcels delivered" needn't be about all of them.
   is_subject_needed = subject.any(statement => statement.has_number())
     or not body.any(statement => statement.has_status())
   doubted = parcels_in_doubt(subject)
   var by_parcel = Map<Text, Sightings>()
   all = if is_subject_needed { subject + body } else { copy body }
-  for section in sections.split(all) else [] {
+  parts = sections.split(all) else []
+  for at, section in parts {
+    invariant every done in parts[..at] {
+      if reports_delivery_back(done.statements) {
+        every parcel in done.parcels { by_parcel.get(parcel)?.tells_of_delivery_back == true }
+      }
+    }
+
     trusting = sightings.read(none, section.statements, sent, doubts_delivery: false)
     doubting = sightings.read(none, section.statements, sent, doubts_delivery: true)
     prove every found in doubting.found {
@@ -143,7 +202,20 @@ fn read_several(subject: [Statement], body: [Statement], sent: Moment) -> Map<Te
       }
     }
 
-    for parcel in section.parcels {
+    spec earlier = by_parcel
+    for place, parcel in section.parcels {
+      invariant every number: Text {
+        if earlier.get(number)?.tells_of_delivery_back == true {
+          by_parcel.get(number)?.tells_of_delivery_back == true
+        }
+      }
+
+      invariant if trusting.tells_of_delivery_back and doubting.tells_of_delivery_back {
+        every done in section.parcels[..place] {
+          by_parcel.get(done)?.tells_of_delivery_back == true
+        }
+      }
+
       more = if doubted.has(parcel) { doubting } else { trusting }
       edit known = by_parcel.get_or_insert(parcel, Sightings { found: [], is_unclear: false })
       known.add(more)
@@ -238,6 +310,12 @@ fn Reading.add(edit self, parcel: Str, sightings: Sightings) {
 
   claim every update in @updates[first..] {
     any found in sightings.found { is_update_for(update, parcel, found, sightings) }
+  }
+
+  // A delivery back to the shop isn't taken for one to the customer.
+  claim if sightings.tells_of_delivery_back
+      and @updates[first..].any(update => update.state == :delivered) {
+    is_delivered_before_return(@updates, parcel)
   }
 
   // They're in order of time, and ties are in the order of a journey.
