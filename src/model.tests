@@ -29,13 +29,57 @@ type Style = header_date | sentence | html | advertising | postal
 
 data Report { parcel: Parcel, status: Status, hour: Hour }
 
-type Mail = single(Report, Style) | newsletter | unknown_status(Parcel)
+// Where a history has each time, and how a digest shows each report.
+type Layout = time_first | time_last | time_above | time_below
+type Entry = sentence | table_row | block
 
+type Scans = List<(Status, Hour)> where 1 <= it.size <= 5
+type Reports = List<Report> where 1 <= it.size <= 5
+
+// With `says_delivered`, a return is worded as a delivery to the sender.
+type Mail =
+  | single(Report, Style)
+  | history(Parcel, Scans, Layout, says_delivered: Bool)
+  | digest(Reports, Entry, says_delivered: Bool)
+  | under_headings([Status; 3], Hour)  // It has a status for each parcel.
+  | newsletter
+  | unknown_status(Parcel)
+
+// Returns what the email means, a parcel at a time.
 fn Mail.reports(self) -> List<Report> {
   match self {
     :single(report, _) => [report]
+    :history(parcel, scans, _, says_delivered) =>
+      meant(scans.map(((status, hour)) => Report { parcel, status, hour }), says_delivered)
+    :digest(reports, _, says_delivered) => meant(reports, says_delivered)
+    :under_headings(statuses, hour) => Status.all.flat_map(status => {
+      parcels_with(status, statuses).map(parcel => Report { parcel, status, hour })
+    })
     :newsletter | :unknown_status(_) => []
   }
+}
+
+fn parcels_with(status: Status, statuses: [Status; 3]) -> List<Parcel> {
+  Parcel.all.filter(parcel => statuses[Int(parcel)] == status)
+}
+
+// A delivery to the sender makes a return of that parcel's other deliveries, unless one came first.
+fn meant(reports: [Report], says_delivered: Bool) -> List<Report> {
+  Set.of(reports.map(report => report.parcel)).keys().flat_map(parcel => {
+    own = reports.filter(report => report.parcel == parcel)
+    returns = own.filter(report => report.status == :returned)
+    came_back = says_delivered and not returns.is_empty() and not own.any(report => {
+      report.status == :delivered and returns.all(back => report.hour < back.hour)
+    })
+
+    own
+      .map(report => if came_back and report.status == :delivered {
+        Report { ..report, status: :returned }
+      } else {
+        report
+      })
+      .sorted_by(report => (report.hour, Int(report.status)))
+  })
 }
 
 fn Mail.subject(self) -> Text {
@@ -77,12 +121,47 @@ fn Report.written(self, style: Style) -> Text {
   }
 }
 
+fn Status.wording(self, says_delivered: Bool) -> Str {
+  if says_delivered and self == :returned { "Delivered to the original sender" } else { @phrase }
+}
+
+fn Layout.row(self, phrase: Str, hour: Hour) -> Text {
+  match self {
+    :time_first => "Jan 5 {hour}:00 {phrase}"
+    :time_last => "{phrase} | Leeds | Jan 5 {hour}:00"
+    :time_above => "Jan 5 {hour}:00\n{phrase}"
+    :time_below => "{phrase}\nJan 5 {hour}:00"
+  }
+}
+
+fn Entry.written(self, report: Report, says_delivered: Bool) -> Text {
+  (number, phrase) = (report.parcel.number, report.status.wording(says_delivered))
+  match self {
+    :sentence => "Parcel {number}: {phrase} on January 5 at {report.hour}:00."
+    :table_row => "{number} | 2027-01-05 {report.hour}:00 | {phrase}"
+    :block => "Tracking number: {number}\nStatus: {phrase}\nDate: Jan 5 {report.hour}:00"
+  }
+}
+
 // Each email has a sender of its own, so that the report can't show the wrong one unnoticed.
 fn sender(email: Int) -> Text { "carrier{email}.example" }
 
 fn Mail.written(self, email: Int) -> Text {
   rest = match self {
     :single(report, style) => report.written(style)
+    :history(parcel, scans, layout, says_delivered) => {
+      rows = scans.map(((status, hour)) => layout.row(status.wording(says_delivered), hour))
+      "{late}\n\nParcel {parcel.number}\n{rows.join("\n")}"
+    }
+    :digest(reports, entry, says_delivered) =>
+      "{late}\n\n{reports.map(report => entry.written(report, says_delivered)).join("\n")}"
+    :under_headings(statuses, hour) => {
+      groups = Status.all.filter(status => statuses.has(status)).map(status => {
+        "{status.phrase}:\n{parcels_with(status, statuses).map(parcel => "Parcel {parcel.number}\n").join("")}"
+      })
+
+      "Date: 5 Jan 2027 {hour}:00 +0000\n\n{groups.join("\n")}"
+    }
     :newsletter => "{late}\n\nOur rates have changed."
     :unknown_status(parcel) => "{late}\n\nParcel {parcel.number} was weighed."
   }
@@ -214,14 +293,14 @@ fn expect_lines(mailbox: [Mail], now: Int, options: Str, expected: [Text]) {
   })
 }
 
-test "the timelines match the model" (mailbox: List<Mail>) with scenarios {
+fn expect_timelines(mailbox: [Mail]) {
   now = 48 + 10
-  expect_lines(
-    mailbox,
-    now,
-    "--timelines",
-    tracks_of(mailbox, now).flat_map(track => track.timeline()),
-  )
+  expected = tracks_of(mailbox, now).flat_map(track => track.timeline())
+  expect_lines(mailbox, now, "--timelines", expected)
+}
+
+test "the timelines match the model" (mailbox: List<Mail>) with scenarios {
+  expect_timelines(mailbox)
 }
 
 // On the first morning some events are still in the future, and on the others some parcels have
@@ -237,4 +316,24 @@ test "the morning's lists match the model" (mailbox: List<Mail>, morning: Mornin
     with scenarios {
   now = 24 * morning.day + hour
   expect_lines(mailbox, now, morning.options, expected_lists(mailbox, now, morning.stuck_after))
+}
+
+// Drawn emails seldom have a delivery and a return for one parcel, so this tries each small case.
+test "deliveries and returns in one email match the model" with scenarios {
+  scans: Scans = [
+    (:delivered, each(10, 11, 12)),
+    (each(:returning, :returned), 11),
+    (:returned, 12),
+  ]
+  in_order = each(scans, scans.reversed())
+  reports = in_order.map(((status, hour)) => Report { parcel: :ups, status, hour })
+  neighbor = Report { parcel: :fedex, status: :delivered, hour: 12 }
+  says_delivered = each(false, true)
+  mailbox: List<Mail> = [
+    each(
+      Mail.history(:ups, in_order, each(Layout.all), says_delivered),
+      Mail.digest(reports + [neighbor], each(Entry.all), says_delivered),
+    ),
+  ]
+  expect_timelines(mailbox)
 }
