@@ -2,7 +2,7 @@
 // When in doubt it drops the phrase, since an email that's left with no status is listed for the
 // owner, while a false "delivered" would hide the parcel for good.
 import time
-import ./passage { Passage }
+import ./passage { Passage, is_contracted_denial }
 import ./phrases { Mention }
 import ./wishes
 
@@ -20,23 +20,29 @@ pub fn facts_among(passage: Passage, mentions: [Mention]) -> List<Mention> {
 }
 
 fn facts_in_sentence(passage: Passage, mentions: [Mention], start: Int, end: Int) -> List<Mention> {
-  var facts = List<Mention>(), is_hedged = false, from = start
+  var facts = List<Mention>(), is_hedged = false, is_in_aside = false, from = start
   for index, mention in mentions {
     // Only the words between phrases are read, since a phrase may have a "not" of its own.
     for at in from..mention.first {
       if starts_condition(passage.word(at)) { return facts }
       if is_hedge(passage, at) { is_hedged = true }
-      if starts_clause(passage, at + 1) { is_hedged = false }
+      if starts_clause(passage, at + 1) {
+        // In "has not, sadly, been delivered", the denial goes on after the second comma.
+        is_hedged = is_in_aside and passage.gap_before(at + 1).has(',')
+        is_in_aside =
+          passage.word(at) is "not" | "never" | "t" and passage.gap_before(at + 1).has(',')
+      }
     }
 
     limit = mentions.get(index + 1)?.first else end
     if not (is_hedged
         or is_taken_back(passage, mention.end, limit)
+        or is_answered_no(passage, mention, end)
         or stays_with_carrier(passage, mention)) {
       facts.push(mention)
     }
 
-    if starts_clause(passage, mention.end) { is_hedged = false }
+    if starts_clause(passage, mention.end) { is_hedged = replace(edit is_in_aside, false) }
     from = mention.end
   }
 
@@ -58,7 +64,8 @@ fn starts_condition(word: Str) -> Bool {
 fn is_hedge(passage: Passage, at: Int) -> Bool {
   next = passage.word(at + 1)
   match passage.word(at) {
-    "not" | "never" | "cannot" | "nothing" | "none" | "non" => true
+    "not" | "never" | "cannot" | "nothing" | "none" | "non" | "neither" | "nor" => true
+    "or" => next == "delivered"  // A list's commas would end the denial that it follows.
     "t" | "ll" => passage.gap_before(at) == "'"
     "will" | "would" | "could" | "might" | "be" | "being" | "get" | "gets" | "getting" => true
     "expected" | "estimated" | "scheduled" | "soon" | "almost" | "nearly" | "before" => true
@@ -68,7 +75,7 @@ fn is_hedge(passage: Passage, at: Int) -> Bool {
     "may" => next == "have"  // It's also a month.
     "after" => next is "it" | "your" | "the"
     "no" => not next.bytes.any(byte => byte.is_digit())  // It's also short for "number".
-    else => false
+    else => is_contracted_denial(passage.word(at))
   }
 }
 
@@ -89,6 +96,17 @@ fn is_taken_back(passage: Passage, from: Int, limit: Int) -> Bool {
   }
 
   false
+}
+
+// Reads a line of a form, such as "Delivered: not yet". It's only for a journey's end, since
+// "Label created | Pending" is a fact.
+fn is_answered_no(passage: Passage, mention: Mention, sentence_end: Int) -> Bool {
+  if not mention.state.is_final() { return false }
+  match (sentence_end - mention.end, passage.word(mention.end)) {
+    (1, "no" | "pending" | "false") => true
+    (2, "not") => passage.word(mention.end + 1) == "yet"
+    else => false
+  }
 }
 
 // "Delivered to our depot" and "returned to the post office" don't end a journey.

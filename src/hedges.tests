@@ -34,6 +34,47 @@ test "a delivery that hasn't happened isn't one" {
   ).is_empty()
 }
 
+test "each word that puts a delivery off or in doubt is enough by itself" {
+  word = each("not", "never", "expected", "estimated", "scheduled", "soon", "almost", "nearly")
+  expect facts("Parcel {word} delivered").is_empty()
+  condition =
+    each("if", "unless", "once", "when", "whenever", "whether", "until", "before", "after")
+  expect facts("Rate us {condition} your parcel is delivered").is_empty()
+}
+
+test "a denial holds, however it's spelled or wrapped" {
+  apostrophe = each("'", "’", "‘", "´", "`", "")
+  denial = each(
+    "was never",
+    "{each("was", "is", "were")}n{apostrophe}t",
+    "{each("has", "have")}n{apostrophe}t been",
+  )
+  expect facts("It {denial}{each(" ", "\n")}delivered.").is_empty()
+}
+
+test "and past an aside, or along a list" {
+  expect facts(
+    each(
+      "It has not, unfortunately, been delivered.",
+      "It wasn't, as we had planned, delivered today.",
+      "It was neither delivered nor lost.",
+      "It was neither lost, nor delivered.",
+      "It has not been weighed, scanned or delivered.",
+    )
+  ).is_empty()
+  expect facts("It has not, though in transit, been delivered.") == [:in_transit]
+  expect facts("Believe it or not, your parcel was delivered.") == [:delivered]
+}
+
+test "a form may answer that it wasn't delivered" {
+  link = each(": ", " - ", " | ")
+  expect facts("Delivered{link}{each("No", "Not yet", "Pending", "false")}").is_empty()
+  expect facts("Delivered{link}{each("Yes", "No signature needed", "No. 5 High St")}")
+    == [:delivered]
+  expect facts("Delivered{link}not yet picked up") == [:delivered]
+  expect facts("Label created{link}Pending") == [:label_created]
+}
+
 test "a delivery that has happened is one" {
   expect facts(
     each(

@@ -41,14 +41,19 @@ const shortest_wrapped_line = 40
 
 // A line that ends with one of these goes on in the next.
 const linking_words: List<Text> = [
-  "a", "and", "are", "at", "be", "been", "being", "by", "for", "has", "have", "is", "not", "of",
-  "on", "the", "to", "was", "were", "will", "yet", "your",
+  "a", "and", "are", "at", "be", "been", "being", "by", "for", "has", "have", "is", "never", "not",
+  "of", "on", "the", "to", "was", "were", "will", "yet", "your",
 ]
+
+pub fn is_contracted_denial(word: Str) -> Bool {
+  word.ends_with("n't") or word is "wasnt" | "werent" | "isnt" | "hasnt" | "havent"
+}
 
 fn is_continued(line: Str, next: Str) -> Bool {
   last_word = line.split(' ').last() else ""
   line.ends_with(",")
     or linking_words.any(word => word == last_word)
+    or is_contracted_denial(last_word)
     or (line.size >= shortest_wrapped_line and next.get(0) is some('a'..='z'))
     or splits_a_wish(line, next)
 }
@@ -89,7 +94,7 @@ pub fn tidied(line: Str) -> Text {
         or character == '>' and text.is_empty()) {
       if needs_space { text.push(' ') }
       needs_space = false
-      text.push_char(if character == '’' { '\'' } else { character })
+      text.push_char(if character is '’' | '‘' | '´' | '`' { '\'' } else { character })
     }
   }
 
