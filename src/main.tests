@@ -1,4 +1,5 @@
 // These tests run the real main on a simulated machine.
+import extra/mime
 import server/scenarios { CommandResult, run_command, start_command, write_file }
 
 const morning: [u8] = embed "../examples/morning.mbox"
@@ -75,6 +76,23 @@ test "an empty mailbox is fine, and bad input is refused" with scenarios {
     expect run_command("note") == refusal("can't read the mailbox: {mbox.FormatError {}}")
     expect run_command("morning --now soon")
       == refusal("--now needs a time such as 2027-01-07T08:00")
+  })
+}
+
+test "each email that can't be used is listed with its reason" with scenarios {
+  dated = "From a@b Mon Jan  4 09:30:05 2027\nSubject: Parcel 11111111\n"
+  mailbox = "{dated}\nAccepted | In transit | Delivered\n\n"
+    + "From a@b\nSubject: Parcel 22222222 delivered\n\n"
+    + "{dated}Content-Type: multipart/mixed; boundary=b\n\n--b\n\nIn transit\n"
+  damage = mime.RecoverableError.missing_final_boundary
+  with_tool(() => {
+    lines = run_command("- --now 2027-01-07", input: mailbox).stdout.lines()
+    expect lines.last_items(4).map(line => line.words().list().join(" ")) == [
+      "Doesn't make sense (3)",
+      `email 1 11111111: can't tell which status is meant "Parcel 11111111"`,
+      `email 2 no date "Parcel 22222222 delivered"`,
+      "email 3 may have been read only in part: {damage} \"Parcel 11111111\"",
+    ]
   })
 }
 

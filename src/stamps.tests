@@ -67,6 +67,31 @@ test "zones" {
   expect shown("09:00 west ham") == "9:00:00| west ham"
 }
 
+// A wrong offset would put an event on the wrong side of another carrier's.
+test "each named zone has its own offset" {
+  (name, hours) = each(
+    ("gmt", 0),
+    ("bst", 1),
+    ("cet", 1),
+    ("cest", 2),
+    ("edt", -4),
+    ("est", -5),
+    ("cdt", -5),
+    ("cst", -6),
+    ("mdt", -6),
+    ("mst", -7),
+    ("pdt", -7),
+    ("pst", -8),
+  )
+  expect shown("14:15 {name}") == "14:15:00 {60 * hours}|"
+  expect shown("12:15 a.m. {name}") == "0:15:00 {60 * hours}|"
+}
+
+test "an impossible offset is left unread" {
+  offset = each("+1500", "-01:60")
+  expect shown("14:15 {offset}") == "14:15:00| {offset}"
+}
+
 test "other text isn't a time" {
   expect shown(each("", "5", "feb 30", "13/13/2027", "25:00", "1.2.3", "may", "5 marbles", "5é"))
     == "none"

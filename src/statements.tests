@@ -40,6 +40,8 @@ test "the time of the order or of the expected arrival isn't the event's" {
       "Your order of Jan 2 is in transit",
       "The items that you ordered on Jan 2 are in transit",
       "In transit, with estimated delivery on Friday, Jan 8",
+      "In transit\nOrder date: Jan 2",
+      "In transit, order date Jan 2",
       "In transit\nShip date: Jan 2",
       "In transit\nOriginal estimate\nSaturday, Jan 2",
       "In transit\nOur terms changed on Jan 1, 2020",

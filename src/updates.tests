@@ -38,6 +38,11 @@ test "and the plain version is kept if the HTML says less" {
     == ["11111111 in_transit 06 12:00"]
 }
 
+test "or if it says enough" {
+  expect summary(email_with("", ["Parcel 11111111 is in transit", "Parcel 22222222 delivered"]))
+    == ["11111111 in_transit 06 12:00"]
+}
+
 test "an email that can't be used says why" {
   expect says("It was delivered") == ["no_number"]
   expect says("Parcel 11111111 will be delivered") == [`no_status("11111111")`]
