@@ -78,6 +78,8 @@ pub fn replay(events: [Event]) -> Journey {
   var state = events[0].state, last_progress = events[0].time
   for at in 1..events.size {
     invariant steps.size == at and state_after(events[..at]) == state
+
+    // So at the end, it's the last progress of the whole timeline.
     invariant is_last_progress(events, at, last_progress)
 
     event = events[at]

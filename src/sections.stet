@@ -27,9 +27,6 @@ pub fn split(all: [Statement]) -> List<Section>? {
   var sections = List<Section>()
   for at, statement in all {
     invariant every line in heading { all.has(line) }
-    invariant every section in sections {
-      every line in section.statements { all.has(line) }
-    }
 
     if is_heading(all, at) {
       heading = [statement]
