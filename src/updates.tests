@@ -130,6 +130,11 @@ test "a parcel doesn't take its neighbor's status" {
     == ["11111111 delivered 06 12:00", `no_status("22222222")`]
 }
 
+test "a parcel that wasn't delivered doesn't share the next one's delivery" {
+  expect says("Parcel 11111111 was not delivered but parcel 22222222 was delivered.")
+    == ["22222222 delivered 06 12:00", `no_status("11111111")`]
+}
+
 test "statuses that might go with either neighbor are unclear" {
   expect says("In transit\nParcel 11111111\nDelivered\nParcel 22222222")
     == [`unclear("11111111")`, `unclear("22222222")`]
