@@ -135,6 +135,45 @@ test "a parcel that wasn't delivered doesn't share the next one's delivery" {
     == ["22222222 delivered 06 12:00", `no_status("11111111")`]
 }
 
+// Each is a clause about the parcel whose number replaces the #.
+const clauses: List<Text> = [
+  "parcel # was delivered",
+  "parcel # was delivered on Jan 5 at 10:00",
+  "on Jan 4 at 09:00 parcel # was delivered",
+  "we delivered parcel #",
+  "parcel # is in transit",
+  "parcel # was not delivered",
+  "parcel # will be delivered tomorrow",
+  "we have not delivered parcel #",
+  "parcel # is missing",
+  "parcel # weighed",
+]
+
+test "two parcels in one sentence are read as they would be in two emails" {
+  first = each(clauses).replace("#", "11111111")
+  second = each(clauses).replace("#", "22222222")
+  expect says("{first}{each(", and ", " but ", "; ")}{second}.").sorted()
+    == (says(first) + says(second)).sorted()
+}
+
+test "but the parcels of a list share its status, with or without their details" {
+  (first, second) = each(("", ""), (" (order 7)", " (order 8)"), (" for Ann", " for Bob"))
+  link = each(" and parcel ", ", parcel ", ", and tracking number ")
+  list = "parcel 11111111{first}{link}22222222{second}"
+  expect says(each("{list} were delivered", "We delivered {list}", "Delivered: {list}"))
+    == ["11111111 delivered 06 12:00", "22222222 delivered 06 12:00"]
+}
+
+test "a heading doesn't cover a row that denies its state, or only promises it" {
+  row = "Parcel 22222222 {each("- not delivered", "will be delivered", "| Delivered: no")}"
+  (subject, heading) =
+    each(("", "Delivered:\n"), ("", "These were delivered.\n"), ("Delivered", ""))
+  expect says("{heading}Parcel 11111111\n{row}", subject)
+    == ["11111111 delivered 06 12:00", `no_status("22222222")`]
+  expect says("In transit:\nParcel 11111111\n{row}")
+    == ["11111111 in_transit 06 12:00", "22222222 in_transit 06 12:00"]
+}
+
 test "statuses that might go with either neighbor are unclear" {
   expect says("In transit\nParcel 11111111\nDelivered\nParcel 22222222")
     == [`unclear("11111111")`, `unclear("22222222")`]
