@@ -40,7 +40,8 @@ Numbers and phrases
 - If an email names several states without times, its subject picks one, or else the furthest wins. If that would be delivered, the email is listed as unclear, since it may just show a progress bar.
 - Under a subject that names other states and not delivered, any phrase for delivered needs a time of its own, in its sentence or its row of a history. Otherwise the email is read as if the phrase weren't there. "Today" and a forecast aren't such a time. Nor is a time on a line of its own, such as "Date: …", unless there are two or more to make a history.
 - Under that subject, a slogan is never a row of a history. That's a delivery in mid-sentence, with no number, time or other status, that follows neither a word such as "was" nor one such as "parcel".
-- In an email about several parcels, a status belongs to the number before it, unless it's a heading over a list.
+- In an email about several parcels, a status belongs to the number before it, unless it's a heading over a list. A heading doesn't cover a row that denies or only promises its state.
+- Parcels in one sentence share a status only if they're a list, as in "A and B" or "A (order 7), B (order 8)".
 
 Times
 - An event's time is the one written beside its status, or on a line such as "Date: …". Failing that it's the Date header, and then the time on the mbox's separator line.

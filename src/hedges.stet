@@ -140,6 +140,12 @@ pub fn asserts(word: Str) -> Bool {
   word is "was" | "were" | "is" | "s" | "been" | "has" | "have" | "ve" | "we" | "as"
 }
 
+pub fn is_auxiliary(word: Str) -> Bool {
+  word is "is" | "are" | "was" | "were" | "has" | "have" | "had" | "will" | "could" | "should"
+    or word is "isn" | "wasn" | "hasn" | "couldn" | "won"
+    or is_contracted_denial(word)
+}
+
 pub fn is_adverb(word: Str) -> Bool {
   word is "now" | "just" | "already" | "also" | "today" or word.ends_with("ly")
 }

@@ -33,7 +33,7 @@ pub fn split(all: [Statement]) -> List<Section>? {
     } else if statement.has_number() {
       // A line that wasn't understood may be another heading.
       if at > first and not statement.is_next_line { heading = [] }
-      inherited = if statement.has_status() { [] } else { copy heading }
+      inherited = if is_covered(statement, heading) { copy heading } else { [] }
       sections.push(Section { parcels: statement.numbers, statements: inherited + [statement] })
     } else if at > first {
       if statement.has_status() { heading = [] }
@@ -53,6 +53,15 @@ pub spec fn belongs_to(section: Section, own: Statement) -> Bool {
   section.parcels == own.numbers
     and section.statements.first() == own
     and every other in section.statements[1..] { other.numbers.is_empty() }
+}
+
+// A heading doesn't cover a row that has a status of its own, or that denies or only promises the
+// heading's.
+fn is_covered(row: Statement, heading: [Statement]) -> Bool {
+  claim if result { not row.has_status() }
+
+  not row.has_status()
+    and not heading.any(line => line.statuses.any(status => row.withheld.has(status.state)))
 }
 
 fn is_heading(all: [Statement], at: Int) -> Bool {

@@ -1,8 +1,9 @@
 // Groups the numbers, statuses and times in a text by the sentence or row that they're in.
-import ./event_times { Postmark, When }
+import ./event_times { Found, Postmark, When }
 import ./hedges
+import ./lists
 import ./passage { Passage }
-import ./phrases { Phrasebook }
+import ./phrases { Mention, Phrasebook }
 import ./recipients
 import ./states { State }
 import ./tracking
@@ -16,6 +17,7 @@ pub data Status {
 pub data Statement {
   numbers: List<Text> = [],
   statuses: List<Status> = [],
+  withheld: List<State> = [],  // Its sentence names these states, but not as facts.
   loose_time: When? = none,    // A time with no status beside it, as in a line "Date: 5 January".
   is_next_line: Bool = false,  // No other sentence stands between it and the previous statement.
   ends_with_colon: Bool = false,
@@ -29,6 +31,8 @@ type Meaning = number(Text) | status(State) | time(When)
 // The words `first..end` have this meaning.
 data Mark { meaning: Meaning, first: Int, end: Int }
 
+fn Mark.is_number(self) -> Bool { @meaning is :number(_) }
+
 pub fn read(
   text: Str,
   phrasebook: Phrasebook,
@@ -36,14 +40,20 @@ pub fn read(
   skips_slogans: Bool = false,
 ) -> List<Statement> {
   passage = Passage(text)
+  times = event_times.find_all(passage, postmark)
+  mentions =
+    phrasebook.find_all(passage).map(found => recipients.with_recipient(passage, found, times))
+  facts = hedges.facts_among(passage, mentions)
+  withheld = withheld_by_sentence(passage, mentions, facts)
   var statements = List<Statement>(), start = 0
-  var marks = marks_in(passage, phrasebook, postmark)
+  var marks = marks_in(passage, facts, times)
   if skips_slogans { marks = without_slogans(passage, marks) }
   for index in 1..=marks.size {
     if index == marks.size or sentences_apart(passage, marks[index - 1], marks[index]) > 0 {
-      for part in split_by_parcel(marks[start..index]) {
+      for part in split_by_parcel(passage, marks[start..index]) {
         statements.push(Statement {
           ..statement_of(passage, part),
+          withheld: withheld.get(passage.words[marks[start].first].sentence) else [],
           is_next_line: start > 0 and sentences_apart(passage, marks[start - 1], marks[start]) == 1,
           ends_with_colon: ends_with_colon(passage, marks[index - 1]),
         })
@@ -56,6 +66,21 @@ pub fn read(
   statements
 }
 
+fn withheld_by_sentence(
+  passage: Passage,
+  mentions: [Mention],
+  facts: [Mention],
+) -> Map<Int, List<State>> {
+  kept = Set.of(facts.map(fact => fact.first))
+  var withheld = Map<Int, List<State>>()
+  for mention in mentions {
+    if kept.has(mention.first) { continue }
+    withheld.get_or_insert(passage.words[mention.first].sentence, []).push_unique(mention.state)
+  }
+
+  withheld
+}
+
 fn sentences_apart(passage: Passage, previous: Mark, mark: Mark) -> Int {
   passage.words[mark.first].sentence - passage.words[previous.end - 1].sentence
 }
@@ -66,37 +91,62 @@ fn ends_with_colon(passage: Passage, mark: Mark) -> Bool {
 }
 
 // Splits "A was delivered and B is in transit" before B, and "delivered: A, delayed: B" before
-// "delayed".
-fn split_by_parcel(marks: [Mark]) -> List<[Mark]> {
-  if marks.count(mark => mark.meaning is :number(_)) < 2 { return [marks] }
-  numbers_lead =
-    marks.first_where(mark => mark.meaning is not :time(_))?.meaning is some(:number(_))
-  var parts = List<[Mark]>(), start = 0, is_complete = false
+// "delayed". Only the parcels of a list stay together.
+fn split_by_parcel(passage: Passage, marks: [Mark]) -> List<[Mark]> {
+  if marks.count(mark => mark.is_number()) < 2 { return [marks] }
+  var parts = List<[Mark]>(), start = 0, numbers_lead: Bool? = none, last_number: Int? = none
   for index, mark in marks {
     if mark.meaning is :time(_) { continue }
-    if (mark.meaning is :number(_)) != numbers_lead {
-      is_complete = true
-    } else if is_complete {
-      parts.push(marks[start..index])
-      start = index
-      is_complete = false
+    if last_number is some(last)
+        and starts_part(passage, marks, last, index, numbers_lead == true) {
+      cut = if opens_clause(passage, marks[index - 1]) { index - 1 } else { index }
+      parts.push(marks[start..cut])
+      (start, numbers_lead, last_number) = (cut, none, none)
     }
+
+    if numbers_lead is none { numbers_lead = mark.is_number() }
+    if mark.is_number() { last_number = index }
   }
 
   parts.push(marks[start..])
   parts
 }
 
-fn marks_in(passage: Passage, phrasebook: Phrasebook, postmark: Postmark) -> List<Mark> {
+// Says whether the number or status at `index` is about another parcel than the number at `last`.
+fn starts_part(passage: Passage, marks: [Mark], last: Int, index: Int, numbers_lead: Bool) -> Bool {
+  (previous, mark) = (marks[last], marks[index])
+  if not mark.is_number() {
+    // In "and we delivered B", the parcel comes after its status.
+    has_object = hedges.lead_word(passage, mark.first) is "we" | "have" | "ve"
+      and marks.get(index + 1) is some(next)
+      and next.is_number()
+      and passage.gap_before(mark.end) == " "
+      and passage.word(mark.end) != "and"
+      and lists.is_link(passage, mark.end, next.first)
+    return has_object or not numbers_lead
+  }
+
+  if marks[last..index].any(between => between.meaning is :status(_)) { return true }
+  if previous.meaning == mark.meaning { return false }
+  not lists.is_link(passage, previous.end, mark.first)
+    or lists.has_own_verb(passage, mark.end, numbers_lead)
+}
+
+// Recognizes the time in "and on 5 January B was delivered".
+fn opens_clause(passage: Passage, mark: Mark) -> Bool {
+  mark.meaning is :time(_)
+    and passage.word(mark.first - 1) is "on" | "at"
+    and (passage.word(mark.first - 2) is "and" | "but"
+      or passage.gap_before(mark.first - 1).has(';'))
+}
+
+fn marks_in(passage: Passage, facts: [Mention], times: [Found]) -> List<Mark> {
   var all = List<Mark>()
   for found in tracking.find_all(passage) {
     all.push(Mark { meaning: :number(found.number), first: found.first, end: found.end })
   }
 
-  times = event_times.find_all(passage, postmark)
-  mentions =
-    phrasebook.find_all(passage).map(found => recipients.with_recipient(passage, found, times))
-  for fact in hedges.facts_among(passage, mentions) {
+  for fact in facts {
     all.push(Mark { meaning: :status(fact.state), first: fact.first, end: fact.end })
   }
 
@@ -184,7 +234,7 @@ fn is_label_word(word: Str) -> Bool {
 
 fn statement_of(passage: Passage, marks: [Mark]) -> Statement {
   var statement = Statement {}
-  opening = marks.first_where(mark => mark.meaning is not :number(_))
+  opening = marks.first_where(mark => not mark.is_number())
   times_lead = opening?.meaning is some(:time(_))
   var leading: When? = none
   for mark in marks {
