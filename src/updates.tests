@@ -448,3 +448,9 @@ test "and any other pickup is the carrier's" {
   expect says("Parcel 11111111 was picked up{each("", " at your shop", " by the post office")}.")
     == ["11111111 accepted 06 12:00"]
 }
+
+test "a promise that a mail program wrapped before the number is still a promise" {
+  first_line = "We will send you another email as soon as your parcel with the number"
+  expect says("{first_line}\n1Z999AA10123456784 has been delivered.")
+    == [`no_status("1Z999AA10123456784")`]
+}
