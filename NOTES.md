@@ -32,6 +32,7 @@ Parcels and lists
 Numbers and phrases
 - UPS, USPS and international postal (S10) numbers are known by their shape. Any other needs 8 characters, 5 of them digits, and a label such as "tracking number" or "parcel". With 10 characters, it may begin a table's row instead.
 - The plain body is read, unless the HTML one has a number or a status that it lacks. Hidden HTML and attachments aren't read, and in a link only a number of a known shape counts.
+- A line that fills 60 to 80 columns goes on in the next, if its sentence reaches a full stop there or further on, and it doesn't look like a table's row.
 - A phrase that's denied, promised, conditional or part of a question is ignored. That only works in English, even for the owner's own phrases.
 - A denial reaches past an aside, as in "has not, sadly, been delivered". A line that ends "Delivered: no", "not yet", "pending" or "false" is a denial too, even in a table.
 - To have something delivered or returned is a wish, in any tense and even with a time, so "We had your parcel delivered" is ignored too.

@@ -53,9 +53,17 @@ fn is_continued(line: Str, next: Str) -> Bool {
   last_word = line.split(' ').last() else ""
   line.ends_with(",")
     or linking_words.any(word => word == last_word)
-    or is_contracted_denial(last_word)
+    or ends_in_hedge(line.last_bytes(12).lower_ascii())
     or (line.size >= shortest_wrapped_line and next.get(0) is some('a'..='z'))
     or splits_a_wish(line, next)
+}
+
+// These count in any case. Other linking words don't, since "ON" and "BE" are places too.
+fn ends_in_hedge(line: Str) -> Bool {
+  last_word = line.split(' ').last() else ""
+  last_word is "not" | "never" | "yet" | "been" | "being"
+    or is_contracted_denial(last_word)
+    or line.ends_with("will be")
 }
 
 // However short the line, "to have your parcel" goes with the "delivered" that follows it.
@@ -65,20 +73,64 @@ fn splits_a_wish(line: Str, next: Str) -> Bool {
     and next.split(' ').list().first_items(2).any(word => word.starts_with("delivered"))
 }
 
+// A mail program breaks a line when the next word would pass a column in this range.
+const narrowest_wrap = 60
+const widest_wrap = 80
+
+// The line is as full as a mail program leaves one, and could be in the middle of a sentence.
+fn may_be_wrapped(line: Str, next: Str) -> Bool {
+  (first_word, next_word) = (line.cut(' ').0, next.cut(' ').0)
+  line.size <= widest_wrap
+    and line.size + 1 + next_word.size > narrowest_wrap
+    and not (line.has('|') or shape(first_word) == shape(next_word))
+    and not (line.bytes.last() is some(':' | ';' | '?')
+      or is_full_stop(line.split(' ').last() else ""))
+    and not opens_sentence(next_word.cut('\'').0)
+}
+
+// Rows tend to begin with the same word, or with a date or a number of the same form.
+fn shape(word: Str) -> List<u8> {
+  word.bytes.map(byte => if byte.is_digit() { '0' } else { byte })
+}
+
+fn opens_sentence(word: Str) -> Bool {
+  word is "If" | "When" | "Once" | "We" | "You" | "Your" | "It" | "The" | "This" | "Please"
+    or word is "Thank" | "Thanks" | "Do" | "For" | "To" | "No" | "Not"
+}
+
+fn is_full_stop(word: Str) -> Bool {
+  stem = word.strip_suffix(".") else return word.ends_with("!")
+  ending = stem.split('.').last() else ""
+  not abbreviations.any(short => short.equals_no_case_ascii(ending))
+}
+
+// Says for each line whether it goes on in the next. The rows of a history may fill their lines
+// too, but only a sentence goes on to a full stop.
+fn wrapped_lines(lines: [Text]) -> List<Bool> {
+  var is_wrapped = List.filled(lines.size, false), reaches_stop = false
+  for at in reverse 1..lines.size {
+    (line, next) = (lines[at - 1][..], lines[at][..])
+    reaches_stop =
+      (is_wrapped[at] and reaches_stop) or next.split(' ').any(word => is_full_stop(word))
+    is_wrapped[at - 1] = not next.is_empty()
+      and (is_continued(line, next) or (reaches_stop and may_be_wrapped(line, next)))
+  }
+
+  is_wrapped
+}
+
 // Joins wrapped lines, or else "will be" could be parted from "delivered".
 fn unwrapped(written: Str) -> Text {
-  var text = "", previous = ""
-  for raw_line in written.lines() {
-    line = tidied(raw_line)
-    if not line.is_empty() {
-      if not text.is_empty() {
-        text.push(if is_continued(previous, line) { ' ' } else { '\n' })
-      }
-
-      text.add(line)
+  lines = written.lines().map(line => tidied(line))
+  is_wrapped = wrapped_lines(lines)
+  var text = ""
+  for at, line in lines {
+    if line.is_empty() { continue }
+    if not text.is_empty() {
+      text.push(if is_wrapped[at - 1] { ' ' } else { '\n' })
     }
 
-    previous = line
+    text.add(line)
   }
 
   text
