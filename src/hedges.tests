@@ -66,6 +66,11 @@ test "and past an aside, or along a list" {
   expect facts("Believe it or not, your parcel was delivered.") == [:delivered]
 }
 
+test "a promise holds past a number between commas" {
+  expect facts("We'll write as soon as your parcel, 1Z999AA10123456784, has been delivered.")
+    .is_empty()
+}
+
 test "a form may answer that it wasn't delivered" {
   link = each(": ", " - ", " | ")
   expect facts("Delivered{link}{each("No", "Not yet", "Pending", "false")}").is_empty()
