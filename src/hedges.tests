@@ -71,6 +71,33 @@ test "a promise holds past a number between commas" {
     .is_empty()
 }
 
+const asides: List<Text> = [
+  ", 1Z999AA10123456784,",
+  ", number 7749 1234 5678,",
+  " (1Z999AA10123456784, 1Z999AA10123456795)",
+  ", 1Z999AA10123456784, 1Z999AA10123456795,",
+  ", sent on Monday,",
+  ", which needed no signature,",
+]
+
+test "an aside changes neither a hedge nor a fact" {
+  (start, end) = each(
+    ("We'll write as soon as your parcel", "has been delivered."),
+    ("We cannot confirm that your parcel", "was delivered."),
+    ("None of your parcels", "were delivered."),
+    ("Rate us after your parcel", "is delivered."),
+    ("We hope your parcel", "was returned to sender."),
+    ("Your parcel", "was delivered."),
+    ("No need to wait in, your parcel", "has been delivered."),
+    ("As expected, your parcel", "is in transit."),
+  )
+  expect facts("{start}{each(asides)} {end}") == facts("{start} {end}")
+}
+
+test "nor does a number just before the phrase" {
+  expect facts("We could not get your parcel{each(asides[..4])} delivered.").is_empty()
+}
+
 test "a form may answer that it wasn't delivered" {
   link = each(": ", " - ", " | ")
   expect facts("Delivered{link}{each("No", "Not yet", "Pending", "false")}").is_empty()
