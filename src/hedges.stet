@@ -20,34 +20,64 @@ pub fn facts_among(passage: Passage, mentions: [Mention]) -> List<Mention> {
 }
 
 fn facts_in_sentence(passage: Passage, mentions: [Mention], start: Int, end: Int) -> List<Mention> {
-  var facts = List<Mention>(), is_hedged = false, is_in_aside = false, from = start
+  var facts = List<Mention>(), clause = Clause {}, from = start
   for index, mention in mentions {
     // Only the words between phrases are read, since a phrase may have a "not" of its own.
     for at in from..mention.first {
       if starts_condition(passage.word(at)) { return facts }
-      if is_hedge(passage, at) { is_hedged = true }
-      if starts_clause(passage, at + 1) {
-        // In "has not, sadly, been delivered", the denial goes on after the second comma.
-        is_hedged = is_in_aside and passage.gap_before(at + 1).has(',')
-        is_in_aside =
-          passage.word(at) is "not" | "never" | "t" and passage.gap_before(at + 1).has(',')
-      }
+      if is_hedge(passage, at) { clause.is_hedged = true }
+      clause.reach(passage, at + 1, is_phrase: at + 1 == mention.first)
     }
 
     limit = mentions.get(index + 1)?.first else end
-    if not (is_hedged
+    if not (clause.is_hedged
         or is_taken_back(passage, mention.end, limit)
         or is_answered_no(passage, mention, end)
         or stays_with_carrier(passage, mention)) {
       facts.push(mention)
     }
 
-    if starts_clause(passage, mention.end) { is_hedged = replace(edit is_in_aside, false) }
+    clause.reach(passage, mention.end, is_phrase: false)
     from = mention.end
   }
 
   facts
 }
+
+data Clause {
+  is_hedged: Bool = false,
+  interrupts: Interrupted? = none,  // What stood before its comma, in case it's only an aside.
+}
+
+type Interrupted =
+  | denial  // "It has not, sadly, been delivered".
+  | hedge   // "We hope that your parcel, sent on Monday, was delivered".
+
+// Moves on to the word `at`, which may begin a new clause or go back to the one before an aside.
+fn Clause.reach(edit self, passage: Passage, at: Int, is_phrase: Bool) {
+  if not starts_clause(passage, at) { return }
+  if not passage.gap_before(at).has(',') {
+    self = Clause {}
+    return
+  }
+
+  (before, word) = (passage.word(at - 1), passage.word(at))
+  if is_long_number(before) and is_long_number(word) { return }
+  lacks_subject = is_auxiliary(word) or (is_phrase and has_digit(before))
+  self = Clause {
+    is_hedged: @interrupts == :denial or (@interrupts == :hedge and lacks_subject),
+    interrupts: if before is "not" | "never" | "t" {
+      :denial
+    } else if @is_hedged {
+      :hedge
+    } else {
+      none
+    },
+  }
+}
+
+fn has_digit(word: Str) -> Bool { word.bytes.any(byte => byte.is_digit()) }
+fn is_long_number(word: Str) -> Bool { word.size >= 8 and has_digit(word) }
 
 const clause_breaks = ascii_set(",;|")
 
@@ -74,7 +104,7 @@ fn is_hedge(passage: Passage, at: Int) -> Bool {
       next == "to" and passage.word(at + 2) == "have"
     "may" => next == "have"  // It's also a month.
     "after" => next is "it" | "your" | "the"
-    "no" => not next.bytes.any(byte => byte.is_digit())  // It's also short for "number".
+    "no" => not has_digit(next)  // It's also short for "number".
     else => is_contracted_denial(passage.word(at))
   }
 }
