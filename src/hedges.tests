@@ -130,6 +130,16 @@ test "a hedge leaves the rest of the sentence alone" {
     == [:ready_for_pickup]
 }
 
+test "the carrier's policy isn't a return" {
+  expect facts("It's ready for pickup. Uncollected parcels are returned to sender after 7 days.")
+    == [:ready_for_pickup]
+}
+
+test "a promise that's worded like a fact isn't a delivery" {
+  expect facts(each("Delivered to your door by Friday", "Your parcel is delivered next week"))
+    .is_empty()
+}
+
 test "a journey doesn't end at the carrier's own door" {
   place = each("the depot", "our local hub", "the post office")
   expect facts("It {each("was delivered", "was returned", "is being returned")} to {place}.")
