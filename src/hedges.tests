@@ -140,6 +140,49 @@ test "a promise that's worded like a fact isn't a delivery" {
     .is_empty()
 }
 
+const journey_ends: List<Text> = [
+  "delivered",
+  "delivered to your door",
+  "left at the front door",
+  "returned to the sender",
+]
+
+test "a journey that ends later hasn't ended, wherever the sentence says when" {
+  later = each(
+    "by Friday",
+    "by 8pm",
+    "tomorrow",
+    "next week",
+    "next Monday",
+    "in 2 days",
+    "within 3 working days",
+  )
+  expect facts("{each("", "It's ", "Your parcel is ")}{each(journey_ends)} {later}.").is_empty()
+}
+
+test "what's done with parcels in general says nothing of this one" {
+  parcels = each("Parcels", "Unclaimed items", "Please note that all orders")
+  expect facts("{parcels} are {each("", "usually ")}{each(journey_ends)}.").is_empty()
+  expect facts("It is {each(journey_ends)} {each("after 7 days", "when that time is up")}.")
+    .is_empty()
+}
+
+test "but a report of this one counts, in any tense" {
+  now = each(
+    "It is",
+    "Your parcels are",
+    "1Z999AA10123456784 and 1Z999AA10123456795 are",
+    "They are now",
+  )
+  expect facts(
+    "{now} {each(journey_ends)} {each("next to the bins", "by Ann", "in 2 boxes")}."
+  ).size == 1
+  past = each("It was", "Parcels have been")
+  expect facts(
+    "{past} {each(journey_ends)} {each("after 7 days", "safely by noon", "when we called")}."
+  ).size == 1
+}
+
 test "a journey doesn't end at the carrier's own door" {
   place = each("the depot", "our local hub", "the post office")
   expect facts("It {each("was delivered", "was returned", "is being returned")} to {place}.")
