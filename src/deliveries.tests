@@ -208,13 +208,13 @@ test "one that's just picked up is accepted" with scenarios {
 test "the owner can switch off wording that's still mistaken for a delivery" with scenarios {
   mailbox = [
     mail("ups", (6, 9), "Parcel 11111111", "Over 20 million parcels delivered every day."),
-    mail("ups", (6, 9), "Parcel 22222222", "Delivered to your door by Friday."),
+    mail("ups", (6, 9), "Parcel 22222222", "Delivered to your door on Friday."),
     mail("ups", (6, 9), "Parcel 33333333", "Delivered to ACME Shop."),
     mail("ups", (6, 9), "Parcel 44444444", "Delivered to your door."),
   ]
   own = """
     million parcels delivered,ignore
-    delivered to your door by,ignore
+    delivered to your door on Friday,ignore
     delivered to ACME Shop,returned
     """
   timelines = """

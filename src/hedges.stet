@@ -4,6 +4,7 @@
 import time
 import ./passage { Passage, is_contracted_denial }
 import ./phrases { Mention }
+import ./prospects
 import ./wishes
 
 pub fn facts_among(passage: Passage, mentions: [Mention]) -> List<Mention> {
@@ -32,6 +33,7 @@ fn facts_in_sentence(passage: Passage, mentions: [Mention], start: Int, end: Int
     limit = mentions.get(index + 1)?.first else end
     if not (clause.is_hedged
         or is_taken_back(passage, mention.end, limit)
+        or prospects.is_prospect(passage, mention)
         or is_answered_no(passage, mention, end)
         or stays_with_carrier(passage, mention)) {
       facts.push(mention)
@@ -76,12 +78,12 @@ fn Clause.reach(edit self, passage: Passage, at: Int, is_phrase: Bool) {
   }
 }
 
-fn has_digit(word: Str) -> Bool { word.bytes.any(byte => byte.is_digit()) }
+pub fn has_digit(word: Str) -> Bool { word.bytes.any(byte => byte.is_digit()) }
 fn is_long_number(word: Str) -> Bool { word.size >= 8 and has_digit(word) }
 
 const clause_breaks = ascii_set(",;|")
 
-fn starts_clause(passage: Passage, at: Int) -> Bool {
+pub fn starts_clause(passage: Passage, at: Int) -> Bool {
   passage.gap_before(at).find_in(clause_breaks) is not none or passage.word(at) == "but"
 }
 
@@ -180,7 +182,7 @@ pub fn is_adverb(word: Str) -> Bool {
   word is "now" | "just" | "already" | "also" | "today" or word.ends_with("ly")
 }
 
-fn is_deadline(word: Str) -> Bool {
+pub fn is_deadline(word: Str) -> Bool {
   word.get(0) is some('0'..='9')
     or word.ends_with("day")
     or word is "tomorrow" | "tonight" | "noon" | "end"
