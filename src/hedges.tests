@@ -107,6 +107,8 @@ test "a form may answer that it wasn't delivered" {
   expect facts("Label created{link}Pending") == [:label_created]
 }
 
+test "a form's answer may be on the next line" { expect facts("Delivered:\nNo").is_empty() }
+
 test "a delivery that has happened is one" {
   expect facts(
     each(
