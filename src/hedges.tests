@@ -109,6 +109,29 @@ test "a form may answer that it wasn't delivered" {
 
 test "a form's answer may be on the next line" { expect facts("Delivered:\nNo").is_empty() }
 
+test "a form means the same however it's laid out" {
+  (answer, expected): (Str, List<State>) = each(
+    ("No", []),
+    ("N", []),
+    ("n/a", []),
+    ("Not yet", []),
+    ("Pending", []),
+    ("Yes", [:delivered]),
+    ("No signature needed", [:delivered]),
+  )
+  link = each(": ", " | ", ":\n", ":\n\n | \n\n", "\n\n | ")
+  expect facts("Delivered{link}{answer}{each("", "\nThank you.")}") == expected
+}
+
+test "a row of a history doesn't answer the row above" {
+  expect facts("Delivered\nPending") == [:delivered]
+}
+
+test "a prefix or an idiom may deny a delivery too" {
+  expect facts("It is {each("un-", "mis-", "non-", "far from ", "anything but ")}delivered.")
+    .is_empty()
+}
+
 test "a delivery that has happened is one" {
   expect facts(
     each(
