@@ -34,7 +34,7 @@ Numbers and phrases
 - The plain body is read, unless the HTML one has a number or a status that it lacks. Hidden HTML and attachments aren't read, and in a link only a number of a known shape counts.
 - A line that fills 60 to 80 columns goes on in the next, if its sentence reaches a full stop there or further on, and it doesn't look like a table's row.
 - A phrase that's denied, promised, conditional or part of a question is ignored. That only works in English, even for the owner's own phrases.
-- A denial or a promise reaches past an aside, as in "has not, sadly, been delivered" or "as soon as your parcel, 1Z…, is delivered". A line that ends "Delivered: no", "not yet", "pending" or "false" is a denial too, even in a table.
+- A denial or a promise reaches past an aside, as in "has not, sadly, been delivered" or "as soon as your parcel, 1Z…, is delivered". A line that ends "Delivered: no", "n/a", "not yet", "pending" or "false" is a denial too, even in a table or with the answer on the line below.
 - A delivery or a return that isn't in the past tense is a promise if its clause has a later time, such as "by Friday" or "next week". One about parcels in general, as in "Unclaimed parcels are returned to sender", is ignored too.
 - To have something delivered or returned is a wish, in any tense and even with a time, so "We had your parcel delivered" is ignored too.
 - Delivered to the sender, the shipper or the return address means returned. So does every other "delivered" for that parcel in the same email, unless the email dates one before the return. If the return only has a day, that means on an earlier day.

@@ -34,7 +34,7 @@ fn facts_in_sentence(passage: Passage, mentions: [Mention], start: Int, end: Int
     if not (clause.is_hedged
         or is_taken_back(passage, mention.end, limit)
         or prospects.is_prospect(passage, mention)
-        or is_answered_no(passage, mention, end)
+        or is_answered_no(passage, mention)
         or stays_with_carrier(passage, mention)) {
       facts.push(mention)
     }
@@ -98,6 +98,9 @@ fn is_hedge(passage: Passage, at: Int) -> Bool {
   match passage.word(at) {
     "not" | "never" | "cannot" | "nothing" | "none" | "non" | "neither" | "nor" => true
     "or" => next == "delivered"  // A list's commas would end the denial that it follows.
+    "un" | "mis" => next == "delivered"
+    "far" => next == "from" and passage.word(at + 2) == "delivered"
+    "but" => passage.word(at - 1) == "anything"
     "t" | "ll" => passage.gap_before(at) == "'"
     "will" | "would" | "could" | "might" | "be" | "being" | "get" | "gets" | "getting" => true
     "expected" | "estimated" | "scheduled" | "soon" | "almost" | "nearly" | "before" => true
@@ -130,13 +133,24 @@ fn is_taken_back(passage: Passage, from: Int, limit: Int) -> Bool {
   false
 }
 
-// Reads a line of a form, such as "Delivered: not yet". It's only for a journey's end, since
-// "Label created | Pending" is a fact.
-fn is_answered_no(passage: Passage, mention: Mention, sentence_end: Int) -> Bool {
+// Reads a form's answer, as in "Delivered: not yet", which may be on the line below. It's only for
+// a journey's end, since "Label created | Pending" is a fact.
+fn is_answered_no(passage: Passage, mention: Mention) -> Bool {
   if not mention.state.is_final() { return false }
-  match (sentence_end - mention.end, passage.word(mention.end)) {
-    (1, "no" | "pending" | "false") => true
-    (2, "not") => passage.word(mention.end + 1) == "yet"
+  answer = passage.words.get(mention.end) else return false
+  gap = passage.gap_before(mention.end)
+  if answer.sentence != passage.words[mention.first].sentence
+      and not (gap.has(':') or gap.has('|')) {
+    return false
+  }
+
+  size = passage.words.partition_point(word => word.sentence <= answer.sentence) - mention.end
+  next = passage.word(mention.end + 1)
+  match passage.word(mention.end) {
+    "no" | "pending" | "false" => size == 1
+    "n" => size == 1 or (next == "a" and size == 2)
+    // The next line may have been joined to this one, so it needn't end here.
+    "not" => next == "yet" and passage.word(mention.end + 2) is not "picked" | "collected"
     else => false
   }
 }
