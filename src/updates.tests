@@ -499,3 +499,14 @@ test "a denial or a promise in capitals goes on in the next line too" {
   start = each("NOT", "Not Yet", "NEVER", "Has Not Been", "WILL BE", "Is Being", "WASN'T")
   expect says("Parcel 11111111 {start}\nDELIVERED") == [`no_status("11111111")`]
 }
+
+test "a place between the delivery and the sender doesn't hide a return" {
+  expect says("Parcel 11111111\nDelivered in Austin to the sender")
+    == ["11111111 returned 06 12:00"]
+}
+
+test "nor does a list of parcels under a subject that tells of the return" {
+  body = "Parcel 11111111 delivered\nParcel 22222222 delivered"
+  expect says(body, subject: "Parcels returned to sender")
+    == [`unclear("11111111")`, `unclear("22222222")`]
+}
