@@ -40,6 +40,12 @@ pub spec fn Contents.tells_of_delivery_back(self, parcel: Str) -> Bool {
   }
 }
 
+pub spec fn Contents.announces_return_among_several(self) -> Bool {
+  @subject.any(statement => names(statement, :returned)) and any statement in @subject + @body {
+    any number in statement.numbers { not @is_only_about(number) }
+  }
+}
+
 // A subject that announces a return is taken to mean a delivery back.
 pub spec fn marks_its_returns(subject: [Statement]) -> Bool {
   every statement in subject {

@@ -83,6 +83,12 @@ fn read_contents(email: Contents) -> Reading {
     }
   }
 
+  // A digest whose subject tells of a return delivers nothing, unless it says what came back.
+  claim if email.announces_return_among_several()
+      and result.updates.any(update => update.state == :delivered) {
+    result.updates.any(update => update.state is :returning | :returned)
+  }
+
   parcels = parcels_in(email.subject + email.body)
   var reading = Reading {}
   match parcels {

@@ -510,3 +510,42 @@ test "nor does a list of parcels under a subject that tells of the return" {
   expect says(body, subject: "Parcels returned to sender")
     == [`unclear("11111111")`, `unclear("22222222")`]
 }
+
+test "a delivery to the sender is a return wherever its place and time stand" {
+  place = each("in Austin", "in AUSTIN, TX 78701", "at the front desk")
+  time = "at 11:20 am on January 5"
+  rest = each(
+    "{place} to the sender {time}",
+    "{place} {time} to the sender",
+    "{time} {place} to the original sender",
+  )
+  expect says("Parcel 11111111 was delivered {rest}.") == ["11111111 returned 05 11:20"]
+}
+
+test "but not when something else goes to the sender" {
+  rest =
+    each("and a note went", "according", "with a copy", "- proof was sent", "; write", "\nWrite")
+  expect says("Parcel 11111111 was delivered in Austin {rest} to the sender.")
+    == ["11111111 delivered 06 12:00"]
+}
+
+const digest_rows: List<Text> = [
+  "delivered",
+  "delivered Jan 5 10:00",
+  "in transit",
+  "weighed",
+  "returned to sender",
+]
+
+test "under a subject that tells of a return, a digest delivers nothing unless it says which parcel came back" {
+  rows = [each(digest_rows), each(digest_rows), each(digest_rows)]
+  body = List.filled_by(rows.size, at => "Parcel 1111111{at} {rows[at]}").join("\n")
+  lines = says(body, subject: each("Parcels returned to sender", "Delivered to the sender"))
+  if rows.has("returned to sender") {
+    expect lines == says(body)
+  } else {
+    expect not lines.any(line => line.contains("delivered"))
+    expect lines.size == rows.size
+    expect says(body).all(line => line.contains("delivered") or lines.has(line))
+  }
+}
