@@ -5,7 +5,7 @@
 - **Can a delivered parcel be returned?** Here it can't: a customer's return travels under a new number, so the update is flagged.
 - **Can the subject of an email about several parcels outrank a delivery?** Here it does for the parcels whose numbers it gives. One such as "Your parcels are on their way" needn't be about all of them, so it only rules out a slogan.
 - **Does a timed "delivered" count under a subject that says returned?** Here it's taken for the delivery back to the shop, as rule 8 asks, though it would count under any other subject. It does count if a history goes on to a later return.
-- **Does a subject such as "Parcels returned to sender" cover every parcel in its email?** Here it doesn't unless it gives their numbers, so a row that just says "delivered" is believed. If the subject did mean them all, that breaks rule 8.
+- **Does a subject such as "Parcels returned to sender" cover every parcel in its email?** Here, if no parcel in the email is returning or returned, those that say "delivered" are listed as unclear. If one is, the subject is taken to mean that one, and the others are believed.
 - **Which carriers?** The spec names none, and gives no sample emails. The built-in wording is English, in the style of UPS, USPS, FedEx, DHL, Royal Mail and DPD, and hasn't been tried on real mail.
 
 ## Rules that must always hold

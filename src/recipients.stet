@@ -1,21 +1,47 @@
 // Tells a delivery to the customer from one to the shop that sent the parcel, which is a return.
 import ./event_times { Found }
+import ./hedges
 import ./passage { Passage }
 import ./phrases { Mention }
 
-// `times` are all the passage's, in order. One may stand between "delivered" and "to the sender".
+// `times` are all the passage's, in order. One may stand between "delivered" and "to the sender",
+// and so may a place.
 pub fn with_recipient(passage: Passage, mention: Mention, times: [Found]) -> Mention {
   if mention.state != :delivered { return mention }
   if end_of_to_sender(passage, mention.end) is some(end) {
     return Mention { ..mention, state: :returned, end }
   }
 
-  time = times.get(times.partition_point(time => time.first < mention.end)) else return mention
-  if time.first <= mention.end + 1 and end_of_to_sender(passage, time.end) is not none {
-    Mention { ..mention, state: :returned }
-  } else {
-    mention
+  var rest = mention.end
+  if times.get(times.partition_point(time => time.first < mention.end)) is some(time)
+      and time.first <= mention.end + 1 {
+    rest = time.end
   }
+
+  if end_of_to_sender(passage, end_of_place(passage, rest)) is none { return mention }
+  Mention { ..mention, state: :returned }
+}
+
+// A place, with any time after it, is seldom longer than this.
+const words_in_a_place = 14
+
+// Skips "in Austin" or "at the front desk", as far as a "to" that still belongs to the delivery.
+fn end_of_place(passage: Passage, from: Int) -> Int {
+  if passage.word(from) is not "in" | "at" { return from }
+  for at in from..min(from + words_in_a_place, passage.words.size) {
+    word = passage.word(at)
+    if passage.words[at].sentence != passage.words[from - 1].sentence
+        or passage.gap_before(at).has(';')
+        or hedges.is_auxiliary(word)
+        or word.ends_with("ed")
+        or word is "and" | "but" | "with" | "sent" | "according" | "thanks" | "due" {
+      break
+    }
+
+    if word == "to" { return at }
+  }
+
+  from
 }
 
 // Reads "to the original sender" or the like, after any punctuation but the end of a sentence.

@@ -91,6 +91,18 @@ pub fn Sightings.add(edit self, more: Sightings) {
   if more.tells_of_delivery_back { @tells_of_delivery_back = true }
 }
 
+pub fn Sightings.has_return(self) -> Bool {
+  @found.any(known => known.state is :returning | :returned)
+}
+
+// Leaves out the deliveries, and says so if there were any.
+pub fn Sightings.without_deliveries(self) -> Sightings {
+  claim every found in result.found { found.state != :delivered }
+
+  found = @found.filter(known => known.state != :delivered)
+  Sightings { ..self, found, is_unclear: @is_unclear or found.size < @found.size }
+}
+
 // Says whether the email's deliveries were to the sender. They weren't if it dates one before the
 // return, since a history may have a delivery to the customer, which is final, and then a return.
 pub fn Sightings.came_back(self) -> Bool {

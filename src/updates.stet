@@ -96,19 +96,33 @@ fn read_contents(email: Contents) -> Reading {
     [parcel] => reading.add(parcel, read_one(email.subject, email.body, email.sent))
     else => {
       by_parcel = read_several(email.subject, email.body, email.sent)
-      for parcel in parcels {
+
+      // If no parcel has the subject's return, any "delivered" may be the delivery back.
+      going_back = parcels.find_where(parcel => by_parcel.get(parcel)?.has_return() == true)
+      hides_return = announces_return(email.subject) and going_back is none
+      for at, parcel in parcels {
+        invariant if hides_return { reading.updates.all(update => update.state != :delivered) }
+        invariant if going_back is some(place) and place < at {
+          reading.updates.any(update => update.state is :returning | :returned)
+        }
+
         invariant every update in reading.updates {
           if update.state == :delivered and email.tells_of_delivery_back(update.parcel) {
             is_delivered_before_return(reading.updates, update.parcel)
           }
         }
 
-        reading.add(parcel, by_parcel.get(parcel) else Sightings { found: [], is_unclear: true })
+        known = by_parcel.get(parcel) else Sightings { found: [], is_unclear: true }
+        reading.add(parcel, if hides_return { known.without_deliveries() } else { known })
       }
     }
   }
 
   reading
+}
+
+fn announces_return(subject: [Statement]) -> Bool {
+  subject.any(statement => statement.statuses.any(status => status.state == :returned))
 }
 
 // If the subject announces a return, that's the delivery that the body tells of.

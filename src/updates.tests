@@ -543,6 +543,9 @@ test "under a subject that tells of a return, a digest delivers nothing unless i
   lines = says(body, subject: each("Parcels returned to sender", "Delivered to the sender"))
   if rows.has("returned to sender") {
     expect lines == says(body)
+  } else if rows.all(row => row == "weighed") {
+    // The subject is then the list's heading.
+    expect lines == List.filled_by(rows.size, at => "1111111{at} returned 06 12:00")
   } else {
     expect not lines.any(line => line.contains("delivered"))
     expect lines.size == rows.size
