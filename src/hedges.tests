@@ -215,6 +215,10 @@ test "a journey doesn't end at the carrier's own door" {
   expect facts("It was returned to the sender.") == [:returned]
 }
 
+test "nor at its sorting center" {
+  expect facts("It was delivered to the sorting center.").is_empty()
+}
+
 const openings: List<Text> = [
   "Have",
   "We aim to have",
