@@ -160,14 +160,24 @@ fn stays_with_carrier(passage: Passage, mention: Mention) -> Bool {
   if mention.state is not :delivered | :returning | :returned { return false }
   if passage.word(mention.end) != "to" { return false }
 
-  // The place is the word after "to", with up to two more before it, as in "our local depot".
-  for at in mention.end + 1..min(mention.end + 4, passage.words.size) {
-    if passage.gap_before(at) != " " or passage.word(at) is "by" | "from" { break }
-    if passage.word(at) is "depot" | "hub" | "facility" | "carrier" | "courier" { return true }
-    if passage.word(at) == "post" and passage.word(at + 1) == "office" { return true }
+  // The place is the word after "to", with up to three more before it, as in "our local depot".
+  for at in mention.end + 1..min(mention.end + 5, passage.words.size) {
+    if passage.gap_before(at) != " " or passage.word(at) is "by" | "from" | "via" { break }
+    if is_carriers_place(passage.word(at), passage.word(at + 1)) { return true }
   }
 
   false
+}
+
+fn is_carriers_place(word: Str, next: Str) -> Bool {
+  match next {
+    "office" if word is "post" | "delivery" | "sorting" => true
+    "center" | "centre" if word is "sorting" | "sort" | "distribution" | "mail" => true
+    "point" if word is "service" | "access" | "pickup" | "collection" => true
+    "partner" if word == "delivery" => true
+    "shop" if word == "parcel" => true
+    else => word is "depot" | "hub" | "facility" | "carrier" | "courier"
+  }
 }
 
 // Returns the word that leads up to a phrase, past any adverbs, or "" if punctuation does.
