@@ -71,6 +71,13 @@ test "a history gives an update for each row, however it's laid out" {
     == ["11111111 out_for_delivery 05 08:00", "11111111 delivered 05 14:15"]
 }
 
+test "a last row in unknown words doesn't move the times of the others" {
+  history =
+    "Jan 2 10:00\nAccepted\nJan 3 08:00\nIn transit\nJan 6 10:00\nCustoms documents requested"
+  expect says("Parcel 11111111\n{history}")
+    == ["11111111 accepted 02 10:00", "11111111 in_transit 03 08:00"]
+}
+
 test "ties in one email are in the order of a journey" {
   expect says("Parcel 11111111\nJan 5 Delivered\nJan 5 In transit")
     == ["11111111 in_transit 05 23:59", "11111111 delivered 05 23:59"]
