@@ -48,6 +48,7 @@ Numbers and phrases
 
 Times
 - An event's time is the one written beside its status, or on a line such as "Date: …". Failing that it's the Date header, and then the time on the mbox's separator line.
+- A history's times may be on the lines above their statuses, or below. If a row in unknown words could be at either end, so that both fit, the email is listed as unclear.
 - A time with no zone is in the Date header's zone, unless that's UTC. Then it's in the owner's.
 - A day with no time of day means the end of that day, or the time of the email if that's earlier.
 - A missing year, and whether 01/05 is in January or May, are settled by the date nearest to the email's.

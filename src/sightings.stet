@@ -2,6 +2,7 @@
 // status has a time, and it may announce a state, whose time is elsewhere or is the email's own.
 import ./event_times { When }
 import ./headline
+import ./stacking
 import ./statements { Statement, Status }
 import ./states { State }
 
@@ -58,10 +59,10 @@ pub fn read(subject: Status?, body: [Statement], sent: Moment, doubts_delivery: 
   statuses = statuses_in(body, doubts_delivery)
   timed = statuses.filter(status => status.when is not none)
   var found = timed.filter_map(status => sighting(status.state, status.when, sent))
-  var is_unclear = false
+  var is_unclear = is_stacked_history(body) and stacking.layout(entries_of(body)) is none
 
   // A history that reaches the end of the journey leaves nothing to announce.
-  if not found.any(known => known.state.is_final()) {
+  if not is_unclear and not found.any(known => known.state.is_final()) {
     match headline.choose(subject?.state, statuses.map(status => status.state)) {
       :state(state)
           if not statuses.any(status => status.state == state and status.when is not none) => {
@@ -149,6 +150,10 @@ fn is_stacked_history(body: [Statement]) -> Bool {
   body.count(statement => statement.loose_time is not none) > 1
 }
 
+fn entries_of(body: [Statement]) -> List<Statement> {
+  body.filter(statement => statement.loose_time is not none or statement.has_status())
+}
+
 // "In transit, 9 January" is in transit now, but "Delivered 9 January" is only a promise.
 fn sighting(state: State, when: When?, sent: Moment) -> Sighting? {
   match when {
@@ -168,8 +173,8 @@ fn paired_with_loose_times(body: [Statement]) -> List<Status> {
 
   claim if reports_delivery_back(body) { result.any(status => is_back(status)) }
 
-  entries = body.filter(statement => statement.loose_time is not none or statement.has_status())
-  step = if are_times_above(entries) { -1 } else { 1 }
+  entries = entries_of(body)
+  layout = stacking.layout(entries)
   var statuses = List<Status>()
   for at, entry in entries {
     invariant if has_no_loose_forecast(body)
@@ -177,20 +182,15 @@ fn paired_with_loose_times(body: [Statement]) -> List<Status> {
       statuses.any(status => is_back(status))
     }
 
-    if entry.statuses is [status] and status.when is none {
-      statuses.push(Status { ..status, when: entries.get(at + step)?.loose_time })
+    if entry.statuses is [status]
+        and status.when is none
+        and layout is some(rows)
+        and rows.first_row <= at < rows.end {
+      statuses.push(Status { ..status, when: entries.get(at + rows.step_to_time)?.loose_time })
     } else {
       statuses.extend(entry.statuses)
     }
   }
 
   statuses
-}
-
-// A status above the first time is either the first row, or a heading that repeats one of the rows.
-fn are_times_above(entries: [Statement]) -> Bool {
-  if entries.last()?.loose_time is not none { return false }
-  first_time = entries.find_where(entry => entry.loose_time is not none) else return false
-  above = entries.get(first_time - 1)?.statuses.last() else return true
-  entries[first_time..].any(entry => entry.statuses.any(status => status.state == above.state))
 }

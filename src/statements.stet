@@ -18,9 +18,12 @@ pub data Statement {
   numbers: List<Text> = [],
   statuses: List<Status> = [],
   withheld: List<State> = [],  // Its sentence names these states, but not as facts.
-  loose_time: When? = none,    // A time with no status beside it, as in a line "Date: 5 January".
+  loose_time: When? = none,  // A time with no status beside it, as in a line "Date: 5 January".
   is_next_line: Bool = false,  // No other sentence stands between it and the previous statement.
+  has_unread_above: Bool = false,  // The sentence before it has no number, status or time.
+  has_unread_below: Bool = false,
   ends_with_colon: Bool = false,
+  is_sentence: Bool = false,  // It ends with a full stop.
 }
 
 pub fn Statement.has_number(self) -> Bool { not @numbers.is_empty() }
@@ -49,13 +52,19 @@ pub fn read(
   var marks = marks_in(passage, facts, times)
   if skips_slogans { marks = without_slogans(passage, marks) }
   for index in 1..=marks.size {
-    if index == marks.size or sentences_apart(passage, marks[index - 1], marks[index]) > 0 {
+    if index == marks.size or sentences_between(passage, marks, index) >= 0 {
+      sentence = passage.words[marks[index - 1].end - 1].sentence
+      ending = passage.gap_before(passage.words.partition_point(word => word.sentence <= sentence))
+      above = sentences_between(passage, marks, start)
       for part in split_by_parcel(passage, marks[start..index]) {
         statements.push(Statement {
           ..statement_of(passage, part),
           withheld: withheld.get(passage.words[marks[start].first].sentence) else [],
-          is_next_line: start > 0 and sentences_apart(passage, marks[start - 1], marks[start]) == 1,
-          ends_with_colon: ends_with_colon(passage, marks[index - 1]),
+          is_next_line: start > 0 and above == 0,
+          has_unread_above: above > 0,
+          has_unread_below: sentences_between(passage, marks, index) > 0,
+          ends_with_colon: ending.has(':'),
+          is_sentence: ending.has('.') or ending.has('!'),
         })
       }
 
@@ -81,13 +90,13 @@ fn withheld_by_sentence(
   withheld
 }
 
-fn sentences_apart(passage: Passage, previous: Mark, mark: Mark) -> Int {
-  passage.words[mark.first].sentence - passage.words[previous.end - 1].sentence
-}
-
-fn ends_with_colon(passage: Passage, mark: Mark) -> Bool {
-  sentence = passage.words[mark.end - 1].sentence
-  passage.gap_before(passage.words.partition_point(word => word.sentence <= sentence)).has(':')
+// Counts the sentences between the mark at `index` and the one before it, or an end of the text.
+// Returns -1 if the two marks share a sentence.
+fn sentences_between(passage: Passage, marks: [Mark], index: Int) -> Int {
+  before = marks.get(index - 1).map(mark => Int(passage.words[mark.end - 1].sentence)) else -1
+  after = marks.get(index).map(mark => Int(passage.words[mark.first].sentence))
+    else passage.words[passage.words.size - 1].sentence + 1
+  after - before - 1
 }
 
 // Splits "A was delivered and B is in transit" before B, and "delivered: A, delayed: B" before
