@@ -60,6 +60,11 @@ test "the event's time is the one in the email" {
   expect says("Parcel 11111111", subject: "Delivered Jan 5 14:15") == expected
 }
 
+test "a time of day stays on the day that's written with it" {
+  expect says("Parcel 11111111 departed at 9:15 am in AUSTIN, TX on January 4, 2027.")
+    == ["11111111 in_transit 04 09:15"]
+}
+
 test "a history gives an update for each row, however it's laid out" {
   history = each(
     "Jan 5 14:15 Delivered\nJan 5 08:00 Out for delivery",
