@@ -65,6 +65,41 @@ test "a time of day stays on the day that's written with it" {
     == ["11111111 in_transit 04 09:15"]
 }
 
+test "however the day is named, and wherever it stands" {
+  (day, number) = each(
+    ("on January 4", 4),
+    ("on Monday, Jan 4", 4),
+    ("on Monday", 4),
+    ("on Sun", 3),
+    ("yesterday", 5),
+    ("on Wednesday", 6),
+  )
+  place = "in AUSTIN, TX"
+  when = each(
+    "{day} at 9:15 am",
+    "at 9:15 am {day}",
+    "at 9:15 am {place} {day}",
+    "{day} {place} at 9:15 am",
+  )
+  expect says("Parcel 11111111 was delivered {when}.") == ["11111111 delivered 0{number} 09:15"]
+}
+
+test "a weekday that's yet to come is a forecast" {
+  expect says("Parcel 11111111 delivered Friday at 9:15 am") == [`no_status("11111111")`]
+}
+
+test "but the day of something else isn't the event's" {
+  rest = each(
+    "and was picked up on Jan 2",
+    "and is due on Friday",
+    "from an order placed on Jan 2",
+    "\nOpen on Monday",
+  )
+  expect says("Parcel 11111111 departed at 9:15 am {rest}").has("11111111 in_transit 06 09:15")
+  expect says("Parcel 11111111 was weighed on Monday and departed at 9:15 am")
+    == ["11111111 in_transit 06 09:15"]
+}
+
 test "a history gives an update for each row, however it's laid out" {
   history = each(
     "Jan 5 14:15 Delivered\nJan 5 08:00 Out for delivery",
