@@ -51,6 +51,7 @@ Times
 - A history's times may be on the lines above their statuses, or below. If a row in unknown words could be at either end, so that both fit, the email is listed as unclear.
 - A time with no zone is in the Date header's zone, unless that's UTC. Then it's in the owner's.
 - A day with no time of day means the end of that day, or the time of the email if that's earlier.
+- A weekday with a time of day is the nearest day of that name. A weekday alone, or a date such as 1/5 with no year, isn't read.
 - A missing year, and whether 01/05 is in January or May, are settled by the date nearest to the email's.
 - No event is later than its email. A time that's over 12 hours later, or a later day, is a forecast: the status takes the email's time, or is ignored if it's delivered or returned.
 - Events with the same time in one email are taken in the order of a journey.

@@ -3,6 +3,7 @@ import time { Date, TimeOfDay }
 import zone { LocalTime, Zone }
 import ./local_time
 import ./passage { Passage }
+import ./places
 import ./stamps { ClockTime, Stamp }
 
 // When and where an email was sent. `offset` is the Date header's, from UTC.
@@ -16,26 +17,76 @@ pub type When = Timing where it is not :at(time, not_before) or not_before <= ti
 // The words `first..end` give this time.
 pub data Found { when: When, first: Int, end: Int }
 
+// `end` is the word after the day's name.
+data Day { date: Date, end: Int }
+
 pub fn find_all(passage: Passage, postmark: Postmark) -> List<Found> {
   today = postmark.today()
-  var found = List<Found>(), at = 0
+  var found = List<Found>(), at = 0, last_day: Day? = none
   while at < passage.words.size {
-    word = passage.words[at]
-    if can_start_time(passage, at)
-        and stamps.read(passage.text[word.start..], today) is some((stamp, rest)) {
-      end = passage.word_from(passage.text.size - rest.size)
-      first = if stamps.is_weekday(passage.word(at - 1)) { at - 1 } else { at }
-      if tells_time(passage, stamp, at, end) {
-        found.push(Found { when: postmark.when(stamp), first, end })
+    (stamp, end) = stamp_at(passage, at, today) else {
+      last_day = weekday_at(passage, at, today) else last_day
+      at += 1
+      continue
+    }
+
+    if stamp is :day(date) { last_day = Day { date, end } }
+    if tells_time(passage, stamp, at, end) {
+      var whole = stamp
+      if stamp is :clock(clock)
+          and (day_before(passage, at, last_day) else day_after(passage, end, today)) is some(day) {
+        whole = :both(day.date, clock)
+        if found.last()?.end == day.end { _ = found.pop() }
       }
 
-      at = end
-    } else {
-      at += 1
+      first = if stamps.is_weekday(passage.word(at - 1)) { at - 1 } else { at }
+      found.push(Found { when: postmark.when(whole), first, end })
     }
+
+    at = end
   }
 
   found
+}
+
+// Returns the stamp that begins with this word, and the word after it.
+fn stamp_at(passage: Passage, at: Int, today: Date) -> (Stamp, Int)? {
+  if not can_start_time(passage, at) { return none }
+  (stamp, rest) = try stamps.read(passage.text[passage.words[at].start..], today)
+  (stamp, passage.word_from(passage.text.size - rest.size))
+}
+
+fn day_at(passage: Passage, at: Int, today: Date) -> Day? {
+  if stamp_at(passage, at, today) is some((:day(date), end)) { return Day { date, end } }
+  weekday_at(passage, at, today)
+}
+
+// A short name such as "Sun" only counts after "on".
+fn weekday_at(passage: Passage, at: Int, today: Date) -> Day? {
+  word = passage.word(at)
+  if not (word.ends_with("day") or passage.word(at - 1) == "on") { return none }
+  Day { date: try stamps.nearest_weekday(word, today), end: at + 1 }
+}
+
+// Returns the day in "on Monday at 9:15" or "on 4 January in Austin at 9:15".
+fn day_before(passage: Passage, clock: Int, last_day: Day?) -> Day? {
+  day = try last_day
+  if places.is_place(passage, day.end, clock) { day } else { none }
+}
+
+// Returns the day in "at 9:15 on Monday" or "at 9:15 in Austin on 4 January".
+fn day_after(passage: Passage, from: Int, today: Date) -> Day? {
+  for at in from..min(from + places.most_words, passage.words.size) {
+    is_adjacent = at == from or (at == from + 1 and passage.word(from) == "on")
+    is_named = passage.word(at - 1) == "on" or passage.word(at) == "yesterday"
+    if ((is_adjacent and passage.words[at].sentence == passage.words[from - 1].sentence)
+          or (is_named and places.is_place(passage, from, at)))
+        and day_at(passage, at, today) is some(day) {
+      return day
+    }
+  }
+
+  none
 }
 
 // The end of a span such as 08:00-18:00 isn't a time of its own, and nor is the tail of a number.

@@ -1,8 +1,8 @@
 // Tells a delivery to the customer from one to the shop that sent the parcel, which is a return.
 import ./event_times { Found }
-import ./hedges
 import ./passage { Passage }
 import ./phrases { Mention }
+import ./places
 
 // `times` are all the passage's, in order. One may stand between "delivered" and "to the sender",
 // and so may a place.
@@ -22,23 +22,10 @@ pub fn with_recipient(passage: Passage, mention: Mention, times: [Found]) -> Men
   Mention { ..mention, state: :returned }
 }
 
-// A place, with any time after it, is seldom longer than this.
-const words_in_a_place = 14
-
-// Skips "in Austin" or "at the front desk", as far as a "to" that still belongs to the delivery.
+// Skips a place, if a "to" follows it.
 fn end_of_place(passage: Passage, from: Int) -> Int {
-  if passage.word(from) is not "in" | "at" { return from }
-  for at in from..min(from + words_in_a_place, passage.words.size) {
-    word = passage.word(at)
-    if passage.words[at].sentence != passage.words[from - 1].sentence
-        or passage.gap_before(at).has(';')
-        or hedges.is_auxiliary(word)
-        or word.ends_with("ed")
-        or word is "and" | "but" | "with" | "sent" | "according" | "thanks" | "due" {
-      break
-    }
-
-    if word == "to" { return at }
+  for at in from..from + places.most_words {
+    if passage.word(at) == "to" and places.is_place(passage, from, at) { return at }
   }
 
   from

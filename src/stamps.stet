@@ -44,6 +44,12 @@ fn abbreviates(word: Str, name: Str) -> Bool { word.size >= 3 and name.starts_wi
 
 pub fn is_weekday(word: Str) -> Bool { weekdays.any(name => abbreviates(word, name)) }
 
+// Returns the nearest day that has this name.
+pub fn nearest_weekday(word: Str, today: Date) -> Date? {
+  index = try weekdays.find_where(name => abbreviates(word, name))
+  today.plus_days((index + 1 - today.weekday() + 3).floor_mod(7) - 3)
+}
+
 // Skips what may stand between a date and its time, such as ", at" or a line's label "time:".
 fn after_filler(text: Str) -> Str {
   var rest = text
