@@ -21,3 +21,7 @@ test "what the reader can't see is left out" {
     """
   expect lines(source) == ["In transit"]
 }
+
+test "a hidden cell with no end tag doesn't hide the next row" {
+  expect lines("<table><tr><td>a<td hidden>x<tr><td>b</table>") == ["| a", "| b"]
+}
