@@ -25,3 +25,21 @@ test "what the reader can't see is left out" {
 test "a hidden cell with no end tag doesn't hide the next row" {
   expect lines("<table><tr><td>a<td hidden>x<tr><td>b</table>") == ["| a", "| b"]
 }
+
+test "an end tag that HTML makes optional changes nothing" {
+  // The # stands where the tag would be.
+  (name, source) = each(
+    ("p", "<p hidden>x<br><b>x</b>#<p>a</p>"),
+    ("p", "<p hidden>x#<div>a</div>"),
+    ("p", "<div><p hidden>x#</div>a"),
+    ("li", "<ul><li hidden>x<ul><li>x<li>x</ul>x#<li>a</ul>"),
+    ("li", "<ul><li hidden><p>x#</ul>a"),
+    ("dd", "<dl><dd hidden>x#<dt>a</dl>"),
+    ("td", "<table><tr><td hidden><table><tr><td>x<td>x</table>x#<th>a</table>"),
+    ("td", "<table><tr><td hidden>x</div>x#</tr></table>a"),
+    ("tr", "<table><tr hidden><td>x<td>x#<tr><td>a</table>"),
+    ("thead", "<table><thead hidden><tr><th>x#<tbody><tr><td>a</table>"),
+  )
+  shown = lines(source.replace("#", each("</{name}>", "")))
+  expect shown.map(line => "{line.trim_prefix("| ")}") == ["a"]
+}
