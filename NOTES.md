@@ -31,7 +31,7 @@ Parcels and lists
 
 Numbers and phrases
 - UPS, USPS and international postal (S10) numbers are known by their shape. Any other needs 8 characters, 5 of them digits, and a label such as "tracking number" or "parcel". With 10 characters, it may begin a table's row instead.
-- The plain body is read, unless the HTML one has a number or a status that it lacks. Hidden HTML and attachments aren't read, and in a link only a number of a known shape counts.
+- The plain body is read, unless the HTML one has a number or a status that it lacks. Attachments aren't read, nor is HTML that its own tag hides, though what a style sheet hides is. In a link only a number of a known shape counts.
 - A line that fills 60 to 80 columns goes on in the next, if its sentence reaches a full stop there or further on, and it doesn't look like a table's row.
 - A phrase that's denied, promised, conditional or part of a question is ignored. That only works in English, even for the owner's own phrases.
 - A denial or a promise reaches past an aside, as in "has not, sadly, been delivered" or "as soon as your parcel, 1Z…, is delivered". A line that ends "Delivered: no", "n/a", "not yet", "pending" or "false" is a denial too, even in a table or with the answer on the line below.

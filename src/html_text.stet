@@ -2,22 +2,54 @@
 import html
 import html/appearance
 
-// An element whose contents aren't shown. `depth` counts the open elements that have its name.
-data Hidden { name: Text, depth: Int }
+// An element whose contents aren't shown. `inside` counts the elements that are open in it.
+data Hidden { name: Text, inside: Map<Text, Int> = Map() }
+
+fn Hidden.has_open(self, name: Str) -> Bool { (@inside.get(name) else 0) > 0 }
+
+// Takes in a token, and says whether the element ends with it or just before it.
+fn Hidden.ends_at(edit self, token: html.Token) -> Bool {
+  match token {
+    :start(tag) if @is_ended_by(tag.name, is_start: true) => return true
+    :start(tag) => @inside.increment(tag.name)
+    :end(name) if @is_ended_by(name, is_start: false) => return true
+    :end(name) if @has_open(name) => @inside.get_or_insert(name, 0) -= 1
+    :end(name) => return name == @name
+    :text(_) | :comment(_) => {}
+  }
+
+  false
+}
+
+// Some elements need no end tag, since the next of their kind ends them, and so does their parent's
+// end.
+fn Hidden.is_ended_by(self, tag: Str, is_start: Bool) -> Bool {
+  is_table_part = tag is "thead" | "tbody" | "tfoot" or (tag == "table" and not is_start)
+  match @name {
+    "p" => appearance.separates_words(tag) and not html.is_void(tag)
+    "li" => not (@has_open("ul") or @has_open("ol"))
+      and if is_start { tag == "li" } else { tag is "ul" | "ol" }
+    "dt" | "dd" => not @has_open("dl") and if is_start { tag is "dt" | "dd" } else { tag == "dl" }
+    "td" | "th" => not @has_open("table") and (is_table_part or tag is "tr" | "td" | "th")
+    "tr" => not @has_open("table") and (is_table_part or tag == "tr")
+    "thead" | "tbody" | "tfoot" => not @has_open("table") and is_table_part
+    else => false
+  }
+}
 
 // Each block gets a paragraph of its own. A table's row is one line, with | before each cell.
 pub fn visible_text(source: Str) -> Text {
   var text = "", hidden: Hidden? = none, preformatted = false
   for token in html.tokenizer(source) {
     if edit hidden is some(element) {
-      if token is :start(tag) and tag.name == element.name { element.depth += 1 }
-      if token is :end(name) and name == element.name { element.depth -= 1 }
-      if element.depth == 0 { hidden = none }
-      continue
+      if not element.ends_at(token) { continue }
+      is_own_end = token is :end(name) and name == element.name
+      hidden = none
+      if is_own_end { continue }
     }
 
     match token {
-      :start(tag) if hides_contents(tag) => hidden = Hidden { name: tag.name, depth: 1 }
+      :start(tag) if hides_contents(tag) => hidden = Hidden { name: tag.name }
       :start(tag) => {
         if tag.name == "pre" { preformatted = true }
         text.add(separator(tag.name))
