@@ -6,14 +6,15 @@ pub data Word {
   end: Size,
   sentence: Size,  // Sentences are numbered from 0. The end of a line ends one too.
   is_in_link: Bool,
+  may_open_row: Bool,  // It begins a line that isn't sure to be part of the one above.
 }
 
 // The text is in lower case, with single spaces. A word is a run of letters and digits.
 pub type Passage { pub readonly text: Text, pub readonly words: List<Word> }
 
 pub fn Passage.new(written: Str) -> Passage {
-  text = unicode.lower(unwrapped(written))
-  words = words_of(text)
+  (text, guessed_wraps) = unwrapped(written)
+  words = words_of(text, guessed_wraps)
   Passage { text, words }
 }
 
@@ -104,36 +105,43 @@ fn is_full_stop(word: Str) -> Bool {
   not abbreviations.any(short => short.equals_no_case_ascii(ending))
 }
 
-// Says for each line whether it goes on in the next. The rows of a history may fill their lines
-// too, but only a sentence goes on to a full stop.
-fn wrapped_lines(lines: [Text]) -> List<Bool> {
-  var is_wrapped = List.filled(lines.size, false), reaches_stop = false
+type LineEnd = kept | wrapped | likely_wrapped
+
+// The rows of a history may fill their lines too, but only a sentence goes on to a full stop.
+fn line_ends(lines: [Text]) -> List<LineEnd> {
+  var ends = List.filled(lines.size, LineEnd.kept), reaches_stop = false
   for at in reverse 1..lines.size {
     (line, next) = (lines[at - 1][..], lines[at][..])
     reaches_stop =
-      (is_wrapped[at] and reaches_stop) or next.split(' ').any(word => is_full_stop(word))
-    is_wrapped[at - 1] = not next.is_empty()
-      and (is_continued(line, next) or (reaches_stop and may_be_wrapped(line, next)))
+      (ends[at] != :kept and reaches_stop) or next.split(' ').any(word => is_full_stop(word))
+    if next.is_empty() { continue }
+    if is_continued(line, next) {
+      ends[at - 1] = :wrapped
+    } else if reaches_stop and may_be_wrapped(line, next) {
+      ends[at - 1] = :likely_wrapped
+    }
   }
 
-  is_wrapped
+  ends
 }
 
-// Joins wrapped lines, or else "will be" could be parted from "delivered".
-fn unwrapped(written: Str) -> Text {
+// Joins wrapped lines, or else "will be" could be parted from "delivered". Returns the text in
+// lower case, and where in it each line starts that was joined on a guess.
+fn unwrapped(written: Str) -> (Text, Set<Int>) {
   lines = written.lines().map(line => tidied(line))
-  is_wrapped = wrapped_lines(lines)
-  var text = ""
+  ends = line_ends(lines)
+  var text = "", guessed_wraps = Set<Int>()
   for at, line in lines {
     if line.is_empty() { continue }
     if not text.is_empty() {
-      text.push(if is_wrapped[at - 1] { ' ' } else { '\n' })
+      text.push(if ends[at - 1] == :kept { '\n' } else { ' ' })
+      if ends[at - 1] == :likely_wrapped { guessed_wraps.add(text.size) }
     }
 
-    text.add(line)
+    text.add(unicode.lower(line))
   }
 
-  text
+  (text, guessed_wraps)
 }
 
 // Removes invisible characters, extra spaces, and the marks that quote a forwarded email.
@@ -169,26 +177,28 @@ fn starts_link(text: Str) -> Bool {
   text.starts_with("http://") or text.starts_with("https://") or text.starts_with("www.")
 }
 
-fn words_of(text: Str) -> List<Word> {
+fn words_of(text: Str, guessed_wraps: Set<Int>) -> List<Word> {
   var words = List<Word>(), is_in_link = false
   for (start, character) in unicode.char_indices(text) {
     if character.is_space() { is_in_link = false }
     if not (unicode.is_letter(character) or character.is_digit()) { continue }
 
     end = start + character.utf8_size()
-    var sentence = 0
+    var sentence = 0, may_open_row = true
     if words.last() is some(last) {
       if last.end == start {
         words[words.size - 1].end = end
         continue
       }
 
-      is_new = ends_sentence(text[last.start..last.end], text[last.end..start])
+      gap = text[last.end..start]
+      may_open_row = gap.has('\n') or guessed_wraps.has(start)
+      is_new = ends_sentence(text[last.start..last.end], gap)
       sentence = if is_new { last.sentence + 1 } else { last.sentence }
     }
 
     if starts_link(text[start..]) { is_in_link = true }
-    words.push(Word { start, end, sentence, is_in_link })
+    words.push(Word { start, end, sentence, is_in_link, may_open_row })
   }
 
   words

@@ -141,7 +141,7 @@ fn continues_list(passage: Passage, previous: Found, at: Int) -> Bool {
 // A table's row begins with its number. One that's alone on its line belongs to the label above it.
 fn opens_row(passage: Passage, at: Int) -> Bool {
   at + 1 < passage.words.size
-    and (at == 0 or passage.gap_before(at).has('\n'))
+    and passage.words[at].may_open_row
     and passage.gap_before(at + 1).has(' ')
     and passage.words[at + 1].sentence == passage.words[at].sentence
 }

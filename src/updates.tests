@@ -578,6 +578,12 @@ test "but long rows aren't a paragraph, whatever follows them" {
     == ["11111111 in_transit 04 08:00", "11111111 delivered 05 14:15"]
 }
 
+test "a row that's taken for the rest of a sentence still begins with its number" {
+  intro = "Here is the latest on each of the parcels that you sent this week"
+  expect says("{intro}\n774912345678 Delivered Jan 5 10:00.\n774912345679 In transit Jan 4 10:00.")
+    == ["774912345678 delivered 05 10:00", "774912345679 in_transit 04 10:00"]
+}
+
 test "a denial or a promise in capitals goes on in the next line too" {
   start = each("NOT", "Not Yet", "NEVER", "Has Not Been", "WILL BE", "Is Being", "WASN'T")
   expect says("Parcel 11111111 {start}\nDELIVERED") == [`no_status("11111111")`]
