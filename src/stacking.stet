@@ -21,8 +21,6 @@ pub fn layout(entries: [Statement]) -> Layout? {
   top = end_at(entries, first - 1, entries[first].has_unread_above, rows)
   bottom = end_at(entries, last + 1, entries[last].has_unread_below, rows)
 
-  // Two times around a sentence are more likely the email's own and the event's than a history.
-  is_history = rows.any(row => not row.is_sentence) or last - first > rows.size + 1
   are_times_above = match (top, bottom) {
     // The status at the top is either the first row, or a heading that repeats one of the rows.
     (:row, :row) => is_repeated(entries[first - 1], entries[first..])
@@ -30,7 +28,7 @@ pub fn layout(entries: [Statement]) -> Layout? {
     (_, :row) => true
     (_, :nothing) => false
     (:nothing, _) => true
-    else => if is_history and not rows.is_empty() { return none } else { false }
+    else => if is_history(entries[first..=last], rows) { return none } else { false }
   }
 
   Layout {
@@ -38,6 +36,15 @@ pub fn layout(entries: [Statement]) -> Layout? {
     first_row: if top == :unread { first } else { 0 },
     end: if bottom == :unread { last } else { entries.size },
   }
+}
+
+// `span` runs from the first time to the last. Two that are written differently, or that stand
+// around a sentence, are more likely the email's own and its event's.
+fn is_history(span: [Statement], rows: [Statement]) -> Bool {
+  if rows.is_empty() { return false }
+  span.size - rows.size > 2
+    or (span.first()?.is_time_labeled == span.last()?.is_time_labeled
+      and not rows.all(row => row.is_sentence))
 }
 
 fn end_at(entries: [Statement], at: Int, is_unread_between: Bool, rows: [Statement]) -> End {

@@ -19,6 +19,7 @@ pub data Statement {
   statuses: List<Status> = [],
   withheld: List<State> = [],  // Its sentence names these states, but not as facts.
   loose_time: When? = none,  // A time with no status beside it, as in a line "Date: 5 January".
+  is_time_labeled: Bool = false,  // The loose time has a label such as that one.
   is_next_line: Bool = false,  // No other sentence stands between it and the previous statement.
   has_unread_above: Bool = false,  // The sentence before it has no number, status or time.
   has_unread_below: Bool = false,
@@ -262,9 +263,8 @@ fn statement_of(passage: Passage, marks: [Mark]) -> Statement {
   }
 
   if statement.statuses.is_empty() and opening is some(mark) and mark.meaning is :time(when) {
-    if is_alone(passage, mark) or is_labeled_as_event_time(passage, mark) {
-      statement.loose_time = when
-    }
+    statement.is_time_labeled = is_labeled_as_event_time(passage, mark)
+    if statement.is_time_labeled or is_alone(passage, mark) { statement.loose_time = when }
   }
 
   statement

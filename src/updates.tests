@@ -154,6 +154,13 @@ test "a history's rows keep their own times, or the email is listed, whatever is
   expect actual == expected
 }
 
+test "an email's own date and its event's aren't a history" {
+  (own, status) =
+    each(("January 6, 2027", "Status: Delivered"), ("Date: Jan 5 15:00", "It was delivered."))
+  expect says("Parcel 11111111\nAcme Post\n{own}\n{status}\nDelivery date: Jan 5 14:15\nThank you")
+    == ["11111111 delivered 05 14:15"]
+}
+
 test "ties in one email are in the order of a journey" {
   expect says("Parcel 11111111\nJan 5 Delivered\nJan 5 In transit")
     == ["11111111 in_transit 05 23:59", "11111111 delivered 05 23:59"]
