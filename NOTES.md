@@ -6,6 +6,13 @@
 - **Can the subject of an email about several parcels outrank a delivery?** Here it does for the parcels whose numbers it gives. One such as "Your parcels are on their way" needn't be about all of them, so it only rules out a slogan.
 - **Does a timed "delivered" count under a subject that says returned?** Here it's taken for the delivery back to the shop, as rule 8 asks, though it would count under any other subject. It does count if a history goes on to a later return.
 - **Does a subject such as "Parcels returned to sender" cover every parcel in its email?** Here, if no parcel in the email is returning or returned, those that say "delivered" are listed as unclear. If one is, the subject is taken to mean that one, and the others are believed.
+- **Should a subject outrank a progress bar that doesn't show its state?** Here the bar's "Delivered" is left out, as rule 7 asks, and the furthest step wins. So "Accepted | In transit | Out for delivery | Delivered" under "Your parcel is delayed" is out for delivery, and counts as progress once. Letting the subject win would instead lose the news in "It left our hub and is out for delivery" under "Your order has shipped".
+- **Is "still in transit" progress?** Here it is, even with "since January 2", so a carrier that sends it daily keeps a parcel off the stuck list. Counting only scans with a time would call moving parcels stuck where a carrier gives none.
+- **Should an unlabeled number in the middle of a table's row be a tracking number?** Here it isn't unless it has a known shape, since it may be an order's. That row's status then goes to the parcel above it.
+- **Is a status on a line of its own, with no colon, a heading?** Here it belongs to the number above it, unless that leaves one over at the top and none for the last parcel.
+- **Should the body's denial outrank a subject that says delivered?** Here it doesn't, since footers often say "If it wasn't delivered…".
+- **Is 02/03 in February or March?** Here it's whichever is nearer the email's date, even if that's in the future. So a scan that's weeks old can pass for a new one. An option could fix the order instead.
+- **Which program exports the mailbox?** Here a Content-Length header is believed, as mutt and Dovecot need. If another program keeps a sender's own, one that ends exactly where a later email does makes the two one email, with the first one's date and no warning.
 - **Which carriers?** The spec names none, and gives no sample emails. The built-in wording is English, in the style of UPS, USPS, FedEx, DHL, Royal Mail and DPD, and hasn't been tried on real mail.
 
 ## Rules that must always hold
@@ -23,7 +30,7 @@ Parcels and lists
 - A parcel is known by its tracking number alone, ignoring case, spaces and hyphens. Check digits aren't tested.
 - Any sender is believed. The carrier that's shown is the domain that sent the latest applied update.
 - A parcel's first event may have any state.
-- Progress is a scan in transit, or a change to any state but delayed. So reminders and delay notices don't keep a parcel off the stuck list.
+- Progress is a scan in transit, or a change to any state but delayed. So delay notices, and reminders of any state but in transit, don't keep a parcel off the stuck list.
 - Unfinished parcels are listed longest wait first, and finished ones newest first. They stay listed as long as their emails are in the mailbox.
 - An update dated after the current time is listed as not making sense, and is left out of the timeline.
 - A damaged email is read as far as possible, and is listed too.
