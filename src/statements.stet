@@ -4,6 +4,7 @@ import ./hedges
 import ./lists
 import ./passage { Passage }
 import ./phrases { Mention, Phrasebook }
+import ./prospects
 import ./recipients
 import ./states { State }
 import ./tracking
@@ -21,7 +22,7 @@ pub data Statement {
   loose_time: When? = none,  // A time with no status beside it, as in a line "Date: 5 January".
   is_time_labeled: Bool = false,  // The loose time has a label such as that one.
   is_next_line: Bool = false,  // No other sentence stands between it and the previous statement.
-  has_unread_above: Bool = false,  // The sentence before it has no number, status or time.
+  has_unread_above: Bool = false,  // Just before it is a sentence that wasn't understood.
   has_unread_below: Bool = false,
   ends_with_colon: Bool = false,
   is_sentence: Bool = false,  // It ends with a full stop.
@@ -51,19 +52,29 @@ pub fn read(
   withheld = withheld_by_sentence(passage, mentions, facts)
   var statements = List<Statement>(), start = 0
   var marks = marks_in(passage, facts, times)
+
+  // A policy or a slogan has been understood, so it's no unknown row, though it leaves no mark.
+  var understood = Set.of(marks.map(mark => passage.words[mark.first].sentence))
+  for mention in mentions {
+    if prospects.is_prospect(passage, mention) {
+      understood.add(passage.words[mention.first].sentence)
+    }
+  }
+
   if skips_slogans { marks = without_slogans(passage, marks) }
   for index in 1..=marks.size {
-    if index == marks.size or sentences_between(passage, marks, index) >= 0 {
+    if index == marks.size or not are_in_one_sentence(passage, marks[index - 1], marks[index]) {
       sentence = passage.words[marks[index - 1].end - 1].sentence
       ending = passage.gap_before(passage.words.partition_point(word => word.sentence <= sentence))
-      above = sentences_between(passage, marks, start)
+      (above, below) =
+        (sentences_before(passage, marks, start), sentences_before(passage, marks, index))
       for part in split_by_parcel(passage, marks[start..index]) {
         statements.push(Statement {
           ..statement_of(passage, part),
           withheld: withheld.get(passage.words[marks[start].first].sentence) else [],
-          is_next_line: start > 0 and above == 0,
-          has_unread_above: above > 0,
-          has_unread_below: sentences_between(passage, marks, index) > 0,
+          is_next_line: start > 0 and above.is_empty(),
+          has_unread_above: above.any(other => not understood.has(other)),
+          has_unread_below: below.any(other => not understood.has(other)),
           ends_with_colon: ending.has(':'),
           is_sentence: ending.has('.') or ending.has('!'),
         })
@@ -91,13 +102,18 @@ fn withheld_by_sentence(
   withheld
 }
 
-// Counts the sentences between the mark at `index` and the one before it, or an end of the text.
-// Returns -1 if the two marks share a sentence.
-fn sentences_between(passage: Passage, marks: [Mark], index: Int) -> Int {
-  before = marks.get(index - 1).map(mark => Int(passage.words[mark.end - 1].sentence)) else -1
-  after = marks.get(index).map(mark => Int(passage.words[mark.first].sentence))
-    else passage.words[passage.words.size - 1].sentence + 1
-  after - before - 1
+fn are_in_one_sentence(passage: Passage, previous: Mark, mark: Mark) -> Bool {
+  passage.words[previous.end - 1].sentence == passage.words[mark.first].sentence
+}
+
+// Returns the sentences between the mark at `index` and the one before it, or an end of the text.
+fn sentences_before(passage: Passage, marks: [Mark], index: Int) -> List<Size> {
+  first = marks.get(index - 1).map(mark => mark.end) else 0
+  end = marks.get(index).map(mark => mark.first) else passage.words.size
+  (previous, next) = (passage.words.get(first - 1)?.sentence, passage.words.get(end)?.sentence)
+  var sentences = passage.words[first..end].map(word => word.sentence)
+  sentences.dedup()
+  sentences.filter(sentence => previous != sentence and next != sentence)
 }
 
 // Splits "A was delivered and B is in transit" before B, and "delivered: A, delayed: B" before

@@ -362,6 +362,12 @@ test "under a subject with another state, a slogan changes nothing, wherever it 
   expect says(one_to_a_line(lines), heading) == without
 }
 
+test "so it isn't taken for an unknown row of a history" {
+  lines: List<Text> = ["Jan 4 10:00", "In transit", "Jan 5 10:00"]
+  expect says(one_to_a_line(lines + [each(slogans)]), "Parcel 11111111: On its way")
+    == ["11111111 in_transit 05 10:00"]
+}
+
 test "nor does any other delivery that has no time of its own" {
   subject = each(other_subjects)
   delivery = each("Delivered", "It was delivered today.", "Left at front door")
