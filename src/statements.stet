@@ -1,13 +1,11 @@
 // Groups the numbers, statuses and times in a text by the sentence or row that they're in.
-import ./event_times { Found, Postmark, When }
+import ./event_times { Postmark, When }
 import ./hedges
 import ./lists
+import ./marking { Mark, Marked, is_alone }
 import ./passage { Passage }
-import ./phrases { Mention, Phrasebook }
-import ./prospects
-import ./recipients
+import ./phrases { Phrasebook }
 import ./states { State }
-import ./tracking
 
 pub data Status {
   state: State,
@@ -31,37 +29,16 @@ pub data Statement {
 pub fn Statement.has_number(self) -> Bool { not @numbers.is_empty() }
 pub fn Statement.has_status(self) -> Bool { not @statuses.is_empty() }
 
-type Meaning = number(Text) | status(State) | time(When)
+pub fn read(text: Str, phrasebook: Phrasebook, postmark: Postmark) -> List<Statement> {
+  group(Marked(Passage(text), phrasebook, postmark))
+}
 
-// The words `first..end` have this meaning.
-data Mark { meaning: Meaning, first: Int, end: Int }
-
-fn Mark.is_number(self) -> Bool { @meaning is :number(_) }
-
-pub fn read(
-  text: Str,
-  phrasebook: Phrasebook,
-  postmark: Postmark,
-  skips_slogans: Bool = false,
-) -> List<Statement> {
-  passage = Passage(text)
-  times = event_times.find_all(passage, postmark)
-  mentions =
-    phrasebook.find_all(passage).map(found => recipients.with_recipient(passage, found, times))
-  facts = hedges.facts_among(passage, mentions)
-  withheld = withheld_by_sentence(passage, mentions, facts)
+pub fn group(marked: Marked) -> List<Statement> {
+  passage = marked.passage
+  marks = marked.marks
+  understood =
+    marked.understood.union(Set.of(marks.map(mark => passage.words[mark.first].sentence)))
   var statements = List<Statement>(), start = 0
-  var marks = marks_in(passage, facts, times)
-
-  // A policy or a slogan has been understood, so it's no unknown row, though it leaves no mark.
-  var understood = Set.of(marks.map(mark => passage.words[mark.first].sentence))
-  for mention in mentions {
-    if prospects.is_prospect(passage, mention) {
-      understood.add(passage.words[mention.first].sentence)
-    }
-  }
-
-  if skips_slogans { marks = without_slogans(passage, marks) }
   for index in 1..=marks.size {
     if index == marks.size or not are_in_one_sentence(passage, marks[index - 1], marks[index]) {
       sentence = passage.words[marks[index - 1].end - 1].sentence
@@ -71,7 +48,7 @@ pub fn read(
       for part in split_by_parcel(passage, marks[start..index]) {
         statements.push(Statement {
           ..statement_of(passage, part),
-          withheld: withheld.get(passage.words[marks[start].first].sentence) else [],
+          withheld: marked.withheld.get(passage.words[marks[start].first].sentence) else [],
           is_next_line: start > 0 and above.is_empty(),
           has_unread_above: above.any(other => not understood.has(other)),
           has_unread_below: below.any(other => not understood.has(other)),
@@ -85,21 +62,6 @@ pub fn read(
   }
 
   statements
-}
-
-fn withheld_by_sentence(
-  passage: Passage,
-  mentions: [Mention],
-  facts: [Mention],
-) -> Map<Int, List<State>> {
-  kept = Set.of(facts.map(fact => fact.first))
-  var withheld = Map<Int, List<State>>()
-  for mention in mentions {
-    if kept.has(mention.first) { continue }
-    withheld.get_or_insert(passage.words[mention.first].sentence, []).push_unique(mention.state)
-  }
-
-  withheld
 }
 
 fn are_in_one_sentence(passage: Passage, previous: Mark, mark: Mark) -> Bool {
@@ -164,82 +126,6 @@ fn opens_clause(passage: Passage, mark: Mark) -> Bool {
     and passage.word(mark.first - 1) is "on" | "at"
     and (passage.word(mark.first - 2) is "and" | "but"
       or passage.gap_before(mark.first - 1).has(';'))
-}
-
-fn marks_in(passage: Passage, facts: [Mention], times: [Found]) -> List<Mark> {
-  var all = List<Mark>()
-  for found in tracking.find_all(passage) {
-    all.push(Mark { meaning: :number(found.number), first: found.first, end: found.end })
-  }
-
-  for fact in facts {
-    all.push(Mark { meaning: :status(fact.state), first: fact.first, end: fact.end })
-  }
-
-  for found in times {
-    all.push(Mark { meaning: :time(found.when), first: found.first, end: found.end })
-  }
-
-  all.sort_by(mark => mark.first)
-  var marks = List<Mark>(), previous_end = 0
-  for mark in all {
-    if mark.first < previous_end { continue }
-    if not (mark.meaning is :time(_) and is_another_time(passage, mark, previous_end)) {
-      marks.push(mark)
-    }
-
-    previous_end = mark.end
-  }
-
-  marks
-}
-
-// Left in, a slogan could pass for a row of a history, and take the time on a line beside it.
-fn without_slogans(passage: Passage, marks: [Mark]) -> List<Mark> {
-  var kept = List<Mark>()
-  for sentence in marks.chunks_by(mark => passage.words[mark.first].sentence) {
-    if not (sentence is [mark] and is_slogan(passage, mark)) { kept.extend(sentence) }
-  }
-
-  kept
-}
-
-// Recognizes a delivery that's only mentioned in passing, as in "20 million parcels delivered".
-fn is_slogan(passage: Passage, mark: Mark) -> Bool {
-  if mark.meaning is not :status(:delivered) { return false }
-  lead = hedges.lead_word(passage, mark.first)
-  not (hedges.asserts(lead) or lead is "" | "parcel" | "package" | "item" | "shipment" | "status")
-}
-
-const words_that_introduce_a_time = 4
-
-// Recognizes the time of something other than the event, such as the order or the expected arrival.
-fn is_another_time(passage: Passage, mark: Mark, previous_end: Int) -> Bool {
-  if passage.word(mark.first - 1) is "by" | "of" | "from" | "for" { return true }
-  if passage.word(mark.first - 1) == "date" and passage.word(mark.first - 2) == "order" {
-    return true
-  }
-
-  // A time that's alone on its line has its label on the line above.
-  sentence = passage.words[mark.first].sentence - if is_alone(passage, mark) { 1 } else { 0 }
-  for at in max(mark.first - words_that_introduce_a_time, previous_end)..mark.first {
-    if passage.words[at].sentence >= sentence and introduces_another_time(passage.word(at)) {
-      return true
-    }
-  }
-
-  false
-}
-
-fn introduces_another_time(word: Str) -> Bool {
-  word is "ordered" | "placed" | "purchased" | "ship" | "shipped" | "posted"
-    or word is "expected" | "estimated" | "estimate" | "scheduled" | "due" | "eta"
-    or word is "arrive" | "arrives" | "arriving" | "will" | "until" | "before" | "since"
-}
-
-fn is_alone(passage: Passage, mark: Mark) -> Bool {
-  passage.words.get(mark.first - 1)?.sentence != passage.words[mark.first].sentence
-    and passage.words.get(mark.end)?.sentence != passage.words[mark.end - 1].sentence
 }
 
 fn is_labeled_as_event_time(passage: Passage, mark: Mark) -> Bool {

@@ -1,6 +1,7 @@
 // Works out what one email says about its parcels.
 import zone { Zone }
 import extra/mime
+import ./bodies
 import ./contents {
   Contents, gives_another_state, gives_number, marks_its_returns, names_only_other_states,
 }
@@ -291,7 +292,7 @@ fn best_body(
   var best = List<Statement>()
   for version in email.bodies {
     if usefulness(subject, best) == :complete { break }
-    body = statements.read(version, phrasebook, postmark, skips_slogans: casts_doubt(subject))
+    body = bodies.read(version, phrasebook, postmark, skips_slogans: casts_doubt(subject))
     if Int(usefulness(subject, body)) > Int(usefulness(subject, best)) { best = body }
   }
 

@@ -1,0 +1,110 @@
+// Marks the words of a text that give a tracking number, a status or the time of an event.
+import ./event_times { Found, Postmark, When }
+import ./hedges
+import ./passage { Passage }
+import ./phrases { Mention, Phrasebook }
+import ./prospects
+import ./recipients
+import ./states { State }
+import ./tracking
+
+pub type Meaning = number(Text) | status(State) | time(When)
+
+// The words `first..end` have this meaning.
+pub data Mark { meaning: Meaning, first: Int, end: Int }
+
+pub fn Mark.is_number(self) -> Bool { @meaning is :number(_) }
+
+pub data Marked {
+  passage: Passage,
+  marks: List<Mark>,
+  withheld: Map<Int, List<State>>,  // The states that each sentence names, but not as facts.
+  // These sentences, such as policies, leave no mark but aren't unknown rows.
+  understood: Set<Size>,
+}
+
+pub fn Marked.new(take passage: Passage, phrasebook: Phrasebook, postmark: Postmark) -> Marked {
+  times = event_times.find_all(passage, postmark)
+  mentions =
+    phrasebook.find_all(passage).map(found => recipients.with_recipient(passage, found, times))
+  facts = hedges.facts_among(passage, mentions)
+  marks = marks_in(passage, facts, times)
+  withheld = withheld_by_sentence(passage, mentions, facts)
+  policies = mentions.filter(mention => prospects.is_prospect(passage, mention))
+  understood = Set.of(policies.map(mention => passage.words[mention.first].sentence))
+  Marked { passage, marks, withheld, understood }
+}
+
+fn withheld_by_sentence(
+  passage: Passage,
+  mentions: [Mention],
+  facts: [Mention],
+) -> Map<Int, List<State>> {
+  kept = Set.of(facts.map(fact => fact.first))
+  var withheld = Map<Int, List<State>>()
+  for mention in mentions {
+    if kept.has(mention.first) { continue }
+    withheld.get_or_insert(passage.words[mention.first].sentence, []).push_unique(mention.state)
+  }
+
+  withheld
+}
+
+fn marks_in(passage: Passage, facts: [Mention], times: [Found]) -> List<Mark> {
+  var all = List<Mark>()
+  for found in tracking.find_all(passage) {
+    all.push(Mark { meaning: :number(found.number), first: found.first, end: found.end })
+  }
+
+  for fact in facts {
+    all.push(Mark { meaning: :status(fact.state), first: fact.first, end: fact.end })
+  }
+
+  for found in times {
+    all.push(Mark { meaning: :time(found.when), first: found.first, end: found.end })
+  }
+
+  all.sort_by(mark => mark.first)
+  var marks = List<Mark>(), previous_end = 0
+  for mark in all {
+    if mark.first < previous_end { continue }
+    if not (mark.meaning is :time(_) and is_another_time(passage, mark, previous_end)) {
+      marks.push(mark)
+    }
+
+    previous_end = mark.end
+  }
+
+  marks
+}
+
+const words_that_introduce_a_time = 4
+
+// Recognizes the time of something other than the event, such as the order or the expected arrival.
+fn is_another_time(passage: Passage, mark: Mark, previous_end: Int) -> Bool {
+  if passage.word(mark.first - 1) is "by" | "of" | "from" | "for" { return true }
+  if passage.word(mark.first - 1) == "date" and passage.word(mark.first - 2) == "order" {
+    return true
+  }
+
+  // A time that's alone on its line has its label on the line above.
+  sentence = passage.words[mark.first].sentence - if is_alone(passage, mark) { 1 } else { 0 }
+  for at in max(mark.first - words_that_introduce_a_time, previous_end)..mark.first {
+    if passage.words[at].sentence >= sentence and introduces_another_time(passage.word(at)) {
+      return true
+    }
+  }
+
+  false
+}
+
+fn introduces_another_time(word: Str) -> Bool {
+  word is "ordered" | "placed" | "purchased" | "ship" | "shipped" | "posted"
+    or word is "expected" | "estimated" | "estimate" | "scheduled" | "due" | "eta"
+    or word is "arrive" | "arrives" | "arriving" | "will" | "until" | "before" | "since"
+}
+
+pub fn is_alone(passage: Passage, mark: Mark) -> Bool {
+  passage.words.get(mark.first - 1)?.sentence != passage.words[mark.first].sentence
+    and passage.words.get(mark.end)?.sentence != passage.words[mark.end - 1].sentence
+}
