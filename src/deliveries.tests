@@ -231,3 +231,38 @@ test "the owner can switch off wording that's still mistaken for a delivery" wit
       == CommandResult { stdout: timelines }
   })
 }
+
+test "a row whose number isn't recognized doesn't deliver the parcel above it" with scenarios {
+  mailbox = [
+    mail(
+      "ups",
+      (6, 18),
+      "Daily report",
+      "Order 1001  1Z999AA10123456784  In transit  2027-01-06 08:00\nOrder 1002  774912345678  Delivered  2027-01-06 10:00",
+    ),
+    mail(
+      "ups",
+      (14, 18),
+      "Update on 1Z999AA10123456795",
+      "Order 1234567890 was delivered at 10:00 on January 14.",
+    ),
+  ]
+  lists = """
+    2 parcels in 2 emails, as of 2027-01-15 08:00
+
+    Stuck (1)
+      1Z999AA10123456784  in transit  last moved 2027-01-06 08:00 (9 days)  ups.example
+
+    Delivered (1)
+      1Z999AA10123456795  2027-01-14 10:00  ups.example
+
+    Returned (0)
+
+    On the way (0)
+
+    Doesn't make sense (1)
+      email 1  774912345678: may be a tracking number  ups.example "Daily report"
+
+    """
+  expect_output("", mailbox, lists)
+}
