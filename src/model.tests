@@ -41,7 +41,8 @@ type Mail =
   | single(Report, Style)
   | history(Parcel, Scans, Layout, says_delivered: Bool)
   | digest(Reports, Entry, says_delivered: Bool)
-  | under_headings([Status; 3], Hour)  // It has a status for each parcel.
+  | with_stray(Reports, stray: Status, place: u8)  // One more row has a number with no label.
+  | under_headings([Status; 3], Hour)              // It has a status for each parcel.
   | newsletter
   | unknown_status(Parcel)
 
@@ -52,6 +53,7 @@ fn Mail.reports(self) -> List<Report> {
     :history(parcel, scans, _, says_delivered) =>
       meant(scans.map(((status, hour)) => Report { parcel, status, hour }), says_delivered)
     :digest(reports, _, says_delivered) => meant(reports, says_delivered)
+    :with_stray(reports, _, _) => meant(reports, says_delivered: false)
     :under_headings(statuses, hour) => Status.all.flat_map(status => {
       parcels_with(status, statuses).map(parcel => Report { parcel, status, hour })
     })
@@ -155,6 +157,14 @@ fn Mail.written(self, email: Int) -> Text {
     }
     :digest(reports, entry, says_delivered) =>
       "{late}\n\n{reports.map(report => entry.written(report, says_delivered)).join("\n")}"
+    :with_stray(reports, stray, place) => {
+      var rows = reports.map(report => Entry.table_row.written(report, says_delivered: false))
+      rows.insert(
+        Int(place) % (rows.size + 1),
+        "Order 7 | 5550001234 | Jan 5 12:00 | {stray.phrase}",
+      )
+      "{late}\n\n{rows.join("\n")}"
+    }
     :under_headings(statuses, hour) => {
       groups = Status.all.filter(status => statuses.has(status)).map(status => {
         "{status.phrase}:\n{parcels_with(status, statuses).map(parcel => "Parcel {parcel.number}\n").join("")}"
@@ -247,6 +257,7 @@ fn Mail.oddities(self, email: Int, tracks: [Track], now: Int) -> List<Text> {
     "{report.parcel.number}: {report.status.label} at {shown(report.hour)} is in the future"
   })
 
+  if self is :with_stray(_, _, _) { oddities.insert(0, "5550001234: may be a tracking number") }
   for track in tracks {
     for row in track.rows {
       if row.email == email and row.flagged_in is some(before) {
