@@ -1,20 +1,31 @@
 // Reads an email's body, without the parts that say nothing about its parcels.
+import ./contents { names_only_other_states }
 import ./event_times { Postmark }
 import ./hedges
 import ./marking { Mark, Marked }
 import ./passage { Passage }
 import ./phrases { Phrasebook }
 import ./statements { Statement }
+import ./strays
 
-pub fn read(
-  text: Str,
-  phrasebook: Phrasebook,
-  postmark: Postmark,
-  skips_slogans: Bool,
-) -> List<Statement> {
+pub data Body {
+  statements: List<Statement> = [],
+  strays: List<Text> = [],  // These may be tracking numbers, so their rows were left out.
+}
+
+pub fn read(text: Str, subject: [Statement], phrasebook: Phrasebook, postmark: Postmark) -> Body {
   var marked = Marked(Passage(text), phrasebook, postmark)
-  if skips_slogans { drop_slogans(edit marked) }
-  statements.group(marked)
+  set_aside = strays.set_aside(edit marked, subject.flat_map(statement => statement.numbers))
+  if casts_doubt(subject) { drop_slogans(edit marked) }
+  Body { statements: statements.group(marked), strays: set_aside }
+}
+
+// Under a subject that only names other states, a "delivered" is likely to be an advertisement.
+pub fn casts_doubt(subject: [Statement]) -> Bool {
+  claim result == names_only_other_states(subject)
+
+  announced = subject.flat_map(statement => statement.statuses)
+  not announced.is_empty() and announced.all(status => status.state != :delivered)
 }
 
 // Left in, a slogan could pass for a row of a history, and take the time on a line beside it.

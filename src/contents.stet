@@ -4,7 +4,12 @@ import ./sightings { could_date_a_delivery, has_no_loose_forecast, is_back }
 import ./statements { Statement }
 import ./states { State }
 
-pub data Contents { subject: List<Statement>, body: List<Statement>, sent: Moment }
+pub data Contents {
+  subject: List<Statement>,
+  body: List<Statement>,
+  strays: List<Text>,
+  sent: Moment,
+}
 
 // Rule 7: if the subject gives a parcel another state, it's delivered only if the email says when.
 pub spec fn Contents.allows_delivery(self, parcel: Str, time: Moment) -> Bool {

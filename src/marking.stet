@@ -14,6 +14,11 @@ pub type Meaning = number(Text) | status(State) | time(When)
 pub data Mark { meaning: Meaning, first: Int, end: Int }
 
 pub fn Mark.is_number(self) -> Bool { @meaning is :number(_) }
+pub fn Mark.is_status(self) -> Bool { @meaning is :status(_) }
+
+pub fn Mark.number(self) -> Text? {
+  if @meaning is :number(number) { number } else { none }
+}
 
 pub data Marked {
   passage: Passage,
@@ -33,6 +38,12 @@ pub fn Marked.new(take passage: Passage, phrasebook: Phrasebook, postmark: Postm
   policies = mentions.filter(mention => prospects.is_prospect(passage, mention))
   understood = Set.of(policies.map(mention => passage.words[mention.first].sentence))
   Marked { passage, marks, withheld, understood }
+}
+
+// Returns the marks that begin in the words `first..end`.
+pub fn Marked.marks_among(self, first: Int, end: Int) -> [Mark] {
+  from = @marks.partition_point(mark => mark.first < first)
+  @marks[from..@marks.partition_point(mark => mark.first < end)]
 }
 
 fn withheld_by_sentence(

@@ -5,6 +5,7 @@ pub data Word {
   start: Size,
   end: Size,
   sentence: Size,  // Sentences are numbered from 0. The end of a line ends one too.
+  line: Size,      // So are lines, once the wrapped ones are joined. Blank ones aren't counted.
   is_in_link: Bool,
   may_open_row: Bool,  // It begins a line that isn't sure to be part of the one above.
 }
@@ -80,16 +81,18 @@ const widest_wrap = 80
 
 // The line is as full as a mail program leaves one, and could be in the middle of a sentence.
 fn may_be_wrapped(line: Str, next: Str) -> Bool {
-  (first_word, next_word) = (line.cut(' ').0, next.cut(' ').0)
+  next_word = next.cut(' ').0
   line.size <= widest_wrap
     and line.size + 1 + next_word.size > narrowest_wrap
-    and not (line.has('|') or shape(first_word) == shape(next_word))
+    and not (line.has('|') or begin_alike(line, next))
     and not (line.bytes.last() is some(':' | ';' | '?')
       or is_full_stop(line.split(' ').last() else ""))
     and not opens_sentence(next_word.cut('\'').0)
 }
 
 // Rows tend to begin with the same word, or with a date or a number of the same form.
+fn begin_alike(line: Str, next: Str) -> Bool { shape(line.cut(' ').0) == shape(next.cut(' ').0) }
+
 fn shape(word: Str) -> List<u8> {
   word.bytes.map(byte => if byte.is_digit() { '0' } else { byte })
 }
@@ -116,7 +119,7 @@ fn line_ends(lines: [Text]) -> List<LineEnd> {
       (ends[at] != :kept and reaches_stop) or next.split(' ').any(word => is_full_stop(word))
     if next.is_empty() { continue }
     if is_continued(line, next) {
-      ends[at - 1] = :wrapped
+      ends[at - 1] = if begin_alike(line, next) { :likely_wrapped } else { :wrapped }
     } else if reaches_stop and may_be_wrapped(line, next) {
       ends[at - 1] = :likely_wrapped
     }
@@ -184,7 +187,7 @@ fn words_of(text: Str, guessed_wraps: Set<Int>) -> List<Word> {
     if not (unicode.is_letter(character) or character.is_digit()) { continue }
 
     end = start + character.utf8_size()
-    var sentence = 0, may_open_row = true
+    var sentence = 0, line = 0, may_open_row = true
     if words.last() is some(last) {
       if last.end == start {
         words[words.size - 1].end = end
@@ -195,10 +198,11 @@ fn words_of(text: Str, guessed_wraps: Set<Int>) -> List<Word> {
       may_open_row = gap.has('\n') or guessed_wraps.has(start)
       is_new = ends_sentence(text[last.start..last.end], gap)
       sentence = if is_new { last.sentence + 1 } else { last.sentence }
+      line = if gap.has('\n') { last.line + 1 } else { last.line }
     }
 
     if starts_link(text[start..]) { is_in_link = true }
-    words.push(Word { start, end, sentence, is_in_link, may_open_row })
+    words.push(Word { start, end, sentence, line, is_in_link, may_open_row })
   }
 
   words

@@ -109,6 +109,7 @@ fn Report.oddity_text(self, oddity: Oddity) -> Text {
     :unread(:no_number) => "no tracking number"
     :unread(:no_status(parcel)) => "{parcel}: no known status"
     :unread(:unclear(parcel)) => "{parcel}: can't tell which status is meant"
+    :unread(:stray_number(number)) => "{number}: may be a tracking number"
   }
 }
 

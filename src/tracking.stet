@@ -39,7 +39,7 @@ fn number_at(passage: Passage, at: Int, is_listed: Bool) -> Found? {
     if is_plausible(found.number) { return found }
   }
 
-  if opens_row(passage, at) and word.size >= 10 and is_plausible(word) {
+  if opens_row(passage, at) and word.is_ascii() and may_be_number(word) {
     return joined(passage, at, at + 1)
   }
 
@@ -55,9 +55,14 @@ fn joined(passage: Passage, first: Int, end: Int) -> Found {
 fn is_digits(text: [u8]) -> Bool { text.all(byte => byte.is_digit()) }
 fn is_letters(text: [u8]) -> Bool { text.all(byte => byte.is_letter()) }
 
+fn has_enough_digits(text: [u8]) -> Bool { text.count(byte => byte.is_digit()) >= 5 }
+
 fn is_plausible(number: Str) -> Bool {
-  number.is_ascii() and number.size >= 8 and number.bytes.count(byte => byte.is_digit()) >= 5
+  number.is_ascii() and number.size >= 8 and has_enough_digits(number)
 }
+
+// Such a word may be a tracking number even with no label.
+pub fn may_be_number(word: Str) -> Bool { has_enough_digits(word) and word.char_count() >= 10 }
 
 fn has_known_shape(number: [u8]) -> Bool {
   match number.size {

@@ -1,7 +1,7 @@
 // Works out what one email says about its parcels.
 import zone { Zone }
 import extra/mime
-import ./bodies
+import ./bodies { Body, casts_doubt }
 import ./contents {
   Contents, gives_another_state, gives_number, marks_its_returns, names_only_other_states,
 }
@@ -23,6 +23,7 @@ pub type Problem =
   | no_number
   | no_status(parcel: Text)
   | unclear(parcel: Text)
+  | stray_number(Text)
 
 pub data Reading { updates: List<Update> = [], problems: List<Problem> = [] }
 
@@ -68,7 +69,7 @@ pub fn contents_of(email: Email, phrasebook: Phrasebook, local: Zone) -> Content
   postmark = Postmark { sent, offset: email.offset, local }
   subject = read_subject(email.subject, phrasebook, postmark)
   body = best_body(email, subject, phrasebook, postmark)
-  Contents { subject, body, sent }
+  Contents { subject, body: body.statements, strays: body.strays, sent }
 }
 
 fn read_contents(email: Contents) -> Reading {
@@ -119,6 +120,7 @@ fn read_contents(email: Contents) -> Reading {
     }
   }
 
+  reading.problems.append(email.strays.map(number => Problem.stray_number(number)))
   reading
 }
 
@@ -152,14 +154,6 @@ fn parcels_in(text: [Statement]) -> List<Text> {
   }
 
   Set.of(text.flat_map(statement => statement.numbers)).keys()
-}
-
-// Under a subject that only names other states, a "delivered" is likely to be an advertisement.
-fn casts_doubt(subject: [Statement]) -> Bool {
-  claim result == names_only_other_states(subject)
-
-  announced = subject.flat_map(statement => statement.statuses)
-  not announced.is_empty() and announced.all(status => status.state != :delivered)
 }
 
 // A subject that names several states can't settle anything, and is read as part of the body.
@@ -288,12 +282,13 @@ fn best_body(
   subject: [Statement],
   phrasebook: Phrasebook,
   postmark: Postmark,
-) -> List<Statement> {
-  var best = List<Statement>()
+) -> Body {
+  var best = Body {}
   for version in email.bodies {
-    if usefulness(subject, best) == :complete { break }
-    body = bodies.read(version, phrasebook, postmark, skips_slogans: casts_doubt(subject))
-    if Int(usefulness(subject, body)) > Int(usefulness(subject, best)) { best = body }
+    so_far = usefulness(subject, best.statements)
+    if so_far == :complete { break }
+    body = bodies.read(version, subject, phrasebook, postmark)
+    if Int(usefulness(subject, body.statements)) > Int(so_far) { best = body }
   }
 
   best

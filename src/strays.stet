@@ -1,0 +1,83 @@
+// A stray is a word that may be a tracking number, in a row with a status but no parcel's number.
+// Where other rows have both, that row is likely to be about a parcel of its own.
+import ./marking { Mark, Marked }
+import ./passage { Passage }
+import ./tracking
+
+data Row { marks: List<Mark>, strays: List<Text> = [], ends_with_colon: Bool }
+
+fn Row.has_number(self) -> Bool { @marks.any(mark => mark.is_number()) }
+fn Row.has_status(self) -> Bool { @marks.any(mark => mark.is_status()) }
+
+// Unmarks each row that has a stray, and what follows it up to the next parcel or heading. Returns
+// the strays. `named` are the parcels in the subject.
+pub fn set_aside(edit marked: Marked, named: [Text]) -> List<Text> {
+  parcels = Set.of(named + marked.marks.filter_map(mark => mark.number()))
+  rows = rows_of(marked, parcels)
+  if not rows.any(row => row.has_number() and row.has_status()) { return [] }
+
+  var kept = List<Mark>(), strays = Set<Text>(), is_astray = false
+  for at, row in rows {
+    is_heading = row.ends_with_colon and row.has_status() and rows.get(at + 1)?.has_number() == true
+    if row.has_number() or is_heading { is_astray = false }
+    if not row.strays.is_empty() { is_astray = true }
+    strays.extend(row.strays)
+    if not is_astray { kept.extend(row.marks) }
+  }
+
+  marked.marks = kept
+  strays.keys()
+}
+
+fn rows_of(marked: Marked, parcels: Set<Text>) -> List<Row> {
+  var rows = List<Row>(), first = 0
+  for end in row_ends(marked.passage) {
+    marks = marked.marks_among(first, end)
+    var row = Row { marks, ends_with_colon: marked.passage.gap_before(end).has(':') }
+    if row.has_status() and not row.has_number() {
+      row.add_unlabeled(marked.passage, first, end, parcels)
+    }
+
+    rows.push(row)
+    first = end
+  }
+
+  rows
+}
+
+// Looks for numbers in the row's words `first..end`. One that's known from elsewhere is no stray.
+fn Row.add_unlabeled(edit self, passage: Passage, first: Int, end: Int, parcels: Set<Text>) {
+  for at in first..end {
+    if passage.words[at].is_in_link or not tracking.may_be_number(passage.word(at)) { continue }
+    number = passage.word(at).upper_ascii()
+    if parcels.has(number) {
+      @marks.push(Mark { meaning: :number(number), first: at, end: at + 1 })
+    } else {
+      @strays.push(number)
+    }
+  }
+
+  @marks.sort_by(mark => mark.first)
+  if @has_number() { @strays.clear() }
+}
+
+// A row is a line, even with a period in it such as "J. Smith". But a line that ends with a full
+// stop is prose, and there each sentence is a row.
+fn row_ends(passage: Passage) -> List<Int> {
+  var ends = List<Int>(), first = 0
+  for line in passage.words.chunks_by(word => word.line) {
+    end = first + line.size
+    ending = passage.gap_before(end).cut('\n').0
+    is_prose = ending.has('.') or ending.has('!') or ending.has('?')
+    for at in first + 1..end {
+      (previous, word) = (passage.words[at - 1], passage.words[at])
+      is_new_row = if is_prose { word.sentence != previous.sentence } else { word.may_open_row }
+      if is_new_row { ends.push(at) }
+    }
+
+    ends.push(end)
+    first = end
+  }
+
+  ends
+}
