@@ -266,3 +266,39 @@ test "a row whose number isn't recognized doesn't deliver the parcel above it" w
     """
   expect_output("", mailbox, lists)
 }
+
+test "a heading with no colon doesn't deliver the parcel above it" with scenarios {
+  mailbox = [
+    mail(
+      "ups",
+      (14, 9),
+      "Daily report",
+      "On the road\n1Z999AA10123456784\n\nDelivered\n1Z999AA10123456795",
+    ),
+    mail(
+      "ups",
+      (14, 10),
+      "Daily report",
+      "1Z999AA10123456806\nIn transit\n\n1Z999AA10123456817\nDelivered",
+    ),
+  ]
+  lists = """
+    2 parcels in 2 emails, as of 2027-01-15 08:00
+
+    Stuck (0)
+
+    Delivered (1)
+      1Z999AA10123456817  2027-01-14 10:00  ups.example
+
+    Returned (0)
+
+    On the way (1)
+      1Z999AA10123456806  in transit  last moved 2027-01-14 10:00 (0 days)  ups.example
+
+    Doesn't make sense (2)
+      email 1  1Z999AA10123456784: can't tell which status is meant  ups.example "Daily report"
+      email 1  1Z999AA10123456795: can't tell which status is meant  ups.example "Daily report"
+
+    """
+  expect_output("", mailbox, lists)
+}
