@@ -43,6 +43,7 @@ type Mail =
   | digest(Reports, Entry, says_delivered: Bool)
   | with_stray(Reports, stray: Status, place: u8)  // One more row has a number with no label.
   | under_headings([Status; 3], Hour)              // It has a status for each parcel.
+  | under_bare_headings([Status; 3])               // They have no colons.
   | newsletter
   | unknown_status(Parcel)
 
@@ -57,7 +58,7 @@ fn Mail.reports(self) -> List<Report> {
     :under_headings(statuses, hour) => Status.all.flat_map(status => {
       parcels_with(status, statuses).map(parcel => Report { parcel, status, hour })
     })
-    :newsletter | :unknown_status(_) => []
+    :under_bare_headings(_) | :newsletter | :unknown_status(_) => []
   }
 }
 
@@ -145,6 +146,15 @@ fn Entry.written(self, report: Report, says_delivered: Bool) -> Text {
   }
 }
 
+fn grouped(statuses: [Status; 3], after_heading: Str) -> Text {
+  groups = Status.all.filter(status => statuses.has(status)).map(status => {
+    rows = parcels_with(status, statuses).map(parcel => "Parcel {parcel.number}\n")
+    "{status.phrase}{after_heading}\n{rows.join("")}"
+  })
+
+  groups.join("\n")
+}
+
 // Each email has a sender of its own, so that the report can't show the wrong one unnoticed.
 fn sender(email: Int) -> Text { "carrier{email}.example" }
 
@@ -165,13 +175,9 @@ fn Mail.written(self, email: Int) -> Text {
       )
       "{late}\n\n{rows.join("\n")}"
     }
-    :under_headings(statuses, hour) => {
-      groups = Status.all.filter(status => statuses.has(status)).map(status => {
-        "{status.phrase}:\n{parcels_with(status, statuses).map(parcel => "Parcel {parcel.number}\n").join("")}"
-      })
-
-      "Date: 5 Jan 2027 {hour}:00 +0000\n\n{groups.join("\n")}"
-    }
+    :under_headings(statuses, hour) =>
+      "Date: 5 Jan 2027 {hour}:00 +0000\n\n{grouped(statuses, ":")}"
+    :under_bare_headings(statuses) => "{late}\n\n{grouped(statuses, "")}"
     :newsletter => "{late}\n\nOur rates have changed."
     :unknown_status(parcel) => "{late}\n\nParcel {parcel.number} was weighed."
   }
@@ -253,6 +259,11 @@ fn Track.line(self, now: Int) -> Text {
 fn Mail.oddities(self, email: Int, tracks: [Track], now: Int) -> List<Text> {
   if self is :newsletter { return ["no tracking number"] }
   if self is :unknown_status(parcel) { return ["{parcel.number}: no known status"] }
+  if self is :under_bare_headings(statuses) {
+    parcels = Status.all.flat_map(status => parcels_with(status, statuses))
+    return parcels.map(parcel => "{parcel.number}: can't tell which status is meant")
+  }
+
   var oddities = @reports().filter(report => report.hour > now).map(report => {
     "{report.parcel.number}: {report.status.label} at {shown(report.hour)} is in the future"
   })
