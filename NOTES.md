@@ -8,7 +8,6 @@
 - **Does a subject such as "Parcels returned to sender" cover every parcel in its email?** Here, if no parcel in the email is returning or returned, those that say "delivered" are listed as unclear. If one is, the subject is taken to mean that one, and the others are believed.
 - **Should a subject outrank a progress bar that doesn't show its state?** Here the bar's "Delivered" is left out, as rule 7 asks, and the furthest step wins. So "Accepted | In transit | Out for delivery | Delivered" under "Your parcel is delayed" is out for delivery, and counts as progress once. Letting the subject win would instead lose the news in "It left our hub and is out for delivery" under "Your order has shipped".
 - **Is "still in transit" progress?** Here it is, even with "since January 2", so a carrier that sends it daily keeps a parcel off the stuck list. Counting only scans with a time would call moving parcels stuck where a carrier gives none.
-- **Is a status on a line of its own, with no colon, a heading?** Here it belongs to the number above it, unless that leaves one over at the top and none for the last parcel.
 - **Should the body's denial outrank a subject that says delivered?** Here it doesn't, since footers often say "If it wasn't delivered…".
 - **Is 02/03 in February or March?** Here it's whichever is nearer the email's date, even if that's in the future. So a scan that's weeks old can pass for a new one. An option could fix the order instead.
 - **Which program exports the mailbox?** Here a Content-Length header is believed, as mutt and Dovecot need. If another program keeps a sender's own, one that ends exactly where a later email does makes the two one email, with the first one's date and no warning.
@@ -51,6 +50,8 @@ Numbers and phrases
 - Under a subject that names other states and not delivered, any phrase for delivered needs a time of its own, in its sentence or its row of a history. Otherwise the email is read as if the phrase weren't there. "Today" and a forecast aren't such a time. Nor is a time on a line of its own, such as "Date: …", unless there are two or more to make a history.
 - Under that subject, a slogan is never a row of a history. That's a delivery in mid-sentence, with no number, time or other status, that follows neither a word such as "was" nor one such as "parcel".
 - In an email about several parcels, a status belongs to the number before it, unless it's a heading over a list. A heading doesn't cover a row that denies or only promises its state.
+- In such an email, statuses that stand alone on their lines go to the numbers above them only if every parcel then has a status, and none stands above the body's first number. A status in the subject doesn't make up for one that's missing in the body. Otherwise a parcel is unclear unless it has a status on its own row, or a heading with a colon and no lone status below it.
+- A status still stands alone with a count, a day or a word such as "parcels", as in "Delivered today (2)". It doesn't with a label or a time of day.
 - Where a row of the body has a parcel's number and a status, another row with a status may have a stray in place of a number: a run of 10 or more letters and digits, 5 of them digits, outside a link. Each stray is listed as "may be a tracking number". Its row goes to no parcel, and nor do the lines below it, up to the next parcel's number or heading with a colon. A number that the email gives as a parcel's elsewhere is that parcel's, and no stray.
 - A row is a line, or a sentence if the line ends with a full stop.
 - Parcels in one sentence share a status only if they're a list, as in "A and B" or "A (order 7), B (order 8)".

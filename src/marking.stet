@@ -40,6 +40,8 @@ pub fn Marked.new(take passage: Passage, phrasebook: Phrasebook, postmark: Postm
   Marked { passage, marks, withheld, understood }
 }
 
+pub fn Marked.line_of(self, mark: Mark) -> Size { @passage.words[mark.first].line }
+
 // Returns the marks that begin in the words `first..end`.
 pub fn Marked.marks_among(self, first: Int, end: Int) -> [Mark] {
   from = @marks.partition_point(mark => mark.first < first)

@@ -2,6 +2,7 @@
 import ./event_times { Postmark, When }
 import ./hedges
 import ./lists
+import ./lone_statuses
 import ./marking { Mark, Marked, is_alone }
 import ./passage { Passage }
 import ./phrases { Phrasebook }
@@ -23,7 +24,9 @@ pub data Statement {
   has_unread_above: Bool = false,  // Just before it is a sentence that wasn't understood.
   has_unread_below: Bool = false,
   ends_with_colon: Bool = false,
-  is_sentence: Bool = false,  // It ends with a full stop.
+  opens_line: Bool = false,    // The previous statement is on another line.
+  stands_alone: Bool = false,  // Its line has a status and no more than a heading would.
+  is_sentence: Bool = false,   // It ends with a full stop.
 }
 
 pub fn Statement.has_number(self) -> Bool { not @numbers.is_empty() }
@@ -53,6 +56,8 @@ pub fn group(marked: Marked) -> List<Statement> {
           has_unread_above: above.any(other => not understood.has(other)),
           has_unread_below: below.any(other => not understood.has(other)),
           ends_with_colon: ending.has(':'),
+          opens_line: start == 0 or marked.line_of(marks[start - 1]) < marked.line_of(marks[start]),
+          stands_alone: not ending.has(':') and lone_statuses.stands_alone(passage, part),
           is_sentence: ending.has('.') or ending.has('!'),
         })
       }

@@ -7,6 +7,7 @@ import ./contents {
 }
 import ./email { Email }
 import ./event_times { Postmark }
+import ./lone_statuses
 import ./phrases { Phrasebook }
 import ./sections
 import ./sightings {
@@ -179,7 +180,7 @@ fn read_one(subject: [Statement], body: [Statement], sent: Moment) -> Sightings 
   }
 }
 
-// Returns an empty map if the statuses can't be matched to the parcels.
+// Leaves out the parcels that can't be matched to their statuses.
 fn read_several(subject: [Statement], body: [Statement], sent: Moment) -> Map<Text, Sightings> {
   claim every parcel, known in result {
     every found in known.found {
@@ -201,7 +202,7 @@ fn read_several(subject: [Statement], body: [Statement], sent: Moment) -> Map<Te
   doubted = parcels_in_doubt(subject)
   var by_parcel = Map<Text, Sightings>()
   all = if is_subject_needed { subject + body } else { copy body }
-  parts = sections.split(all) else []
+  parts = lone_statuses.certain_parts(sections.split(all) else [], body)
   for at, section in parts {
     invariant every done in parts[..at] {
       if reports_delivery_back(done.statements) {

@@ -213,11 +213,12 @@ test "one status may cover a list of parcels" {
 test "a parcel doesn't take its neighbor's status" {
   digest = each(
     "Parcel 11111111 delivered\nParcel 22222222 weighed",
-    "Parcel 22222222\nWeighed\nParcel 11111111\nDelivered",
     "Delivered:\nParcel 11111111\nAwaiting payment:\nParcel 22222222",
   )
   expect says(digest, subject: "Delivered")
     == ["11111111 delivered 06 12:00", `no_status("22222222")`]
+  expect says("Parcel 22222222\nWeighed\nParcel 11111111\nDelivered", subject: "Delivered")
+    == [`unclear("22222222")`, `unclear("11111111")`]
 }
 
 test "a parcel that wasn't delivered doesn't share the next one's delivery" {
@@ -271,7 +272,7 @@ test "statuses that might go with either neighbor are unclear" {
 
 test "a heading ends at the next status" {
   expect says("Delivered:\nParcel 11111111\nDelayed\nParcel 22222222")
-    == [`unclear("11111111")`, `no_status("22222222")`]
+    == [`unclear("11111111")`, `unclear("22222222")`]
 }
 
 const scraps: List<Text> = [
