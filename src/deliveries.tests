@@ -302,3 +302,34 @@ test "a heading with no colon doesn't deliver the parcel above it" with scenario
     """
   expect_output("", mailbox, lists)
 }
+
+test "a reply that denies the delivery doesn't deliver the parcel" with scenarios {
+  mailbox = [
+    mail("ups", (13, 9), "Re: Delivered: 1Z999AA10123456784", "My parcel has not been delivered."),
+    mail("ups", (13, 10), "Delivered: 1Z999AA10123456795", "If it wasn't delivered, call us."),
+    mail(
+      "ups",
+      (14, 18),
+      "Delivered: 1Z999AA10123456806",
+      "It was not delivered on Tuesday. It was delivered at 10:00 on January 14.",
+    ),
+  ]
+  lists = """
+    2 parcels in 3 emails, as of 2027-01-15 08:00
+
+    Stuck (0)
+
+    Delivered (2)
+      1Z999AA10123456806  2027-01-14 10:00  ups.example
+      1Z999AA10123456795  2027-01-13 10:00  ups.example
+
+    Returned (0)
+
+    On the way (0)
+
+    Doesn't make sense (1)
+      email 1  1Z999AA10123456784: can't tell which status is meant  ups.example "Re: Delivered: 1Z999AA10123456784"
+
+    """
+  expect_output("", mailbox, lists)
+}
