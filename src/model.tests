@@ -42,8 +42,9 @@ type Mail =
   | history(Parcel, Scans, Layout, says_delivered: Bool)
   | digest(Reports, Entry, says_delivered: Bool)
   | with_stray(Reports, stray: Status, place: u8)  // One more row has a number with no label.
-  | under_headings([Status; 3], Hour)              // It has a status for each parcel.
-  | under_bare_headings([Status; 3])               // They have no colons.
+  | under_headings([Status; 3], Hour)  // It has a status for each parcel.
+  | under_bare_headings([Status; 3])  // They have no colons.
+  | complaint(Parcel)  // It denies the delivery that its subject reports.
   | newsletter
   | unknown_status(Parcel)
 
@@ -58,7 +59,7 @@ fn Mail.reports(self) -> List<Report> {
     :under_headings(statuses, hour) => Status.all.flat_map(status => {
       parcels_with(status, statuses).map(parcel => Report { parcel, status, hour })
     })
-    :under_bare_headings(_) | :newsletter | :unknown_status(_) => []
+    :under_bare_headings(_) | :complaint(_) | :newsletter | :unknown_status(_) => []
   }
 }
 
@@ -89,6 +90,7 @@ fn Mail.subject(self) -> Text {
   match self {
     :single(report, :header_date) => report.status.phrase
     :single(report, :advertising) => "Parcel {report.parcel.number}: {report.status.phrase}"
+    :complaint(parcel) => "Re: Delivered: parcel {parcel.number}"
     else => "News"
   }
 }
@@ -178,6 +180,7 @@ fn Mail.written(self, email: Int) -> Text {
     :under_headings(statuses, hour) =>
       "Date: 5 Jan 2027 {hour}:00 +0000\n\n{grouped(statuses, ":")}"
     :under_bare_headings(statuses) => "{late}\n\n{grouped(statuses, "")}"
+    :complaint(_) => "{late}\n\nMy parcel has not been delivered."
     :newsletter => "{late}\n\nOur rates have changed."
     :unknown_status(parcel) => "{late}\n\nParcel {parcel.number} was weighed."
   }
@@ -259,6 +262,7 @@ fn Track.line(self, now: Int) -> Text {
 fn Mail.oddities(self, email: Int, tracks: [Track], now: Int) -> List<Text> {
   if self is :newsletter { return ["no tracking number"] }
   if self is :unknown_status(parcel) { return ["{parcel.number}: no known status"] }
+  if self is :complaint(parcel) { return ["{parcel.number}: can't tell which status is meant"] }
   if self is :under_bare_headings(statuses) {
     parcels = Status.all.flat_map(status => parcels_with(status, statuses))
     return parcels.map(parcel => "{parcel.number}: can't tell which status is meant")
