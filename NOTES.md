@@ -8,7 +8,6 @@
 - **Does a subject such as "Parcels returned to sender" cover every parcel in its email?** Here, if no parcel in the email is returning or returned, those that say "delivered" are listed as unclear. If one is, the subject is taken to mean that one, and the others are believed.
 - **Should a subject outrank a progress bar that doesn't show its state?** Here the bar's "Delivered" is left out, as rule 7 asks, and the furthest step wins. So "Accepted | In transit | Out for delivery | Delivered" under "Your parcel is delayed" is out for delivery, and counts as progress once. Letting the subject win would instead lose the news in "It left our hub and is out for delivery" under "Your order has shipped".
 - **Is "still in transit" progress?** Here it is, even with "since January 2", so a carrier that sends it daily keeps a parcel off the stuck list. Counting only scans with a time would call moving parcels stuck where a carrier gives none.
-- **Should the body's denial outrank a subject that says delivered?** Here it doesn't, since footers often say "If it wasn't delivered…".
 - **Is 02/03 in February or March?** Here it's whichever is nearer the email's date, even if that's in the future. So a scan that's weeks old can pass for a new one. An option could fix the order instead.
 - **Which program exports the mailbox?** Here a Content-Length header is believed, as mutt and Dovecot need. If another program keeps a sender's own, one that ends exactly where a later email does makes the two one email, with the first one's date and no warning.
 - **Which carriers?** The spec names none, and gives no sample emails. The built-in wording is English, in the style of UPS, USPS, FedEx, DHL, Royal Mail and DPD, and hasn't been tried on real mail.
@@ -23,6 +22,7 @@
 7. If an email's subject gives my parcel another state, I'm told that it was delivered only when the email also says when.
 8. A promise of delivery, or a delivery back to me, never puts a parcel under Delivered.
 9. A row's status is never given to the parcel of another row. Where that can't be told, I see the email listed.
+10. A subject alone never delivers a parcel that the body plainly says wasn't delivered.
 
 ## Other rules
 Parcels and lists
@@ -41,6 +41,8 @@ Numbers and phrases
 - A line that fills 60 to 80 columns goes on in the next, if its sentence reaches a full stop there or further on, and it doesn't look like a table's row.
 - A phrase that's denied, promised, conditional or part of a question is ignored. That only works in English, even for the owner's own phrases.
 - A denial or a promise reaches past an aside, as in "has not, sadly, been delivered" or "as soon as your parcel, 1Z…, is delivered". A line that ends "Delivered: no", "n/a", "not yet", "pending" or "false" is a denial too, even in a table or with the answer on the line below.
+- If the body states that a parcel wasn't delivered, didn't arrive or wasn't received, a subject that says delivered leaves it unclear, unless the body also gives its delivery a time of its own or says that it was delivered to the sender. A condition, a question or a policy about parcels in general changes nothing.
+- In an email about several parcels, a failed delivery is such a denial too. One with no number in its sentence covers every parcel that the subject delivers, and a parcel that only has other statuses keeps them.
 - A delivery or a return that isn't in the past tense is a promise if its clause has a later time, such as "by Friday" or "next week". One about parcels in general, as in "Unclaimed parcels are returned to sender", is ignored too.
 - To have something delivered or returned is a wish, in any tense and even with a time, so "We had your parcel delivered" is ignored too.
 - Delivered to the sender, the shipper or the return address means returned. So does every other "delivered" for that parcel in the same email, unless the email dates one before the return. If the return only has a day, that means on an earlier day.
@@ -52,7 +54,7 @@ Numbers and phrases
 - In an email about several parcels, a status belongs to the number before it, unless it's a heading over a list. A heading doesn't cover a row that denies or only promises its state.
 - In such an email, statuses that stand alone on their lines go to the numbers above them only if every parcel then has a status, and none stands above the body's first number. A status in the subject doesn't make up for one that's missing in the body. Otherwise a parcel is unclear unless it has a status on its own row, or a heading with a colon and no lone status below it.
 - A status still stands alone with a count, a day or a word such as "parcels", as in "Delivered today (2)". It doesn't with a label or a time of day.
-- Where a row of the body has a parcel's number and a status, another row with a status may have a stray in place of a number: a run of 10 or more letters and digits, 5 of them digits, outside a link. Each stray is listed as "may be a tracking number". Its row goes to no parcel, and nor do the lines below it, up to the next parcel's number or heading with a colon. A number that the email gives as a parcel's elsewhere is that parcel's, and no stray.
+- Where a row of the body has a parcel's number and a status or a denial, another row with a status may have a stray in place of a number: a run of 10 or more letters and digits, 5 of them digits, outside a link. Each stray is listed as "may be a tracking number". Its row goes to no parcel, and nor do the lines below it, up to the next parcel's number or heading with a colon. A number that the email gives as a parcel's elsewhere is that parcel's, and no stray.
 - A row is a line, or a sentence if the line ends with a full stop.
 - Parcels in one sentence share a status only if they're a list, as in "A and B" or "A (order 7), B (order 8)".
 

@@ -1,5 +1,7 @@
 // Reads an email's body, without the parts that say nothing about its parcels.
 import ./contents { names_only_other_states }
+import ./denials
+import ./disputes { Denied }
 import ./event_times { Postmark }
 import ./hedges
 import ./marking { Mark, Marked }
@@ -11,13 +13,20 @@ import ./strays
 pub data Body {
   statements: List<Statement> = [],
   strays: List<Text> = [],  // These may be tracking numbers, so their rows were left out.
+  denied: Denied = Denied {},
 }
 
 pub fn read(text: Str, subject: [Statement], phrasebook: Phrasebook, postmark: Postmark) -> Body {
   var marked = Marked(Passage(text), phrasebook, postmark)
-  set_aside = strays.set_aside(edit marked, subject.flat_map(statement => statement.numbers))
+  denial_words = denials.find_all(marked.passage)
+  set_aside =
+    strays.set_aside(edit marked, denial_words, subject.flat_map(statement => statement.numbers))
   if casts_doubt(subject) { drop_slogans(edit marked) }
-  Body { statements: statements.group(marked), strays: set_aside }
+  Body {
+    statements: statements.group(marked),
+    strays: set_aside,
+    denied: Denied(marked, denial_words),
+  }
 }
 
 // Under a subject that only names other states, a "delivered" is likely to be an advertisement.

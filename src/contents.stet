@@ -1,5 +1,6 @@
 // What was found in an email, and when that allows a parcel to be called delivered. The rules are
 // for claims alone, and share no code with the functions that follow them.
+import ./disputes { Denied }
 import ./sightings { could_date_a_delivery, has_no_loose_forecast, is_back }
 import ./statements { Statement }
 import ./states { State }
@@ -8,6 +9,7 @@ pub data Contents {
   subject: List<Statement>,
   body: List<Statement>,
   strays: List<Text>,
+  denied: Denied,
   sent: Moment,
 }
 
@@ -35,6 +37,15 @@ pub spec fn gives_another_state(subject: [Statement], parcel: Str) -> Bool {
 pub spec fn names_only_other_states(subject: [Statement]) -> Bool {
   (any statement in subject { not statement.statuses.is_empty() })
     and every statement in subject { not names(statement, :delivered) }
+}
+
+// Rule 10 is about such an email. In one about several parcels, the denial must have the number.
+pub spec fn Contents.denies_its_subject(self, parcel: Str) -> Bool {
+  (@denied.numbers.has(parcel) or (@denied.has_unnamed and @is_only_about(parcel)))
+    and any statement in @subject {
+      names(statement, :delivered)
+        and (statement.numbers.is_empty() or gives_number(statement, parcel))
+    }
 }
 
 // Rule 8 is about such an email. In one about several parcels, the sentence must have the number.

@@ -79,7 +79,7 @@ fn Clause.reach(edit self, passage: Passage, at: Int, is_phrase: Bool) {
 }
 
 pub fn has_digit(word: Str) -> Bool { word.bytes.any(byte => byte.is_digit()) }
-fn is_long_number(word: Str) -> Bool { word.size >= 8 and has_digit(word) }
+pub fn is_long_number(word: Str) -> Bool { word.size >= 8 and has_digit(word) }
 
 const clause_breaks = ascii_set(",;|")
 
@@ -135,7 +135,7 @@ fn is_taken_back(passage: Passage, from: Int, limit: Int) -> Bool {
 
 // Reads a form's answer, as in "Delivered: not yet", which may be on the line below. It's only for
 // a journey's end, since "Label created | Pending" is a fact.
-fn is_answered_no(passage: Passage, mention: Mention) -> Bool {
+pub fn is_answered_no(passage: Passage, mention: Mention) -> Bool {
   if not mention.state.is_final() { return false }
   answer = passage.words.get(mention.end) else return false
   gap = passage.gap_before(mention.end)

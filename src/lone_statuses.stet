@@ -42,6 +42,21 @@ fn fits_heading(mark: Mark) -> Bool {
 // Returns the parts that hold whether or not the body's lone statuses are headings. If they can't
 // be, that's all of them.
 pub fn certain_parts(take parts: List<Section>, body: [Statement]) -> List<Section> {
+  // No statement is made up, and none that has both a number and a status is lost.
+  claim every kept in result {
+    any part in parts {
+      every statement in kept.statements { part.statements.has(statement) }
+    }
+  }
+
+  claim every part in parts {
+    if part.statements.first() is some(own) and own.has_number() and own.has_status() {
+      any kept in result {
+        kept.parcels == part.parcels and kept.statements.first() == own
+      }
+    }
+  }
+
   if may_be_headings(parts, body) { parts.filter_map(part => certain_part(part)) } else { parts }
 }
 

@@ -53,7 +53,7 @@ pub fn Merger.add(edit self, email: Email, phrasebook: Phrasebook, local: Zone) 
   claim only_adds_notes(old @notes, @notes, said, number)
   claim only_adds_events(old @ledger, @ledger, said, number)
 
-  // Rules 7 and 8 hold of each delivery that's recorded from this email.
+  // Rules 7, 8 and 10 hold of each delivery that's recorded from this email.
   claim every parcel: Text {
     every event: Event {
       if @ledger.holds(parcel, event) and event.email == number and event.state == :delivered {

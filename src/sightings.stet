@@ -82,6 +82,8 @@ pub fn read(subject: Status?, body: [Statement], sent: Moment, doubts_delivery: 
   Sightings { found, is_unclear, tells_of_delivery_back }
 }
 
+pub fn Sightings.unclear() -> Sightings { Sightings { found: [], is_unclear: true } }
+
 // Adds what another part of the same email says about the parcel.
 pub fn Sightings.add(edit self, more: Sightings) {
   claim @found == old @found + more.found
@@ -91,6 +93,8 @@ pub fn Sightings.add(edit self, more: Sightings) {
   if more.is_unclear { @is_unclear = true }
   if more.tells_of_delivery_back { @tells_of_delivery_back = true }
 }
+
+pub fn Sightings.has(self, state: State) -> Bool { @found.any(known => known.state == state) }
 
 pub fn Sightings.has_return(self) -> Bool {
   @found.any(known => known.state is :returning | :returned)

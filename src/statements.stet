@@ -85,7 +85,7 @@ fn sentences_before(passage: Passage, marks: [Mark], index: Int) -> List<Size> {
 
 // Splits "A was delivered and B is in transit" before B, and "delivered: A, delayed: B" before
 // "delayed". Only the parcels of a list stay together.
-fn split_by_parcel(passage: Passage, marks: [Mark]) -> List<[Mark]> {
+pub fn split_by_parcel(passage: Passage, marks: [Mark]) -> List<[Mark]> {
   if marks.count(mark => mark.is_number()) < 2 { return [marks] }
   var parts = List<[Mark]>(), start = 0, numbers_lead: Bool? = none, last_number: Int? = none
   for index, mark in marks {

@@ -4,17 +4,17 @@ import ./marking { Mark, Marked }
 import ./passage { Passage }
 import ./tracking
 
-data Row { marks: List<Mark>, strays: List<Text> = [], ends_with_colon: Bool }
+data Row { marks: List<Mark>, strays: List<Text> = [], has_denial: Bool, ends_with_colon: Bool }
 
 fn Row.has_number(self) -> Bool { @marks.any(mark => mark.is_number()) }
 fn Row.has_status(self) -> Bool { @marks.any(mark => mark.is_status()) }
 
 // Unmarks each row that has a stray, and what follows it up to the next parcel or heading. Returns
-// the strays. `named` are the parcels in the subject.
-pub fn set_aside(edit marked: Marked, named: [Text]) -> List<Text> {
+// the strays. `denials` has the last word of each, and `named` are the parcels in the subject.
+pub fn set_aside(edit marked: Marked, denials: [Int], named: [Text]) -> List<Text> {
   parcels = Set.of(named + marked.marks.filter_map(mark => mark.number()))
-  rows = rows_of(marked, parcels)
-  if not rows.any(row => row.has_number() and row.has_status()) { return [] }
+  rows = rows_of(marked, denials, parcels)
+  if not rows.any(row => row.has_number() and (row.has_status() or row.has_denial)) { return [] }
 
   var kept = List<Mark>(), strays = Set<Text>(), is_astray = false
   for at, row in rows {
@@ -29,11 +29,12 @@ pub fn set_aside(edit marked: Marked, named: [Text]) -> List<Text> {
   strays.keys()
 }
 
-fn rows_of(marked: Marked, parcels: Set<Text>) -> List<Row> {
+fn rows_of(marked: Marked, denials: [Int], parcels: Set<Text>) -> List<Row> {
   var rows = List<Row>(), first = 0
   for end in row_ends(marked.passage) {
     marks = marked.marks_among(first, end)
-    var row = Row { marks, ends_with_colon: marked.passage.gap_before(end).has(':') }
+    has_denial = denials.partition_point(at => at < first) < denials.partition_point(at => at < end)
+    var row = Row { marks, has_denial, ends_with_colon: marked.passage.gap_before(end).has(':') }
     if row.has_status() and not row.has_number() {
       row.add_unlabeled(marked.passage, first, end, parcels)
     }

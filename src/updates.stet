@@ -5,6 +5,7 @@ import ./bodies { Body, casts_doubt }
 import ./contents {
   Contents, gives_another_state, gives_number, marks_its_returns, names_only_other_states,
 }
+import ./disputes { Denied, Dispute }
 import ./email { Email }
 import ./event_times { Postmark }
 import ./lone_statuses
@@ -41,10 +42,20 @@ pub spec fn is_delivered_before_return(updates: [Update], parcel: Str) -> Bool {
   }
 }
 
-// Rules 7 and 8 allow this delivery, which is one of the email's `updates`.
+// Rule 10: if the body denies the subject's delivery, it also has to give that parcel's a time.
+pub spec fn is_dated_in_body(email: Contents, updates: [Update], parcel: Str) -> Bool {
+  any delivery in updates {
+    delivery.parcel == parcel
+      and delivery.state == :delivered
+      and could_date_a_delivery(email.body, delivery.time)
+  }
+}
+
+// Rules 7, 8 and 10 allow this delivery, which is one of the email's `updates`.
 pub spec fn may_deliver(email: Contents, updates: [Update], parcel: Str, time: Moment) -> Bool {
   email.allows_delivery(parcel, time)
     and (not email.tells_of_delivery_back(parcel) or is_delivered_before_return(updates, parcel))
+    and (not email.denies_its_subject(parcel) or is_dated_in_body(email, updates, parcel))
 }
 
 pub fn read(email: Email, phrasebook: Phrasebook, local: Zone) -> Reading {
@@ -70,7 +81,7 @@ pub fn contents_of(email: Email, phrasebook: Phrasebook, local: Zone) -> Content
   postmark = Postmark { sent, offset: email.offset, local }
   subject = read_subject(email.subject, phrasebook, postmark)
   body = best_body(email, subject, phrasebook, postmark)
-  Contents { subject, body: body.statements, strays: body.strays, sent }
+  Contents { subject, body: body.statements, strays: body.strays, denied: body.denied, sent }
 }
 
 fn read_contents(email: Contents) -> Reading {
@@ -86,6 +97,12 @@ fn read_contents(email: Contents) -> Reading {
     }
   }
 
+  claim every update in result.updates {
+    if update.state == :delivered and email.denies_its_subject(update.parcel) {
+      is_dated_in_body(email, result.updates, update.parcel)
+    }
+  }
+
   // A digest whose subject tells of a return delivers nothing, unless it says what came back.
   claim if email.announces_return_among_several()
       and result.updates.any(update => update.state == :delivered) {
@@ -93,12 +110,35 @@ fn read_contents(email: Contents) -> Reading {
   }
 
   parcels = parcels_in(email.subject + email.body)
+  is_digest = parcels.size > 1
+  dispute = Dispute(
+    email,
+    is_digest,
+    heeds_subject: not is_digest or is_subject_needed(email.subject, email.body),
+  )
   var reading = Reading {}
   match parcels {
     [] => reading.problems.push(:no_number)
-    [parcel] => reading.add(parcel, read_one(email.subject, email.body, email.sent))
+    [parcel] => {
+      known = read_one(email.subject, email.body, email.sent)
+      prove every found in known.found {
+        if found.state == :delivered { email.allows_delivery(parcel, found.time) }
+      }
+
+      settled = if dispute.is_unsettled(parcel, known) { Sightings.unclear() } else { known }
+      prove if email.denies_its_subject(parcel)
+          and settled.has(:delivered)
+          and not settled.came_back() {
+        any found in settled.found {
+          found.state == :delivered and could_date_a_delivery(email.body, found.time)
+        }
+      }
+
+      reading.add(parcel, settled)
+    }
     else => {
-      by_parcel = read_several(email.subject, email.body, email.sent)
+      var by_parcel = read_several(email.subject, email.body, email.sent)
+      by_parcel.retain((parcel, known) => not dispute.is_unsettled(parcel, known))
 
       // If no parcel has the subject's return, any "delivered" may be the delivery back.
       going_back = parcels.find_where(parcel => by_parcel.get(parcel)?.has_return() == true)
@@ -115,7 +155,17 @@ fn read_contents(email: Contents) -> Reading {
           }
         }
 
-        known = by_parcel.get(parcel) else Sightings { found: [], is_unclear: true }
+        invariant every update in reading.updates {
+          if update.state == :delivered { email.allows_delivery(update.parcel, update.time) }
+        }
+
+        invariant every update in reading.updates {
+          if update.state == :delivered and email.denies_its_subject(update.parcel) {
+            is_dated_in_body(email, reading.updates, update.parcel)
+          }
+        }
+
+        known = by_parcel.get(parcel) else Sightings.unclear()
         reading.add(parcel, if hides_return { known.without_deliveries() } else { known })
       }
     }
@@ -196,13 +246,16 @@ fn read_several(subject: [Statement], body: [Statement], sent: Moment) -> Map<Te
     }
   }
 
-  // A subject such as "2 parcels delivered" needn't be about all of them.
-  is_subject_needed = subject.any(statement => statement.has_number())
-    or not body.any(statement => statement.has_status())
   doubted = parcels_in_doubt(subject)
   var by_parcel = Map<Text, Sightings>()
-  all = if is_subject_needed { subject + body } else { copy body }
+  all = if is_subject_needed(subject, body) { subject + body } else { copy body }
   parts = lone_statuses.certain_parts(sections.split(all) else [], body)
+  prove every own in all {
+    if own.has_number() and own.has_status() {
+      any part in parts { part.parcels == own.numbers and part.statements.has(own) }
+    }
+  }
+
   for at, section in parts {
     invariant every done in parts[..at] {
       if reports_delivery_back(done.statements) {
@@ -241,6 +294,12 @@ fn read_several(subject: [Statement], body: [Statement], sent: Moment) -> Map<Te
   by_parcel
 }
 
+// A subject such as "2 parcels delivered" needn't be about all of them.
+fn is_subject_needed(subject: [Statement], body: [Statement]) -> Bool {
+  subject.any(statement => statement.has_number())
+    or not body.any(statement => statement.has_status())
+}
+
 // Returns the parcels that a subject names, and gives a state other than delivered.
 fn parcels_in_doubt(subject: [Statement]) -> Set<Text> {
   claim every parcel: Text {
@@ -277,22 +336,23 @@ fn parcels_in_doubt(subject: [Statement]) -> Set<Text> {
   doubted
 }
 
-// The plain version may be just a note that says to read the other.
+// The plain version may be just a note that says to read the other. A denial counts in either.
 fn best_body(
   email: Email,
   subject: [Statement],
   phrasebook: Phrasebook,
   postmark: Postmark,
 ) -> Body {
-  var best = Body {}
+  var best = Body {}, denied = Denied {}
   for version in email.bodies {
     so_far = usefulness(subject, best.statements)
     if so_far == :complete { break }
     body = bodies.read(version, subject, phrasebook, postmark)
+    denied.add(body.denied)
     if Int(usefulness(subject, body.statements)) > Int(so_far) { best = body }
   }
 
-  best
+  Body { ..best, denied }
 }
 
 // From least to most. The subject may supply whatever a body lacks.

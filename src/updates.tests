@@ -259,8 +259,10 @@ test "a heading doesn't cover a row that denies its state, or only promises it" 
   row = "Parcel 22222222 {each("- not delivered", "will be delivered", "| Delivered: no")}"
   (subject, heading) =
     each(("", "Delivered:\n"), ("", "These were delivered.\n"), ("Delivered", ""))
+  is_disputed = subject == "Delivered" and not row.contains("will be")
+  problem = if is_disputed { `unclear("22222222")` } else { `no_status("22222222")` }
   expect says("{heading}Parcel 11111111\n{row}", subject)
-    == ["11111111 delivered 06 12:00", `no_status("22222222")`]
+    == ["11111111 delivered 06 12:00", problem]
   expect says("In transit:\nParcel 11111111\n{row}")
     == ["11111111 in_transit 06 12:00", "22222222 in_transit 06 12:00"]
 }
@@ -840,7 +842,7 @@ test "unless the denial may be about any of them" {
 test "a delivery with a time outweighs a denial, but only its own parcel's" {
   denial = each(plain_denials).replace("#", "parcel 11111111")
   delivery =
-    each("It was delivered on Jan 5 at 10:00.", "Jan 5 10:00\nDelivered\nJan 4 10:00\nIn transit")
+    each("It was delivered on Jan 5 at 10:00.", "Delivered\nJan 5 10:00\nIn transit\nJan 4 10:00")
   subject = "Parcel 11111111 delivered"
   expect says("{denial}\n\n{delivery}", subject).has("11111111 delivered 05 10:00")
   expect says("{denial}\n\nParcel 22222222 was delivered on Jan 5 at 10:00.", subject)
