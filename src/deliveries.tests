@@ -333,3 +333,45 @@ test "a reply that denies the delivery doesn't deliver the parcel" with scenario
     """
   expect_output("", mailbox, lists)
 }
+
+test "a progress bar doesn't take a delayed parcel off the stuck list" with scenarios {
+  mailbox = [
+    mail("ups", (4, 9), "Update on 1Z999AA10123456784", "Your parcel is in transit."),
+    mail(
+      "ups",
+      (13, 9),
+      "Your parcel 1Z999AA10123456784 is delayed",
+      "Accepted | In transit | Out for delivery | Delivered\n\nWe are sorry.",
+    ),
+    mail(
+      "ups",
+      (13, 10),
+      "Your order 1Z999AA10123456795 has shipped",
+      "Label created\nIn transit\nOut for delivery\nDelivered",
+    ),
+    mail(
+      "ups",
+      (14, 9),
+      "Your order 1Z999AA10123456806 has shipped",
+      "It left our hub and is out for delivery.",
+    ),
+  ]
+  lists = """
+    3 parcels in 4 emails, as of 2027-01-15 08:00
+
+    Stuck (1)
+      1Z999AA10123456784  delayed  last moved 2027-01-04 09:00 (10 days)  ups.example
+
+    Delivered (0)
+
+    Returned (0)
+
+    On the way (2)
+      1Z999AA10123456795  accepted          last moved 2027-01-13 10:00 (1 day)   ups.example
+      1Z999AA10123456806  out for delivery  last moved 2027-01-14 09:00 (0 days)  ups.example
+
+    Doesn't make sense (0)
+
+    """
+  expect_output("", mailbox, lists)
+}
