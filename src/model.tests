@@ -25,7 +25,7 @@ table Parcel | number: Str {
 
 // Everything happens in these hours of 5 January, so that ties and repeats are common.
 type Hour = Int where 10 <= it <= 13
-type Style = header_date | sentence | html | advertising | postal
+type Style = header_date | sentence | html | advertising | postal | progress_bar
 
 data Report { parcel: Parcel, status: Status, hour: Hour }
 
@@ -89,7 +89,8 @@ fn meant(reports: [Report], says_delivered: Bool) -> List<Report> {
 fn Mail.subject(self) -> Text {
   match self {
     :single(report, :header_date) => report.status.phrase
-    :single(report, :advertising) => "Parcel {report.parcel.number}: {report.status.phrase}"
+    :single(report, :advertising | :progress_bar) =>
+      "Parcel {report.parcel.number}: {report.status.phrase}"
     :complaint(parcel) => "Re: Delivered: parcel {parcel.number}"
     else => "News"
   }
@@ -108,6 +109,8 @@ fn Report.written(self, style: Style) -> Text {
         "Have your packages delivered to a locker. Over 20 million parcels delivered every day."
       "Date: 5 Jan 2027 {@hour}:00 +0000\n\n{footer}"
     }
+    :progress_bar =>
+      "Date: 5 Jan 2027 {@hour}:00 +0000\n\nAccepted | In transit | Out for delivery | Delivered"
     :postal => {
       wording = match @status {
         :delivered => "Picked up at the post office"

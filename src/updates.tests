@@ -881,3 +881,53 @@ test "a parcel whose row denies its delivery doesn't take a stray row's" {
   expect says("Order 1 1Z999AA10123456784 Not delivered\nOrder 2 774912345678 Delivered")
     == [`no_status("1Z999AA10123456784")`, `stray_number("774912345678")`]
 }
+
+const progress_bars: List<Text> = [
+  "Accepted | In transit | Out for delivery | Delivered",
+  "Label created\nIn transit\nOut for delivery\nDelivered",
+  "✓ Picked up > On its way > [Delivered]",
+  "Accepted.\n\nOut for delivery.\n\nDelivered.",
+  "Accepted - Out for delivery - Delivered: not yet",
+]
+
+test "under a subject with one other state, an email is read as if its progress bar weren't there" {
+  subject = each("is delayed", "has shipped", "is on its way", "is ready for pickup")
+  (above, below) = each(
+    ("", ""),
+    ("It is out for delivery.", "We are sorry."),
+    ("Your parcel is delayed.", "Date: Jan 5 10:00"),
+    ("", "It was delivered on Jan 5 at 10:00."),
+    ("", "Delayed by snow"),
+    ("History", "Jan 4 10:00\nAccepted\nJan 5 10:00\nDeparted"),
+    ("Parcel 22222222", "Parcel 33333333"),
+  )
+  expect says("{above}\n\n{each(progress_bars)}\n\n{below}", "Parcel 11111111 {subject}")
+    == says("{above}\n\n{below}", "Parcel 11111111 {subject}")
+}
+
+test "so the bar doesn't keep the HTML from being read" {
+  plain = "Parcel 11111111\n{each(progress_bars)}"
+  expect summary(email_with("Delayed", [plain, "Parcel 11111111 delayed on Jan 5 at 10:00"]))
+    == ["11111111 delayed 05 10:00"]
+}
+
+test "statuses aren't a bar if they're few, apart, or don't end in a delivery" {
+  body = each(
+    "Out for delivery | Delivered",
+    "Accepted and out for delivery, then delivered",
+    "Accepted | In transit | Out for delivery",
+  )
+  expect says(body, "Parcel 11111111 has been delayed") == ["11111111 out_for_delivery 06 12:00"]
+}
+
+test "nor does a bar take away a delivery that has its time of day" {
+  body =
+    each("In transit | Out for delivery | Delivered", "Delivered, left at front door, delivered")
+  expect says("{body} Jan 5 10:00", "Parcel 11111111 is on its way")
+    .has("11111111 delivered 05 10:00")
+}
+
+test "but a day beside its last step may be the one that was missed" {
+  expect says("In transit | Out for delivery | Delivered Jan 5", "Parcel 11111111 is delayed")
+    == ["11111111 delayed 05 23:59"]
+}
