@@ -1,12 +1,12 @@
 # Notes
 
 ## Open questions about the spec
+- **Is it a progress bar if its "Delivered" has a time of day?** Here it isn't, since leaving it out would lose a delivery, against rules 2 and 5. So "In transit | Out for delivery | Delivered Jan 5 10:00" delivers the parcel.
 - **When is a parcel stuck?** The spec gives no time. It's stuck after 5 days without progress, and the owner can change that.
 - **Can a delivered parcel be returned?** Here it can't: a customer's return travels under a new number, so the update is flagged.
 - **Can the subject of an email about several parcels outrank a delivery?** Here it does for the parcels whose numbers it gives. One such as "Your parcels are on their way" needn't be about all of them, so it only rules out a slogan.
 - **Does a timed "delivered" count under a subject that says returned?** Here it's taken for the delivery back to the shop, as rule 8 asks, though it would count under any other subject. It does count if a history goes on to a later return.
 - **Does a subject such as "Parcels returned to sender" cover every parcel in its email?** Here, if no parcel in the email is returning or returned, those that say "delivered" are listed as unclear. If one is, the subject is taken to mean that one, and the others are believed.
-- **Should a subject outrank a progress bar that doesn't show its state?** Here the bar's "Delivered" is left out, as rule 7 asks, and the furthest step wins. So "Accepted | In transit | Out for delivery | Delivered" under "Your parcel is delayed" is out for delivery, and counts as progress once. Letting the subject win would instead lose the news in "It left our hub and is out for delivery" under "Your order has shipped".
 - **Is "still in transit" progress?** Here it is, even with "since January 2", so a carrier that sends it daily keeps a parcel off the stuck list. Counting only scans with a time would call moving parcels stuck where a carrier gives none.
 - **Is 02/03 in February or March?** Here it's whichever is nearer the email's date, even if that's in the future. So a scan that's weeks old can pass for a new one. An option could fix the order instead.
 - **Which program exports the mailbox?** Here a Content-Length header is believed, as mutt and Dovecot need. If another program keeps a sender's own, one that ends exactly where a later email does makes the two one email, with the first one's date and no warning.
@@ -23,6 +23,7 @@
 8. A promise of delivery, or a delivery back to me, never puts a parcel under Delivered.
 9. A row's status is never given to the parcel of another row. Where that can't be told, I see the email listed.
 10. A subject alone never delivers a parcel that the body plainly says wasn't delivered.
+11. A notice that only says my parcel is late or hasn't moved never takes it off the stuck list.
 
 ## Other rules
 Parcels and lists
@@ -49,6 +50,7 @@ Numbers and phrases
 - Delivered or returned to a place of the carrier's, such as a depot, a sorting center or a service point, doesn't end a journey.
 - Picked up at a post office or a postal facility means delivered. Any other "picked up" is accepted, unless it's by the recipient or the customer.
 - If an email names several states without times, its subject picks one, or else the furthest wins. If that would be delivered, the email is listed as unclear, since it may just show a progress bar.
+- Three or more statuses that end in their only delivery, with just spaces, punctuation or line breaks between them, are a progress bar. Under a subject that names one state other than delivered, the email is read as if the bar weren't there. A sentence such as "Your parcel is delayed" just above a whole bar isn't one of its steps.
 - Under a subject that names other states and not delivered, any phrase for delivered needs a time of its own, in its sentence or its row of a history. Otherwise the email is read as if the phrase weren't there. "Today" and a forecast aren't such a time. Nor is a time on a line of its own, such as "Date: …", unless there are two or more to make a history.
 - Under that subject, a slogan is never a row of a history. That's a delivery in mid-sentence, with no number, time or other status, that follows neither a word such as "was" nor one such as "parcel".
 - In an email about several parcels, a status belongs to the number before it, unless it's a heading over a list. A heading doesn't cover a row that denies or only promises its state.

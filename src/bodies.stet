@@ -7,6 +7,7 @@ import ./hedges
 import ./marking { Mark, Marked }
 import ./passage { Passage }
 import ./phrases { Phrasebook }
+import ./progress_bars
 import ./statements { Statement }
 import ./strays
 
@@ -18,6 +19,13 @@ pub data Body {
 
 pub fn read(text: Str, subject: [Statement], phrasebook: Phrasebook, postmark: Postmark) -> Body {
   var marked = Marked(Passage(text), phrasebook, postmark)
+  if names_one_other_state(subject) {
+    bars = progress_bars.find_all(marked)
+    if not bars.is_empty() {
+      marked = Marked(marked.passage.without(bars), phrasebook, postmark)
+    }
+  }
+
   denial_words = denials.find_all(marked.passage)
   set_aside =
     strays.set_aside(edit marked, denial_words, subject.flat_map(statement => statement.numbers))
@@ -35,6 +43,11 @@ pub fn casts_doubt(subject: [Statement]) -> Bool {
 
   announced = subject.flat_map(statement => statement.statuses)
   not announced.is_empty() and announced.all(status => status.state != :delivered)
+}
+
+fn names_one_other_state(subject: [Statement]) -> Bool {
+  announced = subject.flat_map(statement => statement.statuses)
+  casts_doubt(subject) and announced.all(status => status.state == announced[0].state)
 }
 
 // Left in, a slogan could pass for a row of a history, and take the time on a line beside it.

@@ -23,6 +23,7 @@ pub fn Mark.number(self) -> Text? {
 pub data Marked {
   passage: Passage,
   marks: List<Mark>,
+  mentions: List<Mention>,          // Every phrase, whether or not it's a fact.
   withheld: Map<Int, List<State>>,  // The states that each sentence names, but not as facts.
   // These sentences, such as policies, leave no mark but aren't unknown rows.
   understood: Set<Size>,
@@ -37,7 +38,7 @@ pub fn Marked.new(take passage: Passage, phrasebook: Phrasebook, postmark: Postm
   withheld = withheld_by_sentence(passage, mentions, facts)
   policies = mentions.filter(mention => prospects.is_prospect(passage, mention))
   understood = Set.of(policies.map(mention => passage.words[mention.first].sentence))
-  Marked { passage, marks, withheld, understood }
+  Marked { passage, marks, mentions, withheld, understood }
 }
 
 pub fn Marked.line_of(self, mark: Mark) -> Size { @passage.words[mark.first].line }

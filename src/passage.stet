@@ -19,6 +19,20 @@ pub fn Passage.new(written: Str) -> Passage {
   Passage { text, words }
 }
 
+// Blanks out each span's words, `first..end`. The spans are in order.
+pub fn Passage.without(self, spans: [(Int, Int)]) -> Passage {
+  var text = ""
+  for (first, end) in spans {
+    text.add(@text[text.size..@words[first].start])
+    text.add(" ".repeat(@words[end - 1].end - text.size))
+  }
+
+  text.add(@text[text.size..])
+  row_starts = Set.of(@words.filter(word => word.may_open_row).map(word => Int(word.start)))
+  words = words_of(text, row_starts)
+  Passage { text, words }
+}
+
 // Returns "" beyond either end, so that a caller can look at a word's neighbors.
 pub fn Passage.word(self, index: Int) -> Str {
   word = @words.get(index) else return ""
