@@ -375,3 +375,56 @@ test "a progress bar doesn't take a delayed parcel off the stuck list" with scen
     """
   expect_output("", mailbox, lists)
 }
+
+test "a parcel that's still in transit gets stuck" with scenarios {
+  mailbox = [
+    mail("ups", (4, 9), "Update on 1Z999AA10123456784", "Your parcel is in transit."),
+    mail("ups", (10, 9), "Update on 1Z999AA10123456784", "Your parcel is still in transit."),
+    mail(
+      "ups",
+      (14, 9),
+      "Update on 1Z999AA10123456784",
+      "Your parcel has been in transit since January 4.",
+    ),
+    mail("ups", (4, 10), "Update on 1Z999AA10123456795", "Your parcel is in transit."),
+    mail("ups", (13, 9), "Update on 1Z999AA10123456795", "Your parcel is in transit."),
+  ]
+  lists = """
+    2 parcels in 5 emails, as of 2027-01-15 08:00
+
+    Stuck (1)
+      1Z999AA10123456784  delayed  last moved 2027-01-04 09:00 (10 days)  ups.example
+
+    Delivered (0)
+
+    Returned (0)
+
+    On the way (1)
+      1Z999AA10123456795  in transit  last moved 2027-01-13 09:00 (1 day)  ups.example
+
+    Doesn't make sense (0)
+
+    """
+  expect_output("", mailbox, lists)
+}
+
+test "a notice that it's still in transit is a delay, at the notice's own time" with scenarios {
+  mailbox = [
+    mail("ups", (4, 9), "Update on 1Z999AA10123456784", "Your parcel is in transit."),
+    mail("ups", (10, 9), "Update on 1Z999AA10123456784", "Your parcel is still in transit."),
+    mail(
+      "ups",
+      (14, 9),
+      "Update on 1Z999AA10123456784",
+      "Your parcel has been in transit since January 4.",
+    ),
+  ]
+  timeline = """
+    1Z999AA10123456784: delayed
+      2027-01-04 09:00  in transit  email 1
+      2027-01-10 09:00  delayed     email 2
+      2027-01-14 09:00  delayed     email 3
+
+    """
+  expect_output("--parcel 1Z999AA10123456784", mailbox, timeline)
+}
