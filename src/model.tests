@@ -114,6 +114,7 @@ fn Report.written(self, style: Style) -> Text {
     :postal => {
       wording = match @status {
         :delivered => "Picked up at the post office"
+        :delayed => "Still in transit"
         :returned => "Delivered, To Original Sender"
         else => phrase
       }

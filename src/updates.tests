@@ -931,3 +931,40 @@ test "but a day beside its last step may be the one that was missed" {
   expect says("In transit | Out for delivery | Delivered Jan 5", "Parcel 11111111 is delayed")
     == ["11111111 delayed 05 23:59"]
 }
+
+test "a notice that a parcel is late or hasn't moved is a delay, and no progress" {
+  notice = each(
+    "is still in transit",
+    "is STILL IN-TRANSIT",
+    "remains in transit",
+    "is delayed in transit",
+    "is stuck in transit",
+    "has been in transit since Jan 2",
+    "is still in transit since Jan 2",
+  )
+  (report, time) = each(
+    ("It {notice}.", "06 12:00"),
+    ("Jan 5 10:00 | It {notice}", "05 10:00"),
+    ("It {notice} | Jan 5 10:00", "05 10:00"),
+  )
+  subject = each("", "In transit", "On its way", "Your order has shipped", "It {notice}")
+  expect says(report, "Parcel 11111111. {subject}") == ["11111111 delayed {time}"]
+}
+
+test "the time that a wait began isn't the notice's" {
+  notice = each("In transit since", "Still in transit since", "Remains in transit since")
+  start = each(
+    " January 2",
+    " Saturday, January 2, 2027 at 9:15 am",
+    " last Monday at 9:15",
+    " it left our depot in Leeds on 2 January",
+    ":\nJanuary 2",
+  )
+  expect says("Parcel 11111111\n{notice}{start}") == ["11111111 delayed 06 12:00"]
+}
+
+test "but a scan is still a scan" {
+  expect says("Parcel 11111111 is in transit.") == ["11111111 in_transit 06 12:00"]
+  expect says("Parcel 11111111 has been in transit since it departed on Jan 2 at 10:00.")
+    == ["11111111 in_transit 02 10:00", "11111111 delayed 06 12:00"]
+}
