@@ -1,13 +1,13 @@
 # Notes
 
 ## Open questions about the spec
+- **Does "still on its way" mean delayed, as "still in transit" does?** Here it's progress, since carriers also say it of a parcel that's on time. A row for `--phrases` changes that.
 - **Is it a progress bar if its "Delivered" has a time of day?** Here it isn't, since leaving it out would lose a delivery, against rules 2 and 5. So "In transit | Out for delivery | Delivered Jan 5 10:00" delivers the parcel.
 - **When is a parcel stuck?** The spec gives no time. It's stuck after 5 days without progress, and the owner can change that.
 - **Can a delivered parcel be returned?** Here it can't: a customer's return travels under a new number, so the update is flagged.
 - **Can the subject of an email about several parcels outrank a delivery?** Here it does for the parcels whose numbers it gives. One such as "Your parcels are on their way" needn't be about all of them, so it only rules out a slogan.
 - **Does a timed "delivered" count under a subject that says returned?** Here it's taken for the delivery back to the shop, as rule 8 asks, though it would count under any other subject. It does count if a history goes on to a later return.
 - **Does a subject such as "Parcels returned to sender" cover every parcel in its email?** Here, if no parcel in the email is returning or returned, those that say "delivered" are listed as unclear. If one is, the subject is taken to mean that one, and the others are believed.
-- **Is "still in transit" progress?** Here it is, even with "since January 2", so a carrier that sends it daily keeps a parcel off the stuck list. Counting only scans with a time would call moving parcels stuck where a carrier gives none.
 - **Is 02/03 in February or March?** Here it's whichever is nearer the email's date, even if that's in the future. So a scan that's weeks old can pass for a new one. An option could fix the order instead.
 - **Which program exports the mailbox?** Here a Content-Length header is believed, as mutt and Dovecot need. If another program keeps a sender's own, one that ends exactly where a later email does makes the two one email, with the first one's date and no warning.
 - **Which carriers?** The spec names none, and gives no sample emails. The built-in wording is English, in the style of UPS, USPS, FedEx, DHL, Royal Mail and DPD, and hasn't been tried on real mail.
@@ -48,6 +48,7 @@ Numbers and phrases
 - To have something delivered or returned is a wish, in any tense and even with a time, so "We had your parcel delivered" is ignored too.
 - Delivered to the sender, the shipper or the return address means returned. So does every other "delivered" for that parcel in the same email, unless the email dates one before the return. If the return only has a day, that means on an earlier day.
 - Delivered or returned to a place of the carrier's, such as a depot, a sorting center or a service point, doesn't end a journey.
+- "Still in transit", "remains in transit", "in transit since", "delayed in transit" and "stuck in transit" mean delayed. The date after "since" isn't the notice's time. A plain "in transit" is progress.
 - Picked up at a post office or a postal facility means delivered. Any other "picked up" is accepted, unless it's by the recipient or the customer.
 - If an email names several states without times, its subject picks one, or else the furthest wins. If that would be delivered, the email is listed as unclear, since it may just show a progress bar.
 - Three or more statuses that end in their only delivery, with just spaces, punctuation or line breaks between them, are a progress bar. Under a subject that names one state other than delivered, the email is read as if the bar weren't there. A sentence such as "Your parcel is delayed" just above a whole bar isn't one of its steps.

@@ -79,17 +79,31 @@ fn marks_in(passage: Passage, facts: [Mention], times: [Found]) -> List<Mark> {
   }
 
   all.sort_by(mark => mark.first)
-  var marks = List<Mark>(), previous_end = 0
+  var marks = List<Mark>(), previous_end = 0, since: Int? = none
   for mark in all {
     if mark.first < previous_end { continue }
-    if not (mark.meaning is :time(_) and is_another_time(passage, mark, previous_end)) {
-      marks.push(mark)
-    }
-
+    is_left_out = mark.meaning is :time(_)
+      and (is_another_time(passage, mark, previous_end) or starts_wait(passage, mark, since))
+    if not is_left_out { marks.push(mark) }
+    if not mark.is_number() { since = since_of(passage, mark) }
     previous_end = mark.end
   }
 
   marks
+}
+
+// Returns the last word of "in transit since", whether or not the phrase takes that word in.
+fn since_of(passage: Passage, mark: Mark) -> Int? {
+  [mark.end - 1, mark.end].first_where(
+    at => passage.word(at) == "since" and passage.word(at - 1) == "transit"
+  )
+}
+
+// The first time after that "since" is when the wait began, however far on in the sentence it is.
+fn starts_wait(passage: Passage, time: Mark, since: Int?) -> Bool {
+  at = since else return false
+  passage.words[at].sentence == passage.words[time.first].sentence
+    or (time.first == at + 1 and is_alone(passage, time))
 }
 
 const words_that_introduce_a_time = 4

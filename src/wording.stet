@@ -69,6 +69,9 @@ pub fn phrases_for(state: State) -> List<Text> {
     :delayed => [
       "delayed", "running late", "arriving late", "delivery exception", "shipment exception",
       "on hold", "held in customs", "held at customs", "clearance delay", "missent",
+      "still in transit", "still in-transit", "remains in transit", "remains in-transit",
+      "remain in transit", "in transit since", "in-transit since", "delayed in transit",
+      "stuck in transit",
     ]
     :out_for_delivery => [
       "out for delivery",
