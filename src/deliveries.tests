@@ -428,3 +428,44 @@ test "a notice that it's still in transit is a delay, at the notice's own time" 
     """
   expect_output("--parcel 1Z999AA10123456784", mailbox, timeline)
 }
+
+test "an address or a footer doesn't date an event" with scenarios {
+  mailbox = [
+    mail(
+      "ups",
+      (14, 18),
+      "Update on 1Z999AA10123456784",
+      "Your parcel was delivered to 12 August Drive.",
+    ),
+    mail(
+      "ups",
+      (14, 9),
+      "Update on 1Z999AA10123456795",
+      "Your parcel is out for delivery.\n\nPrivacy notice\nLast updated: March 3, 2026",
+    ),
+    mail(
+      "ups",
+      (14, 18),
+      "Update on 1Z999AA10123456806",
+      "Status: Out for delivery\nLast updated: January 14, 2027 07:30",
+    ),
+  ]
+  lists = """
+    3 parcels in 3 emails, as of 2027-01-15 08:00
+
+    Stuck (0)
+
+    Delivered (1)
+      1Z999AA10123456784  2027-01-14 18:00  ups.example
+
+    Returned (0)
+
+    On the way (2)
+      1Z999AA10123456806  out for delivery  last moved 2027-01-14 07:30 (1 day)   ups.example
+      1Z999AA10123456795  out for delivery  last moved 2027-01-14 09:00 (0 days)  ups.example
+
+    Doesn't make sense (0)
+
+    """
+  expect_output("", mailbox, lists)
+}
