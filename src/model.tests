@@ -102,7 +102,8 @@ const late = "Date: 6 Jan 2027 09:00 +0000"
 fn Report.written(self, style: Style) -> Text {
   (number, phrase) = (@parcel.number, @status.phrase)
   match style {
-    :header_date => "Date: 5 Jan 2027 {@hour + 2}:00 +0200\n\nWaybill {number}"
+    :header_date =>
+      "Date: 5 Jan 2027 {@hour + 2}:00 +0200\n\nWaybill {number}\n\nLast updated: March 3, 2026"
     :sentence => "{late}\n\nParcel {number}: {phrase} at {@hour - 5}:00 EST on January 5, 2027."
     :advertising => {
       footer =
@@ -120,7 +121,7 @@ fn Report.written(self, style: Style) -> Text {
       }
 
       promise = "We aim to have your parcel delivered today."
-      "{late}\n\nParcel {number}: {wording} on January 5, 2027 at {@hour}:00.\n{promise}"
+      "{late}\n\nParcel {number}: {wording} at 12 August Drive on January 5, 2027 at {@hour}:00.\n{promise}"
     }
     :html => {
       page =

@@ -968,3 +968,64 @@ test "but a scan is still a scan" {
   expect says("Parcel 11111111 has been in transit since it departed on Jan 2 at 10:00.")
     == ["11111111 in_transit 02 10:00", "11111111 delayed 06 12:00"]
 }
+
+const streets: List<Text> = [
+  "Street", "St", "Road", "Rd", "Drive", "Dr", "Lane", "Avenue", "Ave", "Close", "Court", "Place",
+  "Way",
+]
+
+test "a street that's named after a month dates an event no more than any other" {
+  report = each(
+    "was delivered to #.",
+    "was delivered to # at 9:15 am.",
+    "was delivered to #, Leeds, on January 4.",
+    "was delivered at 9:15 am at #.",
+    "was delivered at 9:15 am in Leeds on #",
+    "was delivered\nJan 4 10:00\n#",
+  )
+  street = each(streets)
+  address = "{each("12 August", "2 Jan", "5th of May")} {street}"
+  expect says("Parcel 11111111 {report.replace("#", address)}")
+    == says("Parcel 11111111 {report.replace("#", "12 Elm {street}")}")
+}
+
+test "but a date stays one unless its day and month are straight before the street" {
+  date = each(
+    "4 January. Drive safely",
+    "4 January, St Louis",
+    "4 January | St Louis",
+    "4 January\nPlace: front door",
+    "4 January 2027 St Louis",
+    "2027-01-04 St Louis",
+    "4 January Wayne PA",
+  )
+  expect says("Parcel 11111111 delivered {date}") == ["11111111 delivered 04 23:59"]
+}
+
+const last_updated: List<Text> = ["Last updated: #", "Last updated on #.", "LAST UPDATED:\n#"]
+
+test "a line that says when something was last updated changes nothing, away from a status" {
+  report = each(
+    "Your parcel is out for delivery.",
+    "Status: In transit\nDate: Jan 5 10:00",
+    "Accepted\nJan 4 10:00\nIn transit\nJan 5 10:00",
+    "Jan 4 10:00\nAccepted\nJan 5 10:00\nIn transit",
+    "Hello",
+  )
+  footer = each(last_updated).replace("#", each("March 3, 2026", "Jan 2 08:00"))
+  subject = "Parcel 11111111{each("", " has shipped")}"
+  expect says("{report}\n\nPrivacy notice\n{footer}", subject) == says(report, subject)
+  expect says("{footer}\nPrivacy notice\n\n{report}", subject)
+    == says("Privacy notice\n\n{report}", subject)
+}
+
+test "but it gives the time of a status that's straight above it or below it" {
+  status = each(
+    "Status: Out for delivery",
+    "It is out for delivery. Be ready!",
+    "Good news! It is out for delivery.",
+  )
+  line = each(last_updated).replace("#", "Jan 5 07:30")
+  expect says(each("{status}\n{line}", "{line}\n{status}", "{status}\n\n{line}"), "Parcel 11111111")
+    == ["11111111 out_for_delivery 05 07:30"]
+}
