@@ -63,6 +63,8 @@ Numbers and phrases
 
 Times
 - An event's time is the one written beside its status, or on a line such as "Date: …". Failing that it's the Date header, and then the time on the mbox's separator line.
+- A "Last updated" line gives an event's time only if it's straight above or below a line with a status. Blank lines between them don't count, since HTML's paragraphs have them.
+- A day and a month straight before Street, St, Road, Rd, Drive, Dr, Lane, Avenue, Ave, Close, Court, Place or Way are an address. With a year or punctuation between, they're a date.
 - A history's times may be on the lines above their statuses, or below. If a row in unknown words could be at either end, so that both fit, the email is listed as unclear.
 - A time with no zone is in the Date header's zone, unless that's UTC. Then it's in the owner's.
 - A day with no time of day means the end of that day, or the time of the email if that's earlier.

@@ -30,6 +30,7 @@ pub fn read(text: Str, subject: [Statement], phrasebook: Phrasebook, postmark: P
   set_aside =
     strays.set_aside(edit marked, denial_words, subject.flat_map(statement => statement.numbers))
   if casts_doubt(subject) { drop_slogans(edit marked) }
+  drop_footer_times(edit marked)
   Body {
     statements: statements.group(marked),
     strays: set_aside,
@@ -69,4 +70,31 @@ fn is_slogan(passage: Passage, mark: Mark) -> Bool {
   if mark.meaning is not :status(:delivered) { return false }
   lead = hedges.lead_word(passage, mark.first)
   not (hedges.asserts(lead) or lead is "" | "parcel" | "package" | "item" | "shipment" | "status")
+}
+
+// A "Last updated" line is about a privacy notice or the like, unless it's next to a status.
+fn drop_footer_times(edit marked: Marked) {
+  passage = marked.passage
+  status_lines =
+    Set.of(marked.marks.filter(mark => mark.is_status()).map(mark => Int(marked.line_of(mark))))
+  marked.marks.retain(mark => {
+    label = last_updated_label(passage, mark) else return true
+    for line in passage.words[label].line - 1..=passage.words[mark.end - 1].line + 1 {
+      if status_lines.has(line) { return true }
+    }
+
+    false
+  })
+}
+
+// Returns where "Last updated" begins, if that introduces this time. It may be on the line above.
+fn last_updated_label(passage: Passage, mark: Mark) -> Int? {
+  if mark.meaning is not :time(_) { return none }
+  var end = mark.first
+  while passage.word(end - 1) is "on" | "at" | "date" | "time" { end -= 1 }
+  if passage.word(end - 2) == "last" and passage.word(end - 1) == "updated" {
+    end - 2
+  } else {
+    none
+  }
 }

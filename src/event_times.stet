@@ -31,7 +31,7 @@ pub fn find_all(passage: Passage, postmark: Postmark) -> List<Found> {
     }
 
     if stamp is :day(date) { last_day = Day { date, end } }
-    if tells_time(passage, stamp, at, end) {
+    if tells_time(passage, stamp, at) {
       var whole = stamp
       if stamp is :clock(clock)
           and (day_before(passage, at, last_day) else day_after(passage, end, today)) is some(day) {
@@ -96,14 +96,13 @@ fn can_start_time(passage: Passage, at: Int) -> Bool {
   not is_attached and not passage.words[at].is_in_link
 }
 
-fn tells_time(passage: Passage, stamp: Stamp, first: Int, end: Int) -> Bool {
+fn tells_time(passage: Passage, stamp: Stamp, first: Int) -> Bool {
   match stamp {
     :both(_, _) => true
     // Without "at", it's likely to be a shop's opening hours.
     :clock(_) => passage.word(first - 1) is "at" | "time"
-    // "Today" adds nothing to the email's own date, and "5 May Street" is an address.
+    // "Today" adds nothing to the email's own date.
     :day(_) => passage.word(first) != "today"
-      and passage.word(end) is not "street" | "road" | "avenue" | "lane"
   }
 }
 

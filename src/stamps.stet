@@ -137,7 +137,15 @@ fn with_year(month: Int, day: Int, text: Str, today: Date) -> (Date, Str)? {
     return (try Date.of(year, month, day), rest)
   }
 
+  if starts_with_street(text) { return none }
   (try nearest([-1, 0, 1].map(shift => Date.of(today.year + shift, month, day)), today), text)
+}
+
+// The day and the month in "12 August Drive" are an address.
+fn starts_with_street(text: Str) -> Bool {
+  word = split_run(text.strip_prefix(" ") else return false, letters).0
+  word is "street" | "st" | "road" | "rd" | "drive" | "dr" | "lane" | "avenue" | "ave"
+    or word is "close" | "court" | "place" | "way"
 }
 
 // Reads 14:05, 14:05:30+01:00, "2:05 p.m. est" or 2pm.
