@@ -78,6 +78,7 @@ fn topic_at(passage: Passage, at: Int) -> Topic? {
 
   if word is "parcels" | "packages" | "items" | "orders" | "shipments" {
     is_particular = before is "my" | "our" | "your" | "the" | "these" | "both"
+      or passage.word(at + 1) is "were" | "weren" | "have" | "haven"
     return if is_particular { :a_parcel } else { :other_things }
   }
 

@@ -33,9 +33,9 @@ fn has_time_of_day(marked: Marked, step: Mention) -> Bool {
     and marked.passage.words[next.first].sentence == marked.passage.words[step.first].sentence
 }
 
-// Recognizes the status in "Your parcel is delayed.", which a bar may follow.
+// Recognizes the status in "It is on its way." or a line "Delayed", which a bar may follow.
 fn ends_a_report(marked: Marked, status: Mention) -> Bool {
   passage = marked.passage
-  hedges.asserts(hedges.lead_word(passage, status.first))
+  (status.state == :delayed or hedges.asserts(hedges.lead_word(passage, status.first)))
     and passage.words[status.end].sentence != passage.words[status.first].sentence
 }

@@ -817,7 +817,12 @@ test "a subject doesn't deliver a parcel that the body says wasn't delivered" {
 }
 
 test "even if it names no parcel, or only one version of the body has the denial" {
-  denial = each("Nothing was delivered.", "No parcel has been delivered.", "Not delivered")
+  denial = each(
+    "Nothing was delivered.",
+    "No parcel has been delivered.",
+    "Two packages were not delivered today.",
+    "Not delivered",
+  )
   bodies: List<Text> = each([denial], ["", denial], [denial, "Parcel 11111111"])
   expect summary(email_with("Parcel 11111111 delivered", bodies)) == [`unclear("11111111")`]
 }
@@ -896,6 +901,7 @@ test "under a subject with one other state, an email is read as if its progress 
     ("", ""),
     ("It is out for delivery.", "We are sorry."),
     ("Your parcel is delayed.", "Date: Jan 5 10:00"),
+    ("Still in transit", ""),
     ("", "It was delivered on Jan 5 at 10:00."),
     ("", "Delayed by snow"),
     ("History", "Jan 4 10:00\nAccepted\nJan 5 10:00\nDeparted"),
