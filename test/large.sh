@@ -25,10 +25,11 @@ expect_line 'Stuck (2,000)'
 expect_line 'Delivered (18,000)'
 expect_line "Doesn't make sense (0)"
 
-# Writes one email that has a first line, and then 50,000 numbered copies of a pattern.
+# Writes one email that has a first line, and then 50,000 numbered copies of a pattern. It may have
+# a subject too.
 read_huge_email() {
-  awk -v first="$1" -v pattern="$2" 'BEGIN {
-    print "From a@post.example Wed Jan  6 09:00:00 2027\n\n" first
+  awk -v first="$1" -v pattern="$2" -v subject="${3-}" 'BEGIN {
+    print "From a@post.example Wed Jan  6 09:00:00 2027\nSubject: " subject "\n\n" first
     for (count = 0; count < 50000; count++) printf pattern, 10000000 + count
   }' | "$PROGRAM" - --now 2027-02-01 > out
 }
@@ -45,3 +46,13 @@ read_huge_email 'We aim to have parcel 11111111' 'delivered with ref %d and '
 expect_line 'Delivered (0)'
 read_huge_email '' 'parcel %d was delivered at 8:00 am to the original sender and '
 expect_line 'Returned (50,000)'
+read_huge_email 'Parcel 11111111 in transit' 'Order 77%d Delivered\n'
+expect_line "Doesn't make sense (50,000)"
+read_huge_email 'On the road' 'Parcel %d\nDelivered\n'
+expect_line 'Delivered (50,000)'
+read_huge_email '' 'Delivered\nParcel %d\n'
+expect_line "Doesn't make sense (50,000)"
+read_huge_email '' 'parcel %d was not delivered and ' 'Delivered'
+expect_line "Doesn't make sense (50,000)"
+read_huge_email '' 'Accepted | In transit | Delivered\nRef %d\nLast updated: Jan 2\n' 'Parcel 11111111 delayed'
+expect_line '  11111111  delayed  last moved 2027-01-06 09:00 (25 days)'
