@@ -15,11 +15,19 @@ pub fn find_all(passage: Passage) -> List<Int> {
   var found = List<Int>(), start = 0
   for sentence in passage.words.chunks_by(word => word.sentence) {
     end = start + sentence.size
-    found.append(in_sentence(passage, start, end_of_statement(passage, start, end)))
+    if has_verb(passage.text[sentence[0].start..sentence[sentence.size - 1].end]) {
+      found.append(in_sentence(passage, start, end_of_statement(passage, start, end)))
+    }
+
     start = end
   }
 
   found
+}
+
+// Most sentences have none of the verbs, and needn't be read word by word.
+fn has_verb(sentence: Str) -> Bool {
+  sentence.contains("deliver") or sentence.contains("arrive") or sentence.contains("receive")
 }
 
 // A question states nothing, except for what comes first in "It never came, so where is it?"

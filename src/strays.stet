@@ -12,8 +12,12 @@ fn Row.has_status(self) -> Bool { @marks.any(mark => mark.is_status()) }
 // Unmarks each row that has a stray, and what follows it up to the next parcel or heading. Returns
 // the strays. `denials` has the last word of each, and `named` are the parcels in the subject.
 pub fn set_aside(edit marked: Marked, denials: [Int], named: [Text]) -> List<Text> {
+  unlabeled =
+    tracking.find_possible(marked.passage).filter(at => marked.marks_among(at, at + 1).is_empty())
+  if unlabeled.is_empty() { return [] }
+
   parcels = Set.of(named + marked.marks.filter_map(mark => mark.number()))
-  rows = rows_of(marked, denials, parcels)
+  rows = rows_of(marked, denials, unlabeled, parcels)
   if not rows.any(row => row.has_number() and (row.has_status() or row.has_denial)) { return [] }
 
   var kept = List<Mark>(), strays = Set<Text>(), is_astray = false
@@ -29,14 +33,14 @@ pub fn set_aside(edit marked: Marked, denials: [Int], named: [Text]) -> List<Tex
   strays.keys()
 }
 
-fn rows_of(marked: Marked, denials: [Int], parcels: Set<Text>) -> List<Row> {
+fn rows_of(marked: Marked, denials: [Int], unlabeled: [Int], parcels: Set<Text>) -> List<Row> {
   var rows = List<Row>(), first = 0
   for end in row_ends(marked.passage) {
     marks = marked.marks_among(first, end)
-    has_denial = denials.partition_point(at => at < first) < denials.partition_point(at => at < end)
+    has_denial = not among(denials, first, end).is_empty()
     var row = Row { marks, has_denial, ends_with_colon: marked.passage.gap_before(end).has(':') }
     if row.has_status() and not row.has_number() {
-      row.add_unlabeled(marked.passage, first, end, parcels)
+      row.add_unlabeled(marked.passage, among(unlabeled, first, end), parcels)
     }
 
     rows.push(row)
@@ -46,10 +50,14 @@ fn rows_of(marked: Marked, denials: [Int], parcels: Set<Text>) -> List<Row> {
   rows
 }
 
-// Looks for numbers in the row's words `first..end`. One that's known from elsewhere is no stray.
-fn Row.add_unlabeled(edit self, passage: Passage, first: Int, end: Int, parcels: Set<Text>) {
-  for at in first..end {
-    if passage.words[at].is_in_link or not tracking.may_be_number(passage.word(at)) { continue }
+// Returns those of some words, which are in order, that are in `first..end`.
+fn among(words: [Int], first: Int, end: Int) -> [Int] {
+  words[words.partition_point(at => at < first)..words.partition_point(at => at < end)]
+}
+
+// A number that's known from elsewhere in the email is no stray.
+fn Row.add_unlabeled(edit self, passage: Passage, words: [Int], parcels: Set<Text>) {
+  for at in words {
     number = passage.word(at).upper_ascii()
     if parcels.has(number) {
       @marks.push(Mark { meaning: :number(number), first: at, end: at + 1 })

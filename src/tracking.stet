@@ -21,6 +21,16 @@ pub fn find_all(passage: Passage) -> List<Found> {
   found
 }
 
+// Returns each word outside a link that may be a number, whatever is around it.
+pub fn find_possible(passage: Passage) -> List<Int> {
+  var found = List<Int>()
+  for at, word in passage.words {
+    if not word.is_in_link and may_be_number(passage.word(at)) { found.push(at) }
+  }
+
+  found
+}
+
 // Returns a number as a person typed it in the form that `find_all` gives.
 pub fn normalized(typed: Str) -> Text { typed.replace(" ", "").replace("-", "").upper_ascii() }
 
@@ -62,7 +72,9 @@ fn is_plausible(number: Str) -> Bool {
 }
 
 // Such a word may be a tracking number even with no label.
-pub fn may_be_number(word: Str) -> Bool { has_enough_digits(word) and word.char_count() >= 10 }
+fn may_be_number(word: Str) -> Bool {
+  word.size >= 10 and word.char_count() >= 10 and has_enough_digits(word)
+}
 
 fn has_known_shape(number: [u8]) -> Bool {
   match number.size {
