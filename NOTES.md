@@ -3,14 +3,6 @@
 ## Open questions about the spec
 - **Does "still on its way" mean delayed, as "still in transit" does?** Here it's progress, since carriers also say it of a parcel that's on time. A row for `--phrases` changes that.
 - **Is it a progress bar if its "Delivered" has a time of day?** Here it isn't, since leaving it out would lose a delivery, against rules 2 and 5. So "In transit | Out for delivery | Delivered Jan 5 10:00" delivers the parcel.
-- **When is a parcel stuck?** The spec gives no time. It's stuck after 5 days without progress, and the owner can change that.
-- **Can a delivered parcel be returned?** Here it can't: a customer's return travels under a new number, so the update is flagged.
-- **Can the subject of an email about several parcels outrank a delivery?** Here it does for the parcels whose numbers it gives. One such as "Your parcels are on their way" needn't be about all of them, so it only rules out a slogan.
-- **Does a timed "delivered" count under a subject that says returned?** Here it's taken for the delivery back to the shop, as rule 8 asks, though it would count under any other subject. It does count if a history goes on to a later return.
-- **Does a subject such as "Parcels returned to sender" cover every parcel in its email?** Here, if no parcel in the email is returning or returned, those that say "delivered" are listed as unclear. If one is, the subject is taken to mean that one, and the others are believed.
-- **Is 02/03 in February or March?** Here it's whichever is nearer the email's date, even if that's in the future. So a scan that's weeks old can pass for a new one. An option could fix the order instead.
-- **Which program exports the mailbox?** Here a Content-Length header is believed, as mutt and Dovecot need. If another program keeps a sender's own, one that ends exactly where a later email does makes the two one email, with the first one's date and no warning.
-- **Which carriers?** The spec names none, and gives no sample emails. The built-in wording is English, in the style of UPS, USPS, FedEx, DHL, Royal Mail and DPD, and hasn't been tried on real mail.
 
 ## Rules that must always hold
 1. A parcel's timeline is in the order that things happened, however late an email came. Ties are in the order of the mailbox.
@@ -29,14 +21,18 @@
 Parcels and lists
 - A parcel is known by its tracking number alone, ignoring case, spaces and hyphens. Check digits aren't tested.
 - Any sender is believed. The carrier that's shown is the domain that sent the latest applied update.
+- A parcel is stuck after 5 days without progress, unless `--stuck-after` gives another number.
+- A return after a delivery is flagged, since a customer's return travels under a new number.
 - A parcel's first event may have any state.
 - Progress is a scan in transit, or a change to any state but delayed. So delay notices, and reminders of any state but in transit, don't keep a parcel off the stuck list.
 - Unfinished parcels are listed longest wait first, and finished ones newest first. They stay listed as long as their emails are in the mailbox.
 - An update dated after the current time is listed as not making sense, and is left out of the timeline.
 - A damaged email is read as far as possible, and is listed too.
+- A Content-Length header is believed, as mutt and Dovecot need. If another program keeps a sender's own, one that ends exactly where a later email does makes the two one email, with the first one's date and no warning.
 - A first message that holds a mail program's own folder data isn't an email, and isn't counted or listed.
 
 Numbers and phrases
+- The built-in wording is English, in the style of UPS, USPS, FedEx, DHL, Royal Mail and DPD.
 - UPS, USPS and international postal (S10) numbers are known by their shape. Any other needs 8 characters, 5 of them digits, and a label such as "tracking number" or "parcel". With 10 characters, it may begin a table's row instead.
 - The plain body is read, unless the HTML one has a number or a status that it lacks. Attachments aren't read, nor is HTML that its own tag hides, though what a style sheet hides is. In a link only a number of a known shape counts.
 - A line that fills 60 to 80 columns goes on in the next, if its sentence reaches a full stop there or further on, and it doesn't look like a table's row.
@@ -47,6 +43,7 @@ Numbers and phrases
 - A delivery or a return that isn't in the past tense is a promise if its clause has a later time, such as "by Friday" or "next week". One about parcels in general, as in "Unclaimed parcels are returned to sender", is ignored too.
 - To have something delivered or returned is a wish, in any tense and even with a time, so "We had your parcel delivered" is ignored too.
 - Delivered to the sender, the shipper or the return address means returned. So does every other "delivered" for that parcel in the same email, unless the email dates one before the return. If the return only has a day, that means on an earlier day.
+- Under a subject that says returned, even a "delivered" with a time is the delivery back, unless a history goes on to a later return.
 - Delivered or returned to a place of the carrier's, such as a depot, a sorting center or a service point, doesn't end a journey.
 - "Still in transit", "remains in transit", "in transit since", "delayed in transit" and "stuck in transit" mean delayed. The date after "since" isn't the notice's time. A plain "in transit" is progress.
 - Picked up at a post office or a postal facility means delivered. Any other "picked up" is accepted, unless it's by the recipient or the customer.
@@ -54,6 +51,8 @@ Numbers and phrases
 - Three or more statuses that end in their only delivery, with just spaces, punctuation or line breaks between them, are a progress bar. Under a subject that names one state other than delivered, the email is read as if the bar weren't there. A delay, or a sentence such as "It is on its way", just above a whole bar isn't one of its steps.
 - Under a subject that names other states and not delivered, any phrase for delivered needs a time of its own, in its sentence or its row of a history. Otherwise the email is read as if the phrase weren't there. "Today" and a forecast aren't such a time. Nor is a time on a line of its own, such as "Date: …", unless there are two or more to make a history.
 - Under that subject, a slogan is never a row of a history. That's a delivery in mid-sentence, with no number, time or other status, that follows neither a word such as "was" nor one such as "parcel".
+- In an email about several parcels, the subject outranks a delivery for the parcels whose numbers it gives. One such as "Your parcels are on their way" needn't be about all of them, so it only rules out a slogan or a progress bar.
+- Under a subject such as "Parcels returned to sender", if no parcel in the email is returning or returned, those that say "delivered" are unclear. If one is, the subject is taken to mean that one, and the others are believed.
 - In an email about several parcels, a status belongs to the number before it, unless it's a heading over a list. A heading doesn't cover a row that denies or only promises its state.
 - In such an email, statuses that stand alone on their lines go to the numbers above them only if every parcel then has a status, and none stands above the body's first number. A status in the subject doesn't make up for one that's missing in the body. Otherwise a parcel is unclear unless it has a status on its own row, or a heading with a colon and no lone status below it.
 - A status still stands alone with a count, a day or a word such as "parcels", as in "Delivered today (2)". It doesn't with a label or a time of day.
@@ -69,6 +68,6 @@ Times
 - A time with no zone is in the Date header's zone, unless that's UTC. Then it's in the owner's.
 - A day with no time of day means the end of that day, or the time of the email if that's earlier.
 - A weekday with a time of day is the nearest day of that name. A weekday alone, or a date such as 1/5 with no year, isn't read.
-- A missing year, and whether 01/05 is in January or May, are settled by the date nearest to the email's.
+- A missing year, and whether 01/05 is in January or May, are settled by the date nearest to the email's, even if that's in the future.
 - No event is later than its email. A time that's over 12 hours later, or a later day, is a forecast: the status takes the email's time, or is ignored if it's delivered or returned.
 - Events with the same time in one email are taken in the order of a journey.
