@@ -321,18 +321,6 @@ fn parcels_in_doubt(subject: [Statement]) -> Set<Text> {
     if casts_doubt(section.statements) { doubted.extend(section.parcels) }
   }
 
-  prove every parcel: Text {
-    if gives_another_state(subject, parcel) { doubted.has(parcel) }
-  } by {
-    prove every section in named {
-      every own in subject {
-        if sections.belongs_to(section, own) and own.has_status() and gives_number(own, parcel) {
-          names_only_other_states(section.statements) and doubted.has(parcel)
-        }
-      }
-    }
-  }
-
   doubted
 }
 
