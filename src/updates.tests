@@ -293,6 +293,13 @@ const scraps: List<Text> = [
   "0000-01-01 00:00 +1400",
   "at",
   "Friday",
+  "not",
+  "Order 774912345678",
+  "Accepted | In transit | Delivered",
+  "in transit since",
+  "Last updated",
+  "Drive",
+  ",",
   "https://x.example/",
   "é",
   ":",
