@@ -48,7 +48,7 @@ Numbers and phrases
 - "Still in transit", "remains in transit", "in transit since", "delayed in transit" and "stuck in transit" mean delayed. The date after "since" isn't the notice's time. A plain "in transit" is progress.
 - Picked up at a post office or a postal facility means delivered. Any other "picked up" is accepted, unless it's by the recipient or the customer.
 - If an email names several states without times, its subject picks one, or else the furthest wins. If that would be delivered, the email is listed as unclear, since it may just show a progress bar.
-- Three or more statuses that end in their only delivery, with just spaces, punctuation or line breaks between them, are a progress bar. Under a subject that names one state other than delivered, the email is read as if the bar weren't there. A delay, or a sentence such as "It is on its way", just above a whole bar isn't one of its steps.
+- Three or more statuses that end in their only delivery, with just spaces, punctuation or line breaks between them, are a progress bar. Under a subject that names one state other than delivered, the email is read as if the bar weren't there. A delay, or a sentence such as "It is on its way", just above a whole bar isn't one of its steps, and nor is a history's row with its time.
 - Under a subject that names other states and not delivered, any phrase for delivered needs a time of its own, in its sentence or its row of a history. Otherwise the email is read as if the phrase weren't there. "Today" and a forecast aren't such a time. Nor is a time on a line of its own, such as "Date: …", unless there are two or more to make a history.
 - Under that subject, a slogan is never a row of a history. That's a delivery in mid-sentence, with no number, time or other status, that follows neither a word such as "was" nor one such as "parcel".
 - In an email about several parcels, the subject outranks a delivery for the parcels whose numbers it gives. One such as "Your parcels are on their way" needn't be about all of them, so it only rules out a slogan or a progress bar.

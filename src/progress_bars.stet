@@ -15,8 +15,7 @@ pub fn find_all(marked: Marked) -> List<(Int, Int)> {
 
     steps = marked.mentions[start..=at]
     if steps.size >= fewest_steps and not has_time_of_day(marked, step) {
-      skips_first = steps.size > fewest_steps and ends_a_report(marked, steps[0])
-      bars.push((steps[if skips_first { 1 } else { 0 }].first, step.end))
+      bars.push((steps[if opens_with_report(marked, steps) { 1 } else { 0 }].first, step.end))
     }
 
     start = at + 1
@@ -33,9 +32,22 @@ fn has_time_of_day(marked: Marked, step: Mention) -> Bool {
     and marked.passage.words[next.first].sentence == marked.passage.words[step.first].sentence
 }
 
-// Recognizes the status in "It is on its way." or a line "Delayed", which a bar may follow.
-fn ends_a_report(marked: Marked, status: Mention) -> Bool {
-  passage = marked.passage
-  (status.state == :delayed or hedges.asserts(hedges.lead_word(passage, status.first)))
-    and passage.words[status.end].sentence != passage.words[status.first].sentence
+// Says whether the first of these only stands above the bar, as a history's last row does, or "It
+// is on its way." or a line "Delayed".
+fn opens_with_report(marked: Marked, steps: [Mention]) -> Bool {
+  (words, top, next) = (marked.passage.words[..], steps[0], steps[1])
+  sentence = words[top.first].sentence
+  if words[next.first].sentence == sentence { return false }
+
+  // A time above may be the email's own, unless the steps then start again. A slogan may stand
+  // between them.
+  above = marked.marks_among(0, top.first)
+  if above.last_where(mark => mark.meaning is not :status(:delivered)) is some(previous)
+      and previous.meaning is :time(_)
+      and (words[previous.end - 1].sentence == sentence or Int(next.state) <= Int(top.state)) {
+    return true
+  }
+
+  steps.size > fewest_steps
+    and (top.state == :delayed or hedges.asserts(hedges.lead_word(marked.passage, top.first)))
 }

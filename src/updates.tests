@@ -359,7 +359,16 @@ fn pick(choices: [Text], number: u8) -> Text { choices[Int(number) % choices.siz
 // The semicolon ends a line for certain, where a mail program might have wrapped it.
 fn one_to_a_line(lines: [Text]) -> Text { lines.join(";\n") }
 
-test "under a subject with another state, a slogan changes nothing, wherever it stands" (
+// A progress bar has no words between its steps, so a line that's put inside one undoes it.
+fn splits_a_bar(lines: [Text], at: Int) -> Bool {
+  var end = at, first = at
+  while end < lines.size and lines[end] is "In transit" | "Accepted" { end += 1 }
+  while first > 0 and lines[first - 1] is "In transit" | "Accepted" { first -= 1 }
+  if first > 0 and lines[first - 1].ends_with("Departed") { first -= 1 }
+  end < lines.size and lines[end] == "Delivered" and first < at and end - first >= 2
+}
+
+test "under a subject with another state, a slogan changes nothing, anywhere outside a progress bar" (
   picks: List<u8>,
   place: u8,
   slogan: u8,
@@ -368,7 +377,9 @@ test "under a subject with another state, a slogan changes nothing, wherever it 
   var lines = picks.map(number => pick(journey_lines, number))
   heading = "Parcel 11111111: {pick(other_subjects, subject)}"
   without = says(one_to_a_line(lines), heading)
-  lines.insert(Int(place) % (lines.size + 1), pick(slogans, slogan))
+  at = Int(place) % (lines.size + 1)
+  if splits_a_bar(lines, at) { return }
+  lines.insert(at, pick(slogans, slogan))
   expect says(one_to_a_line(lines), heading) == without
 }
 
@@ -909,6 +920,8 @@ test "under a subject with one other state, an email is read as if its progress 
     ("It is out for delivery.", "We are sorry."),
     ("Your parcel is delayed.", "Date: Jan 5 10:00"),
     ("Still in transit", ""),
+    ("Jan 5 12:00 Departed", ""),
+    ("Jan 4 10:00\nAccepted\nJan 5 10:00\nDeparted", ""),
     ("", "It was delivered on Jan 5 at 10:00."),
     ("", "Delayed by snow"),
     ("History", "Jan 4 10:00\nAccepted\nJan 5 10:00\nDeparted"),
@@ -938,6 +951,11 @@ test "nor does a bar take away a delivery that has its time of day" {
     each("In transit | Out for delivery | Delivered", "Delivered, left at front door, delivered")
   expect says("{body} Jan 5 10:00", "Parcel 11111111 is on its way")
     .has("11111111 delivered 05 10:00")
+}
+
+test "nor a history's row that the bar follows" {
+  expect says("Jan 5 12:00 Departed\nOut for delivery\nDelivered", "Parcel 11111111 is delayed")
+    == ["11111111 in_transit 05 12:00", "11111111 delayed 06 12:00"]
 }
 
 test "but a day beside its last step may be the one that was missed" {
