@@ -1,21 +1,24 @@
 # Notes
 
 ## Open questions about the spec
-- **Does "still on its way" mean delayed, as "still in transit" does?** Here it's progress, since carriers also say it of a parcel that's on time. A row for `--phrases` changes that.
-- **Is it a progress bar if its "Delivered" has a time of day?** Here it isn't, since leaving it out would lose a delivery, against rules 2 and 5. So "In transit | Out for delivery | Delivered Jan 5 10:00" delivers the parcel.
+- **Should a delay notice take a parcel with no news off the stuck list?** Here it does if it's the parcel's first event, for `--stuck-after` days. Rule 11 would keep it stuck, but the owner's own example has such a parcel on the way, 13 days after it was shipped.
+- **Should an email with no date at all reopen a parcel?** Progress from one would, but such an email gives no event. It's always listed as "no date", and the parcel stays closed. Without a Date header, an email was sent at the time on the mbox's separator line.
 
 ## Rules that must always hold
 1. A parcel's timeline is in the order that things happened, however late an email came. Ties are in the order of the mailbox.
 2. An event is recorded once, however often I'm told of it, and none is lost or given to another parcel.
 3. An impossible update is flagged, and never changes the parcel's state. A delivered parcel stays delivered.
 4. I'm never told that a parcel was delivered because an email says that it will be, or wasn't.
-5. A parcel that has stopped moving is listed as stuck, and one that has arrived never is.
-6. An email that can't be understood is listed, and not silently skipped.
+5. A parcel that has stopped moving is listed as stuck, unless I've closed it, and one that has arrived never is.
+6. An email that can't be understood is listed, and not silently skipped. Closing a parcel only hides the lines that begin with its number, from emails sent before then.
 7. If an email's subject gives my parcel another state, I'm told that it was delivered only when the email also says when.
 8. A promise of delivery, or a delivery back to me, never puts a parcel under Delivered.
 9. A row's status is never given to the parcel of another row. Where that can't be told, I see the email listed.
 10. A subject alone never delivers a parcel that the body plainly says wasn't delivered.
-11. A notice that only says my parcel is late or hasn't moved never takes it off the stuck list.
+11. A notice that only says my parcel is late or hasn't moved never takes it off the stuck list, unless it's the parcel's first event (see the open question).
+12. Every parcel that I've shipped is on exactly one list or counted as closed, unless its row is listed as bad.
+13. Closing a parcel never hides progress that I'm told of afterwards.
+14. The shipments file's orders and times never change a parcel's events.
 
 ## Other rules
 Parcels and lists
@@ -25,16 +28,26 @@ Parcels and lists
 - A return after a delivery is flagged, since a customer's return travels under a new number.
 - A parcel's first event may have any state.
 - Progress is a scan in transit, or a change to any state but delayed. So delay notices, and reminders of any state but in transit, don't keep a parcel off the stuck list.
-- Unfinished parcels are listed longest wait first, and finished ones newest first. They stay listed as long as their emails are in the mailbox.
+- Unfinished parcels are listed longest wait first, and finished ones newest first. They stay listed as long as their emails are in the mailbox, unless they're closed.
 - An update dated after the current time is listed as not making sense, and is left out of the timeline.
 - A damaged email is read as far as possible, and is listed too.
 - A Content-Length header is believed, as mutt and Dovecot need. If another program keeps a sender's own, one that ends exactly where a later email does makes the two one email, with the first one's date and no warning.
 - A first message that holds a mail program's own folder data isn't an email, and isn't counted or listed.
 
+The shipments file
+- It's UTF-8, with commas. Broken quoting makes it unreadable. If two columns have one name, the first is used, and the cells that a short row lacks are empty.
+- Rows are numbered as in a spreadsheet, so blank lines count, and line breaks inside a cell don't.
+- A tracking number's letters are A to Z. Orders are compared exactly, case included.
+- A row whose closed time is in the future is still open, so its parcel is too.
+- A parcel with no event and a shipped time in the future isn't counted, listed or found by `--order` or `--parcel`. Once it has an event, it's listed with its orders.
+- An event that several emails tell reopens a parcel only if none of them was sent before the closing time, whatever their order in the mailbox.
+- A number from the file counts in a link, but not in groups there. Its groups may have any size, and a tab or two spaces don't join them.
+- It's part of a longer number if a hyphen joins it to a word with a digit or of up to 4 letters, or a period joins it to digits. One in groups also is if a single space parts it from a word of under 8 characters with a digit, unless that's a date, a time or follows "order".
+
 Numbers and phrases
 - The built-in wording is English, in the style of UPS, USPS, FedEx, DHL, Royal Mail and DPD.
-- UPS, USPS and international postal (S10) numbers are known by their shape. Any other needs 8 characters, 5 of them digits, and a label such as "tracking number" or "parcel". With 10 characters, it may begin a table's row instead.
-- The plain body is read, unless the HTML one has a number or a status that it lacks. Attachments aren't read, nor is HTML that its own tag hides, though what a style sheet hides is. In a link only a number of a known shape counts.
+- UPS, USPS and international postal (S10) numbers are known by their shape. Any other that isn't in the shipments file needs 8 characters, 5 of them digits, and a label such as "tracking number" or "parcel". With 10 characters, it may begin a table's row instead.
+- The plain body is read, unless the HTML one has a number or a status that it lacks. Attachments aren't read, nor is HTML that its own tag hides, though what a style sheet hides is. In a link only a number of a known shape, or from the shipments file, counts.
 - A line that fills 60 to 80 columns goes on in the next, if its sentence reaches a full stop there or further on, and it doesn't look like a table's row.
 - A phrase that's denied, promised, conditional or part of a question is ignored. That only works in English, even for the owner's own phrases.
 - A denial or a promise reaches past an aside, as in "has not, sadly, been delivered" or "as soon as your parcel, 1Z…, is delivered". A line that ends "Delivered: no", "n/a", "not yet", "pending" or "false" is a denial too, even in a table or with the answer on the line below.
@@ -45,10 +58,10 @@ Numbers and phrases
 - Delivered to the sender, the shipper or the return address means returned. So does every other "delivered" for that parcel in the same email, unless the email dates one before the return. If the return only has a day, that means on an earlier day.
 - Under a subject that says returned, even a "delivered" with a time is the delivery back, unless a history goes on to a later return.
 - Delivered or returned to a place of the carrier's, such as a depot, a sorting center or a service point, doesn't end a journey.
-- "Still in transit", "remains in transit", "in transit since", "delayed in transit" and "stuck in transit" mean delayed. The date after "since" isn't the notice's time. A plain "in transit" is progress.
+- "Still in transit", "remains in transit", "in transit since", "delayed in transit" and "stuck in transit" mean delayed. The date after "since" isn't the notice's time. A plain "in transit" is progress, and so is "still on its way".
 - Picked up at a post office or a postal facility means delivered. Any other "picked up" is accepted, unless it's by the recipient or the customer.
 - If an email names several states without times, its subject picks one, or else the furthest wins. If that would be delivered, the email is listed as unclear, since it may just show a progress bar.
-- Three or more statuses that end in their only delivery, with just spaces, punctuation or line breaks between them, are a progress bar. Under a subject that names one state other than delivered, the email is read as if the bar weren't there. A delay, or a sentence such as "It is on its way", just above a whole bar isn't one of its steps, and nor is a history's row with its time.
+- Three or more statuses that end in their only delivery, with just spaces, punctuation or line breaks between them, are a progress bar. Under a subject that names one state other than delivered, the email is read as if the bar weren't there. A delay, or a sentence such as "It is on its way", just above a whole bar isn't one of its steps, and nor is a history's row with its time. It isn't a bar if its "Delivered" has a time of day.
 - Under a subject that names other states and not delivered, any phrase for delivered needs a time of its own, in its sentence or its row of a history. Otherwise the email is read as if the phrase weren't there. "Today" and a forecast aren't such a time. Nor is a time on a line of its own, such as "Date: …", unless there are two or more to make a history.
 - Under that subject, a slogan is never a row of a history. That's a delivery in mid-sentence, with no number, time or other status, that follows neither a word such as "was" nor one such as "parcel".
 - In an email about several parcels, the subject outranks a delivery for the parcels whose numbers it gives. One such as "Your parcels are on their way" needn't be about all of them, so it only rules out a slogan or a progress bar.
