@@ -40,9 +40,8 @@ type BadInput { message: Text }
 
 fn current_time(given: Text?, local: Zone) -> Moment {
   text = given else return Clock.now()
-  parsed = zone.parse_iso8601(text)
+  local_time.parse(text, local)
     else fail BadInput { message: "--now needs a time such as 2027-01-07T08:00" }
-  local_time.settled(parsed.moment_in(local))
 }
 
 fn load_phrasebook(own: cli.File?) -> Phrasebook {

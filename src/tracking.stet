@@ -34,6 +34,11 @@ pub fn find_possible(passage: Passage) -> List<Int> {
 // Returns a number as a person typed it in the form that `find_all` gives.
 pub fn normalized(typed: Str) -> Text { typed.replace(" ", "").replace("-", "").upper_ascii() }
 
+// Says whether a number in that form could be a parcel's.
+pub fn is_valid(number: Str) -> Bool {
+  is_plausible(number) and number.bytes.all(byte => byte.is_letter() or byte.is_digit())
+}
+
 fn number_at(passage: Passage, at: Int, is_listed: Bool) -> Found? {
   word = passage.word(at)
   if has_known_shape(word) { return joined(passage, at, at + 1) }
