@@ -8,11 +8,14 @@ import system
 import zone { Zone }
 import extra/mbox
 import ./email
+import ./entries { Entry }
 import ./local_time
-import ./merger { Merger, Parcel }
+import ./merger { Merger }
 import ./phrase_file
 import ./phrases { Phrasebook }
 import ./report { Report }
+import ./shipment_file { ShipmentFile }
+import ./shipments { Shipments }
 import ./tracking
 
 type Days = Int where it >= 1
@@ -22,6 +25,7 @@ data Options {
   mailbox: cli.FileOrDash,  // an mbox file, or - for standard input
   stuck_after: Days = 5,    // a parcel is stuck after this many days without progress
   phrases: cli.File?,       // a CSV file of more phrases, each with its state
+  shipments: cli.File?,     // a CSV file of orders, each with its tracking number
   now: Text?,               // take this as the current time, as in 2027-01-07T08:00
   timelines: Bool,          // print every parcel's timeline in place of the lists
   parcel: Text?,            // print this parcel's timeline in place of the lists
@@ -31,6 +35,7 @@ Options is cli.Cli {
   mailbox as "MAILBOX"
   stuck_after as "--stuck-after DAYS"
   phrases as "--phrases FILE"
+  shipments as "--shipments FILE"
   now as "--now TIME"
   parcel as "--parcel NUMBER"
 }
@@ -51,6 +56,17 @@ fn load_phrasebook(own: cli.File?) -> Phrasebook {
   }
 
   Phrasebook.with_own(phrases) else fail BadInput { message: "there are too many phrases" }
+}
+
+fn load_shipments(given: cli.File?, now: Moment, local: Zone) -> ShipmentFile {
+  file = given else return ShipmentFile { shipments: Shipments() }
+  text = io.read_text(file.path()) catch e {
+    fail BadInput { message: "can't read the shipments: {e}" }
+  }
+
+  shipment_file.parse(text, now, local) catch e {
+    fail BadInput { message: "can't read the shipments: \"{file.setting()}\": {e}" }
+  }
 }
 
 fn merge_mailbox(
@@ -74,23 +90,26 @@ fn merge_mailbox(
   merger
 }
 
-fn find_parcel(merger: Merger, typed: Str) -> Parcel {
+fn find_parcel(parcels: [Entry], typed: Str) -> Entry {
   number = tracking.normalized(typed)
-  merger.parcels().first_where(parcel => parcel.number == number)
+  parcels.first_where(parcel => parcel.number == number)
     else fail BadInput { message: "the mailbox has no update for {number}" }
 }
 
 fn run(options: Options) -> Text {
   local = zone.local(system.time_zone()) catch e { fail BadInput { message: "{e}" } }
   now = current_time(options.now, local)
+  file = load_shipments(options.shipments, now, local)
   phrasebook = load_phrasebook(options.phrases)
   merger = merge_mailbox(options.mailbox, phrasebook, now, local) catch e {
     fail BadInput { message: "can't read the mailbox: {e}" }
   }
 
-  report = Report { merger, local, stuck_after: 24h * options.stuck_after }
-  if options.parcel is some(typed) { return report.timelines([find_parcel(merger, typed)]) }
-  if options.timelines { report.timelines(merger.parcels()) } else { report.lists() }
+  parcels = entries.all(merger, file.shipments)
+  shows_orders = options.shipments is not none
+  report = Report { merger, local, stuck_after: 24h * options.stuck_after, shows_orders }
+  if options.parcel is some(typed) { return report.timelines([find_parcel(parcels, typed)]) }
+  if options.timelines { report.timelines(parcels) } else { report.lists(parcels, file.bad_rows) }
 }
 
 fn report_error(exit_code: u8, message: Str) -> u8 {

@@ -1,17 +1,19 @@
 // Writes the morning's lists, and the timelines. All text from an email goes through
 // `format_table`, which keeps its control characters from reaching the terminal.
+import printf
 import unicode
 import zone { Zone }
-import ./journey { Standing, Step }
-import ./merger { Merger, Oddity, Parcel }
+import ./entries { Entry }
+import ./journey { Journey, Standing, Step }
+import ./merger { Merger, Oddity }
+import ./shipment_file { BadRow }
 import ./states { State }
 
-pub data Report { merger: read Merger, local: read Zone, stuck_after: Duration }
+pub data Report { merger: read Merger, local: read Zone, stuck_after: Duration, shows_orders: Bool }
 
 const subject_columns = 50
 
-pub fn Report.lists(self) -> Text {
-  parcels = @merger.parcels()
+pub fn Report.lists(self, parcels: [Entry], bad_rows: [BadRow]) -> Text {
   emails = @merger.email_count().with_noun("email", "emails")
   var text =
     "{parcels.size.with_noun("parcel", "parcels")} in {emails}, as of {@time(@merger.now)}\n"
@@ -28,11 +30,11 @@ pub fn Report.lists(self) -> Text {
     text.add(section(title(standing), listed.map(parcel => @parcel_row(parcel))))
   }
 
-  text.add(section("Doesn't make sense", @odd_rows(parcels)))
+  text.add(section("Doesn't make sense", bad_rows.map(bad => bad_row(bad)) + @odd_rows(parcels)))
   text
 }
 
-pub fn Report.timelines(self, parcels: [Parcel]) -> Text {
+pub fn Report.timelines(self, parcels: [Entry]) -> Text {
   parcels
     .map(parcel => {
       rows = parcel.journey.steps.map(step => @step_row(step))
@@ -63,26 +65,40 @@ fn indented_table(rows: [List<Text>]) -> Text {
 
 fn Report.time(self, moment: Moment) -> Text { @local.format("%Y-%m-%d %H:%M", moment) }
 
-fn Report.parcel_row(self, parcel: Parcel) -> List<Text> {
-  journey = parcel.journey
+fn Report.parcel_row(self, parcel: Entry) -> List<Text> {
+  var row = [parcel.number] + @journey_cells(parcel.journey)
+  if @shows_orders { row.push(orders_text(parcel.orders)) }
+  row
+}
+
+fn Report.journey_cells(self, journey: Journey) -> List<Text> {
   latest = journey.steps.last_where(step => step.flagged_in is none)
     else panic("a parcel's state comes from one of its steps")
   carrier = @merger.source(latest.event.email).sender
-  if journey.state.is_final() {
-    return [parcel.number, @time(journey.last_progress), carrier]
-  }
+  if journey.state.is_final() { return [@time(journey.last_progress), carrier] }
 
   days = ((@merger.now - journey.last_progress).seconds() / 86_400).with_noun("day", "days")
+  [journey.state.label, "last moved {@time(journey.last_progress)} ({days})", carrier]
+}
+
+fn orders_text(orders: [Text]) -> Text {
+  if orders.is_empty() {
+    "no order"
+  } else {
+    "order {printf.replace_control_chars(orders.join(", "))}"
+  }
+}
+
+fn bad_row(bad: BadRow) -> List<Text> {
   [
-    parcel.number,
-    journey.state.label,
-    "last moved {@time(journey.last_progress)} ({days})",
-    carrier,
+    "row {bad.row}",
+    "bad {bad.column.name}",
+    orders_text(if bad.order.is_empty() { [] } else { [bad.order] }),
   ]
 }
 
 // Lists the flagged updates and the emails that couldn't be used, in the order of the mailbox.
-fn Report.odd_rows(self, parcels: [Parcel]) -> List<List<Text>> {
+fn Report.odd_rows(self, parcels: [Entry]) -> List<List<Text>> {
   var entries = @merger.notes.map(note => (note.email, @oddity_text(note.oddity)))
   for parcel in parcels {
     for step in parcel.journey.steps {

@@ -1,0 +1,92 @@
+// Runs the whole program with a shipments file.
+import server/scenarios { CommandResult, run_command, write_file }
+import ./main
+
+const ups_a = "1Z999AA10123456784"
+const ups_b = "1Z999AA10123456795"
+const usps = "9400100000000000000006"
+
+// `sent` is a day of January 2027 and a time, as in "09 14:00".
+fn email(carrier: Str, sent: Str, body: Str, subject: Str = "Update") -> Text {
+  (day, time) = (sent[..2], sent[3..])
+  "From a@{carrier}.example Fri Jan {day} {time}:00 2027\nFrom: a@{carrier}.example\n"
+    + "Date: {day} Jan 2027 {time}:00 +0000\nSubject: {subject}\n\n{body}\n\n"
+}
+
+fn update(sent: Str, number: Str, status: Str) -> Text {
+  carrier = if number == usps { "usps" } else { "ups" }
+  email(carrier, sent, "Tracking number: {number}\nStatus: {status}")
+}
+
+fn run(mailbox: [Text], orders: Str, options: Str = "") -> CommandResult {
+  var outcome = CommandResult {}
+  scenarios.run(main.main, autostart: false, () => {
+    write_file("mail.mbox", mailbox.join(""))
+    write_file("orders.csv", orders)
+    outcome = run_command("mail.mbox --now 2027-01-14T08:00 --shipments orders.csv {options}")
+  })
+
+  outcome
+}
+
+fn printed(text: Str) -> CommandResult { CommandResult { stdout: "{text}\n" } }
+
+fn refusal(message: Str) -> CommandResult {
+  CommandResult { exit_code: 2, stderr: "parcels: {message}\n" }
+}
+
+test "each parcel has its orders, and bad rows come before the emails" with scenarios {
+  mailbox = [
+    update("12 14:00", usps, "Delivered"),
+    update("13 07:00", ups_a, "Out for delivery"),
+    email("ups", "13 10:00", "New rates apply.", subject: "Our rates"),
+  ]
+  orders = """
+    order,tracking,shipped
+    1003,{usps},2027-01-10
+    1004,{usps},2027-01-10
+    1005,{ups_a},soon
+    ,{ups_b},2027-01-10
+    """
+  lists = """
+    2 parcels in 3 emails, as of 2027-01-14 08:00
+
+    Stuck (0)
+
+    Delivered (1)
+      9400100000000000000006  2027-01-12 14:00  usps.example  order 1003, 1004
+
+    Returned (0)
+
+    On the way (1)
+      1Z999AA10123456784  out for delivery  last moved 2027-01-13 07:00 (1 day)  ups.example  no order
+
+    Doesn't make sense (3)
+      row 4    bad shipped         order 1005
+      row 5    bad order           no order
+      email 3  no tracking number  ups.example "Our rates"
+    """
+  expect run(mailbox, orders) == printed(lists)
+}
+
+test "a file that can't be used is refused, with the reason" with scenarios {
+  expect run(
+    [update("13 09:00", ups_a, "In transit")],
+    "order,tracking,date\n1001,{ups_a},2027-01-12\n",
+  ) == refusal("can't read the shipments: \"orders.csv\": there's no column named shipped")
+  expect run([], "order,tracking,shipped\n\"1001")
+    == refusal("can't read the shipments: \"orders.csv\": a quote isn't closed, on line 2")
+}
+
+test "a missing file is refused by its name" with scenarios {
+  scenarios.run(main.main, autostart: false, () => {
+    expect run_command("- --shipments gone.csv", input: "")
+      == refusal("can't read the shipments: \"gone.csv\": no such file or folder")
+  })
+}
+
+test "an order can't send commands to the terminal" with scenarios {
+  orders = "order,tracking,shipped\n\"a\u{1b}[2J\nb\",{ups_a},{each("2027-01-12", "soon")}"
+  expect run([update("13 09:00", ups_a, "In transit")], orders).stdout
+    .contains("order a\u{fffd}[2J\u{fffd}b")
+}
