@@ -134,6 +134,8 @@ pub fn Merger.email_count(self) -> Int { @sources.size }
 
 pub fn Merger.source(self, email: Int) -> Source { @sources[email - 1] }
 
+pub fn Merger.has_parcel(self, number: Str) -> Bool { @ledger.timelines.has(number) }
+
 // Returns the parcels in the order that the mailbox first reports them.
 pub fn Merger.parcels(self) -> List<Parcel> {
   // Each timeline gives one parcel, with its own number and its own events.

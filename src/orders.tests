@@ -90,3 +90,91 @@ test "an order can't send commands to the terminal" with scenarios {
   expect run([update("13 09:00", ups_a, "In transit")], orders).stdout
     .contains("order a\u{fffd}[2J\u{fffd}b")
 }
+
+test "a shipped parcel with no news is stuck or on the way, after the others in a tie"
+    with scenarios {
+  mailbox = [
+    update("09 00:00", ups_a, "In transit"),
+    update("12 14:00", usps, "Delivered"),
+    update("13 07:00", ups_b, "Out for delivery"),
+  ]
+  orders = """
+    Customer,Tracking,Order,Shipped
+    "Doe, Jane",774912345678,1001,2027-01-09
+    Al Roe, 1z999aa10123456784 ,1002,2027-01-08
+    Bo Poe,9400100000000000000006,1003,2027-01-10
+    Bo Poe,9400100000000000000006,1004,2027-01-10
+    Cy Loe,774912345689,1005,2027-01-09T08:01
+    Di Moe,,1006,
+    Ed Noe,15501234567890,1007,2027-01-15
+    """
+  lists = """
+    5 parcels in 3 emails, as of 2027-01-14 08:00
+
+    Stuck (2)
+      1Z999AA10123456784  in transit  last moved 2027-01-09 00:00 (5 days)  ups.example  order 1002
+      774912345678        no news     shipped 2027-01-09 00:00 (5 days)     -            order 1001
+
+    Delivered (1)
+      9400100000000000000006  2027-01-12 14:00  usps.example  order 1003, 1004
+
+    Returned (0)
+
+    On the way (2)
+      774912345689        no news           shipped 2027-01-09 08:01 (4 days)    -            order 1005
+      1Z999AA10123456795  out for delivery  last moved 2027-01-13 07:00 (1 day)  ups.example  no order
+
+    Doesn't make sense (0)
+    """
+  expect run(mailbox, orders) == printed(lists)
+}
+
+test "a parcel is shipped, and then stuck, from the moment that its time comes" with scenarios {
+  orders = "order,tracking,shipped\n1,11111111,2027-01-14T08:00\n2,22222222,2027-01-09T08:00"
+  expect run([], orders).stdout.contains("Stuck (1)\n  22222222")
+  expect run([], orders).stdout.contains("On the way (1)\n  11111111")
+  expect run([], orders, "--stuck-after 6").stdout.contains("On the way (2)")
+}
+
+test "a parcel that has an event has its order, even before it's shipped" with scenarios {
+  orders = "order,tracking,shipped\n1001,{ups_a},2027-01-20"
+  expect run([update("13 09:00", ups_a, "Label created")], orders).stdout
+    .contains("(0 days)  ups.example  order 1001\n")
+}
+
+test "a row that fails isn't used" with scenarios {
+  mailbox = [
+    update("13 09:00", ups_a, "In transit"),
+    email("ups", "13 10:00", "New rates apply.", subject: "Our rates"),
+  ]
+  orders = """
+    order,tracking,shipped,closed
+    1001,1Z999AA10123456784,2027-01-12,yes
+    1002,9.4001E+21,2027-01-12,
+    ,774912345678,soon,
+    1004,774912345689,,
+    1005,,soon,
+    1006,15501234567890,2027-01-13,
+    """
+  lists = """
+    2 parcels in 2 emails, as of 2027-01-14 08:00
+
+    Stuck (0)
+
+    Delivered (0)
+
+    Returned (0)
+
+    On the way (2)
+      15501234567890      no news     shipped 2027-01-13 00:00 (1 day)      -            order 1006
+      1Z999AA10123456784  in transit  last moved 2027-01-13 09:00 (0 days)  ups.example  no order
+
+    Doesn't make sense (5)
+      row 2    bad closed          order 1001
+      row 3    bad tracking        order 1002
+      row 4    bad order           no order
+      row 5    bad shipped         order 1004
+      email 2  no tracking number  ups.example "Our rates"
+    """
+  expect run(mailbox, orders) == printed(lists)
+}

@@ -19,12 +19,12 @@ pub fn Report.lists(self, parcels: [Entry], bad_rows: [BadRow]) -> Text {
     "{parcels.size.with_noun("parcel", "parcels")} in {emails}, as of {@time(@merger.now)}\n"
   for standing in Standing.all {
     var listed =
-      parcels.filter(parcel => parcel.journey.standing(@merger.now, @stuck_after) == standing)
+      parcels.filter(parcel => parcel.news.standing(@merger.now, @stuck_after) == standing)
 
     // The parcels that have waited longest come first, and so do the latest arrivals.
     listed.sort_by(parcel => {
-      since = parcel.journey.last_progress.micros()
-      if parcel.journey.state.is_final() { -since } else { since }
+      since = parcel.news.since().micros()
+      if standing is :delivered | :returned { -since } else { since }
     })
 
     text.add(section(title(standing), listed.map(parcel => @parcel_row(parcel))))
@@ -37,8 +37,8 @@ pub fn Report.lists(self, parcels: [Entry], bad_rows: [BadRow]) -> Text {
 pub fn Report.timelines(self, parcels: [Entry]) -> Text {
   parcels
     .map(parcel => {
-      rows = parcel.journey.steps.map(step => @step_row(step))
-      "{parcel.number}: {parcel.journey.state.label}\n{indented_table(rows)}"
+      rows = parcel.news.steps().map(step => @step_row(step))
+      "{parcel.number}: {parcel.news.label()}\n{indented_table(rows)}"
     })
     .join("\n")
 }
@@ -66,7 +66,12 @@ fn indented_table(rows: [List<Text>]) -> Text {
 fn Report.time(self, moment: Moment) -> Text { @local.format("%Y-%m-%d %H:%M", moment) }
 
 fn Report.parcel_row(self, parcel: Entry) -> List<Text> {
-  var row = [parcel.number] + @journey_cells(parcel.journey)
+  var row: List<Text> = [parcel.number]
+  row.append(match parcel.news {
+    :reported(journey) => @journey_cells(journey)
+    :no_news(shipped) => [parcel.news.label(), "shipped {@wait_text(shipped)}", "-"]
+  })
+
   if @shows_orders { row.push(orders_text(parcel.orders)) }
   row
 }
@@ -76,9 +81,12 @@ fn Report.journey_cells(self, journey: Journey) -> List<Text> {
     else panic("a parcel's state comes from one of its steps")
   carrier = @merger.source(latest.event.email).sender
   if journey.state.is_final() { return [@time(journey.last_progress), carrier] }
+  [journey.state.label, "last moved {@wait_text(journey.last_progress)}", carrier]
+}
 
-  days = ((@merger.now - journey.last_progress).seconds() / 86_400).with_noun("day", "days")
-  [journey.state.label, "last moved {@time(journey.last_progress)} ({days})", carrier]
+fn Report.wait_text(self, since: Moment) -> Text {
+  days = ((@merger.now - since).seconds() / 86_400).with_noun("day", "days")
+  "{@time(since)} ({days})"
 }
 
 fn orders_text(orders: [Text]) -> Text {
@@ -101,7 +109,7 @@ fn bad_row(bad: BadRow) -> List<Text> {
 fn Report.odd_rows(self, parcels: [Entry]) -> List<List<Text>> {
   var entries = @merger.notes.map(note => (note.email, @oddity_text(note.oddity)))
   for parcel in parcels {
-    for step in parcel.journey.steps {
+    for step in parcel.news.steps() {
       before = step.flagged_in else continue
       update = @update_text(parcel.number, step.event.state, step.event.time)
       entries.push((step.event.email, "{update} can't follow {before.label}"))
