@@ -29,7 +29,10 @@ data Options {
   now: Text?,               // take this as the current time, as in 2027-01-07T08:00
   timelines: Bool,          // print every parcel's timeline in place of the lists
   parcel: Text?,            // print this parcel's timeline in place of the lists
+  order: Text?,             // print the timelines of this order's parcels in place of the lists
 }
+  where order is none or shipments is not none, "--order needs --shipments",
+    order is none or parcel is none, "--order can't be used with --parcel"
 
 Options is cli.Cli {
   mailbox as "MAILBOX"
@@ -38,6 +41,7 @@ Options is cli.Cli {
   shipments as "--shipments FILE"
   now as "--now TIME"
   parcel as "--parcel NUMBER"
+  order as "--order ID"
 }
 
 // The message is for the user.
@@ -96,6 +100,17 @@ fn find_parcel(parcels: [Entry], typed: Str) -> Entry {
     else fail BadInput { message: "the mailbox has no update for {number}" }
 }
 
+// Returns an order's parcels, in the file's order.
+fn find_order(parcels: [Entry], shipments: Shipments, order: Str) -> List<Entry> {
+  wanted =
+    Map.of(parcels.filter(parcel => parcel.orders.has(order)), parcel => (parcel.number, parcel))
+  if wanted.is_empty() {
+    fail BadInput { message: "no parcel has been shipped for order {order}" }
+  }
+
+  shipments.by_number.filter_map((number, _) => wanted.get(number))
+}
+
 fn run(options: Options) -> Text {
   local = zone.local(system.time_zone()) catch e { fail BadInput { message: "{e}" } }
   now = current_time(options.now, local)
@@ -109,6 +124,10 @@ fn run(options: Options) -> Text {
   shows_orders = options.shipments is not none
   report = Report { merger, local, stuck_after: 24h * options.stuck_after, shows_orders }
   if options.parcel is some(typed) { return report.timelines([find_parcel(parcels, typed)]) }
+  if options.order is some(order) {
+    return report.timelines(find_order(parcels, file.shipments, order))
+  }
+
   if options.timelines { report.timelines(parcels) } else { report.lists(parcels, file.bad_rows) }
 }
 

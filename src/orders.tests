@@ -91,6 +91,11 @@ test "an order can't send commands to the terminal" with scenarios {
     .contains("order a\u{fffd}[2J\u{fffd}b")
 }
 
+test "nor can it in a timeline's heading" with scenarios {
+  expect run([], "order,tracking,shipped\na\u{1b}[2J,{ups_a},2027-01-12", "--timelines")
+    == printed("{ups_a}: no news (order a\u{fffd}[2J)")
+}
+
 test "a shipped parcel with no news is stuck or on the way, after the others in a tie"
     with scenarios {
   mailbox = [
@@ -177,4 +182,72 @@ test "a row that fails isn't used" with scenarios {
       email 2  no tracking number  ups.example "Our rates"
     """
   expect run(mailbox, orders) == printed(lists)
+}
+
+test "the timelines have their orders, and parcels with no news come last" with scenarios {
+  mailbox = [update("05 09:00", usps, "In transit"), update("06 09:00", ups_a, "Delivered")]
+  orders = """
+    order,tracking,shipped,closed
+    1001,774912345678,2027-01-04,
+    1002,1Z999AA10123456784,2027-01-04,2027-01-07
+    """
+  timelines = """
+    9400100000000000000006: in transit
+      2027-01-05 09:00  in transit  email 1
+
+    1Z999AA10123456784: delivered (order 1002)
+      2027-01-06 09:00  delivered  email 2
+
+    774912345678: no news (order 1001)
+    """
+  expect run(mailbox, orders, "--timelines") == printed(timelines)
+  expect run(mailbox, orders, "--parcel 7749-1234-5678")
+    == printed("774912345678: no news (order 1001)")
+}
+
+test "--order prints exactly that order's parcels, in the file's order" with scenarios {
+  mailbox = [
+    update("04 09:00", ups_b, "Accepted"),
+    update("05 09:00", usps, "In transit"),
+    update("05 09:00", ups_a, "In transit"),
+    update("06 14:00", ups_b, "Delivered"),
+  ]
+  orders = """
+    order,tracking,shipped,closed
+    1001,1Z999AA10123456784,2027-01-04,
+    1001,774912345678,2027-01-04,
+    10011,9400100000000000000006,2027-01-04,
+    1002,1Z999AA10123456795,2027-01-04,2027-01-07
+    1001,1Z999AA10123456795,2027-01-04,2027-01-07
+    """
+  timelines = """
+    1Z999AA10123456784: in transit (order 1001)
+      2027-01-05 09:00  in transit  email 3
+
+    774912345678: no news (order 1001)
+
+    1Z999AA10123456795: delivered (order 1002, 1001)
+      2027-01-04 09:00  accepted   email 1
+      2027-01-06 14:00  delivered  email 4
+    """
+  expect run(mailbox, orders, "--order 1001 {each("", "--timelines")}") == printed(timelines)
+}
+
+test "--order is refused if the order has no parcel" with scenarios {
+  orders = "order,tracking,shipped\nA1,11111111,2027-01-04\nA2,22222222,2027-01-20\nA3,x,2027-01-04"
+  order = each("A", "a1", "A2", "A3")
+  expect run([], orders, "--order {order}")
+    == refusal("no parcel has been shipped for order {order}")
+}
+
+test "--order needs --shipments, and can't go with --parcel" with scenarios {
+  (options, reason) = each(
+    ("", "--order needs --shipments"),
+    ("--shipments orders.csv --parcel 11111111", "--order can't be used with --parcel"),
+  )
+  scenarios.run(main.main, autostart: false, () => {
+    write_file("orders.csv", "order,tracking,shipped\n1,11111111,2020-01-04")
+    outcome = run_command("- --order 1 {options}", input: "")
+    expect outcome.exit_code == 2 and outcome.stdout == "" and outcome.stderr.contains(reason)
+  })
 }

@@ -38,7 +38,8 @@ pub fn Report.timelines(self, parcels: [Entry]) -> Text {
   parcels
     .map(parcel => {
       rows = parcel.news.steps().map(step => @step_row(step))
-      "{parcel.number}: {parcel.news.label()}\n{indented_table(rows)}"
+      orders = if parcel.orders.is_empty() { "" } else { " ({orders_text(parcel.orders)})" }
+      "{parcel.number}: {parcel.news.label()}{orders}\n{indented_table(rows)}"
     })
     .join("\n")
 }
@@ -89,6 +90,7 @@ fn Report.wait_text(self, since: Moment) -> Text {
   "{@time(since)} ({days})"
 }
 
+// A timeline's heading isn't in a table, so this has to replace control characters itself.
 fn orders_text(orders: [Text]) -> Text {
   if orders.is_empty() {
     "no order"
