@@ -6,6 +6,7 @@ import ./timeline { Event, Timeline }
 pub data Step {
   event: Event,
   flagged_in: State?,  // If the event wasn't applied, the state that forbade it.
+  is_progress: Bool,
 }
 
 pub data Journey { steps: List<Step>, state: State, last_progress: Moment }
@@ -58,6 +59,7 @@ pub fn replay(events: [Event]) -> Journey {
     step.event == events[at] and step.flagged_in == forbidden_by(events[..at], events[at])
   }
 
+  claim every at, step in result.steps { step.is_progress == made_progress(events, at) }
   claim state_after(events) == result.state
   claim is_last_progress(events, events.size, result.last_progress)
 
@@ -74,7 +76,7 @@ pub fn replay(events: [Event]) -> Journey {
     }
   }
 
-  var steps: List<Step> = [Step { event: events[0], flagged_in: none }]
+  var steps: List<Step> = [Step { event: events[0], flagged_in: none, is_progress: true }]
   var state = events[0].state, last_progress = events[0].time
   for at in 1..events.size {
     invariant steps.size == at and state_after(events[..at]) == state
@@ -84,11 +86,12 @@ pub fn replay(events: [Event]) -> Journey {
 
     event = events[at]
     if can_change(state, event.state) {
-      steps.push(Step { event, flagged_in: none })
-      if is_progress(state, event.state) { last_progress = event.time }
+      has_moved = is_progress(state, event.state)
+      steps.push(Step { event, flagged_in: none, is_progress: has_moved })
+      if has_moved { last_progress = event.time }
       state = event.state
     } else {
-      steps.push(Step { event, flagged_in: state })
+      steps.push(Step { event, flagged_in: state, is_progress: false })
     }
   }
 

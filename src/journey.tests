@@ -30,6 +30,11 @@ test "each scan in transit is progress, but delays and reminders aren't" {
   expect journey_of([:delivered, :delivered]).last_progress == day(0)
 }
 
+test "each step says whether it's progress" {
+  journey = journey_of([:delayed, :delayed, :accepted, :in_transit, :delivered, :delivered])
+  expect journey.steps.map(step => step.is_progress) == [true, false, false, true, true, false]
+}
+
 test "a parcel is stuck from the moment that its time is up" {
   journey = journey_of([each(:label_created, :in_transit, :returning)])
   expect journey.standing(day(5) - 1s, 120h) == :on_the_way

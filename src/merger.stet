@@ -4,11 +4,12 @@ import ./email { Email }
 import ./journey { Journey }
 import ./ledger { Ledger }
 import ./phrases { Phrasebook }
+import ./tellings { Tellings }
 import ./timeline { Event }
 import ./updates { Problem, Reading, Update }
 
 // What the owner needs to find an email again.
-pub data Source { sender: Text, subject: Text }
+pub data Source { sender: Text, subject: Text, sent: Moment? }
 
 pub type Oddity = unread(Problem) | in_the_future(Update)
 
@@ -19,6 +20,7 @@ pub data Parcel { number: Text, journey: Journey }
 pub type Merger {
   pub readonly now: Moment,
   pub readonly notes: List<Note> = [],
+  pub readonly tellings: Tellings,
   sources: List<Source> = [],
   ledger: Ledger,
 }
@@ -33,7 +35,7 @@ pub type Merger {
 pub fn Merger.new(now: Moment) -> Merger {
   claim result.now == now and result.sources.is_empty()
 
-  Merger { now, ledger: Ledger() }
+  Merger { now, tellings: Tellings(), ledger: Ledger() }
 }
 
 // Call this in the order of the mailbox.
@@ -41,7 +43,8 @@ pub fn Merger.add(edit self, email: Email, phrasebook: Phrasebook, local: Zone) 
   spec said = updates.read(email, phrasebook, local)
   spec number = (old @sources).size + 1
 
-  claim @sources == old @sources + [Source { sender: email.sender, subject: email.subject }]
+  claim @sources
+    == old @sources + [Source { sender: email.sender, subject: email.subject, sent: email.sent }]
   claim @now == old @now
 
   // Each update and each problem is recorded, and an email that gives no update is listed.
@@ -63,9 +66,10 @@ pub fn Merger.add(edit self, email: Email, phrasebook: Phrasebook, local: Zone) 
     }
   }
 
-  @sources.push(Source { sender: email.sender, subject: email.subject })
+  @sources.push(Source { sender: email.sender, subject: email.subject, sent: email.sent })
   position = @sources.size
   reading = updates.read(email, phrasebook, local)
+  @tellings.record(reading.updates, email.sent)
   for at, problem in reading.problems {
     invariant every done in reading.problems[..at] { @has_note(number, :unread(done)) }
     invariant only_adds_notes(old @notes, @notes, said, number)

@@ -37,3 +37,13 @@ test "an email that says nothing is noted" {
   expect merger.notes == [Note { email: 1, oddity: :unread(:no_number) }]
   expect merger.source(1).subject == "Our new prices"
 }
+
+test "an event was first told by its earliest email, wherever that is in the mailbox" {
+  subject = "Parcel 11111111 accepted on 1970-01-02 at 00:00"
+  (first, second) = each((3, 5), (5, 3))
+  tellings = merged([(first, subject), (second, subject)]).tellings
+  update = Update { parcel: "11111111", state: :accepted, time: day(1) }
+  expect tellings.was_told_before(update, day(3) + 1s)
+  expect not tellings.was_told_before(update, day(3))
+  expect not tellings.was_told_before(Update { ..update, state: :in_transit }, day(9))
+}
