@@ -13,6 +13,15 @@ pub data Source { sender: Text, subject: Text, sent: Moment? }
 
 pub type Oddity = unread(Problem) | in_the_future(Update)
 
+// Returns the number that its line in the report begins with.
+pub fn Oddity.number(self) -> Str? {
+  match self {
+    :in_the_future(update) => update.parcel
+    :unread(:no_status(number) | :unclear(number) | :stray_number(number)) => number
+    :unread(:damaged(_) | :no_date | :no_number) => none
+  }
+}
+
 pub data Note { email: Int, oddity: Oddity }
 
 pub data Parcel { number: Text, journey: Journey }

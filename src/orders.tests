@@ -251,3 +251,118 @@ test "--order needs --shipments, and can't go with --parcel" with scenarios {
     expect outcome.exit_code == 2 and outcome.stdout == "" and outcome.stderr.contains(reason)
   })
 }
+
+const ups_c = "1Z999AA10123456806"
+const ups_d = "1Z999AA10123456817"
+
+test "closed parcels are left off, with the lines from before they were closed" with scenarios {
+  mailbox = [
+    update("02 09:00", ups_a, "In transit"),
+    update("05 09:00", usps, "Delivered"),
+    update("06 09:00", usps, "In transit"),
+    update("03 09:00", ups_b, "In transit"),
+    update("12 09:00", ups_a, "Still in transit"),
+    update("12 10:00", usps, "Delivered\nDate: 2027-01-05 09:00"),
+    email("ups", "13 09:00", "Tracking number: {ups_a}\nPlease call us."),
+  ]
+  orders = """
+    order,tracking,shipped,closed
+    1001,1Z999AA10123456784,2027-01-01,2027-01-10
+    1002,9400100000000000000006,2027-01-02,2027-01-10
+    1003,774912345678,2027-01-02,2027-01-10
+    1004,1Z999AA10123456795,2027-01-02,2027-01-10
+    1005,1Z999AA10123456795,2027-01-02,
+    1006,774912345689,2027-01-02,2027-01-15
+    """
+  lists = """
+    5 parcels in 7 emails, 3 closed, as of 2027-01-14 08:00
+
+    Stuck (2)
+      774912345689        no news     shipped 2027-01-02 00:00 (12 days)     -            order 1006
+      1Z999AA10123456795  in transit  last moved 2027-01-03 09:00 (10 days)  ups.example  order 1004, 1005
+
+    Delivered (0)
+
+    Returned (0)
+
+    On the way (0)
+
+    Doesn't make sense (1)
+      email 7  1Z999AA10123456784: no known status  ups.example "Update"
+    """
+  expect run(mailbox, orders) == printed(lists)
+}
+
+test "progress that's told from the closing time on reopens a parcel" with scenarios {
+  mailbox = [
+    update("02 09:00", ups_a, "In transit"),
+    update("03 09:00", ups_a, "Label created"),
+    update("02 09:00", ups_b, "In transit"),
+    update("10 08:00", ups_b, "Delivered"),
+    update("02 09:00", ups_c, "In transit"),
+    update("10 09:00", ups_c, "Returning to sender"),
+    update("12 09:00", ups_a, "Delivered\nDate: 2027-01-08 15:00"),
+    update("13 09:00", ups_d, "Delayed"),
+  ]
+  orders = """
+    order,tracking,shipped,closed
+    1001,1Z999AA10123456784,2027-01-01,2027-01-10
+    1002,1Z999AA10123456795,2027-01-01,2027-01-10T09:00
+    1003,1Z999AA10123456806,2027-01-01,2027-01-10T09:00
+    1004,1Z999AA10123456817,2027-01-01,2027-01-10
+    """
+  lists = """
+    4 parcels in 8 emails, 1 closed, as of 2027-01-14 08:00
+
+    Stuck (0)
+
+    Delivered (1)
+      1Z999AA10123456784  2027-01-08 15:00  ups.example  order 1001 (reopened)
+
+    Returned (0)
+
+    On the way (2)
+      1Z999AA10123456806  returning  last moved 2027-01-10 09:00 (3 days)  ups.example  order 1003 (reopened)
+      1Z999AA10123456817  delayed    last moved 2027-01-13 09:00 (0 days)  ups.example  order 1004 (reopened)
+
+    Doesn't make sense (1)
+      email 2  1Z999AA10123456784: label created at 2027-01-03 09:00 can't follow in transit  ups.example "Update"
+    """
+  expect run(mailbox, orders) == printed(lists)
+}
+
+const closed_on_the_10th = "order,tracking,shipped,closed\n1001,{ups_a},2027-01-01,2027-01-10"
+
+test "an old scan that's told late reopens a parcel, though it isn't the latest" with scenarios {
+  mailbox = [
+    update("02 09:00", ups_a, "Accepted"),
+    update("05 09:00", ups_a, "In transit"),
+    update("12 09:00", ups_a, "In transit\nDate: 2027-01-03 09:00"),
+  ]
+  expect run(mailbox, closed_on_the_10th).stdout
+    .contains("(8 days)  ups.example  order 1001 (reopened)")
+}
+
+test "an event told again doesn't, even if the mailbox is newest first" with scenarios {
+  mailbox =
+    ["12 09:00", "05 09:00"].map(sent => update(sent, ups_a, "In transit\nDate: 2027-01-05 09:00"))
+  expect run(each(mailbox, mailbox.reversed()), closed_on_the_10th).stdout
+    .starts_with("1 parcel in 2 emails, 1 closed, as of")
+}
+
+test "a line is only left out if its email was sent before the closing time" with scenarios {
+  (sent, count) = each(("09 23:59", 0), ("10 00:00", 1))
+  status = each("Weighed", "Accepted", "Accepted | In transit | Delivered")
+  lists = run(
+    [update("02 09:00", ups_a, "In transit"), update(sent, ups_a, status)],
+    closed_on_the_10th,
+  ).stdout
+  expect lists.contains("1 closed") and lists.contains("Doesn't make sense ({count})")
+}
+
+test "an email with no date, or an update in the future, is listed for a closed parcel"
+    with scenarios {
+  mail = each("From a@b\nSubject: {ups_a} delivered\n\n", update("20 09:00", ups_a, "Delivered"))
+  lists = run([mail], closed_on_the_10th).stdout
+  expect lists.contains("1 closed") and lists.contains("Doesn't make sense (1)")
+}

@@ -15,11 +15,15 @@ const subject_columns = 50
 
 pub fn Report.lists(self, parcels: [Entry], bad_rows: [BadRow]) -> Text {
   emails = @merger.email_count().with_noun("email", "emails")
-  var text =
-    "{parcels.size.with_noun("parcel", "parcels")} in {emails}, as of {@time(@merger.now)}\n"
+  var text = "{parcels.size.with_noun("parcel", "parcels")} in {emails}"
+  shown = parcels.filter(parcel => parcel.closing is not :closed(_))
+  if shown.size < parcels.size {
+    text.add(", {(parcels.size - shown.size).with_commas()} closed")
+  }
+
+  text.add(", as of {@time(@merger.now)}\n")
   for standing in Standing.all {
-    var listed =
-      parcels.filter(parcel => parcel.news.standing(@merger.now, @stuck_after) == standing)
+    var listed = shown.filter(parcel => parcel.news.standing(@merger.now, @stuck_after) == standing)
 
     // The parcels that have waited longest come first, and so do the latest arrivals.
     listed.sort_by(parcel => {
@@ -73,7 +77,12 @@ fn Report.parcel_row(self, parcel: Entry) -> List<Text> {
     :no_news(shipped) => [parcel.news.label(), "shipped {@wait_text(shipped)}", "-"]
   })
 
-  if @shows_orders { row.push(orders_text(parcel.orders)) }
+  if @shows_orders {
+    row.push(
+      orders_text(parcel.orders) + if parcel.closing == :reopened { " (reopened)" } else { "" }
+    )
+  }
+
   row
 }
 
@@ -109,10 +118,20 @@ fn bad_row(bad: BadRow) -> List<Text> {
 
 // Lists the flagged updates and the emails that couldn't be used, in the order of the mailbox.
 fn Report.odd_rows(self, parcels: [Entry]) -> List<List<Text>> {
-  var entries = @merger.notes.map(note => (note.email, @oddity_text(note.oddity)))
+  closings = Map.of(parcels, parcel => (parcel.number, parcel.closing))
+  var entries = List<(Int, Text)>()
+  for note in @merger.notes {
+    is_hidden = note.oddity.number() is some(number)
+      and closings.get(number) is some(closing)
+      and closing.hides(@merger.source(note.email).sent)
+    if is_hidden { continue }
+    entries.push((note.email, @oddity_text(note.oddity)))
+  }
+
   for parcel in parcels {
     for step in parcel.news.steps() {
       before = step.flagged_in else continue
+      if parcel.closing.hides(@merger.source(step.event.email).sent) { continue }
       update = @update_text(parcel.number, step.event.state, step.event.time)
       entries.push((step.event.email, "{update} can't follow {before.label}"))
     }
