@@ -11,6 +11,7 @@ import ./email
 import ./entries { Entry }
 import ./local_time
 import ./merger { Merger }
+import ./own_numbers { OwnNumbers }
 import ./phrase_file
 import ./phrases { Phrasebook }
 import ./report { Report }
@@ -115,7 +116,8 @@ fn run(options: Options) -> Text {
   local = zone.local(system.time_zone()) catch e { fail BadInput { message: "{e}" } }
   now = current_time(options.now, local)
   file = load_shipments(options.shipments, now, local)
-  phrasebook = load_phrasebook(options.phrases)
+  var phrasebook = load_phrasebook(options.phrases)
+  phrasebook.own_numbers = OwnNumbers(file.shipments.by_number.keys())
   merger = merge_mailbox(options.mailbox, phrasebook, now, local) catch e {
     fail BadInput { message: "can't read the mailbox: {e}" }
   }

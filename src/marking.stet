@@ -34,7 +34,7 @@ pub fn Marked.new(take passage: Passage, phrasebook: Phrasebook, postmark: Postm
   mentions =
     phrasebook.find_all(passage).map(found => recipients.with_recipient(passage, found, times))
   facts = hedges.facts_among(passage, mentions)
-  marks = marks_in(passage, facts, times)
+  marks = marks_in(passage, tracking.find_all(passage, phrasebook.own_numbers), facts, times)
   withheld = withheld_by_sentence(passage, mentions, facts)
   policies = mentions.filter(mention => prospects.is_prospect(passage, mention))
   understood = Set.of(policies.map(mention => passage.words[mention.first].sentence))
@@ -64,9 +64,14 @@ fn withheld_by_sentence(
   withheld
 }
 
-fn marks_in(passage: Passage, facts: [Mention], times: [Found]) -> List<Mark> {
+fn marks_in(
+  passage: Passage,
+  numbers: [tracking.Found],
+  facts: [Mention],
+  times: [Found],
+) -> List<Mark> {
   var all = List<Mark>()
-  for found in tracking.find_all(passage) {
+  for found in numbers {
     all.push(Mark { meaning: :number(found.number), first: found.first, end: found.end })
   }
 

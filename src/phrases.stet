@@ -1,5 +1,6 @@
 // Finds every carrier's status phrases in one pass over a passage.
 import extra/multi_search
+import ./own_numbers { OwnNumbers }
 import ./passage { Passage }
 import ./states { State }
 import ./wording
@@ -10,7 +11,12 @@ pub data Phrase { text: Text, state: State? }
 // The words `first..end` are a phrase for this state.
 pub data Mention { state: State, first: Int, end: Int }
 
-pub type Phrasebook { phrases: List<Phrase>, searcher: multi_search.Searcher }
+// What to look for in every email.
+pub type Phrasebook {
+  phrases: List<Phrase>,
+  searcher: multi_search.Searcher,
+  pub own_numbers: OwnNumbers,
+}
 
 pub fn Phrasebook.new() -> Phrasebook {
   Phrasebook.with_own([]) else panic("the built-in phrases are few, and none is empty")
@@ -26,7 +32,7 @@ pub fn Phrasebook.with_own(own: [Phrase]) -> Phrasebook? {
 
   needles = phrases.map(phrase => phrase.text.bytes)
   searcher = try multi_search.compile(needles, :overlapping, ignore_case: false)
-  Phrasebook { phrases, searcher }
+  Phrasebook { phrases, searcher, own_numbers: OwnNumbers([]) }
 }
 
 data Match { first: Int, end: Int, phrase: Int }

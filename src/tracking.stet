@@ -1,16 +1,18 @@
 // Finds tracking numbers. Some carriers' numbers can be told by their shape. Others look like order
-// or phone numbers, so they count only where the words around them say what they are.
+// or phone numbers, so they count only where the words around them say what they are, or if
+// the shipments file has them.
 import time
+import ./own_numbers { OwnNumbers }
 import ./passage { Passage }
 
 // `number` is in capitals, without spaces or hyphens. It was written as the words `first..end`.
 pub data Found { number: Text, first: Int, end: Int }
 
-pub fn find_all(passage: Passage) -> List<Found> {
+pub fn find_all(passage: Passage, own: OwnNumbers) -> List<Found> {
   var found = List<Found>(), at = 0
   while at < passage.words.size {
     is_listed = found.last() is some(previous) and continues_list(passage, previous, at)
-    if number_at(passage, at, is_listed) is some(next) {
+    if (number_at(passage, at, is_listed) else own_number_at(passage, at, own)) is some(next) {
       at = next.end
       found.push(next)
     } else {
@@ -61,6 +63,14 @@ fn number_at(passage: Passage, at: Int, is_listed: Bool) -> Found? {
   none
 }
 
+fn own_number_at(passage: Passage, at: Int, own: OwnNumbers) -> Found? {
+  if is_plausible(passage.word(at)) and own.is_at(passage, at) {
+    joined(passage, at, at + 1)
+  } else {
+    none
+  }
+}
+
 fn joined(passage: Passage, first: Int, end: Int) -> Found {
   var number = ""
   for at in first..end { number.add(passage.word(at).upper_ascii()) }
@@ -73,7 +83,7 @@ fn is_letters(text: [u8]) -> Bool { text.all(byte => byte.is_letter()) }
 fn has_enough_digits(text: [u8]) -> Bool { text.count(byte => byte.is_digit()) >= 5 }
 
 fn is_plausible(number: Str) -> Bool {
-  number.is_ascii() and number.size >= 8 and has_enough_digits(number)
+  number.size >= 8 and number.is_ascii() and has_enough_digits(number)
 }
 
 // Such a word may be a tracking number even with no label.

@@ -1,4 +1,6 @@
-fn numbers(text: Str) -> List<Text> { find_all(Passage(text)).map(found => found.number) }
+fn numbers(text: Str) -> List<Text> {
+  find_all(Passage(text), OwnNumbers([])).map(found => found.number)
+}
 
 test "a known shape needs no label" {
   expect numbers("Re: 1z999aa10123456784, RR123456785GB (9400100000000000000006)")
