@@ -59,12 +59,28 @@ pub fn visible_text(source: Str) -> Text {
         if name is not "td" | "th" | "br" { text.add(separator(name)) }
       }
       :text(run) if preformatted => text.add(run)
-      :text(run) => text.add(run.replace("\n", " "))
+      :text(run) => add_flowing(edit text, run)
       :comment(_) => {}
     }
   }
 
   text
+}
+
+const breaks_and_tabs = ascii_set("\t\r\n")
+
+// A reader sees a run of spaces as one, so it mustn't pass for the gap between two columns.
+fn add_flowing(edit text: Text, run: Str) {
+  for at, line in run.split_in(breaks_and_tabs) {
+    if at > 0 and not text.ends_with(" ") { text.push(' ') }
+    var rest = if text.ends_with(" ") { line.trim_start() } else { line }
+    while rest.cut_text("  ") is (before, some(after)) {
+      text.add("{before} ")
+      rest = after.trim_start()
+    }
+
+    text.add(rest)
+  }
 }
 
 fn hides_contents(tag: html.Tag) -> Bool {

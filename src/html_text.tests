@@ -8,6 +8,10 @@ test "blocks are lines, and inline tags don't split words" {
   expect lines("<pre>a\nb</pre>") == ["a", "b"]
 }
 
+test "a run of spaces is one, except in preformatted text" {
+  expect lines("<b>12 </b>\r\n\t<b> 34</b>  56<pre>78  90</pre>") == ["12 34 56", "78  90"]
+}
+
 test "a row is one line" {
   expect lines("<table><tr><td>a</td><td>b</td></tr><tr><td>c<td>d</table>")
     == ["| a | b", "| c | d"]

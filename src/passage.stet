@@ -8,14 +8,15 @@ pub data Word {
   line: Size,      // So are lines, once the wrapped ones are joined. Blank ones aren't counted.
   is_in_link: Bool,
   may_open_row: Bool,  // It begins a line that isn't sure to be part of the one above.
+  opens_column: Bool,  // It was written after a tab or several spaces.
 }
 
 // The text is in lower case, with single spaces. A word is a run of letters and digits.
 pub type Passage { pub readonly text: Text, pub readonly words: List<Word> }
 
 pub fn Passage.new(written: Str) -> Passage {
-  (text, guessed_wraps) = unwrapped(written)
-  words = words_of(text, guessed_wraps)
+  (text, guessed_wraps, columns) = unwrapped(written)
+  words = words_of(text, guessed_wraps, columns)
   Passage { text, words }
 }
 
@@ -29,7 +30,8 @@ pub fn Passage.without(self, spans: [(Int, Int)]) -> Passage {
 
   text.add(@text[text.size..])
   row_starts = Set.of(@words.filter(word => word.may_open_row).map(word => Int(word.start)))
-  words = words_of(text, row_starts)
+  columns = Set.of(@words.filter(word => word.opens_column).map(word => Int(word.start)))
+  words = words_of(text, row_starts, columns)
   Passage { text, words }
 }
 
@@ -125,10 +127,10 @@ fn is_full_stop(word: Str) -> Bool {
 type LineEnd = kept | wrapped | likely_wrapped
 
 // The rows of a history may fill their lines too, but only a sentence goes on to a full stop.
-fn line_ends(lines: [Text]) -> List<LineEnd> {
+fn line_ends(lines: [Line]) -> List<LineEnd> {
   var ends = List.filled(lines.size, LineEnd.kept), reaches_stop = false
   for at in reverse 1..lines.size {
-    (line, next) = (lines[at - 1][..], lines[at][..])
+    (line, next) = (lines[at - 1].text[..], lines[at].text[..])
     reaches_stop =
       (ends[at] != :kept and reaches_stop) or next.split(' ').any(word => is_full_stop(word))
     if next.is_empty() { continue }
@@ -143,39 +145,55 @@ fn line_ends(lines: [Text]) -> List<LineEnd> {
 }
 
 // Joins wrapped lines, or else "will be" could be parted from "delivered". Returns the text in
-// lower case, and where in it each line starts that was joined on a guess.
-fn unwrapped(written: Str) -> (Text, Set<Int>) {
+// lower case, where in it each line starts that was joined on a guess, and where each column does.
+fn unwrapped(written: Str) -> (Text, Set<Int>, Set<Int>) {
   lines = written.lines().map(line => tidied(line))
   ends = line_ends(lines)
-  var text = "", guessed_wraps = Set<Int>()
+  var text = "", guessed_wraps = Set<Int>(), columns = Set<Int>()
   for at, line in lines {
-    if line.is_empty() { continue }
+    if line.text.is_empty() { continue }
     if not text.is_empty() {
       text.push(if ends[at - 1] == :kept { '\n' } else { ' ' })
       if ends[at - 1] == :likely_wrapped { guessed_wraps.add(text.size) }
     }
 
-    text.add(unicode.lower(line))
+    // Lower case can change a text's size, so this goes a column at a time.
+    var done = 0
+    for column in line.columns {
+      text.add(unicode.lower(line.text[done..column]))
+      columns.add(text.size)
+      done = column
+    }
+
+    text.add(unicode.lower(line.text[done..]))
   }
 
-  (text, guessed_wraps)
+  (text, guessed_wraps, columns)
 }
 
+// `columns` has the offset after each space that was a tab or several spaces.
+data Line { text: Text, columns: List<Int> }
+
 // Removes invisible characters, extra spaces, and the marks that quote a forwarded email.
-pub fn tidied(line: Str) -> Text {
-  var text = "", needs_space = false
+fn tidied(line: Str) -> Line {
+  var text = "", columns = List<Int>(), needs_space = false, is_wide = false
   for character in line.chars {
     if character.is_space() {
+      is_wide = needs_space or character == '\t'
       needs_space = not text.is_empty()
     } else if not (unicode.is_default_ignorable(character)
         or character == '>' and text.is_empty()) {
-      if needs_space { text.push(' ') }
+      if needs_space {
+        text.push(' ')
+        if is_wide { columns.push(text.size) }
+      }
+
       needs_space = false
       text.push_char(if character is '’' | '‘' | '´' | '`' { '\'' } else { character })
     }
   }
 
-  text
+  Line { text, columns }
 }
 
 // The period after one of these doesn't end a sentence. "m" is the end of a.m. and p.m.
@@ -194,7 +212,7 @@ fn starts_link(text: Str) -> Bool {
   text.starts_with("http://") or text.starts_with("https://") or text.starts_with("www.")
 }
 
-fn words_of(text: Str, guessed_wraps: Set<Int>) -> List<Word> {
+fn words_of(text: Str, guessed_wraps: Set<Int>, columns: Set<Int>) -> List<Word> {
   var words = List<Word>(), is_in_link = false
   for (start, character) in unicode.char_indices(text) {
     if character.is_space() { is_in_link = false }
@@ -216,7 +234,15 @@ fn words_of(text: Str, guessed_wraps: Set<Int>) -> List<Word> {
     }
 
     if starts_link(text[start..]) { is_in_link = true }
-    words.push(Word { start, end, sentence, line, is_in_link, may_open_row })
+    words.push(Word {
+      start,
+      end,
+      sentence,
+      line,
+      is_in_link,
+      may_open_row,
+      opens_column: columns.has(start),
+    })
   }
 
   words

@@ -23,6 +23,17 @@ test "sentences end at punctuation and lines, but not at abbreviations" {
     == ["good news", "it came jan 5 at 2 p m today", "see ups com", "grüße ann"]
 }
 
+fn Passage.column_openers(self) -> List<Text> {
+  @words.filter(word => word.opens_column).map(word => "{@text[word.start..word.end]}")
+}
+
+test "a tab or several spaces open a column" {
+  passage = Passage(">  İK\u{212a} a  b c\td \u{a0}e  \n  f")
+  expect passage.column_openers() == ["b", "d", "e"]
+  expect passage.without([(passage.words.size - 4, passage.words.size - 3)]).column_openers()
+    == ["b", "d", "e"]
+}
+
 test "the words and the gaps between them make up the text" (written: Text) {
   passage = Passage(written)
   var rebuilt = ""
