@@ -49,6 +49,18 @@ pub fn find_all(passage: Passage, postmark: Postmark) -> List<Found> {
   found
 }
 
+// The year in "5th of January 2027" is this far from the start.
+const words_before_a_year = 3
+
+// Says whether a word is part of a date or a time of day, whether or not that's an event's.
+pub fn is_in_stamp(passage: Passage, at: Int, postmark: Postmark) -> Bool {
+  for first in max(at - words_before_a_year, 0)..=at {
+    if stamp_at(passage, first, postmark.today()) is some((_, end)) and end > at { return true }
+  }
+
+  false
+}
+
 // Returns the stamp that begins with this word, and the word after it.
 fn stamp_at(passage: Passage, at: Int, today: Date) -> (Stamp, Int)? {
   if not can_start_time(passage, at) { return none }

@@ -1,6 +1,7 @@
 // Marks the words of a text that give a tracking number, a status or the time of an event.
 import ./event_times { Found, Postmark, When }
 import ./hedges
+import ./number_groups
 import ./passage { Passage }
 import ./phrases { Mention, Phrasebook }
 import ./prospects
@@ -29,7 +30,8 @@ pub data Marked {
   understood: Set<Size>,
 }
 
-pub fn Marked.new(take passage: Passage, phrasebook: Phrasebook, postmark: Postmark) -> Marked {
+pub fn Marked.new(take written: Passage, phrasebook: Phrasebook, postmark: Postmark) -> Marked {
+  passage = number_groups.joined(written, phrasebook.own_numbers, postmark)
   times = event_times.find_all(passage, postmark)
   mentions =
     phrasebook.find_all(passage).map(found => recipients.with_recipient(passage, found, times))

@@ -366,3 +366,42 @@ test "an email with no date, or an update in the future, is listed for a closed 
   lists = run([mail], closed_on_the_10th).stdout
   expect lists.contains("1 closed") and lists.contains("Doesn't make sense (1)")
 }
+
+test "a daily report's unlabeled numbers are recognized, but not inside a longer one"
+    with scenarios {
+  report = """
+    Order 1001  1Z999AA10123456784  In transit  2027-01-13 08:00
+    Order 1002  774912345678  Delivered  2027-01-13 10:00
+    Order 1003  7749 1234 5689  Out for delivery  2027-01-13 07:30
+    """
+  mailbox = [
+    email("fedex", "13 18:00", report, subject: "Daily report"),
+    email("dpd", "13 19:00", "Ref 915501234567890 was delivered."),
+  ]
+  orders = """
+    order,tracking,shipped
+    1001,1Z999AA10123456784,2027-01-11
+    1002,7749-1234-5678,2027-01-11
+    1003,774912345689,2027-01-11
+    1004,15501234567890,2027-01-11
+    """
+  lists = """
+    4 parcels in 2 emails, as of 2027-01-14 08:00
+
+    Stuck (0)
+
+    Delivered (1)
+      774912345678  2027-01-13 10:00  fedex.example  order 1002
+
+    Returned (0)
+
+    On the way (3)
+      15501234567890      no news           shipped 2027-01-11 00:00 (3 days)    -              order 1004
+      774912345689        out for delivery  last moved 2027-01-13 07:30 (1 day)  fedex.example  order 1003
+      1Z999AA10123456784  in transit        last moved 2027-01-13 08:00 (1 day)  fedex.example  order 1001
+
+    Doesn't make sense (1)
+      email 2  no tracking number  dpd.example "Update"
+    """
+  expect run(mailbox, orders) == printed(lists)
+}

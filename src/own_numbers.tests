@@ -55,3 +55,98 @@ test "a row with a number from the file is no stray" {
     `stray_number("5550001234")`,
   ]
 }
+
+test "a number from the file may be in groups of any size" {
+  (written, number) = each(
+    ("7749 1234 5678", "774912345678"),
+    ("774912 345678", "774912345678"),
+    ("Ab 123456", "AB123456"),
+    ("1550 1234 5678 90", "15501234567890"),
+  )
+  expected: List<Text> = ["{number} delivered 14 12:00"]
+  text = "{each("", "Ref ", "Parcel ")}{written} was delivered."
+  expect says(text) == expected and says("", subject: text) == expected
+}
+
+test "only single spaces part its groups" {
+  expect says("Ref 7749{each("  ", "\t", "-", ", ", "\n")}1234 5678 was delivered.")
+    == ["no_number"]
+  expect says("Delivered: https://x.example/?n=7749 1234 5678") == ["no_number"]
+}
+
+test "its groups are never found among those of a longer number" {
+  longer = each(
+    "7749 1234 5678 9",
+    "7749 1234 5678 90123",
+    "7749 1234 56789",
+    "99 7749 1234 5678",
+    "X9 7749 1234 5678",
+    "7749 1234 5678-01",
+    "AB-7749 1234 5678",
+    "1Z 999 A 7749 1234 5678",
+    "1Z ABC DEFG 123 456 785",
+    "1550 1234 5678 90 Jan 13",
+  )
+  text = "{each("Ref", "Tracking number:")} {longer} was delivered."
+  expect says(text, numbers: ["774912345678", "123456785", "155012345678"])
+    == says(text, numbers: [])
+  expect says("Parcel RR 123 456 785 GB was delivered", numbers: [each("123456785", "RR123456785")])
+    == ["RR123456785GB delivered 14 12:00"]
+}
+
+test "the longest number in the file is the one that's meant" {
+  expect says("Ref 1550 1234 5678 90 delivered", numbers: ["155012345678", "15501234567890"])
+    == ["15501234567890 delivered 14 12:00"]
+}
+
+test "another column, an order or a date beside the groups isn't one of them" {
+  before = each(
+    "",
+    "1003  ",
+    "1003\t",
+    "Order 1003 ",
+    "Order no. 1003 ",
+    "Parcel 1003  ",
+    "1/13 ",
+    "10:00 ",
+    "Jan 13 ",
+    "13th of January 2027 ",
+    "2027-01-13T10:00 ",
+  )
+  after = each("", "  2 kg", " 2027-01-13 10:00", " 13 Jan", " 10am", " 1/13")
+  row = "{before}#{after} Delivered"
+  grouped = says(row.replace("#", "7749 1234 5678"))
+  expect grouped == says(row.replace("#", "774912345678"))
+  expect grouped.size == 1 and grouped[0].starts_with("774912345678 delivered")
+}
+
+// The lines of an email, where # stands for one parcel's number and @ for another's.
+table Line  | text: Str {
+  row       | "Order 7  #  Delivered  Jan 13 10:00"
+  other_row | "Order 8 | @ | In transit"
+  bare      | "#"
+  list      | "# and @ were delivered."
+  promise   | "# will be delivered tomorrow."
+  hope      | "We hope that @, # were delivered."
+  denial    | "I never received #."
+  dated     | "Delivered Jan 13 @"
+  heading   | "Delivered:"
+  status    | "Out for delivery"
+  bar       | "Accepted | In transit | Delivered"
+  stray     | "Order 9 5550001234 Delivered"
+}
+
+test "an email reads the same with numbers from the file as with UPS numbers" (
+  subject: Line,
+  body: List<Line>,
+  is_grouped: Bool,
+) {
+  texts: List<Text> = [subject.text, body.map(line => line.text).join("\n\n")]
+  (first, second) = ("1Z999AA10123456784", "1Z999AA10123456795")
+  ups = texts.map(text => text.replace("#", first).replace("@", second))
+  gap = if is_grouped { " " } else { "" }
+  own = texts.map(text => text.replace("#", "7749{gap}1234{gap}5678").replace("@", "AB{gap}123456"))
+  expect says(own[1], subject: own[0]) == says(ups[1], subject: ups[0], numbers: []).map(line => {
+    line.replace(first, "774912345678").replace(second, "AB123456")
+  })
+}

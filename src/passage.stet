@@ -35,6 +35,28 @@ pub fn Passage.without(self, spans: [(Int, Int)]) -> Passage {
   Passage { text, words }
 }
 
+// Makes one word of each span's words, `first..end`.
+pub fn Passage.with_joined(self, spans: [(Int, Int)]) -> Passage {
+  var continuing = Set<Int>()
+  for (first, end) in spans {
+    for at in first + 1..end { continuing.add(at) }
+  }
+
+  var text = "", words = List<Word>()
+  for at, word in @words {
+    if not continuing.has(at) {
+      text.add(@gap_before(at))
+      words.push(Word { ..word, start: text.size })
+    }
+
+    text.add(@word(at))
+    words[words.size - 1].end = text.size
+  }
+
+  text.add(@gap_before(@words.size))
+  Passage { text, words }
+}
+
 // Returns "" beyond either end, so that a caller can look at a word's neighbors.
 pub fn Passage.word(self, index: Int) -> Str {
   word = @words.get(index) else return ""
@@ -47,6 +69,11 @@ pub fn Passage.gap_before(self, index: Int) -> Str {
   start = if index == 0 { 0 } else { @words[index - 1].end }
   end = if index == @words.size { @text.size } else { @words[index].start }
   @text[start..end]
+}
+
+// Says whether there's a word here, and it was written with just one space after the previous one.
+pub fn Passage.follows_one_space(self, index: Int) -> Bool {
+  0 < index < @words.size and @gap_before(index) == " " and not @words[index].opens_column
 }
 
 // Returns the index of the first word that starts at or after this offset in the text.

@@ -140,7 +140,7 @@ fn is_digit_group(passage: Passage, at: Int) -> Bool {
 }
 
 // A date or a time of day that comes right after a number isn't one of its groups.
-fn starts_date(passage: Passage, at: Int) -> Bool {
+pub fn starts_date(passage: Passage, at: Int) -> Bool {
   (word, next) = (passage.word(at), passage.word(at + 1))
   if word.size > 4 or not is_digits(word) or next.is_empty() { return false }
   if next.size <= 2 and passage.gap_before(at + 1) is "-" | "/" | "." | ":" { return true }
