@@ -43,6 +43,7 @@ The shipments file
 - An event that several emails tell reopens a parcel only if none of them was sent before the closing time, whatever their order in the mailbox.
 - A number from the file counts in a link, but not in groups there. Its groups may have any size, and a tab or two spaces don't join them.
 - It's part of a longer number if a hyphen joins it to a word with a digit or of up to 4 letters, or a period joins it to digits. One in groups also is if a single space parts it from a word of under 8 characters with a digit, unless that's a date, a time or follows "order".
+- In an email with a number from the file, a stray (see below) may also be in groups of up to 4 digits, or be as short as that number. So a report's row whose number the file lacks is listed, and doesn't go to the parcel above.
 
 Numbers and phrases
 - The built-in wording is English, in the style of UPS, USPS, FedEx, DHL, Royal Mail and DPD.

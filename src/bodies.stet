@@ -27,8 +27,8 @@ pub fn read(text: Str, subject: [Statement], phrasebook: Phrasebook, postmark: P
   }
 
   denial_words = denials.find_all(marked.passage)
-  set_aside =
-    strays.set_aside(edit marked, denial_words, subject.flat_map(statement => statement.numbers))
+  named = subject.flat_map(statement => statement.numbers)
+  set_aside = strays.set_aside(edit marked, denial_words, named, phrasebook.own_numbers)
   if casts_doubt(subject) { drop_slogans(edit marked) }
   drop_footer_times(edit marked)
   Body {

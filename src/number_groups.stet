@@ -41,6 +41,6 @@ fn is_order(passage: Passage, at: Int) -> Bool {
 // A date such as 1/5 counts too, though it isn't read.
 fn is_in_date(passage: Passage, at: Int, postmark: Postmark) -> Bool {
   event_times.is_in_stamp(passage, at, postmark)
-    or (passage.gap_before(at) != " " and tracking.starts_date(passage, at - 1))
-    or (passage.gap_before(at + 1) != " " and tracking.starts_date(passage, at))
+    or tracking.continues_date(passage, at)
+    or tracking.continues_date(passage, at + 1)
 }

@@ -15,6 +15,11 @@ fn OwnNumbers.first_with_prefix(self, prefix: Str) -> Str? {
   if number.starts_with(prefix) { number } else { none }
 }
 
+pub fn OwnNumbers.has(self, number: Str) -> Bool {
+  lower = number.lower_ascii()
+  @first_with_prefix(lower) == lower
+}
+
 // Says whether a word is one of the numbers, and isn't part of a longer one.
 pub fn OwnNumbers.is_at(self, passage: Passage, at: Int) -> Bool {
   word = passage.word(at)

@@ -150,3 +150,22 @@ test "an email reads the same with numbers from the file as with UPS numbers" (
     line.replace(first, "774912345678").replace(second, "AB123456")
   })
 }
+
+// Rule 9. Without the file, none of these reports has a number, so each is listed.
+test "a parcel from the file doesn't get the status of a row whose number the file lacks" {
+  (own, other) = each(
+    ("774912345678", "7749 1234 5690"),
+    ("7749 1234 5678", "1550 1234 5678 91"),
+    ("AB123456", "AB123457"),
+  )
+  before = each("Order 1003  ", "1003  ", "Ref:", "Jan 13 11:00 ")
+  report = "Order 1002  {own}  In transit  Jan 13 10:00\n{before}{other}  Delivered  Jan 13 11:00"
+  expect says(report, numbers: []) == ["no_number"]
+  expect says(report)
+    == ["{own.replace(" ", "")} in_transit 13 10:00", "stray_number(\"{other.replace(" ", "")}\")"]
+}
+
+test "a history's rows aren't taken for those of other parcels" {
+  history = "774912345678 In transit Jan 12 10:00\n2027-01-13 10:00 Delivered to 1200 5th Ave, order 12345678"
+  expect says(history) == ["774912345678 in_transit 12 10:00", "774912345678 delivered 13 10:00"]
+}

@@ -1,8 +1,9 @@
 // A stray is a word that may be a tracking number, in a row with a status but no parcel's number.
 // Where other rows have both, that row is likely to be about a parcel of its own.
 import ./marking { Mark, Marked }
+import ./own_numbers { OwnNumbers }
 import ./passage { Passage }
-import ./tracking
+import ./tracking { Found }
 
 data Row { marks: List<Mark>, strays: List<Text> = [], has_denial: Bool, ends_with_colon: Bool }
 
@@ -11,13 +12,19 @@ fn Row.has_status(self) -> Bool { @marks.any(mark => mark.is_status()) }
 
 // Unmarks each row that has a stray, and what follows it up to the next parcel or heading. Returns
 // the strays. `denials` has the last word of each, and `named` are the parcels in the subject.
-pub fn set_aside(edit marked: Marked, denials: [Int], named: [Text]) -> List<Text> {
-  unlabeled =
-    tracking.find_possible(marked.passage).filter(at => marked.marks_among(at, at + 1).is_empty())
+pub fn set_aside(
+  edit marked: Marked,
+  denials: [Int],
+  named: [Text],
+  own: OwnNumbers,
+) -> List<Text> {
+  numbers = named + marked.marks.filter_map(mark => mark.number())
+  own_sizes = Set.of(numbers.filter(number => own.has(number)).map(number => Int(number.size)))
+  unlabeled = tracking.find_possible(marked.passage, own_sizes)
+    .filter(found => marked.marks_among(found.first, found.end).is_empty())
   if unlabeled.is_empty() { return [] }
 
-  parcels = Set.of(named + marked.marks.filter_map(mark => mark.number()))
-  rows = rows_of(marked, denials, unlabeled, parcels)
+  rows = rows_of(marked, denials, unlabeled, Set.of(numbers))
   if not rows.any(row => row.has_number() and (row.has_status() or row.has_denial)) { return [] }
 
   var kept = List<Mark>(), strays = Set<Text>(), is_astray = false
@@ -33,14 +40,18 @@ pub fn set_aside(edit marked: Marked, denials: [Int], named: [Text]) -> List<Tex
   strays.keys()
 }
 
-fn rows_of(marked: Marked, denials: [Int], unlabeled: [Int], parcels: Set<Text>) -> List<Row> {
+fn rows_of(marked: Marked, denials: [Int], unlabeled: [Found], parcels: Set<Text>) -> List<Row> {
   var rows = List<Row>(), first = 0
   for end in row_ends(marked.passage) {
     marks = marked.marks_among(first, end)
     has_denial = not among(denials, first, end).is_empty()
     var row = Row { marks, has_denial, ends_with_colon: marked.passage.gap_before(end).has(':') }
     if row.has_status() and not row.has_number() {
-      row.add_unlabeled(marked.passage, among(unlabeled, first, end), parcels)
+      from = unlabeled.partition_point(found => found.first < first)
+      row.add_unlabeled(
+        unlabeled[from..unlabeled.partition_point(found => found.first < end)],
+        parcels,
+      )
     }
 
     rows.push(row)
@@ -56,13 +67,12 @@ fn among(words: [Int], first: Int, end: Int) -> [Int] {
 }
 
 // A number that's known from elsewhere in the email is no stray.
-fn Row.add_unlabeled(edit self, passage: Passage, words: [Int], parcels: Set<Text>) {
-  for at in words {
-    number = passage.word(at).upper_ascii()
-    if parcels.has(number) {
-      @marks.push(Mark { meaning: :number(number), first: at, end: at + 1 })
+fn Row.add_unlabeled(edit self, unlabeled: [Found], parcels: Set<Text>) {
+  for found in unlabeled {
+    if parcels.has(found.number) {
+      @marks.push(Mark { meaning: :number(found.number), first: found.first, end: found.end })
     } else {
-      @strays.push(number)
+      @strays.push(found.number)
     }
   }
 

@@ -23,14 +23,39 @@ pub fn find_all(passage: Passage, own: OwnNumbers) -> List<Found> {
   found
 }
 
-// Returns each word outside a link that may be a number, whatever is around it.
-pub fn find_possible(passage: Passage) -> List<Int> {
-  var found = List<Int>()
-  for at, word in passage.words {
-    if not word.is_in_link and may_be_number(passage.word(at)) { found.push(at) }
+// Returns what may be a number outside a link, whatever is around it. `own_sizes` are those of the
+// shipments file's numbers in this email. If it has any, one that the file lacks may be as short as
+// they are, or be in groups.
+pub fn find_possible(passage: Passage, own_sizes: Set<Int>) -> List<Found> {
+  var found = List<Found>(), at = 0
+  while at < passage.words.size {
+    end = if own_sizes.is_empty() { at + 1 } else { end_of_digit_groups(passage, at) }
+    if not passage.words[at].is_in_link
+        and (end > at + 1 or passage.word(at).size >= shortest_number) {
+      next = joined(passage, at, end)
+      if may_be_number(next.number)
+          or (own_sizes.has(next.number.size) and is_plausible(next.number)) {
+        found.push(next)
+      }
+    }
+
+    at = end
   }
 
   found
+}
+
+// Returns where the groups that begin with this word end, or else where the word does.
+fn end_of_digit_groups(passage: Passage, first: Int) -> Int {
+  var end = first + 1
+  if continues_date(passage, first) { return end }
+  while passage.follows_one_space(end)
+      and is_digit_group(passage, end - 1)
+      and is_digit_group(passage, end) {
+    end += 1
+  }
+
+  end
 }
 
 // Returns a number as a person typed it in the form that `find_all` gives.
@@ -82,8 +107,10 @@ fn is_letters(text: [u8]) -> Bool { text.all(byte => byte.is_letter()) }
 
 fn has_enough_digits(text: [u8]) -> Bool { text.count(byte => byte.is_digit()) >= 5 }
 
+const shortest_number = 8
+
 fn is_plausible(number: Str) -> Bool {
-  number.size >= 8 and number.is_ascii() and has_enough_digits(number)
+  number.size >= shortest_number and number.is_ascii() and has_enough_digits(number)
 }
 
 // Such a word may be a tracking number even with no label.
@@ -147,6 +174,11 @@ pub fn starts_date(passage: Passage, at: Int) -> Bool {
   word.size <= 2
     and next.size >= 3
     and time.month_names.any(month => month.lower_ascii().starts_with(next))
+}
+
+// Recognizes the 30 of 14:30, or the 5 of 1/5.
+pub fn continues_date(passage: Passage, at: Int) -> Bool {
+  passage.gap_before(at) != " " and starts_date(passage, at - 1)
 }
 
 // Recognizes "tracking number:", "waybill no.", "your parcel" and the like.
