@@ -1,6 +1,6 @@
 // Compares the whole program with a plain model of the spec, on generated mailboxes.
 import codec
-import server/scenarios { CommandResult, run_command }
+import server/scenarios { CommandResult, run_command, write_file }
 import ./main
 
 // Stages only go up. The model has its own list of states, so that it shares nothing with the code.
@@ -194,11 +194,13 @@ fn Mail.written(self, email: Int) -> Text {
 }
 
 // Times are counted in hours from the start of 5 January.
-fn shown(hour: Int) -> Text { "2027-01-{(5 + hour / 24).zero_pad(2)} {hour % 24}:00" }
+fn shown(hour: Int) -> Text {
+  "2027-01-{(5 + hour / 24).zero_pad(2)} {(hour % 24).zero_pad(2)}:00"
+}
 
 fn counted(count: Int, noun: Str) -> Text { "{count} {noun}{if count == 1 { "" } else { "s" }}" }
 
-data Row { status: Status, hour: Int, email: Int, flagged_in: Status? }
+data Row { status: Status, hour: Int, email: Int, flagged_in: Status?, is_progress: Bool }
 
 data Track { parcel: Parcel, rows: List<Row>, status: Status, moved: Int, carrier: Text }
 
@@ -211,18 +213,20 @@ fn track_of(parcel: Parcel, mailbox: [Mail], now: Int) -> Track {
         if rows.any(row => row.hour == hour and row.status == status) { continue }
         is_flagged = current is some(before)
           and (status.stage < before.stage or (before == :delivered and status != :delivered))
+        is_progress = not is_flagged
+          and (current is none
+            or status == :in_transit
+            or (status != :delayed and current != status))
         rows.push(Row {
           status,
           hour,
           email: index + 1,
           flagged_in: if is_flagged { current } else { none },
+          is_progress,
         })
 
         if is_flagged { continue }
-        if current is none or status == :in_transit or (status != :delayed and current != status) {
-          moved = hour
-        }
-
+        if is_progress { moved = hour }
         current = status
         carrier = sender(index + 1)
       }
@@ -314,9 +318,10 @@ fn expected_lists(mailbox: [Mail], now: Int, stuck_after: Int) -> List<Text> {
 }
 
 // Compares all the lines that aren't blank, without the spaces that line up their columns.
-fn expect_lines(mailbox: [Mail], now: Int, options: Str, expected: [Text]) {
+fn expect_lines(mailbox: [Mail], now: Int, options: Str, expected: [Text], orders: Str = "") {
   input = List.filled_by(mailbox.size, at => mailbox[at].written(at + 1)).join("")
   scenarios.run(main.main, autostart: false, () => {
+    write_file("orders.csv", orders)
     outcome = run_command("- --now {shown(now).replace(" ", "T")} {options}", input: input)
     lines = outcome.stdout.lines().filter(line => not line.is_empty())
     stdout = lines.map(line => line.words().list().join(" ")).join("\n")
@@ -367,4 +372,177 @@ test "deliveries and returns in one email match the model" with scenarios {
     ),
   ]
   expect_timelines(mailbox)
+}
+
+// The shop ships the mailbox's parcels, and two that no email mentions.
+table Number | text: Str {
+  ups        | "1Z999AA10123456784"
+  fedex      | "774912345678"
+  postal     | "RR123456785GB"
+  silent     | "15501234567890"
+  quiet      | "AB123456"
+  too_short  | "1234567"
+  empty      | ""
+}
+
+// These fall before, among and after the emails' times, and the last is always in the future.
+table Time   | hour: Int {
+  early      | 0
+  eleven     | 11
+  noon       | 12
+  next_day   | 33
+  after_mail | 34
+  future     | 500
+}
+
+type Order = Int where 1 <= it <= 3
+
+data Shipped { order: Order, number: Number, shipped: Time, closed: Time? }
+
+type Export = List<Shipped> where it.size <= 8
+
+fn written(export: [Shipped]) -> Text {
+  rows = export.map(row => {
+    closed = row.closed.map(time => shown(time.hour)) else ""
+    "{row.order},{row.number.text},{shown(row.shipped.hour)},{closed}\n"
+  })
+
+  "order,tracking,shipped,closed\n{rows.join("")}"
+}
+
+fn Mail.sent(self) -> Int {
+  match self {
+    :single(report, :header_date | :advertising | :progress_bar) => report.hour
+    :under_headings(_, hour) => hour
+    else => 24 + 9
+  }
+}
+
+// A parcel with no news has no track. `closed` is none for one that's open or reopened.
+data Listed {
+  number: Text,
+  track: Track?,
+  moved: Int,
+  orders: Text,
+  closed: Int?,
+  is_reopened: Bool,
+}
+
+fn listed_of(number: Str, track: Track?, export: [Shipped], mailbox: [Mail], now: Int) -> Listed {
+  rows = export.filter(row => row.number.text == number)
+  orders = Set.of(rows.map(row => "{row.order}")).keys().join(", ")
+  closings = rows.filter_map(row => row.closed?.hour).filter(hour => hour <= now)
+  closed = if closings.size == rows.size { closings.min() } else { none }
+  is_reopened = closed is some(time) and track is some(known) and known.rows.any(row => {
+    telling = mailbox.filter(mail => mail.reports().any(report => {
+      report.parcel == known.parcel and report.status == row.status and report.hour == row.hour
+    }))
+
+    row.is_progress and telling.all(mail => mail.sent() >= time)
+  })
+
+  Listed {
+    number,
+    track,
+    moved: track?.moved else rows.map(row => row.shipped.hour).min() else panic("it has a row"),
+    orders: if rows.is_empty() { "no order" } else { "order {orders}" },
+    closed: if is_reopened { none } else { closed },
+    is_reopened,
+  }
+}
+
+fn all_listed(export: [Shipped], mailbox: [Mail], now: Int) -> List<Listed> {
+  var all = tracks_of(mailbox, now)
+    .map(track => listed_of(track.parcel.number, track, export, mailbox, now))
+  for row in export {
+    if row.number is :too_short | :empty or all.any(known => known.number == row.number.text) {
+      continue
+    }
+
+    parcel = listed_of(row.number.text, none, export, mailbox, now)
+    if parcel.moved <= now { all.push(parcel) }
+  }
+
+  all
+}
+
+fn Listed.heading(self, now: Int, stuck_after: Int) -> Str {
+  if @track is some(track) { return track.heading(now, stuck_after) }
+  if now - @moved >= 24 * stuck_after { "Stuck" } else { "On the way" }
+}
+
+fn Listed.line(self, now: Int) -> Text {
+  start = @track.map(track => track.line(now))
+    else "{@number} no news shipped {shown(@moved)} ({counted((now - @moved) / 24, "day")}) -"
+  "{start} {@orders}{if @is_reopened { " (reopened)" } else { "" }}"
+}
+
+fn Listed.timeline(self) -> List<Text> {
+  var lines = @track.map(track => track.timeline()) else ["{@number}: no news"]
+  if @orders != "no order" { lines[0].add(" ({@orders})") }
+  lines
+}
+
+fn expected_order_lists(
+  export: [Shipped],
+  mailbox: [Mail],
+  now: Int,
+  stuck_after: Int,
+) -> List<Text> {
+  all = all_listed(export, mailbox, now)
+  closed = all.count(parcel => parcel.closed is not none)
+  totals = "{counted(all.size, "parcel")} in {counted(mailbox.size, "email")}"
+  var lines: List<Text> = [
+    "{totals}{if closed > 0 { ", {closed} closed" } else { "" }}, as of {shown(now)}",
+  ]
+  for heading in ["Stuck", "Delivered", "Returned", "On the way"] {
+    listed = all
+      .filter(parcel => parcel.closed is none and parcel.heading(now, stuck_after) == heading)
+      .sorted_by(parcel => if heading is "Stuck" | "On the way" {
+        parcel.moved
+      } else {
+        -parcel.moved
+      })
+
+    lines.push("{heading} ({listed.size})")
+    lines.append(listed.map(parcel => parcel.line(now)))
+  }
+
+  var odd = List<Text>()
+  for index, row in export {
+    if row.number == :too_short { odd.push("row {index + 2} bad tracking order {row.order}") }
+  }
+
+  for index, mail in mailbox {
+    for oddity in mail.oddities(index + 1, tracks_of(mailbox, now), now) {
+      is_hidden = all.any(parcel => {
+        oddity.starts_with(parcel.number) and parcel.closed is some(time) and mail.sent() < time
+      })
+
+      if not is_hidden {
+        odd.push("email {index + 1} {oddity} {sender(index + 1)} \"{mail.subject()}\"")
+      }
+    }
+  }
+
+  lines.push("Doesn't make sense ({odd.size})")
+  lines + odd
+}
+
+test "the lists match the model with a shipments file" (
+  export: Export,
+  mailbox: List<Mail>,
+  morning: Morning,
+  hour: Hour,
+) with scenarios {
+  now = 24 * morning.day + hour
+  expected = expected_order_lists(export, mailbox, now, morning.stuck_after)
+  expect_lines(mailbox, now, "--shipments orders.csv {morning.options}", expected, written(export))
+}
+
+// The model's events come from the mailbox alone, so this also tests rule 14.
+test "so do the timelines" (export: Export, mailbox: List<Mail>) with scenarios {
+  now = 48 + 10
+  expected = all_listed(export, mailbox, now).flat_map(parcel => parcel.timeline())
+  expect_lines(mailbox, now, "--shipments orders.csv --timelines", expected, written(export))
 }

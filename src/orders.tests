@@ -405,3 +405,11 @@ test "a daily report's unlabeled numbers are recognized, but not inside a longer
     """
   expect run(mailbox, orders) == printed(lists)
 }
+
+test "a closed parcel's number that's only a stray is left out too" with scenarios {
+  report = "Parcel 11111111 In transit\nOrder 2 774912345678-01 Delivered"
+  (closed, count) = each(("2027-01-09", 1), ("2027-01-10", 0))
+  orders = "order,tracking,shipped,closed\n2,774912345678,2027-01-01,{closed}"
+  expect run([email("fedex", "09 09:00", report)], orders).stdout
+    .contains("Doesn't make sense ({count})")
+}
