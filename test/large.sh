@@ -25,6 +25,37 @@ expect_line 'Stuck (2,000)'
 expect_line 'Delivered (18,000)'
 expect_line "Doesn't make sense (0)"
 
+# The shop has shipped those parcels and 30,000 more, and closed every twentieth.
+awk 'BEGIN {
+  print "order,tracking,shipped,closed"
+  for (parcel = 0; parcel < 50000; parcel++) {
+    printf "%d,%d,2027-01-01,%s\n", parcel, 10000000 + parcel, parcel % 20 ? "" : "2027-01-10"
+  }
+}' > orders
+"$PROGRAM" mailbox --now 2027-02-01 --shipments orders > out
+expect_line '50,000 parcels in 98,000 emails, 2,500 closed, as of 2027-02-01 00:00'
+expect_line 'Stuck (29,500)'
+expect_line 'Delivered (18,000)'
+
+# One report has them all in groups, and as many that the file lacks.
+awk 'BEGIN {
+  print "From a@post.example Mon Jan 11 09:00:00 2027\n"
+  for (parcel = 0; parcel < 50000; parcel++) {
+    printf "Order %d  100%d %04d  Delivered\n", parcel, parcel / 10000, parcel % 10000
+    printf "Order %d  200%d %04d  In transit\n", parcel, parcel / 10000, parcel % 10000
+  }
+}' | "$PROGRAM" - --now 2027-02-01 --shipments orders > out
+expect_line 'Delivered (50,000)'
+expect_line "Doesn't make sense (50,000)"
+
+# One order has every parcel, and then one parcel has every order.
+sed '2,$s/^[0-9]*/7/' orders > one_order
+"$PROGRAM" - --now 2027-02-01 --shipments one_order --order 7 < /dev/null > out
+expect_line '10049999: no news (order 7)'
+sed 's/,100[0-9]*,/,11111111,/' orders > one_parcel
+"$PROGRAM" - --now 2027-02-01 --shipments one_parcel --order 49999 < /dev/null > out
+echo "11111111: no news (order $(seq -s ', ' 0 49999))" | cmp - out
+
 # Writes one email that has a first line, and then 50,000 numbered copies of a pattern. It may have
 # a subject too.
 read_huge_email() {
