@@ -22,8 +22,11 @@ pub fn OwnNumbers.has(self, number: Str) -> Bool {
 
 // Says whether a word is one of the numbers, and isn't part of a longer one.
 pub fn OwnNumbers.is_at(self, passage: Passage, at: Int) -> Bool {
+  if @sorted.is_empty() { return false }
   word = passage.word(at)
-  @first_with_prefix(word) == word and is_detached(passage, at, at + 1)
+  hedges.is_long_number(word)
+    and @first_with_prefix(word) == word
+    and is_detached(passage, at, at + 1)
 }
 
 // Returns each run of several words, `first..end`, that spells one of the numbers.

@@ -114,8 +114,12 @@ fn read_day_first(text: Str, today: Date) -> (Date, Str)? {
 fn read_month(text: Str) -> (Int, Str)? {
   (word, rest) = split_run(text, letters)
   if word.size < 3 { return none }
-  index =
-    try time.month_names.find_where(name => name.first_bytes(word.size).equals_no_case_ascii(word))
+
+  // Every word of an email comes here, and its first letter rules out most months quickly.
+  index = try time.month_names.find_where(name => {
+    name[0].lower_ascii() == word[0] and name.first_bytes(word.size).equals_no_case_ascii(word)
+  })
+
   (index + 1, if word.size < time.month_names[index].size { rest.trim_prefix(".") } else { rest })
 }
 

@@ -12,10 +12,11 @@ pub fn find_all(passage: Passage, own: OwnNumbers) -> List<Found> {
   var found = List<Found>(), at = 0
   while at < passage.words.size {
     is_listed = found.last() is some(previous) and continues_list(passage, previous, at)
-    if (number_at(passage, at, is_listed) else own_number_at(passage, at, own)) is some(next) {
+    if number_at(passage, at, is_listed) is some(next) {
       at = next.end
       found.push(next)
     } else {
+      if own.is_at(passage, at) { found.push(joined(passage, at, at + 1)) }
       at += 1
     }
   }
@@ -30,8 +31,10 @@ pub fn find_possible(passage: Passage, own_sizes: Set<Int>) -> List<Found> {
   var found = List<Found>(), at = 0
   while at < passage.words.size {
     end = if own_sizes.is_empty() { at + 1 } else { end_of_digit_groups(passage, at) }
+    written = passage.text[passage.words[at].start..passage.words[end - 1].end]
     if not passage.words[at].is_in_link
-        and (end > at + 1 or passage.word(at).size >= shortest_number) {
+        and written.size >= shortest_number
+        and has_enough_digits(written) {
       next = joined(passage, at, end)
       if may_be_number(next.number)
           or (own_sizes.has(next.number.size) and is_plausible(next.number)) {
@@ -86,14 +89,6 @@ fn number_at(passage: Passage, at: Int, is_listed: Bool) -> Found? {
   }
 
   none
-}
-
-fn own_number_at(passage: Passage, at: Int, own: OwnNumbers) -> Found? {
-  if is_plausible(passage.word(at)) and own.is_at(passage, at) {
-    joined(passage, at, at + 1)
-  } else {
-    none
-  }
 }
 
 fn joined(passage: Passage, first: Int, end: Int) -> Found {
