@@ -15,6 +15,41 @@ pub data Entry { number: Text, news: News, orders: List<Text>, closing: Closing 
 // Returns the parcels in the order that the mailbox first reports them, and then those with no
 // news in the file's order.
 pub fn all(merger: Merger, shipments: Shipments) -> List<Entry> {
+  // Rule 12: each parcel that has been shipped is there, and none is there twice.
+  claim every number, shipment in shipments.by_number {
+    if shipment.shipped <= merger.now { result.any(entry => entry.number == number) }
+  }
+
+  claim every later in 0..result.size {
+    every earlier in 0..later { result[earlier].number != result[later].number }
+  }
+
+  // Each of the mailbox's parcels keeps its journey, and no other parcel has one.
+  spec mailed = merger.parcels()
+  claim mailed.size <= result.size and every at, entry in result {
+    if at < mailed.size {
+      entry.number == mailed[at].number and entry.news == :reported(mailed[at].journey)
+    } else {
+      shipments.by_number.get(entry.number) is some(shipment)
+        and entry.news == :no_news(shipment.shipped)
+    }
+  }
+
+  // Rule 13: a parcel is closed exactly when the file says so, and all its progress was told by
+  // then.
+  claim every entry in result {
+    if shipments.by_number.get(entry.number)?.closed is some(time) {
+      entry.closing
+        == if is_old_news(entry.number, entry.news, merger.tellings, time) {
+          Closing.closed(time)
+        } else {
+          Closing.reopened
+        }
+    } else {
+      entry.closing == :open
+    }
+  }
+
   reported = merger.parcels().map(parcel => {
     shipment = shipments.by_number.get(parcel.number)
     Entry {
@@ -30,6 +65,18 @@ pub fn all(merger: Merger, shipments: Shipments) -> List<Entry> {
     closing = shipment.closed.map(time => Closing.closed(time)) else :open
     Entry { number, news: :no_news(shipment.shipped), orders: shipment.orders.keys(), closing }
   })
+}
+
+spec fn is_old_news(parcel: Str, news: News, tellings: Tellings, closed: Moment) -> Bool {
+  :reported(journey) = news else return true
+  every step in journey.steps {
+    if step.is_progress {
+      tellings.was_told_before(
+        Update { parcel, state: step.event.state, time: step.event.time },
+        closed,
+      )
+    }
+  }
 }
 
 // Progress reopens a parcel unless the owner had been told of it by the closing time.
@@ -49,6 +96,11 @@ pub fn Closing.hides(self, sent: Moment?) -> Bool {
 }
 
 pub fn News.standing(self, now: Moment, stuck_after: Duration) -> Standing {
+  // A parcel that no carrier has mentioned never passes for one that has arrived.
+  claim if self is :no_news(shipped) {
+    result is :stuck | :on_the_way and (result == :stuck) == (now - shipped >= stuck_after)
+  }
+
   match self {
     :reported(journey) => journey.standing(now, stuck_after)
     :no_news(shipped) => if now - shipped >= stuck_after { :stuck } else { :on_the_way }

@@ -43,6 +43,7 @@ pub type Merger {
 
 pub fn Merger.new(now: Moment) -> Merger {
   claim result.now == now and result.sources.is_empty()
+  claim result.tellings == Tellings()
 
   Merger { now, tellings: Tellings(), ledger: Ledger() }
 }
@@ -64,6 +65,15 @@ pub fn Merger.add(edit self, email: Email, phrasebook: Phrasebook, local: Zone) 
   // No earlier note or event is lost, and each new one is what this email says, with its number.
   claim only_adds_notes(old @notes, @notes, said, number)
   claim only_adds_events(old @ledger, @ledger, said, number)
+
+  // An event only counts as told before a time if an email that was sent before then tells it.
+  claim every update: Update {
+    every time: Moment {
+      @tellings.was_told_before(update, time)
+        == ((old @tellings).was_told_before(update, time)
+          or (said.updates.has(update) and email.sent is some(sent) and sent < time))
+    }
+  }
 
   // Rules 7, 8 and 10 hold of each delivery that's recorded from this email.
   claim every parcel: Text {
