@@ -41,7 +41,7 @@ The shipments file
 - A row whose closed time is in the future is still open, so its parcel is too.
 - A parcel with no event and a shipped time in the future isn't counted, listed or found by `--order` or `--parcel`. Once it has an event, it's listed with its orders.
 - An event that several emails tell reopens a parcel only if none of them was sent before the closing time, whatever their order in the mailbox.
-- A number from the file counts in a link, but not in groups there. Its groups may have any size, and a tab or two spaces don't join them.
+- A number from the file counts in a link, but not in groups there. Its groups may have any size, and a tab or two spaces don't join them. Hyphens only do after a label.
 - It's part of a longer number if a hyphen joins it to a word with a digit or of up to 4 letters, or a period joins it to digits. One in groups also is if a single space parts it from a word of under 8 characters with a digit, unless that's a date, a time or follows "order".
 - In an email with a number from the file, a stray (see below) may also be in groups of up to 4 digits, or be as short as that number. So a report's row whose number the file lacks is listed, and doesn't go to the parcel above.
 

@@ -3,6 +3,7 @@ import extra/mime
 import server/scenarios { CommandResult, run_command, start_command, write_file }
 
 const morning: [u8] = embed "../examples/morning.mbox"
+const orders: [u8] = embed "../examples/orders.csv"
 
 fn with_tool(scene: fn()) {
   scenarios.run(
@@ -41,6 +42,26 @@ test "the morning's lists, from a file or from standard input" with scenarios {
   with_tool(() => {
     expect run_command("morning --now 2027-01-07T08:00") == CommandResult { stdout: morning_lists }
     expect run_command("- --now 2027-01-07T08:00", input: morning).stdout == morning_lists
+  })
+}
+
+test "the morning's lists with the sample orders" with scenarios {
+  with_tool(() => {
+    write_file("orders", orders)
+    lists = run_command("morning --now 2027-01-07T08:00 --shipments orders").stdout
+    expect lists.starts_with("4 parcels in 7 emails, 1 closed, as of 2027-01-07 08:00\n")
+    expect lists.contains("Stuck (1)\n  15501234567890  no news  shipped 2026-12-30 00:00 (8 days)")
+  })
+}
+
+test "the file's times are in the local zone" with scenarios {
+  with_tool(() => {
+    write_file(
+      "orders",
+      "order,tracking,shipped\n1,11111111,2027-01-05\n2,22222222,2027-01-05T12:00Z",
+    )
+    lists = run_command("TZ=EST5 empty --now 2027-01-07 --shipments orders").stdout
+    expect lists.contains("shipped 2027-01-05 00:00") and lists.contains("shipped 2027-01-05 07:00")
   })
 }
 
@@ -151,4 +172,17 @@ test "a damaged mailbox still gives a report" (position: u16, new_byte: u8?) wit
   index = start + Int(position) % (morning.size - start)
   if new_byte is some(byte) { input[index] = byte } else { input.truncate(index) }
   with_tool(() => { expect run_command("-", input: input).exit_code == 0 })
+}
+
+test "a damaged shipments file gives a report, or is refused" (position: u8, new_byte: u8?)
+    with scenarios {
+  var file = copy orders
+  index = Int(position) % orders.size
+  if new_byte is some(byte) { file[index] = byte } else { file.truncate(index) }
+  with_tool(() => {
+    write_file("orders", file)
+    outcome = run_command("morning --now 2027-01-07 --shipments orders")
+    expect outcome.exit_code
+      == if outcome.stderr.starts_with("parcels: can't read the shipments") { 2 } else { 0 }
+  })
 }
