@@ -38,6 +38,7 @@ The shipments file
 - It's UTF-8, with commas. Broken quoting makes it unreadable. If two columns have one name, the first is used, and the cells that a short row lacks are empty.
 - Rows are numbered as in a spreadsheet, so blank lines count, and line breaks inside a cell don't.
 - A tracking number's letters are A to Z. Orders are compared exactly, case included.
+- A bad row's number isn't looked for in emails, even if it's only the order or a time that's bad.
 - A row whose closed time is in the future is still open, so its parcel is too.
 - A parcel with no event and a shipped time in the future isn't counted, listed or found by `--order` or `--parcel`. Once it has an event, it's listed with its orders.
 - An event that several emails tell reopens a parcel only if none of them was sent before the closing time, whatever their order in the mailbox.

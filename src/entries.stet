@@ -35,8 +35,14 @@ pub fn all(merger: Merger, shipments: Shipments) -> List<Entry> {
     }
   }
 
-  // Rule 13: a parcel is closed exactly when the file says so, and all its progress was told by
-  // then.
+  claim every entry in result {
+    match shipments.by_number.get(entry.number) {
+      some(shipment) => entry.orders == shipment.orders.keys()
+      none => entry.orders.is_empty()
+    }
+  }
+
+  // Rule 13: a parcel is only closed if all its progress was told before its closing time.
   claim every entry in result {
     if shipments.by_number.get(entry.number)?.closed is some(time) {
       entry.closing
