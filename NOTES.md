@@ -1,24 +1,25 @@
 # Notes
 
 ## Open questions about the spec
-- **Should a delay notice take a parcel with no news off the stuck list?** Here it does if it's the parcel's first event, for `--stuck-after` days. Rule 11 would keep it stuck, but the owner's own example has such a parcel on the way, 13 days after it was shipped.
-- **Should an email with no date at all reopen a parcel?** Progress from one would, but such an email gives no event. It's always listed as "no date", and the parcel stays closed. Without a Date header, an email was sent at the time on the mbox's separator line.
+- **Should `--since` show a parcel that has become stuck since then?** Here it doesn't, as the ticket says: a stuck parcel has no new event, so it's quiet. An owner who only ever runs with `--since` may never see it under Stuck.
+- **Should a delay notice be able to close a reopened parcel again?** It can in one case, where rule 11 meets the rule for closing. The parcel was reopened only by "accepted", and a later notice dates a delay between its label and that event. "Accepted" is then flagged, so it isn't progress, and the parcel counts as closed even if it was stuck. The flagged line is still under "Doesn't make sense".
 
 ## Rules that must always hold
 1. A parcel's timeline is in the order that things happened, however late an email came. Ties are in the order of the mailbox.
 2. An event is recorded once, however often I'm told of it, and none is lost or given to another parcel.
 3. An impossible update is flagged, and never changes the parcel's state. A delivered parcel stays delivered.
 4. I'm never told that a parcel was delivered because an email says that it will be, or wasn't.
-5. A parcel that has stopped moving is listed as stuck, unless I've closed it, and one that has arrived never is.
+5. A parcel that has stopped moving is listed as stuck, unless I've closed it or it's quiet, and one that has arrived never is.
 6. An email that can't be understood is listed, and not silently skipped. Closing a parcel only hides the lines that begin with its number, from emails sent before then.
 7. If an email's subject gives my parcel another state, I'm told that it was delivered only when the email also says when.
 8. A promise of delivery, or a delivery back to me, never puts a parcel under Delivered.
 9. A row's status is never given to the parcel of another row. Where that can't be told, I see the email listed.
 10. A subject alone never delivers a parcel that the body plainly says wasn't delivered.
-11. A notice that only says my parcel is late or hasn't moved never takes it off the stuck list, unless it's the parcel's first event (see the open question).
-12. Every parcel that I've shipped is on exactly one list or counted as closed, unless its row is listed as bad.
+11. A notice that only says my parcel is late or hasn't moved never takes it off the stuck list.
+12. Every parcel that I've shipped is on exactly one list, or is counted as closed or quiet, unless its row is listed as bad.
 13. Closing a parcel never hides progress that I'm told of afterwards.
 14. The shipments file's orders and times never change a parcel's events.
+15. `--since` never hides a parcel with an event that I'm first told of at or after its time.
 
 ## Other rules
 Parcels and lists
@@ -28,7 +29,10 @@ Parcels and lists
 - A return after a delivery is flagged, since a customer's return travels under a new number.
 - A parcel's first event may have any state.
 - Progress is a scan in transit, or a change to any state but delayed. So delay notices, and reminders of any state but in transit, don't keep a parcel off the stuck list.
-- Unfinished parcels are listed longest wait first, and finished ones newest first. They stay listed as long as their emails are in the mailbox, unless they're closed.
+- A return to the same state after a delay restarts the wait, unless every email that tells of it was sent before any that tells of the delay. It was only a reminder when it came, and a backdated notice doesn't make it more (rule 11).
+- Unfinished parcels are listed longest wait first, and finished ones newest first. They stay listed as long as their emails are in the mailbox, unless they're closed or quiet.
+- An event is new to `--since` only if none of the emails that tell it was sent before that time, whatever their order in the mailbox. A line under "Doesn't make sense" that gives no event, such as an update in the future, doesn't keep its parcel from being quiet.
+- `--since` may be the current time. It's checked even with `--timelines`, `--parcel` or `--order`, where it has no effect.
 - An update dated after the current time is listed as not making sense, and is left out of the timeline.
 - A damaged email is read as far as possible, and is listed too.
 - A Content-Length header is believed, as mutt and Dovecot need. If another program keeps a sender's own, one that ends exactly where a later email does makes the two one email, with the first one's date and no warning.
@@ -42,6 +46,8 @@ The shipments file
 - A row whose closed time is in the future is still open, so its parcel is too.
 - A parcel with no event and a shipped time in the future isn't counted, listed or found by `--order` or `--parcel`. Once it has an event, it's listed with its orders.
 - An event that several emails tell reopens a parcel only if none of them was sent before the closing time, whatever their order in the mailbox.
+- An email with no date reopens nothing, since it gives no event. It's always listed as "no date". Without a Date header, an email was sent at the time on the mbox's separator line.
+- A parcel whose only progress is a first event of delayed waits from when it was shipped, if that's before the event. Further delays and flagged events don't change that.
 - A number from the file counts in a link, but not in groups there. Its groups may have any size, and a tab or two spaces don't join them. Hyphens only do after a label.
 - It's part of a longer number if a hyphen joins it to a word with a digit or of up to 4 letters, or a period joins it to digits. One in groups also is if a single space parts it from a word of under 8 characters with a digit, unless that's a date, a time or follows "order".
 - In an email with a number from the file, a stray (see below) may also be in groups of up to 4 digits, or be as short as that number. So a report's row whose number the file lacks is listed, and doesn't go to the parcel above.
