@@ -1,11 +1,12 @@
 // Matches the mailbox's parcels to the shop's shipments.
-import ./journey { Journey, Standing, Step }
+import ./journey { Journey, Step }
 import ./merger { Merger, Parcel }
 import ./shipments { Shipments }
 import ./tellings { Tellings }
 import ./updates { Update }
+import ./waits { Standing, Wait }
 
-pub type News = reported(Journey) | no_news(shipped: Moment)
+pub type News = reported(Journey, Wait) | no_news(shipped: Moment)
 
 pub type Closing = open | closed(Moment) | reopened
 
@@ -28,7 +29,8 @@ pub fn all(merger: Merger, shipments: Shipments) -> List<Entry> {
   spec mailed = merger.parcels()
   claim mailed.size <= result.size and every at, entry in result {
     if at < mailed.size {
-      entry.number == mailed[at].number and entry.news == :reported(mailed[at].journey)
+      wait = waits.of(mailed[at].journey, shipments.by_number.get(entry.number)?.shipped)
+      entry.number == mailed[at].number and entry.news == :reported(mailed[at].journey, wait)
     } else {
       shipments.by_number.get(entry.number) is some(shipment)
         and entry.news == :no_news(shipment.shipped)
@@ -60,7 +62,7 @@ pub fn all(merger: Merger, shipments: Shipments) -> List<Entry> {
     shipment = shipments.by_number.get(parcel.number)
     Entry {
       number: parcel.number,
-      news: :reported(parcel.journey),
+      news: :reported(parcel.journey, waits.of(parcel.journey, shipment?.shipped)),
       orders: shipment?.orders.keys() else [],
       closing: closing_of(parcel, shipment?.closed, merger.tellings),
     }
@@ -74,7 +76,7 @@ pub fn all(merger: Merger, shipments: Shipments) -> List<Entry> {
 }
 
 spec fn is_old_news(parcel: Str, news: News, tellings: Tellings, closed: Moment) -> Bool {
-  :reported(journey) = news else return true
+  :reported(journey, _) = news else return true
   every step in journey.steps {
     if step.is_progress {
       tellings.was_told_before(
@@ -108,29 +110,28 @@ pub fn News.standing(self, now: Moment, stuck_after: Duration) -> Standing {
   }
 
   match self {
-    :reported(journey) => journey.standing(now, stuck_after)
-    :no_news(shipped) => if now - shipped >= stuck_after { :stuck } else { :on_the_way }
+    :reported(journey, wait) => wait.standing(journey.state, now, stuck_after)
+    :no_news(_) => @wait().standing(none, now, stuck_after)
   }
 }
 
-// When the parcel was last known to move.
-pub fn News.since(self) -> Moment {
+pub fn News.wait(self) -> Wait {
   match self {
-    :reported(journey) => journey.last_progress
-    :no_news(shipped) => shipped
+    :reported(_, wait) => wait
+    :no_news(shipped) => :shipped(shipped)
   }
 }
 
 pub fn News.label(self) -> Str {
   match self {
-    :reported(journey) => journey.state.label
+    :reported(journey, _) => journey.state.label
     :no_news(_) => "no news"
   }
 }
 
 pub fn News.steps(self) -> [Step] {
   match self {
-    :reported(journey) => journey.steps
+    :reported(journey, _) => journey.steps
     :no_news(_) => []
   }
 }

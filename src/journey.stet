@@ -1,7 +1,7 @@
 // Runs a parcel's timeline through the state machine. It starts from the first event each time,
 // because an event that arrives late can change which of the later ones make sense.
 import ./states { State, can_change }
-import ./timeline { Event, Timeline }
+import ./timeline { Event }
 
 pub data Step {
   event: Event,
@@ -12,7 +12,7 @@ pub data Step {
 pub data Journey { steps: List<Step>, state: State, last_progress: Moment }
 
 // The first event may have any state, since the mailbox can begin partway through a journey.
-spec fn state_after(events: [Event]) -> State? {
+pub spec fn state_after(events: [Event]) -> State? {
   claim (result is none) == events.is_empty()
 
   last = try events.last()
@@ -27,7 +27,7 @@ spec fn forbidden_by(earlier: [Event], event: Event) -> State? {
 
 // Progress is the first event, a scan in transit, or a change to any state but delayed. This
 // repeats `is_progress` on purpose, so that a slip there can't change the claims too.
-spec fn made_progress(events: [Event], at: Int) -> Bool {
+pub spec fn made_progress(events: [Event], at: Int) -> Bool {
   event = events.get(at) else return false
   before = state_after(events[..at]) else return true
   can_change(before, event.state) and match event.state {
@@ -96,49 +96,4 @@ pub fn replay(events: [Event]) -> Journey {
   }
 
   Journey { steps, state, last_progress }
-}
-
-// The lists that a parcel can be on.
-pub type Standing = stuck | delivered | returned | on_the_way
-
-pub fn Journey.standing(self, now: Moment, stuck_after: Duration) -> Standing {
-  claim (result == :delivered) == (@state == :delivered)
-  claim (result == :returned) == (@state == :returned)
-  claim (result == :stuck)
-    == (@state is not :delivered | :returned and now - @last_progress >= stuck_after)
-
-  if @state == :delivered { return :delivered }
-  if @state == :returned { return :returned }
-  if now - @last_progress >= stuck_after { :stuck } else { :on_the_way }
-}
-
-// The whole rule, from a parcel's timeline to its list.
-pub proof fn stuck_means_no_recent_progress(timeline: Timeline, now: Moment, limit: Duration) {
-  require not timeline.events.is_empty()
-
-  spec events = timeline.events
-  claim (replay(events).standing(now, limit) == :stuck)
-    == (state_after(events) is not some(:delivered | :returned) and every at, event in events {
-      if made_progress(events, at) { now - event.time >= limit }
-    })
-}
-
-// A carrier can't keep a parcel off the stuck list by apologizing for it.
-pub proof fn delay_notices_hide_nothing(timeline: Timeline, now: Moment, limit: Duration) {
-  require timeline.events.any(event => now - event.time >= limit)
-  require timeline.events.all(event => now - event.time >= limit or event.state == :delayed)
-
-  claim replay(timeline.events).standing(now, limit) != :on_the_way
-}
-
-// The owner isn't sent to chase a parcel that has arrived, or that was just seen moving.
-pub proof fn no_false_alarm(timeline: Timeline, now: Moment, limit: Duration) {
-  require not timeline.events.is_empty()
-
-  claim every step in replay(timeline.events).steps {
-    is_moving = step.event.state == :in_transit and now - step.event.time < limit
-    if step.flagged_in is none and (step.event.state is :delivered | :returned or is_moving) {
-      replay(timeline.events).standing(now, limit) != :stuck
-    }
-  }
 }

@@ -35,17 +35,6 @@ test "each step says whether it's progress" {
   expect journey.steps.map(step => step.is_progress) == [true, false, false, true, true, false]
 }
 
-test "a parcel is stuck from the moment that its time is up" {
-  journey = journey_of([each(:label_created, :in_transit, :returning)])
-  expect journey.standing(day(5) - 1s, 120h) == :on_the_way
-  expect journey.standing(day(5), 120h) == :stuck
-}
-
-test "a parcel that has arrived is never stuck" {
-  expect journey_of([:delivered]).standing(day(9999), 120h) == :delivered
-  expect journey_of([:returned]).standing(day(9999), 120h) == :returned
-}
-
 test "a journey ends the same without its flagged events" (first: State, rest: List<State>) {
   journey = journey_of([first] + rest)
   clean = replay(journey.steps.filter(step => step.flagged_in is none).map(step => step.event))

@@ -202,7 +202,14 @@ fn counted(count: Int, noun: Str) -> Text { "{count} {noun}{if count == 1 { "" }
 
 data Row { status: Status, hour: Int, email: Int, flagged_in: Status?, is_progress: Bool }
 
-data Track { parcel: Parcel, rows: List<Row>, status: Status, moved: Int, carrier: Text }
+data Track {
+  parcel: Parcel,
+  rows: List<Row>,
+  status: Status,
+  moved: Int,
+  carrier: Text,
+  verb: Text = "last moved",
+}
 
 fn track_of(parcel: Parcel, mailbox: [Mail], now: Int) -> Track {
   var rows = List<Row>(), current: Status? = none, moved = 0, carrier = ""
@@ -264,7 +271,7 @@ fn Track.has_arrived(self) -> Bool { @status is :delivered | :returned }
 fn Track.line(self, now: Int) -> Text {
   if @has_arrived() { return "{@parcel.number} {shown(@moved)} {@carrier}" }
   days = counted((now - @moved) / 24, "day")
-  "{@parcel.number} {@status.label} last moved {shown(@moved)} ({days}) {@carrier}"
+  "{@parcel.number} {@status.label} {@verb} {shown(@moved)} ({days}) {@carrier}"
 }
 
 // Returns what doesn't make sense about one email.
@@ -428,6 +435,16 @@ data Listed {
   is_reopened: Bool,
 }
 
+// If the only progress is a first event of delayed, the wait runs from an earlier shipping.
+fn Track.after_shipping(self, shipped: Int?) -> Track {
+  is_only_late = @rows[0].status == :delayed and @rows.count(row => row.is_progress) == 1
+  if is_only_late and shipped is some(hour) and hour < @rows[0].hour {
+    return Track { ..self, moved: hour, verb: "shipped" }
+  }
+
+  self
+}
+
 fn listed_of(number: Str, track: Track?, export: [Shipped], mailbox: [Mail], now: Int) -> Listed {
   rows = export.filter(row => row.number.text == number)
   orders = Set.of(rows.map(row => "{row.order}")).keys().join(", ")
@@ -441,10 +458,12 @@ fn listed_of(number: Str, track: Track?, export: [Shipped], mailbox: [Mail], now
     row.is_progress and telling.all(mail => mail.sent() >= time)
   })
 
+  shipped = rows.map(row => row.shipped.hour).min()
+  waiting = track.map(known => known.after_shipping(shipped))
   Listed {
     number,
-    track,
-    moved: track?.moved else rows.map(row => row.shipped.hour).min() else panic("it has a row"),
+    track: waiting,
+    moved: waiting?.moved else shipped else panic("it has a row"),
     orders: if rows.is_empty() { "no order" } else { "order {orders}" },
     closed: if is_reopened { none } else { closed },
     is_reopened,

@@ -314,21 +314,66 @@ test "progress that's told from the closing time on reopens a parcel" with scena
   lists = """
     4 parcels in 8 emails, 1 closed, as of 2027-01-14 08:00
 
-    Stuck (0)
+    Stuck (1)
+      1Z999AA10123456817  delayed  shipped 2027-01-01 00:00 (13 days)  ups.example  order 1004 (reopened)
 
     Delivered (1)
       1Z999AA10123456784  2027-01-08 15:00  ups.example  order 1001 (reopened)
 
     Returned (0)
 
-    On the way (2)
+    On the way (1)
       1Z999AA10123456806  returning  last moved 2027-01-10 09:00 (3 days)  ups.example  order 1003 (reopened)
-      1Z999AA10123456817  delayed    last moved 2027-01-13 09:00 (0 days)  ups.example  order 1004 (reopened)
 
     Doesn't make sense (1)
       email 2  1Z999AA10123456784: label created at 2027-01-03 09:00 can't follow in transit  ups.example "Update"
     """
   expect run(mailbox, orders) == printed(lists)
+}
+
+test "a first delay notice doesn't restart the wait of a parcel that was shipped" with scenarios {
+  mailbox = [
+    update("13 09:00", ups_a, "Delayed"),
+    update("13 09:00", ups_b, "Delayed"),
+    update("12 09:00", ups_c, "Delayed"),
+    update("13 10:00", ups_c, "In transit"),
+    update("13 11:00", ups_d, "Delayed"),
+    update("12 10:00", "1Z999AA10123456828", "Delayed"),
+  ]
+  orders = """
+    order,tracking,shipped,closed
+    1001,1Z999AA10123456784,2027-01-02,
+    1002,1Z999AA10123456795,2027-01-11,
+    1003,1Z999AA10123456806,2027-01-02,
+    1005,1Z999AA10123456828,2027-01-13,
+    """
+  lists = """
+    5 parcels in 6 emails, as of 2027-01-14 08:00
+
+    Stuck (1)
+      1Z999AA10123456784  delayed  shipped 2027-01-02 00:00 (12 days)  ups.example  order 1001
+
+    Delivered (0)
+
+    Returned (0)
+
+    On the way (4)
+      1Z999AA10123456795  delayed     shipped 2027-01-11 00:00 (3 days)     ups.example  order 1002
+      1Z999AA10123456828  delayed     last moved 2027-01-12 10:00 (1 day)   ups.example  order 1005
+      1Z999AA10123456806  in transit  last moved 2027-01-13 10:00 (0 days)  ups.example  order 1003
+      1Z999AA10123456817  delayed     last moved 2027-01-13 11:00 (0 days)  ups.example  no order
+
+    Doesn't make sense (0)
+    """
+  expect run(mailbox, orders) == printed(lists)
+}
+
+test "in a tie, such a parcel keeps the mailbox's order, ahead of those with no news"
+    with scenarios {
+  mailbox = [update("13 09:00", ups_b, "Delayed"), update("02 00:00", ups_c, "In transit")]
+  orders = "order,tracking,shipped\n1,{ups_a},2027-01-02\n2,{ups_b},2027-01-02"
+  rows = run(mailbox, orders).stdout.lines().filter(line => line.contains("(12 days)"))
+  expect rows.map(row => row.trim().cut(' ').0) == [ups_b, ups_c, ups_a]
 }
 
 const closed_on_the_10th = "order,tracking,shipped,closed\n1001,{ups_a},2027-01-01,2027-01-10"

@@ -4,10 +4,11 @@ import printf
 import unicode
 import zone { Zone }
 import ./entries { Entry }
-import ./journey { Journey, Standing, Step }
+import ./journey { Journey, Step }
 import ./merger { Merger, Oddity }
 import ./shipment_file { BadRow }
 import ./states { State }
+import ./waits { Standing, Wait }
 
 pub data Report { merger: read Merger, local: read Zone, stuck_after: Duration, shows_orders: Bool }
 
@@ -27,8 +28,8 @@ pub fn Report.lists(self, parcels: [Entry], bad_rows: [BadRow]) -> Text {
 
     // The parcels that have waited longest come first, and so do the latest arrivals.
     listed.sort_by(parcel => {
-      since = parcel.news.since().micros()
-      if standing is :delivered | :returned { -since } else { since }
+      start = parcel.news.wait().start().micros()
+      if standing is :delivered | :returned { -start } else { start }
     })
 
     text.add(section(title(standing), listed.map(parcel => @parcel_row(parcel))))
@@ -73,8 +74,8 @@ fn Report.time(self, moment: Moment) -> Text { @local.format("%Y-%m-%d %H:%M", m
 fn Report.parcel_row(self, parcel: Entry) -> List<Text> {
   var row: List<Text> = [parcel.number]
   row.append(match parcel.news {
-    :reported(journey) => @journey_cells(journey)
-    :no_news(shipped) => [parcel.news.label(), "shipped {@wait_text(shipped)}", "-"]
+    :reported(journey, wait) => @journey_cells(journey, wait)
+    :no_news(_) => [parcel.news.label(), @wait_text(parcel.news.wait()), "-"]
   })
 
   if @shows_orders {
@@ -86,17 +87,20 @@ fn Report.parcel_row(self, parcel: Entry) -> List<Text> {
   row
 }
 
-fn Report.journey_cells(self, journey: Journey) -> List<Text> {
+fn Report.journey_cells(self, journey: Journey, wait: Wait) -> List<Text> {
   latest = journey.steps.last_where(step => step.flagged_in is none)
     else panic("a parcel's state comes from one of its steps")
   carrier = @merger.source(latest.event.email).sender
   if journey.state.is_final() { return [@time(journey.last_progress), carrier] }
-  [journey.state.label, "last moved {@wait_text(journey.last_progress)}", carrier]
+  [journey.state.label, @wait_text(wait), carrier]
 }
 
-fn Report.wait_text(self, since: Moment) -> Text {
-  days = ((@merger.now - since).seconds() / 86_400).with_noun("day", "days")
-  "{@time(since)} ({days})"
+fn Report.wait_text(self, wait: Wait) -> Text {
+  days = ((@merger.now - wait.start()).seconds() / 86_400).with_noun("day", "days")
+  match wait {
+    :last_moved(time) => "last moved {@time(time)} ({days})"
+    :shipped(time) => "shipped {@time(time)} ({days})"
+  }
 }
 
 // A timeline's heading isn't in a table, so this has to replace control characters itself.
