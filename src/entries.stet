@@ -11,11 +11,14 @@ pub type News = reported(Journey, Wait) | no_news(shipped: Moment)
 pub type Closing = open | closed(Moment) | reopened
 
 // All that's known of one parcel. It has no orders if it isn't in the file.
-pub data Entry { number: Text, news: News, orders: List<Text>, closing: Closing }
+pub data Entry { number: Text, news: News, orders: List<Text>, closing: Closing, is_quiet: Bool }
+
+// Where the morning's report has a parcel. The first two are only counted.
+pub type Place = closed | quiet | listed(Standing)
 
 // Returns the parcels in the order that the mailbox first reports them, and then those with no
 // news in the file's order.
-pub fn all(merger: Merger, shipments: Shipments) -> List<Entry> {
+pub fn all(merger: Merger, shipments: Shipments, since: Moment?) -> List<Entry> {
   // Rule 12: each parcel that has been shipped is there, and none is there twice.
   claim every number, shipment in shipments.by_number {
     if shipment.shipped <= merger.now { result.any(entry => entry.number == number) }
@@ -58,6 +61,12 @@ pub fn all(merger: Merger, shipments: Shipments) -> List<Entry> {
     }
   }
 
+  // Rule 15: a parcel is only quiet if there's nothing about it that's new since then.
+  claim every entry in result {
+    entry.is_quiet
+      == (since is some(time) and was_all_known(entry.number, entry.news, merger.tellings, time))
+  }
+
   reported = merger.parcels().map(parcel => {
     shipment = shipments.by_number.get(parcel.number)
     Entry {
@@ -65,13 +74,19 @@ pub fn all(merger: Merger, shipments: Shipments) -> List<Entry> {
       news: :reported(parcel.journey, waits.of(parcel.journey, shipment?.shipped)),
       orders: shipment?.orders.keys() else [],
       closing: closing_of(parcel, shipment?.closed, merger.tellings),
+      is_quiet: since is some(time) and is_quiet(parcel, time, merger.tellings),
     }
   })
 
   reported + shipments.by_number.filter_map((number, shipment) => {
     if merger.has_parcel(number) or shipment.shipped > merger.now { return none }
-    closing = shipment.closed.map(time => Closing.closed(time)) else :open
-    Entry { number, news: :no_news(shipment.shipped), orders: shipment.orders.keys(), closing }
+    Entry {
+      number,
+      news: :no_news(shipment.shipped),
+      orders: shipment.orders.keys(),
+      closing: shipment.closed.map(time => Closing.closed(time)) else :open,
+      is_quiet: since is some(time) and shipment.shipped < time,
+    }
   })
 }
 
@@ -87,15 +102,41 @@ spec fn is_old_news(parcel: Str, news: News, tellings: Tellings, closed: Moment)
   }
 }
 
+spec fn was_all_known(parcel: Str, news: News, tellings: Tellings, since: Moment) -> Bool {
+  match news {
+    :no_news(shipped) => shipped < since
+    :reported(journey, _) => every step in journey.steps {
+      tellings.was_told_before(
+        Update { parcel, state: step.event.state, time: step.event.time },
+        since,
+      )
+    }
+  }
+}
+
 // Progress reopens a parcel unless the owner had been told of it by the closing time.
 fn closing_of(parcel: Parcel, closed: Moment?, tellings: Tellings) -> Closing {
   time = closed else return :open
   has_news = parcel.journey.steps.any(step => {
-    update = Update { parcel: parcel.number, state: step.event.state, time: step.event.time }
-    step.is_progress and not tellings.was_told_before(update, time)
+    step.is_progress and not tellings.was_told_before(parcel.update(step), time)
   })
 
   if has_news { :reopened } else { :closed(time) }
+}
+
+// Unlike closing, this counts every event, even one that's flagged or isn't progress.
+fn is_quiet(parcel: Parcel, since: Moment, tellings: Tellings) -> Bool {
+  parcel.journey.steps.all(step => tellings.was_told_before(parcel.update(step), since))
+}
+
+pub fn Entry.place(self, now: Moment, stuck_after: Duration) -> Place {
+  // A closed parcel only counts as closed, and one that's neither closed nor quiet is on its list.
+  claim (result == :closed) == (@closing is :closed(_))
+  claim (result == :quiet) == (@is_quiet and @closing is :open | :reopened)
+  claim if result is :listed(standing) { standing == @news.standing(now, stuck_after) }
+
+  if @closing is :closed(_) { return :closed }
+  if @is_quiet { :quiet } else { :listed(@news.standing(now, stuck_after)) }
 }
 
 // Says whether this leaves out a line about the parcel, from an email that was sent at this time.

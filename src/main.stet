@@ -28,6 +28,7 @@ data Options {
   phrases: cli.File?,       // a CSV file of more phrases, each with its state
   shipments: cli.File?,     // a CSV file of orders, each with its tracking number
   now: Text?,               // take this as the current time, as in 2027-01-07T08:00
+  since: Text?,             // leave the parcels with nothing new since this time off the lists
   timelines: Bool,          // print every parcel's timeline in place of the lists
   parcel: Text?,            // print this parcel's timeline in place of the lists
   order: Text?,             // print the timelines of this order's parcels in place of the lists
@@ -41,6 +42,7 @@ Options is cli.Cli {
   phrases as "--phrases FILE"
   shipments as "--shipments FILE"
   now as "--now TIME"
+  since as "--since TIME"
   parcel as "--parcel NUMBER"
   order as "--order ID"
 }
@@ -52,6 +54,16 @@ fn current_time(given: Text?, local: Zone) -> Moment {
   text = given else return Clock.now()
   local_time.parse(text, local)
     else fail BadInput { message: "--now needs a time such as 2027-01-07T08:00" }
+}
+
+fn since_time(given: Text?, now: Moment, local: Zone) -> Moment? {
+  since = local_time.parse(try given, local)
+    else fail BadInput { message: "--since needs a time such as 2027-01-07T08:00" }
+  if since > now {
+    fail BadInput { message: "--since can't be after the current time" }
+  }
+
+  since
 }
 
 fn load_phrasebook(own: cli.File?) -> Phrasebook {
@@ -115,6 +127,7 @@ fn find_order(parcels: [Entry], shipments: Shipments, order: Str) -> List<Entry>
 fn run(options: Options) -> Text {
   local = zone.local(system.time_zone()) catch e { fail BadInput { message: "{e}" } }
   now = current_time(options.now, local)
+  since = since_time(options.since, now, local)
   file = load_shipments(options.shipments, now, local)
   var phrasebook = load_phrasebook(options.phrases)
   phrasebook.own_numbers = OwnNumbers(file.shipments.by_number.keys())
@@ -122,7 +135,7 @@ fn run(options: Options) -> Text {
     fail BadInput { message: "can't read the mailbox: {e}" }
   }
 
-  parcels = entries.all(merger, file.shipments)
+  parcels = entries.all(merger, file.shipments, since)
   shows_orders = options.shipments is not none
   report = Report { merger, local, stuck_after: 24h * options.stuck_after, shows_orders }
   if options.parcel is some(typed) { return report.timelines([find_parcel(parcels, typed)]) }

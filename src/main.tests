@@ -83,6 +83,17 @@ test "times are shown in the local zone" with scenarios {
   })
 }
 
+test "--since is in the local zone too" with scenarios {
+  mailbox = "From a@b Mon Jan  4 09:30:00 2027\nSubject: Parcel 11111111 delivered\n\n"
+  (since, counts) = each(("04:30", "1 email, as of"), ("04:31", "1 email, 1 quiet, as of"))
+  with_tool(() => {
+    expect run_command(
+      "TZ=EST5 - --now 2027-01-07 --since 2027-01-04T{since}",
+      input: mailbox,
+    ).stdout.contains(counts)
+  })
+}
+
 test "an email can't send commands to the terminal" with scenarios {
   mailbox = "From a@b Mon Jan  4 09:30:05 2027\nSubject: =?utf-8?q?a=1B[2Jb?=\n\n"
   with_tool(() => {

@@ -1,7 +1,7 @@
 // Merges a mailbox's emails, one at a time, into a journey for each parcel.
 import zone { Zone }
 import ./email { Email }
-import ./journey { Journey }
+import ./journey { Journey, Step }
 import ./ledger { Ledger }
 import ./phrases { Phrasebook }
 import ./tellings { Tellings }
@@ -25,6 +25,11 @@ pub fn Oddity.number(self) -> Str? {
 pub data Note { email: Int, oddity: Oddity }
 
 pub data Parcel { number: Text, journey: Journey }
+
+// What an email says when it tells of this step.
+pub fn Parcel.update(self, step: Step) -> Update {
+  Update { parcel: @number, state: step.event.state, time: step.event.time }
+}
 
 pub type Merger {
   pub readonly now: Moment,

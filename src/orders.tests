@@ -1,39 +1,7 @@
 // Runs the whole program with a shipments file.
 import server/scenarios { CommandResult, run_command, write_file }
+import ./helpers { email, printed, refusal, run, update, ups_a, ups_b, ups_c, ups_d, usps }
 import ./main
-
-const ups_a = "1Z999AA10123456784"
-const ups_b = "1Z999AA10123456795"
-const usps = "9400100000000000000006"
-
-// `sent` is a day of January 2027 and a time, as in "09 14:00".
-fn email(carrier: Str, sent: Str, body: Str, subject: Str = "Update") -> Text {
-  (day, time) = (sent[..2], sent[3..])
-  "From a@{carrier}.example Fri Jan {day} {time}:00 2027\nFrom: a@{carrier}.example\n"
-    + "Date: {day} Jan 2027 {time}:00 +0000\nSubject: {subject}\n\n{body}\n\n"
-}
-
-fn update(sent: Str, number: Str, status: Str) -> Text {
-  carrier = if number == usps { "usps" } else { "ups" }
-  email(carrier, sent, "Tracking number: {number}\nStatus: {status}")
-}
-
-fn run(mailbox: [Text], orders: Str, options: Str = "") -> CommandResult {
-  var outcome = CommandResult {}
-  scenarios.run(main.main, autostart: false, () => {
-    write_file("mail.mbox", mailbox.join(""))
-    write_file("orders.csv", orders)
-    outcome = run_command("mail.mbox --now 2027-01-14T08:00 --shipments orders.csv {options}")
-  })
-
-  outcome
-}
-
-fn printed(text: Str) -> CommandResult { CommandResult { stdout: "{text}\n" } }
-
-fn refusal(message: Str) -> CommandResult {
-  CommandResult { exit_code: 2, stderr: "parcels: {message}\n" }
-}
 
 test "each parcel has its orders, and bad rows come before the emails" with scenarios {
   mailbox = [
@@ -251,9 +219,6 @@ test "--order needs --shipments, and can't go with --parcel" with scenarios {
     expect outcome.exit_code == 2 and outcome.stdout == "" and outcome.stderr.contains(reason)
   })
 }
-
-const ups_c = "1Z999AA10123456806"
-const ups_d = "1Z999AA10123456817"
 
 test "closed parcels are left off, with the lines from before they were closed" with scenarios {
   mailbox = [

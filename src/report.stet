@@ -3,7 +3,7 @@
 import printf
 import unicode
 import zone { Zone }
-import ./entries { Entry }
+import ./entries { Entry, Place }
 import ./journey { Journey, Step }
 import ./merger { Merger, Oddity }
 import ./shipment_file { BadRow }
@@ -17,14 +17,14 @@ const subject_columns = 50
 pub fn Report.lists(self, parcels: [Entry], bad_rows: [BadRow]) -> Text {
   emails = @merger.email_count().with_noun("email", "emails")
   var text = "{parcels.size.with_noun("parcel", "parcels")} in {emails}"
-  shown = parcels.filter(parcel => parcel.closing is not :closed(_))
-  if shown.size < parcels.size {
-    text.add(", {(parcels.size - shown.size).with_commas()} closed")
+  for (place, word) in [(Place.closed, "closed"), (Place.quiet, "quiet")] {
+    count = parcels.count(parcel => @place(parcel) == place)
+    if count > 0 { text.add(", {count.with_commas()} {word}") }
   }
 
   text.add(", as of {@time(@merger.now)}\n")
   for standing in Standing.all {
-    var listed = shown.filter(parcel => parcel.news.standing(@merger.now, @stuck_after) == standing)
+    var listed = parcels.filter(parcel => @place(parcel) == :listed(standing))
 
     // The parcels that have waited longest come first, and so do the latest arrivals.
     listed.sort_by(parcel => {
@@ -38,6 +38,8 @@ pub fn Report.lists(self, parcels: [Entry], bad_rows: [BadRow]) -> Text {
   text.add(section("Doesn't make sense", bad_rows.map(bad => bad_row(bad)) + @odd_rows(parcels)))
   text
 }
+
+fn Report.place(self, parcel: Entry) -> Place { parcel.place(@merger.now, @stuck_after) }
 
 pub fn Report.timelines(self, parcels: [Entry]) -> Text {
   parcels
