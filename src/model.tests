@@ -425,6 +425,15 @@ fn Mail.sent(self) -> Int {
   }
 }
 
+// Returns when each email that tells of this row was sent.
+fn times_told(parcel: Parcel, row: Row, mailbox: [Mail]) -> List<Int> {
+  telling = mailbox.filter(mail => mail.reports().any(report => {
+    report.parcel == parcel and report.status == row.status and report.hour == row.hour
+  }))
+
+  telling.map(mail => mail.sent())
+}
+
 // A parcel with no news has no track. `closed` is none for one that's open or reopened.
 data Listed {
   number: Text,
@@ -451,11 +460,7 @@ fn listed_of(number: Str, track: Track?, export: [Shipped], mailbox: [Mail], now
   closings = rows.filter_map(row => row.closed?.hour).filter(hour => hour <= now)
   closed = if closings.size == rows.size { closings.min() } else { none }
   is_reopened = closed is some(time) and track is some(known) and known.rows.any(row => {
-    telling = mailbox.filter(mail => mail.reports().any(report => {
-      report.parcel == known.parcel and report.status == row.status and report.hour == row.hour
-    }))
-
-    row.is_progress and telling.all(mail => mail.sent() >= time)
+    row.is_progress and times_told(known.parcel, row, mailbox).all(sent => sent >= time)
   })
 
   shipped = rows.map(row => row.shipped.hour).min()
@@ -490,6 +495,12 @@ fn Listed.heading(self, now: Int, stuck_after: Int) -> Str {
   if now - @moved >= 24 * stuck_after { "Stuck" } else { "On the way" }
 }
 
+fn Listed.is_quiet(self, since: Int?, mailbox: [Mail]) -> Bool {
+  time = since else return false
+  track = @track else return @moved < time
+  track.rows.all(row => times_told(track.parcel, row, mailbox).any(sent => sent < time))
+}
+
 fn Listed.line(self, now: Int) -> Text {
   start = @track.map(track => track.line(now))
     else "{@number} no news shipped {shown(@moved)} ({counted((now - @moved) / 24, "day")}) -"
@@ -507,16 +518,18 @@ fn expected_order_lists(
   mailbox: [Mail],
   now: Int,
   stuck_after: Int,
+  since: Int? = none,
 ) -> List<Text> {
   all = all_listed(export, mailbox, now)
-  closed = all.count(parcel => parcel.closed is not none)
-  totals = "{counted(all.size, "parcel")} in {counted(mailbox.size, "email")}"
-  var lines: List<Text> = [
-    "{totals}{if closed > 0 { ", {closed} closed" } else { "" }}, as of {shown(now)}",
-  ]
+  open = all.filter(parcel => parcel.closed is none)
+  fresh = open.filter(parcel => not parcel.is_quiet(since, mailbox))
+  var totals = "{counted(all.size, "parcel")} in {counted(mailbox.size, "email")}"
+  if open.size < all.size { totals.add(", {all.size - open.size} closed") }
+  if fresh.size < open.size { totals.add(", {open.size - fresh.size} quiet") }
+  var lines: List<Text> = ["{totals}, as of {shown(now)}"]
   for heading in ["Stuck", "Delivered", "Returned", "On the way"] {
-    listed = all
-      .filter(parcel => parcel.closed is none and parcel.heading(now, stuck_after) == heading)
+    listed = fresh
+      .filter(parcel => parcel.heading(now, stuck_after) == heading)
       .sorted_by(parcel => if heading is "Stuck" | "On the way" {
         parcel.moved
       } else {
@@ -557,6 +570,20 @@ test "the lists match the model with a shipments file" (
   now = 24 * morning.day + hour
   expected = expected_order_lists(export, mailbox, now, morning.stuck_after)
   expect_lines(mailbox, now, "--shipments orders.csv {morning.options}", expected, written(export))
+}
+
+test "the lists match the model with --since" (
+  export: Export,
+  mailbox: List<Mail>,
+  morning: Morning,
+  hour: Hour,
+  time: Time,
+) with scenarios {
+  now = 24 * morning.day + hour
+  since = min(time.hour, now)  // A later time is refused.
+  expected = expected_order_lists(export, mailbox, now, morning.stuck_after, since)
+  options = "--shipments orders.csv --since {shown(since).replace(" ", "T")} {morning.options}"
+  expect_lines(mailbox, now, options, expected, written(export))
 }
 
 // The model's events come from the mailbox alone, so this also tests rule 14.
