@@ -32,7 +32,7 @@ pub fn all(merger: Merger, shipments: Shipments, since: Moment?) -> List<Entry> 
   spec mailed = merger.parcels()
   claim mailed.size <= result.size and every at, entry in result {
     if at < mailed.size {
-      wait = waits.of(mailed[at].journey, shipments.by_number.get(entry.number)?.shipped)
+      wait = waits.of(mailed[at], shipments.by_number.get(entry.number)?.shipped, merger.tellings)
       entry.number == mailed[at].number and entry.news == :reported(mailed[at].journey, wait)
     } else {
       shipments.by_number.get(entry.number) is some(shipment)
@@ -71,7 +71,7 @@ pub fn all(merger: Merger, shipments: Shipments, since: Moment?) -> List<Entry> 
     shipment = shipments.by_number.get(parcel.number)
     Entry {
       number: parcel.number,
-      news: :reported(parcel.journey, waits.of(parcel.journey, shipment?.shipped)),
+      news: :reported(parcel.journey, waits.of(parcel, shipment?.shipped, merger.tellings)),
       orders: shipment?.orders.keys() else [],
       closing: closing_of(parcel, shipment?.closed, merger.tellings),
       is_quiet: since is some(time) and is_quiet(parcel, time, merger.tellings),

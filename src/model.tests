@@ -211,6 +211,17 @@ data Track {
   verb: Text = "last moved",
 }
 
+// Leaving out the delays that were only told afterwards, the row repeats the status before it.
+fn was_reminder(parcel: Parcel, latest: Row, earlier: [Row], mailbox: [Mail]) -> Bool {
+  told = times_told(parcel, latest, mailbox).max() else panic("an email told of it")
+  known = earlier.filter(row => {
+    row.flagged_in is none
+      and (row.status != :delayed or times_told(parcel, row, mailbox).any(sent => sent <= told))
+  })
+
+  latest.status != :in_transit and known.last()?.status == latest.status
+}
+
 fn track_of(parcel: Parcel, mailbox: [Mail], now: Int) -> Track {
   var rows = List<Row>(), current: Status? = none, moved = 0, carrier = ""
   for hour in 10..=min(13, now) {
@@ -224,16 +235,18 @@ fn track_of(parcel: Parcel, mailbox: [Mail], now: Int) -> Track {
           and (current is none
             or status == :in_transit
             or (status != :delayed and current != status))
-        rows.push(Row {
+        latest = Row {
           status,
           hour,
           email: index + 1,
           flagged_in: if is_flagged { current } else { none },
           is_progress,
-        })
+        }
 
+        if is_progress and not was_reminder(parcel, latest, rows, mailbox) { moved = hour }
+        rows.push(latest)
         if is_flagged { continue }
-        if is_progress { moved = hour }
+        current = status
         current = status
         carrier = sender(index + 1)
       }
@@ -379,6 +392,19 @@ test "deliveries and returns in one email match the model" with scenarios {
     ),
   ]
   expect_timelines(mailbox)
+}
+
+// Nor do they often repeat a status around a delay. Only a sentence is sent later than its event.
+test "a status that's repeated after a delay matches the model" with scenarios {
+  status: Status = each(:in_transit, :out_for_delivery, :delivery_failed, :ready_for_pickup)
+  mailbox: List<Mail> = [
+    :single(Report { parcel: :ups, status, hour: 10 }, :header_date),
+    :single(Report { parcel: :ups, status, hour: 13 }, each(:header_date, :sentence)),
+    :single(Report { parcel: :ups, status: :delayed, hour: 11 }, each(:header_date, :sentence)),
+    :single(Report { parcel: :ups, status: each(:accepted, :delayed), hour: 12 }, :sentence),
+  ]
+  now = 24 * 5 + 12
+  expect_lines(mailbox, now, "", expected_lists(mailbox, now, 5))
 }
 
 // The shop ships the mailbox's parcels, and two that no email mentions.

@@ -341,6 +341,21 @@ test "in a tie, such a parcel keeps the mailbox's order, ahead of those with no 
   expect rows.map(row => row.trim().cut(' ').0) == [ups_b, ups_c, ups_a]
 }
 
+test "a backdated delay notice doesn't turn a reminder into progress" with scenarios {
+  stuck = ["02 09:00", "12 09:00"].map(sent => update(sent, ups_a, "Ready for pickup"))
+  mailbox = stuck + [update("13 09:00", ups_a, "Delayed\nDate: 2027-01-05 09:00")]
+  expect run(each(stuck, mailbox, mailbox.reversed())).stdout
+    .contains("Stuck (1)\n  {ups_a}  ready for pickup  last moved 2027-01-02 09:00")
+}
+
+test "the same state is progress if it's told with the delay, or after it" with scenarios {
+  attempts = ["02 09:00", "12 09:00"].map(sent => update(sent, ups_a, "Out for delivery"))
+  history = "Parcel {ups_a}\nJan 5 09:00 Delayed\nJan 12 09:00 Out for delivery"
+  delay = each(update("05 09:00", ups_a, "Delayed"), email("ups", "13 09:00", history))
+  expect run(attempts + [delay]).stdout
+    .contains("On the way (1)\n  {ups_a}  out for delivery  last moved 2027-01-12 09:00")
+}
+
 const closed_on_the_10th = "order,tracking,shipped,closed\n1001,{ups_a},2027-01-01,2027-01-10"
 
 test "an old scan that's told late reopens a parcel, though it isn't the latest" with scenarios {

@@ -6,7 +6,7 @@ fn day(count: Int) -> Moment { Moment.epoch() + 24h * count }
 fn wait_of(states: [State], shipped: Moment? = none) -> Wait {
   events =
     List.filled_by(states.size, at => Event { time: day(at), state: states[at], email: at + 1 })
-  of(replay(events), shipped)
+  of(Parcel { number: "11111111", journey: replay(events) }, shipped, Tellings())
 }
 
 test "a parcel is stuck from the moment that its time is up" {
