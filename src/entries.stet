@@ -150,6 +150,11 @@ pub fn News.standing(self, now: Moment, stuck_after: Duration) -> Standing {
     result is :stuck | :on_the_way and (result == :stuck) == (now - shipped >= stuck_after)
   }
 
+  // Any other follows the rule that's proved in waits.stet.
+  claim if self is :reported(journey, wait) {
+    result == wait.standing(journey.state, now, stuck_after)
+  }
+
   match self {
     :reported(journey, wait) => wait.standing(journey.state, now, stuck_after)
     :no_news(_) => @wait().standing(none, now, stuck_after)
