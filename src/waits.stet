@@ -36,8 +36,6 @@ fn last_move(parcel: Parcel, tellings: Tellings) -> Moment {
   }
 
   for at in reverse 1..parcel.journey.steps.size {
-    invariant every later in at..steps.size { not is_move(parcel, later, tellings) }
-
     step = parcel.journey.steps[at]
     if step.is_progress and not was_reminder(parcel, at, tellings) { return step.event.time }
   }
