@@ -2,7 +2,6 @@
 
 ## Open questions about the spec
 - **Should `--since` show a parcel that has become stuck since then?** Here it doesn't, as the ticket says: a stuck parcel has no new event, so it's quiet. An owner who only ever runs with `--since` may never see it under Stuck.
-- **Should a delay notice be able to close a reopened parcel again?** It can in one case, where rule 11 meets the rule for closing. The parcel was reopened only by "accepted", and a later notice dates a delay between its label and that event. "Accepted" is then flagged, so it isn't progress, and the parcel counts as closed even if it was stuck. The flagged line is still under "Doesn't make sense".
 
 ## Rules that must always hold
 1. A parcel's timeline is in the order that things happened, however late an email came. Ties are in the order of the mailbox.
@@ -46,6 +45,7 @@ The shipments file
 - A row whose closed time is in the future is still open, so its parcel is too.
 - A parcel with no event and a shipped time in the future isn't counted, listed or found by `--order` or `--parcel`. Once it has an event, it's listed with its orders.
 - An event that several emails tell reopens a parcel only if none of them was sent before the closing time, whatever their order in the mailbox.
+- An "accepted" that's only flagged because a later notice dated a delay before it still reopens its parcel. Otherwise that notice could close a stuck parcel again (rule 11).
 - An email with no date reopens nothing, since it gives no event. It's always listed as "no date". Without a Date header, an email was sent at the time on the mbox's separator line.
 - A parcel whose only progress is a first event of delayed waits from when it was shipped, if that's before the event. Further delays and flagged events don't change that.
 - A number from the file counts in a link, but not in groups there. Its groups may have any size, and a tab or two spaces don't join them. Hyphens only do after a label.

@@ -92,24 +92,26 @@ pub fn all(merger: Merger, shipments: Shipments, since: Moment?) -> List<Entry> 
 
 spec fn is_old_news(parcel: Str, news: News, tellings: Tellings, closed: Moment) -> Bool {
   :reported(journey, _) = news else return true
-  every step in journey.steps {
-    if step.is_progress {
-      tellings.was_told_before(
-        Update { parcel, state: step.event.state, time: step.event.time },
-        closed,
-      )
+  every at, step in journey.steps {
+    was_progress = step.event.state == :accepted and every earlier in journey.steps[..at] {
+      earlier.event.state == :label_created
+        or (earlier.event.state == :delayed
+          and tellings.came_before(told(parcel, step), told(parcel, earlier)))
     }
+
+    if step.is_progress or was_progress { tellings.was_told_before(told(parcel, step), closed) }
   }
+}
+
+spec fn told(parcel: Str, step: Step) -> Update {
+  Update { parcel, state: step.event.state, time: step.event.time }
 }
 
 spec fn was_all_known(parcel: Str, news: News, tellings: Tellings, since: Moment) -> Bool {
   match news {
     :no_news(shipped) => shipped < since
     :reported(journey, _) => every step in journey.steps {
-      tellings.was_told_before(
-        Update { parcel, state: step.event.state, time: step.event.time },
-        since,
-      )
+      tellings.was_told_before(told(parcel, step), since)
     }
   }
 }
@@ -117,11 +119,24 @@ spec fn was_all_known(parcel: Str, news: News, tellings: Tellings, since: Moment
 // Progress reopens a parcel unless the owner had been told of it by the closing time.
 fn closing_of(parcel: Parcel, closed: Moment?, tellings: Tellings) -> Closing {
   time = closed else return :open
-  has_news = parcel.journey.steps.any(step => {
-    step.is_progress and not tellings.was_told_before(parcel.update(step), time)
-  })
+  for at, step in parcel.journey.steps {
+    counts = step.is_progress or was_accepted_when_told(parcel, at, tellings)
+    if counts and not tellings.was_told_before(parcel.update(step), time) { return :reopened }
+  }
 
-  if has_news { :reopened } else { :closed(time) }
+  :closed(time)
+}
+
+// A backdated delay notice gets a parcel's acceptance flagged. That mustn't close the parcel again,
+// which would take it off the stuck list.
+fn was_accepted_when_told(parcel: Parcel, at: Int, tellings: Tellings) -> Bool {
+  step = parcel.journey.steps[at]
+  step.event.state == :accepted
+    and parcel.journey.steps[..at].all(earlier => match earlier.event.state {
+      :label_created => true
+      :delayed => tellings.came_before(parcel.update(step), parcel.update(earlier))
+      else => false
+    })
 }
 
 // Unlike closing, this counts every event, even one that's flagged or isn't progress.

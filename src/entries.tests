@@ -22,8 +22,9 @@ fn mail(status: Status, dated: Int, sent: Int) -> Email {
 test "a delay notice never takes a parcel off the stuck list" {
   phrasebook = Phrasebook()
   var shipments = Shipments(), merger = Merger(day(4))
-  shipments.add("11111111", Shipment { orders: Set(), shipped: day(each(0, 3)), closed: none })
-  for sent in [1, 3] {
+  closed = each(none, day(1))
+  shipments.add("11111111", Shipment { orders: Set(), shipped: day(each(0, 3)), closed })
+  for sent in [0, each(2, 3)] {
     if each(true, false) {
       merger.add(mail(each(Status.all), sent, sent), phrasebook, Zone.new_utc())
     }

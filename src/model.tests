@@ -480,13 +480,26 @@ fn Track.after_shipping(self, shipped: Int?) -> Track {
   self
 }
 
+// Leaving out the labels, and the delays that were only told afterwards, this row comes first.
+fn was_accepted_when_told(track: Track, row: Row, mailbox: [Mail]) -> Bool {
+  told = times_told(track.parcel, row, mailbox).max() else panic("an email told of it")
+  first = track.rows.first_where(other => match other.status {
+    :label_created => false
+    :delayed => times_told(track.parcel, other, mailbox).any(sent => sent <= told)
+    else => true
+  })
+
+  row.status == :accepted and first == row
+}
+
 fn listed_of(number: Str, track: Track?, export: [Shipped], mailbox: [Mail], now: Int) -> Listed {
   rows = export.filter(row => row.number.text == number)
   orders = Set.of(rows.map(row => "{row.order}")).keys().join(", ")
   closings = rows.filter_map(row => row.closed?.hour).filter(hour => hour <= now)
   closed = if closings.size == rows.size { closings.min() } else { none }
   is_reopened = closed is some(time) and track is some(known) and known.rows.any(row => {
-    row.is_progress and times_told(known.parcel, row, mailbox).all(sent => sent >= time)
+    (row.is_progress or was_accepted_when_told(known, row, mailbox))
+      and times_told(known.parcel, row, mailbox).all(sent => sent >= time)
   })
 
   shipped = rows.map(row => row.shipped.hour).min()

@@ -358,6 +358,19 @@ test "the same state is progress if it's told with the delay, or after it" with 
 
 const closed_on_the_10th = "order,tracking,shipped,closed\n1001,{ups_a},2027-01-01,2027-01-10"
 
+test "a backdated delay notice doesn't close a reopened parcel again" with scenarios {
+  (sent, start) = each(
+    ("13 09:00", "1 parcel in 3 emails, as of 2027-01-14 08:00\n\nStuck (1)"),
+    ("09 09:00", "1 parcel in 3 emails, 1 closed"),  // Here the acceptance was never progress.
+  )
+  mailbox = [
+    update("02 09:00", ups_a, "Label created"),
+    update("11 09:00", ups_a, "Accepted\nDate: 2027-01-06 09:00"),
+    update(sent, ups_a, "Delayed\nDate: 2027-01-04 09:00"),
+  ]
+  expect run(mailbox, closed_on_the_10th).stdout.starts_with(start)
+}
+
 test "an old scan that's told late reopens a parcel, though it isn't the latest" with scenarios {
   mailbox = [
     update("02 09:00", ups_a, "Accepted"),
