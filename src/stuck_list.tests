@@ -1,0 +1,82 @@
+// Runs the whole program on the morning of 7 January 2027, on parcels that stopped in December.
+import server/scenarios { run_command, write_file }
+import ./helpers { printed, ups_a, ups_b, ups_c, ups_d }
+import ./main
+
+// `sent` is written as in "28 Dec 2026 10:00".
+fn mail(sent: Str, number: Str, body: Str, subject: Str = "Update") -> Text {
+  "From a@ups.example Thu Jan  7 07:30:00 2027\nFrom: a@ups.example\nDate: {sent}:00 +0000\n"
+    + "Subject: {subject}\n\nTracking number: {number}\n{body}\n\n"
+}
+
+fn stopped(numbers: [Str]) -> List<Text> {
+  numbers.map(number => mail("28 Dec 2026 10:00", number, "Your parcel is in transit."))
+}
+
+fn expect_output(mailbox: [Text], output: Str, options: Str = "", orders: Str = "") {
+  scenarios.run(main.main, autostart: false, () => {
+    write_file("orders.csv", orders)
+    expect run_command("- --now 2027-01-07T08:00 {options}", input: mailbox.join(""))
+      == printed(output)
+  })
+}
+
+test "--since leaves a stuck parcel on its list" with scenarios {
+  mailbox = stopped([ups_a]) + [
+    mail("29 Dec 2026 09:00", ups_b, "Status: Delivered"),
+    mail("02 Jan 2027 08:00", ups_c, "Status: In transit"),
+    mail("02 Jan 2027 08:01", ups_d, "Status: In transit"),
+    mail("06 Jan 2027 12:00", "1Z999AA10123456828", "Status: Out for delivery"),
+  ]
+  lists = """
+    5 parcels in 5 emails, 2 quiet, as of 2027-01-07 08:00
+
+    Stuck (2)
+      1Z999AA10123456784  in transit  last moved 2026-12-28 10:00 (9 days)  ups.example
+      1Z999AA10123456806  in transit  last moved 2027-01-02 08:00 (5 days)  ups.example
+
+    Delivered (0)
+
+    Returned (0)
+
+    On the way (1)
+      1Z999AA10123456828  out for delivery  last moved 2027-01-06 12:00 (0 days)  ups.example
+
+    Doesn't make sense (0)
+    """
+  expect_output(mailbox, lists, "--since 2027-01-06T08:00")
+}
+
+test "even one that's reopened, only late or has no news, but not a closed one" with scenarios {
+  mailbox = [
+    mail("10 Dec 2026 09:00", ups_a, "Status: In transit"),
+    mail("11 Dec 2026 09:00", ups_b, "Status: In transit"),
+    mail("22 Dec 2026 09:00", ups_b, "Status: In transit"),
+    mail("28 Dec 2026 09:00", ups_c, "Status: Delayed"),
+  ]
+  orders = """
+    order,tracking,shipped,closed
+    1001,1Z999AA10123456784,2026-12-09,2026-12-20
+    1002,1Z999AA10123456795,2026-12-09,2026-12-20
+    1003,1Z999AA10123456806,2026-12-23,
+    1004,774912345678,2026-12-30,
+    1005,774912345679,2027-01-01,
+    """
+  lists = """
+    5 parcels in 4 emails, 1 closed, 1 quiet, as of 2027-01-07 08:00
+
+    Stuck (3)
+      1Z999AA10123456795  in transit  last moved 2026-12-22 09:00 (15 days)  ups.example  order 1002 (reopened)
+      1Z999AA10123456806  delayed     shipped 2026-12-23 00:00 (15 days)     ups.example  order 1003
+      774912345678        no news     shipped 2026-12-30 00:00 (8 days)      -            order 1004
+
+    Delivered (0)
+
+    Returned (0)
+
+    On the way (0)
+
+    Doesn't make sense (0)
+    """
+  expect_output(mailbox, lists, "--shipments orders.csv --since 2027-01-06 --stuck-after 7", orders)
+}
