@@ -145,13 +145,33 @@ fn is_quiet(parcel: Parcel, since: Moment, tellings: Tellings) -> Bool {
 }
 
 pub fn Entry.place(self, now: Moment, stuck_after: Duration) -> Place {
+  // Rule 5: only closing keeps a parcel that has stopped moving off the stuck list.
+  spec is_stuck = @news.standing(now, stuck_after) == :stuck
+  claim (result == :listed(:stuck)) == (is_stuck and @closing is :open | :reopened)
+
   // A closed parcel only counts as closed, and one that's neither closed nor quiet is on its list.
   claim (result == :closed) == (@closing is :closed(_))
-  claim (result == :quiet) == (@is_quiet and @closing is :open | :reopened)
+  claim (result == :quiet) == (@is_quiet and not is_stuck and @closing is :open | :reopened)
   claim if result is :listed(standing) { standing == @news.standing(now, stuck_after) }
 
   if @closing is :closed(_) { return :closed }
   if @is_quiet { :quiet } else { :listed(@news.standing(now, stuck_after)) }
+}
+
+// The stuck list has the same parcels, with the same rows, with or without `--since`.
+pub proof fn since_leaves_the_stuck_list_alone(
+  merger: Merger,
+  shipments: Shipments,
+  since: Moment,
+  stuck_after: Duration,
+) {
+  spec plain = all(merger, shipments, none)
+  spec narrowed = all(merger, shipments, since)
+  claim narrowed.size == plain.size and every at, entry in plain {
+    (narrowed[at].place(merger.now, stuck_after) == :listed(:stuck))
+        == (entry.place(merger.now, stuck_after) == :listed(:stuck))
+      and Entry { ..narrowed[at], is_quiet: false } == entry
+  }
 }
 
 // Says whether this leaves out a line about the parcel, from an email that was sent at this time.

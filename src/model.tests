@@ -561,7 +561,10 @@ fn expected_order_lists(
 ) -> List<Text> {
   all = all_listed(export, mailbox, now)
   open = all.filter(parcel => parcel.closed is none)
-  fresh = open.filter(parcel => not parcel.is_quiet(since, mailbox))
+  fresh = open.filter(parcel => {
+    parcel.heading(now, stuck_after) == "Stuck" or not parcel.is_quiet(since, mailbox)
+  })
+
   var totals = "{counted(all.size, "parcel")} in {counted(mailbox.size, "email")}"
   if open.size < all.size { totals.add(", {all.size - open.size} closed") }
   if fresh.size < open.size { totals.add(", {open.size - fresh.size} quiet") }
