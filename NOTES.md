@@ -1,14 +1,14 @@
 # Notes
 
 ## Open questions about the spec
-- **Should `--since` show a parcel that has become stuck since then?** Here it doesn't, as the ticket says: a stuck parcel has no new event, so it's quiet. An owner who only ever runs with `--since` may never see it under Stuck.
+None.
 
 ## Rules that must always hold
 1. A parcel's timeline is in the order that things happened, however late an email came. Ties are in the order of the mailbox.
 2. An event is recorded once, however often I'm told of it, and none is lost or given to another parcel.
 3. An impossible update is flagged, and never changes the parcel's state. A delivered parcel stays delivered.
 4. I'm never told that a parcel was delivered because an email says that it will be, or wasn't.
-5. A parcel that has stopped moving is listed as stuck, unless I've closed it or it's quiet, and one that has arrived never is.
+5. A parcel that has stopped moving is listed as stuck, unless I've closed it, and one that has arrived never is.
 6. An email that can't be understood is listed, and not silently skipped. Closing a parcel only hides the lines that begin with its number, from emails sent before then.
 7. If an email's subject gives my parcel another state, I'm told that it was delivered only when the email also says when.
 8. A promise of delivery, or a delivery back to me, never puts a parcel under Delivered.

@@ -11,7 +11,13 @@ pub type News = reported(Journey, Wait) | no_news(shipped: Moment)
 pub type Closing = open | closed(Moment) | reopened
 
 // All that's known of one parcel. It has no orders if it isn't in the file.
-pub data Entry { number: Text, news: News, orders: List<Text>, closing: Closing, is_quiet: Bool }
+pub data Entry {
+  number: Text,
+  news: News,
+  orders: List<Text>,
+  closing: Closing,
+  has_nothing_new: Bool,
+}
 
 // Where the morning's report has a parcel. The first two are only counted.
 pub type Place = closed | quiet | listed(Standing)
@@ -40,6 +46,14 @@ pub fn all(merger: Merger, shipments: Shipments, since: Moment?) -> List<Entry> 
     }
   }
 
+  // The others are the shipped parcels that the mailbox lacks, in the file's order.
+  spec silent = shipments.by_number.filter_map((number, shipment) => {
+    if merger.has_parcel(number) or shipment.shipped > merger.now { none } else { number }
+  })
+
+  claim result.size == mailed.size + silent.size
+    and every at, number in silent { result[mailed.size + at].number == number }
+
   claim every entry in result {
     match shipments.by_number.get(entry.number) {
       some(shipment) => entry.orders == shipment.orders.keys()
@@ -63,7 +77,7 @@ pub fn all(merger: Merger, shipments: Shipments, since: Moment?) -> List<Entry> 
 
   // Rule 15: a parcel is only quiet if there's nothing about it that's new since then.
   claim every entry in result {
-    entry.is_quiet
+    entry.has_nothing_new
       == (since is some(time) and was_all_known(entry.number, entry.news, merger.tellings, time))
   }
 
@@ -74,7 +88,7 @@ pub fn all(merger: Merger, shipments: Shipments, since: Moment?) -> List<Entry> 
       news: :reported(parcel.journey, waits.of(parcel, shipment?.shipped, merger.tellings)),
       orders: shipment?.orders.keys() else [],
       closing: closing_of(parcel, shipment?.closed, merger.tellings),
-      is_quiet: since is some(time) and is_quiet(parcel, time, merger.tellings),
+      has_nothing_new: since is some(time) and has_nothing_new(parcel, time, merger.tellings),
     }
   })
 
@@ -85,7 +99,7 @@ pub fn all(merger: Merger, shipments: Shipments, since: Moment?) -> List<Entry> 
       news: :no_news(shipment.shipped),
       orders: shipment.orders.keys(),
       closing: shipment.closed.map(time => Closing.closed(time)) else :open,
-      is_quiet: since is some(time) and shipment.shipped < time,
+      has_nothing_new: since is some(time) and shipment.shipped < time,
     }
   })
 }
@@ -140,7 +154,7 @@ fn was_accepted_when_told(parcel: Parcel, at: Int, tellings: Tellings) -> Bool {
 }
 
 // Unlike closing, this counts every event, even one that's flagged or isn't progress.
-fn is_quiet(parcel: Parcel, since: Moment, tellings: Tellings) -> Bool {
+fn has_nothing_new(parcel: Parcel, since: Moment, tellings: Tellings) -> Bool {
   parcel.journey.steps.all(step => tellings.was_told_before(parcel.update(step), since))
 }
 
@@ -151,11 +165,12 @@ pub fn Entry.place(self, now: Moment, stuck_after: Duration) -> Place {
 
   // A closed parcel only counts as closed, and one that's neither closed nor quiet is on its list.
   claim (result == :closed) == (@closing is :closed(_))
-  claim (result == :quiet) == (@is_quiet and not is_stuck and @closing is :open | :reopened)
-  claim if result is :listed(standing) { standing == @news.standing(now, stuck_after) }
+  claim (result == :quiet) == (@has_nothing_new and not is_stuck and @closing is :open | :reopened)
+  claim if result is :listed(list) { list == @news.standing(now, stuck_after) }
 
   if @closing is :closed(_) { return :closed }
-  if @is_quiet { :quiet } else { :listed(@news.standing(now, stuck_after)) }
+  standing = @news.standing(now, stuck_after)
+  if @has_nothing_new and standing != :stuck { :quiet } else { :listed(standing) }
 }
 
 // The stuck list has the same parcels, with the same rows, with or without `--since`.
@@ -170,7 +185,7 @@ pub proof fn since_leaves_the_stuck_list_alone(
   claim narrowed.size == plain.size and every at, entry in plain {
     (narrowed[at].place(merger.now, stuck_after) == :listed(:stuck))
         == (entry.place(merger.now, stuck_after) == :listed(:stuck))
-      and Entry { ..narrowed[at], is_quiet: false } == entry
+      and Entry { ..narrowed[at], has_nothing_new: false } == entry
   }
 }
 

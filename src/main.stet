@@ -28,7 +28,7 @@ data Options {
   phrases: cli.File?,       // a CSV file of more phrases, each with its state
   shipments: cli.File?,     // a CSV file of orders, each with its tracking number
   now: Text?,               // take this as the current time, as in 2027-01-07T08:00
-  since: Text?,             // leave the parcels with nothing new since this time off the lists
+  since: Text?,             // list only the parcels that are stuck, or have news since this time
   timelines: Bool,          // print every parcel's timeline in place of the lists
   parcel: Text?,            // print this parcel's timeline in place of the lists
   order: Text?,             // print the timelines of this order's parcels in place of the lists

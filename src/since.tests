@@ -129,7 +129,7 @@ test "an email that gives no event is listed, and leaves its parcel quiet" with 
     update("20 09:00", ups_a, "Delivered"),
     "From a@b\nSubject: {ups_a} delivered\n\n",
   )
-  lists = run([update("02 09:00", ups_a, "In transit"), latest], options: since_yesterday).stdout
+  lists = run([update("12 09:00", ups_a, "In transit"), latest], options: since_yesterday).stdout
   expect lists.contains("1 quiet") and lists.contains("Doesn't make sense (1)")
 }
 

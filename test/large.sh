@@ -39,11 +39,12 @@ expect_line 'Delivered (18,000)'
 
 # All the mail was sent at one time, which was after the shipping.
 "$PROGRAM" mailbox --now 2027-02-01 --shipments orders --since 2027-01-06T09:00 > out
-expect_line '50,000 parcels in 98,000 emails, 2,500 closed, 28,500 quiet, as of 2027-02-01 00:00'
-expect_line 'Stuck (1,000)'
+expect_line '50,000 parcels in 98,000 emails, 2,500 closed, as of 2027-02-01 00:00'
+expect_line 'Stuck (29,500)'
 expect_line 'Delivered (18,000)'
 "$PROGRAM" mailbox --now 2027-02-01 --since 2027-01-06T09:01 > out
-expect_line '20,000 parcels in 98,000 emails, 20,000 quiet, as of 2027-02-01 00:00'
+expect_line '20,000 parcels in 98,000 emails, 18,000 quiet, as of 2027-02-01 00:00'
+expect_line 'Stuck (2,000)'
 
 # One report has them all in groups, and as many that the file lacks.
 awk 'BEGIN {
