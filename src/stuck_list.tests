@@ -80,3 +80,34 @@ test "even one that's reopened, only late or has no news, but not a closed one" 
     """
   expect_output(mailbox, lists, "--shipments orders.csv --since 2027-01-06 --stuck-after 7", orders)
 }
+
+const yesterday = "06 Jan 2027 12:00"
+const delayed = "Your parcel is delayed"
+
+test "an apology for a missed delivery doesn't deliver the parcel" with scenarios {
+  mailbox = stopped([ups_a, ups_b, ups_c, ups_d]) + [
+    mail(yesterday, ups_a, "Your parcel was supposed to have been delivered yesterday.", delayed),
+    mail(yesterday, ups_b, "Your parcel ought to have been delivered on January 5.", delayed),
+    mail(yesterday, ups_c, "Your parcel has yet to have been delivered."),
+    mail(yesterday, ups_d, "Your parcel was due on January 4. It has been delivered."),
+  ]
+  lists = """
+    4 parcels in 8 emails, as of 2027-01-07 08:00
+
+    Stuck (3)
+      1Z999AA10123456784  delayed     last moved 2026-12-28 10:00 (9 days)  ups.example
+      1Z999AA10123456795  delayed     last moved 2026-12-28 10:00 (9 days)  ups.example
+      1Z999AA10123456806  in transit  last moved 2026-12-28 10:00 (9 days)  ups.example
+
+    Delivered (1)
+      1Z999AA10123456817  2027-01-06 12:00  ups.example
+
+    Returned (0)
+
+    On the way (0)
+
+    Doesn't make sense (1)
+      email 7  1Z999AA10123456806: no known status  ups.example "Update"
+    """
+  expect_output(mailbox, lists)
+}
