@@ -1060,3 +1060,50 @@ test "but it gives the time of a status that's straight above it or below it" {
   expect says(each("{status}\n{line}", "{line}\n{status}", "{status}\n\n{line}"), "Parcel 11111111")
     == ["11111111 out_for_delivery 05 07:30"]
 }
+
+const missed: List<Text> = [
+  "should have been",
+  "was supposed to have been",
+  "was due to have been",
+  "was meant to have been",
+  "ought to have been",
+  "has yet to have been",
+  "was to have been",
+  "was planned to have been",
+  "was due today to have been",
+  "ought really to have already been",
+  "was supposed\nto have been",
+]
+
+test "what was only meant to happen is no event, under any subject" {
+  what = each("delivered", "left at the front door", "returned to sender", "out for delivery")
+  when = each("", " yesterday", " on January 5 at 10:00")
+  subject = "Parcel 11111111{each("", " is delayed", " is on its way")}"
+  expect says("It {each(missed)} {what}{when}.", subject) == says("", subject)
+}
+
+test "nor does its time go to what did happen" {
+  apology = "It {each(missed[1..])} delivered {each("yesterday", "on Monday, January 4 at 10:00")}"
+  report = each("it is in transit", "it was delivered on January 5 at 18:00")
+  expect says("{apology}, but {report}.", "Parcel 11111111") == says(report, "Parcel 11111111")
+}
+
+test "a subject alone doesn't deliver a parcel whose delivery was missed" {
+  apology = each("It {each(missed)} delivered yesterday.", "We were meant to have delivered it.")
+  expect says(apology, "Re: Delivered: parcel 11111111") == [`unclear("11111111")`]
+}
+
+test "but a delivery that was late, or is only worded alike, is still one" {
+  body = each(
+    "It was supposed to have been delivered yesterday. It has now been delivered.",
+    "It was due to have been delivered yesterday, but has now been delivered.",
+    "Due to the rain it has been delivered to a neighbor.",
+    "It is confirmed to have been delivered.",
+    "It was delivered. If it should have been delivered elsewhere, call us.",
+  )
+  expect says(body, "Parcel 11111111{each("", " delivered")}") == ["11111111 delivered 06 12:00"]
+  expect says(
+    "Call us if it was meant to have been delivered elsewhere.",
+    "Parcel 11111111 delivered",
+  ) == ["11111111 delivered 06 12:00"]
+}
