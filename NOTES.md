@@ -62,6 +62,8 @@ Numbers and phrases
 - If the body states that a parcel wasn't delivered, didn't arrive or wasn't received, a subject that says delivered leaves it unclear, unless the body also gives its delivery a time of its own or says that it was delivered to the sender. A condition, a question or a policy about parcels in general changes nothing.
 - In an email about several parcels, a failed delivery is such a denial too. One with no number in its sentence covers every parcel that the subject delivers, and a parcel that only has other statuses keeps them.
 - A delivery or a return that isn't in the past tense is a promise if its clause has a later time, such as "by Friday" or "next week". One about parcels in general, as in "Unclaimed parcels are returned to sender", is ignored too.
+- What "should have" happened is ignored, along with its time. So is what "was supposed to have", "was due to have", "was meant to have", "ought to have" or "has yet to have" happened, or the like.
+- If the body says that a parcel should have been delivered, and gives it no other delivery, a subject that says delivered leaves it unclear. Its other events are kept.
 - To have something delivered or returned is a wish, in any tense and even with a time, so "We had your parcel delivered" is ignored too.
 - Delivered to the sender, the shipper or the return address means returned. So does every other "delivered" for that parcel in the same email, unless the email dates one before the return. If the return only has a day, that means on an earlier day.
 - Under a subject that says returned, even a "delivered" with a time is the delivery back, unless a history goes on to a later return.

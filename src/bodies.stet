@@ -15,6 +15,7 @@ pub data Body {
   statements: List<Statement> = [],
   strays: List<Text> = [],  // These may be tracking numbers, so their rows were left out.
   denied: Denied = Denied {},
+  shortfalls: Denied = Denied {},  // It says that these missed their delivery.
 }
 
 pub fn read(text: Str, subject: [Statement], phrasebook: Phrasebook, postmark: Postmark) -> Body {
@@ -28,13 +29,14 @@ pub fn read(text: Str, subject: [Statement], phrasebook: Phrasebook, postmark: P
 
   denial_words = denials.find_all(marked.passage)
   named = subject.flat_map(statement => statement.numbers)
-  set_aside = strays.set_aside(edit marked, denial_words, named, phrasebook.own_numbers)
+  set_aside = strays.set_aside(edit marked, denial_words.plain, named, phrasebook.own_numbers)
   if casts_doubt(subject) { drop_slogans(edit marked) }
   drop_footer_times(edit marked)
   Body {
     statements: statements.group(marked),
     strays: set_aside,
-    denied: Denied(marked, denial_words),
+    denied: Denied(marked, denial_words.plain),
+    shortfalls: Denied(marked, denial_words.missed),
   }
 }
 

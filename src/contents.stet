@@ -10,6 +10,7 @@ pub data Contents {
   body: List<Statement>,
   strays: List<Text>,
   denied: Denied,
+  shortfalls: Denied,
   sent: Moment,
 }
 

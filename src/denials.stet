@@ -1,6 +1,7 @@
 // Finds where a text states that a parcel wasn't delivered. That's narrower than a hedge, which
 // only makes a phrase doubtful: a denial's "not" has to be about the delivery itself.
 import ./hedges
+import ./misses
 import ./passage { Passage, is_contracted_denial }
 import ./phrases { Mention }
 
@@ -10,13 +11,18 @@ const words_in_reach = 8
 // What the clause so far is about.
 type Topic = unknown | a_parcel | other_things
 
-// Returns the last word of each denial, in order.
-pub fn find_all(passage: Passage) -> List<Int> {
-  var found = List<Int>(), start = 0
+// Each has the last words of its kind, in order.
+pub data Denials {
+  plain: List<Int> = [],
+  missed: List<Int> = [],  // These only say that it should have been delivered.
+}
+
+pub fn find_all(passage: Passage) -> Denials {
+  var found = Denials {}, start = 0
   for sentence in passage.words.chunks_by(word => word.sentence) {
     end = start + sentence.size
     if has_verb(passage.text[sentence[0].start..sentence[sentence.size - 1].end]) {
-      found.append(in_sentence(passage, start, end_of_statement(passage, start, end)))
+      found.add_sentence(passage, start, end_of_statement(passage, start, end))
     }
 
     start = end
@@ -43,8 +49,8 @@ fn end_of_statement(passage: Passage, start: Int, end: Int) -> Int {
   start
 }
 
-fn in_sentence(passage: Passage, start: Int, end: Int) -> List<Int> {
-  var found = List<Int>(), topic = Topic.unknown, has_said_delivered = false
+fn Denials.add_sentence(edit self, passage: Passage, start: Int, end: Int) {
+  var topic = Topic.unknown, has_said_delivered = false
   var is_supposed = false, is_after_when = false
   for at in start..end {
     word = passage.word(at)
@@ -57,11 +63,12 @@ fn in_sentence(passage: Passage, start: Int, end: Int) -> List<Int> {
     if is_supposed or is_after_when or passage.words[at].is_in_link { continue }
 
     is_cut_short = has_said_delivered and at + 1 == end and ends_in_denial(passage, at)
-    if is_cut_short or is_denied_at(passage, at, topic) { found.push(at) }
-    if word == "delivered" { has_said_delivered = true }
+    if is_cut_short or is_denied_at(passage, at, topic) { @plain.push(at) }
+    if word == "delivered" {
+      has_said_delivered = true
+      if misses.is_missed(passage, at) { @missed.push(at) }
+    }
   }
-
-  found
 }
 
 // A supposition lasts until a "but".

@@ -4,8 +4,9 @@ import ./contents { Contents }
 import ./lists
 import ./marking { Mark, Marked }
 import ./passage { Passage }
+import ./sections
 import ./sightings { Sightings, could_date_a_delivery }
-import ./statements
+import ./statements { Statement }
 
 // The parcels that a body says weren't delivered.
 pub data Denied {
@@ -88,8 +89,7 @@ pub fn Dispute.new(email: Contents, is_digest: Bool, heeds_subject: Bool) -> Dis
     }
   }
 
-  announcements =
-    email.subject.filter(statement => statement.statuses.any(status => status.state == :delivered))
+  announcements = email.subject.filter(statement => delivers(statement))
   var delivery_times = Set<Moment>()
   for status in sightings.statuses_in(email.body, doubts_delivery: true) {
     invariant every time: Moment {
@@ -121,4 +121,30 @@ pub fn Dispute.is_unsettled(self, parcel: Str, known: Sightings) -> Bool {
   // A digest's subject needn't be about a parcel that has another status.
   is_about_others = @is_digest and not known.found.is_empty() and not known.has(:delivered)
   is_announced and is_denied and not (is_dated or is_about_others or known.came_back())
+}
+
+fn delivers(statement: Statement) -> Bool {
+  statement.statuses.any(status => status.state == :delivered)
+}
+
+// Returns the parcels that the subject delivers, though the body's only delivery for them fell
+// short. Unlike a denial, a shortfall yields to any delivery in the body, since it may just be
+// late.
+pub fn unconfirmed(email: Contents, parcels: [Text], heeds_subject: Bool) -> Set<Text> {
+  is_short = email.shortfalls.has_unnamed and heeds_subject
+  var short = if is_short { Set.of(parcels) } else { copy email.shortfalls.numbers }
+  if short.is_empty() { return short }
+
+  if email.body.any(statement => delivers(statement)) {
+    // The subject may then be about those deliveries alone.
+    if parcels.size == 1 or not heeds_subject { return Set() }
+    parts = (sections.split(email.body) else []).filter(
+      part => part.statements.any(statement => delivers(statement))
+    )
+    short = short.difference(Set.of(parts.flat_map(part => part.parcels)))
+  }
+
+  announcements = email.subject.filter(statement => delivers(statement))
+  if announcements.any(statement => not statement.has_number()) { return short }
+  short.intersection(Set.of(announcements.flat_map(statement => statement.numbers)))
 }

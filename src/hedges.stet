@@ -2,6 +2,7 @@
 // When in doubt it drops the phrase, since an email that's left with no status is listed for the
 // owner, while a false "delivered" would hide the parcel for good.
 import time
+import ./misses
 import ./passage { Passage, is_contracted_denial }
 import ./phrases { Mention }
 import ./prospects
@@ -32,6 +33,7 @@ fn facts_in_sentence(passage: Passage, mentions: [Mention], start: Int, end: Int
 
     limit = mentions.get(index + 1)?.first else end
     if not (clause.is_hedged
+        or misses.is_missed(passage, mention.first)
         or is_taken_back(passage, mention.end, limit)
         or prospects.is_prospect(passage, mention)
         or is_answered_no(passage, mention)

@@ -1,6 +1,7 @@
 // Marks the words of a text that give a tracking number, a status or the time of an event.
 import ./event_times { Found, Postmark, When }
 import ./hedges
+import ./misses
 import ./number_groups
 import ./passage { Passage }
 import ./phrases { Mention, Phrasebook }
@@ -36,7 +37,8 @@ pub fn Marked.new(take written: Passage, phrasebook: Phrasebook, postmark: Postm
   mentions =
     phrasebook.find_all(passage).map(found => recipients.with_recipient(passage, found, times))
   facts = hedges.facts_among(passage, mentions)
-  marks = marks_in(passage, tracking.find_all(passage, phrasebook.own_numbers), facts, times)
+  real_times = times.filter(time => not misses.is_missed_time(passage, mentions, time.first))
+  marks = marks_in(passage, tracking.find_all(passage, phrasebook.own_numbers), facts, real_times)
   withheld = withheld_by_sentence(passage, mentions, facts)
   policies = mentions.filter(mention => prospects.is_prospect(passage, mention))
   understood = Set.of(policies.map(mention => passage.words[mention.first].sentence))

@@ -108,6 +108,12 @@ pub fn Sightings.without_deliveries(self) -> Sightings {
   Sightings { ..self, found, is_unclear: @is_unclear or found.size < @found.size }
 }
 
+// Leaves out a delivery that the body doesn't bear out. With nothing else to go by, that's unclear.
+pub fn Sightings.unconfirmed(self) -> Sightings {
+  if @came_back() { return self }
+  Sightings { ..self, is_unclear: @is_unclear or @found.is_empty() }.without_deliveries()
+}
+
 // Says whether the email's deliveries were to the sender. They weren't if it dates one before the
 // return, since a history may have a delivery to the customer, which is final, and then a return.
 pub fn Sightings.came_back(self) -> Bool {

@@ -81,7 +81,14 @@ pub fn contents_of(email: Email, phrasebook: Phrasebook, local: Zone) -> Content
   postmark = Postmark { sent, offset: email.offset, local }
   subject = read_subject(email.subject, phrasebook, postmark)
   body = best_body(email, subject, phrasebook, postmark)
-  Contents { subject, body: body.statements, strays: body.strays, denied: body.denied, sent }
+  Contents {
+    subject,
+    body: body.statements,
+    strays: body.strays,
+    denied: body.denied,
+    shortfalls: body.shortfalls,
+    sent,
+  }
 }
 
 fn read_contents(email: Contents) -> Reading {
@@ -111,16 +118,15 @@ fn read_contents(email: Contents) -> Reading {
 
   parcels = parcels_in(email.subject + email.body)
   is_digest = parcels.size > 1
-  dispute = Dispute(
-    email,
-    is_digest,
-    heeds_subject: not is_digest or is_subject_needed(email.subject, email.body),
-  )
+  heeds_subject = not is_digest or is_subject_needed(email.subject, email.body)
+  dispute = Dispute(email, is_digest, heeds_subject)
+  unconfirmed = disputes.unconfirmed(email, parcels, heeds_subject)
   var reading = Reading {}
   match parcels {
     [] => reading.problems.push(:no_number)
     [parcel] => {
-      known = read_one(email.subject, email.body, email.sent)
+      said = read_one(email.subject, email.body, email.sent)
+      known = if unconfirmed.has(parcel) { said.unconfirmed() } else { said }
       prove every found in known.found {
         if found.state == :delivered { email.allows_delivery(parcel, found.time) }
       }
@@ -165,7 +171,8 @@ fn read_contents(email: Contents) -> Reading {
           }
         }
 
-        known = by_parcel.get(parcel) else Sightings.unclear()
+        said = by_parcel.get(parcel) else Sightings.unclear()
+        known = if unconfirmed.has(parcel) { said.unconfirmed() } else { said }
         reading.add(parcel, if hides_return { known.without_deliveries() } else { known })
       }
     }
@@ -331,16 +338,17 @@ fn best_body(
   phrasebook: Phrasebook,
   postmark: Postmark,
 ) -> Body {
-  var best = Body {}, denied = Denied {}
+  var best = Body {}, denied = Denied {}, shortfalls = Denied {}
   for version in email.bodies {
     so_far = usefulness(subject, best.statements)
     if so_far == :complete { break }
     body = bodies.read(version, subject, phrasebook, postmark)
     denied.add(body.denied)
+    shortfalls.add(body.shortfalls)
     if Int(usefulness(subject, body.statements)) > Int(so_far) { best = body }
   }
 
-  Body { ..best, denied }
+  Body { ..best, denied, shortfalls }
 }
 
 // From least to most. The subject may supply whatever a body lacks.

@@ -1070,9 +1070,10 @@ const missed: List<Text> = [
   "has yet to have been",
   "was to have been",
   "was planned to have been",
-  "was due today to have been",
+  "was due yesterday to have been",
   "ought really to have already been",
   "was supposed\nto have been",
+  "was meant to have been picked up and",
 ]
 
 test "what was only meant to happen is no event, under any subject" {
@@ -1097,6 +1098,8 @@ test "but a delivery that was late, or is only worded alike, is still one" {
   body = each(
     "It was supposed to have been delivered yesterday. It has now been delivered.",
     "It was due to have been delivered yesterday, but has now been delivered.",
+    "It was due to have been delivered yesterday and has now been delivered.",
+    "The parcel that was meant to have arrived earlier was delivered.",
     "Due to the rain it has been delivered to a neighbor.",
     "It is confirmed to have been delivered.",
     "It was delivered. If it should have been delivered elsewhere, call us.",
