@@ -111,3 +111,65 @@ test "an apology for a missed delivery doesn't deliver the parcel" with scenario
     """
   expect_output(mailbox, lists)
 }
+
+test "a delivery to the sender is a return, and one to a neighbor isn't" with scenarios {
+  mailbox = stopped([ups_a, ups_b, ups_c]) + [
+    mail(yesterday, ups_a, "We have delivered your parcel back to the sender."),
+    mail("06 Jan 2027 13:00", ups_b, "Your parcel was delivered today to the sender."),
+    mail("06 Jan 2027 14:00", ups_c, "We have delivered your parcel to your neighbor."),
+  ]
+  lists = """
+    3 parcels in 6 emails, as of 2027-01-07 08:00
+
+    Stuck (0)
+
+    Delivered (1)
+      1Z999AA10123456806  2027-01-06 14:00  ups.example
+
+    Returned (2)
+      1Z999AA10123456795  2027-01-06 13:00  ups.example
+      1Z999AA10123456784  2027-01-06 12:00  ups.example
+
+    On the way (0)
+
+    Doesn't make sense (0)
+    """
+  expect_output(mailbox, lists)
+}
+
+test "a delivery to a depot leaves the parcel stuck" with scenarios {
+  mailbox = stopped([ups_a, ups_b, ups_c, ups_d]) + [
+    mail(yesterday, ups_a, "We have delivered your parcel to our depot."),
+    mail(yesterday, ups_b, "Your parcel has been delivered on January 5 to our depot."),
+    mail(
+      yesterday,
+      ups_c,
+      "Your parcel was delivered to our depot.",
+      "Your parcel has been delivered",
+    ),
+    mail(yesterday, ups_d, "We delivered it to our depot."),
+    mail("07 Jan 2027 07:00", ups_d, "Your parcel was delivered."),
+  ]
+  lists = """
+    4 parcels in 9 emails, as of 2027-01-07 08:00
+
+    Stuck (3)
+      1Z999AA10123456784  in transit  last moved 2026-12-28 10:00 (9 days)  ups.example
+      1Z999AA10123456795  in transit  last moved 2026-12-28 10:00 (9 days)  ups.example
+      1Z999AA10123456806  in transit  last moved 2026-12-28 10:00 (9 days)  ups.example
+
+    Delivered (1)
+      1Z999AA10123456817  2027-01-07 07:00  ups.example
+
+    Returned (0)
+
+    On the way (0)
+
+    Doesn't make sense (4)
+      email 5  1Z999AA10123456784: no known status                   ups.example "Update"
+      email 6  1Z999AA10123456795: no known status                   ups.example "Update"
+      email 7  1Z999AA10123456806: can't tell which status is meant  ups.example "Your parcel has been delivered"
+      email 8  1Z999AA10123456817: no known status                   ups.example "Update"
+    """
+  expect_output(mailbox, lists)
+}
