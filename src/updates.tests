@@ -1110,3 +1110,95 @@ test "but a delivery that was late, or is only worded alike, is still one" {
     "Parcel 11111111 delivered",
   ) == ["11111111 delivered 06 12:00"]
 }
+
+const parcel_names: List<Text> = [
+  "",
+  " it",
+  " your parcel",
+  " your Royal Mail package",
+  " parcel 11111111",
+  " your parcel, 11111111,",
+  " the item with tracking number 11111111",
+  " your order (#1001) for Ann",
+]
+
+const days_and_times: List<Text> = [
+  "",
+  " today",
+  " yesterday",
+  " on Monday",
+  " earlier this morning",
+  " on 1/5",
+  " on Tuesday, January 5",
+  " today at 9:15 a.m.",
+  " safely at 9:15 am EST on 5 January 2027",
+  " in Leeds on January 5",
+]
+
+test "where a parcel was delivered to decides its state, whatever is named before that" {
+  (place, state): (Str, State?) = each(
+    ("to the sender", :returned),
+    ("back to the sender", :returned),
+    ("back to you", :returned),
+    ("to our depot", none),
+    ("back to our local sorting office", none),
+    ("to a pickup point", :ready_for_pickup),
+    ("to your neighbor", :delivered),
+  )
+  body = "We have delivered{each(parcel_names)}{each(days_and_times)} {place}."
+  reading = read(email_with("Parcel 11111111", [body]), Phrasebook(), Zone.new_utc())
+  expect reading.updates.map(update => update.state) == [state].filter_map(known => known)
+  expect reading.problems == if state is none { [Problem.no_status("11111111")] } else { [] }
+}
+
+test "nor does a day or a time make a return of a night at the depot" {
+  expect says("Parcel 11111111 was returned{each(days_and_times)} to our depot.")
+    == [`no_status("11111111")`]
+}
+
+test "a return keeps the number and the time that stand before its sender" {
+  expect says("We delivered parcel 11111111 on January 5 at 11:20 back to the sender.")
+    == ["11111111 returned 05 11:20"]
+  expect says("We delivered parcels 11111111 and 22222222 to the sender.")
+    == ["11111111 returned 06 12:00", "22222222 returned 06 12:00"]
+}
+
+test "a later 'to' that's about something else leaves a delivery alone" {
+  rest = each(
+    " and sent proof to the sender.",
+    " to Ann, next to the depot.",
+    " in a box next to the depot.",
+    ", so write to the courier with any questions.",
+    " in Leeds, please reply to the courier.",
+    ". To the courier: thank you.",
+    "\nTo contact your courier, call us.",
+  )
+  subject = "Parcel 11111111{each("", " delivered")}"
+  expect says("We delivered{each("", " it", " your parcel today")}{rest}", subject)
+    == ["11111111 delivered 06 12:00"]
+}
+
+test "a subject alone doesn't deliver a parcel that only reached a depot" {
+  depot = "We delivered{each("", " it", " it back")}{each("", " on January 5")} to our depot."
+  subject = "Parcel 11111111 delivered{each("", " on Jan 5 at 10:00")}"
+  expect says(depot, subject) == [`unclear("11111111")`]
+  expect says("Jan 4 10:00 Departed\n{depot}", subject)
+    == ["11111111 in_transit 04 10:00", `unclear("11111111")`]
+}
+
+test "not even if the body delivers another parcel" {
+  body = "Parcel 11111111 was delivered.\nParcel 22222222 was delivered today to our depot."
+  expect Set.of(says(body, "Delivered: parcels 11111111 and 22222222")).keys()
+    == ["11111111 delivered 06 12:00", `unclear("22222222")`]
+  expect says(body, "1 parcel delivered")
+    == ["11111111 delivered 06 12:00", `no_status("22222222")`]
+}
+
+test "but it does if the parcel went on from there, or the depot is only a possibility" {
+  body = each(
+    "It was delivered to our depot on January 4. It was delivered today.",
+    "If you're out, it is delivered to our depot.",
+    "Heavy parcels are delivered to our depot.",
+  )
+  expect says(body, "Parcel 11111111 delivered") == ["11111111 delivered 06 12:00"]
+}
