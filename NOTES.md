@@ -11,7 +11,7 @@ None.
 5. A parcel that has stopped moving is listed as stuck, unless I've closed it, and one that has arrived never is.
 6. An email that can't be understood is listed, and not silently skipped. Closing a parcel only hides the lines that begin with its number, from emails sent before then.
 7. If an email's subject gives my parcel another state, I'm told that it was delivered only when the email also says when.
-8. A promise of delivery, or a delivery back to me, never puts a parcel under Delivered.
+8. A promise of delivery, or a delivery that was missed, or was to me or a depot, never puts a parcel under Delivered.
 9. A row's status is never given to the parcel of another row. Where that can't be told, I see the email listed.
 10. A subject alone never delivers a parcel that the body plainly says wasn't delivered.
 11. A notice that only says my parcel is late or hasn't moved never takes it off the stuck list.
@@ -63,11 +63,12 @@ Numbers and phrases
 - In an email about several parcels, a failed delivery is such a denial too. One with no number in its sentence covers every parcel that the subject delivers, and a parcel that only has other statuses keeps them.
 - A delivery or a return that isn't in the past tense is a promise if its clause has a later time, such as "by Friday" or "next week". One about parcels in general, as in "Unclaimed parcels are returned to sender", is ignored too.
 - What "should have" happened is ignored, along with its time. So is what "was supposed to have", "was due to have", "was meant to have", "ought to have" or "has yet to have" happened, or the like.
-- If the body says that a parcel should have been delivered, and gives it no other delivery, a subject that says delivered leaves it unclear. Its other events are kept.
+- If the body says that a parcel should have been delivered, or was delivered to a place of the carrier's, and gives it no other delivery, a subject that says delivered leaves it unclear. Its other events are kept.
 - To have something delivered or returned is a wish, in any tense and even with a time, so "We had your parcel delivered" is ignored too.
 - Delivered to the sender, the shipper or the return address means returned. So does every other "delivered" for that parcel in the same email, unless the email dates one before the return. If the return only has a day, that means on an earlier day.
 - Under a subject that says returned, even a "delivered" with a time is the delivery back, unless a history goes on to a later return.
-- Delivered or returned to a place of the carrier's, such as a depot, a sorting center or a service point, doesn't end a journey.
+- Delivered or returned to a place of the carrier's, such as a depot, a sorting center or a service point, doesn't end a journey. Nor does "delivered back to" one.
+- Naming the parcel, a day, a time or a place before "to" changes nothing about a delivery to the sender or the carrier, or about a phrase such as "delivered to a pickup point". That goes for the owner's own phrases too, except for those that are ignored.
 - "Still in transit", "remains in transit", "in transit since", "delayed in transit" and "stuck in transit" mean delayed. The date after "since" isn't the notice's time. A plain "in transit" is progress, and so is "still on its way".
 - Picked up at a post office or a postal facility means delivered. Any other "picked up" is accepted, unless it's by the recipient or the customer.
 - If an email names several states without times, its subject picks one, or else the furthest wins. If that would be delivered, the email is listed as unclear, since it may just show a progress bar.

@@ -15,7 +15,7 @@ pub data Body {
   statements: List<Statement> = [],
   strays: List<Text> = [],  // These may be tracking numbers, so their rows were left out.
   denied: Denied = Denied {},
-  shortfalls: Denied = Denied {},  // It says that these missed their delivery.
+  shortfalls: Denied = Denied {},  // These missed their delivery, or only reached a depot.
 }
 
 pub fn read(text: Str, subject: [Statement], phrasebook: Phrasebook, postmark: Postmark) -> Body {
@@ -36,7 +36,7 @@ pub fn read(text: Str, subject: [Statement], phrasebook: Phrasebook, postmark: P
     statements: statements.group(marked),
     strays: set_aside,
     denied: Denied(marked, denial_words.plain),
-    shortfalls: Denied(marked, denial_words.missed),
+    shortfalls: Denied(marked, denial_words.missed + marked.depot_deliveries),
   }
 }
 

@@ -36,8 +36,7 @@ fn facts_in_sentence(passage: Passage, mentions: [Mention], start: Int, end: Int
         or misses.is_missed(passage, mention.first)
         or is_taken_back(passage, mention.end, limit)
         or prospects.is_prospect(passage, mention)
-        or is_answered_no(passage, mention)
-        or stays_with_carrier(passage, mention)) {
+        or is_answered_no(passage, mention)) {
       facts.push(mention)
     }
 
@@ -154,31 +153,6 @@ pub fn is_answered_no(passage: Passage, mention: Mention) -> Bool {
     // The next line may have been joined to this one, so it needn't end here.
     "not" => next == "yet" and passage.word(mention.end + 2) is not "picked" | "collected"
     else => false
-  }
-}
-
-// "Delivered to our depot" and "returned to the post office" don't end a journey.
-fn stays_with_carrier(passage: Passage, mention: Mention) -> Bool {
-  if mention.state is not :delivered | :returning | :returned { return false }
-  if passage.word(mention.end) != "to" { return false }
-
-  // The place is the word after "to", with up to three more before it, as in "our local depot".
-  for at in mention.end + 1..min(mention.end + 5, passage.words.size) {
-    if passage.gap_before(at) != " " or passage.word(at) is "by" | "from" | "via" { break }
-    if is_carriers_place(passage.word(at), passage.word(at + 1)) { return true }
-  }
-
-  false
-}
-
-fn is_carriers_place(word: Str, next: Str) -> Bool {
-  match next {
-    "office" if word is "post" | "delivery" | "sorting" => true
-    "center" | "centre" if word is "sorting" | "sort" | "distribution" | "mail" => true
-    "point" if word is "service" | "access" | "pickup" | "collection" => true
-    "partner" if word == "delivery" => true
-    "shop" if word == "parcel" => true
-    else => word is "depot" | "hub" | "facility" | "carrier" | "courier"
   }
 }
 

@@ -208,46 +208,6 @@ test "but a report of this one counts, in any tense" {
   ).size == 1
 }
 
-test "a journey doesn't end at the carrier's own door" {
-  place = each("the depot", "our local hub", "the post office")
-  expect facts("It {each("was delivered", "was returned", "is being returned")} to {place}.")
-    .is_empty()
-  expect facts("It was returned to the sender.") == [:returned]
-}
-
-test "nor at its sorting center" {
-  expect facts("It was delivered to the sorting center.").is_empty()
-}
-
-test "nor anywhere else that the carrier still has it" {
-  place = each(
-    "delivery office",
-    "sorting {each("office", "centre")}",
-    "distribution center",
-    "mail centre",
-    "delivery partner",
-    "service point",
-    "UPS Access Point",
-    "pickup point",
-    "parcel shop",
-    "parcel depot",
-  )
-  named = "{each("the", "our Leeds", "your local")} {place}"
-  expect facts("It was {each("delivered", "returned")} to {named}.").is_empty()
-}
-
-test "but the customer's places are deliveries" {
-  place = each(
-    "your office",
-    "the shopping centre",
-    "the front desk",
-    "our customer",
-    "a parcel locker",
-    "the shop",
-  )
-  expect facts("It was delivered to {place}.") == [:delivered]
-}
-
 const openings: List<Text> = [
   "Have",
   "We aim to have",

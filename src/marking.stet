@@ -29,20 +29,29 @@ pub data Marked {
   withheld: Map<Int, List<State>>,  // The states that each sentence names, but not as facts.
   // These sentences, such as policies, leave no mark but aren't unknown rows.
   understood: Set<Size>,
+  depot_deliveries: List<Int>,  // The last word of each delivery to a place of the carrier's.
 }
 
 pub fn Marked.new(take written: Passage, phrasebook: Phrasebook, postmark: Postmark) -> Marked {
   passage = number_groups.joined(written, phrasebook.own_numbers, postmark)
   times = event_times.find_all(passage, postmark)
-  mentions =
-    phrasebook.find_all(passage).map(found => recipients.with_recipient(passage, found, times))
-  facts = hedges.facts_among(passage, mentions)
+  mentions = phrasebook.find_all(passage)
+    .map(found => recipients.with_recipient(passage, found, times, phrasebook))
+  var facts = List<Mention>(), depot_deliveries = List<Int>()
+  for fact in hedges.facts_among(passage, mentions) {
+    if not recipients.stays_with_carrier(passage, fact, times) {
+      facts.push(fact)
+    } else if fact.state == :delivered {
+      depot_deliveries.push(fact.end - 1)
+    }
+  }
+
   real_times = times.filter(time => not misses.is_missed_time(passage, mentions, time.first))
   marks = marks_in(passage, tracking.find_all(passage, phrasebook.own_numbers), facts, real_times)
   withheld = withheld_by_sentence(passage, mentions, facts)
   policies = mentions.filter(mention => prospects.is_prospect(passage, mention))
   understood = Set.of(policies.map(mention => passage.words[mention.first].sentence))
-  Marked { passage, marks, mentions, withheld, understood }
+  Marked { passage, marks, mentions, withheld, understood, depot_deliveries }
 }
 
 pub fn Marked.line_of(self, mark: Mark) -> Size { @passage.words[mark.first].line }

@@ -1129,6 +1129,8 @@ const days_and_times: List<Text> = [
   " on Monday",
   " earlier this morning",
   " on 1/5",
+  " two days ago",
+  " by our driver today",
   " on Tuesday, January 5",
   " today at 9:15 a.m.",
   " safely at 9:15 am EST on 5 January 2027",
@@ -1167,6 +1169,7 @@ test "a later 'to' that's about something else leaves a delivery alone" {
   rest = each(
     " and sent proof to the sender.",
     " to Ann, next to the depot.",
+    " from ACME according to the shipper.",
     " in a box next to the depot.",
     ", so write to the courier with any questions.",
     " in Leeds, please reply to the courier.",
