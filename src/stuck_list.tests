@@ -173,3 +173,65 @@ test "a delivery to a depot leaves the parcel stuck" with scenarios {
     """
   expect_output(mailbox, lists)
 }
+
+test "a delay notice's small print doesn't move the parcel" with scenarios {
+  offer = "Sorry for the wait. You can ask for Return to Sender in your account."
+  mailbox = stopped([ups_a, ups_b, ups_c, ups_d]) + [
+    mail(
+      yesterday,
+      ups_a,
+      "Sorry for the wait. Undeliverable items are held for 14 days.",
+      delayed,
+    ),
+    mail(
+      yesterday,
+      ups_b,
+      "We are working to have it out for delivery as quickly as possible.",
+      delayed,
+    ),
+    mail(yesterday, ups_c, offer, delayed),
+    mail(yesterday, ups_d, offer, delayed),
+    mail("07 Jan 2027 07:00", ups_d, "Your parcel was delivered."),
+  ]
+  lists = """
+    4 parcels in 9 emails, as of 2027-01-07 08:00
+
+    Stuck (3)
+      1Z999AA10123456784  delayed  last moved 2026-12-28 10:00 (9 days)  ups.example
+      1Z999AA10123456795  delayed  last moved 2026-12-28 10:00 (9 days)  ups.example
+      1Z999AA10123456806  delayed  last moved 2026-12-28 10:00 (9 days)  ups.example
+
+    Delivered (1)
+      1Z999AA10123456817  2027-01-07 07:00  ups.example
+
+    Returned (0)
+
+    On the way (0)
+
+    Doesn't make sense (0)
+    """
+  expect_output(mailbox, lists)
+}
+
+test "in a delay notice, another state needs a time of its own" with scenarios {
+  mailbox = stopped([ups_a, ups_b, ups_c]) + [
+    mail(yesterday, ups_a, "Your parcel departed Leeds on January 5 at 18:00.", delayed),
+    mail(yesterday, ups_b, "Your parcel is being returned to the sender.", delayed),
+    mail(yesterday, ups_c, "Your parcel is being returned to the sender."),
+  ]
+  timelines = """
+    1Z999AA10123456784: delayed
+      2026-12-28 10:00  in transit  email 1
+      2027-01-05 18:00  in transit  email 4
+      2027-01-06 12:00  delayed     email 4
+
+    1Z999AA10123456795: delayed
+      2026-12-28 10:00  in transit  email 2
+      2027-01-06 12:00  delayed     email 5
+
+    1Z999AA10123456806: returning
+      2026-12-28 10:00  in transit  email 3
+      2027-01-06 12:00  returning   email 6
+    """
+  expect_output(mailbox, timelines, "--timelines")
+}
