@@ -40,6 +40,17 @@ pub spec fn names_only_other_states(subject: [Statement]) -> Bool {
     and every statement in subject { not names(statement, :delivered) }
 }
 
+// Rule 11 is about such an email: it has one parcel, and its subject's only state is delayed.
+pub spec fn Contents.is_delay_notice_for(self, parcel: Str) -> Bool {
+  names_only_a_delay(@subject) and @is_only_about(parcel)
+}
+
+pub spec fn names_only_a_delay(subject: [Statement]) -> Bool {
+  (any statement in subject { not statement.statuses.is_empty() }) and every statement in subject {
+    every status in statement.statuses { status.state == :delayed }
+  }
+}
+
 // Rule 10 is about such an email. In one about several parcels, the denial must have the number.
 pub spec fn Contents.denies_its_subject(self, parcel: Str) -> Bool {
   (@denied.numbers.has(parcel) or (@denied.has_unnamed and @is_only_about(parcel)))

@@ -27,6 +27,14 @@ pub spec fn could_date_a_delivery(text: [Statement], time: Moment) -> Bool {
   }
 }
 
+// The time is written with that state, or on a line of its own in a history of two or more.
+pub spec fn could_date(text: [Statement], state: State, time: Moment) -> Bool {
+  any statement in text {
+    (is_at(statement.loose_time, time) and text.count(other => other.loose_time is not none) > 1)
+      or any status in statement.statuses { status.state == state and is_at(status.when, time) }
+  }
+}
+
 // A return is worded as a delivery, and no time that could be its own is a forecast.
 pub spec fn reports_delivery_back(text: [Statement]) -> Bool {
   has_no_loose_forecast(text)

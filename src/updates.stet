@@ -12,7 +12,8 @@ import ./lone_statuses
 import ./phrases { Phrasebook }
 import ./sections
 import ./sightings {
-  Sighting, Sightings, could_date_a_delivery, has_no_loose_forecast, is_back, reports_delivery_back,
+  Sighting, Sightings, could_date, could_date_a_delivery, has_no_loose_forecast, is_back,
+  reports_delivery_back,
 }
 import ./statements { Statement }
 import ./states { State }
@@ -58,6 +59,15 @@ pub spec fn may_deliver(email: Contents, updates: [Update], parcel: Str, time: M
     and (not email.denies_its_subject(parcel) or is_dated_in_body(email, updates, parcel))
 }
 
+// Rule 11: a delay notice gives no other event unless it says when. A return may be worded as a
+// delivery.
+pub spec fn respects_delay(email: Contents, update: Update) -> Bool {
+  if email.is_delay_notice_for(update.parcel) and update.state != :delayed {
+    could_date(email.body, update.state, update.time)
+      or (update.state == :returned and could_date(email.body, :delivered, update.time))
+  }
+}
+
 pub fn read(email: Email, phrasebook: Phrasebook, local: Zone) -> Reading {
   // No email is passed over in silence.
   claim not result.updates.is_empty() or not result.problems.is_empty()
@@ -65,6 +75,10 @@ pub fn read(email: Email, phrasebook: Phrasebook, local: Zone) -> Reading {
     contents_of(email, phrasebook, local) is some(found)
       and (update.state != :delivered
         or may_deliver(found, result.updates, update.parcel, update.time))
+  }
+
+  claim every update in result.updates {
+    contents_of(email, phrasebook, local) is some(found) and respects_delay(found, update)
   }
 
   var reading = contents_of(email, phrasebook, local).map(found => read_contents(found))
@@ -109,6 +123,8 @@ fn read_contents(email: Contents) -> Reading {
       is_dated_in_body(email, result.updates, update.parcel)
     }
   }
+
+  claim every update in result.updates { respects_delay(email, update) }
 
   // A digest whose subject tells of a return delivers nothing, unless it says what came back.
   claim if email.announces_return_among_several()

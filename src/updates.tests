@@ -1,4 +1,5 @@
 import time
+import ./wording
 
 fn email_with(subject: Str, bodies: List<Text>) -> Email {
   Email { sender: "", subject, sent: time.parse("2027-01-06T12:00:00Z"), bodies, damage: none }
@@ -1204,4 +1205,57 @@ test "but it does if the parcel went on from there, or the depot is only a possi
     "Heavy parcels are delivered to our depot.",
   )
   expect says(body, "Parcel 11111111 delivered") == ["11111111 delivered 06 12:00"]
+}
+
+test "a delay notice is read as if any other state with no time of its own weren't there" {
+  phrase = each(
+    State.all
+      .filter(state => state != :delayed)
+      .flat_map(state => wording.phrases_for(state).first_items(2))
+  )
+  line = each("{phrase}", "It is {phrase} today.", "{phrase} on January 9.")
+  rest = each("", "Date: Jan 5 10:00", "Jan 4 10:00 Departed")
+  subject = "Parcel 11111111 is {each("delayed", "still in transit")}"
+  expect says("{line}\nWe are sorry.\n{rest}", subject) == says("We are sorry.\n{rest}", subject)
+}
+
+const small_print: List<Text> = [
+  "Undeliverable items are held for 14 days.",
+  "We are working to have it out for delivery as quickly as possible.",
+  "You can ask for Return to Sender in your account.",
+]
+
+test "its small print doesn't take a time from the history that it stands beside" {
+  history = each(
+    "Jan 2 10:00\nIn transit\nJan 5 10:00\nDelayed",
+    "Delayed\nJan 5 10:00\nIn transit\nJan 2 10:00",
+    "Delayed\nJan 4 10:00\nDelayed\nJan 5 10:00",
+  )
+  (line, subject) = (each(small_print), "Parcel 11111111 is delayed")
+  expect says(each("{line}\n{history}", "{history}\n{line}"), subject) == says(history, subject)
+}
+
+test "nor does it keep the HTML from being read" {
+  plain = "Parcel 11111111\n{each(small_print)}"
+  expect summary(email_with("Delayed", [plain, "Parcel 11111111 delayed on Jan 5 at 10:00"]))
+    == ["11111111 delayed 05 10:00"]
+}
+
+test "but every state that a delay notice dates is an event" {
+  state = each(State.all)
+  phrase = wording.phrases_for(state)[0]
+  body = each("{phrase} on January 5 at 10:00.", "Jan 4 10:00\nDelayed\nJan 5 10:00\n{phrase}")
+  expect says(body, "Parcel 11111111 is delayed").has("11111111 {state.name} 05 10:00")
+}
+
+test "and a delivery that it dates is still a return, if it also says that that was to the sender" {
+  body = "It was delivered on Jan 5 at 10:00. It was delivered to the sender."
+  expect says(body, "Parcel 11111111 is delayed") == ["11111111 returned 05 10:00"]
+}
+
+test "another subject, or another parcel, leaves a state with no time as it is" {
+  body = "Parcel 11111111 is out for delivery."
+  event = "11111111 out_for_delivery 06 12:00"
+  expect says(body, each("Update", "On its way", "On its way, but delayed")) == [event]
+  expect says("{body}\nParcel 22222222 is delayed.", "Delayed").has(event)
 }
