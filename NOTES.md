@@ -74,7 +74,9 @@ Numbers and phrases
 - If an email names several states without times, its subject picks one, or else the furthest wins. If that would be delivered, the email is listed as unclear, since it may just show a progress bar.
 - Three or more statuses that end in their only delivery, with just spaces, punctuation or line breaks between them, are a progress bar. Under a subject that names one state other than delivered, the email is read as if the bar weren't there. A delay, or a sentence such as "It is on its way", just above a whole bar isn't one of its steps, and nor is a history's row with its time. It isn't a bar if its "Delivered" has a time of day.
 - Under a subject that names other states and not delivered, any phrase for delivered needs a time of its own, in its sentence or its row of a history. Otherwise the email is read as if the phrase weren't there. "Today" and a forecast aren't such a time. Nor is a time on a line of its own, such as "Date: …", unless there are two or more to make a history.
-- Under that subject, a slogan is never a row of a history. That's a delivery in mid-sentence, with no number, time or other status, that follows neither a word such as "was" nor one such as "parcel".
+- In an email about one parcel, under a subject whose only state is delayed, every other state needs such a time too. A "delivered to the sender" that has none still makes a return of a delivery that has one (rule 8).
+- In such a notice, if a history with its times on lines of their own has a status at both ends, and only one is a sentence, that one isn't a row. That doesn't hold if other rows are sentences too, or for a delivery.
+- Under a subject that names other states and not delivered, a slogan is never a row of a history. That's a delivery in mid-sentence, with no number, time or other status, that follows neither a word such as "was" nor one such as "parcel".
 - In an email about several parcels, the subject outranks a delivery for the parcels whose numbers it gives. One such as "Your parcels are on their way" needn't be about all of them, so it only rules out a slogan or a progress bar.
 - Under a subject such as "Parcels returned to sender", if no parcel in the email is returning or returned, those that say "delivered" are unclear. If one is, the subject is taken to mean that one, and the others are believed.
 - In an email about several parcels, a status belongs to the number before it, unless it's a heading over a list. A heading doesn't cover a row that denies or only promises its state.

@@ -1,5 +1,5 @@
 // Reads an email's body, without the parts that say nothing about its parcels.
-import ./contents { names_only_other_states }
+import ./contents { names_only_a_delay, names_only_other_states }
 import ./denials
 import ./disputes { Denied }
 import ./event_times { Postmark }
@@ -8,6 +8,7 @@ import ./marking { Mark, Marked }
 import ./passage { Passage }
 import ./phrases { Phrasebook }
 import ./progress_bars
+import ./sightings { Doubt }
 import ./statements { Statement }
 import ./strays
 
@@ -46,6 +47,16 @@ pub fn casts_doubt(subject: [Statement]) -> Bool {
 
   announced = subject.flat_map(statement => statement.statuses)
   not announced.is_empty() and announced.all(status => status.state != :delivered)
+}
+
+// What a subject puts in doubt, in an email about one parcel.
+pub fn doubt_from(subject: [Statement]) -> Doubt {
+  claim (result != :nothing) == names_only_other_states(subject)
+  claim (result == :all_but_delay) == names_only_a_delay(subject)
+
+  if not casts_doubt(subject) { return :nothing }
+  is_delay = subject.all(statement => statement.statuses.all(status => status.state == :delayed))
+  if is_delay { :all_but_delay } else { :delivery }
 }
 
 fn names_one_other_state(subject: [Statement]) -> Bool {

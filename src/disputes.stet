@@ -91,7 +91,7 @@ pub fn Dispute.new(email: Contents, is_digest: Bool, heeds_subject: Bool) -> Dis
 
   announcements = email.subject.filter(statement => delivers(statement))
   var delivery_times = Set<Moment>()
-  for status in sightings.statuses_in(email.body, doubts_delivery: true) {
+  for status in sightings.statuses_in(email.body, doubt: :delivery) {
     invariant every time: Moment {
       if delivery_times.has(time) { could_date_a_delivery(email.body, time) }
     }

@@ -18,6 +18,17 @@ pub data Sightings {
   tells_of_delivery_back: Bool = false,  // It says that the parcel was delivered to the sender.
 }
 
+// The states that a subject leaves no room for, unless the body gives them a time of their own.
+pub type Doubt = nothing | delivery | all_but_delay
+
+fn Doubt.covers(self, state: State) -> Bool {
+  match self {
+    :nothing => false
+    :delivery => state == :delivered
+    :all_but_delay => state != :delayed
+  }
+}
+
 // The time is written with a "delivered", or on a line of its own.
 pub spec fn could_date_a_delivery(text: [Statement], time: Moment) -> Bool {
   any statement in text {
@@ -53,8 +64,14 @@ spec fn is_at(when: When?, time: Moment) -> Bool {
   when is some(:at(written, _)) and written == time
 }
 
-pub fn read(subject: Status?, body: [Statement], sent: Moment, doubts_delivery: Bool) -> Sightings {
-  claim if doubts_delivery and subject?.state != :delivered {
+pub fn read(subject: Status?, body: [Statement], sent: Moment, doubt: Doubt) -> Sightings {
+  claim if doubt == :all_but_delay and subject?.state == :delayed {
+    every found in result.found {
+      if found.state != :delayed { could_date(body, found.state, found.time) }
+    }
+  }
+
+  claim if doubt != :nothing and subject?.state != :delivered {
     every found in result.found {
       if found.state == :delivered { could_date_a_delivery(body, found.time) }
     }
@@ -64,10 +81,10 @@ pub fn read(subject: Status?, body: [Statement], sent: Moment, doubts_delivery: 
     result.tells_of_delivery_back
   }
 
-  statuses = statuses_in(body, doubts_delivery)
+  statuses = statuses_in(body, doubt)
   timed = statuses.filter(status => status.when is not none)
   var found = timed.filter_map(status => sighting(status.state, status.when, sent))
-  var is_unclear = is_stacked_history(body) and stacking.layout(entries_of(body)) is none
+  var is_unclear = is_stacked_history(body) and layout_of(entries_of(body), doubt) is none
 
   // A history that reaches the end of the journey leaves nothing to announce.
   if not is_unclear and not found.any(known => known.state.is_final()) {
@@ -85,8 +102,10 @@ pub fn read(subject: Status?, body: [Statement], sent: Moment, doubts_delivery: 
     }
   }
 
+  // Even a return that's in doubt says who a delivery was to.
   tells_of_delivery_back = subject?.is_delivery_back == true
-    or statuses.any(status => status.is_delivery_back and status.when != :forecast)
+    or statuses_in(body, :nothing)
+      .any(status => status.is_delivery_back and status.when != :forecast)
   Sightings { found, is_unclear, tells_of_delivery_back }
 }
 
@@ -143,25 +162,31 @@ pub spec fn is_delivered_first(found: [Sighting]) -> Bool {
     }
 }
 
-// A delivery that's in doubt needs a time of its own, in its sentence or its row of a history.
-pub fn statuses_in(body: [Statement], doubts_delivery: Bool) -> List<Status> {
+// A state that's in doubt needs a time of its own, in its sentence or its row of a history.
+pub fn statuses_in(body: [Statement], doubt: Doubt) -> List<Status> {
   claim every status in result {
-    if doubts_delivery and status.state == :delivered {
+    if doubt != :nothing and status.state == :delivered {
       status.when is some(:at(time, _)) and could_date_a_delivery(body, time)
     }
   }
 
-  claim if reports_delivery_back(body) { result.any(status => is_back(status)) }
+  claim every status in result {
+    if doubt == :all_but_delay and status.state != :delayed {
+      status.when is some(:at(time, _)) and could_date(body, status.state, time)
+    }
+  }
+
+  claim if doubt == :nothing and reports_delivery_back(body) {
+    result.any(status => is_back(status))
+  }
 
   all = if is_stacked_history(body) {
-    paired_with_loose_times(body)
+    paired_with_loose_times(body, doubt)
   } else {
     body.flat_map(statement => statement.statuses)
   }
 
-  all.filter(status => {
-    not doubts_delivery or status.state != :delivered or status.when is some(:at(_, _))
-  })
+  all.filter(status => not doubt.covers(status.state) or status.when is some(:at(_, _)))
 }
 
 fn is_stacked_history(body: [Statement]) -> Bool {
@@ -170,6 +195,10 @@ fn is_stacked_history(body: [Statement]) -> Bool {
 
 fn entries_of(body: [Statement]) -> List<Statement> {
   body.filter(statement => statement.loose_time is not none or statement.has_status())
+}
+
+fn layout_of(entries: [Statement], doubt: Doubt) -> stacking.Layout? {
+  stacking.layout(entries, has_small_print: doubt == :all_but_delay)
 }
 
 // "In transit, 9 January" is in transit now, but "Delivered 9 January" is only a promise.
@@ -182,17 +211,17 @@ fn sighting(state: State, when: When?, sent: Moment) -> Sighting? {
 }
 
 // In a stacked history, each time is on the line above its status or on the line below.
-fn paired_with_loose_times(body: [Statement]) -> List<Status> {
+fn paired_with_loose_times(body: [Statement], doubt: Doubt) -> List<Status> {
+  proved require is_stacked_history(body)
+
   claim every status in result {
-    if status.state == :delivered and status.when is some(:at(time, _)) {
-      could_date_a_delivery(body, time)
-    }
+    if status.when is some(:at(time, _)) { could_date(body, status.state, time) }
   }
 
   claim if reports_delivery_back(body) { result.any(status => is_back(status)) }
 
   entries = entries_of(body)
-  layout = stacking.layout(entries)
+  layout = layout_of(entries, doubt)
   var statuses = List<Status>()
   for at, entry in entries {
     invariant if has_no_loose_forecast(body)

@@ -14,7 +14,7 @@ type End =
   | nothing
 
 // Each entry is a time or has a status. Returns none if both layouts fit.
-pub fn layout(entries: [Statement]) -> Layout? {
+pub fn layout(entries: [Statement], has_small_print: Bool) -> Layout? {
   first = try entries.find_where(entry => entry.loose_time is not none)
   last = try entries.find_last_where(entry => entry.loose_time is not none)
   rows = entries[first..=last].filter(entry => entry.has_status())
@@ -22,6 +22,11 @@ pub fn layout(entries: [Statement]) -> Layout? {
   bottom = end_at(entries, last + 1, entries[last].has_unread_below, rows)
 
   are_times_above = match (top, bottom) {
+    // There's a status too many, and small print at just one end shows which.
+    (:row, :row)
+      if has_small_print
+        and is_small_print(entries[first - 1], rows) != is_small_print(entries[last + 1], rows) =>
+          is_small_print(entries[first - 1], rows)
     // The status at the top is either the first row, or a heading that repeats one of the rows.
     (:row, :row) => is_repeated(entries[first - 1], entries[first..])
     (:row, _) => false
@@ -52,6 +57,13 @@ fn end_at(entries: [Statement], at: Int, is_unread_between: Bool, rows: [Stateme
   stands_out = (entry.has_number() or entry.is_sentence) and not rows.any(row => row.is_sentence)
   if not (stands_out and is_repeated(entry, rows)) { return :row }
   if is_unread_between { :unread } else { :remark }
+}
+
+// It's a sentence, unlike the rows. A delivery in passing has already been left out, as a slogan.
+fn is_small_print(entry: Statement, rows: [Statement]) -> Bool {
+  entry.is_sentence
+    and entry.statuses.all(status => status.state != :delivered)
+    and not rows.any(row => row.is_sentence)
 }
 
 fn is_repeated(entry: Statement, others: [Statement]) -> Bool {

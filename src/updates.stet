@@ -1,9 +1,10 @@
 // Works out what one email says about its parcels.
 import zone { Zone }
 import extra/mime
-import ./bodies { Body, casts_doubt }
+import ./bodies { Body, casts_doubt, doubt_from }
 import ./contents {
-  Contents, gives_another_state, gives_number, marks_its_returns, names_only_other_states,
+  Contents, gives_another_state, gives_number, marks_its_returns, names_only_a_delay,
+  names_only_other_states,
 }
 import ./disputes { Denied, Dispute }
 import ./email { Email }
@@ -12,7 +13,7 @@ import ./lone_statuses
 import ./phrases { Phrasebook }
 import ./sections
 import ./sightings {
-  Sighting, Sightings, could_date, could_date_a_delivery, has_no_loose_forecast, is_back,
+  Doubt, Sighting, Sightings, could_date, could_date_a_delivery, has_no_loose_forecast, is_back,
   reports_delivery_back,
 }
 import ./statements { Statement }
@@ -245,11 +246,17 @@ fn read_one(subject: [Statement], body: [Statement], sent: Moment) -> Sightings 
     }
   }
 
+  claim if names_only_a_delay(subject) {
+    every found in result.found {
+      if found.state != :delayed { could_date(body, found.state, found.time) }
+    }
+  }
+
   announced = subject.flat_map(statement => statement.statuses)
   if announced.all(status => status.state == announced[0].state) {
-    sightings.read(announced.first(), body, sent, casts_doubt(subject))
+    sightings.read(announced.first(), body, sent, doubt_from(subject))
   } else {
-    sightings.read(none, subject + body, sent, casts_doubt(subject))
+    sightings.read(none, subject + body, sent, doubt_from(subject))
   }
 }
 
@@ -286,8 +293,8 @@ fn read_several(subject: [Statement], body: [Statement], sent: Moment) -> Map<Te
       }
     }
 
-    trusting = sightings.read(none, section.statements, sent, doubts_delivery: false)
-    doubting = sightings.read(none, section.statements, sent, doubts_delivery: true)
+    trusting = sightings.read(none, section.statements, sent, doubt: :nothing)
+    doubting = sightings.read(none, section.statements, sent, doubt: :delivery)
     prove every found in doubting.found {
       if found.state == :delivered {
         could_date_a_delivery(subject, found.time) or could_date_a_delivery(body, found.time)
@@ -371,10 +378,10 @@ fn best_body(
 type Usefulness = empty | times_only | number_only | status_only | complete
 
 fn usefulness(subject: [Statement], body: [Statement]) -> Usefulness {
-  doubts_delivery = casts_doubt(subject) and parcels_in(subject + body).size <= 1
+  doubt = if parcels_in(subject + body).size <= 1 { doubt_from(subject) } else { Doubt.nothing }
   match (
     body.any(statement => statement.has_number()),
-    not sightings.statuses_in(body, doubts_delivery).is_empty(),
+    not sightings.statuses_in(body, doubt).is_empty(),
   ) {
     (true, true) => :complete
     (false, true) => :status_only

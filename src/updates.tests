@@ -944,7 +944,7 @@ test "statuses aren't a bar if they're few, apart, or don't end in a delivery" {
     "Accepted and out for delivery, then delivered",
     "Accepted | In transit | Out for delivery",
   )
-  expect says(body, "Parcel 11111111 has been delayed") == ["11111111 out_for_delivery 06 12:00"]
+  expect says(body, "Parcel 11111111: label created") == ["11111111 out_for_delivery 06 12:00"]
 }
 
 test "nor does a bar take away a delivery that has its time of day" {
