@@ -235,3 +235,36 @@ test "in a delay notice, another state needs a time of its own" with scenarios {
     """
   expect_output(mailbox, timelines, "--timelines")
 }
+
+test "an old scan isn't taken for a new one" with scenarios {
+  mailbox = stopped([ups_a, ups_b, ups_c]) + [
+    mail(yesterday, ups_a, "Status: In transit\nLast scan: Leeds, 2026-12-28 10:00"),
+    mail(
+      yesterday,
+      ups_b,
+      "Your parcel is in transit. It was last scanned on December 28 at 10:00.",
+    ),
+    mail(yesterday, ups_c, "Status: In transit\nLast scan: York, 2027-01-05 18:00"),
+  ]
+  lists = """
+    3 parcels in 6 emails, as of 2027-01-07 08:00
+
+    Stuck (2)
+      1Z999AA10123456784  in transit  last moved 2026-12-28 10:00 (9 days)  ups.example
+      1Z999AA10123456795  in transit  last moved 2026-12-28 10:00 (9 days)  ups.example
+
+    Delivered (0)
+
+    Returned (0)
+
+    On the way (1)
+      1Z999AA10123456806  in transit  last moved 2027-01-05 18:00 (1 day)  ups.example
+
+    Doesn't make sense (0)
+    """
+  expect_output(mailbox, lists)
+
+  number = each(ups_a, ups_b)
+  timeline = "{number}: in transit\n  2026-12-28 10:00  in transit  email {if number == ups_a { 1 } else { 2 }}"
+  expect_output(mailbox, timeline, "--parcel {number}")
+}
