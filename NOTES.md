@@ -1,7 +1,7 @@
 # Notes
 
 ## Open questions about the spec
-None.
+- **Should a last scan count as progress in a delay notice?** Take "Status: In transit" and "Last scan: York, January 5" under "Your parcel is delayed". Here that's only a delay, so the parcel stays stuck. The last scan dates an "in transit" that has no time of its own, but in a delay notice only one that has its own gives an event.
 
 ## Rules that must always hold
 1. A parcel's timeline is in the order that things happened, however late an email came. Ties are in the order of the mailbox.
@@ -88,6 +88,7 @@ Numbers and phrases
 
 Times
 - An event's time is the one written beside its status, or on a line such as "Date: …". Failing that it's the Date header, and then the time on the mbox's separator line.
+- In an email about one parcel whose state is in transit, an "in transit" with no time of its own takes the first time after "last scan" or "last scanned" in the same sentence or row, even over a line such as "Date: …". A forecast isn't such a time, and of several scans the latest counts.
 - A "Last updated" line gives an event's time only if it's straight above or below a line with a status. Blank lines between them don't count, since HTML's paragraphs have them.
 - A day and a month straight before Street, St, Road, Rd, Drive, Dr, Lane, Avenue, Ave, Close, Court, Place or Way are an address. With a year or punctuation between, they're a date.
 - A history's times may be on the lines above their statuses, or below. If a row in unknown words could be at either end, so that both fit, the email is listed as unclear.

@@ -2,8 +2,9 @@
 import ./contents { names_only_a_delay, names_only_other_states }
 import ./denials
 import ./disputes { Denied }
-import ./event_times { Postmark }
+import ./event_times { Postmark, When }
 import ./hedges
+import ./last_scans
 import ./marking { Mark, Marked }
 import ./passage { Passage }
 import ./phrases { Phrasebook }
@@ -17,6 +18,7 @@ pub data Body {
   strays: List<Text> = [],  // These may be tracking numbers, so their rows were left out.
   denied: Denied = Denied {},
   shortfalls: Denied = Denied {},  // These missed their delivery, or only reached a depot.
+  last_scan: When? = none,
 }
 
 pub fn read(text: Str, subject: [Statement], phrasebook: Phrasebook, postmark: Postmark) -> Body {
@@ -38,6 +40,7 @@ pub fn read(text: Str, subject: [Statement], phrasebook: Phrasebook, postmark: P
     strays: set_aside,
     denied: Denied(marked, denial_words.plain),
     shortfalls: Denied(marked, denial_words.missed + marked.depot_deliveries),
+    last_scan: last_scans.find(marked.passage, postmark),
   }
 }
 

@@ -1,6 +1,7 @@
 // What was found in an email, and when that allows a parcel to be called delivered. The rules are
 // for claims alone, and share no code with the functions that follow them.
 import ./disputes { Denied }
+import ./event_times { When }
 import ./sightings { could_date_a_delivery, has_no_loose_forecast, is_back }
 import ./statements { Statement }
 import ./states { State }
@@ -11,6 +12,7 @@ pub data Contents {
   strays: List<Text>,
   denied: Denied,
   shortfalls: Denied,
+  last_scan: When?,
   sent: Moment,
 }
 

@@ -81,6 +81,27 @@ pub fn Passage.word_from(self, offset: Int) -> Int {
   @words.partition_point(word => word.start < offset)
 }
 
+// A row is a line, even with a period in it such as "J. Smith". But a line that ends with a full
+// stop is prose, and there each sentence is a row.
+pub fn Passage.row_ends(self) -> List<Int> {
+  var ends = List<Int>(), first = 0
+  for line in @words.chunks_by(word => word.line) {
+    end = first + line.size
+    ending = @gap_before(end).cut('\n').0
+    is_prose = ending.has('.') or ending.has('!') or ending.has('?')
+    for at in first + 1..end {
+      (previous, word) = (@words[at - 1], @words[at])
+      is_new_row = if is_prose { word.sentence != previous.sentence } else { word.may_open_row }
+      if is_new_row { ends.push(at) }
+    }
+
+    ends.push(end)
+    first = end
+  }
+
+  ends
+}
+
 // Mail programs wrap lines at around 70 columns, so a line that's much shorter wasn't wrapped.
 const shortest_wrapped_line = 40
 

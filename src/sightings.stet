@@ -64,7 +64,13 @@ spec fn is_at(when: When?, time: Moment) -> Bool {
   when is some(:at(written, _)) and written == time
 }
 
-pub fn read(subject: Status?, body: [Statement], sent: Moment, doubt: Doubt) -> Sightings {
+pub fn read(
+  subject: Status?,
+  body: [Statement],
+  sent: Moment,
+  doubt: Doubt,
+  last_scan: When? = none,
+) -> Sightings {
   claim if doubt == :all_but_delay and subject?.state == :delayed {
     every found in result.found {
       if found.state != :delayed { could_date(body, found.state, found.time) }
@@ -84,18 +90,28 @@ pub fn read(subject: Status?, body: [Statement], sent: Moment, doubt: Doubt) -> 
   statuses = statuses_in(body, doubt)
   timed = statuses.filter(status => status.when is not none)
   var found = timed.filter_map(status => sighting(status.state, status.when, sent))
-  var is_unclear = is_stacked_history(body) and layout_of(entries_of(body), doubt) is none
+  announced = headline.choose(subject?.state, statuses.map(status => status.state))
+  scan = if announced == :state(:in_transit) and not is_dated_transit(subject) {
+    last_scan
+  } else {
+    none
+  }
+
+  var is_unclear = has_rows(body, scan) and layout_of(entries_of(body), doubt) is none
 
   // A history that reaches the end of the journey leaves nothing to announce.
   if not is_unclear and not found.any(known => known.state.is_final()) {
-    match headline.choose(subject?.state, statuses.map(status => status.state)) {
+    match announced {
+      :state(_) if scan is some(scanned) => {
+        found.retain(known => known.state != :in_transit)
+        times = transit_times(subject, body, statuses, scanned)
+        found.append(times.filter_map(when => sighting(:in_transit, when, sent)))
+      }
       :state(state)
           if not statuses.any(status => status.state == state and status.when is not none) => {
         loose_times = body.filter_map(statement => statement.loose_time)
         loose_time = if is_stacked_history(body) { none } else { loose_times.first() }
-        if sighting(state, loose_time else subject?.when, sent) is some(announced) {
-          found.push(announced)
-        }
+        if sighting(state, loose_time else subject?.when, sent) is some(known) { found.push(known) }
       }
       :state(_) | :nothing => {}
       :unclear => is_unclear = true
@@ -107,6 +123,37 @@ pub fn read(subject: Status?, body: [Statement], sent: Moment, doubt: Doubt) -> 
     or statuses_in(body, :nothing)
       .any(status => status.is_delivery_back and status.when != :forecast)
   Sightings { found, is_unclear, tells_of_delivery_back }
+}
+
+// A line such as "Date: …" doesn't make a stacked history with the last scan's own line.
+fn has_rows(body: [Statement], scan: When?) -> Bool {
+  body.count(statement => {
+    statement.loose_time is some(when) and not (statement.is_time_labeled and when == scan)
+  }) > 1
+}
+
+fn is_dated_transit(status: Status?) -> Bool {
+  status?.state == :in_transit and status?.when is some(:at(_, _))
+}
+
+// Each "in transit" has its own time, or else that of the last scan. `statuses` are the body's.
+fn transit_times(
+  subject: Status?,
+  body: [Statement],
+  statuses: [Status],
+  scan: When,
+) -> List<When> {
+  all = if has_rows(body, scan) {
+    copy statuses
+  } else {
+    body.flat_map(statement => statement.statuses)
+  }
+
+  transits = all.filter(status => status.state == :in_transit)
+  var times =
+    transits.filter_map(status => if is_dated_transit(status) { status.when } else { none })
+  if times.size < transits.size or subject?.state == :in_transit { times.push_unique(scan) }
+  times
 }
 
 pub fn Sightings.unclear() -> Sightings { Sightings { found: [], is_unclear: true } }

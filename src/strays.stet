@@ -2,7 +2,6 @@
 // Where other rows have both, that row is likely to be about a parcel of its own.
 import ./marking { Mark, Marked }
 import ./own_numbers { OwnNumbers }
-import ./passage { Passage }
 import ./tracking { Found }
 
 data Row { marks: List<Mark>, strays: List<Text> = [], has_denial: Bool, ends_with_colon: Bool }
@@ -42,7 +41,7 @@ pub fn set_aside(
 
 fn rows_of(marked: Marked, denials: [Int], unlabeled: [Found], parcels: Set<Text>) -> List<Row> {
   var rows = List<Row>(), first = 0
-  for end in row_ends(marked.passage) {
+  for end in marked.passage.row_ends() {
     marks = marked.marks_among(first, end)
     has_denial = not among(denials, first, end).is_empty()
     var row = Row { marks, has_denial, ends_with_colon: marked.passage.gap_before(end).has(':') }
@@ -78,25 +77,4 @@ fn Row.add_unlabeled(edit self, unlabeled: [Found], parcels: Set<Text>) {
 
   @marks.sort_by(mark => mark.first)
   if @has_number() { @strays.clear() }
-}
-
-// A row is a line, even with a period in it such as "J. Smith". But a line that ends with a full
-// stop is prose, and there each sentence is a row.
-fn row_ends(passage: Passage) -> List<Int> {
-  var ends = List<Int>(), first = 0
-  for line in passage.words.chunks_by(word => word.line) {
-    end = first + line.size
-    ending = passage.gap_before(end).cut('\n').0
-    is_prose = ending.has('.') or ending.has('!') or ending.has('?')
-    for at in first + 1..end {
-      (previous, word) = (passage.words[at - 1], passage.words[at])
-      is_new_row = if is_prose { word.sentence != previous.sentence } else { word.may_open_row }
-      if is_new_row { ends.push(at) }
-    }
-
-    ends.push(end)
-    first = end
-  }
-
-  ends
 }

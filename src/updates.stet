@@ -8,8 +8,10 @@ import ./contents {
 }
 import ./disputes { Denied, Dispute }
 import ./email { Email }
-import ./event_times { Postmark }
+import ./event_times { Postmark, When }
+import ./last_scans
 import ./lone_statuses
+import ./passage { Passage }
 import ./phrases { Phrasebook }
 import ./sections
 import ./sightings {
@@ -102,6 +104,7 @@ pub fn contents_of(email: Email, phrasebook: Phrasebook, local: Zone) -> Content
     strays: body.strays,
     denied: body.denied,
     shortfalls: body.shortfalls,
+    last_scan: body.last_scan else last_scans.find(Passage(email.subject), postmark),
     sent,
   }
 }
@@ -142,7 +145,7 @@ fn read_contents(email: Contents) -> Reading {
   match parcels {
     [] => reading.problems.push(:no_number)
     [parcel] => {
-      said = read_one(email.subject, email.body, email.sent)
+      said = read_one(email.subject, email.body, email.sent, email.last_scan)
       known = if unconfirmed.has(parcel) { said.unconfirmed() } else { said }
       prove every found in known.found {
         if found.state == :delivered { email.allows_delivery(parcel, found.time) }
@@ -232,7 +235,7 @@ fn parcels_in(text: [Statement]) -> List<Text> {
 }
 
 // A subject that names several states can't settle anything, and is read as part of the body.
-fn read_one(subject: [Statement], body: [Statement], sent: Moment) -> Sightings {
+fn read_one(subject: [Statement], body: [Statement], sent: Moment, last_scan: When?) -> Sightings {
   proved require marks_its_returns(subject)
 
   claim if reports_delivery_back(subject + body) { result.tells_of_delivery_back }
@@ -254,9 +257,9 @@ fn read_one(subject: [Statement], body: [Statement], sent: Moment) -> Sightings 
 
   announced = subject.flat_map(statement => statement.statuses)
   if announced.all(status => status.state == announced[0].state) {
-    sightings.read(announced.first(), body, sent, doubt_from(subject))
+    sightings.read(announced.first(), body, sent, doubt_from(subject), last_scan)
   } else {
-    sightings.read(none, subject + body, sent, doubt_from(subject))
+    sightings.read(none, subject + body, sent, doubt_from(subject), last_scan)
   }
 }
 
@@ -354,24 +357,26 @@ fn parcels_in_doubt(subject: [Statement]) -> Set<Text> {
   doubted
 }
 
-// The plain version may be just a note that says to read the other. A denial counts in either.
+// The plain version may be just a note that says to read the other. A denial counts in either, and
+// so do a shortfall and a last scan.
 fn best_body(
   email: Email,
   subject: [Statement],
   phrasebook: Phrasebook,
   postmark: Postmark,
 ) -> Body {
-  var best = Body {}, denied = Denied {}, shortfalls = Denied {}
+  var best = Body {}, denied = Denied {}, shortfalls = Denied {}, last_scan: When? = none
   for version in email.bodies {
     so_far = usefulness(subject, best.statements)
     if so_far == :complete { break }
     body = bodies.read(version, subject, phrasebook, postmark)
     denied.add(body.denied)
     shortfalls.add(body.shortfalls)
+    last_scan = last_scan else body.last_scan
     if Int(usefulness(subject, body.statements)) > Int(so_far) { best = body }
   }
 
-  Body { ..best, denied, shortfalls }
+  Body { ..best, denied, shortfalls, last_scan }
 }
 
 // From least to most. The subject may supply whatever a body lacks.

@@ -1279,8 +1279,10 @@ test "an 'in transit' with no time of its own has that of the last scan, whereve
   )
   scan = each(scan_lines).replace("#", each("2027-01-02 10:00", "January 2 at 10:00"))
   body = each("{status}\n{scan}", "{scan}\n{status}", "{status}\nWe are sorry.\n\n{scan}")
-  own_date = each("", "Date: Jan 6 09:00\n")
-  expect says("{own_date}{body}", "Parcel 11111111 {subject}") == ["11111111 in_transit 02 10:00"]
+  (top, bottom) =
+    each(("", ""), ("Date: Jan 6 09:00\n", ""), ("Hello\nDate: Jan 6 09:00\n", "\nThanks"))
+  expect says("{top}{body}{bottom}", "Parcel 11111111 {subject}")
+    == ["11111111 in_transit 02 10:00"]
 }
 
 test "even if the scan is in the subject, or is later than the rest of a history" {
@@ -1301,6 +1303,7 @@ test "but the last scan dates nothing else" {
   (subject, body) = each(
     ("", "It departed on Jan 5 at 18:00."),
     ("", "In transit\nJan 5 18:00\nIn transit\nJan 4 10:00"),
+    ("", "In transit\nJan 2 10:00\nIn transit\nJan 1 10:00"),
     ("in transit on Jan 5 at 18:00", "It is on its way."),
     ("", "It is out for delivery."),
     ("", "It was delivered."),
