@@ -96,3 +96,13 @@ read_huge_email '' 'parcel %d was not delivered and ' 'Delivered'
 expect_line "Doesn't make sense (50,000)"
 read_huge_email '' 'Accepted | In transit | Delivered\nRef %d\nLast updated: Jan 2\n' 'Parcel 11111111 delayed'
 expect_line '  11111111  delayed  last moved 2027-01-06 09:00 (25 days)'
+read_huge_email '' 'parcel %d was meant to have been delivered on Jan 5 and ' 'Delivered'
+expect_line "Doesn't make sense (50,000)"
+read_huge_email '' 'We delivered parcel %d today to our depot\n' 'Delivered'
+expect_line "Doesn't make sense (50,000)"
+read_huge_email '' 'we delivered parcel %d on Jan 5 back to you and '
+expect_line 'Returned (50,000)'
+read_huge_email '' 'Ref %d is undeliverable\n' 'Parcel 11111111 delayed'
+expect_line '  11111111  delayed  last moved 2027-01-06 09:00 (25 days)'
+read_huge_email 'Parcel 11111111 is in transit.' 'Ref %d last scan: Leeds, Jan 2 10:00\n'
+expect_line '  11111111  in transit  last moved 2027-01-02 10:00 (29 days)'
