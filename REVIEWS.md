@@ -157,3 +157,6 @@ These follow README.md or NOTES.md, or neither settles them. I saw each one, and
 - **Two numbers in one cell of the shipments file, with a space between, become one long number.** It's listed with "no news", the row isn't called bad, and the real parcel has "no order".
 - **An email that's cut short in a plain body isn't listed.** A cut before "to the sender" delivers the parcel, and a cut inside a labeled number makes up another.
 - **A phrase in Chinese or Japanese isn't found inside a sentence,** since it has to begin and end with a word. The email is listed.
+
+## Fixed since these reviews
+Bugs 1, 2, 4 and 5 are fixed, and `--since` no longer hides a stuck parcel. Bug 9 is fixed only under a subject that says delayed, and bug 14 only for its two inputs with "last scan" or "last scanned". The other bugs stand.
