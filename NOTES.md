@@ -82,7 +82,7 @@ Numbers and phrases
 - In an email about several parcels, a status belongs to the number before it, unless it's a heading over a list. A heading doesn't cover a row that denies or only promises its state.
 - In such an email, statuses that stand alone on their lines go to the numbers above them only if every parcel then has a status, and none stands above the body's first number. A status in the subject doesn't make up for one that's missing in the body. Otherwise a parcel is unclear unless it has a status on its own row, or a heading with a colon and no lone status below it.
 - A status still stands alone with a count, a day or a word such as "parcels", as in "Delivered today (2)". It doesn't with a label or a time of day.
-- Where a row of the body has a parcel's number and a status or a denial, another row with a status may have a stray in place of a number: a run of 10 or more letters and digits, 5 of them digits, outside a link. Each stray is listed as "may be a tracking number". Its row goes to no parcel, and nor do the lines below it, up to the next parcel's number or heading with a colon. A number that the email gives as a parcel's elsewhere is that parcel's, and no stray.
+- Where a row of the body has a parcel's number and a status, a denial, a missed delivery or one to a depot, another row with a status may have a stray in place of a number: a run of 10 or more letters and digits, 5 of them digits, outside a link. Each stray is listed as "may be a tracking number". Its row goes to no parcel, and nor do the lines below it, up to the next parcel's number or heading with a colon. A number that the email gives as a parcel's elsewhere is that parcel's, and no stray.
 - A row is a line, or a sentence if the line ends with a full stop.
 - Parcels in one sentence share a status only if they're a list, as in "A and B" or "A (order 7), B (order 8)".
 

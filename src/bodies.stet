@@ -31,15 +31,17 @@ pub fn read(text: Str, subject: [Statement], phrasebook: Phrasebook, postmark: P
   }
 
   denial_words = denials.find_all(marked.passage)
+  shortfall_words = denial_words.missed + marked.depot_deliveries
+  undelivered = (denial_words.plain + shortfall_words).sorted()
   named = subject.flat_map(statement => statement.numbers)
-  set_aside = strays.set_aside(edit marked, denial_words.plain, named, phrasebook.own_numbers)
+  set_aside = strays.set_aside(edit marked, undelivered, named, phrasebook.own_numbers)
   if casts_doubt(subject) { drop_slogans(edit marked) }
   drop_footer_times(edit marked)
   Body {
     statements: statements.group(marked),
     strays: set_aside,
     denied: Denied(marked, denial_words.plain),
-    shortfalls: Denied(marked, denial_words.missed + marked.depot_deliveries),
+    shortfalls: Denied(marked, shortfall_words),
     last_scan: last_scans.find(marked.passage, postmark),
   }
 }

@@ -1326,3 +1326,9 @@ test "and a date isn't the scan's if it comes first, in another row, or in the f
   )
   expect says("Parcel 11111111 is in transit.\n{rest}") == ["11111111 in_transit 06 12:00"]
 }
+
+test "a parcel whose delivery fell short doesn't take a stray row's" {
+  row = each("was meant to have been delivered", "delivered today to our depot")
+  expect says("Order 1 1Z999AA10123456784 {row}\nOrder 2 774912345678 Delivered")
+    == [`no_status("1Z999AA10123456784")`, `stray_number("774912345678")`]
+}
