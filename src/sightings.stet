@@ -223,7 +223,7 @@ pub fn statuses_in(body: [Statement], doubt: Doubt) -> List<Status> {
     }
   }
 
-  claim if doubt == :nothing and reports_delivery_back(body) {
+  claim if doubt != :all_but_delay and reports_delivery_back(body) {
     result.any(status => is_back(status))
   }
 
