@@ -1,24 +1,17 @@
 # Notes
 
-## Open questions about the spec
-- **Should a last scan count as progress in a delay notice?** Take "Status: In transit" and "Last scan: York, January 5" under "Your parcel is delayed". Here that's only a delay, so the parcel stays stuck. The last scan dates an "in transit" that has no time of its own, but in a delay notice only one that has its own gives an event.
-
 ## Rules that must always hold
 1. A parcel's timeline is in the order that things happened, however late an email came. Ties are in the order of the mailbox.
-2. An event is recorded once, however often I'm told of it, and none is lost or given to another parcel.
+2. An event is recorded once, however often I'm told of it, and none is lost or given to another parcel. If it can't be told which parcel a row's status is for, I see the email listed.
 3. An impossible update is flagged, and never changes the parcel's state. A delivered parcel stays delivered.
-4. I'm never told that a parcel was delivered because an email says that it will be, or wasn't.
-5. A parcel that has stopped moving is listed as stuck, unless I've closed it, and one that has arrived never is.
+4. A delivery that's only promised, is denied, was missed, or was to me or a depot never puts a parcel under Delivered. Nor does a subject alone, if the body plainly says that the parcel wasn't delivered.
+5. A parcel that has stopped moving is listed as stuck, unless I've closed it, and one that has arrived never is. A notice that only says it's late or hasn't moved never takes it off that list.
 6. An email that can't be understood is listed, and not silently skipped. Closing a parcel only hides the lines that begin with its number, from emails sent before then.
 7. If an email's subject gives my parcel another state, I'm told that it was delivered only when the email also says when.
-8. A promise of delivery, or a delivery that was missed, or was to me or a depot, never puts a parcel under Delivered.
-9. A row's status is never given to the parcel of another row. Where that can't be told, I see the email listed.
-10. A subject alone never delivers a parcel that the body plainly says wasn't delivered.
-11. A notice that only says my parcel is late or hasn't moved never takes it off the stuck list.
-12. Every parcel that I've shipped is on exactly one list, or is counted as closed or quiet, unless its row is listed as bad.
-13. Closing a parcel never hides progress that I'm told of afterwards.
-14. The shipments file's orders and times never change a parcel's events.
-15. `--since` never hides a parcel with an event that I'm first told of at or after its time.
+8. Every parcel that I've shipped is on exactly one list, or is counted as closed or quiet, unless its row is listed as bad.
+9. Closing a parcel never hides progress that I'm told of afterwards.
+10. The shipments file's orders and times never change a parcel's events.
+11. `--since` never hides a parcel with an event that I'm first told of at or after its time.
 
 ## Other rules
 Parcels and lists
@@ -28,7 +21,7 @@ Parcels and lists
 - A return after a delivery is flagged, since a customer's return travels under a new number.
 - A parcel's first event may have any state.
 - Progress is a scan in transit, or a change to any state but delayed. So delay notices, and reminders of any state but in transit, don't keep a parcel off the stuck list.
-- A return to the same state after a delay restarts the wait, unless every email that tells of it was sent before any that tells of the delay. It was only a reminder when it came, and a backdated notice doesn't make it more (rule 11).
+- A return to the same state after a delay restarts the wait, unless every email that tells of it was sent before any that tells of the delay. It was only a reminder when it came, and a backdated notice doesn't make it more (rule 5).
 - Unfinished parcels are listed longest wait first, and finished ones newest first. They stay listed as long as their emails are in the mailbox, unless they're closed or quiet.
 - An event is new to `--since` only if none of the emails that tell it was sent before that time, whatever their order in the mailbox. A line under "Doesn't make sense" that gives no event, such as an update in the future, doesn't keep its parcel from being quiet.
 - `--since` may be the current time. It's checked even with `--timelines`, `--parcel` or `--order`, where it has no effect.
@@ -45,7 +38,7 @@ The shipments file
 - A row whose closed time is in the future is still open, so its parcel is too.
 - A parcel with no event and a shipped time in the future isn't counted, listed or found by `--order` or `--parcel`. Once it has an event, it's listed with its orders.
 - An event that several emails tell reopens a parcel only if none of them was sent before the closing time, whatever their order in the mailbox.
-- An "accepted" that's only flagged because a later notice dated a delay before it still reopens its parcel. Otherwise that notice could close a stuck parcel again (rule 11).
+- An "accepted" that's only flagged because a later notice dated a delay before it still reopens its parcel. Otherwise that notice could close a stuck parcel again (rule 5).
 - An email with no date reopens nothing, since it gives no event. It's always listed as "no date". Without a Date header, an email was sent at the time on the mbox's separator line.
 - A parcel whose only progress is a first event of delayed waits from when it was shipped, if that's before the event. Further delays and flagged events don't change that.
 - A number from the file counts in a link, but not in groups there. Its groups may have any size, and a tab or two spaces don't join them. Hyphens only do after a label.
@@ -74,7 +67,7 @@ Numbers and phrases
 - If an email names several states without times, its subject picks one, or else the furthest wins. If that would be delivered, the email is listed as unclear, since it may just show a progress bar.
 - Three or more statuses that end in their only delivery, with just spaces, punctuation or line breaks between them, are a progress bar. Under a subject that names one state other than delivered, the email is read as if the bar weren't there. A delay, or a sentence such as "It is on its way", just above a whole bar isn't one of its steps, and nor is a history's row with its time. It isn't a bar if its "Delivered" has a time of day.
 - Under a subject that names other states and not delivered, any phrase for delivered needs a time of its own, in its sentence or its row of a history. Otherwise the email is read as if the phrase weren't there. "Today" and a forecast aren't such a time. Nor is a time on a line of its own, such as "Date: …", unless there are two or more to make a history.
-- In an email about one parcel, under a subject whose only state is delayed, every other state needs such a time too. A "delivered to the sender" that has none still makes a return of a delivery that has one (rule 8).
+- In an email about one parcel, under a subject whose only state is delayed, every other state needs such a time too. A last scan doesn't date an "in transit" there, so the parcel stays stuck. A "delivered to the sender" that has none still makes a return of a delivery that has one (rule 4).
 - In such a notice, if a history with its times on lines of their own has a status at both ends, and only one is a sentence, that one isn't a row. That doesn't hold if other rows are sentences too, or for a delivery.
 - Under a subject that names other states and not delivered, a slogan is never a row of a history. That's a delivery in mid-sentence, with no number, time or other status, that follows neither a word such as "was" nor one such as "parcel".
 - In an email about several parcels, the subject outranks a delivery for the parcels whose numbers it gives. One such as "Your parcels are on their way" needn't be about all of them, so it only rules out a slogan or a progress bar.

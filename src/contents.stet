@@ -42,7 +42,7 @@ pub spec fn names_only_other_states(subject: [Statement]) -> Bool {
     and every statement in subject { not names(statement, :delivered) }
 }
 
-// Rule 11 is about such an email: it has one parcel, and its subject's only state is delayed.
+// Rule 5 is about such an email: it has one parcel, and its subject's only state is delayed.
 pub spec fn Contents.is_delay_notice_for(self, parcel: Str) -> Bool {
   names_only_a_delay(@subject) and @is_only_about(parcel)
 }
@@ -53,7 +53,7 @@ pub spec fn names_only_a_delay(subject: [Statement]) -> Bool {
   }
 }
 
-// Rule 10 is about such an email. In one about several parcels, the denial must have the number.
+// Rule 4 is about such an email. In one about several parcels, the denial must have the number.
 pub spec fn Contents.denies_its_subject(self, parcel: Str) -> Bool {
   (@denied.numbers.has(parcel) or (@denied.has_unnamed and @is_only_about(parcel)))
     and any statement in @subject {
@@ -62,7 +62,7 @@ pub spec fn Contents.denies_its_subject(self, parcel: Str) -> Bool {
     }
 }
 
-// Rule 8 is about such an email. In one about several parcels, the sentence must have the number.
+// Rule 4 is about such an email. In one about several parcels, the sentence must have the number.
 pub spec fn Contents.tells_of_delivery_back(self, parcel: Str) -> Bool {
   has_no_loose_forecast(@subject + @body) and any statement in @subject + @body {
     statement.statuses.any(status => is_back(status))

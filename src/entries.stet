@@ -25,7 +25,7 @@ pub type Place = closed | quiet | listed(Standing)
 // Returns the parcels in the order that the mailbox first reports them, and then those with no
 // news in the file's order.
 pub fn all(merger: Merger, shipments: Shipments, since: Moment?) -> List<Entry> {
-  // Rule 12: each parcel that has been shipped is there, and none is there twice.
+  // Rule 8: each parcel that has been shipped is there, and none is there twice.
   claim every number, shipment in shipments.by_number {
     if shipment.shipped <= merger.now { result.any(entry => entry.number == number) }
   }
@@ -61,7 +61,7 @@ pub fn all(merger: Merger, shipments: Shipments, since: Moment?) -> List<Entry> 
     }
   }
 
-  // Rule 13: a parcel is only closed if all its progress was told before its closing time.
+  // Rule 9: a parcel is only closed if all its progress was told before its closing time.
   claim every entry in result {
     if shipments.by_number.get(entry.number)?.closed is some(time) {
       entry.closing
@@ -75,7 +75,7 @@ pub fn all(merger: Merger, shipments: Shipments, since: Moment?) -> List<Entry> 
     }
   }
 
-  // Rule 15: a parcel is only quiet if there's nothing about it that's new since then.
+  // Rule 11: a parcel is only quiet if there's nothing about it that's new since then.
   claim every entry in result {
     entry.has_nothing_new
       == (since is some(time) and was_all_known(entry.number, entry.news, merger.tellings, time))

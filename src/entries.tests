@@ -18,7 +18,7 @@ fn mail(status: Status, dated: Int, sent: Int) -> Email {
   Email { sender: "", subject, sent: day(sent), bodies: [], damage: none }
 }
 
-// Rule 11, tried on every small mailbox. The notice is the latest email, and may have any date.
+// Rule 5, tried on every small mailbox. The notice is the latest email, and may have any date.
 test "a delay notice never takes a parcel off the stuck list" {
   phrasebook = Phrasebook()
   var shipments = Shipments(), merger = Merger(day(4))

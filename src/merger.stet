@@ -80,7 +80,7 @@ pub fn Merger.add(edit self, email: Email, phrasebook: Phrasebook, local: Zone) 
     }
   }
 
-  // Rules 7, 8 and 10 hold of each delivery that's recorded from this email.
+  // Rules 4 and 7 hold of each delivery that's recorded from this email.
   claim every parcel: Text {
     every event: Event {
       if @ledger.holds(parcel, event) and event.email == number and event.state == :delivered {

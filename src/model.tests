@@ -628,7 +628,7 @@ test "the lists match the model with --since" (
   expect_lines(mailbox, now, options, expected, written(export))
 }
 
-// The model's events come from the mailbox alone, so this also tests rule 14.
+// The model's events come from the mailbox alone, so this also tests rule 10.
 test "so do the timelines" (export: Export, mailbox: List<Mail>) with scenarios {
   now = 48 + 10
   expected = all_listed(export, mailbox, now).flat_map(parcel => parcel.timeline())

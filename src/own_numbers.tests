@@ -151,7 +151,7 @@ test "an email reads the same with numbers from the file as with UPS numbers" (
   })
 }
 
-// Rule 9. Without the file, none of these reports has a number, so each is listed.
+// Rule 2. Without the file, none of these reports has a number, so each is listed.
 test "a parcel from the file doesn't get the status of a row whose number the file lacks" {
   (own, other) = each(
     ("774912345678", "7749 1234 5690"),

@@ -33,7 +33,7 @@ pub type Problem =
 
 pub data Reading { updates: List<Update> = [], problems: List<Problem> = [] }
 
-// Rule 8: an email that tells of a delivery back only delivers the parcel if that came first.
+// Rule 4: an email that tells of a delivery back only delivers the parcel if that came first.
 pub spec fn is_delivered_before_return(updates: [Update], parcel: Str) -> Bool {
   any delivery in updates {
     any back in updates {
@@ -46,7 +46,7 @@ pub spec fn is_delivered_before_return(updates: [Update], parcel: Str) -> Bool {
   }
 }
 
-// Rule 10: if the body denies the subject's delivery, it also has to give that parcel's a time.
+// Rule 4: if the body denies the subject's delivery, it also has to give that parcel's a time.
 pub spec fn is_dated_in_body(email: Contents, updates: [Update], parcel: Str) -> Bool {
   any delivery in updates {
     delivery.parcel == parcel
@@ -55,14 +55,14 @@ pub spec fn is_dated_in_body(email: Contents, updates: [Update], parcel: Str) ->
   }
 }
 
-// Rules 7, 8 and 10 allow this delivery, which is one of the email's `updates`.
+// Rules 4 and 7 allow this delivery, which is one of the email's `updates`.
 pub spec fn may_deliver(email: Contents, updates: [Update], parcel: Str, time: Moment) -> Bool {
   email.allows_delivery(parcel, time)
     and (not email.tells_of_delivery_back(parcel) or is_delivered_before_return(updates, parcel))
     and (not email.denies_its_subject(parcel) or is_dated_in_body(email, updates, parcel))
 }
 
-// Rule 11: a delay notice gives no other event unless it says when. A return may be worded as a
+// Rule 5: a delay notice gives no other event unless it says when. A return may be worded as a
 // delivery.
 pub spec fn respects_delay(email: Contents, update: Update) -> Bool {
   if email.is_delay_notice_for(update.parcel) and update.state != :delayed {
