@@ -1,5 +1,6 @@
 import zone { Zone }
 import ./email { Email }
+import ./helpers { day }
 import ./phrases { Phrasebook }
 import ./shipments { Shipment }
 
@@ -10,8 +11,6 @@ table Status | phrase: Str {
   delayed    | "Delayed"
   ready      | "Ready for pickup"
 }
-
-fn day(count: Int) -> Moment { Moment.epoch() + 24h * count }
 
 fn mail(status: Status, dated: Int, sent: Int) -> Email {
   subject = "Parcel 11111111: {status.phrase} on 1970-01-0{dated + 1} at 00:00"

@@ -1,12 +1,45 @@
-// Writes emails, and runs the whole program on them on the morning of 14 January 2027.
+// What the tests share: ways to write emails, to read one, and to run the whole program on several.
+import time
+import zone { Zone }
 import server/scenarios { CommandResult, run_command, write_file }
+import ./email as emails { Email }
 import ./main
+import ./own_numbers { OwnNumbers }
+import ./phrases { Phrasebook }
+import ./updates { Reading }
 
 pub const ups_a = "1Z999AA10123456784"
 pub const ups_b = "1Z999AA10123456795"
 pub const ups_c = "1Z999AA10123456806"
 pub const ups_d = "1Z999AA10123456817"
 pub const usps = "9400100000000000000006"
+
+pub fn day(count: Int) -> Moment { Moment.epoch() + 24h * count }
+
+// The email is sent on 6 January 2027 at noon. `bodies` are its plain version and then its HTML
+// one.
+pub fn email_with(subject: Str, bodies: List<Text>) -> Email {
+  Email { sender: "", subject, sent: time.parse("2027-01-06T12:00:00Z"), bodies, damage: none }
+}
+
+// `numbers` are those of the shipments file.
+pub fn reading_of(mail: Email, numbers: [Text] = []) -> Reading {
+  var phrasebook = Phrasebook()
+  phrasebook.own_numbers = OwnNumbers(numbers)
+  updates.read(mail, phrasebook, Zone.new_utc())
+}
+
+// Sums up a reading, with a line for each update and then for each problem.
+pub fn summary(mail: Email, numbers: [Text] = []) -> List<Text> {
+  reading = reading_of(mail, numbers)
+  reading.updates.map(found => {
+    "{found.parcel} {found.state.name} {zone.format("%d %H:%M", found.time)}"
+  }) + reading.problems.map(problem => "{problem}")
+}
+
+pub fn says(body: Str, subject: Str = "", numbers: [Text] = []) -> List<Text> {
+  summary(email_with(subject, [body]), numbers)
+}
 
 // `sent` is a day of January 2027 and a time, as in "09 14:00".
 pub fn email(carrier: Str, sent: Str, body: Str, subject: Str = "Update") -> Text {

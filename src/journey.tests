@@ -1,4 +1,4 @@
-fn day(count: Int) -> Moment { Moment.epoch() + 24h * count }
+import ./helpers { day }
 
 // Replays one event a day, from day 0.
 fn journey_of(states: [State]) -> Journey {

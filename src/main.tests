@@ -1,6 +1,7 @@
 // These tests run the real main on a simulated machine.
 import extra/mime
 import server/scenarios { CommandResult, run_command, start_command, write_file }
+import ./helpers { refusal }
 
 const morning: [u8] = embed "../examples/morning.mbox"
 const orders: [u8] = embed "../examples/orders.csv"
@@ -12,10 +13,6 @@ fn with_tool(scene: fn()) {
     files: [("morning", morning), ("empty", ""), ("note", "Hi\n")],
     scene,
   )
-}
-
-fn refusal(message: Str) -> CommandResult {
-  CommandResult { exit_code: 2, stderr: "parcels: {message}\n" }
 }
 
 const morning_lists = """

@@ -1,4 +1,4 @@
-fn day(count: Int) -> Moment { Moment.epoch() + 24h * count }
+import ./helpers { day }
 
 // Merges emails, each a day and a subject, on day 10.
 fn merged(emails: [(Int, Str)]) -> Merger {

@@ -1,19 +1,5 @@
-import time
+import ./helpers { email_with, reading_of, says, summary }
 import ./wording
-
-fn email_with(subject: Str, bodies: List<Text>) -> Email {
-  Email { sender: "", subject, sent: time.parse("2027-01-06T12:00:00Z"), bodies, damage: none }
-}
-
-// Sums up a reading, with a line for each update and then for each problem.
-fn summary(email: Email) -> List<Text> {
-  reading = read(email, Phrasebook(), Zone.new_utc())
-  reading.updates.map(update => {
-    "{update.parcel} {update.state.name} {zone.format("%d %H:%M", update.time)}"
-  }) + reading.problems.map(problem => "{problem}")
-}
-
-fn says(body: Str, subject: Str = "") -> List<Text> { summary(email_with(subject, [body])) }
 
 test "the number and the status may be in the subject or the body" {
   expected: List<Text> = ["11111111 delivered 06 12:00"]
@@ -324,7 +310,7 @@ test "any email gives an update or a problem, and nothing after it was sent" (
   noise: Text,
 ) {
   email = email_with(jumble(subject, noise), [jumble(body, noise)])
-  reading = read(email, Phrasebook(), Zone.new_utc())
+  reading = reading_of(email)
   expect reading.updates.size + reading.problems.size > 0
   expect reading.updates.all(update => email.sent is some(sent) and update.time <= sent)
 }
@@ -1149,7 +1135,7 @@ test "where a parcel was delivered to decides its state, whatever is named befor
     ("to your neighbor", :delivered),
   )
   body = "We have delivered{each(parcel_names)}{each(days_and_times)} {place}."
-  reading = read(email_with("Parcel 11111111", [body]), Phrasebook(), Zone.new_utc())
+  reading = reading_of(email_with("Parcel 11111111", [body]))
   expect reading.updates.map(update => update.state) == [state].filter_map(known => known)
   expect reading.problems == if state is none { [Problem.no_status("11111111")] } else { [] }
 }

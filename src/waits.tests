@@ -1,6 +1,5 @@
+import ./helpers { day }
 import ./timeline { Event }
-
-fn day(count: Int) -> Moment { Moment.epoch() + 24h * count }
 
 // The parcel has one event a day, from day 0.
 fn wait_of(states: [State], shipped: Moment? = none) -> Wait {
