@@ -1,34 +1,22 @@
 // Runs the whole program on emails that are easy to take for a delivery, or to miss one in.
-import server/scenarios { CommandResult, run_command, write_file }
-import ./main
+import server/scenarios
+import ./helpers { email, printed, run }
 
-// `sent` is a day in January 2027 and an hour, in UTC.
-fn mail(carrier: Str, sent: (Int, Int), subject: Str, body: Str) -> Text {
-  sender = "a@{carrier}.example"
-  date = "{sent.0} Jan 2027 {sent.1.zero_pad(2)}:00:00 +0000"
-  "From {sender} Fri Jan 15 00:00:00 2027\nFrom: {sender}\nDate: {date}\nSubject: {subject}\n\n{body}\n\n"
-}
-
-fn expect_output(options: Str, mailbox: [Text], output: Str) {
-  scenarios.run(main.main, autostart: false, () => {
-    expect run_command("- --now 2027-01-15T08:00 {options}", input: mailbox.join(""))
-      == CommandResult { stdout: output }
-  })
-}
+const now = "2027-01-15T08:00"
 
 test "an advertisement doesn't keep a parcel off the stuck list" with scenarios {
   mailbox = [
-    mail(
+    email(
       "ups",
-      (4, 9),
-      "Your package 1Z999AA10123456784 is on its way",
+      "04 09:00",
       "Scheduled delivery: Friday.\n\nHave your packages delivered to a locker near you.",
+      subject: "Your package 1Z999AA10123456784 is on its way",
     ),
-    mail(
+    email(
       "ups",
-      (6, 9),
-      "Your package 1Z999AA10123456784 is delayed",
+      "06 09:00",
       "We are sorry.\n\nOver 20 million parcels delivered every day.",
+      subject: "Your package 1Z999AA10123456784 is delayed",
     ),
   ]
   lists = """
@@ -44,24 +32,23 @@ test "an advertisement doesn't keep a parcel off the stuck list" with scenarios 
     On the way (0)
 
     Doesn't make sense (0)
-
     """
-  expect_output("", mailbox, lists)
+  expect run(mailbox, now: now) == printed(lists)
 }
 
 test "under a subject with another state, a delivery needs a time" with scenarios {
   mailbox = [
-    mail(
+    email(
       "ups",
-      (6, 16),
-      "Your package 1Z999AA10123456784 is on its way",
+      "06 16:00",
       "Your package was delivered at 2:15 pm on January 6, 2027.",
+      subject: "Your package 1Z999AA10123456784 is on its way",
     ),
-    mail(
+    email(
       "ups",
-      (6, 17),
-      "Your package 1Z999AA10123456795 has shipped",
+      "06 17:00",
       "Your package is in transit.\n\nOver 20 million parcels delivered every day.",
+      subject: "Your package 1Z999AA10123456795 has shipped",
     ),
   ]
   timelines = """
@@ -70,16 +57,15 @@ test "under a subject with another state, a delivery needs a time" with scenario
 
     1Z999AA10123456795: in transit
       2027-01-06 17:00  in transit  email 2
-
     """
-  expect_output("--timelines", mailbox, timelines)
+  expect run(mailbox, options: "--timelines", now: now) == printed(timelines)
 }
 
 test "a promise to have a parcel delivered is no status" with scenarios {
   subject = "Update on 1Z999AA10123456784"
   mailbox = [
-    mail("ups", (13, 9), subject, "Your package is in transit."),
-    mail("ups", (14, 7), subject, "We aim to have your parcel delivered today."),
+    email("ups", "13 09:00", "Your package is in transit.", subject),
+    email("ups", "14 07:00", "We aim to have your parcel delivered today.", subject),
   ]
   lists = """
     1 parcel in 2 emails, as of 2027-01-15 08:00
@@ -95,15 +81,24 @@ test "a promise to have a parcel delivered is no status" with scenarios {
 
     Doesn't make sense (1)
       email 2  1Z999AA10123456784: no known status  ups.example "Update on 1Z999AA10123456784"
-
     """
-  expect_output("", mailbox, lists)
+  expect run(mailbox, now: now) == printed(lists)
 }
 
 test "to have delivered it is a delivery" with scenarios {
   mailbox = [
-    mail("ups", (6, 12), "Update on 1Z999AA10123456784", "We have delivered your parcel."),
-    mail("ups", (6, 13), "Update on 1Z999AA10123456795", "Your parcels have been delivered."),
+    email(
+      "ups",
+      "06 12:00",
+      "We have delivered your parcel.",
+      subject: "Update on 1Z999AA10123456784",
+    ),
+    email(
+      "ups",
+      "06 13:00",
+      "Your parcels have been delivered.",
+      subject: "Update on 1Z999AA10123456795",
+    ),
   ]
   timelines = """
     1Z999AA10123456784: delivered
@@ -111,30 +106,29 @@ test "to have delivered it is a delivery" with scenarios {
 
     1Z999AA10123456795: delivered
       2027-01-06 13:00  delivered  email 2
-
     """
-  expect_output("--timelines", mailbox, timelines)
+  expect run(mailbox, options: "--timelines", now: now) == printed(timelines)
 }
 
 test "a parcel that's delivered to its sender is returned" with scenarios {
   mailbox = [
-    mail(
+    email(
       "usps",
-      (4, 9),
-      "USPS 9400111899223197428490",
+      "04 09:00",
       "Your item is being returned to the sender.",
+      subject: "USPS 9400111899223197428490",
     ),
-    mail(
+    email(
       "usps",
-      (6, 12),
-      "USPS 9400111899223197428490",
+      "06 12:00",
       "Your item has been delivered to the original sender at 11:20 am on January 6, 2027.",
+      subject: "USPS 9400111899223197428490",
     ),
-    mail(
+    email(
       "usps",
-      (7, 12),
-      "USPS 9400111899223197428506",
+      "07 12:00",
       "Delivered, To Original Sender\nJanuary 7, 2027 10:05 am",
+      subject: "USPS 9400111899223197428506",
     ),
   ]
   lists = """
@@ -151,19 +145,23 @@ test "a parcel that's delivered to its sender is returned" with scenarios {
     On the way (0)
 
     Doesn't make sense (0)
-
     """
-  expect_output("", mailbox, lists)
+  expect run(mailbox, now: now) == printed(lists)
 }
 
 test "a parcel that's collected at the post office is delivered" with scenarios {
   mailbox = [
-    mail("usps", (4, 9), "USPS 9400111899223197428490", "Your item is available for pickup."),
-    mail(
+    email(
       "usps",
-      (6, 12),
-      "Item Delivered, Individual Picked Up at Post Office 9400111899223197428490",
+      "04 09:00",
+      "Your item is available for pickup.",
+      subject: "USPS 9400111899223197428490",
+    ),
+    email(
+      "usps",
+      "06 12:00",
       "Your item was picked up at the post office at 11:20 am on January 6, 2027 in AUSTIN, TX 78701.",
+      subject: "Item Delivered, Individual Picked Up at Post Office 9400111899223197428490",
     ),
   ]
   lists = """
@@ -179,38 +177,41 @@ test "a parcel that's collected at the post office is delivered" with scenarios 
     On the way (0)
 
     Doesn't make sense (0)
-
     """
-  expect_output("", mailbox, lists)
+  expect run(mailbox, now: now) == printed(lists)
 }
 
 test "one that's just picked up is accepted" with scenarios {
   subject = "USPS 9400111899223197428490"
   mailbox = [
-    mail("usps", (2, 17), subject, "Your item was picked up at 3:00 pm on January 2, 2027."),
-    mail(
+    email("usps", "02 17:00", "Your item was picked up at 3:00 pm on January 2, 2027.", subject),
+    email(
       "usps",
-      (6, 12),
-      subject,
+      "06 12:00",
       "Your item was picked up at a postal facility at 11:20 am on January 6, 2027.",
+      subject,
     ),
   ]
   timeline = """
     9400111899223197428490: delivered
       2027-01-02 15:00  accepted   email 1
       2027-01-06 11:20  delivered  email 2
-
     """
-  expect_output("--parcel 9400111899223197428490", mailbox, timeline)
+  expect run(mailbox, options: "--parcel 9400111899223197428490", now: now) == printed(timeline)
 }
 
 // These are README.md's examples.
 test "the owner can switch off wording that's still mistaken for a delivery" with scenarios {
   mailbox = [
-    mail("ups", (6, 9), "Parcel 11111111", "Over 20 million parcels delivered every day."),
-    mail("ups", (6, 9), "Parcel 22222222", "Delivered to your door on Friday."),
-    mail("ups", (6, 9), "Parcel 33333333", "Delivered to ACME Shop."),
-    mail("ups", (6, 9), "Parcel 44444444", "Delivered to your door."),
+    email(
+      "ups",
+      "06 09:00",
+      "Over 20 million parcels delivered every day.",
+      subject: "Parcel 11111111",
+    ),
+    email("ups", "06 09:00", "Delivered to your door on Friday.", subject: "Parcel 22222222"),
+    email("ups", "06 09:00", "Delivered to ACME Shop.", subject: "Parcel 33333333"),
+    email("ups", "06 09:00", "Delivered to your door.", subject: "Parcel 44444444"),
   ]
   own = """
     million parcels delivered,ignore
@@ -223,28 +224,23 @@ test "the owner can switch off wording that's still mistaken for a delivery" wit
 
     44444444: delivered
       2027-01-06 09:00  delivered  email 4
-
     """
-  scenarios.run(main.main, autostart: false, () => {
-    write_file("own", own)
-    expect run_command("- --now 2027-01-15 --timelines --phrases own", input: mailbox.join(""))
-      == CommandResult { stdout: timelines }
-  })
+  expect run(mailbox, options: "--timelines", now: now, phrases: own) == printed(timelines)
 }
 
 test "a row whose number isn't recognized doesn't deliver the parcel above it" with scenarios {
   mailbox = [
-    mail(
+    email(
       "ups",
-      (6, 18),
-      "Daily report",
+      "06 18:00",
       "Order 1001  1Z999AA10123456784  In transit  2027-01-06 08:00\nOrder 1002  774912345678  Delivered  2027-01-06 10:00",
+      subject: "Daily report",
     ),
-    mail(
+    email(
       "ups",
-      (14, 18),
-      "Update on 1Z999AA10123456795",
+      "14 18:00",
       "Order 1234567890 was delivered at 10:00 on January 14.",
+      subject: "Update on 1Z999AA10123456795",
     ),
   ]
   lists = """
@@ -262,24 +258,23 @@ test "a row whose number isn't recognized doesn't deliver the parcel above it" w
 
     Doesn't make sense (1)
       email 1  774912345678: may be a tracking number  ups.example "Daily report"
-
     """
-  expect_output("", mailbox, lists)
+  expect run(mailbox, now: now) == printed(lists)
 }
 
 test "a heading with no colon doesn't deliver the parcel above it" with scenarios {
   mailbox = [
-    mail(
+    email(
       "ups",
-      (14, 9),
-      "Daily report",
+      "14 09:00",
       "On the road\n1Z999AA10123456784\n\nDelivered\n1Z999AA10123456795",
+      subject: "Daily report",
     ),
-    mail(
+    email(
       "ups",
-      (14, 10),
-      "Daily report",
+      "14 10:00",
       "1Z999AA10123456806\nIn transit\n\n1Z999AA10123456817\nDelivered",
+      subject: "Daily report",
     ),
   ]
   lists = """
@@ -298,20 +293,29 @@ test "a heading with no colon doesn't deliver the parcel above it" with scenario
     Doesn't make sense (2)
       email 1  1Z999AA10123456784: can't tell which status is meant  ups.example "Daily report"
       email 1  1Z999AA10123456795: can't tell which status is meant  ups.example "Daily report"
-
     """
-  expect_output("", mailbox, lists)
+  expect run(mailbox, now: now) == printed(lists)
 }
 
 test "a reply that denies the delivery doesn't deliver the parcel" with scenarios {
   mailbox = [
-    mail("ups", (13, 9), "Re: Delivered: 1Z999AA10123456784", "My parcel has not been delivered."),
-    mail("ups", (13, 10), "Delivered: 1Z999AA10123456795", "If it wasn't delivered, call us."),
-    mail(
+    email(
       "ups",
-      (14, 18),
-      "Delivered: 1Z999AA10123456806",
+      "13 09:00",
+      "My parcel has not been delivered.",
+      subject: "Re: Delivered: 1Z999AA10123456784",
+    ),
+    email(
+      "ups",
+      "13 10:00",
+      "If it wasn't delivered, call us.",
+      subject: "Delivered: 1Z999AA10123456795",
+    ),
+    email(
+      "ups",
+      "14 18:00",
       "It was not delivered on Tuesday. It was delivered at 10:00 on January 14.",
+      subject: "Delivered: 1Z999AA10123456806",
     ),
   ]
   lists = """
@@ -329,31 +333,30 @@ test "a reply that denies the delivery doesn't deliver the parcel" with scenario
 
     Doesn't make sense (1)
       email 1  1Z999AA10123456784: can't tell which status is meant  ups.example "Re: Delivered: 1Z999AA10123456784"
-
     """
-  expect_output("", mailbox, lists)
+  expect run(mailbox, now: now) == printed(lists)
 }
 
 test "a progress bar doesn't take a delayed parcel off the stuck list" with scenarios {
   mailbox = [
-    mail("ups", (4, 9), "Update on 1Z999AA10123456784", "Your parcel is in transit."),
-    mail(
+    email("ups", "04 09:00", "Your parcel is in transit.", subject: "Update on 1Z999AA10123456784"),
+    email(
       "ups",
-      (13, 9),
-      "Your parcel 1Z999AA10123456784 is delayed",
+      "13 09:00",
       "Accepted | In transit | Out for delivery | Delivered\n\nWe are sorry.",
+      subject: "Your parcel 1Z999AA10123456784 is delayed",
     ),
-    mail(
+    email(
       "ups",
-      (13, 10),
-      "Your order 1Z999AA10123456795 has shipped",
+      "13 10:00",
       "Label created\nIn transit\nOut for delivery\nDelivered",
+      subject: "Your order 1Z999AA10123456795 has shipped",
     ),
-    mail(
+    email(
       "ups",
-      (14, 9),
-      "Your order 1Z999AA10123456806 has shipped",
+      "14 09:00",
       "It left our hub and is out for delivery.",
+      subject: "Your order 1Z999AA10123456806 has shipped",
     ),
   ]
   lists = """
@@ -371,23 +374,27 @@ test "a progress bar doesn't take a delayed parcel off the stuck list" with scen
       1Z999AA10123456806  out for delivery  last moved 2027-01-14 09:00 (0 days)  ups.example
 
     Doesn't make sense (0)
-
     """
-  expect_output("", mailbox, lists)
+  expect run(mailbox, now: now) == printed(lists)
 }
 
 test "a parcel that's still in transit gets stuck" with scenarios {
   mailbox = [
-    mail("ups", (4, 9), "Update on 1Z999AA10123456784", "Your parcel is in transit."),
-    mail("ups", (10, 9), "Update on 1Z999AA10123456784", "Your parcel is still in transit."),
-    mail(
+    email("ups", "04 09:00", "Your parcel is in transit.", subject: "Update on 1Z999AA10123456784"),
+    email(
       "ups",
-      (14, 9),
-      "Update on 1Z999AA10123456784",
-      "Your parcel has been in transit since January 4.",
+      "10 09:00",
+      "Your parcel is still in transit.",
+      subject: "Update on 1Z999AA10123456784",
     ),
-    mail("ups", (4, 10), "Update on 1Z999AA10123456795", "Your parcel is in transit."),
-    mail("ups", (13, 9), "Update on 1Z999AA10123456795", "Your parcel is in transit."),
+    email(
+      "ups",
+      "14 09:00",
+      "Your parcel has been in transit since January 4.",
+      subject: "Update on 1Z999AA10123456784",
+    ),
+    email("ups", "04 10:00", "Your parcel is in transit.", subject: "Update on 1Z999AA10123456795"),
+    email("ups", "13 09:00", "Your parcel is in transit.", subject: "Update on 1Z999AA10123456795"),
   ]
   lists = """
     2 parcels in 5 emails, as of 2027-01-15 08:00
@@ -403,20 +410,24 @@ test "a parcel that's still in transit gets stuck" with scenarios {
       1Z999AA10123456795  in transit  last moved 2027-01-13 09:00 (1 day)  ups.example
 
     Doesn't make sense (0)
-
     """
-  expect_output("", mailbox, lists)
+  expect run(mailbox, now: now) == printed(lists)
 }
 
 test "a notice that it's still in transit is a delay, at the notice's own time" with scenarios {
   mailbox = [
-    mail("ups", (4, 9), "Update on 1Z999AA10123456784", "Your parcel is in transit."),
-    mail("ups", (10, 9), "Update on 1Z999AA10123456784", "Your parcel is still in transit."),
-    mail(
+    email("ups", "04 09:00", "Your parcel is in transit.", subject: "Update on 1Z999AA10123456784"),
+    email(
       "ups",
-      (14, 9),
-      "Update on 1Z999AA10123456784",
+      "10 09:00",
+      "Your parcel is still in transit.",
+      subject: "Update on 1Z999AA10123456784",
+    ),
+    email(
+      "ups",
+      "14 09:00",
       "Your parcel has been in transit since January 4.",
+      subject: "Update on 1Z999AA10123456784",
     ),
   ]
   timeline = """
@@ -424,30 +435,29 @@ test "a notice that it's still in transit is a delay, at the notice's own time" 
       2027-01-04 09:00  in transit  email 1
       2027-01-10 09:00  delayed     email 2
       2027-01-14 09:00  delayed     email 3
-
     """
-  expect_output("--parcel 1Z999AA10123456784", mailbox, timeline)
+  expect run(mailbox, options: "--parcel 1Z999AA10123456784", now: now) == printed(timeline)
 }
 
 test "an address or a footer doesn't date an event" with scenarios {
   mailbox = [
-    mail(
+    email(
       "ups",
-      (14, 18),
-      "Update on 1Z999AA10123456784",
+      "14 18:00",
       "Your parcel was delivered to 12 August Drive.",
+      subject: "Update on 1Z999AA10123456784",
     ),
-    mail(
+    email(
       "ups",
-      (14, 9),
-      "Update on 1Z999AA10123456795",
+      "14 09:00",
       "Your parcel is out for delivery.\n\nPrivacy notice\nLast updated: March 3, 2026",
+      subject: "Update on 1Z999AA10123456795",
     ),
-    mail(
+    email(
       "ups",
-      (14, 18),
-      "Update on 1Z999AA10123456806",
+      "14 18:00",
       "Status: Out for delivery\nLast updated: January 14, 2027 07:30",
+      subject: "Update on 1Z999AA10123456806",
     ),
   ]
   lists = """
@@ -465,7 +475,6 @@ test "an address or a footer doesn't date an event" with scenarios {
       1Z999AA10123456795  out for delivery  last moved 2027-01-14 09:00 (0 days)  ups.example
 
     Doesn't make sense (0)
-
     """
-  expect_output("", mailbox, lists)
+  expect run(mailbox, now: now) == printed(lists)
 }

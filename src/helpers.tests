@@ -41,11 +41,33 @@ pub fn says(body: Str, subject: Str = "", numbers: [Text] = []) -> List<Text> {
   summary(email_with(subject, [body]), numbers)
 }
 
-// `sent` is a day of January 2027 and a time, as in "09 14:00".
-pub fn email(carrier: Str, sent: Str, body: Str, subject: Str = "Update") -> Text {
-  (day, time) = (sent[..2], sent[3..])
-  "From a@{carrier}.example Fri Jan {day} {time}:00 2027\nFrom: a@{carrier}.example\n"
-    + "Date: {day} Jan 2027 {time}:00 +0000\nSubject: {subject}\n\n{body}\n\n"
+// Writes an email as a mailbox has it. `sent` is a day of the month and a time, as in "09 14:00".
+// The separator line has another time, which mustn't count.
+pub fn email(
+  carrier: Str,
+  sent: Str,
+  body: Str,
+  subject: Str = "Update",
+  month: Str = "Jan 2027",
+) -> Text {
+  "From a@{carrier}.example Fri Jan 15 00:00:00 2027\nFrom: a@{carrier}.example\n"
+    + "Date: {sent[..2]} {month} {sent[3..]}:00 +0000\nSubject: {subject}\n\n{body}\n\n"
+}
+
+// Writes an email from UPS whose body begins with the parcel's number.
+pub fn notice(
+  sent: Str,
+  number: Str,
+  body: Str,
+  subject: Str = "Update",
+  month: Str = "Jan 2027",
+) -> Text {
+  email("ups", sent, "Tracking number: {number}\n{body}", subject, month)
+}
+
+// Each of these parcels was last seen in transit, on 28 December.
+pub fn stopped(numbers: [Str]) -> List<Text> {
+  numbers.map(number => notice("28 10:00", number, "Your parcel is in transit.", month: "Dec 2026"))
 }
 
 pub fn update(sent: Str, number: Str, status: Str) -> Text {
@@ -53,13 +75,22 @@ pub fn update(sent: Str, number: Str, status: Str) -> Text {
   email(carrier, sent, "Tracking number: {number}\nStatus: {status}")
 }
 
-pub fn run(mailbox: [Text], orders: Str? = none, options: Str = "") -> CommandResult {
+// `orders` and `phrases` are the contents of the files for --shipments and --phrases.
+pub fn run(
+  mailbox: [Text],
+  orders: Str? = none,
+  options: Str = "",
+  now: Str = "2027-01-14T08:00",
+  phrases: Str? = none,
+) -> CommandResult {
   var outcome = CommandResult {}
   scenarios.run(main.main, autostart: false, () => {
     write_file("mail.mbox", mailbox.join(""))
     if orders is some(text) { write_file("orders.csv", text) }
+    if phrases is some(text) { write_file("phrases.csv", text) }
     shipments = if orders is none { "" } else { "--shipments orders.csv" }
-    outcome = run_command("mail.mbox --now 2027-01-14T08:00 {shipments} {options}")
+    wording = if phrases is none { "" } else { "--phrases phrases.csv" }
+    outcome = run_command("mail.mbox --now {now} {shipments} {wording} {options}")
   })
 
   outcome

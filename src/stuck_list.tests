@@ -1,32 +1,15 @@
 // Runs the whole program on the morning of 7 January 2027, on parcels that stopped in December.
-import server/scenarios { run_command, write_file }
-import ./helpers { printed, ups_a, ups_b, ups_c, ups_d }
-import ./main
+import server/scenarios
+import ./helpers { notice, printed, run, stopped, ups_a, ups_b, ups_c, ups_d }
 
-// `sent` is written as in "28 Dec 2026 10:00".
-fn mail(sent: Str, number: Str, body: Str, subject: Str = "Update") -> Text {
-  "From a@ups.example Thu Jan  7 07:30:00 2027\nFrom: a@ups.example\nDate: {sent}:00 +0000\n"
-    + "Subject: {subject}\n\nTracking number: {number}\n{body}\n\n"
-}
-
-fn stopped(numbers: [Str]) -> List<Text> {
-  numbers.map(number => mail("28 Dec 2026 10:00", number, "Your parcel is in transit."))
-}
-
-fn expect_output(mailbox: [Text], output: Str, options: Str = "", orders: Str = "") {
-  scenarios.run(main.main, autostart: false, () => {
-    write_file("orders.csv", orders)
-    expect run_command("- --now 2027-01-07T08:00 {options}", input: mailbox.join(""))
-      == printed(output)
-  })
-}
+const now = "2027-01-07T08:00"
 
 test "--since leaves a stuck parcel on its list" with scenarios {
   mailbox = stopped([ups_a]) + [
-    mail("29 Dec 2026 09:00", ups_b, "Status: Delivered"),
-    mail("02 Jan 2027 08:00", ups_c, "Status: In transit"),
-    mail("02 Jan 2027 08:01", ups_d, "Status: In transit"),
-    mail("06 Jan 2027 12:00", "1Z999AA10123456828", "Status: Out for delivery"),
+    notice("29 09:00", ups_b, "Status: Delivered", month: "Dec 2026"),
+    notice("02 08:00", ups_c, "Status: In transit"),
+    notice("02 08:01", ups_d, "Status: In transit"),
+    notice("06 12:00", "1Z999AA10123456828", "Status: Out for delivery"),
   ]
   lists = """
     5 parcels in 5 emails, 2 quiet, as of 2027-01-07 08:00
@@ -44,15 +27,15 @@ test "--since leaves a stuck parcel on its list" with scenarios {
 
     Doesn't make sense (0)
     """
-  expect_output(mailbox, lists, "--since 2027-01-06T08:00")
+  expect run(mailbox, options: "--since 2027-01-06T08:00", now: now) == printed(lists)
 }
 
 test "even one that's reopened, only late or has no news, but not a closed one" with scenarios {
   mailbox = [
-    mail("10 Dec 2026 09:00", ups_a, "Status: In transit"),
-    mail("11 Dec 2026 09:00", ups_b, "Status: In transit"),
-    mail("22 Dec 2026 09:00", ups_b, "Status: In transit"),
-    mail("28 Dec 2026 09:00", ups_c, "Status: Delayed"),
+    notice("10 09:00", ups_a, "Status: In transit", month: "Dec 2026"),
+    notice("11 09:00", ups_b, "Status: In transit", month: "Dec 2026"),
+    notice("22 09:00", ups_b, "Status: In transit", month: "Dec 2026"),
+    notice("28 09:00", ups_c, "Status: Delayed", month: "Dec 2026"),
   ]
   orders = """
     order,tracking,shipped,closed
@@ -78,18 +61,19 @@ test "even one that's reopened, only late or has no news, but not a closed one" 
 
     Doesn't make sense (0)
     """
-  expect_output(mailbox, lists, "--shipments orders.csv --since 2027-01-06 --stuck-after 7", orders)
+  expect run(mailbox, orders, options: "--since 2027-01-06 --stuck-after 7", now: now)
+    == printed(lists)
 }
 
-const yesterday = "06 Jan 2027 12:00"
+const yesterday = "06 12:00"
 const delayed = "Your parcel is delayed"
 
 test "an apology for a missed delivery doesn't deliver the parcel" with scenarios {
   mailbox = stopped([ups_a, ups_b, ups_c, ups_d]) + [
-    mail(yesterday, ups_a, "Your parcel was supposed to have been delivered yesterday.", delayed),
-    mail(yesterday, ups_b, "Your parcel ought to have been delivered on January 5.", delayed),
-    mail(yesterday, ups_c, "Your parcel has yet to have been delivered."),
-    mail(yesterday, ups_d, "Your parcel was due on January 4. It has been delivered."),
+    notice(yesterday, ups_a, "Your parcel was supposed to have been delivered yesterday.", delayed),
+    notice(yesterday, ups_b, "Your parcel ought to have been delivered on January 5.", delayed),
+    notice(yesterday, ups_c, "Your parcel has yet to have been delivered."),
+    notice(yesterday, ups_d, "Your parcel was due on January 4. It has been delivered."),
   ]
   lists = """
     4 parcels in 8 emails, as of 2027-01-07 08:00
@@ -109,14 +93,14 @@ test "an apology for a missed delivery doesn't deliver the parcel" with scenario
     Doesn't make sense (1)
       email 7  1Z999AA10123456806: no known status  ups.example "Update"
     """
-  expect_output(mailbox, lists)
+  expect run(mailbox, now: now) == printed(lists)
 }
 
 test "a delivery to the sender is a return, and one to a neighbor isn't" with scenarios {
   mailbox = stopped([ups_a, ups_b, ups_c]) + [
-    mail(yesterday, ups_a, "We have delivered your parcel back to the sender."),
-    mail("06 Jan 2027 13:00", ups_b, "Your parcel was delivered today to the sender."),
-    mail("06 Jan 2027 14:00", ups_c, "We have delivered your parcel to your neighbor."),
+    notice(yesterday, ups_a, "We have delivered your parcel back to the sender."),
+    notice("06 13:00", ups_b, "Your parcel was delivered today to the sender."),
+    notice("06 14:00", ups_c, "We have delivered your parcel to your neighbor."),
   ]
   lists = """
     3 parcels in 6 emails, as of 2027-01-07 08:00
@@ -134,21 +118,21 @@ test "a delivery to the sender is a return, and one to a neighbor isn't" with sc
 
     Doesn't make sense (0)
     """
-  expect_output(mailbox, lists)
+  expect run(mailbox, now: now) == printed(lists)
 }
 
 test "a delivery to a depot leaves the parcel stuck" with scenarios {
   mailbox = stopped([ups_a, ups_b, ups_c, ups_d]) + [
-    mail(yesterday, ups_a, "We have delivered your parcel to our depot."),
-    mail(yesterday, ups_b, "Your parcel has been delivered on January 5 to our depot."),
-    mail(
+    notice(yesterday, ups_a, "We have delivered your parcel to our depot."),
+    notice(yesterday, ups_b, "Your parcel has been delivered on January 5 to our depot."),
+    notice(
       yesterday,
       ups_c,
       "Your parcel was delivered to our depot.",
       "Your parcel has been delivered",
     ),
-    mail(yesterday, ups_d, "We delivered it to our depot."),
-    mail("07 Jan 2027 07:00", ups_d, "Your parcel was delivered."),
+    notice(yesterday, ups_d, "We delivered it to our depot."),
+    notice("07 07:00", ups_d, "Your parcel was delivered."),
   ]
   lists = """
     4 parcels in 9 emails, as of 2027-01-07 08:00
@@ -171,27 +155,27 @@ test "a delivery to a depot leaves the parcel stuck" with scenarios {
       email 7  1Z999AA10123456806: can't tell which status is meant  ups.example "Your parcel has been delivered"
       email 8  1Z999AA10123456817: no known status                   ups.example "Update"
     """
-  expect_output(mailbox, lists)
+  expect run(mailbox, now: now) == printed(lists)
 }
 
 test "a delay notice's small print doesn't move the parcel" with scenarios {
   offer = "Sorry for the wait. You can ask for Return to Sender in your account."
   mailbox = stopped([ups_a, ups_b, ups_c, ups_d]) + [
-    mail(
+    notice(
       yesterday,
       ups_a,
       "Sorry for the wait. Undeliverable items are held for 14 days.",
       delayed,
     ),
-    mail(
+    notice(
       yesterday,
       ups_b,
       "We are working to have it out for delivery as quickly as possible.",
       delayed,
     ),
-    mail(yesterday, ups_c, offer, delayed),
-    mail(yesterday, ups_d, offer, delayed),
-    mail("07 Jan 2027 07:00", ups_d, "Your parcel was delivered."),
+    notice(yesterday, ups_c, offer, delayed),
+    notice(yesterday, ups_d, offer, delayed),
+    notice("07 07:00", ups_d, "Your parcel was delivered."),
   ]
   lists = """
     4 parcels in 9 emails, as of 2027-01-07 08:00
@@ -210,14 +194,14 @@ test "a delay notice's small print doesn't move the parcel" with scenarios {
 
     Doesn't make sense (0)
     """
-  expect_output(mailbox, lists)
+  expect run(mailbox, now: now) == printed(lists)
 }
 
 test "in a delay notice, another state needs a time of its own" with scenarios {
   mailbox = stopped([ups_a, ups_b, ups_c]) + [
-    mail(yesterday, ups_a, "Your parcel departed Leeds on January 5 at 18:00.", delayed),
-    mail(yesterday, ups_b, "Your parcel is being returned to the sender.", delayed),
-    mail(yesterday, ups_c, "Your parcel is being returned to the sender."),
+    notice(yesterday, ups_a, "Your parcel departed Leeds on January 5 at 18:00.", delayed),
+    notice(yesterday, ups_b, "Your parcel is being returned to the sender.", delayed),
+    notice(yesterday, ups_c, "Your parcel is being returned to the sender."),
   ]
   timelines = """
     1Z999AA10123456784: delayed
@@ -233,18 +217,18 @@ test "in a delay notice, another state needs a time of its own" with scenarios {
       2026-12-28 10:00  in transit  email 3
       2027-01-06 12:00  returning   email 6
     """
-  expect_output(mailbox, timelines, "--timelines")
+  expect run(mailbox, options: "--timelines", now: now) == printed(timelines)
 }
 
 test "an old scan isn't taken for a new one" with scenarios {
   mailbox = stopped([ups_a, ups_b, ups_c]) + [
-    mail(yesterday, ups_a, "Status: In transit\nLast scan: Leeds, 2026-12-28 10:00"),
-    mail(
+    notice(yesterday, ups_a, "Status: In transit\nLast scan: Leeds, 2026-12-28 10:00"),
+    notice(
       yesterday,
       ups_b,
       "Your parcel is in transit. It was last scanned on December 28 at 10:00.",
     ),
-    mail(yesterday, ups_c, "Status: In transit\nLast scan: York, 2027-01-05 18:00"),
+    notice(yesterday, ups_c, "Status: In transit\nLast scan: York, 2027-01-05 18:00"),
   ]
   lists = """
     3 parcels in 6 emails, as of 2027-01-07 08:00
@@ -262,9 +246,9 @@ test "an old scan isn't taken for a new one" with scenarios {
 
     Doesn't make sense (0)
     """
-  expect_output(mailbox, lists)
+  expect run(mailbox, now: now) == printed(lists)
 
   number = each(ups_a, ups_b)
   timeline = "{number}: in transit\n  2026-12-28 10:00  in transit  email {if number == ups_a { 1 } else { 2 }}"
-  expect_output(mailbox, timeline, "--parcel {number}")
+  expect run(mailbox, options: "--parcel {number}", now: now) == printed(timeline)
 }
