@@ -1,6 +1,6 @@
 // Runs the whole program on emails that are easy to take for a delivery, or to miss one in.
 import server/scenarios
-import ./helpers { email, printed, run }
+import ./helpers { email, notice, printed, run, ups_a, ups_b, ups_c }
 
 const now = "2027-01-15T08:00"
 
@@ -477,4 +477,99 @@ test "an address or a footer doesn't date an event" with scenarios {
     Doesn't make sense (0)
     """
   expect run(mailbox, now: now) == printed(lists)
+}
+
+test "a subject's delivery is unclear if the body takes it back, or may mean a return"
+    with scenarios {
+  report = "Parcel 11111111 was delivered.\nParcel 22222222 was not delivered.\n"
+    + "Parcel 33333333 was delivered today to our depot."
+  emails: List<(Str, Str)> = [
+    ("Delivered: parcels 11111111, 22222222, 33333333", report),
+    ("Parcels returned to sender", "Parcel 44444444 delivered\nParcel 55555555 delivered"),
+    (
+      "Parcel 66666666 delivered",
+      "Jan 4 10:00 Departed\nIt was meant to have been delivered yesterday.",
+    ),
+    ("Parcel 77777777 delivered", "Jan 4 10:00 Departed\nIt has not been delivered."),
+  ]
+  mailbox = emails.map(((subject, body)) => email("ups", "06 12:00", body, subject))
+  lists = """
+    2 parcels in 4 emails, as of 2027-01-07 08:00
+
+    Stuck (0)
+
+    Delivered (1)
+      11111111  2027-01-06 12:00  ups.example
+
+    Returned (0)
+
+    On the way (1)
+      66666666  in transit  last moved 2027-01-04 10:00 (2 days)  ups.example
+
+    Doesn't make sense (6)
+      email 1  22222222: can't tell which status is meant  ups.example "Delivered: parcels 11111111, 22222222, 33333333"
+      email 1  33333333: can't tell which status is meant  ups.example "Delivered: parcels 11111111, 22222222, 33333333"
+      email 2  44444444: can't tell which status is meant  ups.example "Parcels returned to sender"
+      email 2  55555555: can't tell which status is meant  ups.example "Parcels returned to sender"
+      email 3  66666666: can't tell which status is meant  ups.example "Parcel 66666666 delivered"
+      email 4  77777777: can't tell which status is meant  ups.example "Parcel 77777777 delivered"
+    """
+  expect run(mailbox, now: "2027-01-07T08:00") == printed(lists)
+}
+
+test "a parcel may be called a consignment, a waybill, an order or a shipment" with scenarios {
+  mailbox = [
+    email("ups", "06 12:00", "We delivered consignment 11111111 today to the sender."),
+    email("ups", "06 13:00", "Parcel 22222222 and waybill 33333333 were delivered."),
+    email("ups", "06 14:00", "I have not received my order.", "Delivered: parcel 44444444"),
+    email("ups", "06 15:00", "We delivered shipment 55555555 today to a pickup point."),
+  ]
+  lists = """
+    4 parcels in 4 emails, as of 2027-01-07 08:00
+
+    Stuck (0)
+
+    Delivered (2)
+      22222222  2027-01-06 13:00  ups.example
+      33333333  2027-01-06 13:00  ups.example
+
+    Returned (1)
+      11111111  2027-01-06 12:00  ups.example
+
+    On the way (1)
+      55555555  ready for pickup  last moved 2027-01-06 15:00 (0 days)  ups.example
+
+    Doesn't make sense (1)
+      email 3  44444444: can't tell which status is meant  ups.example "Delivered: parcel 44444444"
+    """
+  expect run(mailbox, now: "2027-01-07T08:00") == printed(lists)
+}
+
+test "a finished parcel has the time that it first finished, and its latest sender" with scenarios {
+  mailbox = [
+    notice("04 10:00", ups_a, "Your parcel was delivered."),
+    email("post", "06 10:00", "Tracking number: {ups_a}\nYour parcel was delivered."),
+    notice("04 18:00", ups_b, "Your parcel was returned today to our depot."),
+    notice("05 11:00", ups_b, "Your parcel was delivered."),
+    notice("03 09:00", ups_c, "Your parcel was returned to sender."),
+    notice("05 09:00", ups_c, "Your parcel was returned to sender."),
+  ]
+  lists = """
+    3 parcels in 6 emails, as of 2027-01-07 08:00
+
+    Stuck (0)
+
+    Delivered (2)
+      1Z999AA10123456795  2027-01-05 11:00  ups.example
+      1Z999AA10123456784  2027-01-04 10:00  post.example
+
+    Returned (1)
+      1Z999AA10123456806  2027-01-03 09:00  ups.example
+
+    On the way (0)
+
+    Doesn't make sense (1)
+      email 3  1Z999AA10123456795: no known status  ups.example "Update"
+    """
+  expect run(mailbox, now: "2027-01-07T08:00") == printed(lists)
 }

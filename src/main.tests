@@ -1,7 +1,8 @@
 // These tests run the real main on a simulated machine.
+import codec
 import extra/mime
 import server/scenarios { CommandResult, run_command, start_command, write_file }
-import ./helpers { refusal }
+import ./helpers { email, notice, printed, refusal, stopped, ups_a, ups_b, ups_c }
 
 const morning: [u8] = embed "../examples/morning.mbox"
 const orders: [u8] = embed "../examples/orders.csv"
@@ -193,4 +194,93 @@ test "a damaged shipments file gives a report, or is refused" (position: u8, new
     expect outcome.exit_code
       == if outcome.stderr.starts_with("parcels: can't read the shipments") { 2 } else { 0 }
   })
+}
+
+fn with_two_versions(subject: Str, plain: Str, html: Str) -> Text {
+  "From a@ups.example Wed Jan 06 12:00:00 2027\nFrom: a@ups.example\nSubject: {subject}\n"
+    + "Date: Wed, 06 Jan 2027 12:00:00 +0000\nMIME-Version: 1.0\n"
+    + "Content-Type: multipart/alternative; boundary=\"b\"\n\n"
+    + "--b\nContent-Type: text/plain\n\n{plain}\n"
+    + "--b\nContent-Type: text/html\nContent-Transfer-Encoding: base64\n\n{codec.base64(html)}\n--b--\n\n"
+}
+
+test "when the HTML is read, the plain version's denial or last scan still counts" with scenarios {
+  history = "<p>Tracking number: {ups_a}</p><div style=\"display:none\">Delivered</div><table>"
+    + "<tr><td>2027-01-05 07:30</td><td>In transit</td></tr>"
+    + "<tr><td>2027-01-04 16:00</td><td>Picked up</td></tr></table>"
+  mailbox = [
+    with_two_versions("Update", "Open this email in a browser.", history),
+    with_two_versions(
+      "Delivered",
+      "It has not been delivered.",
+      "<p>Tracking number: {ups_b}</p><p>Delivered</p>",
+    ),
+    with_two_versions(
+      "Update",
+      "Last scan: Leeds, 2026-12-30 10:00",
+      "<p>Tracking number: {ups_c}</p><p>Status: In transit</p>",
+    ),
+  ]
+  lists = """
+    2 parcels in 3 emails, as of 2027-01-07 08:00
+
+    Stuck (1)
+      1Z999AA10123456806  in transit  last moved 2026-12-30 10:00 (7 days)  ups.example
+
+    Delivered (0)
+
+    Returned (0)
+
+    On the way (1)
+      1Z999AA10123456784  in transit  last moved 2027-01-05 07:30 (2 days)  ups.example
+
+    Doesn't make sense (1)
+      email 2  1Z999AA10123456795: can't tell which status is meant  ups.example "Delivered"
+    """
+  expect helpers.run(mailbox, now: "2027-01-07T08:00") == printed(lists)
+}
+
+test "an event is in the zone that's written with it, or else in its email's" with scenarios {
+  mailbox = [
+    notice("05 20:00", ups_a, "Your parcel was delivered at 2:15 pm on January 5.")
+      .replace("+0000", "-0500"),
+    notice("05 09:00", ups_a, "Your parcel is out for delivery.").replace("+0000", "+0100"),
+    notice("06 12:00", ups_a, "Your parcel departed on Monday at 9:15 am EST."),
+  ]
+  timelines = """
+    1Z999AA10123456784: delivered
+      2027-01-04 14:15  in transit        email 3
+      2027-01-05 08:00  out for delivery  email 2
+      2027-01-05 19:15  delivered         email 1
+    """
+  expect helpers.run(mailbox, options: "--timelines", now: "2027-01-07T08:00") == printed(timelines)
+}
+
+test "a delivery that's in the future, undated or a stray's leaves a parcel stuck" with scenarios {
+  report = "Order 1 {ups_a} delivered today to our depot\nOrder 2 774912345678 Delivered"
+  mailbox = stopped([ups_a]) + [
+    notice("09 10:00", ups_a, "Your parcel was delivered."),
+    "From a@ups.example\nFrom: a@ups.example\nSubject: Update\n\n"
+      + "Tracking number: {ups_a}\nYour parcel was delivered.\n\n",
+    email("ups", "06 12:00", report, subject: "Daily report"),
+  ]
+  lists = """
+    1 parcel in 4 emails, as of 2027-01-07 08:00
+
+    Stuck (1)
+      1Z999AA10123456784  in transit  last moved 2026-12-28 10:00 (9 days)  ups.example
+
+    Delivered (0)
+
+    Returned (0)
+
+    On the way (0)
+
+    Doesn't make sense (4)
+      email 2  1Z999AA10123456784: delivered at 2027-01-09 10:00 is in the future  ups.example "Update"
+      email 3  no date                                                             ups.example "Update"
+      email 4  1Z999AA10123456784: no known status                                 ups.example "Daily report"
+      email 4  774912345678: may be a tracking number                              ups.example "Daily report"
+    """
+  expect helpers.run(mailbox, now: "2027-01-07T08:00") == printed(lists)
 }

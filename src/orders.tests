@@ -1,6 +1,6 @@
 // Runs the whole program with a shipments file.
 import server/scenarios { CommandResult, run_command, write_file }
-import ./helpers { email, printed, refusal, run, update, ups_a, ups_b, ups_c, ups_d, usps }
+import ./helpers { email, notice, printed, refusal, run, update, ups_a, ups_b, ups_c, ups_d, usps }
 import ./main
 
 test "each parcel has its orders, and bad rows come before the emails" with scenarios {
@@ -450,4 +450,32 @@ test "a closed parcel's number that's only a stray is left out too" with scenari
   orders = "order,tracking,shipped,closed\n2,774912345678,2027-01-01,{closed}"
   expect run([email("fedex", "09 09:00", report)], orders).stdout
     .contains("Doesn't make sense ({count})")
+}
+
+test "the owner's phrases and the file's numbers work together" with scenarios {
+  mailbox = [
+    email("dhl", "05 09:00", "Ihre Sendung 774912345678 wurde zugestellt.", subject: "Sendung"),
+    notice("05 10:00", ups_a, "Your parcel has left our warehouse."),
+    notice("06 12:00", ups_a, "Delivered with care"),
+  ]
+  phrases =
+    "wurde zugestellt,delivered\nleft our warehouse,in transit\ndelivered with care,ignore\n"
+  orders = "order,tracking,shipped\n1001,774912345678,2027-01-02\n"
+  lists = """
+    2 parcels in 3 emails, as of 2027-01-07 08:00
+
+    Stuck (0)
+
+    Delivered (1)
+      774912345678  2027-01-05 09:00  dhl.example  order 1001
+
+    Returned (0)
+
+    On the way (1)
+      1Z999AA10123456784  in transit  last moved 2027-01-05 10:00 (1 day)  ups.example  no order
+
+    Doesn't make sense (1)
+      email 3  1Z999AA10123456784: no known status  ups.example "Update"
+    """
+  expect run(mailbox, orders, now: "2027-01-07T08:00", phrases: phrases) == printed(lists)
 }

@@ -252,3 +252,28 @@ test "an old scan isn't taken for a new one" with scenarios {
   timeline = "{number}: in transit\n  2026-12-28 10:00  in transit  email {if number == ups_a { 1 } else { 2 }}"
   expect run(mailbox, options: "--parcel {number}", now: now) == printed(timeline)
 }
+
+test "a last scan dates an 'in transit', except in a delay notice" with scenarios {
+  mailbox = stopped([ups_a, ups_b, ups_c]) + [
+    notice(yesterday, ups_a, "Status: In transit\nLast scan: York, January 5", delayed),
+    notice(yesterday, ups_b, "Status: In transit\nLast scan: York, January 5"),
+    notice(yesterday, ups_c, "Date: Jan 6 09:00\nStatus: In transit\nLast scan: 2027-01-01 10:00"),
+  ]
+  lists = """
+    3 parcels in 6 emails, as of 2027-01-07 08:00
+
+    Stuck (2)
+      1Z999AA10123456784  delayed     last moved 2026-12-28 10:00 (9 days)  ups.example
+      1Z999AA10123456806  in transit  last moved 2027-01-01 10:00 (5 days)  ups.example
+
+    Delivered (0)
+
+    Returned (0)
+
+    On the way (1)
+      1Z999AA10123456795  in transit  last moved 2027-01-05 23:59 (1 day)  ups.example
+
+    Doesn't make sense (0)
+    """
+  expect run(mailbox, now: now) == printed(lists)
+}
