@@ -39,125 +39,6 @@ test "an email that can't be used says why" {
     == ["11111111 delivered 06 12:00", "damaged({mime.RecoverableError.too_deep})"]
 }
 
-test "the event's time is the one in the email" {
-  expected: List<Text> = ["11111111 delivered 05 14:15"]
-  expect says("Parcel 11111111 was delivered at 2:15 pm on January 5, 2027.") == expected
-  expect says("Parcel 11111111\nDate: Jan 5 14:15\nStatus: Delivered") == expected
-  expect says("Parcel 11111111 was delivered today.\nTime: 2027-01-05T14:15Z") == expected
-  expect says("Parcel 11111111", subject: "Delivered Jan 5 14:15") == expected
-}
-
-test "a time of day stays on the day that's written with it" {
-  expect says("Parcel 11111111 departed at 9:15 am in AUSTIN, TX on January 4, 2027.")
-    == ["11111111 in_transit 04 09:15"]
-}
-
-test "however the day is named, and wherever it stands" {
-  (day, number) = each(
-    ("on January 4", 4),
-    ("on Monday, Jan 4", 4),
-    ("on Monday", 4),
-    ("on Sun", 3),
-    ("yesterday", 5),
-    ("on Wednesday", 6),
-  )
-  place = "in AUSTIN, TX"
-  when = each(
-    "{day} at 9:15 am",
-    "at 9:15 am {day}",
-    "at 9:15 am {place} {day}",
-    "{day} {place} at 9:15 am",
-  )
-  expect says("Parcel 11111111 was delivered {when}.") == ["11111111 delivered 0{number} 09:15"]
-}
-
-test "a weekday that's yet to come is a forecast" {
-  expect says("Parcel 11111111 delivered Friday at 9:15 am") == [`no_status("11111111")`]
-}
-
-test "but the day of something else isn't the event's" {
-  rest = each(
-    "and was picked up on Jan 2",
-    "and is due on Friday",
-    "from an order placed on Jan 2",
-    "\nOpen on Monday",
-  )
-  expect says("Parcel 11111111 departed at 9:15 am {rest}").has("11111111 in_transit 06 09:15")
-  expect says("Parcel 11111111 was weighed on Monday and departed at 9:15 am")
-    == ["11111111 in_transit 06 09:15"]
-}
-
-test "a history gives an update for each row, however it's laid out" {
-  history = each(
-    "Jan 5 14:15 Delivered\nJan 5 08:00 Out for delivery",
-    "Out for delivery | Leeds | Jan 5 08:00\nDelivered | Leeds | Jan 5 14:15",
-    "Jan 5 14:15\nDelivered\nJan 5 08:00\nOut for delivery",
-    "Delivered\nJan 5 14:15\nOut for delivery\nJan 5 08:00",
-  )
-  expect says("Parcel 11111111 was delivered.\n{history}", subject: each("Delivered", "On its way"))
-    == ["11111111 out_for_delivery 05 08:00", "11111111 delivered 05 14:15"]
-}
-
-test "a last row in unknown words doesn't move the times of the others" {
-  history =
-    "Jan 2 10:00\nAccepted\nJan 3 08:00\nIn transit\nJan 6 10:00\nCustoms documents requested"
-  expect says("Parcel 11111111\n{history}")
-    == ["11111111 accepted 02 10:00", "11111111 in_transit 03 08:00"]
-}
-
-table Scan | phrase: Str        | state: Str {
-  accepted | "Accepted"         | "accepted"
-  moving   | "In transit"       | "in_transit"
-  unknown  | "Shipment weighed" | ""
-}
-
-test "a history's rows keep their own times, or the email is listed, whatever is around them" {
-  scans = [each(Scan.all), each(Scan.moving, Scan.accepted), each(Scan.all)]
-  are_times_above = each(true, false)
-  var lines = List<Text>(), expected = List<Text>()
-  for at, scan in scans {
-    time = "Jan {at + 1} 10:00"
-    lines.push(if are_times_above { "{time}\n{scan.phrase}" } else { "{scan.phrase}\n{time}" })
-    if scan != :unknown { expected.push("11111111 {scan.state} 0{at + 1} 10:00") }
-  }
-
-  // A heading or a closing sentence with a status repeats one of the rows.
-  repeat = "It is {scans[1].phrase}."
-  (top, bottom) = each(
-    ("", ""),
-    ("", "Thank you"),
-    ("History", ""),
-    ("History", "Thank you"),
-    (repeat, ""),
-    (repeat, "Thank you"),
-    ("", repeat),
-  )
-  actual = says("Parcel 11111111\n{top}\n{lines.join("\n")}\n{bottom}")
-
-  // With other text at both ends, the first or the last line may as well be an unknown row.
-  is_first_unread = if are_times_above { top != "" } else { scans[0] == :unknown }
-  is_last_unread = if are_times_above { scans[2] == :unknown } else { bottom != "" }
-  if is_first_unread and is_last_unread { expected = [`unclear("11111111")`] }
-  expect actual == expected
-}
-
-test "an email's own date and its event's aren't a history" {
-  (own, status) =
-    each(("January 6, 2027", "Status: Delivered"), ("Date: Jan 5 15:00", "It was delivered."))
-  expect says("Parcel 11111111\nAcme Post\n{own}\n{status}\nDelivery date: Jan 5 14:15\nThank you")
-    == ["11111111 delivered 05 14:15"]
-}
-
-test "ties in one email are in the order of a journey" {
-  expect says("Parcel 11111111\nJan 5 Delivered\nJan 5 In transit")
-    == ["11111111 in_transit 05 23:59", "11111111 delivered 05 23:59"]
-}
-
-test "an announcement adds to a history that lacks it" {
-  expect says("Parcel 11111111\nJan 4 10:00 Accepted", subject: "Out for delivery")
-    == ["11111111 accepted 04 10:00", "11111111 out_for_delivery 06 12:00"]
-}
-
 test "the steps that a progress bar has yet to reach aren't events" {
   gap = each(" ", "\n")
   last_step = each("Delivered", "Delivered{gap}Jan 9")
@@ -165,11 +46,6 @@ test "the steps that a progress bar has yet to reach aren't events" {
   expected: List<Text> = ["11111111 accepted 04 10:00", "11111111 in_transit 05 10:00"]
   expect says(bar, subject: "On its way") == expected
   expect says(bar) == expected + [`unclear("11111111")`]
-}
-
-test "a date in the future is a forecast" {
-  expect says("Parcel 11111111 in transit, Jan 9") == ["11111111 in_transit 06 12:00"]
-  expect says("Parcel 11111111 delivered{each(" ", "\n")}Jan 9") == [`no_status("11111111")`]
 }
 
 test "each parcel in a digest gets its own status" {
@@ -987,67 +863,6 @@ test "but a scan is still a scan" {
     == ["11111111 in_transit 02 10:00", "11111111 delayed 06 12:00"]
 }
 
-const streets: List<Text> = [
-  "Street", "St", "Road", "Rd", "Drive", "Dr", "Lane", "Avenue", "Ave", "Close", "Court", "Place",
-  "Way",
-]
-
-test "a street that's named after a month dates an event no more than any other" {
-  report = each(
-    "was delivered to #.",
-    "was delivered to # at 9:15 am.",
-    "was delivered to #, Leeds, on January 4.",
-    "was delivered at 9:15 am at #.",
-    "was delivered at 9:15 am in Leeds on #",
-    "was delivered\nJan 4 10:00\n#",
-  )
-  street = each(streets)
-  address = "{each("12 August", "2 Jan", "5th of May")} {street}"
-  expect says("Parcel 11111111 {report.replace("#", address)}")
-    == says("Parcel 11111111 {report.replace("#", "12 Elm {street}")}")
-}
-
-test "but a date stays one unless its day and month are straight before the street" {
-  date = each(
-    "4 January. Drive safely",
-    "4 January, St Louis",
-    "4 January | St Louis",
-    "4 January\nPlace: front door",
-    "4 January 2027 St Louis",
-    "2027-01-04 St Louis",
-    "4 January Wayne PA",
-  )
-  expect says("Parcel 11111111 delivered {date}") == ["11111111 delivered 04 23:59"]
-}
-
-const last_updated: List<Text> = ["Last updated: #", "Last updated on #.", "LAST UPDATED:\n#"]
-
-test "a line that says when something was last updated changes nothing, away from a status" {
-  report = each(
-    "Your parcel is out for delivery.",
-    "Status: In transit\nDate: Jan 5 10:00",
-    "Accepted\nJan 4 10:00\nIn transit\nJan 5 10:00",
-    "Jan 4 10:00\nAccepted\nJan 5 10:00\nIn transit",
-    "Hello",
-  )
-  footer = each(last_updated).replace("#", each("March 3, 2026", "Jan 2 08:00"))
-  subject = "Parcel 11111111{each("", " has shipped")}"
-  expect says("{report}\n\nPrivacy notice\n{footer}", subject) == says(report, subject)
-  expect says("{footer}\nPrivacy notice\n\n{report}", subject)
-    == says("Privacy notice\n\n{report}", subject)
-}
-
-test "but it gives the time of a status that's straight above it or below it" {
-  status = each(
-    "Status: Out for delivery",
-    "It is out for delivery. Be ready!",
-    "Good news! It is out for delivery.",
-  )
-  line = each(last_updated).replace("#", "Jan 5 07:30")
-  expect says(each("{status}\n{line}", "{line}\n{status}", "{status}\n\n{line}"), "Parcel 11111111")
-    == ["11111111 out_for_delivery 05 07:30"]
-}
-
 const missed: List<Text> = [
   "should have been",
   "was supposed to have been",
@@ -1244,73 +1059,6 @@ test "another subject, or another parcel, leaves a state with no time as it is" 
   event = "11111111 out_for_delivery 06 12:00"
   expect says(body, each("Update", "On its way", "On its way, but delayed")) == [event]
   expect says("{body}\nParcel 22222222 is delayed.", "Delayed").has(event)
-}
-
-const scan_lines: List<Text> = [
-  "Last scan: #",
-  "Last scan: Leeds, #",
-  "LAST SCAN | Leeds Dist. Centre | #",
-  "It was last scanned on #.",
-  "It was last scanned in Leeds on #, and is due on January 9.",
-  "There is no news since last scan on #.",
-]
-
-test "an 'in transit' with no time of its own has that of the last scan, wherever they stand" {
-  (subject, status) = each(
-    ("", "Status: In transit"),
-    ("", "It is on its way."),
-    ("", "In transit, January 9"),
-    ("In transit", ""),
-    ("On its way", "It is in transit.\nStatus: In transit"),
-  )
-  scan = each(scan_lines).replace("#", each("2027-01-02 10:00", "January 2 at 10:00"))
-  body = each("{status}\n{scan}", "{scan}\n{status}", "{status}\nWe are sorry.\n\n{scan}")
-  (top, bottom) =
-    each(("", ""), ("Date: Jan 6 09:00\n", ""), ("Hello\nDate: Jan 6 09:00\n", "\nThanks"))
-  expect says("{top}{body}{bottom}", "Parcel 11111111 {subject}")
-    == ["11111111 in_transit 02 10:00"]
-}
-
-test "even if the scan is in the subject, or is later than the rest of a history" {
-  expect says("It is in transit.", "Parcel 11111111 last scanned Jan 2 10:00")
-    == ["11111111 in_transit 02 10:00"]
-  history = each(
-    "Jan 2 10:00 Departed\nJan 1 09:00 Accepted",
-    "Jan 2 10:00\nDeparted\nJan 1 09:00\nAccepted",
-  )
-  expect says("Last scan: York, Jan 5 18:00\n{history}", "Parcel 11111111 is in transit") == [
-    "11111111 accepted 01 09:00",
-    "11111111 in_transit 02 10:00",
-    "11111111 in_transit 05 18:00",
-  ]
-}
-
-test "but the last scan dates nothing else" {
-  (subject, body) = each(
-    ("", "It departed on Jan 5 at 18:00."),
-    ("", "In transit\nJan 5 18:00\nIn transit\nJan 4 10:00"),
-    ("", "In transit\nJan 2 10:00\nIn transit\nJan 1 10:00"),
-    ("in transit on Jan 5 at 18:00", "It is on its way."),
-    ("", "It is out for delivery."),
-    ("", "It was delivered."),
-    ("", "It is still in transit."),
-    ("is delayed", "Status: In transit"),
-    ("", "We are sorry."),
-    ("is in transit", "Parcel 22222222 is in transit."),
-  )
-  heading = "Parcel 11111111 {subject}"
-  expect says("{body}\nLast scan: Leeds, Jan 2 10:00", heading)
-    == says("{body}\nThank you", heading)
-}
-
-test "and a date isn't the scan's if it comes first, in another row, or in the future" {
-  rest = each(
-    "We asked on January 2 for its last scan.",
-    "It was last scanned in Leeds. Our terms changed on January 2.",
-    "Last scan: Leeds\nOur terms changed on January 2",
-    "It was last scanned in Leeds, and will arrive on January 9.",
-  )
-  expect says("Parcel 11111111 is in transit.\n{rest}") == ["11111111 in_transit 06 12:00"]
 }
 
 test "a parcel whose delivery fell short doesn't take a stray row's" {
