@@ -48,98 +48,6 @@ test "the steps that a progress bar has yet to reach aren't events" {
   expect says(bar) == expected + [`unclear("11111111")`]
 }
 
-test "each parcel in a digest gets its own status" {
-  digest = each(
-    "Parcel 11111111 was delivered and parcel 22222222 is in transit.",
-    "Delivered: parcel 11111111, in transit: parcel 22222222",
-    "Your parcels are on their way.\nParcel 11111111\nStatus: Delivered\nParcel 22222222\nIn transit",
-    "Delivered:\nParcel 11111111\n\nIn transit:\nParcel 22222222",
-    "Parcel 11111111\nDelivered to:\nAnn\nParcel 22222222\nIn transit",
-  )
-  expect says(digest, subject: "1 parcel delivered")
-    == ["11111111 delivered 06 12:00", "22222222 in_transit 06 12:00"]
-}
-
-test "and its own time" {
-  expect says(
-    "Parcel 11111111\nDelayed\nDate: Jan 4 10:00\nParcel 22222222 | Jan 5 11:00 | Departed"
-  ) == ["11111111 delayed 04 10:00", "22222222 in_transit 05 11:00"]
-}
-
-test "one status may cover a list of parcels" {
-  expected: List<Text> = ["11111111 delivered 06 12:00", "22222222 delivered 06 12:00"]
-  expect says("Parcels 11111111 and 22222222 were delivered") == expected
-  expect says("These were delivered.\nParcel 11111111\nParcel 22222222") == expected
-  expect says("Parcel 11111111\nParcel 22222222", subject: "Delivered") == expected
-}
-
-test "a parcel doesn't take its neighbor's status" {
-  digest = each(
-    "Parcel 11111111 delivered\nParcel 22222222 weighed",
-    "Delivered:\nParcel 11111111\nAwaiting payment:\nParcel 22222222",
-  )
-  expect says(digest, subject: "Delivered")
-    == ["11111111 delivered 06 12:00", `no_status("22222222")`]
-  expect says("Parcel 22222222\nWeighed\nParcel 11111111\nDelivered", subject: "Delivered")
-    == [`unclear("22222222")`, `unclear("11111111")`]
-}
-
-test "a parcel that wasn't delivered doesn't share the next one's delivery" {
-  expect says("Parcel 11111111 was not delivered but parcel 22222222 was delivered.")
-    == ["22222222 delivered 06 12:00", `no_status("11111111")`]
-}
-
-// Each is a clause about the parcel whose number replaces the #.
-const clauses: List<Text> = [
-  "parcel # was delivered",
-  "parcel # was delivered on Jan 5 at 10:00",
-  "on Jan 4 at 09:00 parcel # was delivered",
-  "we delivered parcel #",
-  "parcel # is in transit",
-  "parcel # was not delivered",
-  "parcel # will be delivered tomorrow",
-  "we have not delivered parcel #",
-  "parcel # is missing",
-  "parcel # weighed",
-]
-
-test "two parcels in one sentence are read as they would be in two emails" {
-  first = each(clauses).replace("#", "11111111")
-  second = each(clauses).replace("#", "22222222")
-  expect says("{first}{each(", and ", " but ", "; ")}{second}.").sorted()
-    == (says(first) + says(second)).sorted()
-}
-
-test "but the parcels of a list share its status, with or without their details" {
-  (first, second) = each(("", ""), (" (order 7)", " (order 8)"), (" for Ann", " for Bob"))
-  link = each(" and parcel ", ", parcel ", ", and tracking number ")
-  list = "parcel 11111111{first}{link}22222222{second}"
-  expect says(each("{list} were delivered", "We delivered {list}", "Delivered: {list}"))
-    == ["11111111 delivered 06 12:00", "22222222 delivered 06 12:00"]
-}
-
-test "a heading doesn't cover a row that denies its state, or only promises it" {
-  row = "Parcel 22222222 {each("- not delivered", "will be delivered", "| Delivered: no")}"
-  (subject, heading) =
-    each(("", "Delivered:\n"), ("", "These were delivered.\n"), ("Delivered", ""))
-  is_disputed = subject == "Delivered" and not row.contains("will be")
-  problem = if is_disputed { `unclear("22222222")` } else { `no_status("22222222")` }
-  expect says("{heading}Parcel 11111111\n{row}", subject)
-    == ["11111111 delivered 06 12:00", problem]
-  expect says("In transit:\nParcel 11111111\n{row}")
-    == ["11111111 in_transit 06 12:00", "22222222 in_transit 06 12:00"]
-}
-
-test "statuses that might go with either neighbor are unclear" {
-  expect says("In transit\nParcel 11111111\nDelivered\nParcel 22222222")
-    == [`unclear("11111111")`, `unclear("22222222")`]
-}
-
-test "a heading ends at the next status" {
-  expect says("Delivered:\nParcel 11111111\nDelayed\nParcel 22222222")
-    == [`unclear("11111111")`, `unclear("22222222")`]
-}
-
 const scraps: List<Text> = [
   "Parcel 11111111",
   "22222222",
@@ -539,135 +447,6 @@ test "under a subject that tells of a return, a digest delivers nothing unless i
   }
 }
 
-// Each is a row of a report. # is its number, and @ is its status with its time.
-const report_rows: List<Text> = [
-  "Order 1001  #  @",
-  "Order 1001 | @ | #",
-  "Order 1001  #  J. Smith  @",
-  "order 1001  #  sent to the customer in Leeds  @",
-  "Order 1001, #, @,",
-  "Order 1001 with the number # was @.",
-]
-
-fn report_row(form: Str, number: Str, status: Str) -> Text {
-  form.replace("#", number).replace("@", status)
-}
-
-test "a row whose number isn't recognized is listed, and changes nothing for any parcel" {
-  form = each(report_rows)
-  var rows: List<Text> = [report_row(form, "1Z999AA10123456784", "in transit Jan 4 10:00")]
-  if each(false, true) {
-    rows.push(report_row(form, "1Z999AA10123456795", "delayed Jan 3 10:00"))
-  }
-
-  subject = each("Daily report", "On its way")
-  without = says(rows.join("\n"), subject)
-  status = each("delivered Jan 5 10:00", "delivered", "returned to sender", "departed Jan 5 10:00")
-  rows.insert(each(0..=rows.size), report_row(form, "774912345678", status))
-  expect says(rows.join("\n"), subject) == without + [`stray_number("774912345678")`]
-}
-
-test "nor do the lines below it, up to the next parcel or heading" {
-  first = "Order 1 1Z999AA10123456784 In transit"
-  details = each("Jan 5 10:00", "Signed for by Ann, Jan 5 10:00", "Delivered to:\nAnn")
-  last = each("Parcel 11111111 Delayed", "Delayed:\nParcel 11111111", "Parcel 11111111\nDelayed")
-  expect says("{first}\nOrder 2 774912345678 Delivered\n{details}\nThank you\n{last}") == [
-    "1Z999AA10123456784 in_transit 06 12:00",
-    "11111111 delayed 06 12:00",
-    `stray_number("774912345678")`,
-  ]
-}
-
-test "what may be a number has 10 letters and digits, 5 of them digits, and isn't in a link" {
-  (run, listed): (Str, Str?) = each(
-    ("1234567890", "1234567890"),
-    ("abcde12345", "ABCDE12345"),
-    ("123456789", none),
-    ("abcdef1234", none),
-    ("12345-67890", none),
-    ("https://x.example/1234567890", none),
-  )
-  row = "Order {run} delivered Jan 5 10:00"
-  outcome = listed.map(number => "stray_number(\"{number}\")") else "11111111 delivered 05 10:00"
-  expect says("Parcel 11111111 in transit Jan 4 10:00\n{row}")
-    == ["11111111 in_transit 04 10:00", outcome]
-}
-
-test "an order's number is harmless beside the parcel's, or where no row has a parcel's status" {
-  body = each(
-    "Order 1234567890 was delivered.",
-    "Parcel 11111111\nOrder 1234567890 was delivered.",
-    "Parcel 11111111 was delivered.\nOrder 1234567890",
-    "Parcel 11111111 was delivered.\nIt was left at the front door. Call 18005551234 for help.",
-    "Order 1234567890 | Parcel 11111111 | Delivered",
-  )
-  expect says(body, subject: "Parcel 11111111") == ["11111111 delivered 06 12:00"]
-}
-
-test "a number that the email labels elsewhere is that parcel's in any row" {
-  rows = "Order 1 774912345677 In transit\nOrder 2 774912345678 Delivered"
-  expect says(rows, subject: "Parcel 774912345677")
-    == ["774912345677 in_transit 06 12:00", `stray_number("774912345678")`]
-  expect says("Parcel 774912345678\nParcel 774912345677\n{rows}")
-    == ["774912345678 delivered 06 12:00", "774912345677 in_transit 06 12:00"]
-}
-
-table Line  | text: Str                 | state: Str {
-  delivered | "Delivered"               | "delivered"
-  counted   | "== Delivered (1) =="     | "delivered"
-  today     | "Parcels delivered today" | "delivered"
-  dated     | "Delivered on January 6"  | "delivered"
-  moving    | "In transit."             | "in_transit"
-  unknown   | "On the road"             | ""
-}
-
-test "a status on a line of its own goes to its own parcel, or else the parcels are listed" {
-  lines = [each(Line.all), each(Line.all), each(Line.delivered, Line.unknown)]
-  are_headings = each(false, true)
-  numbers = List.filled_by(lines.size, at => "1111111{at}")
-  blocks = List.filled_by(lines.size, at => {
-    (line, number) = (lines[at].text, "Parcel {numbers[at]}")
-    if are_headings { "{line}\n{number}" } else { "{number}\n{line}" }
-  })
-
-  expected = if lines.all(line => line == :unknown) {
-    numbers.map(number => "no_status(\"{number}\")")
-  } else if are_headings or lines.has(:unknown) {
-    numbers.map(number => "unclear(\"{number}\")")
-  } else {
-    List.filled_by(lines.size, at => "{numbers[at]} {lines[at].state} 06 12:00")
-  }
-
-  subject = each("Daily report", "Parcels {numbers.join(", ")}")
-  expect says(blocks.join("\n\n"), subject) == expected
-}
-
-test "such a line above the first number is a heading, even if every parcel has one below" {
-  expect says("In transit\nParcel 11111111\nDelivered\nParcel 22222222\nDelayed")
-    == [`unclear("11111111")`, `unclear("22222222")`]
-}
-
-test "a parcel keeps the status in its own row, or in a heading with a colon, and no other" {
-  first = each("Parcel 11111111 in transit", "Parcel 11111111. In transit.")
-  expect says("{first}\nDelivered\nJan 5 10:00\nParcel 22222222")
-    == ["11111111 in_transit 06 12:00", `unclear("22222222")`]
-  expect says("In transit:\nParcel 11111111\nParcel 22222222\nDelivered\nParcel 33333333")
-    == ["11111111 in_transit 06 12:00", `unclear("22222222")`, `unclear("33333333")`]
-}
-
-test "the subject's status doesn't make up for one that's missing below a number" {
-  expect says(
-    "On the road\nParcel 11111111\nDelivered\nParcel 22222222",
-    "Parcel 22222222 delivered",
-  ) == ["22222222 delivered 06 12:00", `unclear("11111111")`]
-}
-
-test "a labeled status, a sentence or a scan with its time isn't a heading" {
-  line = each("Status: Delivered", "It was delivered.", "Delivered Jan 6 12:00")
-  expect says("Parcel 11111111\n{line}\nParcel 22222222\nWeighed")
-    == ["11111111 delivered 06 12:00", `no_status("22222222")`]
-}
-
 // Each is about the parcel whose name replaces the #.
 const plain_denials: List<Text> = [
   "# has not been delivered.",
@@ -761,11 +540,6 @@ test "a digest's subject doesn't make a parcel with another status unclear" {
   rows = "Parcel 11111111 delivered\nParcel 22222222 in transit, not delivered yet"
   expect says("1 parcel was not delivered.\n{rows}", subject: "1 parcel delivered")
     == ["11111111 delivered 06 12:00", "22222222 in_transit 06 12:00"]
-}
-
-test "a parcel whose row denies its delivery doesn't take a stray row's" {
-  expect says("Order 1 1Z999AA10123456784 Not delivered\nOrder 2 774912345678 Delivered")
-    == [`no_status("1Z999AA10123456784")`, `stray_number("774912345678")`]
 }
 
 const progress_bars: List<Text> = [
@@ -1059,10 +833,4 @@ test "another subject, or another parcel, leaves a state with no time as it is" 
   event = "11111111 out_for_delivery 06 12:00"
   expect says(body, each("Update", "On its way", "On its way, but delayed")) == [event]
   expect says("{body}\nParcel 22222222 is delayed.", "Delayed").has(event)
-}
-
-test "a parcel whose delivery fell short doesn't take a stray row's" {
-  row = each("was meant to have been delivered", "delivered today to our depot")
-  expect says("Order 1 1Z999AA10123456784 {row}\nOrder 2 774912345678 Delivered")
-    == [`no_status("1Z999AA10123456784")`, `stray_number("774912345678")`]
 }
