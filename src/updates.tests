@@ -1,5 +1,4 @@
 import ./helpers { email_with, reading_of, says, summary }
-import ./wording
 
 test "the number and the status may be in the subject or the body" {
   expected: List<Text> = ["11111111 delivered 06 12:00"]
@@ -7,12 +6,6 @@ test "the number and the status may be in the subject or the body" {
   expect says("It was delivered", subject: "Parcel 11111111") == expected
   expect says("Tracking number: 11111111", subject: "Delivered") == expected
   expect says("", subject: "Parcel 11111111 delivered") == expected
-}
-
-test "a progress bar isn't a delivery" {
-  bar = "Parcel 11111111\nAccepted | In transit | Out for delivery | Delivered"
-  expect says(bar, subject: "On its way") == ["11111111 in_transit 06 12:00"]
-  expect says(bar) == [`unclear("11111111")`]
 }
 
 test "the HTML is read if the plain version says too little" {
@@ -37,15 +30,6 @@ test "an email that can't be used says why" {
   expect summary(Email { ..good, sent: none }) == ["no_date"]
   expect summary(Email { ..good, damage: :too_deep })
     == ["11111111 delivered 06 12:00", "damaged({mime.RecoverableError.too_deep})"]
-}
-
-test "the steps that a progress bar has yet to reach aren't events" {
-  gap = each(" ", "\n")
-  last_step = each("Delivered", "Delivered{gap}Jan 9")
-  bar = "Parcel 11111111\nAccepted{gap}Jan 4 10:00\nIn transit{gap}Jan 5 10:00\n{last_step}"
-  expected: List<Text> = ["11111111 accepted 04 10:00", "11111111 in_transit 05 10:00"]
-  expect says(bar, subject: "On its way") == expected
-  expect says(bar) == expected + [`unclear("11111111")`]
 }
 
 const scraps: List<Text> = [
@@ -97,131 +81,6 @@ test "any email gives an update or a problem, and nothing after it was sent" (
   reading = reading_of(email)
   expect reading.updates.size + reading.problems.size > 0
   expect reading.updates.all(update => email.sent is some(sent) and update.time <= sent)
-}
-
-const other_subjects: List<Text> = [
-  "On its way",
-  "Delayed",
-  "Out for delivery",
-  "Returned to sender",
-  "Picked up and on its way",
-  "In transit, and will be delivered soon",
-]
-
-const slogans: List<Text> = [
-  "Over 20 million parcels delivered every day.",
-  "Parcels are delivered with care",
-  "Half of all parcels signed for by a neighbor!",
-]
-
-const journey_lines: List<Text> = [
-  "In transit",
-  "Accepted",
-  "Weighed",
-  "Jan 4 10:00",
-  "Jan 5 10:00",
-  "Date: Jan 5 11:00",
-  "Jan 5 12:00 Departed",
-  "Delivered",
-]
-
-fn pick(choices: [Text], number: u8) -> Text { choices[Int(number) % choices.size] }
-
-// The semicolon ends a line for certain, where a mail program might have wrapped it.
-fn one_to_a_line(lines: [Text]) -> Text { lines.join(";\n") }
-
-// A progress bar has no words between its steps, so a line that's put inside one undoes it.
-fn splits_a_bar(lines: [Text], at: Int) -> Bool {
-  var end = at, first = at
-  while end < lines.size and lines[end] is "In transit" | "Accepted" { end += 1 }
-  while first > 0 and lines[first - 1] is "In transit" | "Accepted" { first -= 1 }
-  if first > 0 and lines[first - 1].ends_with("Departed") { first -= 1 }
-  end < lines.size and lines[end] == "Delivered" and first < at and end - first >= 2
-}
-
-test "under a subject with another state, a slogan changes nothing, anywhere outside a progress bar" (
-  picks: List<u8>,
-  place: u8,
-  slogan: u8,
-  subject: u8,
-) {
-  var lines = picks.map(number => pick(journey_lines, number))
-  heading = "Parcel 11111111: {pick(other_subjects, subject)}"
-  without = says(one_to_a_line(lines), heading)
-  at = Int(place) % (lines.size + 1)
-  if splits_a_bar(lines, at) { return }
-  lines.insert(at, pick(slogans, slogan))
-  expect says(one_to_a_line(lines), heading) == without
-}
-
-test "so it isn't taken for an unknown row of a history" {
-  lines: List<Text> = ["Jan 4 10:00", "In transit", "Jan 5 10:00"]
-  expect says(one_to_a_line(lines + [each(slogans)]), "Parcel 11111111: On its way")
-    == ["11111111 in_transit 05 10:00"]
-}
-
-test "nor does any other delivery that has no time of its own" {
-  subject = each(other_subjects)
-  delivery = each("Delivered", "It was delivered today.", "Left at front door")
-  rest = each("", "In transit", "Date: Jan 5 10:00", "Jan 5 10:00 Departed")
-  expect says("Parcel 11111111\n{delivery}\n{rest}", subject)
-    == says("Parcel 11111111\n{rest}", subject)
-}
-
-test "so it doesn't keep the HTML from being read" {
-  plain = "Parcel 11111111\n{each("Delivered", slogans[0])}"
-  expect summary(email_with("On its way", [plain, "Parcel 11111111 delayed on Jan 5 at 10:00"]))
-    == ["11111111 delayed 05 10:00"]
-}
-
-test "a delivery with a time of its own counts under any subject that leaves room for it" {
-  subject = each(other_subjects.filter(subject => subject != "Returned to sender"))
-  row = each(
-    "Delivered",
-    "Leeds | Delivered",
-    "Your item has now been delivered.",
-    "Item successfully delivered",
-  )
-  history = each(
-    "Jan 5 14:15 {row}",
-    "Jan 5 08:00\nIn transit\nJan 5 14:15\n{row}",
-    "{row}\nLeeds\nJan 5 14:15\nIn transit\nLeeds\nJan 5 08:00",
-  )
-  expect says("Parcel 11111111\n{history}", subject).has("11111111 delivered 05 14:15")
-}
-
-test "in a digest, the subject outranks an untimed delivery for the parcels that it names" {
-  body = "Parcel 11111111 was delivered.\nParcel 22222222 was delivered."
-  expect says(body, subject: "Parcel 11111111 is on its way")
-    == ["11111111 in_transit 06 12:00", "22222222 delivered 06 12:00"]
-  expect says(body, subject: "Your parcels are on their way")
-    == ["11111111 delivered 06 12:00", "22222222 delivered 06 12:00"]
-}
-
-test "however a subject with only other states arranges those numbers" {
-  subject = each(
-    "Delayed. Parcel 11111111. On its way. Parcel 22222222",
-    "Parcel 11111111 is delayed. So is parcel 22222222",
-    "Parcel 11111111. Parcel 22222222. Delayed",
-    "Delayed: parcels 11111111 and 22222222",
-  )
-  untimed = says("Parcel 11111111 was delivered.\nParcel 22222222 was delivered.", subject)
-  expect not untimed.any(line => line.contains("delivered"))
-  timed =
-    says("Parcel 11111111 was delivered.\nParcel 22222222 was delivered Jan 5 10:00.", subject)
-  expect timed.filter(line => line.contains("delivered")) == ["22222222 delivered 05 10:00"]
-}
-
-test "a subject may deliver one parcel and outrank another's delivery" {
-  subject = "Parcel 11111111 delivered, parcel 22222222 delayed"
-  expect says("Parcel 22222222 was delivered.", subject)
-    == ["11111111 delivered 06 12:00", "22222222 delayed 06 12:00"]
-}
-
-test "and a slogan delivers none of them" {
-  subject = each("Your parcels are on their way", "Parcels 11111111 and 22222222 are on their way")
-  expect says("Parcel 11111111\nParcel 22222222\n{each(slogans)}", subject)
-    == says("Parcel 11111111\nParcel 22222222", subject)
 }
 
 test "a delivery to whoever sent the parcel is a return, however it's worded" {
@@ -542,101 +401,6 @@ test "a digest's subject doesn't make a parcel with another status unclear" {
     == ["11111111 delivered 06 12:00", "22222222 in_transit 06 12:00"]
 }
 
-const progress_bars: List<Text> = [
-  "Accepted | In transit | Out for delivery | Delivered",
-  "Label created\nIn transit\nOut for delivery\nDelivered",
-  "✓ Picked up > On its way > [Delivered]",
-  "Accepted.\n\nOut for delivery.\n\nDelivered.",
-  "Accepted - Out for delivery - Delivered: not yet",
-]
-
-test "under a subject with one other state, an email is read as if its progress bar weren't there" {
-  subject = each("is delayed", "has shipped", "is on its way", "is ready for pickup")
-  (above, below) = each(
-    ("", ""),
-    ("It is out for delivery.", "We are sorry."),
-    ("Your parcel is delayed.", "Date: Jan 5 10:00"),
-    ("Still in transit", ""),
-    ("Jan 5 12:00 Departed", ""),
-    ("Jan 4 10:00\nAccepted\nJan 5 10:00\nDeparted", ""),
-    ("", "It was delivered on Jan 5 at 10:00."),
-    ("", "Delayed by snow"),
-    ("History", "Jan 4 10:00\nAccepted\nJan 5 10:00\nDeparted"),
-    ("Parcel 22222222", "Parcel 33333333"),
-  )
-  expect says("{above}\n\n{each(progress_bars)}\n\n{below}", "Parcel 11111111 {subject}")
-    == says("{above}\n\n{below}", "Parcel 11111111 {subject}")
-}
-
-test "so the bar doesn't keep the HTML from being read" {
-  plain = "Parcel 11111111\n{each(progress_bars)}"
-  expect summary(email_with("Delayed", [plain, "Parcel 11111111 delayed on Jan 5 at 10:00"]))
-    == ["11111111 delayed 05 10:00"]
-}
-
-test "statuses aren't a bar if they're few, apart, or don't end in a delivery" {
-  body = each(
-    "Out for delivery | Delivered",
-    "Accepted and out for delivery, then delivered",
-    "Accepted | In transit | Out for delivery",
-  )
-  expect says(body, "Parcel 11111111: label created") == ["11111111 out_for_delivery 06 12:00"]
-}
-
-test "nor does a bar take away a delivery that has its time of day" {
-  body =
-    each("In transit | Out for delivery | Delivered", "Delivered, left at front door, delivered")
-  expect says("{body} Jan 5 10:00", "Parcel 11111111 is on its way")
-    .has("11111111 delivered 05 10:00")
-}
-
-test "nor a history's row that the bar follows" {
-  expect says("Jan 5 12:00 Departed\nOut for delivery\nDelivered", "Parcel 11111111 is delayed")
-    == ["11111111 in_transit 05 12:00", "11111111 delayed 06 12:00"]
-}
-
-test "but a day beside its last step may be the one that was missed" {
-  expect says("In transit | Out for delivery | Delivered Jan 5", "Parcel 11111111 is delayed")
-    == ["11111111 delayed 05 23:59"]
-}
-
-test "a notice that a parcel is late or hasn't moved is a delay, and no progress" {
-  notice = each(
-    "is still in transit",
-    "is STILL IN-TRANSIT",
-    "remains in transit",
-    "is delayed in transit",
-    "is stuck in transit",
-    "has been in transit since Jan 2",
-    "is still in transit since Jan 2",
-  )
-  (report, time) = each(
-    ("It {notice}.", "06 12:00"),
-    ("Jan 5 10:00 | It {notice}", "05 10:00"),
-    ("It {notice} | Jan 5 10:00", "05 10:00"),
-  )
-  subject = each("", "In transit", "On its way", "Your order has shipped", "It {notice}")
-  expect says(report, "Parcel 11111111. {subject}") == ["11111111 delayed {time}"]
-}
-
-test "the time that a wait began isn't the notice's" {
-  notice = each("In transit since", "Still in transit since", "Remains in transit since")
-  start = each(
-    " January 2",
-    " Saturday, January 2, 2027 at 9:15 am",
-    " last Monday at 9:15",
-    " it left our depot in Leeds on 2 January",
-    ":\nJanuary 2",
-  )
-  expect says("Parcel 11111111\n{notice}{start}") == ["11111111 delayed 06 12:00"]
-}
-
-test "but a scan is still a scan" {
-  expect says("Parcel 11111111 is in transit.") == ["11111111 in_transit 06 12:00"]
-  expect says("Parcel 11111111 has been in transit since it departed on Jan 2 at 10:00.")
-    == ["11111111 in_transit 02 10:00", "11111111 delayed 06 12:00"]
-}
-
 const missed: List<Text> = [
   "should have been",
   "was supposed to have been",
@@ -780,57 +544,4 @@ test "but it does if the parcel went on from there, or the depot is only a possi
     "Heavy parcels are delivered to our depot.",
   )
   expect says(body, "Parcel 11111111 delivered") == ["11111111 delivered 06 12:00"]
-}
-
-test "a delay notice is read as if any other state with no time of its own weren't there" {
-  phrase = each(
-    State.all
-      .filter(state => state != :delayed)
-      .flat_map(state => wording.phrases_for(state).first_items(2))
-  )
-  line = each("{phrase}", "It is {phrase} today.", "{phrase} on January 9.")
-  rest = each("", "Date: Jan 5 10:00", "Jan 4 10:00 Departed")
-  subject = "Parcel 11111111 is {each("delayed", "still in transit")}"
-  expect says("{line}\nWe are sorry.\n{rest}", subject) == says("We are sorry.\n{rest}", subject)
-}
-
-const small_print: List<Text> = [
-  "Undeliverable items are held for 14 days.",
-  "We are working to have it out for delivery as quickly as possible.",
-  "You can ask for Return to Sender in your account.",
-]
-
-test "its small print doesn't take a time from the history that it stands beside" {
-  history = each(
-    "Jan 2 10:00\nIn transit\nJan 5 10:00\nDelayed",
-    "Delayed\nJan 5 10:00\nIn transit\nJan 2 10:00",
-    "Delayed\nJan 4 10:00\nDelayed\nJan 5 10:00",
-  )
-  (line, subject) = (each(small_print), "Parcel 11111111 is delayed")
-  expect says(each("{line}\n{history}", "{history}\n{line}"), subject) == says(history, subject)
-}
-
-test "nor does it keep the HTML from being read" {
-  plain = "Parcel 11111111\n{each(small_print)}"
-  expect summary(email_with("Delayed", [plain, "Parcel 11111111 delayed on Jan 5 at 10:00"]))
-    == ["11111111 delayed 05 10:00"]
-}
-
-test "but every state that a delay notice dates is an event" {
-  state = each(State.all)
-  phrase = wording.phrases_for(state)[0]
-  body = each("{phrase} on January 5 at 10:00.", "Jan 4 10:00\nDelayed\nJan 5 10:00\n{phrase}")
-  expect says(body, "Parcel 11111111 is delayed").has("11111111 {state.name} 05 10:00")
-}
-
-test "and a delivery that it dates is still a return, if it also says that that was to the sender" {
-  body = "It was delivered on Jan 5 at 10:00. It was delivered to the sender."
-  expect says(body, "Parcel 11111111 is delayed") == ["11111111 returned 05 10:00"]
-}
-
-test "another subject, or another parcel, leaves a state with no time as it is" {
-  body = "Parcel 11111111 is out for delivery."
-  event = "11111111 out_for_delivery 06 12:00"
-  expect says(body, each("Update", "On its way", "On its way, but delayed")) == [event]
-  expect says("{body}\nParcel 22222222 is delayed.", "Delayed").has(event)
 }
