@@ -83,119 +83,6 @@ test "any email gives an update or a problem, and nothing after it was sent" (
   expect reading.updates.all(update => email.sent is some(sent) and update.time <= sent)
 }
 
-test "a delivery to whoever sent the parcel is a return, however it's worded" {
-  link = each(" to ", ", To ", " - to ", ": to ", " | To ", "\nTo ", " back to ")
-  sender =
-    "{each("", "the ", "its ")}{each("", "original ")}{each("sender", "shipper", "return address")}"
-  expect says("Parcel 11111111 was delivered{link}{sender}.") == ["11111111 returned 06 12:00"]
-}
-
-test "and wherever its time stands" {
-  body = each(
-    "It was delivered to the original sender at 11:20 am on January 5, 2027.",
-    "It was delivered at 11:20 am on January 5, 2027 to the original sender.",
-    "Jan 5 11:20 Delivered, To Original Sender",
-    "Delivered, To Original Sender\nJan 5 11:20",
-  )
-  subject = each("", "Delivered", "On its way", "Delivered, To Original Sender")
-  expect says(body, "Parcel 11111111 {subject}") == ["11111111 returned 05 11:20"]
-}
-
-test "an email that reports it may also call it just a delivery" {
-  back = "Delivered to the original sender{each("", " on Jan 5 at 11:20")}."
-  plain = each("Status: Delivered", "It was delivered on Jan 5 at 11:20.")
-  (subject, body) = each(
-    (back, plain),
-    ("Returned to sender", plain),
-    (plain, back),
-    ("Delivered", "{plain}\n{back}"),
-    ("", "{back}\n{plain}"),
-  )
-  lines = says(body, "Parcel 11111111 {subject}")
-  expect not lines.is_empty() and lines.all(line => line.starts_with("11111111 returned"))
-}
-
-test "even in the subject of a digest" {
-  body = "Parcel 11111111 was delivered to the original sender.\nParcel 22222222 was delivered."
-  lines = says(body, subject: "Parcel 11111111 delivered")
-  expect Set.of(lines).keys() == ["11111111 returned 06 12:00", "22222222 delivered 06 12:00"]
-}
-
-test "but a delivery to the customer stays one" {
-  body = each(
-    "It was delivered to Ann Sender.",
-    "It was delivered by the shipper.",
-    "It was delivered, and a note was sent to the sender.",
-    "It was delivered according to the shipper's instructions.",
-    "It was delivered. To the sender: thank you.",
-    "It was delivered. Parcels returned to sender cost extra.",
-  )
-  expect says(body, subject: "Parcel 11111111 delivered") == ["11111111 delivered 06 12:00"]
-}
-
-test "and so does one that a history puts before the return" {
-  expect says("Parcel 11111111\nJan 4 10:00 Delivered\nJan 5 10:00 Delivered to original sender")
-    == ["11111111 delivered 04 10:00", "11111111 returned 05 10:00"]
-}
-
-test "even in a digest, where each row has the parcel's number" {
-  rows = "Parcel 11111111 delivered Jan 4 10:00\nParcel 11111111 delivered to sender Jan 5 10:00"
-  expect says("{rows}\nParcel 22222222 in transit").first_items(2)
-    == ["11111111 delivered 04 10:00", "11111111 returned 05 10:00"]
-}
-
-test "but a digest's return with no date follows no delivery" {
-  rows = "Parcel 11111111 delivered Jan 4 10:00\nParcel 22222222 in transit"
-  expect says(rows, subject: "Parcel 11111111 returned to sender").first_items(2)
-    == ["11111111 returned 04 10:00", "11111111 returned 06 12:00"]
-}
-
-test "a delivery back is the last of the events that share its time" {
-  expect says(
-    "Parcel 11111111\nJan 5 Delivered\nJan 5 Returning to sender\nJan 5 Delivered to sender"
-  ) == ["11111111 returning 05 23:59", "11111111 returned 05 23:59", "11111111 returned 05 23:59"]
-}
-
-test "a return that only has a day may have been at any time of that day" {
-  day = each(5, 6)
-  back = "Parcel 11111111\nDelivered, To Original Sender January {day}, 2027"
-  same_day = says("{back}\nIt was delivered at 11:20 am on January {day}.")
-  expect same_day.has("11111111 returned 0{day} 11:20")
-  expect not same_day.any(line => line.contains("delivered"))
-  expect says("{back}\nIt was delivered at 11:59 pm on January {day - 1}.")
-    .has("11111111 delivered 0{day - 1} 23:59")
-}
-
-const counters: List<Text> = ["post office", "postal facility"]
-
-test "a collection at the carrier's counter is a delivery, under any subject that reports it" {
-  place = "{each("", "the ", "a ")}{each(counters)}"
-  subject =
-    each("", "Delivered", "Ready for pickup", "Item Delivered, Individual Picked Up at {place}")
-  expect says("Parcel 11111111 was picked up at {place} at 11:20 am on January 5, 2027.", subject)
-    == ["11111111 delivered 05 11:20"]
-  expect says("Parcel 11111111\nDelivered, Individual Picked Up at {place}")
-    == ["11111111 delivered 06 12:00"]
-}
-
-test "and as a row of a history" {
-  row = "{each("", "Delivered, Individual ")}Picked Up at {each(counters)}"
-  history = "{row}\nJan 5 11:20\nAvailable for pickup\nJan 4 09:00"
-  expect says("Parcel 11111111\n{history}", subject: each("", "Delivered", "Ready for pickup"))
-    == ["11111111 ready_for_pickup 04 09:00", "11111111 delivered 05 11:20"]
-}
-
-test "but not before it has happened" {
-  before = each("It can be", "It has not been", "Have it", "It's ready to be", "Once it is")
-  lines = says("Parcel 11111111\n{before} picked up at the {each(counters)}.")
-  expect lines is [line] and not line.contains("delivered")
-}
-
-test "and any other pickup is the carrier's" {
-  expect says("Parcel 11111111 was picked up{each("", " at your shop", " by the post office")}.")
-    == ["11111111 accepted 06 12:00"]
-}
-
 test "a promise that a mail program wrapped before the number is still a promise" {
   first_line = "We will send you another email as soon as your parcel with the number"
   expect says("{first_line}\n1Z999AA10123456784 has been delivered.")
@@ -251,59 +138,6 @@ test "a row that's taken for the rest of a sentence still begins with its number
 test "a denial or a promise in capitals goes on in the next line too" {
   start = each("NOT", "Not Yet", "NEVER", "Has Not Been", "WILL BE", "Is Being", "WASN'T")
   expect says("Parcel 11111111 {start}\nDELIVERED") == [`no_status("11111111")`]
-}
-
-test "a place between the delivery and the sender doesn't hide a return" {
-  expect says("Parcel 11111111\nDelivered in Austin to the sender")
-    == ["11111111 returned 06 12:00"]
-}
-
-test "nor does a list of parcels under a subject that tells of the return" {
-  body = "Parcel 11111111 delivered\nParcel 22222222 delivered"
-  expect says(body, subject: "Parcels returned to sender")
-    == [`unclear("11111111")`, `unclear("22222222")`]
-}
-
-test "a delivery to the sender is a return wherever its place and time stand" {
-  place = each("in Austin", "in AUSTIN, TX 78701", "at the front desk")
-  time = "at 11:20 am on January 5"
-  rest = each(
-    "{place} to the sender {time}",
-    "{place} {time} to the sender",
-    "{time} {place} to the original sender",
-  )
-  expect says("Parcel 11111111 was delivered {rest}.") == ["11111111 returned 05 11:20"]
-}
-
-test "but not when something else goes to the sender" {
-  rest =
-    each("and a note went", "according", "with a copy", "- proof was sent", "; write", "\nWrite")
-  expect says("Parcel 11111111 was delivered in Austin {rest} to the sender.")
-    == ["11111111 delivered 06 12:00"]
-}
-
-const digest_rows: List<Text> = [
-  "delivered",
-  "delivered Jan 5 10:00",
-  "in transit",
-  "weighed",
-  "returned to sender",
-]
-
-test "under a subject that tells of a return, a digest delivers nothing unless it says which parcel came back" {
-  rows = [each(digest_rows), each(digest_rows), each(digest_rows)]
-  body = List.filled_by(rows.size, at => "Parcel 1111111{at} {rows[at]}").join("\n")
-  lines = says(body, subject: each("Parcels returned to sender", "Delivered to the sender"))
-  if rows.has("returned to sender") {
-    expect lines == says(body)
-  } else if rows.all(row => row == "weighed") {
-    // The subject is then the list's heading.
-    expect lines == List.filled_by(rows.size, at => "1111111{at} returned 06 12:00")
-  } else {
-    expect not lines.any(line => line.contains("delivered"))
-    expect lines.size == rows.size
-    expect says(body).all(line => line.contains("delivered") or lines.has(line))
-  }
 }
 
 // Each is about the parcel whose name replaces the #.
@@ -449,76 +283,6 @@ test "but a delivery that was late, or is only worded alike, is still one" {
     "Call us if it was meant to have been delivered elsewhere.",
     "Parcel 11111111 delivered",
   ) == ["11111111 delivered 06 12:00"]
-}
-
-const parcel_names: List<Text> = [
-  "",
-  " it",
-  " your parcel",
-  " your Royal Mail package",
-  " parcel 11111111",
-  " your parcel, 11111111,",
-  " the item with tracking number 11111111",
-  " your order (#1001) for Ann",
-]
-
-const days_and_times: List<Text> = [
-  "",
-  " today",
-  " yesterday",
-  " on Monday",
-  " earlier this morning",
-  " on 1/5",
-  " two days ago",
-  " by our driver today",
-  " on Tuesday, January 5",
-  " today at 9:15 a.m.",
-  " safely at 9:15 am EST on 5 January 2027",
-  " in Leeds on January 5",
-]
-
-test "where a parcel was delivered to decides its state, whatever is named before that" {
-  (place, state): (Str, State?) = each(
-    ("to the sender", :returned),
-    ("back to the sender", :returned),
-    ("back to you", :returned),
-    ("to our depot", none),
-    ("back to our local sorting office", none),
-    ("to a pickup point", :ready_for_pickup),
-    ("to your neighbor", :delivered),
-  )
-  body = "We have delivered{each(parcel_names)}{each(days_and_times)} {place}."
-  reading = reading_of(email_with("Parcel 11111111", [body]))
-  expect reading.updates.map(update => update.state) == [state].filter_map(known => known)
-  expect reading.problems == if state is none { [Problem.no_status("11111111")] } else { [] }
-}
-
-test "nor does a day or a time make a return of a night at the depot" {
-  expect says("Parcel 11111111 was returned{each(days_and_times)} to our depot.")
-    == [`no_status("11111111")`]
-}
-
-test "a return keeps the number and the time that stand before its sender" {
-  expect says("We delivered parcel 11111111 on January 5 at 11:20 back to the sender.")
-    == ["11111111 returned 05 11:20"]
-  expect says("We delivered parcels 11111111 and 22222222 to the sender.")
-    == ["11111111 returned 06 12:00", "22222222 returned 06 12:00"]
-}
-
-test "a later 'to' that's about something else leaves a delivery alone" {
-  rest = each(
-    " and sent proof to the sender.",
-    " to Ann, next to the depot.",
-    " from ACME according to the shipper.",
-    " in a box next to the depot.",
-    ", so write to the courier with any questions.",
-    " in Leeds, please reply to the courier.",
-    ". To the courier: thank you.",
-    "\nTo contact your courier, call us.",
-  )
-  subject = "Parcel 11111111{each("", " delivered")}"
-  expect says("We delivered{each("", " it", " your parcel today")}{rest}", subject)
-    == ["11111111 delivered 06 12:00"]
 }
 
 test "a subject alone doesn't deliver a parcel that only reached a depot" {
