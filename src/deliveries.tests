@@ -85,7 +85,7 @@ test "a promise to have a parcel delivered is no status" with scenarios {
   expect run(mailbox, now: now) == printed(lists)
 }
 
-test "to have delivered it is a delivery" with scenarios {
+test "'we have delivered' and 'have been delivered' are deliveries" with scenarios {
   mailbox = [
     email(
       "ups",
@@ -181,7 +181,7 @@ test "a parcel that's collected at the post office is delivered" with scenarios 
   expect run(mailbox, now: now) == printed(lists)
 }
 
-test "one that's just picked up is accepted" with scenarios {
+test "a plain pickup is an acceptance, and one at a postal facility is a delivery" with scenarios {
   subject = "USPS 9400111899223197428490"
   mailbox = [
     email("usps", "02 17:00", "Your item was picked up at 3:00 pm on January 2, 2027.", subject),

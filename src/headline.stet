@@ -27,7 +27,7 @@ test "the subject picks among the body's states" {
   expect choose(:delivered, [:accepted, :in_transit, :delivered]) == :state(:delivered)
 }
 
-test "otherwise the furthest state wins" {
+test "the furthest state wins if the subject picks none" {
   expect choose(none, [:in_transit, :accepted]) == :state(:in_transit)
   expect choose(:out_for_delivery, [:accepted]) == :state(:out_for_delivery)
   expect choose(:in_transit, [:delivered]) == :state(:delivered)

@@ -52,7 +52,7 @@ test "a denial holds, however it's spelled or wrapped" {
   expect facts("It {denial}{each(" ", "\n")}delivered.").is_empty()
 }
 
-test "and past an aside, or along a list" {
+test "a denial holds past an aside, or along a list" {
   expect facts(
     each(
       "It has not, unfortunately, been delivered.",
@@ -94,7 +94,7 @@ test "an aside changes neither a hedge nor a fact" {
   expect facts("{start}{each(asides)} {end}") == facts("{start} {end}")
 }
 
-test "nor does a number just before the phrase" {
+test "a denial holds past a number just before the phrase" {
   expect facts("We could not get your parcel{each(asides[..4])} delivered.").is_empty()
 }
 
@@ -185,14 +185,14 @@ test "a journey that ends later hasn't ended, wherever the sentence says when" {
   expect facts("{each("", "It's ", "Your parcel is ")}{each(journey_ends)} {later}.").is_empty()
 }
 
-test "what's done with parcels in general says nothing of this one" {
+test "what's done with parcels in general is no status" {
   parcels = each("Parcels", "Unclaimed items", "Please note that all orders")
   expect facts("{parcels} are {each("", "usually ")}{each(journey_ends)}.").is_empty()
   expect facts("It is {each(journey_ends)} {each("after 7 days", "when that time is up")}.")
     .is_empty()
 }
 
-test "but a report of this one counts, in any tense" {
+test "a report of this parcel counts, in any tense" {
   now = each(
     "It is",
     "Your parcels are",
@@ -241,7 +241,7 @@ test "to have something delivered says nothing of where it is" {
   expect facts("{each(openings)} {each(things)} {each(endings)}").is_empty()
 }
 
-test "however its object is punctuated or wrapped" {
+test "a wish holds however its object is punctuated or wrapped" {
   thing = each(
     "your parcel, 1Z999AA10123456784, ",
     "your letters, parcels and pallets ",
@@ -287,7 +287,7 @@ test "a wish doesn't reach the next row or cell" {
   expect facts("Have a nice day{each("\n", " | ", "; ")}Parcel delivered") == [:delivered]
 }
 
-test "nor is it taken for an acceptance" {
+test "'we have your parcel delivered' isn't an acceptance" {
   expect facts("We have your {each("parcel", "package")} delivered today.").is_empty()
 }
 

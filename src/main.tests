@@ -81,7 +81,7 @@ test "times are shown in the local zone" with scenarios {
   })
 }
 
-test "--since is in the local zone too" with scenarios {
+test "--since is in the local zone" with scenarios {
   mailbox = "From a@b Mon Jan  4 09:30:00 2027\nSubject: Parcel 11111111 delivered\n\n"
   (since, counts) = each(("04:30", "1 email, as of"), ("04:31", "1 email, 1 quiet, as of"))
   with_tool(() => {
@@ -144,7 +144,7 @@ test "a reader that goes away ends the tool with 141" with scenarios {
   })
 }
 
-test "a parcel's timeline" with scenarios {
+test "--parcel prints one parcel's timeline" with scenarios {
   timeline = """
     9400100000000000000006: delivered
       2027-01-04 09:30  accepted          email 2

@@ -247,7 +247,6 @@ fn track_of(parcel: Parcel, mailbox: [Mail], now: Int) -> Track {
         rows.push(latest)
         if is_flagged { continue }
         current = status
-        current = status
         carrier = sender(index + 1)
       }
     }
@@ -394,7 +393,7 @@ test "deliveries and returns in one email match the model" with scenarios {
   expect_timelines(mailbox)
 }
 
-// Nor do they often repeat a status around a delay. Only a sentence is sent later than its event.
+// Drawn emails seldom repeat a status around a delay. Only a sentence is sent later than its event.
 test "a status that's repeated after a delay matches the model" with scenarios {
   status: Status = each(:in_transit, :out_for_delivery, :delivery_failed, :ready_for_pickup)
   mailbox: List<Mail> = [
@@ -629,7 +628,8 @@ test "the lists match the model with --since" (
 }
 
 // The model's events come from the mailbox alone, so this also tests rule 10.
-test "so do the timelines" (export: Export, mailbox: List<Mail>) with scenarios {
+test "the timelines match the model with a shipments file" (export: Export, mailbox: List<Mail>)
+    with scenarios {
   now = 48 + 10
   expected = all_listed(export, mailbox, now).flat_map(parcel => parcel.timeline())
   expect_lines(mailbox, now, "--shipments orders.csv --timelines", expected, written(export))

@@ -59,7 +59,7 @@ test "an order can't send commands to the terminal" with scenarios {
     .contains("order a\u{fffd}[2J\u{fffd}b")
 }
 
-test "nor can it in a timeline's heading" with scenarios {
+test "an order can't send commands to the terminal from a timeline's heading" with scenarios {
   expect run([], "order,tracking,shipped\na\u{1b}[2J,{ups_a},2027-01-12", "--timelines")
     == printed("{ups_a}: no news (order a\u{fffd}[2J)")
 }
@@ -333,7 +333,7 @@ test "a first delay notice doesn't restart the wait of a parcel that was shipped
   expect run(mailbox, orders) == printed(lists)
 }
 
-test "in a tie, such a parcel keeps the mailbox's order, ahead of those with no news"
+test "in a tie, a parcel that's only late keeps the mailbox's order, ahead of those with no news"
     with scenarios {
   mailbox = [update("13 09:00", ups_b, "Delayed"), update("02 00:00", ups_c, "In transit")]
   orders = "order,tracking,shipped\n1,{ups_a},2027-01-02\n2,{ups_b},2027-01-02"
@@ -348,7 +348,8 @@ test "a backdated delay notice doesn't turn a reminder into progress" with scena
     .contains("Stuck (1)\n  {ups_a}  ready for pickup  last moved 2027-01-02 09:00")
 }
 
-test "the same state is progress if it's told with the delay, or after it" with scenarios {
+test "a state that's repeated after a delay is progress if it's told with the delay, or later"
+    with scenarios {
   attempts = ["02 09:00", "12 09:00"].map(sent => update(sent, ups_a, "Out for delivery"))
   history = "Parcel {ups_a}\nJan 5 09:00 Delayed\nJan 12 09:00 Out for delivery"
   delay = each(update("05 09:00", ups_a, "Delayed"), email("ups", "13 09:00", history))
@@ -381,14 +382,15 @@ test "an old scan that's told late reopens a parcel, though it isn't the latest"
     .contains("(8 days)  ups.example  order 1001 (reopened)")
 }
 
-test "an event told again doesn't, even if the mailbox is newest first" with scenarios {
+test "an event told again doesn't reopen a parcel, even if the mailbox is newest first"
+    with scenarios {
   mailbox =
     ["12 09:00", "05 09:00"].map(sent => update(sent, ups_a, "In transit\nDate: 2027-01-05 09:00"))
   expect run(each(mailbox, mailbox.reversed()), closed_on_the_10th).stdout
     .starts_with("1 parcel in 2 emails, 1 closed, as of")
 }
 
-test "a line is only left out if its email was sent before the closing time" with scenarios {
+test "closing only hides a line if its email was sent before the closing time" with scenarios {
   (sent, count) = each(("09 23:59", 0), ("10 00:00", 1))
   status = each("Weighed", "Accepted", "Accepted | In transit | Delivered")
   lists = run(
@@ -444,7 +446,7 @@ test "a daily report's unlabeled numbers are recognized, but not inside a longer
   expect run(mailbox, orders) == printed(lists)
 }
 
-test "a closed parcel's number that's only a stray is left out too" with scenarios {
+test "closing hides the line for a stray that's the parcel's number" with scenarios {
   report = "Parcel 11111111 In transit\nOrder 2 774912345678-01 Delivered"
   (closed, count) = each(("2027-01-09", 1), ("2027-01-10", 0))
   orders = "order,tracking,shipped,closed\n2,774912345678,2027-01-01,{closed}"

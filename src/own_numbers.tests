@@ -17,7 +17,7 @@ test "a number from the file needs no label" {
   expect says(text) == ["no_number"]
 }
 
-test "it's never found in a longer number" {
+test "a number from the file is never found in a longer number" {
   longer = each(
     "9774912345678",
     "7749123456780",
@@ -54,7 +54,7 @@ test "a number from the file may be in groups of any size" {
     and says("", subject: text, numbers: in_the_file) == expected
 }
 
-test "only single spaces part its groups" {
+test "only single spaces part the groups of a number from the file" {
   expect says(
     "Ref 7749{each("  ", "\t", "-", ", ", "\n")}1234 5678 was delivered.",
     numbers: in_the_file,
@@ -63,7 +63,7 @@ test "only single spaces part its groups" {
     == ["no_number"]
 }
 
-test "its groups are never found among those of a longer number" {
+test "the groups of a number from the file are never found among those of a longer number" {
   longer = each(
     "7749 1234 5678 9",
     "7749 1234 5678 90123",

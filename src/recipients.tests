@@ -15,11 +15,11 @@ test "a journey doesn't end at the carrier's own door" {
   expect facts("It was returned to the sender.") == [:returned]
 }
 
-test "nor at its sorting center" {
+test "a journey doesn't end at a sorting center" {
   expect facts("It was delivered to the sorting center.").is_empty()
 }
 
-test "nor anywhere else that the carrier still has it" {
+test "a journey doesn't end anywhere that the carrier still has the parcel" {
   place = each(
     "delivery office",
     "sorting {each("office", "centre")}",
@@ -36,7 +36,7 @@ test "nor anywhere else that the carrier still has it" {
   expect facts("It was {each("delivered", "returned")} to {named}.").is_empty()
 }
 
-test "but the customer's places are deliveries" {
+test "a delivery to one of the customer's places ends the journey" {
   place = each(
     "your office",
     "the shopping centre",

@@ -133,7 +133,7 @@ test "an email that gives no event is listed, and leaves its parcel quiet" with 
   expect lists.contains("1 quiet") and lists.contains("Doesn't make sense (1)")
 }
 
-test "the timelines are unchanged" with scenarios {
+test "--since leaves the timelines unchanged" with scenarios {
   mailbox = [
     update("04 09:00", ups_a, "Delivered"),
     update("06 09:00", ups_b, "Returned to sender"),
@@ -158,7 +158,7 @@ test "the timelines are unchanged" with scenarios {
     == printed("{ups_a}: delivered (order 1001)\n  2027-01-04 09:00  delivered  email 1")
 }
 
-test "the time has to be readable, and no later than now" with scenarios {
+test "the time for --since has to be readable, and no later than now" with scenarios {
   mailbox = [update("04 09:00", ups_a, "Delivered")]
   view = each("", "--timelines")
   expect run(mailbox, options: "--since 2027-01-14T08:00 {view}").exit_code == 0

@@ -15,7 +15,7 @@ fn shown(text: Str) -> Text {
   }
 }
 
-test "the ways to write a date" {
+test "each way to write a date gives the same day" {
   date = each(
     "2027-01-05",
     "2027/1/5",
@@ -40,7 +40,7 @@ test "a missing year is the nearest" {
   expect shown("jan 5, 1600 high st") == "2027-01-05|, 1600 high st"
 }
 
-test "a date and a time, in either order" {
+test "a date and a time are read in either order" {
   expect shown(
     each(
       "2027-01-05t14:15",
@@ -52,13 +52,13 @@ test "a date and a time, in either order" {
   ) == "2027-01-05 14:15:00|"
 }
 
-test "noon and midnight" {
+test "12 am is midnight, and 12 pm is noon" {
   expect shown("12:05 am") == "0:05:00|"
   expect shown("12pm") == "12:00:00|"
   expect shown("2:15 amsterdam") == "2:15:00| amsterdam"
 }
 
-test "zones" {
+test "a zone or an offset after a time is read, unlike a span's end or a place" {
   expect shown("2027-01-05t14:15:30.250z") == "2027-01-05 14:15:30 0|"
   expect shown("2027-01-05t14:15-05:00") == "2027-01-05 14:15:00 -300|"
   expect shown(each("14:15 -0500", "2:15 pm est", "14:15 utc-5")) == "14:15:00 -300|"

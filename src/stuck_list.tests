@@ -30,7 +30,8 @@ test "--since leaves a stuck parcel on its list" with scenarios {
   expect run(mailbox, options: "--since 2027-01-06T08:00", now: now) == printed(lists)
 }
 
-test "even one that's reopened, only late or has no news, but not a closed one" with scenarios {
+test "--since lists a stuck parcel that's reopened, only late or has no news, unless it's closed"
+    with scenarios {
   mailbox = [
     notice("10 09:00", ups_a, "Status: In transit", month: "Dec 2026"),
     notice("11 09:00", ups_b, "Status: In transit", month: "Dec 2026"),

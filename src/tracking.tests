@@ -7,7 +7,7 @@ test "a known shape needs no label" {
     == ["1Z999AA10123456784", "RR123456785GB", "9400100000000000000006"]
 }
 
-test "any other number needs one" {
+test "a number of no known shape is found after a label" {
   label = each("Tracking number:", "Tracking ID\n", "Waybill no.", "parcel #", "tracking number is")
   expect numbers("Your {label} 1234567890.") == ["1234567890"]
 }

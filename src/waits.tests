@@ -25,7 +25,7 @@ test "a parcel that's only late waits from when it was shipped, if that came fir
   expect wait_of(states, each(none, day(0), day(1))) == :last_moved(day(0))
 }
 
-test "any other progress ends that wait, even if a delay follows" {
+test "progress other than a delay ends the wait from shipping, even if a delay follows" {
   expect wait_of([:label_created, :delayed], day(-9)) == :last_moved(day(0))
   expect wait_of([:delayed, :in_transit, :delayed], day(-9)) == :last_moved(day(1))
 }
