@@ -1,7 +1,9 @@
-// Reads an email's body, without the parts that say nothing about its parcels.
+// Reads an email's body, without the parts that say nothing about its parcels. If it has a plain
+// version and an HTML one, this chooses between them.
 import ./contents { names_only_a_delay, names_only_other_states }
 import ./denials
 import ./disputes { Denied }
+import ./email { Email }
 import ./event_times { Postmark, When }
 import ./hedges
 import ./last_scans
@@ -10,7 +12,7 @@ import ./passage { Passage }
 import ./phrases { Phrasebook }
 import ./progress_bars
 import ./sightings { Doubt }
-import ./statements { Statement }
+import ./statements { Statement, parcels_in }
 import ./strays
 
 pub data Body {
@@ -21,7 +23,45 @@ pub data Body {
   last_scan: When? = none,
 }
 
-pub fn read(text: Str, subject: [Statement], phrasebook: Phrasebook, postmark: Postmark) -> Body {
+// The plain version may be just a note that says to read the other. A denial counts in either, and
+// so do a shortfall and a last scan.
+pub fn read_best(
+  email: Email,
+  subject: [Statement],
+  phrasebook: Phrasebook,
+  postmark: Postmark,
+) -> Body {
+  var best = Body {}, denied = Denied {}, shortfalls = Denied {}, last_scan: When? = none
+  for version in email.bodies {
+    so_far = usefulness(subject, best.statements)
+    if so_far == :complete { break }
+    body = read(version, subject, phrasebook, postmark)
+    denied.add(body.denied)
+    shortfalls.add(body.shortfalls)
+    last_scan = last_scan else body.last_scan
+    if Int(usefulness(subject, body.statements)) > Int(so_far) { best = body }
+  }
+
+  Body { ..best, denied, shortfalls, last_scan }
+}
+
+// From least to most. The subject may supply whatever a body lacks.
+type Usefulness = empty | times_only | number_only | status_only | complete
+
+fn usefulness(subject: [Statement], body: [Statement]) -> Usefulness {
+  doubt = if parcels_in(subject + body).size <= 1 { doubt_from(subject) } else { Doubt.nothing }
+  match (
+    body.any(statement => statement.has_number()),
+    not sightings.statuses_in(body, doubt).is_empty(),
+  ) {
+    (true, true) => :complete
+    (false, true) => :status_only
+    (true, false) => :number_only
+    (false, false) => if body.is_empty() { :empty } else { :times_only }
+  }
+}
+
+fn read(text: Str, subject: [Statement], phrasebook: Phrasebook, postmark: Postmark) -> Body {
   var marked = Marked(Passage(text), phrasebook, postmark)
   if names_one_other_state(subject) {
     bars = progress_bars.find_all(marked)

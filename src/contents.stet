@@ -2,9 +2,10 @@
 // for claims alone, and share no code with the functions that follow them.
 import ./disputes { Denied }
 import ./event_times { When }
-import ./sightings { could_date_a_delivery, has_no_loose_forecast, is_back }
+import ./sightings { could_date, could_date_a_delivery, has_no_loose_forecast, is_back }
 import ./statements { Statement }
 import ./states { State }
+import ./updates { Update }
 
 pub data Contents {
   subject: List<Statement>,
@@ -14,6 +15,44 @@ pub data Contents {
   shortfalls: Denied,
   last_scan: When?,
   sent: Moment,
+}
+
+// Rules 4 and 7 allow this delivery, which is one of the email's `updates`.
+pub spec fn may_deliver(email: Contents, updates: [Update], parcel: Str, time: Moment) -> Bool {
+  email.allows_delivery(parcel, time)
+    and (not email.tells_of_delivery_back(parcel) or is_delivered_before_return(updates, parcel))
+    and (not email.denies_its_subject(parcel) or is_dated_in_body(email, updates, parcel))
+}
+
+// Rule 4: an email that tells of a delivery back only delivers the parcel if that came first.
+pub spec fn is_delivered_before_return(updates: [Update], parcel: Str) -> Bool {
+  any delivery in updates {
+    any back in updates {
+      delivery.parcel == parcel
+        and delivery.state == :delivered
+        and back.parcel == parcel
+        and back.state == :returned
+        and delivery.time < back.time
+    }
+  }
+}
+
+// Rule 4: if the body denies the subject's delivery, it also has to give that parcel's a time.
+pub spec fn is_dated_in_body(email: Contents, updates: [Update], parcel: Str) -> Bool {
+  any delivery in updates {
+    delivery.parcel == parcel
+      and delivery.state == :delivered
+      and could_date_a_delivery(email.body, delivery.time)
+  }
+}
+
+// Rule 5: a delay notice gives no other event unless it says when. A return may be worded as a
+// delivery.
+pub spec fn respects_delay(email: Contents, update: Update) -> Bool {
+  if email.is_delay_notice_for(update.parcel) and update.state != :delayed {
+    could_date(email.body, update.state, update.time)
+      or (update.state == :returned and could_date(email.body, :delivered, update.time))
+  }
 }
 
 // Rule 7: if the subject gives a parcel another state, it's delivered only if the email says when.

@@ -1,5 +1,6 @@
 // Merges a mailbox's emails, one at a time, into a journey for each parcel.
 import zone { Zone }
+import ./contents { may_deliver }
 import ./email { Email }
 import ./journey { Journey, Step }
 import ./ledger { Ledger }
@@ -84,8 +85,8 @@ pub fn Merger.add(edit self, email: Email, phrasebook: Phrasebook, local: Zone) 
   claim every parcel: Text {
     every event: Event {
       if @ledger.holds(parcel, event) and event.email == number and event.state == :delivered {
-        updates.contents_of(email, phrasebook, local) is some(contents)
-          and updates.may_deliver(contents, said.updates, parcel, event.time)
+        updates.contents_of(email, phrasebook, local) is some(found)
+          and may_deliver(found, said.updates, parcel, event.time)
       }
     }
   }

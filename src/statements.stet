@@ -176,3 +176,19 @@ fn statement_of(passage: Passage, marks: [Mark]) -> Statement {
 
   statement
 }
+
+pub fn parcels_in(text: [Statement]) -> List<Text> {
+  claim every statement in text {
+    every number in statement.numbers { result.has(number) }
+  }
+
+  claim every parcel in result {
+    any statement in text { statement.numbers.has(parcel) }
+  }
+
+  claim every later in 0..result.size {
+    every earlier in 0..later { result[earlier] != result[later] }
+  }
+
+  Set.of(text.flat_map(statement => statement.numbers)).keys()
+}

@@ -1,12 +1,12 @@
 // Works out what one email says about its parcels.
 import zone { Zone }
 import extra/mime
-import ./bodies { Body, casts_doubt, doubt_from }
+import ./bodies { casts_doubt, doubt_from }
 import ./contents {
-  Contents, gives_another_state, gives_number, marks_its_returns, names_only_a_delay,
-  names_only_other_states,
+  Contents, gives_another_state, is_dated_in_body, is_delivered_before_return, marks_its_returns,
+  may_deliver, names_only_a_delay, names_only_other_states, respects_delay,
 }
-import ./disputes { Denied, Dispute }
+import ./disputes { Dispute }
 import ./email { Email }
 import ./event_times { Postmark, When }
 import ./last_scans
@@ -15,10 +15,10 @@ import ./passage { Passage }
 import ./phrases { Phrasebook }
 import ./sections
 import ./sightings {
-  Doubt, Sighting, Sightings, could_date, could_date_a_delivery, has_no_loose_forecast, is_back,
+  Sighting, Sightings, could_date, could_date_a_delivery, has_no_loose_forecast, is_back,
   reports_delivery_back,
 }
-import ./statements { Statement }
+import ./statements { Statement, parcels_in }
 import ./states { State }
 
 pub data Update { parcel: Text, state: State, time: Moment }
@@ -32,44 +32,6 @@ pub type Problem =
   | stray_number(Text)
 
 pub data Reading { updates: List<Update> = [], problems: List<Problem> = [] }
-
-// Rule 4: an email that tells of a delivery back only delivers the parcel if that came first.
-pub spec fn is_delivered_before_return(updates: [Update], parcel: Str) -> Bool {
-  any delivery in updates {
-    any back in updates {
-      delivery.parcel == parcel
-        and delivery.state == :delivered
-        and back.parcel == parcel
-        and back.state == :returned
-        and delivery.time < back.time
-    }
-  }
-}
-
-// Rule 4: if the body denies the subject's delivery, it also has to give that parcel's a time.
-pub spec fn is_dated_in_body(email: Contents, updates: [Update], parcel: Str) -> Bool {
-  any delivery in updates {
-    delivery.parcel == parcel
-      and delivery.state == :delivered
-      and could_date_a_delivery(email.body, delivery.time)
-  }
-}
-
-// Rules 4 and 7 allow this delivery, which is one of the email's `updates`.
-pub spec fn may_deliver(email: Contents, updates: [Update], parcel: Str, time: Moment) -> Bool {
-  email.allows_delivery(parcel, time)
-    and (not email.tells_of_delivery_back(parcel) or is_delivered_before_return(updates, parcel))
-    and (not email.denies_its_subject(parcel) or is_dated_in_body(email, updates, parcel))
-}
-
-// Rule 5: a delay notice gives no other event unless it says when. A return may be worded as a
-// delivery.
-pub spec fn respects_delay(email: Contents, update: Update) -> Bool {
-  if email.is_delay_notice_for(update.parcel) and update.state != :delayed {
-    could_date(email.body, update.state, update.time)
-      or (update.state == :returned and could_date(email.body, :delivered, update.time))
-  }
-}
 
 pub fn read(email: Email, phrasebook: Phrasebook, local: Zone) -> Reading {
   // No email is passed over in silence.
@@ -97,7 +59,7 @@ pub fn contents_of(email: Email, phrasebook: Phrasebook, local: Zone) -> Content
   sent = try email.sent
   postmark = Postmark { sent, offset: email.offset, local }
   subject = read_subject(email.subject, phrasebook, postmark)
-  body = best_body(email, subject, phrasebook, postmark)
+  body = bodies.read_best(email, subject, phrasebook, postmark)
   Contents {
     subject,
     body: body.statements,
@@ -216,22 +178,6 @@ fn read_subject(text: Str, phrasebook: Phrasebook, postmark: Postmark) -> List<S
   }
 
   subject
-}
-
-fn parcels_in(text: [Statement]) -> List<Text> {
-  claim every statement in text {
-    every number in statement.numbers { result.has(number) }
-  }
-
-  claim every parcel in result {
-    any statement in text { statement.numbers.has(parcel) }
-  }
-
-  claim every later in 0..result.size {
-    every earlier in 0..later { result[earlier] != result[later] }
-  }
-
-  Set.of(text.flat_map(statement => statement.numbers)).keys()
 }
 
 // A subject that names several states can't settle anything, and is read as part of the body.
@@ -355,44 +301,6 @@ fn parcels_in_doubt(subject: [Statement]) -> Set<Text> {
   }
 
   doubted
-}
-
-// The plain version may be just a note that says to read the other. A denial counts in either, and
-// so do a shortfall and a last scan.
-fn best_body(
-  email: Email,
-  subject: [Statement],
-  phrasebook: Phrasebook,
-  postmark: Postmark,
-) -> Body {
-  var best = Body {}, denied = Denied {}, shortfalls = Denied {}, last_scan: When? = none
-  for version in email.bodies {
-    so_far = usefulness(subject, best.statements)
-    if so_far == :complete { break }
-    body = bodies.read(version, subject, phrasebook, postmark)
-    denied.add(body.denied)
-    shortfalls.add(body.shortfalls)
-    last_scan = last_scan else body.last_scan
-    if Int(usefulness(subject, body.statements)) > Int(so_far) { best = body }
-  }
-
-  Body { ..best, denied, shortfalls, last_scan }
-}
-
-// From least to most. The subject may supply whatever a body lacks.
-type Usefulness = empty | times_only | number_only | status_only | complete
-
-fn usefulness(subject: [Statement], body: [Statement]) -> Usefulness {
-  doubt = if parcels_in(subject + body).size <= 1 { doubt_from(subject) } else { Doubt.nothing }
-  match (
-    body.any(statement => statement.has_number()),
-    not sightings.statuses_in(body, doubt).is_empty(),
-  ) {
-    (true, true) => :complete
-    (false, true) => :status_only
-    (true, false) => :number_only
-    (false, false) => if body.is_empty() { :empty } else { :times_only }
-  }
 }
 
 fn Reading.add(edit self, parcel: Str, sightings: Sightings) {
