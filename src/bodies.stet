@@ -1,6 +1,5 @@
 // Reads an email's body, without the parts that say nothing about its parcels. If it has a plain
 // version and an HTML one, this chooses between them.
-import ./contents { names_only_a_delay, names_only_other_states }
 import ./denials
 import ./disputes { Denied }
 import ./email { Email }
@@ -14,6 +13,7 @@ import ./progress_bars
 import ./sightings { Doubt }
 import ./statements { Statement, parcels_in }
 import ./strays
+import ./subjects { casts_doubt, doubt_from, names_one_other_state }
 
 pub data Body {
   statements: List<Statement> = [],
@@ -84,29 +84,6 @@ fn read(text: Str, subject: [Statement], phrasebook: Phrasebook, postmark: Postm
     shortfalls: Denied(marked, shortfall_words),
     last_scan: last_scans.find(marked.passage, postmark),
   }
-}
-
-// Under a subject that only names other states, a "delivered" is likely to be an advertisement.
-pub fn casts_doubt(subject: [Statement]) -> Bool {
-  claim result == names_only_other_states(subject)
-
-  announced = subject.flat_map(statement => statement.statuses)
-  not announced.is_empty() and announced.all(status => status.state != :delivered)
-}
-
-// What a subject puts in doubt, in an email about one parcel.
-pub fn doubt_from(subject: [Statement]) -> Doubt {
-  claim (result != :nothing) == names_only_other_states(subject)
-  claim (result == :all_but_delay) == names_only_a_delay(subject)
-
-  if not casts_doubt(subject) { return :nothing }
-  is_delay = subject.all(statement => statement.statuses.all(status => status.state == :delayed))
-  if is_delay { :all_but_delay } else { :delivery }
-}
-
-fn names_one_other_state(subject: [Statement]) -> Bool {
-  announced = subject.flat_map(statement => statement.statuses)
-  casts_doubt(subject) and announced.all(status => status.state == announced[0].state)
 }
 
 // Left in, a slogan could pass for a row of a history, and take the time on a line beside it.

@@ -1,25 +1,22 @@
 // Works out what one email says about its parcels.
 import zone { Zone }
 import extra/mime
-import ./bodies { casts_doubt, doubt_from }
+import ./bodies
 import ./contents {
-  Contents, gives_another_state, is_dated_in_body, is_delivered_before_return, marks_its_returns,
-  may_deliver, names_only_a_delay, names_only_other_states, respects_delay,
+  Contents, is_dated_in_body, is_delivered_before_return, marks_its_returns, may_deliver,
+  names_only_a_delay, names_only_other_states, respects_delay,
 }
+import ./digests { is_subject_needed }
 import ./disputes { Dispute }
 import ./email { Email }
 import ./event_times { Postmark, When }
 import ./last_scans
-import ./lone_statuses
 import ./passage { Passage }
 import ./phrases { Phrasebook }
-import ./sections
-import ./sightings {
-  Sighting, Sightings, could_date, could_date_a_delivery, has_no_loose_forecast, is_back,
-  reports_delivery_back,
-}
+import ./sightings { Sighting, Sightings, could_date, could_date_a_delivery, reports_delivery_back }
 import ./statements { Statement, parcels_in }
 import ./states { State }
+import ./subjects { announces_return, doubt_from }
 
 pub data Update { parcel: Text, state: State, time: Moment }
 
@@ -58,7 +55,7 @@ pub fn contents_of(email: Email, phrasebook: Phrasebook, local: Zone) -> Content
 
   sent = try email.sent
   postmark = Postmark { sent, offset: email.offset, local }
-  subject = read_subject(email.subject, phrasebook, postmark)
+  subject = subjects.read(email.subject, phrasebook, postmark)
   body = bodies.read_best(email, subject, phrasebook, postmark)
   Contents {
     subject,
@@ -125,7 +122,7 @@ fn read_contents(email: Contents) -> Reading {
       reading.add(parcel, settled)
     }
     else => {
-      var by_parcel = read_several(email.subject, email.body, email.sent)
+      var by_parcel = digests.read(email.subject, email.body, email.sent)
       by_parcel.retain((parcel, known) => not dispute.is_unsettled(parcel, known))
 
       // If no parcel has the subject's return, any "delivered" may be the delivery back.
@@ -164,22 +161,6 @@ fn read_contents(email: Contents) -> Reading {
   reading
 }
 
-fn announces_return(subject: [Statement]) -> Bool {
-  subject.any(statement => statement.statuses.any(status => status.state == :returned))
-}
-
-// If the subject announces a return, that's the delivery that the body tells of.
-fn read_subject(text: Str, phrasebook: Phrasebook, postmark: Postmark) -> List<Statement> {
-  claim marks_its_returns(result)
-
-  var subject = statements.read(text, phrasebook, postmark)
-  for edit statement in subject {
-    for edit status in statement.statuses { status.is_delivery_back = status.state == :returned }
-  }
-
-  subject
-}
-
 // A subject that names several states can't settle anything, and is read as part of the body.
 fn read_one(subject: [Statement], body: [Statement], sent: Moment, last_scan: When?) -> Sightings {
   proved require marks_its_returns(subject)
@@ -207,100 +188,6 @@ fn read_one(subject: [Statement], body: [Statement], sent: Moment, last_scan: Wh
   } else {
     sightings.read(none, subject + body, sent, doubt_from(subject), last_scan)
   }
-}
-
-// Leaves out the parcels that can't be matched to their statuses.
-fn read_several(subject: [Statement], body: [Statement], sent: Moment) -> Map<Text, Sightings> {
-  claim every parcel, known in result {
-    every found in known.found {
-      if found.state == :delivered and gives_another_state(subject, parcel) {
-        could_date_a_delivery(subject, found.time) or could_date_a_delivery(body, found.time)
-      }
-    }
-  }
-
-  claim every own in subject + body {
-    if has_no_loose_forecast(subject + body) and own.statuses.any(status => is_back(status)) {
-      every parcel in own.numbers { result.get(parcel)?.tells_of_delivery_back == true }
-    }
-  }
-
-  doubted = parcels_in_doubt(subject)
-  var by_parcel = Map<Text, Sightings>()
-  all = if is_subject_needed(subject, body) { subject + body } else { copy body }
-  parts = lone_statuses.certain_parts(sections.split(all) else [], body)
-  prove every own in all {
-    if own.has_number() and own.has_status() {
-      any part in parts { part.parcels == own.numbers and part.statements.has(own) }
-    }
-  }
-
-  for at, section in parts {
-    invariant every done in parts[..at] {
-      if reports_delivery_back(done.statements) {
-        every parcel in done.parcels { by_parcel.get(parcel)?.tells_of_delivery_back == true }
-      }
-    }
-
-    trusting = sightings.read(none, section.statements, sent, doubt: :nothing)
-    doubting = sightings.read(none, section.statements, sent, doubt: :delivery)
-    prove every found in doubting.found {
-      if found.state == :delivered {
-        could_date_a_delivery(subject, found.time) or could_date_a_delivery(body, found.time)
-      }
-    }
-
-    spec earlier = by_parcel
-    for place, parcel in section.parcels {
-      invariant every number: Text {
-        if earlier.get(number)?.tells_of_delivery_back == true {
-          by_parcel.get(number)?.tells_of_delivery_back == true
-        }
-      }
-
-      invariant if trusting.tells_of_delivery_back and doubting.tells_of_delivery_back {
-        every done in section.parcels[..place] {
-          by_parcel.get(done)?.tells_of_delivery_back == true
-        }
-      }
-
-      more = if doubted.has(parcel) { doubting } else { trusting }
-      edit known = by_parcel.get_or_insert(parcel, Sightings { found: [], is_unclear: false })
-      known.add(more)
-    }
-  }
-
-  by_parcel
-}
-
-// A subject such as "2 parcels delivered" needn't be about all of them.
-fn is_subject_needed(subject: [Statement], body: [Statement]) -> Bool {
-  subject.any(statement => statement.has_number())
-    or not body.any(statement => statement.has_status())
-}
-
-// Returns the parcels that a subject names, and gives a state other than delivered.
-fn parcels_in_doubt(subject: [Statement]) -> Set<Text> {
-  claim every parcel: Text {
-    if gives_another_state(subject, parcel) { result.has(parcel) }
-  }
-
-  // If none of its states is delivered, it doesn't matter which of them goes with which number.
-  if casts_doubt(subject) { return Set.of(parcels_in(subject)) }
-
-  var doubted = Set<Text>()
-  named = sections.split(subject) else []
-  for at, section in named {
-    invariant every done in named[..at] {
-      if names_only_other_states(done.statements) {
-        every parcel in done.parcels { doubted.has(parcel) }
-      }
-    }
-
-    if casts_doubt(section.statements) { doubted.extend(section.parcels) }
-  }
-
-  doubted
 }
 
 fn Reading.add(edit self, parcel: Str, sightings: Sightings) {
