@@ -1,7 +1,5 @@
 // Reads an email's body, without the parts that say nothing about its parcels. If it has a plain
 // version and an HTML one, this chooses between them.
-import ./denials
-import ./disputes { Denied }
 import ./email { Email }
 import ./event_times { Postmark, When }
 import ./hedges
@@ -10,6 +8,7 @@ import ./marking { Mark, Marked }
 import ./passage { Passage }
 import ./phrases { Phrasebook }
 import ./progress_bars
+import ./retractions { Retracted }
 import ./sightings { Doubt }
 import ./statements { Statement, parcels_in }
 import ./strays
@@ -18,31 +17,29 @@ import ./subjects { casts_doubt, doubt_from, names_one_other_state }
 pub data Body {
   statements: List<Statement> = [],
   strays: List<Text> = [],  // These may be tracking numbers, so their rows were left out.
-  denied: Denied = Denied {},
-  shortfalls: Denied = Denied {},  // These missed their delivery, or only reached a depot.
+  retracted: Retracted = Retracted {},
   last_scan: When? = none,
 }
 
-// The plain version may be just a note that says to read the other. A denial counts in either, and
-// so do a shortfall and a last scan.
+// The plain version may be just a note that says to read the other. A retraction counts in either,
+// and so does a last scan.
 pub fn read_best(
   email: Email,
   subject: [Statement],
   phrasebook: Phrasebook,
   postmark: Postmark,
 ) -> Body {
-  var best = Body {}, denied = Denied {}, shortfalls = Denied {}, last_scan: When? = none
+  var best = Body {}, retracted = Retracted {}, last_scan: When? = none
   for version in email.bodies {
     so_far = usefulness(subject, best.statements)
     if so_far == :complete { break }
     body = read(version, subject, phrasebook, postmark)
-    denied.add(body.denied)
-    shortfalls.add(body.shortfalls)
+    retracted.add(body.retracted)
     last_scan = last_scan else body.last_scan
     if Int(usefulness(subject, body.statements)) > Int(so_far) { best = body }
   }
 
-  Body { ..best, denied, shortfalls, last_scan }
+  Body { ..best, retracted, last_scan }
 }
 
 // From least to most. The subject may supply whatever a body lacks.
@@ -70,18 +67,15 @@ fn read(text: Str, subject: [Statement], phrasebook: Phrasebook, postmark: Postm
     }
   }
 
-  denial_words = denials.find_all(marked.passage)
-  shortfall_words = denial_words.missed + marked.depot_deliveries
-  undelivered = (denial_words.plain + shortfall_words).sorted()
+  found = retractions.find_all(marked)
   named = subject.flat_map(statement => statement.numbers)
-  set_aside = strays.set_aside(edit marked, undelivered, named, phrasebook.own_numbers)
+  set_aside = strays.set_aside(edit marked, found, named, phrasebook.own_numbers)
   if casts_doubt(subject) { drop_slogans(edit marked) }
   drop_footer_times(edit marked)
   Body {
     statements: statements.group(marked),
     strays: set_aside,
-    denied: Denied(marked, denial_words.plain),
-    shortfalls: Denied(marked, shortfall_words),
+    retracted: Retracted(marked, found),
     last_scan: last_scans.find(marked.passage, postmark),
   }
 }

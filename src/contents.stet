@@ -1,7 +1,7 @@
 // What was found in an email, and when that allows a parcel to be called delivered. The rules are
 // for claims alone, and share no code with the functions that follow them.
-import ./disputes { Denied }
 import ./event_times { When }
+import ./retractions { Retracted }
 import ./sightings { could_date, could_date_a_delivery, has_no_loose_forecast, is_back }
 import ./statements { Statement }
 import ./states { State }
@@ -11,8 +11,7 @@ pub data Contents {
   subject: List<Statement>,
   body: List<Statement>,
   strays: List<Text>,
-  denied: Denied,
-  shortfalls: Denied,
+  retracted: Retracted,
   last_scan: When?,
   sent: Moment,
 }
@@ -94,7 +93,8 @@ pub spec fn names_only_a_delay(subject: [Statement]) -> Bool {
 
 // Rule 4 is about such an email. In one about several parcels, the denial must have the number.
 pub spec fn Contents.denies_its_subject(self, parcel: Str) -> Bool {
-  (@denied.numbers.has(parcel) or (@denied.has_unnamed and @is_only_about(parcel)))
+  (@retracted.by_denial.numbers.has(parcel)
+      or (@retracted.by_denial.has_unnamed and @is_only_about(parcel)))
     and any statement in @subject {
       names(statement, :delivered)
         and (statement.numbers.is_empty() or gives_number(statement, parcel))

@@ -2,18 +2,19 @@
 // Where other rows have both, that row is likely to be about a parcel of its own.
 import ./marking { Mark, Marked }
 import ./own_numbers { OwnNumbers }
+import ./retractions { Retraction }
 import ./tracking { Found }
 
-data Row { marks: List<Mark>, strays: List<Text> = [], has_denial: Bool, ends_with_colon: Bool }
+data Row { marks: List<Mark>, strays: List<Text> = [], has_retraction: Bool, ends_with_colon: Bool }
 
 fn Row.has_number(self) -> Bool { @marks.any(mark => mark.is_number()) }
 fn Row.has_status(self) -> Bool { @marks.any(mark => mark.is_status()) }
 
 // Unmarks each row that has a stray, and what follows it up to the next parcel or heading. Returns
-// the strays. `denials` has the last word of each, and `named` are the parcels in the subject.
+// the strays. `retractions` are in order, and `named` are the parcels in the subject.
 pub fn set_aside(
   edit marked: Marked,
-  denials: [Int],
+  retractions: [Retraction],
   named: [Text],
   own: OwnNumbers,
 ) -> List<Text> {
@@ -23,8 +24,10 @@ pub fn set_aside(
     .filter(found => marked.marks_among(found.first, found.end).is_empty())
   if unlabeled.is_empty() { return [] }
 
-  rows = rows_of(marked, denials, unlabeled, Set.of(numbers))
-  if not rows.any(row => row.has_number() and (row.has_status() or row.has_denial)) { return [] }
+  rows = rows_of(marked, retractions, unlabeled, Set.of(numbers))
+  if not rows.any(row => row.has_number() and (row.has_status() or row.has_retraction)) {
+    return []
+  }
 
   var kept = List<Mark>(), strays = Set<Text>(), is_astray = false
   for at, row in rows {
@@ -39,12 +42,22 @@ pub fn set_aside(
   strays.keys()
 }
 
-fn rows_of(marked: Marked, denials: [Int], unlabeled: [Found], parcels: Set<Text>) -> List<Row> {
+fn rows_of(
+  marked: Marked,
+  retractions: [Retraction],
+  unlabeled: [Found],
+  parcels: Set<Text>,
+) -> List<Row> {
   var rows = List<Row>(), first = 0
   for end in marked.passage.row_ends() {
     marks = marked.marks_among(first, end)
-    has_denial = not among(denials, first, end).is_empty()
-    var row = Row { marks, has_denial, ends_with_colon: marked.passage.gap_before(end).has(':') }
+    has_retraction = not among(retractions, first, end).is_empty()
+    var row = Row {
+      marks,
+      has_retraction,
+      ends_with_colon: marked.passage.gap_before(end).has(':'),
+    }
+
     if row.has_status() and not row.has_number() {
       from = unlabeled.partition_point(found => found.first < first)
       row.add_unlabeled(
@@ -60,9 +73,10 @@ fn rows_of(marked: Marked, denials: [Int], unlabeled: [Found], parcels: Set<Text
   rows
 }
 
-// Returns those of some words, which are in order, that are in `first..end`.
-fn among(words: [Int], first: Int, end: Int) -> [Int] {
-  words[words.partition_point(at => at < first)..words.partition_point(at => at < end)]
+// Returns the retractions that end in the words `first..end`.
+fn among(all: [Retraction], first: Int, end: Int) -> [Retraction] {
+  from = all.partition_point(retraction => retraction.last_word < first)
+  all[from..all.partition_point(retraction => retraction.last_word < end)]
 }
 
 // A number that's known from elsewhere in the email is no stray.

@@ -61,8 +61,7 @@ pub fn contents_of(email: Email, phrasebook: Phrasebook, local: Zone) -> Content
     subject,
     body: body.statements,
     strays: body.strays,
-    denied: body.denied,
-    shortfalls: body.shortfalls,
+    retracted: body.retracted,
     last_scan: body.last_scan else last_scans.find(Passage(email.subject), postmark),
     sent,
   }
