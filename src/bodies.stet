@@ -18,7 +18,7 @@ pub data Body {
   statements: List<Statement> = [],
   strays: List<Text> = [],  // These may be tracking numbers, so their rows were left out.
   retracted: Retracted = Retracted {},
-  last_scan: When? = none,
+  last_scan: When? = none,  // If the body doesn't give one, the subject may.
 }
 
 // The plain version may be just a note that says to read the other. A retraction counts in either,

@@ -1,20 +1,12 @@
 // What was found in an email, and when that allows a parcel to be called delivered. The rules are
 // for claims alone, and share no code with the functions that follow them.
-import ./event_times { When }
-import ./retractions { Retracted }
+import ./bodies { Body }
 import ./sightings { could_date, could_date_a_delivery, has_no_loose_forecast, is_back }
 import ./statements { Statement }
 import ./states { State }
 import ./updates { Update }
 
-pub data Contents {
-  subject: List<Statement>,
-  body: List<Statement>,
-  strays: List<Text>,
-  retracted: Retracted,
-  last_scan: When?,
-  sent: Moment,
-}
+pub data Contents { subject: List<Statement>, body: Body, sent: Moment }
 
 // Rules 4 and 7 allow this delivery, which is one of the email's `updates`.
 pub spec fn may_deliver(email: Contents, updates: [Update], parcel: Str, time: Moment) -> Bool {
@@ -41,7 +33,7 @@ pub spec fn is_dated_in_body(email: Contents, updates: [Update], parcel: Str) ->
   any delivery in updates {
     delivery.parcel == parcel
       and delivery.state == :delivered
-      and could_date_a_delivery(email.body, delivery.time)
+      and could_date_a_delivery(email.body.statements, delivery.time)
   }
 }
 
@@ -49,8 +41,8 @@ pub spec fn is_dated_in_body(email: Contents, updates: [Update], parcel: Str) ->
 // delivery.
 pub spec fn respects_delay(email: Contents, update: Update) -> Bool {
   if email.is_delay_notice_for(update.parcel) and update.state != :delayed {
-    could_date(email.body, update.state, update.time)
-      or (update.state == :returned and could_date(email.body, :delivered, update.time))
+    could_date(email.body.statements, update.state, update.time)
+      or (update.state == :returned and could_date(email.body.statements, :delivered, update.time))
   }
 }
 
@@ -58,7 +50,7 @@ pub spec fn respects_delay(email: Contents, update: Update) -> Bool {
 pub spec fn Contents.allows_delivery(self, parcel: Str, time: Moment) -> Bool {
   if gives_another_state(@subject, parcel)
       or (names_only_other_states(@subject) and @is_only_about(parcel)) {
-    could_date_a_delivery(@subject, time) or could_date_a_delivery(@body, time)
+    could_date_a_delivery(@subject, time) or could_date_a_delivery(@body.statements, time)
   }
 }
 
@@ -93,8 +85,8 @@ pub spec fn names_only_a_delay(subject: [Statement]) -> Bool {
 
 // Rule 4 is about such an email. In one about several parcels, the denial must have the number.
 pub spec fn Contents.denies_its_subject(self, parcel: Str) -> Bool {
-  (@retracted.by_denial.numbers.has(parcel)
-      or (@retracted.by_denial.has_unnamed and @is_only_about(parcel)))
+  (@body.retracted.by_denial.numbers.has(parcel)
+      or (@body.retracted.by_denial.has_unnamed and @is_only_about(parcel)))
     and any statement in @subject {
       names(statement, :delivered)
         and (statement.numbers.is_empty() or gives_number(statement, parcel))
@@ -103,16 +95,18 @@ pub spec fn Contents.denies_its_subject(self, parcel: Str) -> Bool {
 
 // Rule 4 is about such an email. In one about several parcels, the sentence must have the number.
 pub spec fn Contents.tells_of_delivery_back(self, parcel: Str) -> Bool {
-  has_no_loose_forecast(@subject + @body) and any statement in @subject + @body {
-    statement.statuses.any(status => is_back(status))
-      and (gives_number(statement, parcel) or @is_only_about(parcel))
-  }
+  has_no_loose_forecast(@subject + @body.statements)
+    and any statement in @subject + @body.statements {
+      statement.statuses.any(status => is_back(status))
+        and (gives_number(statement, parcel) or @is_only_about(parcel))
+    }
 }
 
 pub spec fn Contents.announces_return_among_several(self) -> Bool {
-  @subject.any(statement => names(statement, :returned)) and any statement in @subject + @body {
-    any number in statement.numbers { not @is_only_about(number) }
-  }
+  @subject.any(statement => names(statement, :returned))
+    and any statement in @subject + @body.statements {
+      any number in statement.numbers { not @is_only_about(number) }
+    }
 }
 
 // A subject that announces a return is taken to mean a delivery back.
@@ -123,7 +117,7 @@ pub spec fn marks_its_returns(subject: [Statement]) -> Bool {
 }
 
 spec fn Contents.is_only_about(self, parcel: Str) -> Bool {
-  every statement in @subject + @body {
+  every statement in @subject + @body.statements {
     every number in statement.numbers { number == parcel }
   }
 }

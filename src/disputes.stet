@@ -21,12 +21,12 @@ pub fn Dispute.new(email: Contents, is_digest: Bool, heeds_subject: Bool) -> Dis
   claim every parcel: Text {
     every known: Sightings {
       if email.denies_its_subject(parcel)
-          and (heeds_subject or email.retracted.by_denial.numbers.has(parcel))
+          and (heeds_subject or email.body.retracted.by_denial.numbers.has(parcel))
           and known.has(:delivered)
           and not known.came_back()
           and not result.is_unsettled(parcel, known) {
         any found in known.found {
-          found.state == :delivered and could_date_a_delivery(email.body, found.time)
+          found.state == :delivered and could_date_a_delivery(email.body.statements, found.time)
         }
       }
     }
@@ -34,9 +34,9 @@ pub fn Dispute.new(email: Contents, is_digest: Bool, heeds_subject: Bool) -> Dis
 
   announcements = email.subject.filter(statement => delivers(statement))
   var delivery_times = Set<Moment>()
-  for status in sightings.statuses_in(email.body, doubt: :delivery) {
+  for status in sightings.statuses_in(email.body.statements, doubt: :delivery) {
     invariant every time: Moment {
-      if delivery_times.has(time) { could_date_a_delivery(email.body, time) }
+      if delivery_times.has(time) { could_date_a_delivery(email.body.statements, time) }
     }
 
     if status.state == :delivered and status.when is some(:at(time, _)) { delivery_times.add(time) }
@@ -44,8 +44,8 @@ pub fn Dispute.new(email: Contents, is_digest: Bool, heeds_subject: Bool) -> Dis
 
   Dispute {
     denied: Scope {
-      ..email.retracted.by_denial,
-      has_unnamed: email.retracted.by_denial.has_unnamed and heeds_subject,
+      ..email.body.retracted.by_denial,
+      has_unnamed: email.body.retracted.by_denial.has_unnamed and heeds_subject,
     },
     announced: Set.of(announcements.flat_map(statement => statement.numbers)),
     announces_any: announcements.any(statement => not statement.has_number()),
@@ -77,14 +77,19 @@ fn delivers(statement: Statement) -> Bool {
 // short. Unlike a denial, a shortfall yields to any delivery in the body, since it may just be
 // late.
 pub fn unconfirmed(email: Contents, parcels: [Text], heeds_subject: Bool) -> Set<Text> {
-  is_short = email.retracted.by_shortfall.has_unnamed and heeds_subject
-  var short = if is_short { Set.of(parcels) } else { copy email.retracted.by_shortfall.numbers }
+  is_short = email.body.retracted.by_shortfall.has_unnamed and heeds_subject
+  var short = if is_short {
+    Set.of(parcels)
+  } else {
+    copy email.body.retracted.by_shortfall.numbers
+  }
+
   if short.is_empty() { return short }
 
-  if email.body.any(statement => delivers(statement)) {
+  if email.body.statements.any(statement => delivers(statement)) {
     // The subject may then be about those deliveries alone.
     if parcels.size == 1 or not heeds_subject { return Set() }
-    parts = (sections.split(email.body) else []).filter(
+    parts = (sections.split(email.body.statements) else []).filter(
       part => part.statements.any(statement => delivers(statement))
     )
     short = short.difference(Set.of(parts.flat_map(part => part.parcels)))

@@ -56,15 +56,9 @@ pub fn contents_of(email: Email, phrasebook: Phrasebook, local: Zone) -> Content
   sent = try email.sent
   postmark = Postmark { sent, offset: email.offset, local }
   subject = subjects.read(email.subject, phrasebook, postmark)
-  body = bodies.read_best(email, subject, phrasebook, postmark)
-  Contents {
-    subject,
-    body: body.statements,
-    strays: body.strays,
-    retracted: body.retracted,
-    last_scan: body.last_scan else last_scans.find(Passage(email.subject), postmark),
-    sent,
-  }
+  var body = bodies.read_best(email, subject, phrasebook, postmark)
+  body.last_scan = body.last_scan else last_scans.find(Passage(email.subject), postmark)
+  Contents { subject, body, sent }
 }
 
 fn read_contents(email: Contents) -> Reading {
@@ -94,16 +88,16 @@ fn read_contents(email: Contents) -> Reading {
     result.updates.any(update => update.state is :returning | :returned)
   }
 
-  parcels = parcels_in(email.subject + email.body)
+  parcels = parcels_in(email.subject + email.body.statements)
   is_digest = parcels.size > 1
-  heeds_subject = not is_digest or is_subject_needed(email.subject, email.body)
+  heeds_subject = not is_digest or is_subject_needed(email.subject, email.body.statements)
   dispute = Dispute(email, is_digest, heeds_subject)
   unconfirmed = disputes.unconfirmed(email, parcels, heeds_subject)
   var reading = Reading {}
   match parcels {
     [] => reading.problems.push(:no_number)
     [parcel] => {
-      said = read_one(email.subject, email.body, email.sent, email.last_scan)
+      said = read_one(email.subject, email.body.statements, email.sent, email.body.last_scan)
       known = if unconfirmed.has(parcel) { said.unconfirmed() } else { said }
       prove every found in known.found {
         if found.state == :delivered { email.allows_delivery(parcel, found.time) }
@@ -114,14 +108,14 @@ fn read_contents(email: Contents) -> Reading {
           and settled.has(:delivered)
           and not settled.came_back() {
         any found in settled.found {
-          found.state == :delivered and could_date_a_delivery(email.body, found.time)
+          found.state == :delivered and could_date_a_delivery(email.body.statements, found.time)
         }
       }
 
       reading.add(parcel, settled)
     }
     else => {
-      var by_parcel = digests.read(email.subject, email.body, email.sent)
+      var by_parcel = digests.read(email.subject, email.body.statements, email.sent)
       by_parcel.retain((parcel, known) => not dispute.is_unsettled(parcel, known))
 
       // If no parcel has the subject's return, any "delivered" may be the delivery back.
@@ -156,7 +150,7 @@ fn read_contents(email: Contents) -> Reading {
     }
   }
 
-  reading.problems.append(email.strays.map(number => Problem.stray_number(number)))
+  reading.problems.append(email.body.strays.map(number => Problem.stray_number(number)))
   reading
 }
 
