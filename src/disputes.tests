@@ -120,3 +120,23 @@ test "a subject delivers a parcel that went on from the depot, or only might hav
   )
   expect says(body, "Parcel 11111111 delivered") == ["11111111 delivered 06 12:00"]
 }
+
+test "a denial leaves a parcel no event, even if a shortfall alone would keep its others" {
+  short = "Parcel 11111111 departed on Jan 4 at 10:00.\nParcel 11111111 should have been delivered."
+  (other, news): (Str, List<Text>) =
+    each(("", []), ("Parcel 22222222 is in transit.", ["22222222 in_transit 06 12:00"]))
+  subject = "Parcel 11111111 delivered"
+  unclear: List<Text> = [`unclear("11111111")`]
+  expect says("{short}\n{other}", subject).has("11111111 in_transit 04 10:00")
+  expect says("{short}\nParcel 11111111 was not delivered.\n{other}", subject) == news + unclear
+}
+
+test "a shortfall keeps a denial from taking away the subject's return, except in a digest" {
+  subject = "Parcel 11111111 delivered Jan 4 10:00, returned to sender Jan 5 10:00"
+  denial = "Parcel 11111111 was not delivered."
+  both = "{denial}\nParcel 11111111 should have been delivered."
+  expect says(denial, subject) == [`unclear("11111111")`]
+  expect says(both, subject) == ["11111111 returned 05 10:00", `unclear("11111111")`]
+  expect says("{both}\nParcel 22222222 is in transit.", subject)
+    == ["22222222 in_transit 06 12:00", `unclear("11111111")`]
+}
