@@ -116,7 +116,7 @@ pub spec fn marks_its_returns(subject: [Statement]) -> Bool {
   }
 }
 
-spec fn Contents.is_only_about(self, parcel: Str) -> Bool {
+pub spec fn Contents.is_only_about(self, parcel: Str) -> Bool {
   every statement in @subject + @body.statements {
     every number in statement.numbers { number == parcel }
   }

@@ -92,9 +92,10 @@ fn starts_supposition(passage: Passage, at: Int) -> Bool {
 // The parcels that a body's retractions are about.
 pub data Retracted { by_denial: Scope = Scope {}, by_shortfall: Scope = Scope {} }
 
+// The parcels that some sentences are about.
 pub data Scope {
   numbers: Set<Text> = Set(),
-  has_unnamed: Bool = false,  // One has no number in its sentence, so it may be about any parcel.
+  has_unnamed: Bool = false,  // One of them has no number, so it may be about any parcel.
 }
 
 pub fn Retracted.new(marked: Marked, found: [Retraction]) -> Retracted {
@@ -108,6 +109,8 @@ pub fn Retracted.add(edit self, more: Retracted) {
   @by_denial.add(more.by_denial)
   @by_shortfall.add(more.by_shortfall)
 }
+
+pub fn Scope.covers(self, parcel: Str) -> Bool { @has_unnamed or @numbers.has(parcel) }
 
 fn Scope.add(edit self, more: Scope) {
   @numbers.add_all(more.numbers)

@@ -18,6 +18,9 @@ pub data Sightings {
   tells_of_delivery_back: Bool = false,  // It says that the parcel was delivered to the sender.
 }
 
+// What an email says about one of its parcels.
+pub data Account { parcel: Text, known: Sightings }
+
 // The states that a subject leaves no room for, unless the body gives them a time of their own.
 pub type Doubt = nothing | delivery | all_but_delay
 
@@ -180,12 +183,6 @@ pub fn Sightings.without_deliveries(self) -> Sightings {
 
   found = @found.filter(known => known.state != :delivered)
   Sightings { ..self, found, is_unclear: @is_unclear or found.size < @found.size }
-}
-
-// Leaves out a delivery that the body doesn't bear out. With nothing else to go by, that's unclear.
-pub fn Sightings.unconfirmed(self) -> Sightings {
-  if @came_back() { return self }
-  Sightings { ..self, is_unclear: @is_unclear or @found.is_empty() }.without_deliveries()
 }
 
 // Says whether the email's deliveries were to the sender. They weren't if it dates one before the

@@ -6,17 +6,19 @@ import ./contents {
   Contents, is_dated_in_body, is_delivered_before_return, marks_its_returns, may_deliver,
   names_only_a_delay, names_only_other_states, respects_delay,
 }
-import ./digests { is_subject_needed }
-import ./disputes { Dispute }
+import ./digests
+import ./disputes
 import ./email { Email }
 import ./event_times { Postmark, When }
 import ./last_scans
 import ./passage { Passage }
 import ./phrases { Phrasebook }
-import ./sightings { Sighting, Sightings, could_date, could_date_a_delivery, reports_delivery_back }
+import ./sightings {
+  Account, Sighting, Sightings, could_date, could_date_a_delivery, reports_delivery_back,
+}
 import ./statements { Statement, parcels_in }
 import ./states { State }
-import ./subjects { announces_return, doubt_from }
+import ./subjects { doubt_from }
 
 pub data Update { parcel: Text, state: State, time: Moment }
 
@@ -88,70 +90,81 @@ fn read_contents(email: Contents) -> Reading {
     result.updates.any(update => update.state is :returning | :returned)
   }
 
-  parcels = parcels_in(email.subject + email.body.statements)
-  is_digest = parcels.size > 1
-  heeds_subject = not is_digest or is_subject_needed(email.subject, email.body.statements)
-  dispute = Dispute(email, is_digest, heeds_subject)
-  unconfirmed = disputes.unconfirmed(email, parcels, heeds_subject)
+  accounts = disputes.settle(email, accounts_in(email))
+  prove every account in accounts {
+    if email.denies_its_subject(account.parcel) {
+      disputes.dates_its_delivery(email.body, account.known)
+    }
+  }
+
+  prove if email.announces_return_among_several()
+      and accounts.any(account => account.known.has(:delivered)) {
+    accounts.any(account => account.known.has_return())
+  }
+
   var reading = Reading {}
-  match parcels {
-    [] => reading.problems.push(:no_number)
-    [parcel] => {
-      said = read_one(email.subject, email.body.statements, email.sent, email.body.last_scan)
-      known = if unconfirmed.has(parcel) { said.unconfirmed() } else { said }
-      prove every found in known.found {
-        if found.state == :delivered { email.allows_delivery(parcel, found.time) }
-      }
-
-      settled = if dispute.is_unsettled(parcel, known) { Sightings.unclear() } else { known }
-      prove if email.denies_its_subject(parcel)
-          and settled.has(:delivered)
-          and not settled.came_back() {
-        any found in settled.found {
-          found.state == :delivered and could_date_a_delivery(email.body.statements, found.time)
-        }
-      }
-
-      reading.add(parcel, settled)
-    }
-    else => {
-      var by_parcel = digests.read(email.subject, email.body.statements, email.sent)
-      by_parcel.retain((parcel, known) => not dispute.is_unsettled(parcel, known))
-
-      // If no parcel has the subject's return, any "delivered" may be the delivery back.
-      going_back = parcels.find_where(parcel => by_parcel.get(parcel)?.has_return() == true)
-      hides_return = announces_return(email.subject) and going_back is none
-      for at, parcel in parcels {
-        invariant if hides_return { reading.updates.all(update => update.state != :delivered) }
-        invariant if going_back is some(place) and place < at {
-          reading.updates.any(update => update.state is :returning | :returned)
-        }
-
-        invariant every update in reading.updates {
-          if update.state == :delivered and email.tells_of_delivery_back(update.parcel) {
-            is_delivered_before_return(reading.updates, update.parcel)
-          }
-        }
-
-        invariant every update in reading.updates {
-          if update.state == :delivered { email.allows_delivery(update.parcel, update.time) }
-        }
-
-        invariant every update in reading.updates {
-          if update.state == :delivered and email.denies_its_subject(update.parcel) {
-            is_dated_in_body(email, reading.updates, update.parcel)
-          }
-        }
-
-        said = by_parcel.get(parcel) else Sightings.unclear()
-        known = if unconfirmed.has(parcel) { said.unconfirmed() } else { said }
-        reading.add(parcel, if hides_return { known.without_deliveries() } else { known })
+  if accounts.is_empty() { reading.problems.push(:no_number) }
+  for at, account in accounts {
+    invariant every update in reading.updates {
+      if update.state == :delivered and email.denies_its_subject(update.parcel) {
+        is_dated_in_body(email, reading.updates, update.parcel)
       }
     }
+
+    invariant if reading.updates.any(update => update.state == :delivered) {
+      accounts.any(other => other.known.has(:delivered))
+    }
+
+    invariant if accounts[..at].any(done => done.known.has_return()) {
+      reading.updates.any(update => update.state is :returning | :returned)
+    }
+
+    reading.add(account.parcel, account.known)
   }
 
   reading.problems.append(email.body.strays.map(number => Problem.stray_number(number)))
   reading
+}
+
+// Returns an account for each parcel that the email names, in that order.
+fn accounts_in(email: Contents) -> List<Account> {
+  proved require marks_its_returns(email.subject)
+
+  claim result.map(account => account.parcel) == parcels_in(email.subject + email.body.statements)
+  claim every account in result { email.is_only_about(account.parcel) == (result.size == 1) }
+  claim if email.announces_return_among_several() { result.size > 1 }
+  claim every account in result {
+    every found in account.known.found {
+      if found.state == :delivered { email.allows_delivery(account.parcel, found.time) }
+    }
+  }
+
+  claim every account in result {
+    if email.tells_of_delivery_back(account.parcel) { account.known.tells_of_delivery_back }
+  }
+
+  claim every account in result {
+    every found in account.known.found {
+      if email.is_delay_notice_for(account.parcel) and found.state != :delayed {
+        could_date(email.body.statements, found.state, found.time)
+      }
+    }
+  }
+
+  (subject, body) = (email.subject[..], email.body.statements[..])
+  match parcels_in(subject + body) {
+    [] => []
+    [parcel] => [
+      Account { parcel, known: read_one(subject, body, email.sent, email.body.last_scan) },
+    ]
+    parcels => {
+      by_parcel = digests.read(subject, body, email.sent)
+      parcels.map(parcel => Account {
+        parcel,
+        known: by_parcel.get(parcel) else Sightings.unclear(),
+      })
+    }
+  }
 }
 
 // A subject that names several states can't settle anything, and is read as part of the body.
