@@ -3,6 +3,7 @@
 import ./email { Email }
 import ./event_times { Postmark, When }
 import ./hedges
+import ./histories
 import ./last_scans
 import ./marking { Mark, Marked }
 import ./passage { Passage }
@@ -49,7 +50,7 @@ fn usefulness(subject: [Statement], body: [Statement]) -> Usefulness {
   doubt = if parcels_in(subject + body).size <= 1 { doubt_from(subject) } else { Doubt.nothing }
   match (
     body.any(statement => statement.has_number()),
-    not sightings.statuses_in(body, doubt).is_empty(),
+    not histories.statuses_in(body, doubt).is_empty(),
   ) {
     (true, true) => :complete
     (false, true) => :status_only

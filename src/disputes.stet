@@ -4,6 +4,7 @@
 import ./bodies { Body }
 import ./contents { Contents }
 import ./digests { is_subject_needed }
+import ./histories
 import ./retractions { Scope }
 import ./sections
 import ./sightings { Account, Sightings, could_date_a_delivery }
@@ -140,7 +141,7 @@ fn delivery_times_in(body: [Statement]) -> Set<Moment> {
   }
 
   var times = Set<Moment>()
-  for status in sightings.statuses_in(body, doubt: :delivery) {
+  for status in histories.statuses_in(body, doubt: :delivery) {
     invariant every time: Moment {
       if times.has(time) { could_date_a_delivery(body, time) }
     }

@@ -2,7 +2,7 @@
 // status has a time, and it may announce a state, whose time is elsewhere or is the email's own.
 import ./event_times { When }
 import ./headline
-import ./stacking
+import ./histories { entries_of, is_stacked_history, layout_of, statuses_in }
 import ./statements { Statement, Status }
 import ./states { State }
 
@@ -24,7 +24,7 @@ pub data Account { parcel: Text, known: Sightings }
 // The states that a subject leaves no room for, unless the body gives them a time of their own.
 pub type Doubt = nothing | delivery | all_but_delay
 
-fn Doubt.covers(self, state: State) -> Bool {
+pub fn Doubt.covers(self, state: State) -> Bool {
   match self {
     :nothing => false
     :delivery => state == :delivered
@@ -206,45 +206,6 @@ pub spec fn is_delivered_first(found: [Sighting]) -> Bool {
     }
 }
 
-// A state that's in doubt needs a time of its own, in its sentence or its row of a history.
-pub fn statuses_in(body: [Statement], doubt: Doubt) -> List<Status> {
-  claim every status in result {
-    if doubt != :nothing and status.state == :delivered {
-      status.when is some(:at(time, _)) and could_date_a_delivery(body, time)
-    }
-  }
-
-  claim every status in result {
-    if doubt == :all_but_delay and status.state != :delayed {
-      status.when is some(:at(time, _)) and could_date(body, status.state, time)
-    }
-  }
-
-  claim if doubt != :all_but_delay and reports_delivery_back(body) {
-    result.any(status => is_back(status))
-  }
-
-  all = if is_stacked_history(body) {
-    paired_with_loose_times(body, doubt)
-  } else {
-    body.flat_map(statement => statement.statuses)
-  }
-
-  all.filter(status => not doubt.covers(status.state) or status.when is some(:at(_, _)))
-}
-
-fn is_stacked_history(body: [Statement]) -> Bool {
-  body.count(statement => statement.loose_time is not none) > 1
-}
-
-fn entries_of(body: [Statement]) -> List<Statement> {
-  body.filter(statement => statement.loose_time is not none or statement.has_status())
-}
-
-fn layout_of(entries: [Statement], doubt: Doubt) -> stacking.Layout? {
-  stacking.layout(entries, has_small_print: doubt == :all_but_delay)
-}
-
 // "In transit, 9 January" is in transit now, but "Delivered 9 January" is only a promise.
 fn sighting(state: State, when: When?, sent: Moment) -> Sighting? {
   match when {
@@ -252,36 +213,4 @@ fn sighting(state: State, when: When?, sent: Moment) -> Sighting? {
     some(:forecast) if state.is_final() => none
     some(:forecast) | none => Sighting { state, time: sent, not_before: none }
   }
-}
-
-// In a stacked history, each time is on the line above its status or on the line below.
-fn paired_with_loose_times(body: [Statement], doubt: Doubt) -> List<Status> {
-  proved require is_stacked_history(body)
-
-  claim every status in result {
-    if status.when is some(:at(time, _)) { could_date(body, status.state, time) }
-  }
-
-  claim if reports_delivery_back(body) { result.any(status => is_back(status)) }
-
-  entries = entries_of(body)
-  layout = layout_of(entries, doubt)
-  var statuses = List<Status>()
-  for at, entry in entries {
-    invariant if has_no_loose_forecast(body)
-        and entries[..at].any(done => done.statuses.any(status => is_back(status))) {
-      statuses.any(status => is_back(status))
-    }
-
-    if entry.statuses is [status]
-        and status.when is none
-        and layout is some(rows)
-        and rows.first_row <= at < rows.end {
-      statuses.push(Status { ..status, when: entries.get(at + rows.step_to_time)?.loose_time })
-    } else {
-      statuses.extend(entry.statuses)
-    }
-  }
-
-  statuses
 }
