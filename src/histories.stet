@@ -6,6 +6,28 @@ import ./sightings {
 import ./stacking
 import ./statements { Statement, Status }
 
+pub data History {
+  statuses: List<Status>,
+  is_stacked: Bool,
+  fits_both_layouts: Bool,  // Its times could be above their statuses, or below.
+}
+
+pub fn History.new(body: [Statement], doubt: Doubt) -> History {
+  is_stacked = is_stacked_history(body)
+  History {
+    statuses: statuses_in(body, doubt),
+    is_stacked,
+    fits_both_layouts: is_stacked and layout_of(entries_of(body), doubt) is none,
+  }
+}
+
+pub fn History.is_unclear(self) -> Bool { @is_stacked and @fits_both_layouts }
+
+// One that's unclear, or that reaches the end of the journey, leaves nothing more to announce.
+pub fn History.leaves_room(self) -> Bool {
+  not @is_unclear() and not @statuses.any(status => status.state.is_final() and status.is_dated())
+}
+
 // A state that's in doubt needs a time of its own, in its sentence or its row of a history.
 pub fn statuses_in(body: [Statement], doubt: Doubt) -> List<Status> {
   claim every status in result {
@@ -30,18 +52,18 @@ pub fn statuses_in(body: [Statement], doubt: Doubt) -> List<Status> {
     body.flat_map(statement => statement.statuses)
   }
 
-  all.filter(status => not doubt.covers(status.state) or status.when is some(:at(_, _)))
+  all.filter(status => not doubt.covers(status.state) or status.is_dated())
 }
 
 pub fn is_stacked_history(body: [Statement]) -> Bool {
   body.count(statement => statement.loose_time is not none) > 1
 }
 
-pub fn entries_of(body: [Statement]) -> List<Statement> {
+fn entries_of(body: [Statement]) -> List<Statement> {
   body.filter(statement => statement.loose_time is not none or statement.has_status())
 }
 
-pub fn layout_of(entries: [Statement], doubt: Doubt) -> stacking.Layout? {
+fn layout_of(entries: [Statement], doubt: Doubt) -> stacking.Layout? {
   stacking.layout(entries, has_small_print: doubt == :all_but_delay)
 }
 
@@ -68,7 +90,8 @@ fn paired_with_loose_times(body: [Statement], doubt: Doubt) -> List<Status> {
         and status.when is none
         and layout is some(rows)
         and rows.first_row <= at < rows.end {
-      statuses.push(Status { ..status, when: entries.get(at + rows.step_to_time)?.loose_time })
+      when = entries.get(at + rows.step_to_time)?.loose_time
+      statuses.push(Status { ..status, when, is_paired: true })
     } else {
       statuses.extend(entry.statuses)
     }

@@ -2,7 +2,8 @@
 // status has a time, and it may announce a state, whose time is elsewhere or is the email's own.
 import ./event_times { When }
 import ./headline
-import ./histories { entries_of, is_stacked_history, layout_of, statuses_in }
+import ./histories { History }
+import ./last_scans
 import ./statements { Statement, Status }
 import ./states { State }
 
@@ -90,30 +91,30 @@ pub fn read(
     result.tells_of_delivery_back
   }
 
-  statuses = statuses_in(body, doubt)
-  timed = statuses.filter(status => status.when is not none)
-  var found = timed.filter_map(status => sighting(status.state, status.when, sent))
-  announced = headline.choose(subject?.state, statuses.map(status => status.state))
-  scan = if announced == :state(:in_transit) and not is_dated_transit(subject) {
-    last_scan
-  } else {
-    none
+  var history = History(body, doubt)
+  announced = headline.choose(subject?.state, history.statuses.map(status => status.state))
+  if announced == :state(:in_transit) and last_scan is some(scan) {
+    last_scans.date_transit(edit history, scan, subject, body)
   }
 
-  var is_unclear = has_rows(body, scan) and layout_of(entries_of(body), doubt) is none
+  timed = history.statuses.filter(status => status.when is not none)
+  prove every status in timed {
+    if doubt != :nothing and status.state == :delivered {
+      status.when is some(:at(time, _)) and could_date_a_delivery(body, time)
+    }
+  }
 
-  // A history that reaches the end of the journey leaves nothing to announce.
-  if not is_unclear and not found.any(known => known.state.is_final()) {
+  var found = timed.filter_map(status => sighting(status.state, status.when, sent))
+  prove if announced == :state(:delivered) and subject?.state != :delivered and doubt != :nothing {
+    timed.any(status => status.state == :delivered)
+  }
+
+  var is_unclear = history.is_unclear()
+  if history.leaves_room() {
     match announced {
-      :state(_) if scan is some(scanned) => {
-        found.retain(known => known.state != :in_transit)
-        times = transit_times(subject, body, statuses, scanned)
-        found.append(times.filter_map(when => sighting(:in_transit, when, sent)))
-      }
-      :state(state)
-          if not statuses.any(status => status.state == state and status.when is not none) => {
+      :state(state) if not timed.any(status => status.state == state) => {
         loose_times = body.filter_map(statement => statement.loose_time)
-        loose_time = if is_stacked_history(body) { none } else { loose_times.first() }
+        loose_time = if history.is_stacked { none } else { loose_times.first() }
         if sighting(state, loose_time else subject?.when, sent) is some(known) { found.push(known) }
       }
       :state(_) | :nothing => {}
@@ -123,40 +124,9 @@ pub fn read(
 
   // Even a return that's in doubt says who a delivery was to.
   tells_of_delivery_back = subject?.is_delivery_back == true
-    or statuses_in(body, :nothing)
+    or histories.statuses_in(body, :nothing)
       .any(status => status.is_delivery_back and status.when != :forecast)
   Sightings { found, is_unclear, tells_of_delivery_back }
-}
-
-// A line such as "Date: …" doesn't make a stacked history with the last scan's own line.
-fn has_rows(body: [Statement], scan: When?) -> Bool {
-  body.count(statement => {
-    statement.loose_time is some(when) and not (statement.is_time_labeled and when == scan)
-  }) > 1
-}
-
-fn is_dated_transit(status: Status?) -> Bool {
-  status?.state == :in_transit and status?.when is some(:at(_, _))
-}
-
-// Each "in transit" has its own time, or else that of the last scan. `statuses` are the body's.
-fn transit_times(
-  subject: Status?,
-  body: [Statement],
-  statuses: [Status],
-  scan: When,
-) -> List<When> {
-  all = if has_rows(body, scan) {
-    copy statuses
-  } else {
-    body.flat_map(statement => statement.statuses)
-  }
-
-  transits = all.filter(status => status.state == :in_transit)
-  var times =
-    transits.filter_map(status => if is_dated_transit(status) { status.when } else { none })
-  if times.size < transits.size or subject?.state == :in_transit { times.push_unique(scan) }
-  times
 }
 
 pub fn Sightings.unclear() -> Sightings { Sightings { found: [], is_unclear: true } }

@@ -12,7 +12,11 @@ pub data Status {
   state: State,
   when: When?,
   is_delivery_back: Bool = false,  // It's a return that the email may also call just "delivered".
+  is_paired: Bool = false,         // Its time is on a line of its own, in a stacked history.
 }
+
+// A forecast doesn't date a status.
+pub fn Status.is_dated(self) -> Bool { @when is some(:at(_, _)) }
 
 pub data Statement {
   numbers: List<Text> = [],
