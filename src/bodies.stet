@@ -2,7 +2,7 @@
 // version and an HTML one, this chooses between them.
 import ./email { Email }
 import ./event_times { Postmark, When }
-import ./hedges
+import ./grammar { lead_word }
 import ./histories
 import ./last_scans
 import ./marking { Mark, Marked }
@@ -14,6 +14,7 @@ import ./sightings { Doubt }
 import ./statements { Statement, parcels_in }
 import ./strays
 import ./subjects { casts_doubt, doubt_from, names_one_other_state }
+import ./vocabulary { asserts }
 
 pub data Body {
   statements: List<Statement> = [],
@@ -98,8 +99,8 @@ fn drop_slogans(edit marked: Marked) {
 // Recognizes a delivery that's only mentioned in passing, as in "20 million parcels delivered".
 fn is_slogan(passage: Passage, mark: Mark) -> Bool {
   if mark.meaning is not :status(:delivered) { return false }
-  lead = hedges.lead_word(passage, mark.first)
-  not (hedges.asserts(lead) or lead is "" | "parcel" | "package" | "item" | "shipment" | "status")
+  lead = lead_word(passage, mark.first)
+  not (asserts(lead) or lead is "" | "parcel" | "package" | "item" | "shipment" | "status")
 }
 
 // A "Last updated" line is about a privacy notice or the like, unless it's next to a status.

@@ -1,8 +1,9 @@
 // Recognizes the words that say a parcel wasn't delivered. That's narrower than a hedge, which
 // only makes a phrase doubtful: a denial's "not" has to be about the delivery itself.
 import ./hedges
-import ./passage { Passage, is_contracted_denial }
+import ./passage { Passage }
 import ./phrases { Mention }
+import ./vocabulary { has_digit, is_adverb, is_auxiliary, is_contracted_denial, is_long_number }
 
 // A "not" is seldom further than this from its verb.
 const words_in_reach = 8
@@ -11,7 +12,7 @@ const words_in_reach = 8
 pub type Topic = unknown | a_parcel | other_things
 
 fn names_a_parcel(word: Str) -> Bool {
-  word is "it" | "parcel" | "package" | "item" | "order" | "shipment" or hedges.is_long_number(word)
+  word is "it" | "parcel" | "package" | "item" | "order" | "shipment" or is_long_number(word)
 }
 
 pub fn topic_at(passage: Passage, at: Int) -> Topic? {
@@ -31,7 +32,7 @@ pub fn topic_at(passage: Passage, at: Int) -> Topic? {
 
 // Recognizes the end of "It shows as delivered, but it wasn't".
 pub fn ends_in_denial(passage: Passage, last: Int) -> Bool {
-  passage.word(last) is "not" | "t" and hedges.is_auxiliary(passage.word(last - 1))
+  passage.word(last) is "not" | "t" and is_auxiliary(passage.word(last - 1))
 }
 
 pub fn is_denied_at(passage: Passage, verb: Int, topic: Topic) -> Bool {
@@ -92,15 +93,15 @@ fn is_negation(passage: Passage, at: Int) -> Bool {
   match word {
     "not" | "never" | "cannot" | "nothing" | "none" | "neither" | "nor" | "un" | "non" => true
     "t" => passage.gap_before(at) == "'"
-    "no" => names_a_parcel(next) and not hedges.has_digit(next)  // It's also short for "number".
+    "no" => names_a_parcel(next) and not has_digit(next)  // It's also short for "number".
     "yet" | "failed" | "unable" => next == "to"
     else => is_contracted_denial(word) or word is "didnt" | "couldnt"
   }
 }
 
 fn can_follow_negation(word: Str) -> Bool {
-  hedges.is_adverb(word)
-    or hedges.is_auxiliary(word)
+  is_adverb(word)
+    or is_auxiliary(word)
     or names_a_parcel(word)
     or word.ends_with("ed")
     or word is "yet" | "ever" | "even" | "be" | "been" | "being" | "get" | "got" | "able" | "to"

@@ -2,11 +2,11 @@
 // parcel, a day, a time or a place, as in "We delivered it today in Leeds to the sender".
 import time
 import ./event_times { Found }
-import ./hedges
 import ./passage { Passage }
 import ./phrases { Mention }
 import ./places
 import ./stamps
+import ./vocabulary { has_digit, is_adverb, is_auxiliary, is_long_number }
 
 // The details are seldom more words than this.
 const most_words = 30
@@ -48,7 +48,7 @@ fn end_of_detail(passage: Passage, from: Int) -> Int? {
   if opens_sentence(passage, from) or passage.gap_before(from).has(';') { return none }
   if end_of_place(passage, from) is some(end) { return end }
   word = passage.word(from)
-  runs_on = passage.gap_before(from) is " " | ") " or hedges.is_long_number(passage.word(from - 1))
+  runs_on = passage.gap_before(from) is " " | ") " or is_long_number(passage.word(from - 1))
   if runs_on and (is_determiner(word) or word is "for" | "from" | "by") {
     return end_of_name(passage, from + 1)
   }
@@ -77,7 +77,7 @@ fn end_of_name(passage: Passage, from: Int) -> Int {
   while at < min(from + words_in_a_name, passage.words.size) and passage.gap_before(at) == " " {
     word = passage.word(at)
     if word is "to" | "and" | "but" | "in" | "at" | "on" | "with" | "for" | "from" | "by"
-        or hedges.is_auxiliary(word) {
+        or is_auxiliary(word) {
       break
     }
 
@@ -96,9 +96,9 @@ fn helps_name_parcel(passage: Passage, at: Int) -> Bool {
     "parcel" | "package" | "item" | "order" | "shipment" | "consignment" => true
     "parcels" | "packages" | "items" | "orders" | "shipments" | "consignments" => true
     "with" => next is "tracking" | "number" or passage.word(at + 2) is "tracking" | "number"
-    "and" => hedges.is_long_number(before)
-      and (hedges.is_long_number(next) or hedges.is_long_number(passage.word(at + 2)))
-    word => hedges.has_digit(word)
+    "and" =>
+      is_long_number(before) and (is_long_number(next) or is_long_number(passage.word(at + 2)))
+    word => has_digit(word)
   }
 }
 
@@ -109,7 +109,7 @@ fn helps_say_when(passage: Passage, at: Int) -> Bool {
     or word is "yesterday" | "morning" | "afternoon" | "evening" | "night" | "tonight" | "overnight"
     or word is "noon" | "midday" | "week" | "am" | "pm" | "around" | "about"
     or [at, at + 1, at + 2].any(near => passage.word(near) == "ago")
-    or hedges.is_adverb(word)
+    or is_adverb(word)
     or stamps.is_weekday(word)
     or time.month_names.any(month => month.equals_no_case_ascii(word))
 }

@@ -1,11 +1,12 @@
 // Tells a phrase that reports a fact from one that's denied, promised, supposed or asked about.
 // When in doubt it drops the phrase, since an email that's left with no status is listed for the
 // owner, while a false "delivered" would hide the parcel for good.
-import time
+import ./grammar { starts_clause }
 import ./misses
-import ./passage { Passage, is_contracted_denial }
+import ./passage { Passage }
 import ./phrases { Mention }
 import ./prospects
+import ./vocabulary { has_digit, is_auxiliary, is_contracted_denial, is_deadline, is_long_number }
 import ./wishes
 
 pub fn facts_among(passage: Passage, mentions: [Mention]) -> List<Mention> {
@@ -79,15 +80,6 @@ fn Clause.reach(edit self, passage: Passage, at: Int, is_phrase: Bool) {
   }
 }
 
-pub fn has_digit(word: Str) -> Bool { word.bytes.any(byte => byte.is_digit()) }
-pub fn is_long_number(word: Str) -> Bool { word.size >= 8 and has_digit(word) }
-
-const clause_breaks = ascii_set(",;|")
-
-pub fn starts_clause(passage: Passage, at: Int) -> Bool {
-  passage.gap_before(at).find_in(clause_breaks) is not none or passage.word(at) == "but"
-}
-
 // A condition covers the rest of its sentence.
 fn starts_condition(word: Str) -> Bool {
   word is "if" | "unless" | "once" | "when" | "whenever" | "whether" | "until" | "should"
@@ -154,37 +146,4 @@ pub fn is_answered_no(passage: Passage, mention: Mention) -> Bool {
     "not" => next == "yet" and passage.word(mention.end + 2) is not "picked" | "collected"
     else => false
   }
-}
-
-// Returns the word that leads up to a phrase, past any adverbs, or "" if punctuation does.
-pub fn lead_word(passage: Passage, first: Int) -> Str {
-  var at = first
-  while at > 0 and passage.gap_before(at) is " " | "'" {
-    at -= 1
-    if not is_adverb(passage.word(at)) { return passage.word(at) }
-  }
-
-  ""
-}
-
-// Recognizes a word that makes a statement of the phrase that it leads up to.
-pub fn asserts(word: Str) -> Bool {
-  word is "was" | "were" | "is" | "s" | "been" | "has" | "have" | "ve" | "we" | "as"
-}
-
-pub fn is_auxiliary(word: Str) -> Bool {
-  word is "is" | "are" | "was" | "were" | "has" | "have" | "had" | "will" | "could" | "should"
-    or word is "isn" | "wasn" | "hasn" | "couldn" | "won"
-    or is_contracted_denial(word)
-}
-
-pub fn is_adverb(word: Str) -> Bool {
-  word is "now" | "just" | "already" | "also" | "today" or word.ends_with("ly")
-}
-
-pub fn is_deadline(word: Str) -> Bool {
-  word.get(0) is some('0'..='9')
-    or word.ends_with("day")
-    or word is "tomorrow" | "tonight" | "noon" | "end"
-    or time.month_names.any(month => month.lower_ascii() == word)
 }

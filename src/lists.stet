@@ -1,6 +1,6 @@
 // Tells a list of parcels, which share a status, from parcels that are only in the same sentence.
-import ./hedges
 import ./passage { Passage }
+import ./vocabulary { is_auxiliary }
 
 // The words `from..end` stand between two tracking numbers.
 pub fn is_link(passage: Passage, from: Int, end: Int) -> Bool {
@@ -8,7 +8,7 @@ pub fn is_link(passage: Passage, from: Int, end: Int) -> Bool {
   has_details = passage.gap_before(from).has('(') or passage.word(from) is "for" | "to" | "from"
   for at in from..end {
     word = passage.word(at)
-    if hedges.is_auxiliary(word) or word is "not" | "but" { return false }
+    if is_auxiliary(word) or word is "not" | "but" { return false }
     if not (has_details or is_list_word(word)) { return false }
   }
 
@@ -28,6 +28,6 @@ pub fn has_own_verb(passage: Passage, end: Int, numbers_lead: Bool) -> Bool {
   if numbers_lead {
     word is "is" | "was" | "has"
   } else {
-    hedges.is_auxiliary(word) or word.ends_with("ed")
+    is_auxiliary(word) or word.ends_with("ed")
   }
 }

@@ -1,14 +1,15 @@
 // Recognizes what should have happened and didn't, as in "It was meant to have been delivered".
-import ./hedges
+import ./grammar { lead_of, starts_clause }
 import ./passage { Passage }
 import ./phrases { Mention }
+import ./vocabulary { is_auxiliary }
 
 // Recognizes the "have" of "should have", "ought to have" or the like.
 fn is_unmet(passage: Passage, at: Int) -> Bool {
   if passage.word(at) is not "have" | "ve" { return false }
-  lead = lead_of(passage, at)
+  lead = lead_of(passage, at, :loose) else return false
   if passage.word(lead) != "to" { return passage.word(lead) == "should" }
-  word = passage.word(lead_of(passage, lead))
+  word = passage.word(lead_of(passage, lead, :loose) else return false)
   word is "supposed" | "due" | "meant" | "ought" | "yet" | "was" | "were" | "going" | "set"
     or word is "planned" | "intended" | "promised" | "guaranteed" | "expected" | "scheduled"
 }
@@ -21,18 +22,11 @@ pub fn is_missed(passage: Passage, first: Int) -> Bool {
   for at in reverse max(first - words_in_reach, 0)..=first {
     word = passage.word(at)
     if at < first and is_unmet(passage, at) { return true }
-    if hedges.is_auxiliary(word) or word == "we" or hedges.starts_clause(passage, at) { break }
+    if is_auxiliary(word) or word == "we" or starts_clause(passage, at) { break }
     if passage.words.get(at - 1)?.sentence != passage.words[first].sentence { break }
   }
 
   false
-}
-
-// Returns the word before this one, past any adverbs. It may be on the line above.
-fn lead_of(passage: Passage, word: Int) -> Int {
-  var at = word - 1
-  while hedges.is_adverb(passage.word(at)) or passage.word(at) == "yesterday" { at -= 1 }
-  at
 }
 
 // Says whether the time that begins at `time` is when something should have happened. `mentions`
@@ -46,7 +40,7 @@ pub fn is_missed_time(passage: Passage, mentions: [Mention], time: Int) -> Bool 
   }
 
   for at in mention.end..=time {
-    if hedges.starts_clause(passage, at) { return false }
+    if starts_clause(passage, at) { return false }
   }
 
   is_missed(passage, mention.first)

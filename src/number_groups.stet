@@ -1,10 +1,10 @@
 // Makes one word of each number from the shipments file that's written in groups, as in "7749 1234
 // 5678". Then no group can pass for a year, and the sentence reads as it would without the spaces.
 import ./event_times { Postmark }
-import ./hedges { has_digit }
 import ./own_numbers { OwnNumbers }
 import ./passage { Passage }
 import ./tracking
+import ./vocabulary { has_digit, is_long_number }
 
 pub fn joined(take passage: Passage, own: OwnNumbers, postmark: Postmark) -> Passage {
   spelled = own.find_in_groups(passage)
@@ -30,7 +30,7 @@ pub fn joined(take passage: Passage, own: OwnNumbers, postmark: Postmark) -> Pas
 fn is_group(passage: Passage, at: Int, in_numbers: Set<Int>, postmark: Postmark) -> Bool {
   word = passage.word(at)
   if not has_digit(word) { return in_numbers.has(at) }
-  not (hedges.is_long_number(word) or is_order(passage, at) or is_in_date(passage, at, postmark))
+  not (is_long_number(word) or is_order(passage, at) or is_in_date(passage, at, postmark))
 }
 
 fn is_order(passage: Passage, at: Int) -> Bool {

@@ -1,6 +1,6 @@
 // The tracking numbers in the owner's shipments file, which an email needn't label.
-import ./hedges { has_digit }
 import ./passage { Passage }
+import ./vocabulary { has_digit, is_long_number }
 
 // They're in lower case, as a passage is.
 pub type OwnNumbers { sorted: List<Text> }
@@ -24,9 +24,7 @@ pub fn OwnNumbers.has(self, number: Str) -> Bool {
 pub fn OwnNumbers.is_at(self, passage: Passage, at: Int) -> Bool {
   if @sorted.is_empty() { return false }
   word = passage.word(at)
-  hedges.is_long_number(word)
-    and @first_with_prefix(word) == word
-    and is_detached(passage, at, at + 1)
+  is_long_number(word) and @first_with_prefix(word) == word and is_detached(passage, at, at + 1)
 }
 
 // Returns each run of several words, `first..end`, that spells one of the numbers.

@@ -1,5 +1,6 @@
 // An email's text, tidied and split into words and sentences so that it can be searched.
 import unicode
+import ./vocabulary { is_contracted_denial }
 
 pub data Word {
   start: Size,
@@ -110,10 +111,6 @@ const linking_words: List<Text> = [
   "a", "and", "are", "at", "be", "been", "being", "by", "for", "has", "have", "is", "never", "not",
   "of", "on", "the", "to", "was", "were", "will", "yet", "your",
 ]
-
-pub fn is_contracted_denial(word: Str) -> Bool {
-  word.ends_with("n't") or word is "wasnt" | "werent" | "isnt" | "hasnt" | "havent"
-}
 
 fn is_continued(line: Str, next: Str) -> Bool {
   last_word = line.split(' ').last() else ""

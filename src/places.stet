@@ -1,6 +1,6 @@
 // Recognizes a place in the middle of a report, which may part two things that belong together.
-import ./hedges
 import ./passage { Passage }
+import ./vocabulary { is_auxiliary }
 
 // A place, with any time after it, is seldom more words than this.
 pub const most_words = 14
@@ -13,7 +13,7 @@ pub fn is_place(passage: Passage, from: Int, end: Int) -> Bool {
     word = passage.word(at)
     if passage.words.get(at)?.sentence != passage.words.get(from - 1)?.sentence
         or passage.gap_before(at).has(';')
-        or hedges.is_auxiliary(word)
+        or is_auxiliary(word)
         or word.ends_with("ed")
         or word is "and" | "but" | "with" | "sent" | "according" | "thanks" | "due"
         or word is "transit" | "delivery" | "pickup" | "arriving" {

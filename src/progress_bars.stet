@@ -1,7 +1,8 @@
 // A progress bar shows every step up to "Delivered", however far the parcel has come.
-import ./hedges
+import ./grammar { lead_word }
 import ./marking { Marked }
 import ./phrases { Mention }
+import ./vocabulary { asserts }
 
 const fewest_steps = 3
 
@@ -49,5 +50,5 @@ fn opens_with_report(marked: Marked, steps: [Mention]) -> Bool {
   }
 
   steps.size > fewest_steps
-    and (top.state == :delayed or hedges.asserts(hedges.lead_word(marked.passage, top.first)))
+    and (top.state == :delayed or asserts(lead_word(marked.passage, top.first)))
 }

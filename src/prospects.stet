@@ -1,20 +1,21 @@
 // Recognizes a promise or a policy that's worded like a fact, such as "Delivered to your door by
 // Friday" or "Unclaimed parcels are returned to the sender".
-import ./hedges
+import ./grammar { lead_word, starts_clause }
 import ./passage { Passage }
 import ./phrases { Mention }
 import ./stamps
+import ./vocabulary { asserts, has_digit, is_deadline }
 
 // A subject or a place is seldom longer than this.
 const words_in_reach = 8
 
 // Only a journey's end is dropped, since "in transit for delivery by Friday" is a fact.
 pub fn is_prospect(passage: Passage, mention: Mention) -> Bool {
-  if not mention.state.is_final() or hedges.asserts(passage.word(mention.first)) { return false }
-  match hedges.lead_word(passage, mention.first) {
+  if not mention.state.is_final() or asserts(passage.word(mention.first)) { return false }
+  match lead_word(passage, mention.first) {
     "are" if not names_its_parcels(passage, mention) => true
     "is" | "are" | "s" => comes_later(passage, mention, is_present_tense: true)
-    lead => not hedges.asserts(lead) and comes_later(passage, mention, is_present_tense: false)
+    lead => not asserts(lead) and comes_later(passage, mention, is_present_tense: false)
   }
 }
 
@@ -22,7 +23,7 @@ fn names_its_parcels(passage: Passage, mention: Mention) -> Bool {
   for at in max(mention.first - words_in_reach, 0)..mention.first {
     word = passage.word(at)
     if passage.words[at].sentence == passage.words[mention.first].sentence
-        and (word is "your" | "the" | "they" | "these" | "both" or hedges.has_digit(word)) {
+        and (word is "your" | "the" | "they" | "these" | "both" or has_digit(word)) {
       return true
     }
   }
@@ -35,7 +36,7 @@ fn comes_later(passage: Passage, mention: Mention, is_present_tense: Bool) -> Bo
   for at in mention.end..min(mention.end + words_in_reach, passage.words.size) {
     word = passage.word(at)
     if passage.words[at].sentence != passage.words[mention.first].sentence
-        or hedges.starts_clause(passage, at)
+        or starts_clause(passage, at)
         or word == "and" {
       break
     }
@@ -52,7 +53,7 @@ fn starts_later_time(passage: Passage, at: Int) -> Bool {
   next = passage.word(at + 1)
   match passage.word(at) {
     "tomorrow" => true
-    "by" => hedges.is_deadline(next)
+    "by" => is_deadline(next)
     "next" => next is "day" | "week" | "month" | "working" | "business" or stamps.is_weekday(next)
     "in" | "within" => passage.word(at + 2) is "days" | "hours" | "business" | "working"
     else => false

@@ -1,7 +1,7 @@
 // A retraction is where a body takes a delivery back. This finds them, and works out which parcels
 // they're about. disputes.stet weighs them against the subject.
 import ./denials { Topic }
-import ./hedges
+import ./grammar { starts_clause }
 import ./lists
 import ./marking { Mark, Marked }
 import ./misses
@@ -55,7 +55,7 @@ fn find_in_sentence(passage: Passage, start: Int, end: Int) -> List<Retraction> 
   var is_supposed = false, is_after_when = false
   for at in start..end {
     word = passage.word(at)
-    opens_clause = at == start or hedges.starts_clause(passage, at)
+    opens_clause = at == start or starts_clause(passage, at)
     if opens_clause { is_after_when = false }
     if word == "but" { is_supposed = false }
     if word is "when" | "whenever" { is_after_when = true }

@@ -1,6 +1,6 @@
 // Groups the numbers, statuses and times in a text by the sentence or row that they're in.
 import ./event_times { Postmark, When }
-import ./hedges
+import ./grammar { lead_word }
 import ./lists
 import ./lone_statuses
 import ./marking { Mark, Marked, is_alone }
@@ -114,7 +114,7 @@ fn starts_part(passage: Passage, marks: [Mark], last: Int, index: Int, numbers_l
   (previous, mark) = (marks[last], marks[index])
   if not mark.is_number() {
     // In "and we delivered B", the parcel comes after its status.
-    has_object = hedges.lead_word(passage, mark.first) is "we" | "have" | "ve"
+    has_object = lead_word(passage, mark.first) is "we" | "have" | "ve"
       and marks.get(index + 1) is some(next)
       and next.is_number()
       and passage.gap_before(mark.end) == " "

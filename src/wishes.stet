@@ -1,8 +1,9 @@
 // Tells "have it delivered", which is a wish or a promise, from "have delivered it". In a wish, an
 // object stands between the two words.
-import ./hedges
+import ./grammar { lead_word }
 import ./passage { Passage }
 import ./phrases { Mention }
+import ./vocabulary { asserts, is_adverb }
 
 // Only a journey's end is dropped, since "we have it ready for pickup" is a fact.
 pub fn without_wishes(passage: Passage, mentions: [Mention]) -> List<Mention> {
@@ -32,10 +33,10 @@ fn wish_at(passage: Passage, at: Int) -> Wish? {
   word = passage.word(at)
   if word is "expect" | "promise" | "guarantee" { return :we_have }
   if word is not "have" | "has" | "had" | "having" { return none }
-  if word is "have" | "having" and not is_subject(hedges.lead_word(passage, at)) { return :to_have }
+  if word is "have" | "having" and not is_subject(lead_word(passage, at)) { return :to_have }
 
   var next = at + 1
-  while hedges.is_adverb(passage.word(next)) { next += 1 }
+  while is_adverb(passage.word(next)) { next += 1 }
   if is_participle(passage.word(next)) { none } else { :we_have }
 }
 
@@ -56,6 +57,5 @@ fn Wish.ends_before(self, passage: Passage, at: Int) -> Bool {
 
 // A phrase such as "was returned" has a verb of its own.
 fn is_asserted(passage: Passage, mention: Mention) -> Bool {
-  hedges.asserts(hedges.lead_word(passage, mention.first))
-    or hedges.asserts(passage.word(mention.first))
+  asserts(lead_word(passage, mention.first)) or asserts(passage.word(mention.first))
 }
