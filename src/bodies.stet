@@ -6,6 +6,7 @@ import ./grammar { lead_word }
 import ./histories
 import ./last_scans
 import ./marking { Mark, Marked }
+import ./parcel_words { parcel_word }
 import ./passage { Passage }
 import ./phrases { Phrasebook }
 import ./progress_bars
@@ -100,7 +101,7 @@ fn drop_slogans(edit marked: Marked) {
 fn is_slogan(passage: Passage, mark: Mark) -> Bool {
   if mark.meaning is not :status(:delivered) { return false }
   lead = lead_word(passage, mark.first)
-  not (asserts(lead) or lead is "" | "parcel" | "package" | "item" | "shipment" | "status")
+  not (asserts(lead) or lead is "" | "status" or parcel_word(lead)?.in_report == true)
 }
 
 // A "Last updated" line is about a privacy notice or the like, unless it's next to a status.

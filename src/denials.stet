@@ -1,6 +1,7 @@
 // Recognizes the words that say a parcel wasn't delivered. That's narrower than a hedge, which
 // only makes a phrase doubtful: a denial's "not" has to be about the delivery itself.
 import ./hedges
+import ./parcel_words { parcel_word }
 import ./passage { Passage }
 import ./phrases { Mention }
 import ./vocabulary { has_digit, is_adverb, is_auxiliary, is_contracted_denial, is_long_number }
@@ -12,7 +13,8 @@ const words_in_reach = 8
 pub type Topic = unknown | a_parcel | other_things
 
 fn names_a_parcel(word: Str) -> Bool {
-  word is "it" | "parcel" | "package" | "item" | "order" | "shipment" or is_long_number(word)
+  if parcel_word(word) is some(noun) { return noun.in_denial and not noun.is_plural }
+  word == "it" or is_long_number(word)
 }
 
 pub fn topic_at(passage: Passage, at: Int) -> Topic? {
@@ -21,7 +23,7 @@ pub fn topic_at(passage: Passage, at: Int) -> Topic? {
     return if before == "any" { :other_things } else { :a_parcel }
   }
 
-  if word is "parcels" | "packages" | "items" | "orders" | "shipments" {
+  if parcel_word(word) is some(noun) and noun.in_denial and noun.is_plural {
     is_particular = before is "my" | "our" | "your" | "the" | "these" | "both"
       or passage.word(at + 1) is "were" | "weren" | "have" | "haven"
     return if is_particular { :a_parcel } else { :other_things }
@@ -102,8 +104,9 @@ fn is_negation(passage: Passage, at: Int) -> Bool {
 fn can_follow_negation(word: Str) -> Bool {
   is_adverb(word)
     or is_auxiliary(word)
-    or names_a_parcel(word)
+    or is_long_number(word)
+    or parcel_word(word)?.after_not == true
     or word.ends_with("ed")
     or word is "yet" | "ever" | "even" | "be" | "been" | "being" | "get" | "got" | "able" | "to"
-    or word is "of" | "my" | "your" | "the" | "them" | "parcels" | "packages" | "up" | "or"
+    or word is "of" | "my" | "your" | "the" | "it" | "them" | "up" | "or"
 }

@@ -2,6 +2,7 @@
 // parcel, a day, a time or a place, as in "We delivered it today in Leeds to the sender".
 import time
 import ./event_times { Found }
+import ./parcel_words { parcel_word }
 import ./passage { Passage }
 import ./phrases { Mention }
 import ./places
@@ -93,12 +94,10 @@ fn helps_name_parcel(passage: Passage, at: Int) -> Bool {
   (before, next) = (passage.word(at - 1), passage.word(at + 1))
   match passage.word(at) {
     "it" | "them" | "both" | "all" | "tracking" | "number" | "numbers" | "no" | "id" => true
-    "parcel" | "package" | "item" | "order" | "shipment" | "consignment" => true
-    "parcels" | "packages" | "items" | "orders" | "shipments" | "consignments" => true
     "with" => next is "tracking" | "number" or passage.word(at + 2) is "tracking" | "number"
     "and" =>
       is_long_number(before) and (is_long_number(next) or is_long_number(passage.word(at + 2)))
-    word => has_digit(word)
+    word => parcel_word(word) is not none or has_digit(word)
   }
 }
 

@@ -1,4 +1,5 @@
 // Tells a list of parcels, which share a status, from parcels that are only in the same sentence.
+import ./parcel_words { parcel_word }
 import ./passage { Passage }
 import ./vocabulary { is_auxiliary }
 
@@ -17,7 +18,8 @@ pub fn is_link(passage: Passage, from: Int, end: Int) -> Bool {
 
 fn is_list_word(word: Str) -> Bool {
   word is "and" | "or" | "also" | "your" | "tracking" | "number" | "no" | "nr" | "id" | "code"
-    or word is "parcel" | "package" | "item" | "shipment" | "consignment" | "waybill" | "awb"
+    or word is "waybill" | "awb"
+    or parcel_word(word)?.in_list == true
 }
 
 // Says whether a verb after the number that ends at `end` is about that parcel alone, as in "We

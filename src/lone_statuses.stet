@@ -1,6 +1,7 @@
 // In an email about several parcels, a status that stands alone on its line may be about the number
 // above it, or may be a heading over the one below.
 import ./marking { Mark }
+import ./parcel_words { parcel_word }
 import ./passage { Passage }
 import ./sections { Section }
 import ./statements { Statement }
@@ -26,7 +27,8 @@ fn are_trimmings(passage: Passage, first: Int, end: Int) -> Bool {
   for at in first..end {
     word = passage.word(at)
     if not (word.to_int() is not none
-        or word is "on" | "today" | "parcels" | "packages" | "items" | "shipments" | "orders") {
+        or word is "on" | "today"
+        or parcel_word(word)?.in_heading == true) {
       return false
     }
   }

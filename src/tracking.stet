@@ -3,6 +3,7 @@
 // the shipments file has them.
 import time
 import ./own_numbers { OwnNumbers }
+import ./parcel_words { parcel_word }
 import ./passage { Passage }
 
 // `number` is in capitals, without spaces or hyphens. It was written as the words `first..end`.
@@ -187,8 +188,8 @@ fn is_labeled(passage: Passage, at: Int) -> Bool {
   }
 
   if passage.word(before) is "number" | "numbers" | "no" | "nr" { before -= 1 }
-  passage.word(before) is "tracking" | "waybill" | "awb" | "consignment" | "parcel" | "parcels"
-    | "package" | "packages" | "shipment" | "shipments"
+  label = passage.word(before)
+  label is "tracking" | "waybill" | "awb" or parcel_word(label)?.is_label == true
 }
 
 // A list's numbers are alike, which tells them from a phone number on the line below.
