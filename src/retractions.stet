@@ -1,8 +1,8 @@
 // A retraction is where a body takes a delivery back. This finds them, and works out which parcels
 // they're about. disputes.stet weighs them against the subject.
 import ./denials { Topic }
+import ./enumerations
 import ./grammar { starts_clause }
-import ./lists
 import ./marking { Mark, Marked }
 import ./misses
 import ./passage { Passage }
@@ -156,6 +156,6 @@ fn number_meant(passage: Passage, numbers: [Mark], last_word: Int) -> Int? {
     and after.first > last_word
     and passage.gap_before(last_word + 1) is " " | ": "
     and passage.word(last_word + 1) != "and"
-    and lists.is_link(passage, last_word + 1, after.first)
+    and enumerations.is_link(passage, last_word + 1, after.first)
   if has_object { near.last()?.first } else { near.first()?.first }
 }

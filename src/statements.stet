@@ -1,7 +1,7 @@
 // Groups the numbers, statuses and times in a text by the sentence or row that they're in.
+import ./enumerations
 import ./event_times { Postmark, When }
 import ./grammar { lead_word }
-import ./lists
 import ./lone_statuses
 import ./marking { Mark, Marked, is_alone }
 import ./passage { Passage }
@@ -119,14 +119,14 @@ fn starts_part(passage: Passage, marks: [Mark], last: Int, index: Int, numbers_l
       and next.is_number()
       and passage.gap_before(mark.end) == " "
       and passage.word(mark.end) != "and"
-      and lists.is_link(passage, mark.end, next.first)
+      and enumerations.is_link(passage, mark.end, next.first)
     return has_object or not numbers_lead
   }
 
   if marks[last..index].any(between => between.meaning is :status(_)) { return true }
   if previous.meaning == mark.meaning { return false }
-  not lists.is_link(passage, previous.end, mark.first)
-    or lists.has_own_verb(passage, mark.end, numbers_lead)
+  not enumerations.is_link(passage, previous.end, mark.first)
+    or enumerations.has_own_verb(passage, mark.end, numbers_lead)
 }
 
 // Recognizes the time in "and on 5 January B was delivered".

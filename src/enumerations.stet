@@ -1,4 +1,5 @@
-// Tells a list of parcels, which share a status, from parcels that are only in the same sentence.
+// Tells an enumeration such as "A and B", whose parcels share a status, from parcels that are only
+// in the same sentence.
 import ./parcel_words { parcel_word }
 import ./passage { Passage }
 import ./vocabulary { is_auxiliary }
