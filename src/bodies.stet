@@ -8,9 +8,9 @@ import ./last_scans
 import ./marking { Mark, Marked }
 import ./parcel_words { parcel_word }
 import ./passage { Passage }
-import ./phrases { Phrasebook }
 import ./progress_bars
 import ./retractions { Retracted }
+import ./search_terms { SearchTerms }
 import ./sightings { Doubt }
 import ./statements { Statement, parcels_in }
 import ./strays
@@ -29,14 +29,14 @@ pub data Body {
 pub fn read_best(
   email: Email,
   subject: [Statement],
-  phrasebook: Phrasebook,
+  terms: SearchTerms,
   postmark: Postmark,
 ) -> Body {
   var best = Body {}, retracted = Retracted {}, last_scan: When? = none
   for version in email.bodies {
     so_far = usefulness(subject, best.statements)
     if so_far == :complete { break }
-    body = read(version, subject, phrasebook, postmark)
+    body = read(version, subject, terms, postmark)
     retracted.add(body.retracted)
     last_scan = last_scan else body.last_scan
     if Int(usefulness(subject, body.statements)) > Int(so_far) { best = body }
@@ -61,18 +61,18 @@ fn usefulness(subject: [Statement], body: [Statement]) -> Usefulness {
   }
 }
 
-fn read(text: Str, subject: [Statement], phrasebook: Phrasebook, postmark: Postmark) -> Body {
-  var marked = Marked(Passage(text), phrasebook, postmark)
+fn read(text: Str, subject: [Statement], terms: SearchTerms, postmark: Postmark) -> Body {
+  var marked = Marked(Passage(text), terms, postmark)
   if names_one_other_state(subject) {
     bars = progress_bars.find_all(marked)
     if not bars.is_empty() {
-      marked = Marked(marked.passage.without(bars), phrasebook, postmark)
+      marked = Marked(marked.passage.without(bars), terms, postmark)
     }
   }
 
   found = retractions.find_all(marked)
   named = subject.flat_map(statement => statement.numbers)
-  set_aside = strays.set_aside(edit marked, found, named, phrasebook.own_numbers)
+  set_aside = strays.set_aside(edit marked, found, named, terms.own_numbers)
   if casts_doubt(subject) { drop_slogans(edit marked) }
   drop_footer_times(edit marked)
   Body {

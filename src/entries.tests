@@ -1,7 +1,6 @@
 import zone { Zone }
 import ./email { Email }
-import ./helpers { day }
-import ./phrases { Phrasebook }
+import ./helpers { built_in_terms, day }
 import ./shipments { Shipment }
 
 table Status | phrase: Str {
@@ -19,18 +18,18 @@ fn mail(status: Status, dated: Int, sent: Int) -> Email {
 
 // Rule 5, tried on every small mailbox. The notice is the latest email, and may have any date.
 test "a delay notice never takes a parcel off the stuck list" {
-  phrasebook = Phrasebook()
+  terms = built_in_terms()
   var shipments = Shipments(), merger = Merger(day(4))
   closed = each(none, day(1))
   shipments.add("11111111", Shipment { orders: Set(), shipped: day(each(0, 3)), closed })
   for sent in [0, each(2, 3)] {
     if each(true, false) {
-      merger.add(mail(each(Status.all), sent, sent), phrasebook, Zone.new_utc())
+      merger.add(mail(each(Status.all), sent, sent), terms, Zone.new_utc())
     }
   }
 
   was_stuck = is_stuck(merger, shipments)
-  merger.add(mail(:delayed, each(0..=4), 4), phrasebook, Zone.new_utc())
+  merger.add(mail(:delayed, each(0..=4), 4), terms, Zone.new_utc())
   expect is_stuck(merger, shipments) or not was_stuck
 }
 

@@ -6,6 +6,7 @@ import ./email as emails { Email }
 import ./main
 import ./own_numbers { OwnNumbers }
 import ./phrases { Phrasebook }
+import ./search_terms { SearchTerms }
 import ./updates { Reading }
 
 pub const ups_a = "1Z999AA10123456784"
@@ -22,11 +23,13 @@ pub fn email_with(subject: Str, bodies: List<Text>) -> Email {
   Email { sender: "", subject, sent: time.parse("2027-01-06T12:00:00Z"), bodies, damage: none }
 }
 
-// `numbers` are those of the shipments file.
+// The built-in phrases, and these numbers from a shipments file.
+pub fn built_in_terms(numbers: [Text] = []) -> SearchTerms {
+  SearchTerms { phrasebook: Phrasebook(), own_numbers: OwnNumbers(numbers) }
+}
+
 pub fn reading_of(mail: Email, numbers: [Text] = []) -> Reading {
-  var phrasebook = Phrasebook()
-  phrasebook.own_numbers = OwnNumbers(numbers)
-  updates.read(mail, phrasebook, Zone.new_utc())
+  updates.read(mail, built_in_terms(numbers), Zone.new_utc())
 }
 
 // Sums up a reading, with a line for each update and then for each problem.

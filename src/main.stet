@@ -15,6 +15,7 @@ import ./own_numbers { OwnNumbers }
 import ./phrase_file
 import ./phrases { Phrasebook }
 import ./report { Report }
+import ./search_terms { SearchTerms }
 import ./shipment_file { ShipmentFile }
 import ./shipments { Shipments }
 import ./tracking
@@ -86,19 +87,14 @@ fn load_shipments(given: cli.File?, now: Moment, local: Zone) -> ShipmentFile {
   }
 }
 
-fn merge_mailbox(
-  mailbox: cli.FileOrDash,
-  phrasebook: Phrasebook,
-  now: Moment,
-  local: Zone,
-) -> Merger {
+fn merge_mailbox(mailbox: cli.FileOrDash, terms: SearchTerms, now: Moment, local: Zone) -> Merger {
   var input = io.reader_or_stdin(mailbox.path()), messages = mbox.Reader.new(), merger = Merger(now)
   messages.max_message_bytes = Size.largest()  // One huge email mustn't cost the whole report.
   var is_first = true
   while messages.next(() => input.next()) is some(message) {
     // Any email can have the header that marks a folder's own data, but that data only comes first.
     if not (is_first and message.is_folder_data()) {
-      merger.add(email.decode(message, local), phrasebook, local)
+      merger.add(email.decode(message, local), terms, local)
     }
 
     is_first = false
@@ -129,9 +125,12 @@ fn run(options: Options) -> Text {
   now = current_time(options.now, local)
   since = since_time(options.since, now, local)
   file = load_shipments(options.shipments, now, local)
-  var phrasebook = load_phrasebook(options.phrases)
-  phrasebook.own_numbers = OwnNumbers(file.shipments.by_number.keys())
-  merger = merge_mailbox(options.mailbox, phrasebook, now, local) catch e {
+  terms = SearchTerms {
+    phrasebook: load_phrasebook(options.phrases),
+    own_numbers: OwnNumbers(file.shipments.by_number.keys()),
+  }
+
+  merger = merge_mailbox(options.mailbox, terms, now, local) catch e {
     fail BadInput { message: "can't read the mailbox: {e}" }
   }
 

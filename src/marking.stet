@@ -4,9 +4,10 @@ import ./hedges
 import ./misses
 import ./number_groups
 import ./passage { Passage }
-import ./phrases { Mention, Phrasebook }
+import ./phrases { Mention }
 import ./prospects
 import ./recipients
+import ./search_terms { SearchTerms }
 import ./states { State }
 import ./tracking
 
@@ -32,11 +33,11 @@ pub data Marked {
   depot_deliveries: List<Int>,  // The last word of each delivery to a place of the carrier's.
 }
 
-pub fn Marked.new(take written: Passage, phrasebook: Phrasebook, postmark: Postmark) -> Marked {
-  passage = number_groups.joined(written, phrasebook.own_numbers, postmark)
+pub fn Marked.new(take written: Passage, terms: SearchTerms, postmark: Postmark) -> Marked {
+  passage = number_groups.joined(written, terms.own_numbers, postmark)
   times = event_times.find_all(passage, postmark)
-  mentions = phrasebook.find_all(passage)
-    .map(found => recipients.with_recipient(passage, found, times, phrasebook))
+  mentions = terms.phrasebook.find_all(passage)
+    .map(found => recipients.with_recipient(passage, found, times, terms.phrasebook))
   var facts = List<Mention>(), depot_deliveries = List<Int>()
   for fact in hedges.facts_among(passage, mentions) {
     if not recipients.stays_with_carrier(passage, fact, times) {
@@ -47,7 +48,7 @@ pub fn Marked.new(take written: Passage, phrasebook: Phrasebook, postmark: Postm
   }
 
   real_times = times.filter(time => not misses.is_missed_time(passage, mentions, time.first))
-  marks = marks_in(passage, tracking.find_all(passage, phrasebook.own_numbers), facts, real_times)
+  marks = marks_in(passage, tracking.find_all(passage, terms.own_numbers), facts, real_times)
   withheld = withheld_by_sentence(passage, mentions, facts)
   policies = mentions.filter(mention => prospects.is_prospect(passage, mention))
   understood = Set.of(policies.map(mention => passage.words[mention.first].sentence))

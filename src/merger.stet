@@ -4,7 +4,7 @@ import ./contents { may_deliver }
 import ./email { Email }
 import ./journey { Journey, Step }
 import ./ledger { Ledger }
-import ./phrases { Phrasebook }
+import ./search_terms { SearchTerms }
 import ./tellings { Tellings }
 import ./timeline { Event }
 import ./updates { Problem, Reading, Update }
@@ -55,8 +55,8 @@ pub fn Merger.new(now: Moment) -> Merger {
 }
 
 // Call this in the order of the mailbox.
-pub fn Merger.add(edit self, email: Email, phrasebook: Phrasebook, local: Zone) {
-  spec said = updates.read(email, phrasebook, local)
+pub fn Merger.add(edit self, email: Email, terms: SearchTerms, local: Zone) {
+  spec said = updates.read(email, terms, local)
   spec number = (old @sources).size + 1
 
   claim @sources
@@ -85,7 +85,7 @@ pub fn Merger.add(edit self, email: Email, phrasebook: Phrasebook, local: Zone) 
   claim every parcel: Text {
     every event: Event {
       if @ledger.holds(parcel, event) and event.email == number and event.state == :delivered {
-        updates.contents_of(email, phrasebook, local) is some(found)
+        updates.contents_of(email, terms, local) is some(found)
           and may_deliver(found, said.updates, parcel, event.time)
       }
     }
@@ -93,7 +93,7 @@ pub fn Merger.add(edit self, email: Email, phrasebook: Phrasebook, local: Zone) 
 
   @sources.push(Source { sender: email.sender, subject: email.subject, sent: email.sent })
   position = @sources.size
-  reading = updates.read(email, phrasebook, local)
+  reading = updates.read(email, terms, local)
   @tellings.record(reading.updates, email.sent)
   for at, problem in reading.problems {
     invariant every done in reading.problems[..at] { @has_note(number, :unread(done)) }

@@ -1,13 +1,13 @@
-import ./helpers { day }
+import ./helpers { built_in_terms, day }
 
 // Merges emails, each a day and a subject, on day 10.
 fn merged(emails: [(Int, Str)]) -> Merger {
-  phrasebook = Phrasebook()
+  terms = built_in_terms()
   var merger = Merger(day(10))
   for (sent, subject) in emails {
     merger.add(
       Email { sender: "", subject, sent: day(sent), bodies: [], damage: none },
-      phrasebook,
+      terms,
       Zone.new_utc(),
     )
   }

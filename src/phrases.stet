@@ -1,6 +1,5 @@
 // Finds every carrier's status phrases in one pass over a passage.
 import extra/multi_search
-import ./own_numbers { OwnNumbers }
 import ./passage { Passage }
 import ./states { State }
 import ./wording
@@ -11,12 +10,7 @@ pub data Phrase { text: Text, state: State? }
 // The words `first..end` are a phrase for this state.
 pub data Mention { state: State, first: Int, end: Int }
 
-// What to look for in every email.
-pub type Phrasebook {
-  phrases: List<Phrase>,
-  searcher: multi_search.Searcher,
-  pub own_numbers: OwnNumbers,
-}
+pub type Phrasebook { phrases: List<Phrase>, searcher: multi_search.Searcher }
 
 pub fn Phrasebook.new() -> Phrasebook {
   Phrasebook.with_own([]) else panic("the built-in phrases are few, and none is empty")
@@ -32,7 +26,7 @@ pub fn Phrasebook.with_own(own: [Phrase]) -> Phrasebook? {
 
   needles = phrases.map(phrase => phrase.text.bytes)
   searcher = try multi_search.compile(needles, :overlapping, ignore_case: false)
-  Phrasebook { phrases, searcher, own_numbers: OwnNumbers([]) }
+  Phrasebook { phrases, searcher }
 }
 
 data Match { first: Int, end: Int, phrase: Int }

@@ -1,10 +1,11 @@
 import zone { Zone }
 import ./event_times { Postmark }
+import ./helpers { built_in_terms }
 import ./statements
 
 fn facts(text: Str) -> List<State> {
   local = Zone.new_utc()
-  statements.read(text, Phrasebook(), Postmark { sent: Moment.epoch(), offset: none, local })
+  statements.read(text, built_in_terms(), Postmark { sent: Moment.epoch(), offset: none, local })
     .flat_map(statement => statement.statuses.map(status => status.state))
 }
 

@@ -5,7 +5,7 @@ import ./grammar { lead_word }
 import ./lone_statuses
 import ./marking { Mark, Marked, is_alone }
 import ./passage { Passage }
-import ./phrases { Phrasebook }
+import ./search_terms { SearchTerms }
 import ./states { State }
 
 pub data Status {
@@ -36,8 +36,8 @@ pub data Statement {
 pub fn Statement.has_number(self) -> Bool { not @numbers.is_empty() }
 pub fn Statement.has_status(self) -> Bool { not @statuses.is_empty() }
 
-pub fn read(text: Str, phrasebook: Phrasebook, postmark: Postmark) -> List<Statement> {
-  group(Marked(Passage(text), phrasebook, postmark))
+pub fn read(text: Str, terms: SearchTerms, postmark: Postmark) -> List<Statement> {
+  group(Marked(Passage(text), terms, postmark))
 }
 
 pub fn group(marked: Marked) -> List<Statement> {

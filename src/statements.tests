@@ -1,5 +1,6 @@
 import time
 import zone { Zone }
+import ./helpers { built_in_terms }
 
 fn When.shown(self) -> Text {
   if self is :at(moment, _) { zone.format("@%d %H:%M", moment) } else { "@forecast" }
@@ -9,7 +10,7 @@ fn When.shown(self) -> Text {
 fn shown(text: Str) -> List<Text> {
   local = Zone.new_utc()
   sent = time.parse("2027-01-06T12:00:00Z") else panic("that's a time")
-  read(text, Phrasebook(), Postmark { sent, offset: none, local })
+  read(text, built_in_terms(), Postmark { sent, offset: none, local })
     .map(statement => {
       var parts = copy statement.numbers
       for status in statement.statuses {

@@ -3,16 +3,16 @@ import ./contents {
   gives_another_state, marks_its_returns, names_only_a_delay, names_only_other_states,
 }
 import ./event_times { Postmark }
-import ./phrases { Phrasebook }
+import ./search_terms { SearchTerms }
 import ./sections
 import ./sightings { Doubt }
 import ./statements { Statement, parcels_in }
 
 // If the subject announces a return, that's the delivery that the body tells of.
-pub fn read(text: Str, phrasebook: Phrasebook, postmark: Postmark) -> List<Statement> {
+pub fn read(text: Str, terms: SearchTerms, postmark: Postmark) -> List<Statement> {
   claim marks_its_returns(result)
 
-  var subject = statements.read(text, phrasebook, postmark)
+  var subject = statements.read(text, terms, postmark)
   for edit statement in subject {
     for edit status in statement.statuses { status.is_delivery_back = status.state == :returned }
   }

@@ -12,7 +12,7 @@ import ./email { Email }
 import ./event_times { Postmark, When }
 import ./last_scans
 import ./passage { Passage }
-import ./phrases { Phrasebook }
+import ./search_terms { SearchTerms }
 import ./sightings {
   Account, Sighting, Sightings, could_date, could_date_a_delivery, reports_delivery_back,
 }
@@ -32,33 +32,33 @@ pub type Problem =
 
 pub data Reading { updates: List<Update> = [], problems: List<Problem> = [] }
 
-pub fn read(email: Email, phrasebook: Phrasebook, local: Zone) -> Reading {
+pub fn read(email: Email, terms: SearchTerms, local: Zone) -> Reading {
   // No email is passed over in silence.
   claim not result.updates.is_empty() or not result.problems.is_empty()
   claim every update in result.updates {
-    contents_of(email, phrasebook, local) is some(found)
+    contents_of(email, terms, local) is some(found)
       and (update.state != :delivered
         or may_deliver(found, result.updates, update.parcel, update.time))
   }
 
   claim every update in result.updates {
-    contents_of(email, phrasebook, local) is some(found) and respects_delay(found, update)
+    contents_of(email, terms, local) is some(found) and respects_delay(found, update)
   }
 
-  var reading = contents_of(email, phrasebook, local).map(found => read_contents(found))
+  var reading = contents_of(email, terms, local).map(found => read_contents(found))
     else Reading { problems: [:no_date] }
   if email.damage is some(damage) { reading.problems.push(:damaged(damage)) }
   reading
 }
 
 // Returns none if the email has no date, since its times can't be read without one.
-pub fn contents_of(email: Email, phrasebook: Phrasebook, local: Zone) -> Contents? {
+pub fn contents_of(email: Email, terms: SearchTerms, local: Zone) -> Contents? {
   claim if result is some(found) { marks_its_returns(found.subject) }
 
   sent = try email.sent
   postmark = Postmark { sent, offset: email.offset, local }
-  subject = subjects.read(email.subject, phrasebook, postmark)
-  var body = bodies.read_best(email, subject, phrasebook, postmark)
+  subject = subjects.read(email.subject, terms, postmark)
+  var body = bodies.read_best(email, subject, terms, postmark)
   body.last_scan = body.last_scan else last_scans.find(Passage(email.subject), postmark)
   Contents { subject, body, sent }
 }
