@@ -9,7 +9,12 @@ pub data Step {
   is_progress: Bool,
 }
 
-pub data Journey { steps: List<Step>, state: State, last_progress: Moment }
+// An unfinished parcel's wait depends on more than its timeline, so waits.stet works that out.
+pub data Journey {
+  steps: List<Step>,
+  state: State,
+  finished_at: Moment?,  // When it was first delivered or returned.
+}
 
 // The first event may have any state, since the mailbox can begin partway through a journey.
 pub spec fn state_after(events: [Event]) -> State? {
@@ -61,12 +66,15 @@ pub fn replay(events: [Event]) -> Journey {
 
   claim every at, step in result.steps { step.is_progress == made_progress(events, at) }
   claim state_after(events) == result.state
-  claim is_last_progress(events, events.size, result.last_progress)
 
-  // Neither the state nor the time of the last progress comes from a flagged event.
+  // Finishing is a journey's last progress.
+  claim (result.finished_at is not none) == (result.state is :delivered | :returned)
+  claim if result.finished_at is some(time) { is_last_progress(events, events.size, time) }
+
+  // Neither the state nor the time that it finished comes from a flagged event.
   claim any step in result.steps { step.flagged_in is none and step.event.state == result.state }
-  claim any step in result.steps {
-    step.flagged_in is none and step.event.time == result.last_progress
+  claim if result.finished_at is some(time) {
+    any step in result.steps { step.flagged_in is none and step.event.time == time }
   }
 
   // Once a parcel has been delivered or returned, nothing undoes that.
@@ -95,5 +103,5 @@ pub fn replay(events: [Event]) -> Journey {
     }
   }
 
-  Journey { steps, state, last_progress }
+  Journey { steps, state, finished_at: if state.is_final() { last_progress } else { none } }
 }

@@ -93,7 +93,7 @@ fn Report.journey_cells(self, journey: Journey, wait: Wait) -> List<Text> {
   latest = journey.steps.last_where(step => step.flagged_in is none)
     else panic("a parcel's state comes from one of its steps")
   carrier = @merger.source(latest.event.email).sender
-  if journey.state.is_final() { return [@time(journey.last_progress), carrier] }
+  if journey.finished_at is some(finished) { return [@time(finished), carrier] }
   [journey.state.label, @wait_text(wait), carrier]
 }
 
