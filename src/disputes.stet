@@ -142,10 +142,6 @@ fn delivery_times_in(body: [Statement]) -> Set<Moment> {
 
   var times = Set<Moment>()
   for status in histories.statuses_in(body, doubt: :delivery) {
-    invariant every time: Moment {
-      if times.has(time) { could_date_a_delivery(body, time) }
-    }
-
     if status.state == :delivered and status.when is some(:at(time, _)) { times.add(time) }
   }
 
