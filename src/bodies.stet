@@ -11,7 +11,6 @@ import ./passage { Passage }
 import ./progress_bars
 import ./retractions { Retracted }
 import ./search_terms { SearchTerms }
-import ./sightings { Doubt }
 import ./statements { Statement, parcels_in }
 import ./strays
 import ./subjects { casts_doubt, doubt_from, names_one_other_state }
@@ -49,7 +48,8 @@ pub fn read_best(
 type Usefulness = empty | times_only | number_only | status_only | complete
 
 fn usefulness(subject: [Statement], body: [Statement]) -> Usefulness {
-  doubt = if parcels_in(subject + body).size <= 1 { doubt_from(subject) } else { Doubt.nothing }
+  var doubt = doubt_from(subject)
+  if doubt != :nothing and parcels_in(subject + body).size > 1 { doubt = :nothing }
   match (
     body.any(statement => statement.has_number()),
     not histories.statuses_in(body, doubt).is_empty(),

@@ -18,18 +18,27 @@ fn names_a_parcel(word: Str) -> Bool {
 }
 
 pub fn topic_at(passage: Passage, at: Int) -> Topic? {
-  (before, word) = (passage.word(at - 1), passage.word(at))
-  if names_a_parcel(word) {
-    return if before == "any" { :other_things } else { :a_parcel }
+  word = passage.word(at)
+  if parcel_word(word) is some(noun) and noun.in_denial {
+    return if noun.is_plural {
+      topic_of_plural(passage, at)
+    } else {
+      topic_of_singular(passage, at)
+    }
   }
 
-  if parcel_word(word) is some(noun) and noun.in_denial and noun.is_plural {
-    is_particular = before is "my" | "our" | "your" | "the" | "these" | "both"
-      or passage.word(at + 1) is "were" | "weren" | "have" | "haven"
-    return if is_particular { :a_parcel } else { :other_things }
-  }
-
+  if word == "it" or is_long_number(word) { return topic_of_singular(passage, at) }
   if word is "email" | "emails" | "message" | "messages" { :other_things } else { none }
+}
+
+fn topic_of_singular(passage: Passage, at: Int) -> Topic {
+  if passage.word(at - 1) == "any" { :other_things } else { :a_parcel }
+}
+
+fn topic_of_plural(passage: Passage, at: Int) -> Topic {
+  is_particular = passage.word(at - 1) is "my" | "our" | "your" | "the" | "these" | "both"
+    or passage.word(at + 1) is "were" | "weren" | "have" | "haven"
+  if is_particular { :a_parcel } else { :other_things }
 }
 
 // Recognizes the end of "It shows as delivered, but it wasn't".

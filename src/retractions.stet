@@ -22,7 +22,7 @@ pub fn find_all(marked: Marked) -> List<Retraction> {
   for sentence in passage.words.chunks_by(word => word.sentence) {
     end = start + sentence.size
     if has_verb(passage.text[sentence[0].start..sentence[sentence.size - 1].end]) {
-      found.append(find_in_sentence(passage, start, end_of_statement(passage, start, end)))
+      add_sentence(edit found, passage, start, end_of_statement(passage, start, end))
     }
 
     start = end
@@ -50,8 +50,8 @@ fn end_of_statement(passage: Passage, start: Int, end: Int) -> Int {
   start
 }
 
-fn find_in_sentence(passage: Passage, start: Int, end: Int) -> List<Retraction> {
-  var found = List<Retraction>(), topic = Topic.unknown, has_said_delivered = false
+fn add_sentence(edit found: List<Retraction>, passage: Passage, start: Int, end: Int) {
+  var topic = Topic.unknown, has_said_delivered = false
   var is_supposed = false, is_after_when = false
   for at in start..end {
     word = passage.word(at)
@@ -75,8 +75,6 @@ fn find_in_sentence(passage: Passage, start: Int, end: Int) -> List<Retraction> 
       }
     }
   }
-
-  found
 }
 
 // A supposition lasts until a "but".

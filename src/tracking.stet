@@ -5,6 +5,7 @@ import time
 import ./own_numbers { OwnNumbers }
 import ./parcel_words { parcel_word }
 import ./passage { Passage }
+import ./vocabulary { has_digit }
 
 // `number` is in capitals, without spaces or hyphens. It was written as the words `first..end`.
 pub data Found { number: Text, first: Int, end: Int }
@@ -73,7 +74,7 @@ pub fn is_valid(number: Str) -> Bool {
 fn number_at(passage: Passage, at: Int, is_listed: Bool) -> Found? {
   word = passage.word(at)
   if has_known_shape(word) { return joined(passage, at, at + 1) }
-  if passage.words[at].is_in_link { return none }
+  if passage.words[at].is_in_link or not could_begin_number(passage, at) { return none }
 
   is_expected = is_listed or is_labeled(passage, at)
   if is_expected or word.starts_with("1z") or word.starts_with("9") {
@@ -90,6 +91,13 @@ fn number_at(passage: Passage, at: Int, is_listed: Bool) -> Found? {
   }
 
   none
+}
+
+// Most words can't, and needn't have a label looked up. Letters alone can only stand before a
+// hyphen, or begin a known shape, as in "RR 1234 5678 5GB".
+fn could_begin_number(passage: Passage, at: Int) -> Bool {
+  word = passage.word(at)
+  has_digit(word) or passage.gap_before(at + 1) == "-" or word.size <= 2
 }
 
 fn joined(passage: Passage, first: Int, end: Int) -> Found {
