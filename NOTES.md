@@ -23,14 +23,22 @@ Parcels and lists
 - Progress is a scan in transit, or a change to any state but delayed. So delay notices, and reminders of any state but in transit, don't keep a parcel off the stuck list.
 - A return to the same state after a delay restarts the wait, unless every email that tells of it was sent before any that tells of the delay. It was only a reminder when it came, and a backdated notice doesn't make it more (rule 5).
 - Unfinished parcels are listed longest wait first, and finished ones newest first. They stay listed as long as their emails are in the mailbox, unless they're closed or quiet.
+- A parcel is quiet if each event in its timeline, flagged or not, was told by an email sent before the time for `--since`. The event's own time doesn't matter. One with no news is quiet if it was shipped before then. A closed parcel only counts as closed, but a reopened one can be quiet.
 - An event is new to `--since` only if none of the emails that tell it was sent before that time, whatever their order in the mailbox. A line under "Doesn't make sense" that gives no event, such as an update in the future, doesn't keep its parcel from being quiet.
-- `--since` may be the current time. It's checked even with `--timelines`, `--parcel` or `--order`, where it has no effect.
+- `--order` needs `--shipments`, can't go with `--parcel`, and prints its parcels in the file's order.
+- `--since` may be the current time, but no later. It's checked even with `--timelines`, `--parcel` or `--order`, where it has no effect.
 - An update dated after the current time is listed as not making sense, and is left out of the timeline.
 - A damaged email is read as far as possible, and is listed too.
 - A Content-Length header is believed, as mutt and Dovecot need. If another program keeps a sender's own, one that ends exactly where a later email does makes the two one email, with the first one's date and no warning.
 - A first message that holds a mail program's own folder data isn't an email, and isn't counted or listed.
 
 The shipments file
+- Its columns may be in any order and case. Other columns, and spaces around a cell, are ignored. Its times, and that for `--since`, are written as for `--now`, and a day alone means its start.
+- A row with empty tracking is skipped. Any other needs an order, a tracking number of 8 or more letters and digits, 5 of them digits (spaces and hyphens aside), a shipped time, and a closed time or nothing. A row that fails isn't used, and is listed with its first bad column.
+- Rows with one number are one parcel, shipped at the earliest of their times. It's closed only if every row is, again at the earliest.
+- A shipped parcel with no news comes after the others in a tie, and last in `--timelines`, in the file's order.
+- A closed parcel still has its timeline. If progress comes from an email sent at or after the closing time, it's listed as if never closed, and marked "(reopened)". The event's own time doesn't matter. A later closing time closes it again.
+- An email needn't label a number from the file, and may have it in groups parted by single spaces. It's never taken from a longer number.
 - It's UTF-8, with commas. Broken quoting makes it unreadable. If two columns have one name, the first is used, and the cells that a short row lacks are empty.
 - Rows are numbered as in a spreadsheet, so blank lines count, and line breaks inside a cell don't.
 - A tracking number's letters are A to Z. Orders are compared exactly, case included.
@@ -40,7 +48,7 @@ The shipments file
 - An event that several emails tell reopens a parcel only if none of them was sent before the closing time, whatever their order in the mailbox.
 - An "accepted" that's only flagged because a later notice dated a delay before it still reopens its parcel. Otherwise that notice could close a stuck parcel again (rule 5).
 - An email with no date reopens nothing, since it gives no event. It's always listed as "no date". Without a Date header, an email was sent at the time on the mbox's separator line.
-- A parcel whose only progress is a first event of delayed waits from when it was shipped, if that's before the event. Further delays and flagged events don't change that.
+- A parcel whose only progress is a first event of delayed waits from when it was shipped, if that's before the event. Its row has "shipped" in place of "last moved".
 - A number from the file counts in a link, but not in groups there. Its groups may have any size, and a tab or two spaces don't join them. Hyphens only do after a label.
 - It's part of a longer number if a hyphen joins it to a word with a digit or of up to 4 letters, or a period joins it to digits. One in groups also is if a single space parts it from a word of under 8 characters with a digit, unless that's a date, a time or follows "order".
 - In an email with a number from the file, a stray (see below) may also be in groups of up to 4 digits, or be as short as that number. So a report's row whose number the file lacks is listed, and doesn't go to the parcel above.
@@ -70,6 +78,7 @@ Numbers and phrases
 - In an email about one parcel, under a subject whose only state is delayed, every other state needs such a time too. A last scan doesn't date an "in transit" there, so the parcel stays stuck. A "delivered to the sender" that has none still makes a return of a delivery that has one (rule 4).
 - In such a notice, if a history with its times on lines of their own has a status at both ends, and only one is a sentence, that one isn't a row. That doesn't hold if other rows are sentences too, or for a delivery.
 - Under a subject that names other states and not delivered, a slogan is never a row of a history. That's a delivery in mid-sentence, with no number, time or other status, that follows neither a word such as "was" nor one such as "parcel".
+- A phrase in the file for `--phrases` overrides a built-in one with the same words, and needs double quotes if it has a comma.
 - In an email about several parcels, the subject outranks a delivery for the parcels whose numbers it gives. One such as "Your parcels are on their way" needn't be about all of them, so it only rules out a slogan or a progress bar.
 - Under a subject such as "Parcels returned to sender", if no parcel in the email is returning or returned, those that say "delivered" are unclear. If one is, the subject is taken to mean that one, and the others are believed.
 - In an email about several parcels, a status belongs to the number before it, unless it's a heading over a list. A heading doesn't cover a row that denies or only promises its state.

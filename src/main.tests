@@ -52,6 +52,33 @@ test "the morning's lists with the sample orders" with scenarios {
   })
 }
 
+// This is README.md's example.
+test "the morning's lists with the sample orders and --since" with scenarios {
+  lists = """
+    4 parcels in 7 emails, 1 closed, 1 quiet, as of 2027-01-07 08:00
+
+    Stuck (1)
+      15501234567890  no news  shipped 2026-12-30 00:00 (8 days)  -  order 1003
+
+    Delivered (0)
+
+    Returned (0)
+
+    On the way (1)
+      774912345678  out for delivery  last moved 2027-01-06 07:45 (1 day)  fedex.example  no order
+
+    Doesn't make sense (3)
+      row 5    bad tracking                                                                   order 1004
+      email 5  9400100000000000000006: in transit at 2027-01-06 03:00 can't follow delivered  usps.example "USPS Tracking 9400100000000000000006"
+      email 7  no tracking number                                                             fedex.example "Our rates for 2027"
+    """
+  with_tool(() => {
+    write_file("orders", orders)
+    expect run_command("morning --now 2027-01-07T08:00 --shipments orders --since 2027-01-06T07:00")
+      == printed(lists)
+  })
+}
+
 test "the file's times are in the local zone" with scenarios {
   with_tool(() => {
     write_file(
