@@ -57,7 +57,7 @@ Phrases
 - Any phrase that's denied, promised, conditional or part of a question is ignored, even past an aside, as in "has not, sadly, been delivered". A line that ends "Delivered: no", "n/a", "not yet", "pending" or "false" is a denial too, even in a table or with the answer on the line below.
 - A delivery or a return that isn't in the past tense is a promise if its clause has a later time, such as "by Friday". One about parcels in general is ignored too, and so is a wish to have something delivered or returned, in any tense and even with a time.
 - What "should have" happened is ignored, along with its time. So is what "was supposed to have", "ought to have" or "has yet to have" happened, or the like.
-- "Still in transit", "remains in transit", "in transit since", "delayed in transit" and "stuck in transit" mean delayed. The date after "since" isn't the notice's time.
+- "Still in transit", "remains in transit", "in transit since", "delayed in transit" and "stuck in transit" mean delayed, but "still on its way" means in transit. The date after "since" isn't the notice's time.
 - Picked up at a post office or a postal facility, or by the recipient or the customer, means delivered. Any other "picked up" means accepted.
 - If an email names several states without times, its subject picks one, or else the furthest wins. If that would be delivered, the email is listed as unclear, since it may just show a progress bar.
 

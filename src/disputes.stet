@@ -13,7 +13,7 @@ import ./subjects { announces_return }
 
 // Returns the same parcels, without the events that can't be believed.
 pub fn settle(email: Contents, said: [Account]) -> List<Account> {
-  // It only takes events away, and a parcel that keeps any is still known to have come back.
+  // It only takes events away, and never the fact that those it leaves were a delivery back.
   claim result.size == said.size and every at, account in result {
     account.parcel == said[at].parcel and is_part_of(account.known, said[at].known)
   }
